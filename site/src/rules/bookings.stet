@@ -1,0 +1,64 @@
+// Stays, and what a plan of them adds up to.
+//
+// A plan counts whole stays. It has no way to hold some of a stay's nights without the others.
+
+pub const max_rooms = 9999
+pub const max_nights = 7
+
+pub type Rooms = Int where 0 <= it <= max_rooms, "Enter a whole number from 0 to 9,999."
+pub type Nights = Int where 1 <= it <= max_nights, "Enter from 1 to 7 nights."
+
+// A night's place on the calendar, counting from 0.
+pub type Night = u8
+pub type Cents = Int
+
+// All the guests who want the same nights. `revenue` and `cleaning` are for one room, over all of
+// those nights.
+pub data Stay { arrival: Night, nights: Nights, wanted: Rooms, revenue: u32, cleaning: u32 }
+
+// The first night that the guests don't stay for.
+pub fn Stay.departure(self) -> Int { Int(@arrival) + @nights }
+
+pub fn Stay.covers(self, night: Int) -> Bool { @arrival <= night < @departure() }
+
+pub fn Stay.profit(self) -> Cents { Int(@revenue) - Int(@cleaning) }
+
+// Some number of rooms, each for the whole of a stay.
+pub data Booking { stay: Stay, count: Rooms }
+
+pub fn Booking.rooms_on(self, night: Int) -> Int {
+  if @stay.covers(night) { @count } else { 0 }
+}
+
+pub fn Booking.profit(self) -> Cents { @count * @stay.profit() }
+
+// Claims use these two sums, which can't overflow, and code uses the two below.
+pub spec fn rooms_taken(plan: [Booking], night: Int) -> Int {
+  plan.sum(booking => booking.rooms_on(night))
+}
+
+pub spec fn earnings(plan: [Booking]) -> Cents { plan.sum(booking => booking.profit()) }
+
+pub fn occupied(plan: [Booking], night: Int) -> Int {
+  claim result == rooms_taken(plan, night)
+
+  plan.sum(booking => booking.rooms_on(night))
+}
+
+pub fn profit(plan: [Booking]) -> Cents {
+  claim result == earnings(plan)
+
+  plan.sum(booking => booking.profit())
+}
+
+// The plan has a booking for each stay in turn, with no more guests than want to come.
+pub spec fn is_plan_for(plan: [Booking], stays: [Stay]) -> Bool {
+  plan.size == stays.size and every i in 0..plan.size {
+    plan[i].stay == stays[i] and plan[i].count <= stays[i].wanted
+  }
+}
+
+// Every night has rooms for the plan's guests.
+pub spec fn fits(plan: [Booking], rooms: [Rooms]) -> Bool {
+  every night in 0..rooms.size { rooms_taken(plan, night) <= rooms[night] }
+}
