@@ -1,0 +1,26 @@
+import ./week { Cleaning, Day, Price, Week }
+
+pub const sunday = 0
+pub const monday = 1
+pub const tuesday = 2
+pub const wednesday = 3
+pub const thursday = 4
+pub const friday = 5
+pub const saturday = 6
+
+// Ten rooms, and nobody who wants them. Each day has its own rate, so that a wrong night shows.
+pub fn empty_week() -> Week {
+  Week {
+    days: [day(80), day(110), day(200), day(190), day(130), day(100), day(150)],
+    cleaning: Cleaning { nightly: 10, checkout: 5 },
+  }
+}
+
+fn day(rate: Price) -> Day { Day { rooms: 10, rate, arrivals: [0; 7] } }
+
+// That week, with some (weekday, nights, rooms wanted).
+pub fn week_with(demand: [(Int, Int, Int)]) -> Week {
+  var hotel = empty_week()
+  for (weekday, nights, wanted) in demand { hotel.days[weekday].arrivals[nights - 1] = wanted }
+  hotel
+}

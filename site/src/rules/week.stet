@@ -1,0 +1,79 @@
+// The week that a revenue manager enters, and the calendar that's made from it.
+//
+// Guests who came last Saturday are still here on Monday, and those who come this Saturday stay
+// into next week. So the calendar has the same week three times, and the middle one is "the" week.
+import ./bookings { Cents, Night, Nights, Rooms, Stay, max_nights }
+
+pub type Money = Decimal(2)
+pub type Price = Money where 0 <= it <= 50_000, "Enter an amount from 0 to 50,000."
+
+// Sunday is 0.
+pub type Weekday = Int where 0 <= it <= 6
+
+// The calendar's night for the middle week's Sunday.
+pub const first_night = 7
+
+const arrival_days = 21
+
+// The last guests to arrive need nights for the whole of their stay.
+pub const calendar_nights = arrival_days + max_nights - 1
+
+// `arrivals` has the rooms wanted from this day for one night, then for two, and so on.
+pub data Day { rooms: Rooms, rate: Price, arrivals: [Rooms; 7] }
+
+// A room is cleaned for each night, and once more thoroughly when its guests leave.
+pub data Cleaning { nightly: Price, checkout: Price }
+
+pub data Week { days: [Day; 7], cleaning: Cleaning }
+
+pub fn Cleaning.for_stay(self, nights: Nights) -> Cents {
+  @nightly.units * nights + @checkout.units
+}
+
+pub fn Week.rate_on(self, night: Int) -> Cents { @days[night.floor_mod(7)].rate.units }
+
+// What one room brings in over the nights `from..to`.
+pub fn Week.revenue(self, from: Int, to: Int) -> Cents {
+  claim result == range_list(from, to).sum(night => @rate_on(night))
+
+  var total = 0
+  for night in from..to { total += @rate_on(night) }
+  total
+}
+
+// The rooms for sale on each night of the calendar.
+pub fn Week.rooms(self) -> List<Rooms> {
+  claim result.size == calendar_nights
+  claim every night, rooms in result { rooms == @days[night % 7].rooms }
+
+  List.filled_by(calendar_nights, night => @days[night % 7].rooms)
+}
+
+// Every stay on the calendar, by its arrival and then by its length.
+pub fn Week.stays(self) -> List<Stay> {
+  // Each arrival and length is listed exactly once, and is worth all of its nights.
+  claim result.size == arrival_days * max_nights
+  claim every i, stay in result {
+    stay.arrival == i / max_nights and stay.nights == i % max_nights + 1 and @describes(stay)
+  }
+
+  List.filled_by(arrival_days * max_nights, i => @stay(Night(i / max_nights), i % max_nights + 1))
+}
+
+pub spec fn Week.describes(self, stay: Stay) -> Bool {
+  stay.wanted == @days[stay.arrival % 7].arrivals[stay.nights - 1]
+    and stay.revenue == range_list(stay.arrival, stay.departure()).sum(night => @rate_on(night))
+    and stay.cleaning == @cleaning.nightly.units * stay.nights + @cleaning.checkout.units
+}
+
+fn Week.stay(self, arrival: Night, nights: Nights) -> Stay {
+  claim result.arrival == arrival and result.nights == nights and @describes(result)
+
+  Stay {
+    arrival,
+    nights,
+    wanted: @days[arrival % 7].arrivals[nights - 1],
+    revenue: u32(@revenue(arrival, Int(arrival) + nights)),
+    cleaning: u32(@cleaning.for_stay(nights)),
+  }
+}
