@@ -1,0 +1,171 @@
+// Who has to make way for a group.
+import ./bookings {
+  Booking, Cents, Night, Nights, Rooms, Stay, earnings, fits, is_plan_for, occupied, profit,
+  rooms_taken,
+}
+import ./optimum { best_plan, everyone, is_best }
+
+pub type GroupRooms = Int where 1 <= it <= 9999, "Enter from 1 to 9,999 rooms."
+
+// The rooms that a group would hold.
+pub data Block { arrival: Night, nights: Nights, rooms: GroupRooms }
+
+pub fn Block.departure(self) -> Int { Int(@arrival) + @nights }
+
+pub fn Block.rooms_on(self, night: Int) -> Int {
+  if @arrival <= night < @departure() { @rooms } else { 0 }
+}
+
+// The group is larger than the hotel on this night.
+pub data NoRoom { night: Int, rooms: Rooms }
+
+// The calendar as it would be with no group.
+pub type Outlook {
+  pub readonly stays: List<Stay>,
+  pub readonly rooms: List<Rooms>,
+  pub readonly plan: List<Booking>,
+}
+  claim is_best(@plan, @stays, @rooms)
+
+pub fn Outlook.new(stays: [Stay], rooms: [Rooms]) -> Outlook {
+  claim result.stays == stays and result.rooms == rooms
+
+  Outlook { stays, rooms, plan: best_plan(stays, rooms, like: everyone(stays)) }
+}
+
+// The other guests without the group and with it. Each plan has one booking for each of the stays.
+// `gained` has guests who were being turned away, and now fit in nights that the `lost` have freed.
+pub type Displacement {
+  pub readonly rooms: List<Rooms>,
+  pub readonly block: Block,
+  pub readonly before: List<Booking>,
+  pub readonly after: List<Booking>,
+  pub readonly lost: List<Booking>,
+  pub readonly gained: List<Booking>,
+  pub readonly cost: Cents,
+}
+  // Occupied rooms never exceed capacity on any night, without the group or with it.
+  claim fits(@before, @rooms) and fits_beside(@after, @block, @rooms)
+  // A stay is lost just as many times as the hotel has fewer of it.
+  claim is_excess(@lost, @before, @after) and is_excess(@gained, @after, @before)
+  // It leaves every one of its nights, and its whole profit is charged once.
+  claim every night: Int {
+    rooms_taken(@after, night)
+      == rooms_taken(@before, night) - rooms_taken(@lost, night) + rooms_taken(@gained, night)
+  }
+  claim @cost == earnings(@lost) - earnings(@gained)
+  // The charge is just what the other guests' profit falls by, and is never a discount.
+  claim @cost == earnings(@before) - earnings(@after) and @cost >= 0
+  // A group that fits into rooms that would have been empty displaces nobody.
+  claim if fits_beside(@before, @block, @rooms) {
+    @cost == 0 and @after == @before and every it in @lost { it.count == 0 }
+  }
+
+pub spec fn fits_beside(plan: [Booking], block: Block, rooms: [Rooms]) -> Bool {
+  every night in 0..rooms.size {
+    rooms_taken(plan, night) + block.rooms_on(night) <= rooms[night]
+  }
+}
+
+pub fn Outlook.displace(self, block: Block) -> Displacement fails NoRoom {
+  claim fails == any night in 0..@rooms.size { block.rooms_on(night) > @rooms[night] }
+  claim if succeeds {
+    result.before == @plan and result.block == block and result.rooms == @rooms
+  }
+
+  // The group is never charged for a loss that another choice of guests would avoid.
+  claim if succeeds {
+    is_plan_for(result.after, @stays) and every rival: List<Booking> {
+      if is_plan_for(rival, @stays) and fits_beside(rival, block, @rooms) {
+        result.cost <= earnings(@plan) - earnings(rival)
+      }
+    }
+  }
+
+  left = rooms_left(@rooms, block)
+  after = if has_room(@plan, left) { @plan } else { best_plan(@stays, left, like: @plan) }
+  (lost, gained) = (excess(@plan, after), excess(after, @plan))
+  proof profits_balance(@plan, after, lost, gained)
+  prove every night: Int {
+    rooms_taken(after, night)
+      == rooms_taken(@plan, night) - rooms_taken(lost, night) + rooms_taken(gained, night)
+  } by {
+    nights_balance(@plan, after, lost, gained, night)
+  }
+
+  cost = profit(lost) - profit(gained)
+  Displacement { rooms: @rooms, block, before: @plan, after, lost, gained, cost }
+}
+
+fn rooms_left(rooms: [Rooms], block: Block) -> List<Rooms> fails NoRoom {
+  claim fails == any night in 0..rooms.size { block.rooms_on(night) > rooms[night] }
+  claim if succeeds {
+    result.size == rooms.size
+      and every night in 0..rooms.size { result[night] == rooms[night] - block.rooms_on(night) }
+  }
+
+  var left = List<Rooms>()
+  for night, limit in rooms {
+    left.push(Rooms.of(limit - block.rooms_on(night)) else fail NoRoom { night, rooms: limit })
+  }
+
+  left
+}
+
+fn has_room(plan: [Booking], rooms: [Rooms]) -> Bool {
+  claim result == fits(plan, rooms)
+
+  for night, limit in rooms {
+    if occupied(plan, night) > limit { return false }
+  }
+
+  true
+}
+
+// `extra` has the bookings that are in `plan` and not in `other`.
+pub spec fn is_excess(extra: [Booking], plan: [Booking], other: [Booking]) -> Bool {
+  extra.size == plan.size and other.size == plan.size and every i in 0..plan.size {
+    extra[i].stay == plan[i].stay
+      and other[i].stay == plan[i].stay
+      and extra[i].count == max(0, plan[i].count - other[i].count)
+  }
+}
+
+fn excess(plan: [Booking], other: [Booking]) -> List<Booking> {
+  proved require other.size == plan.size
+    and every i in 0..plan.size { other[i].stay == plan[i].stay }
+  claim is_excess(result, plan, other)
+
+  List.filled_by(plan.size, i => {
+    Booking { stay: plan[i].stay, count: max(0, plan[i].count - other[i].count) }
+  })
+}
+
+proof fn profits_balance(before: [Booking], after: [Booking], lost: [Booking], gained: [Booking]) {
+  require is_excess(lost, before, after) and is_excess(gained, after, before)
+  claim earnings(after) == earnings(before) - earnings(lost) + earnings(gained)
+
+  if before.size > 0 {
+    last = before.size - 1
+    profits_balance(before[..last], after[..last], lost[..last], gained[..last])
+    prove after[last].profit()
+      == before[last].profit() - lost[last].profit() + gained[last].profit()
+  }
+}
+
+proof fn nights_balance(
+  before: [Booking],
+  after: [Booking],
+  lost: [Booking],
+  gained: [Booking],
+  night: Int,
+) {
+  require is_excess(lost, before, after) and is_excess(gained, after, before)
+  claim rooms_taken(after, night)
+    == rooms_taken(before, night) - rooms_taken(lost, night) + rooms_taken(gained, night)
+
+  if before.size > 0 {
+    last = before.size - 1
+    nights_balance(before[..last], after[..last], lost[..last], gained[..last], night)
+  }
+}
