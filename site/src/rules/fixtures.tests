@@ -1,4 +1,7 @@
-import ./week { Cleaning, Day, Price, Week }
+import ./bookings { Nights }
+import ./displacement { GroupRooms }
+import ./quotes { Group }
+import ./week { Cleaning, Day, Price, Week, Weekday }
 
 pub const sunday = 0
 pub const monday = 1
@@ -23,4 +26,9 @@ pub fn week_with(demand: [(Int, Int, Int)]) -> Week {
   var hotel = empty_week()
   for (weekday, nights, wanted) in demand { hotel.days[weekday].arrivals[nights - 1] = wanted }
   hotel
+}
+
+// A group that spends nothing on meals.
+pub fn group_of(arrival: Weekday, nights: Nights, rooms: GroupRooms) -> Group {
+  Group { arrival, nights, rooms, meals: 0, meal_margin: 0 }
 }

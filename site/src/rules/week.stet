@@ -43,24 +43,30 @@ pub fn Week.revenue(self, from: Int, to: Int) -> Cents {
 
 // The rooms for sale on each night of the calendar.
 pub fn Week.rooms(self) -> List<Rooms> {
-  claim result.size == calendar_nights
-  claim every night, rooms in result { rooms == @days[night % 7].rooms }
+  claim @has_rooms(result)
 
   List.filled_by(calendar_nights, night => @days[night % 7].rooms)
 }
 
 // Every stay on the calendar, by its arrival and then by its length.
 pub fn Week.stays(self) -> List<Stay> {
-  // Each arrival and length is listed exactly once, and is worth all of its nights.
-  claim result.size == arrival_days * max_nights
-  claim every i, stay in result {
-    stay.arrival == i / max_nights and stay.nights == i % max_nights + 1 and @describes(stay)
-  }
+  claim @has_stays(result)
 
   List.filled_by(arrival_days * max_nights, i => @stay(Night(i / max_nights), i % max_nights + 1))
 }
 
-pub spec fn Week.describes(self, stay: Stay) -> Bool {
+pub spec fn Week.has_rooms(self, rooms: [Rooms]) -> Bool {
+  rooms.size == calendar_nights and every night, limit in rooms { limit == @days[night % 7].rooms }
+}
+
+// Each arrival and length is listed exactly once, and is worth all of its nights.
+pub spec fn Week.has_stays(self, stays: [Stay]) -> Bool {
+  stays.size == arrival_days * max_nights and every i, stay in stays {
+    stay.arrival == i / max_nights and stay.nights == i % max_nights + 1 and @describes(stay)
+  }
+}
+
+spec fn Week.describes(self, stay: Stay) -> Bool {
   stay.wanted == @days[stay.arrival % 7].arrivals[stay.nights - 1]
     and stay.revenue == range_list(stay.arrival, stay.departure()).sum(night => @rate_on(night))
     and stay.cleaning == @cleaning.nightly.units * stay.nights + @cleaning.checkout.units
