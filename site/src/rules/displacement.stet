@@ -16,6 +16,10 @@ pub fn Block.rooms_on(self, night: Int) -> Int {
   if @arrival <= night < @departure() { @rooms } else { 0 }
 }
 
+fn Block.nights_shared_with(self, stay: Stay) -> Int {
+  max(0, min(@departure(), stay.departure()) - max(@arrival, stay.arrival))
+}
+
 // The group is larger than the hotel on this night.
 pub data NoRoom { night: Int, rooms: Rooms }
 
@@ -60,6 +64,15 @@ pub type Displacement {
   claim if fits_beside(@before, @block, @rooms) {
     @cost == 0 and @after == @before and every it in @lost { it.count == 0 }
   }
+
+pub fn Displacement.lost_stays(self) -> Int { @lost.sum(it => it.count) }
+
+pub fn Displacement.lost_nights(self) -> Int { @lost.sum(it => it.count * it.stay.nights) }
+
+// The lost room nights that fall before the group comes or after it leaves.
+pub fn Displacement.lost_nights_either_side(self) -> Int {
+  @lost.sum(it => it.count * (it.stay.nights - @block.nights_shared_with(it.stay)))
+}
 
 pub spec fn fits_beside(plan: [Booking], block: Block, rooms: [Rooms]) -> Bool {
   every night in 0..rooms.size {

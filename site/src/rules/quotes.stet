@@ -87,3 +87,10 @@ pub fn Market.quote(self, group: Group) -> Quote fails NoRoom {
   lowest_rate = max(0, displaced.cost + cleaning - meal_profit).ceil_div(group.room_nights())
   Quote { group, displaced, cleaning, meal_profit, lowest_rate }
 }
+
+// A quote, or the reason that there can't be one.
+pub type Answer = quoted(Quote) | refused(NoRoom)
+
+pub fn Market.answer(self, group: Group) -> Answer {
+  :quoted(@quote(group) catch no_room { return :refused(no_room) })
+}

@@ -1,0 +1,27 @@
+.request {
+  display: grid;
+  gap: 1.5rem;
+  align-content: start;
+}
+
+fieldset {
+  display: grid;
+  grid-template-columns: repeat(2, minmax(0, 1fr));
+  gap: 0.75rem;
+  align-content: start;
+  align-items: start;
+  margin: 0;
+  padding: 0;
+  border: 0;
+}
+
+legend {
+  margin-bottom: 0.6rem;
+  padding: 0;
+  font: 600 1.15rem var(--font-heading);
+}
+
+.whole-row { grid-column: 1 / -1 }
+.input { white-space: nowrap }
+input { min-width: 0; width: 100% }
+input:invalid, .input:has(:invalid) { border-color: var(--destructive); color: var(--destructive) }

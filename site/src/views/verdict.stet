@@ -1,0 +1,77 @@
+// The answer in a few words: the lowest rate, and what that means for the group's offer.
+import icons { Icon }
+import ../rules/bookings { Cents }
+import ../rules/displacement { Displacement, NoRoom }
+import ../rules/enquiries { Enquiry }
+import ../rules/quotes { Answer, Quote }
+import ./words { day_and_date, exact_money, money, span }
+
+pub view Verdict(enquiry: Enquiry, answer: Answer) {
+  <section class="verdict" aria-label="The answer">
+    match answer {
+      :quoted(quote) => {
+        <div class="rate">
+          <h2>"Lowest rate worth quoting"</h2>
+          <strong id="lowest-rate">{exact_money(quote.lowest_rate)}</strong>
+          <span>"per room, per night"</span>
+        </div>
+        <div class="reasons">
+          if enquiry.offer is some(offer) { <Offer quote={quote} offer={offer.units}/> }
+          <p id="summary">{summary(quote.displaced)}</p>
+        </div>
+      }
+      :refused(no_room) => {
+        <div class="rate">
+          <h2>"Lowest rate worth quoting"</h2>
+          <strong id="lowest-rate">"No room"</strong>
+          <span>"at any price"</span>
+        </div>
+        <div class="reasons"><p id="summary">{refusal(enquiry, no_room)}</p></div>
+      }
+    }
+  </section>
+}
+
+view Offer(quote: Quote, offer: Cents) {
+  gain = quote.gain_at(offer)
+
+  <p id="offer" class={if gain < 0 { "bad" } else { "good" }}>
+    <Icon name={if gain < 0 { icons.circle_x } else { icons.circle_check }}/>
+    {judgment(offer, gain)}
+  </p>
+}
+
+fn judgment(offer: Cents, gain: Cents) -> Text {
+  if gain < 0 {
+    return "Not worth it at {money(offer)}. You'd be {money(-gain)} worse off."
+  }
+
+  if gain == 0 { return "At {money(offer)}, you'd just break even." }
+  "Worth it at {money(offer)}. You'd be {money(gain)} better off."
+}
+
+fn summary(displaced: Displacement) -> Text {
+  block = displaced.block
+  request =
+    "Holding {block.rooms.with_noun("room", "rooms")} for {span(block.arrival, block.nights)}"
+  if displaced.lost_stays() == 0 {
+    return "{request} displaces nobody. The group fits into rooms that would have been empty."
+  }
+
+  stays = displaced.lost_stays().with_noun("stay", "stays")
+  nights = displaced.lost_nights().with_noun("room night", "room nights")
+  outside = displaced.lost_nights_either_side()
+  where_lost = if outside == 0 {
+    "on the group's own dates"
+  } else {
+    "with {outside.with_commas()} on either side of the group's dates"
+  }
+
+  "{request} displaces {stays}. That's {nights} lost, {where_lost}."
+}
+
+fn refusal(enquiry: Enquiry, no_room: NoRoom) -> Text {
+  wanted = enquiry.group.rooms.with_noun("room", "rooms")
+  night = day_and_date(enquiry.sunday, no_room.night)
+  "The group wants {wanted}, but the hotel has {no_room.rooms.with_commas()} to sell on {night}."
+}
