@@ -31,6 +31,21 @@ html, body { background: var(--paper) }
 
 main { display: grid; grid-template-columns: minmax(0, 1fr); gap: 1.25rem }
 
+.panel {
+  display: grid;
+  grid-template-columns: minmax(0, 1fr);
+  gap: 1rem;
+  align-content: start;
+  padding: 1.25rem 1.5rem;
+  border: 1px solid var(--border);
+  border-radius: 14px;
+  background: var(--card);
+}
+
+.panel > * { margin: 0 }
+.panel h2 { margin: 0; font: 600 1.35rem var(--font-heading) }
+.panel > header p { margin: 0.15rem 0 0; color: var(--muted-foreground) }
+
 @media (max-width: 60rem) {
   .page { grid-template-columns: minmax(0, 1fr); padding: 1rem }
 }

@@ -1,7 +1,9 @@
 import locale
 import time
+import widgets/tooltips
 import ./rules/examples
 import ./rules/quotes { Market }
+import ./views/charts { Charts }
 import ./views/request { Request }
 import ./views/verdict { Verdict }
 
@@ -25,6 +27,8 @@ view Page() {
     <Request enquiry={edit @enquiry}/>
     <main>
       <Verdict enquiry={@enquiry} answer={@answer}/>
+      <Charts sunday={@enquiry.sunday} outlook={@market.outlook} answer={@answer}/>
     </main>
+    <tooltips.Tooltips delay={100ms}/>
   </div>
 }

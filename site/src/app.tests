@@ -80,3 +80,37 @@ test "a mistyped figure is marked, and then put back" {
   expect tab.value("Rooms") == "30"
   expect tab.texts(css("#lowest-rate")) == ["$211.07"]
 }
+
+test "the charts show each night's guests, without the group and with it" {
+  tab = open_tab("/")
+  tab.type("Arriving", "2027-02-09")
+  expect tab.texts(css("#with .days b")) == ["Sun", "Mon", "Tue", "Wed", "Thu", "Fri", "Sat"]
+  expect tab.texts(css("#with .days li:first-child small")) == ["Feb 7"]
+  expect tab.texts(css("#without .counts b")) == ["67", "110", "117", "114", "83", "88", "104"]
+  expect tab.texts(css("#with .counts b")) == ["67", "104", "120", "120", "76", "88", "104"]
+  expect tab.texts(css("#with .full b")) == ["120", "120"]
+  expect (tab.count(css("#without .lost")), tab.count(css("#with .lost"))) == (6, 0)
+}
+
+test "ribbons are drawn on the right nights, and at the right height" {
+  tab = open_tab("/")
+
+  // Tuesday and Wednesday span 900 to 1100, and the group has rooms 90 to 120 on both.
+  expect tab.attribute(css("#with svg"), "viewBox") == "700 -120 700 120"
+  expect tab.attribute(css("#with .group"), "d")
+    == "M913 -90 H987 C1000 -90 1000 -90 1013 -90 H1087 V-120 H1013 C1000 -120 1000 -120 987 -120 H913 Z"
+
+  // The five lost stays from Monday to Wednesday lie on the 104, 90 and 90 rooms that are kept.
+  expect tab.attribute(css(`[data-tip="Displaced: 5 rooms for 3 nights, Mon–Wed"]`), "d")
+    == "M813 -104 H887 C900 -104 900 -90 913 -90 H987 C1000 -90 1000 -90 1013 -90 H1087 V-95 H1013 C1000 -95 1000 -95 987 -95 H913 C900 -95 900 -109 887 -109 H813 Z"
+
+  thursday = css(`#with .emptied[x="1113"]`)
+  expect (tab.attribute(thursday, "y"), tab.attribute(thursday, "height")) == ("-83", "7")
+}
+
+test "the week is still drawn when the group doesn't fit" {
+  tab = open_tab("/")
+  tab.type("Rooms", "500")
+  expect tab.texts(css("#without .counts b")) == ["67", "110", "117", "114", "83", "88", "104"]
+  expect tab.is_visible("The group doesn't fit. Try fewer rooms, or other dates.")
+}
