@@ -32,6 +32,7 @@ html, body { background: var(--paper) }
 main { display: grid; grid-template-columns: minmax(0, 1fr); gap: 1.25rem }
 
 .panel {
+  --background: var(--card);
   display: grid;
   grid-template-columns: minmax(0, 1fr);
   gap: 1rem;
@@ -45,6 +46,10 @@ main { display: grid; grid-template-columns: minmax(0, 1fr); gap: 1.25rem }
 .panel > * { margin: 0 }
 .panel h2 { margin: 0; font: 600 1.35rem var(--font-heading) }
 .panel > header p { margin: 0.15rem 0 0; color: var(--muted-foreground) }
+
+.two-panels { display: flex; flex-wrap: wrap; gap: 1.25rem }
+.two-panels > :first-child { flex: 3 1 30rem; min-width: 0 }
+.two-panels > :last-child { flex: 2 1 20rem; min-width: 0 }
 
 @media (max-width: 60rem) {
   .page { grid-template-columns: minmax(0, 1fr); padding: 1rem }

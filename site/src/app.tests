@@ -114,3 +114,81 @@ test "the week is still drawn when the group doesn't fit" {
   expect tab.texts(css("#without .counts b")) == ["67", "110", "117", "114", "83", "88", "104"]
   expect tab.is_visible("The group doesn't fit. Try fewer rooms, or other dates.")
 }
+
+test "each displaced stay is listed once, with all of its nights" {
+  tab = open_tab("/")
+  tab.type("Arriving", "2027-02-09")
+  expect tab.texts(css("#changes tbody td")).chunks(4).map(it => it.join(" | ")) == [
+    "Mon, Feb 8 | Mon Tue | 1 lost | −$370.00",
+    "Mon, Feb 8 | Mon Tue Wed | 5 lost | −$2,835.00",
+    "Tue, Feb 9 | Tue | 6 lost | −$1,218.00",
+    "Tue, Feb 9 | Tue Wed | 8 lost | −$3,200.00",
+    "Tue, Feb 9 | Tue Wed Thu | 7 lost | −$3,829.00",
+    "Wed, Feb 10 | Wed | 4 lost | −$732.00",
+  ]
+  expect tab.texts(css("#changes .outside")) == ["Mon", "Mon", "Thu"]
+
+  tab.type("Rooms", "3")
+  expect tab.has_text(css("#changes"), "Nobody.")
+}
+
+test "the workings add up to the rate" {
+  tab = open_tab("/")
+  expect tab.texts(css("#workings dt, #workings dd")).chunks(2).map(it => it.join(": ")) == [
+    "Lost on the group's nights: $11,709.00",  // 27 × 239 + 24 × 219
+    "Lost on either side: $2,317.00",          // 6 × 189 + 7 × 169
+    "Cleaning saved: −$1,842.00",              // 64 × 22 + 31 × 14
+    "Displaced profit: $12,184.00",
+    "Cleaning the group's rooms: $1,740.00",
+    "Profit on their meals: −$1,260.00",
+    "Their rooms must bring in: $12,664.00",
+    "Over 60 room nights, rounded up: $211.07",
+  ]
+
+  tab.type("Meal spend", "1000")
+  expect tab.texts(css("#workings .answer *")) == ["Their meals cover it all", "$0.00"]
+}
+
+test "each date has its own lowest rate, and choosing one moves the group" {
+  tab = open_tab("/")
+  tab.type("Arriving", "2027-02-09")
+  expect tab.texts(css("#dates .price > *")).chunks(2).map(it => it.join(", ")) == [
+    "$84.17, 20 stays lost",   // 10 × 153 + 6 × 260 + 4 × 370 is displaced.
+    "$192.65, 33 stays lost",  // 6 × 153 + 6 × 203 + 5 × 370 + 7 × 400 + 9 × 477
+    "$211.07, 31 stays lost",
+    "$149.50, 24 stays lost",  // 4 × 183 + 8 × 330 + 8 × 400 + 3 × 457 + 547
+    "$8.00, nobody lost",
+    "$41.37, 14 stays lost",  // 14 × 143, on Saturday
+    "$41.37, 14 stays lost",
+  ]
+  expect tab.texts(css("#dates .meets-offer b")) == ["Sun–Mon", "Thu–Fri", "Fri–Sat", "Sat–Sun"]
+  expect tab.attribute(css("#dates button:first-child .bar"), "style") == "--share: 39;"
+  expect tab.attribute(css("#dates button:first-child .offer"), "style") == "--share: 70;"
+
+  tab.click("Sat, Feb 13: $41.37")
+  expect tab.value("Arriving") == "2027-02-13"
+  expect tab.texts(css("#lowest-rate")) == ["$41.37"]
+  expect tab.texts(css("#with .days .outside small")) == ["Feb 14"]
+}
+
+test "each counteroffer does what it says" {
+  tab = open_tab("/")
+  tab.type("Arriving", "2027-02-09")
+  tab.click("Accept $149 for up to 15 rooms")
+  expect tab.texts(css("#lowest-rate")) == ["$146.90"]
+  expect tab.count(css("#counteroffers")) == 0
+
+  tab.type("Rooms", "16")
+  expect tab.texts(css("#lowest-rate")) == ["$150.72"]
+
+  tab.type("Rooms", "30")
+  tab.click("Accept $149 if they arrive Thu, Feb 11")
+  expect tab.texts(css("#offer")) == ["Worth it at $149. You'd be $8,460 better off."]
+}
+
+test "with no offer, the cheapest date is suggested" {
+  tab = open_tab("/")
+  tab.type("Arriving", "2027-02-09")
+  tab.type("Their offer", "")
+  expect tab.texts(css("#counteroffers button")) == ["Quote $8 or more if they arrive Thu, Feb 11"]
+}

@@ -1,5 +1,6 @@
 // Everything that a revenue manager enters, and the dates that it's about.
 import time { Date }
+import ./bookings { Cents }
 import ./quotes { Group }
 import ./week { Price, Week, Weekday, first_night }
 
@@ -16,6 +17,8 @@ pub fn date_of(sunday: Sunday, night: Int) -> Date {
 }
 
 pub fn Enquiry.arrival(self) -> Date { date_of(@sunday, first_night + @group.arrival) }
+
+pub fn Enquiry.offer_in_cents(self) -> Cents? { @offer.map(it => it.units) }
 
 // Moves the group, and the week with it. A date at the very ends of the calendar changes nothing.
 pub fn Enquiry.arrive_on(edit self, date: Date) {

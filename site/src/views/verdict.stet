@@ -6,7 +6,7 @@ import ../rules/enquiries { Enquiry }
 import ../rules/quotes { Answer, Quote }
 import ./words { day_and_date, exact_money, money, span }
 
-pub view Verdict(enquiry: Enquiry, answer: Answer) {
+pub view Verdict(enquiry: Enquiry, answer: Answer, children: view()) {
   <section class="verdict" aria-label="The answer">
     match answer {
       :quoted(quote) => {
@@ -16,8 +16,9 @@ pub view Verdict(enquiry: Enquiry, answer: Answer) {
           <span>"per room, per night"</span>
         </div>
         <div class="reasons">
-          if enquiry.offer is some(offer) { <Offer quote={quote} offer={offer.units}/> }
+          if enquiry.offer_in_cents() is some(offer) { <Offer quote={quote} offer={offer}/> }
           <p id="summary">{summary(quote.displaced)}</p>
+          children()
         </div>
       }
       :refused(no_room) => {
@@ -26,7 +27,10 @@ pub view Verdict(enquiry: Enquiry, answer: Answer) {
           <strong id="lowest-rate">"No room"</strong>
           <span>"at any price"</span>
         </div>
-        <div class="reasons"><p id="summary">{refusal(enquiry, no_room)}</p></div>
+        <div class="reasons">
+          <p id="summary">{refusal(enquiry, no_room)}</p>
+          children()
+        </div>
       }
     }
   </section>

@@ -7,7 +7,12 @@ import ../rules/week { Money }
 // Such as "$1,250.00".
 pub fn exact_money(amount: Cents) -> Text { locale.money_minor(amount, "USD") }
 
-// The same, but "$1,250" if there are no cents. Nothing is rounded.
+// The same, with a proper minus sign.
+pub fn signed_money(amount: Cents) -> Text {
+  if amount < 0 { "−{exact_money(-amount)}" } else { exact_money(amount) }
+}
+
+// Such as "$12.50", but "$1,250" if there are no cents. Nothing is rounded.
 pub fn money(amount: Cents) -> Text {
   if amount % 100 != 0 { return exact_money(amount) }
   locale.money(Money.units(amount), "USD", decimals: 0)

@@ -1,0 +1,23 @@
+import ./fixtures { group_of, monday, tuesday, week_with }
+import ./quotes { Group, Market }
+
+test "a lost stay's revenue is split between the group's nights and the others" {
+  hotel = week_with([(monday, 3, 10), (monday, 1, 2)])
+  expect bill_for(Market(hotel).quote(group_of(tuesday, 1, 3)), hotel) == Bill {
+    on_group_nights: 3 * 200_00,
+    on_either_side: 3 * (110_00 + 190_00),
+    won_back: 2 * 110_00,
+    cleaning_saved: 3 * 35_00 - 2 * 15_00,
+  }
+}
+
+test "the lines add up to the displacement's cost" (hotel: Week, group: Group) {
+  var roomy = hotel
+  for edit day in roomy.days { day.rooms = max(day.rooms, group.rooms) }
+
+  quote = Market(roomy).quote(group)
+  bill = bill_for(quote, roomy)
+  expect bill.on_group_nights + bill.on_either_side - bill.won_back - bill.cleaning_saved
+    == quote.displaced.cost
+  expect bill.on_either_side >= 0
+}
