@@ -32,7 +32,6 @@ html, body { background: var(--paper) }
 main { display: grid; grid-template-columns: minmax(0, 1fr); gap: 1.25rem }
 
 .panel {
-  --background: var(--card);
   display: grid;
   grid-template-columns: minmax(0, 1fr);
   gap: 1rem;
@@ -44,6 +43,7 @@ main { display: grid; grid-template-columns: minmax(0, 1fr); gap: 1.25rem }
 }
 
 .panel > * { margin: 0 }
+.panel tr { --row-background: var(--card) }
 .panel h2 { margin: 0; font: 600 1.35rem var(--font-heading) }
 .panel > header p { margin: 0.15rem 0 0; color: var(--muted-foreground) }
 

@@ -8,6 +8,7 @@ import ./views/changes { Changes }
 import ./views/charts { Charts }
 import ./views/counteroffers { Counteroffers }
 import ./views/dates { Dates }
+import ./views/forecast { Forecast }
 import ./views/request { Request }
 import ./views/verdict { Verdict }
 import ./views/workings { Workings }
@@ -44,6 +45,7 @@ view Page() {
           <Workings quote={quote} week={@week}/>
         </div>
       }
+      <Forecast sunday={@enquiry.sunday} week={edit @enquiry.week}/>
     </main>
     <tooltips.Tooltips delay={100ms}/>
   </div>

@@ -72,13 +72,14 @@ test "a group that's larger than the hotel gets no rate" {
 }
 
 test "a mistyped figure is marked, and then put back" {
-  typed = each("", "0", "-3", "2.5", "ten", "10000")
   tab = open_tab("/")
-  tab.type("Rooms", typed)
-  expect tab.count(css("input:invalid")) == 1
-  tab.focus("Their offer")
-  expect tab.value("Rooms") == "30"
-  expect tab.texts(css("#lowest-rate")) == ["$211.07"]
+  for typed in ["", "0", "-3", "2.5", "ten", "10000"] {
+    tab.type("Rooms", typed)
+    expect tab.count(css("input:invalid")) == 1
+    tab.focus("Their offer")
+    expect tab.value("Rooms") == "30"
+    expect tab.texts(css("#lowest-rate")) == ["$211.07"]
+  }
 }
 
 test "the charts show each night's guests, without the group and with it" {

@@ -1,0 +1,106 @@
+// The week's rooms, rates and demand, in a grid that works like a spreadsheet.
+import fields
+import extra/data_table
+import extra/data_table/grid
+import ../rules/bookings { Rooms, occupied }
+import ../rules/enquiries { Sunday }
+import ../rules/optimum { everyone }
+import ../rules/week { Day, Price, Week, Weekday, first_night }
+import ./words { day_and_date, money }
+
+// The grid edits fields by name, so each length of stay has its own. They're optional so that a
+// cell can be cleared, or pasted from a blank one, which means no guests.
+data Row {
+  weekday: Weekday,
+  rooms: Rooms,
+  rate: Price,
+  one: Rooms?,
+  two: Rooms?,
+  three: Rooms?,
+  four: Rooms?,
+  five: Rooms?,
+  six: Rooms?,
+  seven: Rooms?,
+  wanted: Int,
+}
+
+pub Row is fields.Fields
+
+const length_fields = ["one", "two", "three", "four", "five", "six", "seven"]
+
+fn rows_of(week: Week) -> List<Row> {
+  demand = everyone(week.stays())
+  List.filled_by(7, weekday => {
+    Day { rooms, rate, arrivals } = week.days[weekday]
+    [one, two, three, four, five, six, seven] = arrivals
+    wanted = occupied(demand, first_night + weekday)
+    Row { weekday, rooms, rate, one, two, three, four, five, six, seven, wanted }
+  })
+}
+
+fn Row.day(self) -> Day {
+  entered = [@one, @two, @three, @four, @five, @six, @seven]
+  var day = Day { rooms: @rooms, rate: @rate, arrivals: [0; 7] }
+  for i, count in entered { day.arrivals[i] = count else 0 }
+  day
+}
+
+fn columns() -> List<data_table.Column> {
+  lengths = List.filled_by(7, i => {
+    data_table.column(
+      length_fields[i],
+      (i + 1).with_noun("night", "nights"),
+      sortable: false,
+      width: 76,
+    )
+  })
+
+  [
+    data_table.column("weekday", "Day", sortable: false, width: 110),
+    data_table.column("rooms", "Capacity", sortable: false, width: 84),
+    data_table.column("rate", "Rate", sortable: false, width: 90),
+  ]
+    + lengths
+    + [data_table.column("wanted", "Demand", sortable: false, width: 110)]
+}
+
+pub view Forecast(sunday: Sunday, edit week: Week) {
+  live table = data_table.table(rows_of(@week), row => "{row.weekday}", columns(), is_paged: false)
+  live cursor = grid.cursor(
+    @table,
+    can_edit: (_, field) => field is not "weekday" | "wanted",
+    on.edit: for change in value { @week.days[change.after.weekday] = change.after.day() },
+  )
+
+  live busiest = max(1, @week.days.map(day => day.arrivals.max() else 0).max() else 0)
+
+  <section id="forecast" class="panel" aria-labelledby="forecast-title">
+    <header>
+      <h2 id="forecast-title">"Your week, before the group"</h2>
+      <p>
+        "Enter each night's capacity and rate, and the rooms that guests will want, by the day they arrive and how long they stay. Select a cell and type, double-click it, or paste from a spreadsheet."
+      </p>
+    </header>
+    <grid.Grid table={@table} cursor={@cursor} label="The week's forecast" class="pin-first">
+      view cell(row, field) {
+        match field {
+          "weekday" => <b>{day_and_date(sunday, first_night + row.weekday)}</b>
+          "rooms" => "{row.rooms.with_commas()}"
+          "rate" => "{money(row.rate.units)}"
+          "wanted" => <span class="wanted" class.over={row.wanted > row.rooms}>
+            {row.wanted.with_commas()}
+          </span>
+          else => {
+            count = row.day().arrivals[length_fields.find(field) else panic("unknown column")]
+            <span class="arrivals" class.none={count == 0} style.--share={count * 100 / @busiest}>
+              {count.with_commas()}
+            </span>
+          }
+        }
+      }
+    </grid.Grid>
+    <small class="muted">
+      "Demand is everyone who wants that night, whenever they arrive, and is red if they won't all fit. The weeks before and after are taken to be like this one, so last Saturday's guests may still be here on Monday."
+    </small>
+  </section>
+}

@@ -1,0 +1,73 @@
+import test_tabs { BrowserTab, css, open_tab }
+
+with test_tabs
+
+// The grid gives each cell an id that ends in its row and its column.
+fn cell(row: Int, column: Int) -> Text { css(`#forecast td[id$="-` + "{row}-{column}" + `"]`) }
+
+fn column_texts(tab: BrowserTab, column: Int) -> List<Text> {
+  tab.texts(css("#forecast td[id]:nth-child({column + 1})"))
+}
+
+fn enter(tab: BrowserTab, row: Int, column: Int, text: Str) {
+  tab.double_click(cell(row, column))
+  tab.type(css("#forecast td input"), text)
+  tab.press("enter")
+}
+
+test "the grid shows the week, and each night's demand" {
+  tab = open_tab("/")
+  expect column_texts(tab, 2) == ["$129", "$189", "$239", "$219", "$169", "$149", "$179"]
+  expect column_texts(tab, 5) == ["9", "33", "7", "3", "10", "6", "2"]
+  expect column_texts(tab, 10) == ["67", "110", "117", "114", "83", "88", "104"]
+}
+
+test "a change to a night's capacity or rate changes the answer" {
+  tab = open_tab("/")
+  tab.type("Nights", "1")
+  tab.type("Rooms", "5")
+
+  // Two one-night stays of 203 are lost, and each room costs 36 and brings in 21 from meals.
+  expect tab.texts(css("#lowest-rate")) == ["$96.20"]
+  enter(tab, 2, 2, "249.50")
+  expect tab.texts(css("#lowest-rate")) == ["$100.40"]
+  enter(tab, 2, 1, "122")
+  expect tab.texts(css("#lowest-rate")) == ["$15.00"]
+  enter(tab, 2, 1, "116")
+  expect tab.texts(css("#forecast .over")) == ["117"]
+}
+
+test "a block from a spreadsheet is pasted in, and its blank cells mean no guests" {
+  tab = open_tab("/")
+  tab.click(cell(0, 3))
+  tab.paste(css("#forecast [role=grid]"), "1\t2\t3\t4\t5\t6\t7\n\t\t\t\t\t\t20\n")
+  expect tab.texts(css("#forecast .arrivals"))[..14].join(" ") == "1 2 3 4 5 6 7 0 0 0 0 0 0 20"
+
+  // Sunday has its own 28, last Monday's 20, and 18 from Thursday, Friday and Saturday.
+  expect column_texts(tab, 10)[0] == "66"
+}
+
+test "Delete clears a cell's guests" {
+  tab = open_tab("/")
+  tab.click(cell(2, 3))
+  tab.press("delete")
+  expect column_texts(tab, 10)[2] == "111"
+}
+
+test "a figure that makes no sense is refused, with a reason" {
+  tab = open_tab("/")
+  enter(tab, 2, 3, "-4")
+  expect tab.has_text(css("#forecast"), "Enter a whole number from 0 to 9,999.")
+  tab.press("escape")
+  expect column_texts(tab, 3)[2] == "6"
+  expect tab.texts(css("#lowest-rate")) == ["$211.07"]
+}
+
+test "typing goes into the cell that was clicked, when the grid is half off the screen" {
+  tab = open_tab("/")
+  tab.resize(1360, 900)
+  tab.click(cell(2, 3))
+  tab.press("5")
+  tab.press("enter")
+  expect column_texts(tab, 3) == ["12", "10", "5", "4", "8", "12", "34"]
+}
