@@ -67,6 +67,8 @@ pub type Displacement {
 
 pub fn Displacement.lost_stays(self) -> Int { @lost.sum(it => it.count) }
 
+pub fn Displacement.gained_stays(self) -> Int { @gained.sum(it => it.count) }
+
 pub fn Displacement.lost_nights(self) -> Int { @lost.sum(it => it.count * it.stay.nights) }
 
 // The lost room nights that fall before the group comes or after it leaves.

@@ -32,6 +32,19 @@ pub fn Cleaning.for_stay(self, nights: Nights) -> Cents {
 
 pub fn Week.rate_on(self, night: Int) -> Cents { @days[night.floor_mod(7)].rate.units }
 
+// The number of rooms, if it's the same every night.
+pub fn Week.usual_rooms(self) -> Rooms? {
+  if @days.all(day => day.rooms == @days[0].rooms) { @days[0].rooms } else { none }
+}
+
+pub fn Week.set_rooms(edit self, rooms: Rooms) {
+  for edit day in @days { day.rooms = rooms }
+}
+
+pub fn Week.clear_demand(edit self) {
+  for edit day in @days { day.arrivals = [0; 7] }
+}
+
 // What one room brings in over the nights `from..to`.
 pub fn Week.revenue(self, from: Int, to: Int) -> Cents {
   claim result == range_list(from, to).sum(night => @rate_on(night))

@@ -20,3 +20,7 @@ section :global(td:not(:first-child)) { position: relative; border-inline-start:
 /* A press on a cell gives the grid the focus. If the page then scrolled to show all of it, other
    rows would slide under the pointer and be selected, and typing would change the wrong day. */
 section :global([role="grid"]) { scroll-margin-block: -20rem }
+
+.every-night { display: flex; gap: 0.6rem; align-items: center }
+.every-night input { width: 5rem }
+.segmented { flex-wrap: wrap }

@@ -4,6 +4,7 @@ import extra/data_table
 import extra/data_table/grid
 import ../rules/bookings { Rooms, occupied }
 import ../rules/enquiries { Sunday }
+import ../rules/examples { Example }
 import ../rules/optimum { everyone }
 import ../rules/week { Day, Price, Week, Weekday, first_night }
 import ./words { day_and_date, money }
@@ -81,6 +82,7 @@ pub view Forecast(sunday: Sunday, edit week: Week) {
         "Enter each night's capacity and rate, and the rooms that guests will want, by the day they arrive and how long they stay. Select a cell and type, double-click it, or paste from a spreadsheet."
       </p>
     </header>
+    <Shortcuts week={edit @week}/>
     <grid.Grid table={@table} cursor={@cursor} label="The week's forecast" class="pin-first">
       view cell(row, field) {
         match field {
@@ -103,4 +105,31 @@ pub view Forecast(sunday: Sunday, edit week: Week) {
       "Demand is everyone who wants that night, whenever they arrive, and is red if they won't all fit. The weeks before and after are taken to be like this one, so last Saturday's guests may still be here on Monday."
     </small>
   </section>
+}
+
+// Controls that change the whole week at once.
+view Shortcuts(edit week: Week) {
+  <div class="row">
+    <label class="every-night">
+      "Capacity every night"
+      <input
+        inputmode="numeric"
+        placeholder="Varies"
+        value={@week.usual_rooms()}
+        on.change={if value is some(rooms) { @week.set_rooms(rooms) }}
+      />
+    </label>
+    <button class="ghost small" on.click={@week.clear_demand()}>"Clear demand"</button>
+    <div class="segmented end" role="group" aria-label="Example weeks">
+      for example in Example.all {
+        <button
+          class="small"
+          aria-pressed={@week.days == example.days()}
+          on.click={@week.days = example.days()}
+        >
+          {example.label}
+        </button>
+      }
+    </div>
+  </div>
 }

@@ -71,3 +71,54 @@ test "typing goes into the cell that was clicked, when the grid is half off the 
   tab.press("enter")
   expect column_texts(tab, 3) == ["12", "10", "5", "4", "8", "12", "34"]
 }
+
+test "one field sets every night's capacity" {
+  tab = open_tab("/")
+  enter(tab, 2, 1, "100")
+  expect tab.value("Capacity every night") == ""
+
+  tab.type("Capacity every night", "147")
+  tab.press("enter")
+  expect column_texts(tab, 1).all(it => it == "147")
+  expect tab.texts(css("#lowest-rate")) == ["$8.00"]
+
+  tab.type("Capacity every night", "0")
+  tab.press("enter")
+  expect tab.texts(css("#dates strong")).all(it => it == "No room")
+}
+
+test "clearing the demand leaves the rates, and an empty hotel" {
+  tab = open_tab("/")
+  tab.click("Clear demand")
+  expect tab.texts(css("#without .counts b")) == ["0", "0", "0", "0", "0", "0", "0"]
+  expect tab.texts(css("#with .counts b")) == ["0", "0", "30", "30", "0", "0", "0"]
+  expect column_texts(tab, 2)[0] == "$129"
+}
+
+test "guests who were being turned away are shown taking a freed night" {
+  tab = open_tab("/")
+  tab.type("Arriving", "2027-02-09")
+  tab.click("Clear demand")
+  enter(tab, 1, 3, "10")
+  enter(tab, 1, 5, "120")
+
+  // Thirty stays of 567 go, and ten one-night stays of 153 take some of their Mondays.
+  expect tab.texts(css("#changes tbody td")).chunks(4).map(it => it.join(" | ")) == [
+    "Mon, Feb 8 | Mon Tue Wed | 30 lost | −$17,010.00",
+    "Mon, Feb 8 | Mon | 10 gained | $1,530.00",
+  ]
+  expect tab.texts(css("#workings dd"))[..5]
+    == ["$13,740.00", "$5,670.00", "−$1,890.00", "−$2,040.00", "$15,480.00"]
+  expect tab.attribute(css("#with .gained"), "data-tip") == "Now fit: 10 rooms for 1 night, Mon"
+  expect tab.texts(css("#with .counts b"))[1] == "100"
+  expect tab.has_text(css("#summary"), "The nights that they free let 10 other stays in.")
+}
+
+test "an example replaces the week, and leaves the group as it was" {
+  tab = open_tab("/")
+  tab.type("Rooms", "12")
+  tab.click("Weekend resort")
+  expect tab.texts(css("#forecast [aria-pressed=true]")) == ["Weekend resort"]
+  expect column_texts(tab, 2)[6] == "$329"
+  expect tab.has_text(css("#summary"), "Holding 12 rooms for Tue–Wed displaces nobody.")
+}

@@ -71,7 +71,13 @@ fn summary(displaced: Displacement) -> Text {
     "with {outside.with_commas()} on either side of the group's dates"
   }
 
-  "{request} displaces {stays}. That's {nights} lost, {where_lost}."
+  "{request} displaces {stays}. That's {nights} lost, {where_lost}.{consolation(displaced)}"
+}
+
+fn consolation(displaced: Displacement) -> Text {
+  gained = displaced.gained_stays()
+  if gained == 0 { return "" }
+  " The nights that they free let {gained.with_noun("other stay", "other stays")} in."
 }
 
 fn refusal(enquiry: Enquiry, no_room: NoRoom) -> Text {
