@@ -26,8 +26,33 @@ html, body { background: var(--paper) }
   padding: 1.5rem 2rem 3rem;
 }
 
-.masthead { grid-column: 1 / -1 }
-.masthead h1 { font-size: 2rem }
+.masthead {
+  display: flex;
+  flex-wrap: wrap;
+  grid-column: 1 / -1;
+  gap: 0.75rem 2rem;
+  align-items: center;
+  justify-content: space-between;
+}
+
+.masthead h1 { font-size: clamp(1.7rem, 5vw, 2.1rem) }
+
+aside { display: grid; gap: 1.25rem }
+
+.dock {
+  display: flex;
+  align-items: center;
+  padding: 0.5rem 0.5rem 0.5rem 1rem;
+  border: 1px solid var(--border);
+  border-radius: 14px;
+  background: var(--card);
+}
+
+.dock p { display: grid; flex: 1; margin: 0; line-height: 1.25 }
+.dock small { color: var(--muted-foreground) }
+.dock strong { font: 600 1.35rem var(--font-heading); font-variant-numeric: lining-nums }
+
+main > footer { max-width: 46rem; color: var(--muted-foreground); font-size: 0.85rem }
 
 main { display: grid; grid-template-columns: minmax(0, 1fr); gap: 1.25rem }
 
@@ -51,6 +76,19 @@ main { display: grid; grid-template-columns: minmax(0, 1fr); gap: 1.25rem }
 .two-panels > :first-child { flex: 3 1 30rem; min-width: 0 }
 .two-panels > :last-child { flex: 2 1 20rem; min-width: 0 }
 
+@media (width > 60rem) and (height > 40rem) {
+  aside { position: sticky; top: 1rem }
+}
+
 @media (max-width: 60rem) {
-  .page { grid-template-columns: minmax(0, 1fr); padding: 1rem }
+  html { scroll-padding-bottom: 4.5rem }
+  .page { grid-template-columns: minmax(0, 1fr); padding: 1rem 1rem 5rem }
+  .panel { padding: 1rem }
+  .dock { position: fixed; inset: auto 0 0; z-index: 10; border-width: 1px 0 0; border-radius: 0 }
+}
+
+@media print {
+  .dock, .masthead a { display: none }
+  .panel { break-inside: avoid }
+  .page { print-color-adjust: exact }
 }

@@ -1,38 +1,66 @@
+import icons { Icon }
 import locale
+import storage
 import time
 import widgets/tooltips
 import ./rules/alternatives
+import ./rules/enquiries { Enquiry }
 import ./rules/examples
-import ./rules/quotes { Market }
+import ./rules/quotes { Answer, Market }
 import ./views/changes { Changes }
 import ./views/charts { Charts }
 import ./views/counteroffers { Counteroffers }
 import ./views/dates { Dates }
 import ./views/forecast { Forecast }
 import ./views/request { Request }
+import ./views/undo_buttons { UndoButtons }
 import ./views/verdict { Verdict }
+import ./views/words { exact_money }
 import ./views/workings { Workings }
 
-fn today() -> time.Date { locale.local_date(Clock.now()) else time.date(Clock.now()) }
-
+// Keeps the enquiry in the browser, and the same in every tab.
 view Page() {
-  var enquiry = examples.first_enquiry(today())
+  var example = examples.first_enquiry(locale.local_date(Clock.now()) else time.date(Clock.now()))
+  var outside_changes = 0
+  live saved = storage.slot("enquiry", @example, on.outside_change: @outside_changes += 1)
+
+  if @saved.is_unreadable {
+    <p class="alert warning" role="alert">
+      "What was saved here couldn't be read, so this is the example again."
+    </p>
+  }
+
+  // Another tab's change starts the calculator over, so that Undo here can't erase it.
+  <Calculator
+    key={@outside_changes}
+    first={@saved.value}
+    on.change={if value != @saved.value { @saved.set(value) }}
+  />
+  <tooltips.Tooltips delay={100ms}/>
+}
+
+view Calculator(first: Enquiry, on.change: Enquiry) {
+  var enquiry = first
 
   // The week and the group have live values of their own, so that nothing else plans them again.
   live week = @enquiry.week
-  live market = Market(@week)
   live group = @enquiry.group
+  live market = Market(@week)
   live answer = @market.answer(@group)
   live dates = alternatives.dates(@market, @group)
 
+  task report_changes {
+    restart on @enquiry
+
+    on.change(@enquiry)
+  }
+
   <div class="page">
-    <header class="masthead">
-      <hgroup>
-        <h1>"Is the Group Worth It?"</h1>
-        <p>"The lowest rate to quote, once you've counted the guests that you'd turn away."</p>
-      </hgroup>
-    </header>
-    <Request enquiry={edit @enquiry}/>
+    <Masthead/>
+    <aside>
+      <Request enquiry={edit @enquiry}/>
+      <Dock answer={@answer}><UndoButtons enquiry={edit @enquiry}/></Dock>
+    </aside>
     <main>
       <Verdict enquiry={@enquiry} answer={@answer}>
         <Counteroffers enquiry={edit @enquiry} market={@market} options={@dates}/>
@@ -46,7 +74,32 @@ view Page() {
         </div>
       }
       <Forecast sunday={@enquiry.sunday} week={edit @enquiry.week}/>
+      <footer>
+        "The rate is where you break even, so quote above it. It takes your forecast as certain, and assumes that you can choose which stays to accept, as with minimum stays and closed arrivals. Your figures stay in this browser."
+      </footer>
     </main>
-    <tooltips.Tooltips delay={100ms}/>
+  </div>
+}
+
+view Masthead() {
+  <header class="masthead">
+    <hgroup>
+      <h1>"Is the Group Worth It?"</h1>
+      <p>"The lowest rate to quote, once you've counted the guests that you'd turn away."</p>
+    </hgroup>
+    <a class="button primary" href="#forecast"><Icon name={icons.table_2}/>"Enter your own week"</a>
+  </header>
+}
+
+// This stays in sight, so that the rate can be watched while the forecast is changed.
+view Dock(answer: Answer, children: view()) {
+  <div class="dock">
+    <p role="status">
+      <small>"Lowest rate "</small>
+      <strong>
+        if answer is :quoted(quote) { {exact_money(quote.lowest_rate)} } else { "No room" }
+      </strong>
+    </p>
+    children()
   </div>
 }

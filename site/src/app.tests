@@ -5,7 +5,7 @@
 //
 //     1 × Mon–Tue  370     6 × Tue      203     7 × Tue–Thu  547
 //     5 × Mon–Wed  567     8 × Tue–Wed  400     4 × Wed      183     In all, $12,184.
-import test_tabs { css, open_tab }
+import test_tabs { css, open_tab, wait }
 
 with test_tabs
 
@@ -192,4 +192,38 @@ test "with no offer, the cheapest date is suggested" {
   tab.type("Arriving", "2027-02-09")
   tab.type("Their offer", "")
   expect tab.texts(css("#counteroffers button")) == ["Quote $8 or more if they arrive Thu, Feb 11"]
+}
+
+test "what was entered is still there after a reload" {
+  tab = open_tab("/")
+  tab.type("Arriving", "2027-02-11")
+  tab.type("Their offer", "")
+  tab.click("Weekend resort")
+  rate = tab.texts(css("#lowest-rate"))
+
+  tab.reload()
+  expect (tab.value("Arriving"), tab.value("Their offer")) == ("2027-02-11", "")
+  expect tab.texts(css("#forecast [aria-pressed=true]")) == ["Weekend resort"]
+  expect tab.texts(css("#lowest-rate")) == rate
+}
+
+test "two tabs keep each other's changes, and neither can undo the other's" {
+  (first, second) = (open_tab("/"), open_tab("/"))
+  first.type("Rooms", "15")
+  wait(1s)
+  second.type("Meal spend", "100")
+  wait(1s)
+  expect (first.value("Rooms"), first.value("Meal spend")) == ("15", "100.00")
+  expect second.texts(css("#lowest-rate")) == ["$132.90"]
+  expect first.is_disabled("Undo")
+}
+
+test "a saved enquiry that breaks a rule is set aside, with a warning" {
+  tab = open_tab("/")
+  tab.type("Rooms", "15")
+  saved = tab.stored(:local, "enquiry") else panic("nothing was saved")
+  tab.store(:local, "enquiry", saved.replace(`"nights":2`, `"nights":99`))
+  tab.reload()
+  expect tab.has_text(css(".alert"), "couldn't be read")
+  expect tab.texts(css("#lowest-rate")) == ["$211.07"]
 }

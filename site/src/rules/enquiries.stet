@@ -1,4 +1,5 @@
 // Everything that a revenue manager enters, and the dates that it's about.
+import json { Json }
 import time { Date }
 import ./bookings { Cents }
 import ./quotes { Group }
@@ -9,6 +10,7 @@ pub type Sunday = Date where it.weekday() == 7 and 1 <= it.year <= 9998
 
 // `offer` is the rate that the group has asked for, if it has named one.
 pub data Enquiry { sunday: Sunday, week: Week, group: Group, offer: Price? }
+pub Enquiry is Json
 
 pub fn sunday_of(date: Date) -> Sunday? { Sunday.of(try date.plus_days(-(date.weekday() % 7))) }
 

@@ -2,7 +2,7 @@
 import ../rules/enquiries { Enquiry }
 
 pub view Request(edit enquiry: Enquiry) {
-  <aside class="request">
+  <div class="request">
     <fieldset>
       <legend>"The group"</legend>
       <label>"Rooms" <input inputmode="numeric" value={edit @enquiry.group.rooms}/></label>
@@ -12,6 +12,14 @@ pub view Request(edit enquiry: Enquiry) {
           for nights in 1..=7 { <option value={nights}>"{nights}"</option> }
         </select>
       </label>
+      <input
+        class="whole-row"
+        type="range"
+        aria-label="Size of the group"
+        min="1"
+        max={max(1, @enquiry.week.days.map(day => day.rooms).max() else 0)}
+        value={edit @enquiry.group.rooms}
+      />
       <label class="whole-row">
         "Arriving"
         <input type="date" value={@enquiry.arrival()} on.change={@enquiry.arrive_on(value)}/>
@@ -81,5 +89,5 @@ pub view Request(edit enquiry: Enquiry) {
         </span>
       </label>
     </fieldset>
-  </aside>
+  </div>
 }
