@@ -4,7 +4,7 @@
 
 :root {
   --font-heading: "Iowan Old Style", "Palatino Linotype", Palatino, Georgia, "Liberation Serif", serif;
-  --paper: light-dark(#f7f3ec, #141719);
+  --paper: light-dark(#f7f3ec, #110f0d);
   --ink: light-dark(#14323b, #1b3b45);
 
   /* These four mean the same thing everywhere on the page. */

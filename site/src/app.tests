@@ -143,7 +143,7 @@ test "the workings add up to the rate" {
     "Cleaning the group's rooms: $1,740.00",
     "Profit on their meals: −$1,260.00",
     "Their rooms must bring in: $12,664.00",
-    "Over 60 room nights, rounded up: $211.07",
+    "Spread over 60 room nights: $211.07",
   ]
 
   tab.type("Meal spend", "1000")
@@ -198,12 +198,12 @@ test "what was entered is still there after a reload" {
   tab = open_tab("/")
   tab.type("Arriving", "2027-02-11")
   tab.type("Their offer", "")
-  tab.click("Weekend resort")
+  tab.click("Resort")
   rate = tab.texts(css("#lowest-rate"))
 
   tab.reload()
   expect (tab.value("Arriving"), tab.value("Their offer")) == ("2027-02-11", "")
-  expect tab.texts(css("#forecast [aria-pressed=true]")) == ["Weekend resort"]
+  expect tab.texts(css("#forecast [aria-pressed=true]")) == ["Resort"]
   expect tab.texts(css("#lowest-rate")) == rate
 }
 
@@ -226,4 +226,9 @@ test "a saved enquiry that breaks a rule is set aside, with a warning" {
   tab.reload()
   expect tab.has_text(css(".alert"), "couldn't be read")
   expect tab.texts(css("#lowest-rate")) == ["$211.07"]
+}
+
+test "random use never breaks the page" {
+  set_time_limit(120s)
+  open_tab("/").run_random_steps(60)
 }

@@ -76,6 +76,11 @@ pub fn Displacement.lost_nights_either_side(self) -> Int {
   @lost.sum(it => it.count * (it.stay.nights - @block.nights_shared_with(it.stay)))
 }
 
+// Whether any stay is lost without sharing a night with the group.
+pub fn Displacement.has_knock_on(self) -> Bool {
+  @lost.any(it => it.count > 0 and @block.nights_shared_with(it.stay) == 0)
+}
+
 pub spec fn fits_beside(plan: [Booking], block: Block, rooms: [Rooms]) -> Bool {
   every night in 0..rooms.size {
     rooms_taken(plan, night) + block.rooms_on(night) <= rooms[night]

@@ -82,3 +82,13 @@ test "the search copes with the largest figures" {
   (hotel.cleaning.nightly, hotel.cleaning.checkout) = (50_000, 50_000)
   expect displace(hotel, saturday, 7, 9999).cost == 0
 }
+
+test "a stay that never meets the group can make way for a better use of a freed night" {
+  hotel = week_with([(monday, 2, 10), (sunday, 1, 10), (sunday, 2, 10)])
+  found = displace(hotel, tuesday, 1, 1)
+  expect listed(found.lost) == [(sunday, 1, 1), (monday, 2, 1)]
+  expect listed(found.gained) == [(sunday, 2, 1)]
+  expect found.cost == 65_00 + 285_00 - 165_00
+  expect found.has_knock_on()
+  expect not displace(week_with([(monday, 2, 10)]), tuesday, 1, 1).has_knock_on()
+}

@@ -6,8 +6,8 @@ import ./week { Cleaning, Day, Week }
 
 pub table Example | label: Str {
   city            | "City hotel"
-  resort          | "Weekend resort"
-  conference      | "Sold-out conference"
+  resort          | "Resort"
+  conference      | "Conference"
 }
 
 pub fn Example.days(self) -> [Day; 7] {

@@ -1,4 +1,4 @@
-.nights { --color: var(--lost); display: inline-flex; gap: 2px; vertical-align: middle }
+.nights { --color: var(--lost); display: inline-flex; flex-wrap: wrap; gap: 2px; vertical-align: middle }
 .nights.gained { --color: var(--gained) }
 
 .nights span {
@@ -22,3 +22,9 @@
 /* These two columns sort as numbers, but read as words. */
 section :global(:is(th, td):nth-child(-n + 2)) { text-align: start }
 section :global(th:nth-child(-n + 2) button) { flex-direction: row; justify-content: start }
+
+/* On a phone a long stay's nights wrap, so that its profit isn't pushed out of sight. */
+@media (max-width: 42rem) {
+  section :global(:is(th, td)) { padding-inline: 0.25rem; font-size: 0.8rem }
+  .nights span { min-width: 1.8rem; font-size: 0.68rem }
+}

@@ -54,6 +54,11 @@ pub view Changes(sunday: Sunday, displaced: Displacement) {
           }
         }
       </data_table.Table>
+      if displaced.has_knock_on() {
+        <small class="muted">
+          "Some lost stays never meet the group. They make way for better ones that can use the nights it frees."
+        </small>
+      }
       if @table.page_count > 1 { <data_table.Footer table={@table}/> }
     }
   </section>

@@ -52,7 +52,7 @@ ol b { font-weight: 500 }
 .nights-6, .nights-7 { --depth: 92% }
 
 svg * { vector-effect: non-scaling-stroke }
-.capacity { fill: var(--secondary) }
+.capacity { --color: var(--secondary); fill: var(--color) }
 .ribbon { fill: var(--color); stroke: var(--card); stroke-width: 0.75; transition: opacity 0.15s }
 svg:has(.ribbon:hover) .ribbon:not(:hover) { opacity: 0.4 }
 

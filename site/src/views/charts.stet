@@ -46,10 +46,11 @@ pub view Charts(sunday: Sunday, outlook: Outlook, answer: Answer) {
       }
     </div>
     <ul class="key">
-      <li><i class="kept"></i>"Guests who come either way"</li>
+      <li><i class="kept"></i>"Guests either way"</li>
       <li><i class="lost"></i>"Displaced"</li>
       <li><i class="group"></i>"The group"</li>
-      <li><i class="emptied"></i>"Left empty by a displaced stay"</li>
+      <li><i class="capacity"></i>"Empty"</li>
+      <li><i class="emptied"></i>"Left empty by the displaced"</li>
       <li><i class="gained"></i>"Guests who now fit"</li>
     </ul>
   </section>

@@ -1,6 +1,10 @@
 .row { --gap: 0.5rem; margin-top: 0.25rem }
 
 button {
+  height: auto;
+  padding-block: 0.25rem;
+  white-space: normal;
+  text-align: start;
   border: 1px solid #ffffff55;
   border-radius: 2rem;
   background: #ffffff12;

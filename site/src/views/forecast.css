@@ -2,6 +2,7 @@ b { font-weight: 600 }
 .wanted { color: var(--muted-foreground) }
 .over { color: var(--destructive); font-weight: 600 }
 
+section :global(:is(th, td)) { padding-inline: 0.5rem }
 section :global(:is(th, td):first-child) { text-align: start }
 section :global(td:not(:first-child)) { position: relative; border-inline-start: 1px solid var(--border) }
 
@@ -22,5 +23,6 @@ section :global(td:not(:first-child)) { position: relative; border-inline-start:
 section :global([role="grid"]) { scroll-margin-block: -20rem }
 
 .every-night { display: flex; gap: 0.6rem; align-items: center }
+.row { align-items: center }
+.row > * { align-self: center; margin-block: 0 }
 .every-night input { width: 5rem }
-.segmented { flex-wrap: wrap }

@@ -52,17 +52,17 @@ fn columns() -> List<data_table.Column> {
       length_fields[i],
       (i + 1).with_noun("night", "nights"),
       sortable: false,
-      width: 76,
+      width: 68,
     )
   })
 
   [
-    data_table.column("weekday", "Day", sortable: false, width: 110),
-    data_table.column("rooms", "Capacity", sortable: false, width: 84),
-    data_table.column("rate", "Rate", sortable: false, width: 90),
+    data_table.column("weekday", "Day", sortable: false, width: 104),
+    data_table.column("rooms", "Capacity", sortable: false, width: 76),
+    data_table.column("rate", "Rate", sortable: false, width: 84),
   ]
     + lengths
-    + [data_table.column("wanted", "Demand", sortable: false, width: 110)]
+    + [data_table.column("wanted", "Demand", sortable: false, width: 76)]
 }
 
 pub view Forecast(sunday: Sunday, edit week: Week) {
@@ -75,6 +75,13 @@ pub view Forecast(sunday: Sunday, edit week: Week) {
 
   live busiest = max(1, @week.days.map(day => day.arrivals.max() else 0).max() else 0)
 
+  // A phone has no keys to start typing with, so there a tap is enough.
+  fn edit_on_touch() {
+    // The grid takes a tap for the start of a drag, and would drop the entry at the next touch.
+    @cursor.end_drag()
+    if Window.matches_media("(pointer: coarse)") and @cursor.editing is none { _ = @cursor.begin() }
+  }
+
   <section id="forecast" class="panel" aria-labelledby="forecast-title">
     <header>
       <h2 id="forecast-title">"Your week, before the group"</h2>
@@ -83,7 +90,13 @@ pub view Forecast(sunday: Sunday, edit week: Week) {
       </p>
     </header>
     <Shortcuts week={edit @week}/>
-    <grid.Grid table={@table} cursor={@cursor} label="The week's forecast" class="pin-first">
+    <grid.Grid
+      table={@table}
+      cursor={@cursor}
+      label="The week's forecast"
+      class="pin-first"
+      on.mouseup={edit_on_touch()}
+    >
       view cell(row, field) {
         match field {
           "weekday" => <b>{day_and_date(sunday, first_night + row.weekday)}</b>
@@ -119,17 +132,20 @@ view Shortcuts(edit week: Week) {
         on.change={if value is some(rooms) { @week.set_rooms(rooms) }}
       />
     </label>
-    <button class="ghost small" on.click={@week.clear_demand()}>"Clear demand"</button>
-    <div class="segmented end" role="group" aria-label="Example weeks">
-      for example in Example.all {
-        <button
-          class="small"
-          aria-pressed={@week.days == example.days()}
-          on.click={@week.days = example.days()}
-        >
-          {example.label}
-        </button>
-      }
+    <button class="small" on.click={@week.clear_demand()}>"Clear demand"</button>
+    <div class="row end" role="group" aria-label="Example weeks">
+      <small class="muted">"Examples"</small>
+      <div class="segmented">
+        for example in Example.all {
+          <button
+            class="small"
+            aria-pressed={@week.days == example.days()}
+            on.click={@week.days = example.days()}
+          >
+            {example.label}
+          </button>
+        }
+      </div>
     </div>
   </div>
 }

@@ -1,4 +1,4 @@
-import test_tabs { BrowserTab, css, open_tab }
+import test_tabs { BrowserTab, css, open_blank_tab, open_tab }
 
 with test_tabs
 
@@ -117,8 +117,35 @@ test "guests who were being turned away are shown taking a freed night" {
 test "an example replaces the week, and leaves the group as it was" {
   tab = open_tab("/")
   tab.type("Rooms", "12")
-  tab.click("Weekend resort")
-  expect tab.texts(css("#forecast [aria-pressed=true]")) == ["Weekend resort"]
+  tab.click("Resort")
+  expect tab.texts(css("#forecast [aria-pressed=true]")) == ["Resort"]
   expect column_texts(tab, 2)[6] == "$329"
   expect tab.has_text(css("#summary"), "Holding 12 rooms for Tue–Wed displaces nobody.")
+}
+
+test "on a phone, the page fits and a tap edits a cell" {
+  tab = open_blank_tab()
+  tab.add_touch_screen()
+  tab.resize(390, 800)
+  tab.visit("/")
+  expect not tab.overflows_horizontally(css("html"))
+  expect not tab.overflows_horizontally(css("#forecast"))
+
+  tab.tap(cell(2, 1))
+  tab.type(css("#forecast td input"), "125")
+  tab.tap(cell(1, 1))
+  expect column_texts(tab, 1)[2] == "125"
+  expect tab.value(css("#forecast td input")) == "120"
+}
+
+test "a week that's sold out on every night keeps within its rooms" {
+  tab = open_tab("/")
+  tab.click(cell(0, 3))
+  tab.paste(css("#forecast [role=grid]"), "9\t12\t17\t14\t9\t4\t3\n".repeat(7))
+  for rooms in ["45", "90", "120"] {
+    tab.type("Rooms", rooms)
+    expect tab.texts(css(".counts b")).all(it => (it.to_int() else 999) <= 120)
+  }
+
+  expect tab.texts(css("#forecast .over")) == List.filled(7, "230")
 }

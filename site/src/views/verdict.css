@@ -9,6 +9,10 @@
   color: #f6f1e7;
 }
 
+@media (max-width: 42rem) {
+  .verdict { padding: 1.1rem }
+}
+
 .rate { display: grid; min-width: 14rem }
 .rate span { color: #b9cbd0 }
 

@@ -24,11 +24,7 @@ pub view Workings(quote: Quote, week: Week) {
       <Line label="Their rooms must bring in" amount={quote.needed()} class="total"/>
       <div class="answer">
         <dt>
-          if quote.needed() < 0 {
-            "Their meals cover it all"
-          } else {
-            "Over {room_nights}, rounded up"
-          }
+          if quote.needed() < 0 { "Their meals cover it all" } else { "Spread over {room_nights}" }
         </dt>
         <dd>{exact_money(quote.lowest_rate)}</dd>
       </div>
