@@ -1,12 +1,57 @@
-# Is the Group Worth It
+# Is the Group Worth It?
 
-A web page, written in Stet. Its tests and `stet run` need Node 22.15 or later.
+A calculator for a hotel's revenue manager. It finds the lowest rate worth quoting a group, after counting the other guests that it would displace, including their nights on either side. It runs in the browser, with no server.
 
-    stet run --watch    # serves it at http://127.0.0.1:8080, and shows each change that you save
-    stet test           # checks the code and runs its tests
+It's written in Stet, whose pages are experimental. It has only been tried in Chromium.
+
+    stet run --watch    # serves it at http://127.0.0.1:8080
+    stet test           # runs the tests, which need Node 22.15 or later, and Chromium
+    stet prove          # proves the claims
     stet release        # writes the site to site/dist
 
-- site/ is the page. There, src/app.stet is its code, src/app.tests has its tests, index.html has its title and style.css has its styles.
-- `stet new src server` adds a server, if you need one. `stet run --watch` then serves the app at http://127.0.0.1:8081, and the release is out/main.
-- package.stet limits what the page can access.
-- AGENTS.md has instructions for coding agents. `stet doc first page` prints the guide to the language and to pages.
+## Using it
+
+1. **Enter the group:** its rooms, its dates, its meals and any rate that it has offered.
+2. **Enter your week** in the grid at the bottom: each night's capacity and rate, and the rooms wanted by arrival day and length of stay. You can paste from a spreadsheet. The page opens on an example.
+3. **Read the answer.** The charts draw each stay as a ribbon, without the group and with it. Below them are the rate for each other arrival day, the stays that are lost, and the sum behind the rate. If the offer is too low, buttons suggest a date or a size at which it would do.
+
+Everything is saved in the browser, and Undo is beside the rate that stays in sight.
+
+## How it decides
+
+The page finds the most profitable guests to take, first without the group and then in the rooms that the group leaves. The fall in their profit is the displacement. The lowest rate covers that and the group's cleaning, less the profit on its meals.
+
+The brief left these choices open:
+
+- **The hotel chooses its guests well,** and the forecast is taken as certain. So the cheapest stays go first, a stay that would lose money is never taken, and a freed night is resold if someone was being turned away. A hotel that takes bookings as they come would get a different figure.
+- **The week runs from Sunday to Saturday, and the weeks before and after are copies of it.** That's where guests who stay across either end get their rooms and rates. The nearby dates are that week's seven days. Moving the group to another week keeps the same forecast.
+- **Where plans earn the same,** the one that disturbs the fewest stays is shown.
+- **Only the group's meals are counted.** Other guests bring in their room rate.
+- **The rate is rounded up to a cent,** and is never below zero. Amounts are in dollars, up to 50,000. A stay is 1 to 7 nights, and a count of rooms is at most 9,999.
+
+## The rules that it keeps
+
+| Rule | How it's known |
+|-|-|
+| Occupied rooms never exceed capacity on any night, with the group or without it. | Checked on every call, by a check that's proved. |
+| A displaced stay is lost whole and counted exactly once, with all its nights. | Proved. |
+| A group that fits entirely into rooms that would have been empty displaces nobody, and is charged no displacement. | Proved. |
+| No other choice of guests would earn more, so a group isn't charged for a loss that could be avoided, and displacement is never negative. | Checked on every call, by a check that's proved. |
+| At the quoted rate the hotel is no worse off, and at a cent less it would be, unless the rate is already zero. | Proved. |
+| A group is refused only when it's larger than the hotel on one of its nights. | Proved. |
+
+The search for the best guests isn't proved. It has to back each plan with a price for every night, and it's proved that a plan which passes that check fits and can't be beaten. A plan that failed would give an error, and not a wrong rate.
+
+These are only tested:
+
+- That the search always passes its check, and that it disturbs the fewest stays. It's compared with trying every plan, on small hotels.
+- The one-line definitions that the claims share with the code, such as which nights a stay or a group covers and which rate a night has.
+- The suggested date and size, the counts of lost stays and nights, and the separate lines of the sum.
+- All that the page draws, its fields, saving and Undo. Page tests read its figures and ribbons back, and compare them with answers that were worked out by hand.
+
+## The code
+
+- site/src/rules/ has no vars or views. Read bookings, week, optimum, displacement and quotes, in that order.
+- site/src/views/ has a file for each part of the page, and site/src/app.stet puts them together.
+
+The page uses Stet's look, icons, tooltips, extra/undo, and extra/data_table with its grid. Stet has no part for charts, so those are drawn here. It leaves out widgets/tabs, so that the forecast and the answer stay on one page, and widgets/dialog and widgets/toasts, since Undo covers every change.
