@@ -149,3 +149,15 @@ test "a week that's sold out on every night keeps within its rooms" {
 
   expect tab.texts(css("#forecast .over")) == List.filled(7, "230")
 }
+
+test "the largest figures still give an exact answer" {
+  tab = open_tab("/")
+  tab.click(cell(0, 1))
+  tab.paste(css("#forecast [role=grid]"), "9999\t50000{"\t9999".repeat(7)}\n".repeat(7))
+  tab.type("Cleaning checkout extra", "0")
+  tab.type("Nights", "7")
+  tab.type("Rooms", "9999")
+
+  // Every room night is displaced, so the group has to match the rate, less 21 from its meals.
+  expect tab.texts(css("#lowest-rate")) == ["$49,979.00"]
+}
