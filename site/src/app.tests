@@ -232,3 +232,10 @@ test "random use never breaks the page" {
   set_time_limit(120s)
   open_tab("/").run_random_steps(60)
 }
+
+test "an offer of exactly a date's lowest rate is enough for that date" {
+  tab = open_tab("/")
+  tab.type("Arriving", "2027-02-09")
+  tab.type("Their offer", "149.50")
+  expect tab.is_visible("Accept $149.50 if they arrive Wed, Feb 10")
+}

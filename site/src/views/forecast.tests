@@ -161,3 +161,23 @@ test "the largest figures still give an exact answer" {
   // Every room night is displaced, so the group has to match the rate, less 21 from its meals.
   expect tab.texts(css("#lowest-rate")) == ["$49,979.00"]
 }
+
+test "a night with fewer rooms is drawn shorter, and exactly full isn't too full" {
+  tab = open_tab("/")
+  enter(tab, 0, 1, "100")
+  enter(tab, 2, 1, "117")
+  expect tab.attribute(css(`#without .capacity[x="713"]`), "height") == "100"
+  expect tab.texts(css("#without .full b")) == ["117"]
+  expect tab.count(css("#forecast .over")) == 0
+}
+
+test "a stay that's lost without meeting the group is explained" {
+  tab = open_tab("/")
+  expect not tab.has_text(css("#changes"), "never meet the group")
+
+  tab.click("Clear demand")
+  tab.click(cell(0, 3))
+  tab.paste(css("#forecast [role=grid]"), "120\t120\n0\t120\n")
+  expect tab.texts(css("#changes .nights")) == ["Sun", "Mon Tue", "Sun Mon"]
+  expect tab.has_text(css("#changes"), "never meet the group")
+}
