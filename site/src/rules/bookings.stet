@@ -62,3 +62,8 @@ pub spec fn is_plan_for(plan: [Booking], stays: [Stay]) -> Bool {
 pub spec fn fits(plan: [Booking], rooms: [Rooms]) -> Bool {
   every night in 0..rooms.size { rooms_taken(plan, night) <= rooms[night] }
 }
+
+// `fits` looks only at the calendar's nights, so it says enough only if no stay goes beyond them.
+pub spec fn lie_within(stays: [Stay], rooms: [Rooms]) -> Bool {
+  every stay in stays { stay.departure() <= rooms.size }
+}

@@ -1,7 +1,7 @@
 // Who has to make way for a group.
 import ./bookings {
-  Booking, Cents, Night, Nights, Rooms, Stay, earnings, fits, is_plan_for, occupied, profit,
-  rooms_taken,
+  Booking, Cents, Night, Nights, Rooms, Stay, earnings, fits, is_plan_for, lie_within, occupied,
+  profit, rooms_taken,
 }
 import ./optimum { best_plan, everyone, is_best }
 
@@ -30,8 +30,10 @@ pub type Outlook {
   pub readonly plan: List<Booking>,
 }
   claim is_best(@plan, @stays, @rooms)
+  claim lie_within(@stays, @rooms)
 
 pub fn Outlook.new(stays: [Stay], rooms: [Rooms]) -> Outlook {
+  proved require lie_within(stays, rooms)
   claim result.stays == stays and result.rooms == rooms
 
   Outlook { stays, rooms, plan: best_plan(stays, rooms, like: everyone(stays)) }
@@ -50,6 +52,9 @@ pub type Displacement {
 }
   // Occupied rooms never exceed capacity on any night, without the group or with it.
   claim fits(@before, @rooms) and fits_beside(@after, @block, @rooms)
+  // The group and every stay lie within the calendar, so that's all the nights there are.
+  claim @block.departure() <= @rooms.size
+    and every it in @before { it.stay.departure() <= @rooms.size }
   // A stay is lost just as many times as the hotel has fewer of it.
   claim is_excess(@lost, @before, @after) and is_excess(@gained, @after, @before)
   // It leaves every one of its nights, and its whole profit is charged once.
@@ -88,6 +93,7 @@ pub spec fn fits_beside(plan: [Booking], block: Block, rooms: [Rooms]) -> Bool {
 }
 
 pub fn Outlook.displace(self, block: Block) -> Displacement fails NoRoom {
+  proved require block.departure() <= @rooms.size
   claim fails == any night in 0..@rooms.size { block.rooms_on(night) > @rooms[night] }
   claim if succeeds {
     result.before == @plan and result.block == block and result.rooms == @rooms

@@ -1,5 +1,5 @@
 // The lowest rate at which a group leaves the hotel no worse off.
-import ./bookings { Cents, Night, Nights }
+import ./bookings { Cents, Night, Nights, rooms_taken }
 import ./displacement { Block, Displacement, GroupRooms, NoRoom, Outlook }
 import ./week { Cleaning, Price, Week, Weekday, first_night }
 
@@ -18,6 +18,11 @@ pub fn Group.room_nights(self) -> Int { @rooms * @nights }
 
 pub fn Group.block(self) -> Block {
   Block { arrival: Night(first_night + @arrival), nights: @nights, rooms: @rooms }
+}
+
+// The rooms that the group asked for on a night. It doesn't go by the block, so as to check that.
+spec fn Group.rooms_on(self, night: Int) -> Int {
+  if 0 <= night - first_night - @arrival < @nights { @rooms } else { 0 }
 }
 
 // A week and its best plan, which are worked out once and used for many quotes.
@@ -71,6 +76,15 @@ pub fn Market.quote(self, group: Group) -> Quote fails NoRoom {
       and result.displaced.block == group.block()
       and result.displaced.before == @outlook.plan
       and result.displaced.rooms == @outlook.rooms
+  }
+
+  // No night has more guests than the week has rooms for, wherever the calendar begins and ends.
+  claim if succeeds {
+    every night: Int {
+      rooms_taken(result.displaced.before, night) <= @week.rooms_on(night)
+        and rooms_taken(result.displaced.after, night) + group.rooms_on(night)
+          <= @week.rooms_on(night)
+    }
   }
 
   // The rate is worthwhile, and a cent less wouldn't be.

@@ -32,6 +32,11 @@ pub fn Cleaning.for_stay(self, nights: Nights) -> Cents {
 
 pub fn Week.rate_on(self, night: Int) -> Cents { @days[night.floor_mod(7)].rate.units }
 
+// The capacity that was entered for any night, even one that's off the calendar.
+pub spec fn Week.rooms_on(self, night: Int) -> Int {
+  @days[(night - first_night).floor_mod(7)].rooms
+}
+
 // The number of rooms, if it's the same every night.
 pub fn Week.usual_rooms(self) -> Rooms? {
   if @days.all(day => day.rooms == @days[0].rooms) { @days[0].rooms } else { none }
