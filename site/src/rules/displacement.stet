@@ -92,9 +92,14 @@ pub spec fn fits_beside(plan: [Booking], block: Block, rooms: [Rooms]) -> Bool {
   }
 }
 
+pub spec fn is_shortage(no_room: NoRoom, block: Block, rooms: [Rooms]) -> Bool {
+  rooms.get(no_room.night) == no_room.rooms and block.rooms_on(no_room.night) > no_room.rooms
+}
+
 pub fn Outlook.displace(self, block: Block) -> Displacement fails NoRoom {
   proved require block.departure() <= @rooms.size
   claim fails == any night in 0..@rooms.size { block.rooms_on(night) > @rooms[night] }
+  claim if fails NoRoom(no_room) { is_shortage(no_room, block, @rooms) }
   claim if succeeds {
     result.before == @plan and result.block == block and result.rooms == @rooms
   }
@@ -125,6 +130,7 @@ pub fn Outlook.displace(self, block: Block) -> Displacement fails NoRoom {
 
 fn rooms_left(rooms: [Rooms], block: Block) -> List<Rooms> fails NoRoom {
   claim fails == any night in 0..rooms.size { block.rooms_on(night) > rooms[night] }
+  claim if fails NoRoom(no_room) { is_shortage(no_room, block, rooms) }
   claim if succeeds {
     result.size == rooms.size
       and every night in 0..rooms.size { result[night] == rooms[night] - block.rooms_on(night) }

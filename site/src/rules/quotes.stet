@@ -1,6 +1,6 @@
 // The lowest rate at which a group leaves the hotel no worse off.
-import ./bookings { Cents, Night, Nights, rooms_taken }
-import ./displacement { Block, Displacement, GroupRooms, NoRoom, Outlook }
+import ./bookings { Booking, Cents, Night, Nights, earnings, is_plan_for, rooms_taken }
+import ./displacement { Block, Displacement, GroupRooms, NoRoom, Outlook, fits_beside }
 import ./week { Cleaning, Price, Week, Weekday, first_night }
 
 pub type Percent = Int where 0 <= it <= 100, "Enter from 0 to 100."
@@ -55,56 +55,124 @@ pub fn Quote.gain_at(self, rate: Cents) -> Cents {
   rate * @group.room_nights() - @needed()
 }
 
-// The hotel's profit with the group is at least what it would be without. Both sides are in
-// hundredths of a cent, so that nothing is rounded.
+// The hotel's profit with the group and the guests `after` is at least what it would be with the
+// guests `before`. Both sides are in hundredths of a cent, so that nothing is rounded.
 spec fn is_worthwhile(
   rate: Cents,
   group: Group,
   cleaning: Cleaning,
-  displaced: Displacement,
+  before: [Booking],
+  after: [Booking],
 ) -> Bool {
   per_night = 100 * (rate - cleaning.nightly.units) + group.meals.units * group.meal_margin
   from_group = group.rooms * (group.nights * per_night - 100 * cleaning.checkout.units)
-  100 * bookings.earnings(displaced.after) + from_group >= 100 * bookings.earnings(displaced.before)
+  100 * earnings(after) + from_group >= 100 * earnings(before)
+}
+
+// Some choice of other guests fits beside the group, and leaves the hotel no worse off at this
+// rate.
+pub spec fn Market.is_worth_taking(self, group: Group, rate: Cents) -> Bool {
+  any plan: List<Booking> {
+    is_plan_for(plan, @outlook.stays)
+      and fits_beside(plan, group.block(), @outlook.rooms)
+      and is_worthwhile(rate, group, @week.cleaning, @outlook.plan, plan)
+  }
+}
+
+// The group is worth taking at this rate and above. Below it, no choice of guests makes up for it.
+pub spec fn Market.is_lowest_rate(self, group: Group, lowest: Cents) -> Bool {
+  lowest >= 0 and every rate: Cents {
+    if rate >= 0 { @is_worth_taking(group, rate) == (rate >= lowest) }
+  }
+}
+
+// The group is larger than the hotel on one of its nights.
+pub spec fn Market.is_too_large(self, group: Group) -> Bool {
+  any night: Int { group.rooms_on(night) > @week.rooms_on(night) }
+}
+
+// The quote is for this group, and compares the week's best plan with one of the same guests.
+pub spec fn Market.is_quote_for(self, group: Group, quote: Quote) -> Bool {
+  quote.group == group
+    and quote.displaced.block == group.block()
+    and quote.displaced.before == @outlook.plan
+    and quote.displaced.rooms == @outlook.rooms
+    and is_plan_for(quote.displaced.after, @outlook.stays)
+}
+
+// No night has more guests than the week has rooms for, wherever the calendar begins and ends.
+spec fn Market.is_never_overbooked(self, quote: Quote) -> Bool {
+  every night: Int {
+    rooms_taken(quote.displaced.before, night) <= @week.rooms_on(night)
+      and rooms_taken(quote.displaced.after, night) + quote.group.rooms_on(night)
+        <= @week.rooms_on(night)
+  }
+}
+
+// No other choice of guests would earn more beside the group.
+spec fn Market.has_best_guests(self, quote: Quote) -> Bool {
+  every rival: List<Booking> {
+    if is_plan_for(rival, @outlook.stays)
+        and fits_beside(rival, quote.group.block(), @outlook.rooms) {
+      earnings(rival) <= earnings(quote.displaced.after)
+    }
+  }
+}
+
+// With the quote's own guests, its rate is worthwhile, and a cent less wouldn't be.
+spec fn Market.breaks_even(self, quote: Quote) -> Bool {
+  (before, after) = (quote.displaced.before, quote.displaced.after)
+  is_worthwhile(quote.lowest_rate, quote.group, @week.cleaning, before, after)
+    and (quote.lowest_rate == 0
+      or not is_worthwhile(quote.lowest_rate - 1, quote.group, @week.cleaning, before, after))
+}
+
+// All that's promised of a quote, beyond the claims on its type.
+pub spec fn Market.is_right_quote(self, group: Group, quote: Quote) -> Bool {
+  @is_quote_for(group, quote)
+    and @is_never_overbooked(quote)
+    and @has_best_guests(quote)
+    and @breaks_even(quote)
+    and @is_lowest_rate(group, quote.lowest_rate)
+}
+
+// A refusal names a night on which the group doesn't fit, and that night's capacity.
+pub spec fn Market.is_right_refusal(self, group: Group, no_room: NoRoom) -> Bool {
+  no_room.rooms == @week.rooms_on(no_room.night) and group.rooms_on(no_room.night) > no_room.rooms
 }
 
 pub fn Market.quote(self, group: Group) -> Quote fails NoRoom {
-  claim fails
-    == any night in 0..@outlook.rooms.size { group.block().rooms_on(night) > @outlook.rooms[night] }
-  claim if succeeds {
-    result.group == group
-      and result.displaced.block == group.block()
-      and result.displaced.before == @outlook.plan
-      and result.displaced.rooms == @outlook.rooms
-  }
-
-  // No night has more guests than the week has rooms for, wherever the calendar begins and ends.
-  claim if succeeds {
-    every night: Int {
-      rooms_taken(result.displaced.before, night) <= @week.rooms_on(night)
-        and rooms_taken(result.displaced.after, night) + group.rooms_on(night)
-          <= @week.rooms_on(night)
-    }
-  }
-
-  // The rate is worthwhile, and a cent less wouldn't be.
-  claim if succeeds {
-    result.lowest_rate >= 0
-      and is_worthwhile(result.lowest_rate, group, @week.cleaning, result.displaced)
-      and (result.lowest_rate == 0
-        or not is_worthwhile(result.lowest_rate - 1, group, @week.cleaning, result.displaced))
-  }
+  claim fails == @is_too_large(group)
+  claim if succeeds { @is_right_quote(group, result) }
+  claim if fails NoRoom(no_room) { @is_right_refusal(group, no_room) }
 
   displaced = @outlook.displace(group.block())
+  proof is_within_capacity(self, group, displaced)
   cleaning = group.rooms * @week.cleaning.for_stay(group.nights)
   meal_profit = group.room_nights() * group.meals.units * group.meal_margin / 100
   lowest_rate = max(0, displaced.cost + cleaning - meal_profit).ceil_div(group.room_nights())
   Quote { group, displaced, cleaning, meal_profit, lowest_rate }
 }
 
+// The calendar has the week's capacity on each of its nights, and nobody stays on any other night.
+proof fn is_within_capacity(market: Market, group: Group, displaced: Displacement) {
+  require displaced.block == group.block() and displaced.rooms == market.outlook.rooms
+  claim every night: Int {
+    rooms_taken(displaced.before, night) <= market.week.rooms_on(night)
+      and rooms_taken(displaced.after, night) + group.rooms_on(night) <= market.week.rooms_on(night)
+  }
+}
+
 // A quote, or the reason that there can't be one.
 pub type Answer = quoted(Quote) | refused(NoRoom)
 
+// This is what the page calls.
 pub fn Market.answer(self, group: Group) -> Answer {
+  claim (result is :refused(_)) == @is_too_large(group)
+  claim match result {
+    :quoted(quote) => @is_right_quote(group, quote)
+    :refused(no_room) => @is_right_refusal(group, no_room)
+  }
+
   :quoted(@quote(group) catch no_room { return :refused(no_room) })
 }

@@ -1,4 +1,4 @@
-import ./fixtures { empty_week, group_of, monday, tuesday, week_with }
+import ./fixtures { empty_week, group_of, monday, saturday, sunday, tuesday, week_with }
 
 test "in empty rooms, a group only has to pay for its cleaning" {
   expect Market(empty_week()).quote(group_of(tuesday, 2, 10)).lowest_rate == 12_50
@@ -23,4 +23,14 @@ test "the rate is never below zero, however much the group eats" {
   group = Group { ..group_of(tuesday, 1, 2), meals: 500, meal_margin: 50 }
   quote = Market(empty_week()).quote(group)
   expect (quote.lowest_rate, quote.gain_at(0)) == (0, 470_00)
+}
+
+test "a refusal names the night that's short, even if it's in the next week" {
+  var hotel = empty_week()
+  hotel.days[sunday].rooms = 3
+  market = Market(hotel)
+  expect market.answer(group_of(saturday, 2, 3)) is :quoted(_)
+  expect market.answer(group_of(saturday, 1, 4)) is :quoted(_)
+  expect market.answer(group_of(saturday, 2, 4))
+    == :refused(NoRoom { night: first_night + 7, rooms: 3 })
 }
