@@ -9,8 +9,18 @@ pub data DateOption { arrival: Weekday, rate: Cents?, lost_stays: Int = 0 }
 
 pub fn DateOption.is_met_by(self, offer: Cents) -> Bool { @rate is some(rate) and rate <= offer }
 
+// The option has the lowest rate for the group on its own date, or none if it's too large then.
+spec fn DateOption.is_right(self, market: Market, group: Group) -> Bool {
+  moved = Group { ..group, arrival: @arrival }
+  rate = @rate else return market.is_too_large(moved)
+  market.is_lowest_rate(moved, rate)
+}
+
 // The same group, arriving on each day of the week.
 pub fn dates(market: Market, group: Group) -> List<DateOption> {
+  claim result.size == 7
+    and every day, option in result { option.arrival == day and option.is_right(market, group) }
+
   List.filled_by(7, arrival => match market.answer(Group { ..group, arrival }) {
     :quoted(quote) => DateOption {
       arrival,
@@ -21,9 +31,44 @@ pub fn dates(market: Market, group: Group) -> List<DateOption> {
   })
 }
 
+// A date is marked as meeting the offer just when the hotel would be no worse off by accepting it.
+pub proof fn offer_is_met_when_worth_taking(
+  market: Market,
+  group: Group,
+  day: Weekday,
+  offer: Cents,
+) {
+  require offer >= 0
+  claim if dates(market, group) returns options {
+    options[day].is_met_by(offer) == market.is_worth_taking(Group { ..group, arrival: day }, offer)
+  }
+}
+
 // The nearest date on which the offer is enough, or failing that, the cheapest. It's none if that's
 // the date that was asked for.
 pub fn better_date(options: [DateOption], asked: Weekday, offer: Cents?) -> DateOption? {
+  claim if result is some(option) {
+    options.has(option) and option.rate is not none and option.arrival != asked
+  }
+
+  // If the offer is enough on any date, then it is on the one that's chosen, and on none nearer.
+  claim if offer is some(offered) {
+    every other in options {
+      if other.is_met_by(offered) {
+        match result {
+          some(option) => option.is_met_by(offered)
+            and (option.arrival - asked).abs() <= (other.arrival - asked).abs()
+          none => any it in options { it.arrival == asked and it.is_met_by(offered) }
+        }
+      }
+    }
+  }
+
+  // A date on which the offer isn't enough is suggested only if no date is cheaper.
+  claim if result is some(option) and option.rate is some(rate) and rate > (offer else 0) {
+    every other in options { not other.is_met_by(rate - 1) }
+  }
+
   best = try options.filter(it => it.rate is not none).min_by(option => {
     rate = option.rate else 0
     shortfall = max(0, rate - (offer else 0))
@@ -31,6 +76,21 @@ pub fn better_date(options: [DateOption], asked: Weekday, offer: Cents?) -> Date
   })
 
   if best.arrival == asked { none } else { best }
+}
+
+// The hotel is no worse off by "Accept $149 if they arrive Thu", or by "Quote $8 or more if" they
+// do.
+pub proof fn suggested_date_is_worth_taking(
+  market: Market,
+  group: Group,
+  offer: Cents?,
+  rate: Cents,
+) {
+  claim if dates(market, group) returns options {
+    if better_date(options, group.arrival, offer) returns some(option) and option.is_met_by(rate) {
+      market.is_worth_taking(Group { ..group, arrival: option.arrival }, rate)
+    }
+  }
 }
 
 // The most rooms, short of the whole group, that are worth selling at the offer.
