@@ -95,11 +95,36 @@ pub proof fn suggested_date_is_worth_taking(
 
 // The most rooms, short of the whole group, that are worth selling at the offer.
 //
-// The cheapest stays are displaced first, so the lowest rate never falls as a group grows. That's
-// why the answer can be found by halving.
+// The cheapest stays are displaced first, so the lowest rate never falls as a group grows
+// (`Market.is_floor_for_larger`). That's why the answer can be found by halving.
 pub fn most_rooms(market: Market, group: Group, offer: Cents) -> GroupRooms? {
+  claim if result is some(rooms) {
+    rooms < group.rooms and market.is_worth_taking(Group { ..group, rooms }, offer)
+  }
+
+  // "Up to" is a promise about every smaller group too. The proof needs the search to pass its
+  // check for that group, as it has to before the page shows it a rate.
+  claim every rooms in 1..=(result else 0) {
+    smaller = Group { ..group, rooms }
+    if market.answer(smaller) returns answer {
+      answer is :quoted(quote) and quote.lowest_rate <= offer
+    }
+  }
+
+  // No size that's worth taking is held back.
+  claim every rooms in (result else 0) + 1..group.rooms {
+    offer < 0 or not market.is_worth_taking(Group { ..group, rooms }, offer)
+  }
+
   var enough = 0, too_many: Int = group.rooms
   while too_many - enough > 1 {
+    invariant 0 <= enough < too_many <= group.rooms
+    invariant enough == 0
+      or (offer >= 0 and market.is_worth_taking(Group { ..group, rooms: enough }, offer))
+    invariant every more in too_many..group.rooms {
+      offer < 0 or not market.is_worth_taking(Group { ..group, rooms: more }, offer)
+    }
+
     rooms = (enough + too_many) / 2
     if is_worth(market, Group { ..group, rooms }, offer) {
       enough = rooms
@@ -112,5 +137,12 @@ pub fn most_rooms(market: Market, group: Group, offer: Cents) -> GroupRooms? {
 }
 
 fn is_worth(market: Market, group: Group, offer: Cents) -> Bool {
+  claim result == (offer >= 0 and market.is_worth_taking(group, offer))
+  claim if not result and offer >= 0 {
+    every more: GroupRooms {
+      more < group.rooms or not market.is_worth_taking(Group { ..group, rooms: more }, offer)
+    }
+  }
+
   market.answer(group) is :quoted(quote) and quote.lowest_rate <= offer
 }

@@ -1,5 +1,7 @@
 import ./bookings { Nights }
-import ./fixtures { friday, group_of, monday, tuesday, week_with }
+import ./fixtures { friday, group_of, monday, tuesday, wednesday, week_with }
+import ./quotes { Percent }
+import ./week { Money, Price }
 
 test "each date has its own rate, or none if the group doesn't fit" {
   var hotel = week_with([(monday, 2, 10)])
@@ -48,4 +50,57 @@ test "halving finds the same size as trying every one" (
   }
 
   expect most_rooms(market, group_of(arrival, nights, rooms), offer) == most
+}
+
+// Most generated figures would be far apart, so these types keep them close enough to compete.
+type Dollars = Int where 0 <= it <= 150
+
+test "with meals and uneven capacity, a group is worth taking at just the sizes up to the answer" (
+  demand: [(Weekday, Nights, Few); 6],
+  capacity: [Few; 7],
+  arrival: Weekday,
+  nights: Nights,
+  meals: Dollars,
+  meal_margin: Percent,
+  priced_size: Few,
+) {
+  var hotel = week_with(demand.map(it => (Int(it.0), Int(it.1), Int(it.2))))
+  for day, rooms in capacity { hotel.days[day].rooms = rooms + 2 }
+
+  // The odd cent makes the meals' profit a fraction, which is rounded differently at each size.
+  market = Market(hotel)
+  group = Group {
+    arrival,
+    nights,
+    rooms: 15,
+    meals: Price(Money.units(meals * 100 + 1)),
+    meal_margin,
+  }
+
+  rates = List.filled_by(14, i => match market.answer(Group { ..group, rooms: i + 1 }) {
+    :quoted(quote) => some(quote.lowest_rate)
+    :refused(_) => none
+  })
+
+  // An offer of one size's own rate, or a cent less, is where a slip would show.
+  rate = rates[priced_size] else 1000_00
+  for offer in [rate, max(0, rate - 1)] {
+    most = most_rooms(market, group, offer) else 0
+    for i, lowest in rates {
+      expect (lowest is some(it) and it <= offer) == (i + 1 <= most)
+    }
+  }
+}
+
+test "the size that's offered counts the meals, and stops at the smallest night" {
+  var hotel = week_with([(tuesday, 1, 8)])
+  hotel.days[wednesday].rooms = 6
+  (market, fasting) = (Market(hotel), group_of(tuesday, 2, 9))
+  dining = Group { ..fasting, meals: 100, meal_margin: 20 }
+
+  // A room costs 25 to clean, and its meals leave 40. Each after the second displaces 185.
+  expect most_rooms(market, fasting, 12_49) is none
+  expect most_rooms(market, fasting, 40_00) == 2
+  expect most_rooms(market, dining, 40_00) == 4
+  expect most_rooms(market, dining, 1000_00) == 6
 }

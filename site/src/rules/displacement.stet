@@ -3,7 +3,7 @@ import ./bookings {
   Booking, Cents, Night, Nights, Rooms, Stay, earnings, fits, is_plan_for, lie_within, occupied,
   profit, rooms_taken,
 }
-import ./optimum { best_plan, everyone, is_best }
+import ./optimum { Mix, beats_every_mix, best_plan, everyone, is_best }
 
 pub type GroupRooms = Int where 1 <= it <= 9999, "Enter from 1 to 9,999 rooms."
 
@@ -96,6 +96,19 @@ pub spec fn is_shortage(no_room: NoRoom, block: Block, rooms: [Rooms]) -> Bool {
   rooms.get(no_room.night) == no_room.rooms and block.rooms_on(no_room.night) > no_room.rooms
 }
 
+// With more rooms on the same nights, a block displaces at least as much for each of its rooms.
+pub spec fn Outlook.costs_more_when_larger(self, block: Block, cost: Cents) -> Bool {
+  every more: GroupRooms {
+    every rival: List<Booking> {
+      if more >= block.rooms
+          and is_plan_for(rival, @stays)
+          and fits_beside(rival, Block { ..block, rooms: more }, @rooms) {
+        cost * more <= (earnings(@plan) - earnings(rival)) * block.rooms
+      }
+    }
+  }
+}
+
 pub fn Outlook.displace(self, block: Block) -> Displacement fails NoRoom {
   proved require block.departure() <= @rooms.size
   claim fails == any night in 0..@rooms.size { block.rooms_on(night) > @rooms[night] }
@@ -113,6 +126,8 @@ pub fn Outlook.displace(self, block: Block) -> Displacement fails NoRoom {
     }
   }
 
+  claim if succeeds { @costs_more_when_larger(block, result.cost) }
+
   left = rooms_left(@rooms, block)
   after = if has_room(@plan, left) { @plan } else { best_plan(@stays, left, like: @plan) }
   (lost, gained) = (excess(@plan, after), excess(after, @plan))
@@ -125,6 +140,7 @@ pub fn Outlook.displace(self, block: Block) -> Displacement fails NoRoom {
   }
 
   cost = profit(lost) - profit(gained)
+  proof cost_grows_with_size(self, block, left, after)
   Displacement { rooms: @rooms, block, before: @plan, after, lost, gained, cost }
 }
 
@@ -199,5 +215,33 @@ proof fn nights_balance(
   if before.size > 0 {
     last = before.size - 1
     nights_balance(before[..last], after[..last], lost[..last], gained[..last], night)
+  }
+}
+
+// A mix of the plan for no group and a plan for a larger one fits beside the block.
+proof fn cost_grows_with_size(outlook: Outlook, block: Block, left: [Rooms], after: [Booking]) {
+  require left.size == outlook.rooms.size
+    and every night in 0..left.size { left[night] == outlook.rooms[night] - block.rooms_on(night) }
+  require after == outlook.plan or beats_every_mix(after, outlook.stays, left)
+  claim outlook.costs_more_when_larger(block, earnings(outlook.plan) - earnings(after))
+
+  prove every more: GroupRooms {
+    every rival: List<Booking> {
+      if more >= block.rooms
+          and is_plan_for(rival, outlook.stays)
+          and fits_beside(rival, Block { ..block, rooms: more }, outlook.rooms) {
+        (earnings(outlook.plan) - earnings(after)) * more
+          <= (earnings(outlook.plan) - earnings(rival)) * block.rooms
+      }
+    }
+  } by {
+    mix = Mix {
+      first: outlook.plan,
+      first_parts: more - block.rooms,
+      second: rival,
+      second_parts: block.rooms,
+    }
+
+    prove mix.fits(outlook.stays, left)
   }
 }

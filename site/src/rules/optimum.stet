@@ -15,9 +15,39 @@ pub spec fn is_best(plan: [Booking], stays: [Stay], rooms: [Rooms]) -> Bool {
   }
 }
 
+// A weighted average of two plans, which may sell fractions of a room. Only proofs use it.
+pub data Mix { first: List<Booking>, first_parts: Size, second: List<Booking>, second_parts: Size }
+
+pub spec fn Mix.parts(self) -> Int { @first_parts + @second_parts }
+
+// The average of the two figures, times the number of parts.
+pub spec fn Mix.weigh(self, of_first: Int, of_second: Int) -> Int {
+  @first_parts * of_first + @second_parts * of_second
+}
+
+pub spec fn Mix.rooms_taken(self, night: Int) -> Int {
+  @weigh(rooms_taken(@first, night), rooms_taken(@second, night))
+}
+
+pub spec fn Mix.fits(self, stays: [Stay], rooms: [Rooms]) -> Bool {
+  is_plan_for(@first, stays)
+    and is_plan_for(@second, stays)
+    and every night in 0..rooms.size { @rooms_taken(night) <= @parts() * rooms[night] }
+}
+
+// Not even fractions of rooms would earn more. That's how groups of different sizes are compared.
+pub spec fn beats_every_mix(plan: [Booking], stays: [Stay], rooms: [Rooms]) -> Bool {
+  every mix: Mix {
+    if mix.fits(stays, rooms) {
+      mix.weigh(earnings(mix.first), earnings(mix.second)) <= mix.parts() * earnings(plan)
+    }
+  }
+}
+
 // Of the plans that earn the most, this returns one that's closest to `like`.
 pub fn best_plan(stays: [Stay], rooms: [Rooms], like: [Booking]) -> List<Booking> {
   claim is_best(result, stays, rooms)
+  claim beats_every_mix(result, stays, rooms)
 
   plan = search.propose(like, rooms)
   prices = search.night_prices(plan, rooms) else panic("the search missed a better plan")
@@ -34,6 +64,7 @@ data PricedNight { night: Int, price: Cents }
 
 fn is_shown_best(plan: [Booking], stays: [Stay], rooms: [Rooms], prices: [Cents]) -> Bool {
   claim if result { is_best(plan, stays, rooms) }
+  claim if result { beats_every_mix(plan, stays, rooms) }
 
   if plan.size != stays.size { return false }
   nights = List.filled_by(rooms.size, night => PricedNight { night, price: prices[night] })
@@ -51,6 +82,14 @@ fn is_shown_best(plan: [Booking], stays: [Stay], rooms: [Rooms], prices: [Cents]
   } by {
     keeps_most_surplus(plan, rival, stays, nights)
     pays_most(plan, rival, nights)
+  }
+
+  prove every mix: Mix {
+    if mix.fits(stays, rooms) {
+      mix.weigh(earnings(mix.first), earnings(mix.second)) <= mix.parts() * earnings(plan)
+    }
+  } by {
+    beats_mix(plan, mix, stays, nights)
   }
 
   true
@@ -112,6 +151,45 @@ proof fn pays_most(plan: [Booking], rival: [Booking], nights: [PricedNight]) {
   // Both sums can be taken night by night, where the plan pays at least as much.
   adds_up_by_night(plan, nights)
   adds_up_by_night(rival, nights)  // The same goes for the rival.
+}
+
+// The same two steps show that a mix earns no more.
+proof fn beats_mix(plan: [Booking], mix: Mix, stays: [Stay], nights: [PricedNight]) {
+  require is_plan_for(plan, stays)
+    and is_plan_for(mix.first, stays)
+    and is_plan_for(mix.second, stays)
+  require every it in plan { is_sensible(it, price_of(it.stay, nights)) }
+  require every it in nights { is_as_full(plan, mix, it) }
+  claim mix.weigh(earnings(mix.first), earnings(mix.second)) <= mix.parts() * earnings(plan)
+
+  keeps_most_surplus(plan, mix.first, stays, nights)
+  keeps_most_surplus(plan, mix.second, stays, nights)
+  pays_more_than_mix(plan, mix, nights)
+  adds_up_by_night(plan, nights)
+  adds_up_by_night(mix.first, nights)
+  adds_up_by_night(mix.second, nights)
+}
+
+// If the night has a price, the plan has at least as many guests on it as the mix.
+spec fn is_as_full(plan: [Booking], mix: Mix, it: PricedNight) -> Bool {
+  it.price == 0
+    or (it.price > 0 and mix.rooms_taken(it.night) <= mix.parts() * rooms_taken(plan, it.night))
+}
+
+spec fn payments_by_night(plan: [Booking], nights: [PricedNight]) -> Cents {
+  nights.sum(it => it.price * rooms_taken(plan, it.night))
+}
+
+proof fn pays_more_than_mix(plan: [Booking], mix: Mix, nights: [PricedNight]) {
+  require every it in nights { is_as_full(plan, mix, it) }
+  claim mix.weigh(payments_by_night(mix.first, nights), payments_by_night(mix.second, nights))
+    <= mix.parts() * payments_by_night(plan, nights)
+
+  if nights.last() is some(last) {
+    pays_more_than_mix(plan, mix, nights[..nights.size - 1])
+    prove last.price * mix.rooms_taken(last.night)
+      <= last.price * (mix.parts() * rooms_taken(plan, last.night))
+  }
 }
 
 // The payments come to the same, whether they're added up by the booking or by the night.

@@ -64,9 +64,13 @@ spec fn is_worthwhile(
   before: [Booking],
   after: [Booking],
 ) -> Bool {
+  100 * earnings(after) + group.rooms * room_profit(rate, group, cleaning) >= 100 * earnings(before)
+}
+
+// What each of the group's rooms leaves the hotel over its whole stay, in hundredths of a cent.
+spec fn room_profit(rate: Cents, group: Group, cleaning: Cleaning) -> Int {
   per_night = 100 * (rate - cleaning.nightly.units) + group.meals.units * group.meal_margin
-  from_group = group.rooms * (group.nights * per_night - 100 * cleaning.checkout.units)
-  100 * earnings(after) + from_group >= 100 * earnings(before)
+  group.nights * per_night - 100 * cleaning.checkout.units
 }
 
 // Some choice of other guests fits beside the group, and leaves the hotel no worse off at this
@@ -83,6 +87,17 @@ pub spec fn Market.is_worth_taking(self, group: Group, rate: Cents) -> Bool {
 pub spec fn Market.is_lowest_rate(self, group: Group, lowest: Cents) -> Bool {
   lowest >= 0 and every rate: Cents {
     if rate >= 0 { @is_worth_taking(group, rate) == (rate >= lowest) }
+  }
+}
+
+// No larger group, with the same nights and meals, is worth taking for less.
+pub spec fn Market.is_floor_for_larger(self, group: Group, lowest: Cents) -> Bool {
+  every more: GroupRooms {
+    every rate: Cents {
+      if more >= group.rooms and 0 <= rate < lowest {
+        not @is_worth_taking(Group { ..group, rooms: more }, rate)
+      }
+    }
   }
 }
 
@@ -134,6 +149,7 @@ pub spec fn Market.is_right_quote(self, group: Group, quote: Quote) -> Bool {
     and @has_best_guests(quote)
     and @breaks_even(quote)
     and @is_lowest_rate(group, quote.lowest_rate)
+    and @is_floor_for_larger(group, quote.lowest_rate)
 }
 
 // A refusal names a night on which the group doesn't fit, and that night's capacity.
@@ -151,6 +167,7 @@ pub fn Market.quote(self, group: Group) -> Quote fails NoRoom {
   cleaning = group.rooms * @week.cleaning.for_stay(group.nights)
   meal_profit = group.room_nights() * group.meals.units * group.meal_margin / 100
   lowest_rate = max(0, displaced.cost + cleaning - meal_profit).ceil_div(group.room_nights())
+  proof rate_grows_with_size(self, group, displaced, lowest_rate)
   Quote { group, displaced, cleaning, meal_profit, lowest_rate }
 }
 
@@ -161,6 +178,49 @@ proof fn is_within_capacity(market: Market, group: Group, displaced: Displacemen
     rooms_taken(displaced.before, night) <= market.week.rooms_on(night)
       and rooms_taken(displaced.after, night) + group.rooms_on(night) <= market.week.rooms_on(night)
   }
+}
+
+// Each room brings in the same whatever the group's size, and displaces at least as much in a
+// larger.
+proof fn rate_grows_with_size(
+  market: Market,
+  group: Group,
+  displaced: Displacement,
+  lowest: Cents,
+) {
+  require market.outlook.costs_more_when_larger(group.block(), displaced.cost)
+  require lowest == 0
+    or not is_worthwhile(lowest - 1, group, market.week.cleaning, displaced.before, displaced.after)
+  claim market.is_floor_for_larger(group, lowest)
+
+  (outlook, cleaning) = (market.outlook, market.week.cleaning)
+  prove every more: GroupRooms {
+    every rate: Cents {
+      every plan: List<Booking> {
+        if more >= group.rooms
+            and 0 <= rate < lowest
+            and is_plan_for(plan, outlook.stays)
+            and fits_beside(plan, Block { ..group.block(), rooms: more }, outlook.rooms) {
+          not is_worthwhile(rate, Group { ..group, rooms: more }, cleaning, outlook.plan, plan)
+        }
+      }
+    }
+  } by {
+    prove room_profit(rate, group, cleaning) <= room_profit(lowest - 1, group, cleaning)
+    loss = earnings(outlook.plan) - earnings(plan)
+    falls_short(
+      room_profit(rate, group, cleaning),
+      group.rooms,
+      100 * displaced.cost,
+      more,
+      100 * loss,
+    )
+  }
+}
+
+proof fn falls_short(per_room: Int, rooms: Int, cost: Int, more: Int, larger_cost: Int) {
+  require 0 < rooms <= more and rooms * per_room < cost and cost * more <= larger_cost * rooms
+  claim more * per_room < larger_cost
 }
 
 // A quote, or the reason that there can't be one.
