@@ -32,12 +32,15 @@ pub fn Booking.rooms_on(self, night: Int) -> Int {
 
 pub fn Booking.profit(self) -> Cents { @count * @stay.profit() }
 
-// Claims use these two sums, which can't overflow, and code uses the two below.
+// Claims use these two sums, which can't overflow, and code uses the two below. They're written
+// without the methods above, so that a slip in one of those can't change the claims too.
 pub spec fn rooms_taken(plan: [Booking], night: Int) -> Int {
-  plan.sum(booking => booking.rooms_on(night))
+  plan.sum(it => if 0 <= night - it.stay.arrival < it.stay.nights { it.count } else { 0 })
 }
 
-pub spec fn earnings(plan: [Booking]) -> Cents { plan.sum(booking => booking.profit()) }
+pub spec fn earnings(plan: [Booking]) -> Cents {
+  plan.sum(it => it.count * (it.stay.revenue - it.stay.cleaning))
+}
 
 pub fn occupied(plan: [Booking], night: Int) -> Int {
   claim result == rooms_taken(plan, night)

@@ -17,6 +17,8 @@ pub data Group {
 pub fn Group.room_nights(self) -> Int { @rooms * @nights }
 
 pub fn Group.block(self) -> Block {
+  claim every night: Int { result.rooms_on(night) == @rooms_on(night) }
+
   Block { arrival: Night(first_night + @arrival), nights: @nights, rooms: @rooms }
 }
 

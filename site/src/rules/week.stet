@@ -32,10 +32,11 @@ pub fn Cleaning.for_stay(self, nights: Nights) -> Cents {
 
 pub fn Week.rate_on(self, night: Int) -> Cents { @days[night.floor_mod(7)].rate.units }
 
-// The capacity that was entered for any night, even one that's off the calendar.
-pub spec fn Week.rooms_on(self, night: Int) -> Int {
-  @days[(night - first_night).floor_mod(7)].rooms
-}
+// What was entered for any night, even one that's off the calendar. Claims go by this, and code
+// doesn't.
+spec fn Week.day_of(self, night: Int) -> Day { @days[(night - first_night).floor_mod(7)] }
+
+pub spec fn Week.rooms_on(self, night: Int) -> Int { @day_of(night).rooms }
 
 // The number of rooms, if it's the same every night.
 pub fn Week.usual_rooms(self) -> Rooms? {
@@ -52,7 +53,7 @@ pub fn Week.clear_demand(edit self) {
 
 // What one room brings in over the nights `from..to`.
 pub fn Week.revenue(self, from: Int, to: Int) -> Cents {
-  claim result == range_list(from, to).sum(night => @rate_on(night))
+  claim result == range_list(from, to).sum(night => @day_of(night).rate.units)
 
   var total = 0
   for night in from..to { total += @rate_on(night) }
@@ -74,7 +75,7 @@ pub fn Week.stays(self) -> List<Stay> {
 }
 
 pub spec fn Week.has_rooms(self, rooms: [Rooms]) -> Bool {
-  rooms.size == calendar_nights and every night, limit in rooms { limit == @days[night % 7].rooms }
+  rooms.size == calendar_nights and every night, limit in rooms { limit == @rooms_on(night) }
 }
 
 // Each arrival and length is listed exactly once, and is worth all of its nights.
@@ -85,8 +86,9 @@ pub spec fn Week.has_stays(self, stays: [Stay]) -> Bool {
 }
 
 spec fn Week.describes(self, stay: Stay) -> Bool {
-  stay.wanted == @days[stay.arrival % 7].arrivals[stay.nights - 1]
-    and stay.revenue == range_list(stay.arrival, stay.departure()).sum(night => @rate_on(night))
+  stay.wanted == @day_of(stay.arrival).arrivals[stay.nights - 1]
+    and stay.revenue == range_list(stay.arrival, stay.arrival + stay.nights)
+      .sum(night => @day_of(night).rate.units)
     and stay.cleaning == @cleaning.nightly.units * stay.nights + @cleaning.checkout.units
 }
 
