@@ -13,6 +13,9 @@ pub data Bill {
 }
 
 pub fn bill_for(quote: Quote, hotel: Week) -> Bill {
+  claim result.on_group_nights + result.on_either_side - result.won_back - result.cleaning_saved
+    == quote.displaced.cost
+
   displaced = quote.displaced
   on_group_nights =
     displaced.lost.sum(it => it.count * revenue_during(displaced.block, it.stay, hotel))

@@ -70,20 +70,42 @@ pub type Displacement {
     @cost == 0 and @after == @before and every it in @lost { it.count == 0 }
   }
 
-pub fn Displacement.lost_stays(self) -> Int { @lost.sum(it => it.count) }
+pub fn Displacement.lost_stays(self) -> Int {
+  // The page takes none lost to mean that the group fits into empty rooms.
+  claim (result == 0) == fits_beside(@before, @block, @rooms)
+
+  proof none_lost_if_room(self)
+  @lost.sum(it => it.count)
+}
 
 pub fn Displacement.gained_stays(self) -> Int { @gained.sum(it => it.count) }
 
-pub fn Displacement.lost_nights(self) -> Int { @lost.sum(it => it.count * it.stay.nights) }
+pub fn Displacement.lost_nights(self) -> Int {
+  claim result == room_nights(@lost, 0, @rooms.size)
+
+  proof counts_each_night(@lost, 0, @rooms.size)
+  @lost.sum(it => it.count * it.stay.nights)
+}
 
 // The lost room nights that fall before the group comes or after it leaves.
 pub fn Displacement.lost_nights_either_side(self) -> Int {
+  claim result
+    == room_nights(@lost, 0, @block.arrival) + room_nights(@lost, @block.departure(), @rooms.size)
+
+  proof counts_each_night(@lost, 0, @block.arrival)
+  proof counts_each_night(@lost, @block.departure(), @rooms.size)
+  proof splits_around_block(@lost, @block, @rooms.size)
   @lost.sum(it => it.count * (it.stay.nights - @block.nights_shared_with(it.stay)))
 }
 
 // Whether any stay is lost without sharing a night with the group.
 pub fn Displacement.has_knock_on(self) -> Bool {
   @lost.any(it => it.count > 0 and @block.nights_shared_with(it.stay) == 0)
+}
+
+// The rooms that a plan takes on the nights `from..to`, counted night by night.
+spec fn room_nights(plan: [Booking], from: Int, to: Int) -> Int {
+  range_list(from, to).sum(night => rooms_taken(plan, night))
 }
 
 pub spec fn fits_beside(plan: [Booking], block: Block, rooms: [Rooms]) -> Bool {
@@ -243,5 +265,42 @@ proof fn cost_grows_with_size(outlook: Outlook, block: Block, left: [Rooms], aft
     }
 
     prove mix.fits(outlook.stays, left)
+  }
+}
+
+proof fn none_lost_if_room(displaced: Displacement) {
+  claim (displaced.lost.sum(it => it.count) == 0)
+    == fits_beside(displaced.before, displaced.block, displaced.rooms)
+
+  if displaced.lost.sum(it => it.count) == 0 {
+    prove every it in displaced.lost { it.count == 0 }
+    prove every night: Int {
+      rooms_taken(displaced.lost, night) == 0 and rooms_taken(displaced.gained, night) >= 0
+    }
+  }
+}
+
+spec fn nights_among(stay: Stay, from: Int, to: Int) -> Int {
+  max(0, min(to, stay.arrival + stay.nights) - max(from, stay.arrival))
+}
+
+// Room nights come to the same, whether they're counted by the night or by the booking.
+proof fn counts_each_night(plan: [Booking], from: Int, to: Int) {
+  decreases max(0, to - from)
+  claim room_nights(plan, from, to) == plan.sum(it => it.count * nights_among(it.stay, from, to))
+
+  if to > from { counts_each_night(plan, from, to - 1) }
+}
+
+proof fn splits_around_block(plan: [Booking], block: Block, end: Int) {
+  require every it in plan { it.stay.departure() <= end }
+  claim plan.sum(it => it.count * (it.stay.nights - block.nights_shared_with(it.stay)))
+    == plan.sum(it => it.count * nights_among(it.stay, 0, block.arrival))
+      + plan.sum(it => it.count * nights_among(it.stay, block.departure(), end))
+
+  if plan.last() is some(last) {
+    splits_around_block(plan[..plan.size - 1], block, end)
+    prove last.stay.nights - block.nights_shared_with(last.stay)
+      == nights_among(last.stay, 0, block.arrival) + nights_among(last.stay, block.departure(), end)
   }
 }

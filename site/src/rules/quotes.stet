@@ -52,6 +52,12 @@ pub fn Quote.needed(self) -> Cents { @displaced.cost + @cleaning - @meal_profit 
 
 // How much better off the hotel is with the group at this rate.
 pub fn Quote.gain_at(self, rate: Cents) -> Cents {
+  claim result
+    == earnings(@displaced.after)
+      + rate * @group.rooms * @group.nights
+      + @meal_profit
+      - @cleaning
+      - earnings(@displaced.before)
   claim if rate >= 0 { (result >= 0) == (rate >= @lowest_rate) }
 
   rate * @group.room_nights() - @needed()
@@ -144,11 +150,20 @@ spec fn Market.breaks_even(self, quote: Quote) -> Bool {
       or not is_worthwhile(quote.lowest_rate - 1, quote.group, @week.cleaning, before, after))
 }
 
+// The group's own two lines of the sum. Its meals' profit is rounded down to a cent.
+spec fn Market.has_group_lines(self, quote: Quote) -> Bool {
+  Group { rooms, nights, meals, meal_margin, .. } = quote.group
+  quote.cleaning
+      == rooms * nights * @week.cleaning.nightly.units + rooms * @week.cleaning.checkout.units
+    and 0 <= rooms * nights * meals.units * meal_margin - 100 * quote.meal_profit < 100
+}
+
 // All that's promised of a quote, beyond the claims on its type.
 pub spec fn Market.is_right_quote(self, group: Group, quote: Quote) -> Bool {
   @is_quote_for(group, quote)
     and @is_never_overbooked(quote)
     and @has_best_guests(quote)
+    and @has_group_lines(quote)
     and @breaks_even(quote)
     and @is_lowest_rate(group, quote.lowest_rate)
     and @is_floor_for_larger(group, quote.lowest_rate)
