@@ -24,7 +24,8 @@ The page finds the most profitable guests to take, first without the group and t
 The brief left these choices open:
 
 - **The hotel chooses its guests well,** and the forecast is taken as certain. So the cheapest stays go first, a stay that would lose money is never taken, and a freed night is resold if someone was being turned away. A hotel that takes bookings as they come would get a different figure.
-- **The week runs from Sunday to Saturday, and the weeks before and after are copies of it.** That's where guests who stay across either end get their rooms and rates. The nearby dates are that week's seven days. Moving the group to another week keeps the same forecast.
+- **The week runs from Sunday to Saturday, and the week before and the week after are copies of it.** That's where guests who stay across either end get their rooms and rates. The nearby dates are that week's seven days. Moving the group to another week keeps the same forecast.
+- **There's only one copy on each side, and nobody arrives before or after those three weeks.** Where long stays compete for a full hotel, that can decide the rate, and can make it lower or higher. Take 10 rooms at $100, with no cleaning or meals, 10 wanted from Wednesday for 3 nights and 10 from Friday for 7. One room for Sunday is quoted $400: a Friday stay of $700 is lost, and a stay of $300 takes its place from last Wednesday, which is taken to be empty. With two or more copies on each side it would be $700. site/src/rules/quotes.tests shows this, and a week where the rate is $100 too high.
 - **Where plans earn the same,** the one that disturbs the fewest stays is shown.
 - **Only the group's meals are counted.** Other guests bring in their room rate.
 - **The rate is rounded up to a cent,** and is never below zero. Amounts are in dollars, up to 50,000. A stay is 1 to 7 nights, and a count of rooms is at most 9,999.

@@ -1,4 +1,7 @@
-import ./fixtures { empty_week, group_of, monday, saturday, sunday, tuesday, week_with }
+import ./bookings { Stay }
+import ./fixtures {
+  empty_week, friday, group_of, monday, saturday, sunday, tuesday, wednesday, week_with,
+}
 
 test "in empty rooms, a group only has to pay for its cleaning" {
   expect Market(empty_week()).quote(group_of(tuesday, 2, 10)).lowest_rate == 12_50
@@ -33,4 +36,52 @@ test "a refusal names the night that's short, even if it's in the next week" {
   expect market.answer(group_of(saturday, 1, 4)) is :quoted(_)
   expect market.answer(group_of(saturday, 2, 4))
     == :refused(NoRoom { night: first_night + 7, rooms: 3 })
+}
+
+// Ten rooms at $100 a night, which cost nothing to clean.
+fn flat_week(demand: [(Int, Int, Int)]) -> Week {
+  var hotel = week_with(demand)
+  for edit day in hotel.days { day.rate = 100 }
+  hotel.cleaning = Cleaning { nightly: 0, checkout: 0 }
+  hotel
+}
+
+// What one room for one night would displace, if the week had this many copies on each side.
+fn cost_with_copies(hotel: Week, weekday: Int, copies: Int) -> Cents {
+  weeks = 2 * copies + 1
+  first_week = hotel.stays().filter(it => it.arrival < 7)
+  var stays = List<Stay>()
+  for week in 0..weeks {
+    for stay in first_week {
+      stays.push(Stay { ..stay, arrival: Night(stay.arrival + 7 * week) })
+    }
+  }
+
+  rooms = List.filled_by(7 * weeks + 6, night => hotel.days[night % 7].rooms)
+  block = Block { arrival: Night(7 * copies + weekday), nights: 1, rooms: 1 }
+  Outlook(stays, rooms).displace(block).cost
+}
+
+// README.md gives this limit, and this example of it.
+test "there's one copy of the week on each side, and the empty hotel beyond can lower the rate" {
+  hotel = flat_week([(wednesday, 3, 10), (friday, 7, 10)])
+  quote = Market(hotel).quote(group_of(sunday, 1, 1))
+
+  // One of last Friday's stays of 700 is lost. Nobody came the Friday before, so last Wednesday is
+  // empty, and a stay of 300 now fits from then.
+  expect quote.lowest_rate == 400_00
+  expect quote.displaced.lost.filter(it => it.count > 0).map(it => Int(it.stay.arrival)) == [friday]
+  expect quote.displaced.gained.filter(it => it.count > 0).map(it => Int(it.stay.arrival))
+    == [wednesday]
+  expect [1, 2, 3, 4].map(copies => cost_with_copies(hotel, sunday, copies))
+    == [400_00, 700_00, 700_00, 700_00]
+}
+
+test "the empty hotel beyond the copies can raise the rate too" {
+  hotel = flat_week([(sunday, 4, 10), (tuesday, 6, 10), (saturday, 3, 10)])
+
+  // Week after week, Tuesday's guests are best, and leave Monday empty. But last Sunday is empty
+  // too, so last week goes to the other two stays, and Saturday's is still here on Monday.
+  expect Market(hotel).quote(group_of(monday, 1, 1)).lowest_rate == 100_00
+  expect [1, 2, 3, 4].map(copies => cost_with_copies(hotel, monday, copies)) == [100_00, 0, 0, 0]
 }

@@ -2,6 +2,7 @@
 //
 // Guests who came last Saturday are still here on Monday, and those who come this Saturday stay
 // into next week. So the calendar has the same week three times, and the middle one is "the" week.
+// Nobody arrives outside those three, which can decide a rate. README.md has an example.
 import ./bookings { Cents, Night, Nights, Rooms, Stay, max_nights }
 
 pub type Money = Decimal(2)
