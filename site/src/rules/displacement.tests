@@ -1,7 +1,7 @@
 import ./fixtures { friday, monday, saturday, sunday, tuesday, wednesday, week_with }
 import ./week { Week, Weekday, first_night }
 
-fn displace(hotel: Week, weekday: Int, nights: Nights, rooms: GroupRooms) -> Displacement {
+fn displace(hotel: Week, weekday: Weekday, nights: Nights, rooms: GroupRooms) -> Displacement {
   block = Block { arrival: Night(first_night + weekday), nights, rooms }
   Outlook(hotel.stays(), hotel.rooms()).displace(block)
 }
