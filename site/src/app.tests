@@ -146,6 +146,10 @@ test "the workings add up to the rate" {
     "Spread over 60 room nights: $211.07",
   ]
 
+  tab.type("Rooms", "1")
+  expect tab.texts(css("#workings .answer *")) == ["Spread over 2 room nights", "$8.00"]
+
+  tab.type("Rooms", "30")
   tab.type("Meal spend", "1000")
   expect tab.texts(css("#workings .answer *")) == ["Their meals cover it all", "$0.00"]
 }

@@ -181,3 +181,61 @@ test "a stay that's lost without meeting the group is explained" {
   expect tab.texts(css("#changes .nights")) == ["Sun", "Mon Tue", "Sun Mon"]
   expect tab.has_text(css("#changes"), "never meet the group")
 }
+
+test "one small night refuses the group, and is named, and the deals that are offered avoid it" {
+  tab = open_tab("/")
+  tab.type("Arriving", "2027-02-09")
+  tab.type("Their offer", "1000")
+  enter(tab, 3, 1, "20")
+  expect tab.texts(css("#summary"))
+    == ["The group wants 30 rooms, but the hotel has 20 to sell on Wed, Feb 10."]
+  expect tab.texts(css("#dates .price > *"))[4..8]
+    == ["No room", "at any price", "No room", "at any price"]
+  expect tab.texts(css("#counteroffers button"))
+    == ["Accept $1,000 if they arrive Mon, Feb 8", "Accept $1,000 for up to 20 rooms"]
+
+  // 114 want that night, but the chart has just those who fit, at the scale of the largest night.
+  expect tab.texts(css("#without .counts b"))[3] == "20"
+  expect tab.attribute(css("#without svg"), "viewBox") == "700 -120 700 120"
+}
+
+test "the same stay is listed for each week in which it's lost" {
+  tab = open_tab("/")
+  tab.type("Arriving", "2027-02-07")
+  tab.type("Nights", "7")
+  tab.click("Clear demand")
+  enter(tab, 6, 4, "100")
+
+  // Each pays 179 + 129, less 58 for cleaning.
+  expect tab.texts(css("#changes tbody td")).chunks(4).map(it => it.join(" | ")) == [
+    "Sat, Feb 6 | Sat Sun | 10 lost | −$2,500.00",
+    "Sat, Feb 13 | Sat Sun | 10 lost | −$2,500.00",
+  ]
+  expect tab.attribute(css("#with .counts li:first-child"), "data-tip")
+    == "Sat, Feb 6: 90 of 120 rooms occupied"
+  expect tab.texts(css("#with .counts b"))
+    == ["90", "120", "30", "30", "30", "30", "30", "120", "90"]
+}
+
+test "a long list of lost stays goes on to other pages, and has each of them once" {
+  tab = open_tab("/")
+  tab.type("Arriving", "2027-02-07")
+  tab.type("Nights", "7")
+  tab.type("Rooms", "120")
+  tab.click(cell(0, 3))
+  tab.paste(css("#forecast [role=grid]"), "1\t1\t1\t1\t1\t1\t1\n".repeat(7))
+
+  // The group has the whole hotel, so this week's 49 stays go, and the 21 that run on from last
+  // week.
+  expect tab.has_text(
+    css("#summary"),
+    "70 stays. That's 308 room nights lost, with 112 on either side",
+  )
+  var rows = tab.texts(css("#changes tbody tr"))
+  while not tab.is_disabled("Next page") {
+    tab.click("Next page")
+    rows += tab.texts(css("#changes tbody tr"))
+  }
+
+  expect (rows.size, Set.of(rows).size) == (70, 70)
+}

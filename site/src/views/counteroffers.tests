@@ -1,0 +1,58 @@
+// The rules prove which deals are worth taking. These tests check that the buttons say just those.
+//
+// In the first example, the seven dates' rates are 84.17, 192.65, 211.07, 149.50, 8, 41.37 and
+// 41.37.
+import test_tabs { BrowserTab, css, open_tab }
+
+with test_tabs
+
+fn offering(offer: Str, arriving: Str = "2027-02-09") -> BrowserTab {
+  tab = open_tab("/")
+  tab.type("Arriving", arriving)
+  tab.type("Their offer", offer)
+  tab
+}
+
+fn buttons(tab: BrowserTab) -> List<Text> { tab.texts(css("#counteroffers button")) }
+
+test "an offer that's too low on every date is never to be accepted" {
+  tab = offering("8.24")
+
+  // Even in empty rooms, a night costs 22 + 14.50 / 2 to clean, and meals leave only 21.
+  tab.type("Cleaning checkout extra", "14.50")
+  expect buttons(tab) == ["Quote $8.25 or more if they arrive Thu, Feb 11"]
+  tab.click("Quote $8.25 or more if they arrive Thu, Feb 11")
+  expect tab.texts(css("#offer.bad")) == ["Not worth it at $8.24. You'd be $0.60 worse off."]
+  expect buttons(tab) == []
+
+  tab.type("Their offer", "8.25")
+  expect tab.texts(css("#offer.good")) == ["At $8.25, you'd just break even."]
+}
+
+test "a cent less on the offer is a room less on the button" {
+  tab = offering("146.90")
+  expect buttons(tab)
+    == ["Accept $146.90 if they arrive Thu, Feb 11", "Accept $146.90 for up to 15 rooms"]
+  tab.type("Their offer", "146.89")
+  expect buttons(tab)
+    == ["Accept $146.89 if they arrive Thu, Feb 11", "Accept $146.89 for up to 14 rooms"]
+}
+
+test "the buttons go by the date that was asked for" {
+  tab = offering("84.17", arriving: "2027-02-07")
+  expect tab.texts(css("#dates [aria-pressed=true] b")) == ["Sun–Mon"]
+  expect buttons(tab) == []
+
+  // With 29 rooms, one stay of 370 is kept, and the rate is 80.42.
+  tab.type("Their offer", "84.16")
+  expect buttons(tab)
+    == ["Accept $84.16 if they arrive Thu, Feb 11", "Accept $84.16 for up to 29 rooms"]
+}
+
+test "a group that's too large is offered the whole hotel, and no other date" {
+  tab = offering("1000")
+  tab.type("Rooms", "121")
+  expect buttons(tab) == ["Accept $1,000 for up to 120 rooms"]
+  tab.click("Accept $1,000 for up to 120 rooms")
+  expect tab.has_text(css("#offer.good"), "Worth it at $1,000.")
+}
