@@ -1,5 +1,7 @@
-import ./fixtures { group_of, monday, tuesday, week_with }
+import ./bookings { Nights, occupied }
+import ./fixtures { Crowd, Handful, group_of, monday, tuesday, week_with }
 import ./quotes { Group, Market }
+import ./week { Weekday, first_night }
 
 test "a lost stay's revenue is split between the group's nights and the others" {
   hotel = week_with([(monday, 3, 10), (monday, 1, 2)])
@@ -20,4 +22,25 @@ test "the lines add up to the displacement's cost" (hotel: Week, group: Group) {
   expect bill.on_group_nights + bill.on_either_side - bill.won_back - bill.cleaning_saved
     == quote.displaced.cost
   expect bill.on_either_side >= 0
+}
+
+test "each line of revenue is what comes of adding it up night by night" (
+  crowd: Crowd,
+  arrival: Weekday,
+  nights: Nights,
+  rooms: Handful,
+) {
+  hotel = crowd.week()
+  quote = Market(hotel).quote(group_of(arrival, nights, rooms))
+  var during = 0, either_side = 0, won_back = 0
+  for night in 0..quote.displaced.rooms.size {
+    rate = hotel.days[night % 7].rate.units
+    lost = occupied(quote.displaced.lost, night) * rate
+    if 0 <= night - first_night - arrival < nights { during += lost } else { either_side += lost }
+    won_back += occupied(quote.displaced.gained, night) * rate
+  }
+
+  bill = bill_for(quote, hotel)
+  expect (bill.on_group_nights, bill.on_either_side, bill.won_back)
+    == (during, either_side, won_back)
 }

@@ -89,6 +89,7 @@ test "a stay that never meets the group can make way for a better use of a freed
   expect listed(found.lost) == [(sunday, 1, 1), (monday, 2, 1)]
   expect listed(found.gained) == [(sunday, 2, 1)]
   expect found.cost == 65_00 + 285_00 - 165_00
+  expect (found.lost_stays(), found.gained_stays()) == (2, 1)
   expect found.has_knock_on()
   expect not displace(week_with([(monday, 2, 10)]), tuesday, 1, 1).has_knock_on()
 }

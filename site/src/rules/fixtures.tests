@@ -28,6 +28,17 @@ pub fn week_with(demand: [(Int, Int, Int)]) -> Week {
   hotel
 }
 
+// For generated tests: a small hotel whose capacity varies, with guests enough to compete for it.
+pub type Handful = Int where 1 <= it <= 6
+pub data Crowd { capacity: [Handful; 7], demand: [(Weekday, Nights, Handful); 8] }
+
+// Every night has room for a group of a Handful.
+pub fn Crowd.week(self) -> Week {
+  var hotel = week_with(@demand.map(it => (Int(it.0), Int(it.1), Int(it.2))))
+  for weekday, extra in @capacity { hotel.days[weekday].rooms = 5 + extra }
+  hotel
+}
+
 // A group that spends nothing on meals.
 pub fn group_of(arrival: Weekday, nights: Nights, rooms: GroupRooms) -> Group {
   Group { arrival, nights, rooms, meals: 0, meal_margin: 0 }

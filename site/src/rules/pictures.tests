@@ -1,5 +1,5 @@
 import ./bookings { Nights }
-import ./fixtures { friday, group_of, monday, sunday, tuesday, week_with }
+import ./fixtures { Crowd, Handful, friday, group_of, monday, sunday, tuesday, week_with }
 import ./quotes { Market }
 import ./week { Weekday }
 
@@ -46,5 +46,51 @@ test "ribbons fill each night's occupied rooms, with no gap or overlap" (
 
     expect top == occupied(displaced.after, column.night) + displaced.block.rooms_on(column.night)
     expect top == column.occupied and top <= column.capacity
+  }
+}
+
+// The (arrival, nights, rooms) of each ribbon in a role, and then of each booking in a plan.
+fn drawn(picture: Picture, role: Role) -> List<(Int, Int, Int)> {
+  picture.ribbons
+    .filter(it => it.role == role)
+    .map(it => (it.arrival, it.nights, it.rooms))
+    .sorted()
+}
+
+fn booked(plan: [Booking]) -> List<(Int, Int, Int)> {
+  plan
+    .filter(it => it.count > 0)
+    .map(it => (Int(it.stay.arrival), Int(it.stay.nights), Int(it.count)))
+}
+
+test "each stay that's lost or gained is drawn once and whole, within each night's own capacity" (
+  crowd: Crowd,
+  arrival: Weekday,
+  nights: Nights,
+  rooms: Handful,
+) {
+  hotel = crowd.week()
+  market = Market(hotel)
+  displaced = market.quote(group_of(arrival, nights, rooms)).displaced
+  (before, after) = (without_group(displaced), with_group(displaced))
+  expect (drawn(before, :lost), drawn(after, :lost)) == (booked(displaced.lost), [])
+  expect (drawn(before, :gained), drawn(after, :gained)) == ([], booked(displaced.gained))
+  expect drawn(after, :group) == [(first_night + arrival, Int(nights), Int(rooms))]
+
+  for picture in [before, after, plain(market.outlook)] {
+    for ribbon in picture.ribbons {
+      (from, to) = (ribbon.arrival, ribbon.arrival + ribbon.nights)
+      expect from < picture.to and picture.from < to
+      if ribbon.role != :kept { expect picture.from <= from and to <= picture.to }
+    }
+
+    for column in picture.columns {
+      expect column.occupied <= column.capacity
+        and column.capacity == hotel.days[column.night % 7].rooms
+    }
+  }
+
+  for i, column in after.columns {
+    expect column.emptied == max(0, before.columns[i].occupied - column.occupied)
   }
 }
