@@ -1,12 +1,12 @@
 // A slow, plain version of README.md's "How it decides", which tries every choice of guests. It
 // calls none of the code that it's compared with, and has its own calendar.
-import ./bookings { Nights }
+import ./bookings { Booking, Nights }
 import ./fixtures
 import ./quotes { Group, Market, Percent }
 import ./week { Cleaning, Money, Price, Week, Weekday }
 
 // Last week's Sunday is night 0.
-data Guests { nights: List<Int>, wanted: Int, profit: Int }
+data Guests { nights: List<Int>, wanted: Int, profit: Int, had: Int = 0 }
 
 // Everyone who wants to arrive last week, this week or next.
 fn guests_of(hotel: Week) -> List<Guests> {
@@ -23,26 +23,38 @@ fn guests_of(hotel: Week) -> List<Guests> {
   all
 }
 
-fn most_profit(guests: [Guests], take free: List<Int>) -> Int {
-  first = guests.first() else return 0
-  var most = most_profit(guests[1..], free)
-  for count in 1..=first.wanted {
+// The most profit, and of the choices that earn it, the fewest changes from the rooms that the
+// guests `had`. The changes are negative, so that higher is better.
+fn best_choice(guests: [Guests], take free: List<Int>) -> (Int, Int) {
+  first = guests.first() else return (0, 0)
+  var best = (-1, 0)
+  for count in 0..=first.wanted {
+    (profit, changes) = best_choice(guests[1..], free)
+    best = max(best, (profit + count * first.profit, changes - (count - first.had).abs()))
     if first.nights.any(night => free[night] == 0) { break }
     for night in first.nights { free[night] -= 1 }
-    most = max(most, count * first.profit + most_profit(guests[1..], free))
   }
 
-  most
+  best
+}
+
+fn capacity(hotel: Week) -> List<Int> {
+  List.filled_by(28, night => Int(hotel.days[night % 7].rooms))
+}
+
+fn capacity_beside(hotel: Week, group: Group) -> List<Int> {
+  var free = capacity(hotel)
+  for i in 0..group.nights { free[7 + group.arrival + i] -= group.rooms }
+  free
 }
 
 // The displacement and the lowest rate, or none if the group doesn't fit.
 fn plain_answer(hotel: Week, group: Group) -> (Int, Int)? {
-  var free = List.filled_by(28, night => Int(hotel.days[night % 7].rooms))
-  without = most_profit(guests_of(hotel), free)
-  for i in 0..group.nights { free[7 + group.arrival + i] -= group.rooms }
+  free = capacity_beside(hotel, group)
   if free.any(it => it < 0) { return none }
 
-  displacement = without - most_profit(guests_of(hotel), free)
+  guests = guests_of(hotel)
+  displacement = best_choice(guests, capacity(hotel)).0 - best_choice(guests, free).0
   room_nights = group.rooms * group.nights
   cleaning =
     room_nights * hotel.cleaning.nightly.units + group.rooms * hotel.cleaning.checkout.units
@@ -50,6 +62,23 @@ fn plain_answer(hotel: Week, group: Group) -> (Int, Int)? {
   var rate = 0
   while 100 * (rate * room_nights - cleaning - displacement) + meals < 0 { rate += 1 }
   (displacement, rate)
+}
+
+// The fewest stays that a best choice beside the group loses or gains, compared with this plan.
+fn fewest_changes(hotel: Week, group: Group, plan: [Booking]) -> Int {
+  var guests = guests_of(hotel)
+  for edit some_guests in guests {
+    nights = some_guests.nights
+    some_guests.had = plan.sum(
+      it => if it.stay.arrival == nights[0] and it.stay.nights == nights.size {
+        it.count
+      } else {
+        0
+      }
+    )
+  }
+
+  -best_choice(guests, capacity_beside(hotel, group)).1
 }
 
 // With so few rooms and cents, guests often compete, tie or cost more than they pay.
@@ -81,7 +110,12 @@ test "the answer is the same as from trying every choice of guests" (
   }
 
   match Market(hotel).answer(group) {
-    :quoted(quote) => expect plain_answer(hotel, group) == (quote.displaced.cost, quote.lowest_rate)
+    :quoted(quote) => {
+      displaced = quote.displaced
+      expect plain_answer(hotel, group) == (displaced.cost, quote.lowest_rate)
+      expect displaced.lost_stays() + displaced.gained_stays()
+        == fewest_changes(hotel, group, displaced.before)
+    }
     :refused(_) => expect plain_answer(hotel, group) is none
   }
 }
