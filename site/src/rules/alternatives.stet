@@ -121,6 +121,8 @@ pub fn most_rooms(market: Market, group: Group, offer: Cents) -> GroupRooms? {
     invariant 0 <= enough < too_many <= group.rooms
     invariant enough == 0
       or (offer >= 0 and market.is_worth_taking(Group { ..group, rooms: enough }, offer))
+
+    // This is what lets each step leave half of the sizes untried.
     invariant every more in too_many..group.rooms {
       offer < 0 or not market.is_worth_taking(Group { ..group, rooms: more }, offer)
     }

@@ -74,7 +74,6 @@ pub fn Displacement.lost_stays(self) -> Int {
   // The page takes none lost to mean that the group fits into empty rooms.
   claim (result == 0) == fits_beside(@before, @block, @rooms)
 
-  proof none_lost_if_room(self)
   @lost.sum(it => it.count)
 }
 
@@ -93,7 +92,7 @@ pub fn Displacement.lost_nights_either_side(self) -> Int {
     == room_nights(@lost, 0, @block.arrival) + room_nights(@lost, @block.departure(), @rooms.size)
 
   proof counts_each_night(@lost, 0, @block.arrival)
-  proof counts_each_night(@lost, @block.departure(), @rooms.size)
+  proof counts_each_night(@lost, @block.departure(), @rooms.size)  // And the other side.
   proof splits_around_block(@lost, @block, @rooms.size)
   @lost.sum(it => it.count * (it.stay.nights - @block.nights_shared_with(it.stay)))
 }
@@ -268,18 +267,6 @@ proof fn cost_grows_with_size(outlook: Outlook, block: Block, left: [Rooms], aft
   }
 }
 
-proof fn none_lost_if_room(displaced: Displacement) {
-  claim (displaced.lost.sum(it => it.count) == 0)
-    == fits_beside(displaced.before, displaced.block, displaced.rooms)
-
-  if displaced.lost.sum(it => it.count) == 0 {
-    prove every it in displaced.lost { it.count == 0 }
-    prove every night: Int {
-      rooms_taken(displaced.lost, night) == 0 and rooms_taken(displaced.gained, night) >= 0
-    }
-  }
-}
-
 spec fn nights_among(stay: Stay, from: Int, to: Int) -> Int {
   max(0, min(to, stay.arrival + stay.nights) - max(from, stay.arrival))
 }
@@ -292,6 +279,7 @@ proof fn counts_each_night(plan: [Booking], from: Int, to: Int) {
   if to > from { counts_each_night(plan, from, to - 1) }
 }
 
+// A stay's nights that aren't the block's come either before it or after it.
 proof fn splits_around_block(plan: [Booking], block: Block, end: Int) {
   require every it in plan { it.stay.departure() <= end }
   claim plan.sum(it => it.count * (it.stay.nights - block.nights_shared_with(it.stay)))

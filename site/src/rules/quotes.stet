@@ -188,6 +188,20 @@ pub fn Market.quote(self, group: Group) -> Quote fails NoRoom {
   Quote { group, displaced, cleaning, meal_profit, lowest_rate }
 }
 
+// A quote, or the reason that there can't be one.
+pub type Answer = quoted(Quote) | refused(NoRoom)
+
+// This is what the page calls.
+pub fn Market.answer(self, group: Group) -> Answer {
+  claim (result is :refused(_)) == @is_too_large(group)
+  claim match result {
+    :quoted(quote) => @is_right_quote(group, quote)
+    :refused(no_room) => @is_right_refusal(group, no_room)
+  }
+
+  :quoted(@quote(group) catch no_room { return :refused(no_room) })
+}
+
 // The calendar has the week's capacity on each of its nights, and nobody stays on any other night.
 proof fn is_within_capacity(market: Market, group: Group, displaced: Displacement) {
   require displaced.block == group.block() and displaced.rooms == market.outlook.rooms
@@ -235,21 +249,8 @@ proof fn rate_grows_with_size(
   }
 }
 
+// If a room doesn't pay its share of one cost, it doesn't pay a share that's at least as large.
 proof fn falls_short(per_room: Int, rooms: Int, cost: Int, more: Int, larger_cost: Int) {
   require 0 < rooms <= more and rooms * per_room < cost and cost * more <= larger_cost * rooms
   claim more * per_room < larger_cost
-}
-
-// A quote, or the reason that there can't be one.
-pub type Answer = quoted(Quote) | refused(NoRoom)
-
-// This is what the page calls.
-pub fn Market.answer(self, group: Group) -> Answer {
-  claim (result is :refused(_)) == @is_too_large(group)
-  claim match result {
-    :quoted(quote) => @is_right_quote(group, quote)
-    :refused(no_room) => @is_right_refusal(group, no_room)
-  }
-
-  :quoted(@quote(group) catch no_room { return :refused(no_room) })
 }
