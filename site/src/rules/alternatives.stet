@@ -69,6 +69,17 @@ pub fn better_date(options: [DateOption], asked: Weekday, offer: Cents?) -> Date
     every other in options { not other.is_met_by(rate - 1) }
   }
 
+  // There's no suggestion only if the date that was asked for meets the offer, or is the cheapest.
+  claim if result is none {
+    every other in options {
+      if other.rate is some(rate) {
+        any it in options {
+          it.arrival == asked and it.is_met_by(max(rate, offer else 0))
+        }
+      }
+    }
+  }
+
   best = try options.filter(it => it.rate is not none).min_by(option => {
     rate = option.rate else 0
     shortfall = max(0, rate - (offer else 0))
