@@ -32,27 +32,34 @@ The brief left these choices open:
 
 ## The rules that it keeps
 
+They're all about the three weeks above. They're claimed of the functions that the page itself calls, such as `Market.answer`, `dates` and `most_rooms`, and of the types that those return.
+
 | Rule | How it's known |
 |-|-|
-| Occupied rooms never exceed capacity on any night, with the group or without it. | Checked on every call, by a check that's proved. |
-| A displaced stay is lost whole and counted exactly once, with all its nights. | Proved. |
-| A group that fits entirely into rooms that would have been empty displaces nobody, and is charged no displacement. | Proved. |
-| No other choice of guests would earn more, so a group isn't charged for a loss that could be avoided, and displacement is never negative. | Checked on every call, by a check that's proved. |
-| At the quoted rate the hotel is no worse off, and at a cent less it would be, unless the rate is already zero. | Proved. |
-| A group is refused only when it's larger than the hotel on one of its nights. | Proved. |
+| Occupied rooms never exceed capacity on any night, with the group or without it. | Checked on every call, by a check that's proved. It's proved that the group and every stay lie within the nights that it looks at. |
+| No other choice of guests would earn more, without the group or beside it. So a group isn't charged for a loss that could be avoided, and displacement is never negative. | Checked on every call, by a check that's proved. |
+| A displaced stay is lost whole and counted exactly once, with all its nights. | Proved, and so are the counts of room nights lost in all and on either side. |
+| A group that fits entirely into rooms that would have been empty displaces nobody, and is charged no displacement. Any other group displaces somebody. | Proved. |
+| At the quoted rate or above, the hotel is no worse off. Below it, it would be worse off whichever guests it took. | Proved, and so is the amount by which an offer leaves it better or worse off, with the meals' profit rounded down to a cent. |
+| A group is refused just when it's larger than the hotel on one of its nights. The refusal names such a night, and its capacity. | Proved. |
+| Each of the seven dates has its own lowest rate, or "No room", by the same rules. | Proved. |
+| The date that's suggested is the nearest on which the offer leaves the hotel no worse off, or if there's none, the cheapest. | Proved. |
+| With "Accept $149 for up to 15 rooms", the hotel is no worse off at 15, no smaller group is quoted more than $149, and every size between 15 and the one that was asked for is too large or would lose. | Proved. |
+| The lines of the sum add up to the displaced profit, and the group's cleaning and meals are what its figures come to. | Proved. |
 
-The search for the best guests isn't proved. It has to back each plan with a price for every night, and it's proved that a plan which passes that check fits and can't be beaten. A plan that failed would give an error, and not a wrong rate.
+**Where the proofs stop.** The search for the best guests isn't proved. It has to back each plan with a price for every night, and it's proved that a plan which passes that check fits and can't be beaten. The other proofs build on that check, so they cover every answer that's given, and don't show that there always is one. A plan that failed would give an error, and not a wrong rate. In the same way, "up to 15 rooms" covers each smaller group for which the search passes its check, which `stet prove` lists under Assumed. No proof covers the views.
 
 These are only tested:
 
-- That the search always passes its check, and that it disturbs the fewest stays. It's compared with trying every plan, on small hotels.
-- The one-line definitions that the claims share with the code, such as which nights a stay or a group covers and which rate a night has.
-- The suggested date and size, the counts of lost stays and nights, and the separate lines of the sum.
+- That the search always passes its check, and that it disturbs the fewest stays. On small hotels, the search and the whole answer are compared with trying every choice of guests.
+- That the calendar is three weeks with the entered one in the middle, and which dates its nights have.
+- How the sum's lines divide the displaced profit, the numbers of stays that are lost and gained, and which of two equally near dates is suggested.
+- That the page passes the rules what was entered and shows what they return, including which counteroffers it shows, and whether one says "Accept" or "Quote".
 - All that the page draws, its fields, saving and Undo. Page tests read its figures and ribbons back, and compare them with answers that were worked out by hand.
 
 ## The code
 
-- site/src/rules/ has no vars or views. Read bookings, week, optimum, displacement and quotes, in that order.
+- site/src/rules/ has no vars or views. Read bookings, week, optimum, displacement, quotes and alternatives, in that order. model.tests is a slow, plain version of the answer.
 - site/src/views/ has a file for each part of the page, and site/src/app.stet puts them together.
 
 The page uses Stet's look, icons, tooltips, extra/undo, and extra/data_table with its grid. Stet has no part for charts, so those are drawn here. It leaves out widgets/tabs, so that the forecast and the answer stay on one page, and widgets/dialog and widgets/toasts, since Undo covers every change.
