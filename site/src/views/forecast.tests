@@ -1,19 +1,7 @@
-import test_tabs { BrowserTab, css, open_blank_tab, open_tab }
+import test_tabs { css, open_blank_tab, open_tab }
+import ./cells { cell, column_texts, enter, paste }
 
 with test_tabs
-
-// The grid gives each cell an id that ends in its row and its column.
-fn cell(row: Int, column: Int) -> Text { css(`#forecast td[id$="-` + "{row}-{column}" + `"]`) }
-
-fn column_texts(tab: BrowserTab, column: Int) -> List<Text> {
-  tab.texts(css("#forecast td[id]:nth-child({column + 1})"))
-}
-
-fn enter(tab: BrowserTab, row: Int, column: Int, text: Str) {
-  tab.double_click(cell(row, column))
-  tab.type(css("#forecast td input"), text)
-  tab.press("enter")
-}
 
 test "the grid shows the week, and each night's demand" {
   tab = open_tab("/")
@@ -39,8 +27,7 @@ test "a change to a night's capacity or rate changes the answer" {
 
 test "a block from a spreadsheet is pasted in, and its blank cells mean no guests" {
   tab = open_tab("/")
-  tab.click(cell(0, 3))
-  tab.paste(css("#forecast [role=grid]"), "1\t2\t3\t4\t5\t6\t7\n\t\t\t\t\t\t20\n")
+  paste(tab, 0, 3, "1\t2\t3\t4\t5\t6\t7\n\t\t\t\t\t\t20\n")
   expect tab.texts(css("#forecast .arrivals"))[..14].join(" ") == "1 2 3 4 5 6 7 0 0 0 0 0 0 20"
 
   // Sunday has its own 28, last Monday's 20, and 18 from Thursday, Friday and Saturday.
@@ -140,8 +127,7 @@ test "on a phone, the page fits and a tap edits a cell" {
 
 test "a week that's sold out on every night keeps within its rooms" {
   tab = open_tab("/")
-  tab.click(cell(0, 3))
-  tab.paste(css("#forecast [role=grid]"), "9\t12\t17\t14\t9\t4\t3\n".repeat(7))
+  paste(tab, 0, 3, "9\t12\t17\t14\t9\t4\t3\n".repeat(7))
   for rooms in ["45", "90", "120"] {
     tab.type("Rooms", rooms)
     expect tab.texts(css(".counts b")).all(it => (it.to_int() else 999) <= 120)
@@ -152,8 +138,7 @@ test "a week that's sold out on every night keeps within its rooms" {
 
 test "the largest figures still give an exact answer" {
   tab = open_tab("/")
-  tab.click(cell(0, 1))
-  tab.paste(css("#forecast [role=grid]"), "9999\t50000{"\t9999".repeat(7)}\n".repeat(7))
+  paste(tab, 0, 1, "9999\t50000{"\t9999".repeat(7)}\n".repeat(7))
   tab.type("Cleaning checkout extra", "0")
   tab.type("Nights", "7")
   tab.type("Rooms", "9999")
@@ -176,8 +161,7 @@ test "a stay that's lost without meeting the group is explained" {
   expect not tab.has_text(css("#changes"), "never meet the group")
 
   tab.click("Clear demand")
-  tab.click(cell(0, 3))
-  tab.paste(css("#forecast [role=grid]"), "120\t120\n0\t120\n")
+  paste(tab, 0, 3, "120\t120\n0\t120\n")
   expect tab.texts(css("#changes .nights")) == ["Sun", "Mon Tue", "Sun Mon"]
   expect tab.has_text(css("#changes"), "never meet the group")
 }
@@ -222,8 +206,7 @@ test "a long list of lost stays goes on to other pages, and has each of them onc
   tab.type("Arriving", "2027-02-07")
   tab.type("Nights", "7")
   tab.type("Rooms", "120")
-  tab.click(cell(0, 3))
-  tab.paste(css("#forecast [role=grid]"), "1\t1\t1\t1\t1\t1\t1\n".repeat(7))
+  paste(tab, 0, 3, "1\t1\t1\t1\t1\t1\t1\n".repeat(7))
 
   // The group has the whole hotel, so this week's 49 stays go, and the 21 that run on from last
   // week.
