@@ -1,5 +1,5 @@
 import test_tabs { css, open_blank_tab, open_tab }
-import ./cells { cell, column_texts, enter, paste }
+import ./cells { cell, column_texts, enter, figures, paste, type_in }
 
 with test_tabs
 
@@ -221,4 +221,12 @@ test "a long list of lost stays goes on to other pages, and has each of them onc
   }
 
   expect (rows.size, Set.of(rows).size) == (70, 70)
+}
+
+test "correcting a cell doesn't bring back a week that has since been replaced" {
+  tab = open_tab("/")
+  type_in(tab, 2, 3, "5o")
+  tab.click("Resort")
+  enter(tab, 2, 3, "50")
+  expect figures(tab)[2] == ["80", "$149", "50", "3", "2", "0", "0", "0", "0"]
 }
