@@ -1,4 +1,4 @@
-import test_tabs { css, open_blank_tab, open_tab }
+import test_tabs { BrowserTab, css, open_blank_tab, open_tab, wait }
 import ./cells { cell, column_texts, enter, figures, paste, type_in }
 
 with test_tabs
@@ -229,4 +229,39 @@ test "correcting a cell doesn't bring back a week that has since been replaced" 
   tab.click("Resort")
   enter(tab, 2, 3, "50")
   expect figures(tab)[2] == ["80", "$149", "50", "3", "2", "0", "0", "0", "0"]
+}
+
+type Interruption = nothing | example | clearing | capacity | undo | other_tab
+
+fn interrupt(tab: BrowserTab, interruption: Interruption) {
+  match interruption {
+    :nothing => {}
+    :example => tab.click("Conference")
+    :clearing => tab.click("Clear demand")
+    :capacity => {
+      tab.type("Capacity every night", "90")
+      tab.press("enter")
+    }
+    :undo => tab.click("Undo")
+    :other_tab => open_tab("/").click("Conference")
+  }
+
+  wait(1s)
+}
+
+test "an entry sets its own cell and no other, whatever happened while the cell was open" {
+  set_time_limit(120s)
+
+  // These are the figures that the cells had when they were opened, so they may look unchanged.
+  (column, text, shown) = each((1, "80", "80"), (2, "149", "$149"), (4, "3", "3"))
+  tab = open_tab("/")
+  tab.click("Resort")
+  wait(1s)
+  type_in(tab, 2, column, "oops")
+  interrupt(tab, each(Interruption.all))
+
+  var expected = figures(tab)
+  expected[2][column - 1] = shown
+  enter(tab, 2, column, text)
+  expect figures(tab) == expected
 }
