@@ -75,6 +75,14 @@ pub view Forecast(sunday: Sunday, edit week: Week) {
 
   live busiest = max(1, @week.days.map(day => day.arrivals.max() else 0).max() else 0)
 
+  // An open cell holds a copy of its whole day, so it has to close if that day changes under it.
+  task close_stale_cell {
+    restart on @week
+
+    row = @cursor.editing?.record else return
+    if row.day() != @week.days[row.weekday] { @cursor.cancel() }
+  }
+
   // A phone has no keys to start typing with, so there a tap is enough.
   fn edit_on_touch() {
     // The grid takes a tap for the start of a drag, and would drop the entry at the next touch.
