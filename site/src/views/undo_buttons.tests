@@ -1,4 +1,5 @@
 import test_tabs { css, open_tab, wait }
+import ./cells { figures, type_in }
 
 with test_tabs
 
@@ -31,4 +32,12 @@ test "a burst of typing is one step, and a new change ends Redo" {
   tab.type("Size of the group", "15")
   expect tab.is_disabled("Redo")
   expect tab.texts(css(".dock strong")) == ["$146.90"]
+}
+
+test "Undo brings back a figure that was typed just before its week was replaced" {
+  tab = open_tab("/")
+  type_in(tab, 2, 3, "55")
+  tab.click("Resort")
+  tab.click("Undo")
+  expect figures(tab)[2][..3] == ["120", "$239", "55"]
 }
