@@ -1,5 +1,5 @@
-import test_tabs { css, open_tab, wait }
-import ./cells { figures, type_in }
+import test_tabs { BrowserTab, css, open_blank_tab, open_tab, wait }
+import ./cells { cell, figures, paste, type_in }
 
 with test_tabs
 
@@ -40,4 +40,55 @@ test "Undo brings back a figure that was typed just before its week was replaced
   tab.click("Resort")
   tab.click("Undo")
   expect figures(tab)[2][..3] == ["120", "$239", "55"]
+}
+
+type Step = rooms | offer | cell | capacity | paste | example | clearing | date
+
+// A field is left as it is after its last key, so its figure may only be taken at the next step.
+fn take_step(tab: BrowserTab, step: Step) {
+  match step {
+    :rooms => tab.type("Rooms", "45")
+    :offer => tab.type("Their offer", "175")
+    :cell => type_in(tab, 2, 3, "55")
+    :capacity => tab.type("Capacity every night", "90")
+    :paste => paste(tab, 2, 3, "1\t2")
+    :example => tab.click("Resort")
+    :clearing => tab.click("Clear demand")
+    :date => tab.click(css("#dates button:first-child"))
+  }
+}
+
+fn saved(tab: BrowserTab) -> Text {
+  tab.stored(:local, "enquiry") else panic("nothing was saved")
+}
+
+test "Undo takes back just the last thing that was done, however soon it followed another" {
+  set_time_limit(120s)
+  first = each(Step.all)
+  tab = open_tab("/")
+  take_step(tab, first)
+  tab.focus("Nights")
+  after_first = saved(tab)
+
+  for second in Step.all {
+    if second == first { continue }
+    tab.click("Undo")
+    expect tab.is_disabled("Undo")
+    take_step(tab, first)
+    take_step(tab, second)
+    tab.focus("Nights")
+    tab.click("Undo")
+    expect saved(tab) == after_first
+  }
+}
+
+test "on a phone, the tap that leaves a cell and presses a button is two steps" {
+  tab = open_blank_tab()
+  tab.add_touch_screen()
+  tab.visit("/")
+  tab.tap(cell(2, 3))
+  tab.type(css("#forecast td input"), "55")
+  tab.tap("Clear demand")
+  tab.tap("Undo")
+  expect figures(tab)[2][2] == "55"
 }
