@@ -41,6 +41,7 @@ view Page() {
 
 view Calculator(first: Enquiry, on.change: Enquiry) {
   var enquiry = first
+  var is_typing = false
 
   // The week and the group have live values of their own, so that nothing else plans them again.
   live week = @enquiry.week
@@ -57,9 +58,11 @@ view Calculator(first: Enquiry, on.change: Enquiry) {
 
   <div class="page">
     <Masthead/>
-    <aside>
+    <aside on.input={@is_typing = true} on.focusout={@is_typing = false}>
       <Request enquiry={edit @enquiry}/>
-      <Dock answer={@answer}><UndoButtons enquiry={edit @enquiry}/></Dock>
+      <Dock answer={@answer}>
+        <UndoButtons enquiry={edit @enquiry} is_typing={edit @is_typing}/>
+      </Dock>
     </aside>
     <main>
       <Verdict enquiry={@enquiry} answer={@answer}>

@@ -2,9 +2,7 @@
 import test_tabs { BrowserTab, css }
 
 // The grid gives each cell an id that ends in its row and its column.
-pub fn cell(row: Int, column: Int) -> Text {
-  css(`#forecast td[id$="-` + "{row}-{column}" + `"]`)
-}
+pub fn cell(row: Int, column: Int) -> Text { css(`#forecast td[id$="-` + "{row}-{column}" + `"]`) }
 
 pub fn column_texts(tab: BrowserTab, column: Int) -> List<Text> {
   tab.texts(css("#forecast td[id]:nth-child({column + 1})"))

@@ -3,10 +3,11 @@ import icons { Icon }
 import extra/undo
 import ../rules/enquiries { Enquiry }
 
-// Changes that come closer together than this, as in typing a number, are one step.
 const pause = 500ms
 
-pub view UndoButtons(edit enquiry: Enquiry) {
+// Each change is a step of its own, unless it's made while `is_typing`. Then the step goes on until
+// there's a pause.
+pub view UndoButtons(edit enquiry: Enquiry, edit is_typing: Bool) {
   var history = undo.History<Enquiry>.new(max_steps: 200)
   var settled = @enquiry
   live is_changing = @enquiry != @settled
@@ -14,12 +15,13 @@ pub view UndoButtons(edit enquiry: Enquiry) {
   fn settle() {
     if @is_changing { @history.record(@settled) }
     @settled = @enquiry
+    @is_typing = false
   }
 
-  task settle_after_pause {
-    restart on @enquiry
+  task end_step {
+    restart on @enquiry, @is_typing
 
-    await sleep(pause)
+    if @is_typing { await sleep(pause) }
     settle()
   }
 
