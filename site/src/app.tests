@@ -5,7 +5,7 @@
 //
 //     1 × Mon–Tue  370     6 × Tue      203     7 × Tue–Thu  547
 //     5 × Mon–Wed  567     8 × Tue–Wed  400     4 × Wed      183     In all, $12,184.
-import test_tabs { css, open_tab, wait }
+import test_tabs { BrowserTab, css, open_tab, wait }
 
 with test_tabs
 
@@ -242,4 +242,19 @@ test "an offer of exactly a date's lowest rate is enough for that date" {
   tab.type("Arriving", "2027-02-09")
   tab.type("Their offer", "149.50")
   expect tab.is_visible("Accept $149.50 if they arrive Wed, Feb 10")
+}
+
+fn is_in_window(tab: BrowserTab, target: Str, width: Int, height: Int) -> Bool {
+  box = tab.bounding_box(target)
+  box.x >= 0
+    and box.y >= 0
+    and box.x + box.width <= F64(width)
+    and box.y + box.height <= F64(height)
+}
+
+test "on a small laptop, the rate is in sight while the forecast is changed" {
+  tab = open_tab("/")
+  tab.resize(1366, 625)
+  tab.click("Clear demand")
+  expect is_in_window(tab, css(".dock strong"), 1366, 625)
 }
