@@ -258,3 +258,19 @@ test "on a small laptop, the rate is in sight while the forecast is changed" {
   tab.click("Clear demand")
   expect is_in_window(tab, css(".dock strong"), 1366, 625)
 }
+
+// The sizes are on both sides of where the layout changes.
+test "the rate and Undo are in sight at each end of the page, in a window of any size" {
+  set_time_limit(120s)
+  tab = open_tab("/")
+  for width in [320, 960, 961, 1920] {
+    for height in [360, 650, 704, 705, 1080] {
+      tab.resize(width, height)
+      for place in [css("h1"), css("main > footer")] {
+        tab.hover(place)
+        expect is_in_window(tab, css(".dock strong"), width, height)
+        expect is_in_window(tab, "Undo", width, height)
+      }
+    }
+  }
+}
