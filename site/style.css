@@ -76,14 +76,19 @@ main { display: grid; grid-template-columns: minmax(0, 1fr); gap: 1.25rem }
 .two-panels > :first-child { flex: 3 1 30rem; min-width: 0 }
 .two-panels > :last-child { flex: 2 1 20rem; min-width: 0 }
 
-@media (width > 60rem) and (height > 40rem) {
+@media (max-width: 60rem) {
+  .page { grid-template-columns: minmax(0, 1fr); padding: 1rem }
+  .panel { padding: 1rem }
+}
+
+/* The rate and Undo stay in sight: under the fields if there's room, and otherwise in a bar. */
+@media (width > 60rem) and (height > 44rem) {
   aside { position: sticky; top: 1rem }
 }
 
-@media (max-width: 60rem) {
+@media (width <= 60rem), (height <= 44rem) {
   html { scroll-padding-bottom: 4.5rem }
-  .page { grid-template-columns: minmax(0, 1fr); padding: 1rem 1rem 5rem }
-  .panel { padding: 1rem }
+  .page { padding-bottom: 5rem }
   .dock { position: fixed; inset: auto 0 0; z-index: 10; border-width: 1px 0 0; border-radius: 0 }
 }
 
