@@ -265,3 +265,17 @@ test "an entry sets its own cell and no other, whatever happened while the cell 
   enter(tab, 2, column, text)
   expect figures(tab) == expected
 }
+
+test "rates are pasted as a spreadsheet shows them, with a dollar sign and commas" {
+  tab = open_tab("/")
+  paste(tab, 0, 2, "$135.00\n$1,189.50\n")
+  expect column_texts(tab, 2)[..3] == ["$135", "$1,189.50", "$239"]
+}
+
+test "a paste that's refused names the day that's at fault, and changes nothing" {
+  tab = open_tab("/")
+  tab.type("Arriving", "2027-02-09")
+  paste(tab, 0, 2, "135\nclosed\n")
+  expect tab.has_text(css("#forecast"), "Nothing was changed. In Mon, Feb 8, Rate:")
+  expect column_texts(tab, 2)[..2] == ["$129", "$189"]
+}
