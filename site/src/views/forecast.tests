@@ -1,3 +1,4 @@
+import random
 import test_tabs { BrowserTab, css, open_blank_tab, open_tab, wait }
 import ./cells { cell, column_texts, enter, figures, paste, type_in }
 
@@ -278,4 +279,36 @@ test "a paste that's refused names the day that's at fault, and changes nothing"
   paste(tab, 0, 2, "135\nclosed\n")
   expect tab.has_text(css("#forecast"), "Nothing was changed. In Mon, Feb 8, Rate:")
   expect column_texts(tab, 2)[..2] == ["$129", "$189"]
+}
+
+fn as_spreadsheet(rows: [List<Text>]) -> Text { rows.map(row => row.join("\t") + "\n").join("") }
+
+test "the grid takes back any figures that it shows or copies" {
+  var rng = random.new(each(1..=3))
+
+  // Each number has up to four digits, and a rate may have cents.
+  var days = List<List<Text>>()
+  for _ in 0..7 {
+    var day = List.filled_by(9, _ => "{rng.below(10.pow(1 + rng.below(4)))}")
+    day[1].add(["", ".5", ".05"][rng.below(3)])
+    days.push(day)
+  }
+
+  tab = open_tab("/")
+  paste(tab, 0, 1, as_spreadsheet(days))
+  shown = figures(tab)
+  expect shown.map(day => day[0].replace(",", "")) == days.map(day => day[0])
+
+  tab.click(cell(0, 0))
+  tab.press("ctrl+shift+end")
+  tab.press("ctrl+c")
+  copied = tab.copied() else panic("nothing was copied")
+
+  for (column, text) in [(1, as_spreadsheet(shown)), (0, copied)] {
+    tab.click("Resort")
+    paste(tab, 0, column, text)
+    expect figures(tab) == shown
+  }
+
+  expect copied.lines().map(line => copy line.cut('\t').0) == column_texts(tab, 0)
 }
