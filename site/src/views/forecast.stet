@@ -2,26 +2,28 @@
 import fields
 import extra/data_table
 import extra/data_table/grid
-import ../rules/bookings { Rooms, occupied }
+import ../rules/bookings { occupied }
 import ../rules/enquiries { Sunday }
 import ../rules/examples { Example }
+import ../rules/figures { Amount, Count }
 import ../rules/optimum { everyone }
-import ../rules/week { Day, Price, Week, Weekday, first_night }
+import ../rules/week { Day, Week, Weekday, first_night }
 import ./words { day_and_date, money }
 
 // The grid edits fields by name, so each length of stay has its own. They're optional so that a
 // cell can be cleared, or pasted from a blank one, which means no guests.
 data Row {
   weekday: Weekday,
-  rooms: Rooms,
-  rate: Price,
-  one: Rooms?,
-  two: Rooms?,
-  three: Rooms?,
-  four: Rooms?,
-  five: Rooms?,
-  six: Rooms?,
-  seven: Rooms?,
+  date: Text,
+  capacity: Count,
+  rate: Amount,
+  one: Count?,
+  two: Count?,
+  three: Count?,
+  four: Count?,
+  five: Count?,
+  six: Count?,
+  seven: Count?,
   wanted: Int,
 }
 
@@ -29,20 +31,32 @@ pub Row is fields.Fields
 
 const length_fields = ["one", "two", "three", "four", "five", "six", "seven"]
 
-fn rows_of(week: Week) -> List<Row> {
+fn rows_of(sunday: Sunday, week: Week) -> List<Row> {
   demand = everyone(week.stays())
   List.filled_by(7, weekday => {
-    Day { rooms, rate, arrivals } = week.days[weekday]
-    [one, two, three, four, five, six, seven] = arrivals
-    wanted = occupied(demand, first_night + weekday)
-    Row { weekday, rooms, rate, one, two, three, four, five, six, seven, wanted }
+    day = week.days[weekday]
+    counts = day.arrivals.map(rooms => Count { rooms })
+    Row {
+      weekday,
+      date: day_and_date(sunday, first_night + weekday),
+      capacity: Count { rooms: day.rooms },
+      rate: Amount { price: day.rate },
+      one: counts[0],
+      two: counts[1],
+      three: counts[2],
+      four: counts[3],
+      five: counts[4],
+      six: counts[5],
+      seven: counts[6],
+      wanted: occupied(demand, first_night + weekday),
+    }
   })
 }
 
 fn Row.day(self) -> Day {
   entered = [@one, @two, @three, @four, @five, @six, @seven]
-  var day = Day { rooms: @rooms, rate: @rate, arrivals: [0; 7] }
-  for i, count in entered { day.arrivals[i] = count else 0 }
+  var day = Day { rooms: @capacity.rooms, rate: @rate.price, arrivals: [0; 7] }
+  for i, count in entered { day.arrivals[i] = count?.rooms else 0 }
   day
 }
 
@@ -53,23 +67,25 @@ fn columns() -> List<data_table.Column> {
       (i + 1).with_noun("night", "nights"),
       sortable: false,
       width: 68,
+      numeric: true,
     )
   })
 
   [
-    data_table.column("weekday", "Day", sortable: false, width: 104),
-    data_table.column("rooms", "Capacity", sortable: false, width: 76),
-    data_table.column("rate", "Rate", sortable: false, width: 84),
+    data_table.column("date", "Day", sortable: false, width: 104),
+    data_table.column("capacity", "Capacity", sortable: false, width: 76, numeric: true),
+    data_table.column("rate", "Rate", sortable: false, width: 84, numeric: true),
   ]
     + lengths
     + [data_table.column("wanted", "Demand", sortable: false, width: 76)]
 }
 
 pub view Forecast(sunday: Sunday, edit week: Week) {
-  live table = data_table.table(rows_of(@week), row => "{row.weekday}", columns(), is_paged: false)
+  live table =
+    data_table.table(rows_of(sunday, @week), row => "{row.weekday}", columns(), is_paged: false)
   live cursor = grid.cursor(
     @table,
-    can_edit: (_, field) => field is not "weekday" | "wanted",
+    can_edit: (_, field) => field is not "date" | "wanted",
     on.edit: for change in value { @week.days[change.after.weekday] = change.after.day() },
   )
 
@@ -107,10 +123,10 @@ pub view Forecast(sunday: Sunday, edit week: Week) {
     >
       view cell(row, field) {
         match field {
-          "weekday" => <b>{day_and_date(sunday, first_night + row.weekday)}</b>
-          "rooms" => "{row.rooms.with_commas()}"
-          "rate" => "{money(row.rate.units)}"
-          "wanted" => <span class="wanted" class.over={row.wanted > row.rooms}>
+          "date" => <b>{row.date}</b>
+          "capacity" => "{row.capacity.rooms.with_commas()}"
+          "rate" => "{money(row.rate.price.units)}"
+          "wanted" => <span class="wanted" class.over={row.wanted > row.capacity.rooms}>
             {row.wanted.with_commas()}
           </span>
           else => {

@@ -1,5 +1,6 @@
 import random
 import test_tabs { BrowserTab, css, open_blank_tab, open_tab, wait }
+import extra/data_table/clipboard_text
 import ./cells { cell, column_texts, enter, figures, paste, type_in }
 
 with test_tabs
@@ -310,5 +311,5 @@ test "the grid takes back any figures that it shows or copies" {
     expect figures(tab) == shown
   }
 
-  expect copied.lines().map(line => copy line.cut('\t').0) == column_texts(tab, 0)
+  expect clipboard_text.read(copied).map(row => row[0]) == column_texts(tab, 0)
 }
