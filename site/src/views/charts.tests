@@ -1,0 +1,29 @@
+import test_tabs { BrowserTab, css, open_tab }
+import ./cells { paste }
+
+with test_tabs
+
+// The group takes the whole of a hotel where this many guests come each day, to stay for a week.
+fn week_long_stays(rooms: Int, each_day: Int, group_nights: Int) -> BrowserTab {
+  tab = open_tab("/")
+  paste(tab, 0, 1, "{rooms}\t100\t0\t0\t0\t0\t0\t0\t{each_day}\n".repeat(7))
+  tab.type("Nights", "{group_nights}")
+  tab.type("Rooms", "{rooms}")
+  tab
+}
+
+fn are_side_by_side(tab: BrowserTab, labels: Str) -> Bool {
+  boxes = tab.bounding_boxes(css(labels))
+  for i in 1..boxes.size {
+    if boxes[i - 1].x + boxes[i - 1].width > boxes[i].x + 0.1 { return false }
+  }
+
+  true
+}
+
+test "on a phone, a long chart's numbers don't run into each other" {
+  tab = week_long_stays(120, 17, 7)
+  tab.resize(360, 800)
+  expect tab.count(css("#without .counts b")) == 19
+  expect are_side_by_side(tab, "#without .counts b")
+}
