@@ -27,3 +27,18 @@ test "on a phone, a long chart's numbers don't run into each other" {
   expect tab.count(css("#without .counts b")) == 19
   expect are_side_by_side(tab, "#without .counts b")
 }
+
+test "no labels overlap, and the page isn't widened, whatever the chart's length and the window's" {
+  set_time_limit(120s)
+
+  // Counts of four digits are the widest. These charts have 7, 13 and 19 nights.
+  (each_day, nights) = each((0, 1), (1400, 1), (1400, 7))
+  tab = week_long_stays(9800, each_day, nights)
+  for width in [320, 420, 700, 961, 1100, 1400] {
+    tab.resize(width, 800)
+    expect not tab.overflows_horizontally(css("html"))
+    for labels in [".counts small", ".counts b", ".days b", ".days small"] {
+      expect are_side_by_side(tab, "#with {labels}")
+    }
+  }
+}
