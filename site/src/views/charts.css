@@ -2,12 +2,25 @@
   display: grid;
   grid-template-columns: repeat(auto-fit, minmax(min(100%, 22rem), 1fr));
   gap: 1.5rem 2.5rem;
+  container-type: inline-size;
+  overflow-x: auto;
 }
 
 .pair:has(.long) { grid-template-columns: minmax(0, 1fr) }
 
-figure { margin: 0; min-width: 0; container-type: inline-size }
-figcaption { margin: 0; color: inherit; font-size: 1rem; font-weight: 600 }
+/* Each night has room for its labels. If that's too wide, the two charts scroll together. */
+figure { margin: 0; min-width: calc(var(--nights) * 2.25rem) }
+
+figcaption {
+  position: sticky;
+  left: 0;
+  width: fit-content;
+  margin: 0;
+  color: inherit;
+  font-size: 1rem;
+  font-weight: 600;
+}
+
 svg { display: block; width: 100%; height: 17rem }
 .long svg { height: 12rem }
 
@@ -33,6 +46,7 @@ ol b { font-weight: 500 }
 .days .outside { color: var(--muted-foreground); font-style: italic }
 
 @container (max-width: 40rem) {
+  .long { min-width: calc(var(--nights) * 1.5rem) }
   .long ol { font-size: 0.62rem }
   .long .counts small { font-size: 0.5rem }
   .long .days small { display: none }

@@ -60,7 +60,7 @@ view Chart(id: HtmlName, title: Str, sunday: Sunday, picture: Picture) {
   height = max(1, picture.columns.map(it => Int(it.capacity)).max() else 0)
   width = picture.columns.size * night_width
 
-  <figure id={id} class.long={picture.columns.size > 9}>
+  <figure id={id} class.long={picture.columns.size > 9} style.--nights={picture.columns.size}>
     <figcaption>{title}</figcaption>
     <ol class="counts" aria-label="Rooms occupied">
       for column in picture.columns key column.night {

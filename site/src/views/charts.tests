@@ -37,8 +37,13 @@ test "no labels overlap, and the page isn't widened, whatever the chart's length
   for width in [320, 420, 700, 961, 1100, 1400] {
     tab.resize(width, 800)
     expect not tab.overflows_horizontally(css("html"))
-    for labels in [".counts small", ".counts b", ".days b", ".days small"] {
+    for labels in [".counts small", ".counts b", ".days b"] {
       expect are_side_by_side(tab, "#with {labels}")
+    }
+
+    // A long chart leaves its dates out when it's narrow.
+    if tab.is_visible(css("#with .days small")) {
+      expect are_side_by_side(tab, "#with .days small")
     }
   }
 }
