@@ -62,26 +62,19 @@ fn cost_with_copies(hotel: Week, weekday: Int, copies: Int) -> Cents {
   Outlook(stays, rooms).displace(block).cost
 }
 
-// README.md gives this limit, and this example of it.
-test "there's one copy of the week on each side, and the empty hotel beyond can lower the rate" {
+test "a lost stay isn't made up for by a guest who only fits because the calendar starts empty" {
   hotel = flat_week([(wednesday, 3, 10), (friday, 7, 10)])
   quote = Market(hotel).quote(group_of(sunday, 1, 1))
 
-  // One of last Friday's stays of 700 is lost. Nobody came the Friday before, so last Wednesday is
-  // empty, and a stay of 300 now fits from then.
-  expect quote.lowest_rate == 400_00
-  expect quote.displaced.lost.filter(it => it.count > 0).map(it => Int(it.stay.arrival)) == [friday]
-  expect quote.displaced.gained.filter(it => it.count > 0).map(it => Int(it.stay.arrival))
-    == [wednesday]
-  expect [1, 2, 3, 4].map(copies => cost_with_copies(hotel, sunday, copies))
-    == [400_00, 700_00, 700_00, 700_00]
+  // One of last Friday's stays of 700 is lost. Last Wednesday's guests still don't fit, since those
+  // of the Friday before have the rooms.
+  expect quote.lowest_rate == 700_00
+  expect quote.displaced.gained_stays() == 0
 }
 
-test "the empty hotel beyond the copies can raise the rate too" {
+test "a night that's empty week after week costs a group nothing" {
   hotel = flat_week([(sunday, 4, 10), (tuesday, 6, 10), (saturday, 3, 10)])
 
-  // Week after week, Tuesday's guests are best, and leave Monday empty. But last Sunday is empty
-  // too, so last week goes to the other two stays, and Saturday's is still here on Monday.
-  expect Market(hotel).quote(group_of(monday, 1, 1)).lowest_rate == 100_00
-  expect [1, 2, 3, 4].map(copies => cost_with_copies(hotel, monday, copies)) == [100_00, 0, 0, 0]
+  // Tuesday's guests are best, and leave on Monday morning.
+  expect Market(hotel).quote(group_of(monday, 1, 1)).lowest_rate == 0
 }

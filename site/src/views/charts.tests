@@ -47,3 +47,8 @@ test "no labels overlap, and the page isn't widened, whatever the chart's length
     }
   }
 }
+
+test "a hotel that's equally full every night is drawn so, on each night of the stays that it loses" {
+  tab = week_long_stays(120, 17, 7)
+  expect tab.texts(css("#without .counts b")) == List.filled(19, "119")
+}
