@@ -1,5 +1,5 @@
 // The lowest rate at which a group leaves the hotel no worse off.
-import ./bookings { Booking, Cents, Night, Nights, earnings, is_plan_for, rooms_taken }
+import ./bookings { Booking, Cents, Night, Nights, earnings, is_plan_for, max_nights, rooms_taken }
 import ./displacement { Block, Displacement, GroupRooms, NoRoom, Outlook, fits_beside }
 import ./week { Cleaning, Price, Week, Weekday, first_night }
 
@@ -132,6 +132,26 @@ spec fn Market.is_never_overbooked(self, quote: Quote) -> Bool {
   }
 }
 
+// A stay that meets the group is weighed against everyone who wants any of its nights. So the
+// calendar's ends take none of them away.
+spec fn Market.has_every_rival(self, group: Group) -> Bool {
+  every arrival: Int {
+    every nights: Nights {
+      if group.is_within_reach(arrival, nights) {
+        any stay in @outlook.stays { stay.arrival == arrival and stay.nights == nights }
+      }
+    }
+  }
+}
+
+// These nights overlap those of a longest stay that ends on the group's first night, or of one that
+// begins on its last, or lie between them.
+spec fn Group.is_within_reach(self, arrival: Int, nights: Int) -> Bool {
+  first = first_night + @arrival
+  last = first + @nights - 1
+  arrival + nights - 1 > first - max_nights and arrival < last + max_nights
+}
+
 // No other choice of guests would earn more beside the group.
 spec fn Market.has_best_guests(self, quote: Quote) -> Bool {
   every rival: List<Booking> {
@@ -162,6 +182,7 @@ spec fn Market.has_group_lines(self, quote: Quote) -> Bool {
 pub spec fn Market.is_right_quote(self, group: Group, quote: Quote) -> Bool {
   @is_quote_for(group, quote)
     and @is_never_overbooked(quote)
+    and @has_every_rival(group)
     and @has_best_guests(quote)
     and @has_group_lines(quote)
     and @breaks_even(quote)
@@ -181,6 +202,7 @@ pub fn Market.quote(self, group: Group) -> Quote fails NoRoom {
 
   displaced = @outlook.displace(group.block())
   proof is_within_capacity(self, group, displaced)
+  proof calendar_is_long_enough(self, group)
   cleaning = group.rooms * @week.cleaning.for_stay(group.nights)
   meal_profit = group.room_nights() * group.meals.units * group.meal_margin / 100
   lowest_rate = max(0, displaced.cost + cleaning - meal_profit).ceil_div(group.room_nights())
@@ -208,6 +230,24 @@ proof fn is_within_capacity(market: Market, group: Group, displaced: Displacemen
   claim every night: Int {
     rooms_taken(displaced.before, night) <= market.week.rooms_on(night)
       and rooms_taken(displaced.after, night) + group.rooms_on(night) <= market.week.rooms_on(night)
+  }
+}
+
+// The stays are in order of arrival and then of length, which says where each rival is.
+proof fn calendar_is_long_enough(market: Market, group: Group) {
+  claim market.has_every_rival(group)
+
+  stays = market.outlook.stays
+  prove every arrival: Int {
+    every nights: Nights {
+      if group.is_within_reach(arrival, nights) {
+        any stay in stays { stay.arrival == arrival and stay.nights == nights }
+      }
+    }
+  } by {
+    at = arrival * max_nights + nights - 1
+    prove 0 <= at < stays.size
+    prove stays[at].arrival == arrival and stays[at].nights == nights
   }
 }
 
