@@ -24,20 +24,21 @@ The page finds the most profitable guests to take, first without the group and t
 The brief left these choices open:
 
 - **The hotel chooses its guests well,** and the forecast is taken as certain. So the cheapest stays go first, a stay that would lose money is never taken, and a freed night is resold if someone was being turned away. A hotel that takes bookings as they come would get a different figure.
-- **The week runs from Sunday to Saturday, and the week before and the week after are copies of it.** That's where guests who stay across either end get their rooms and rates. The nearby dates are that week's seven days. Moving the group to another week keeps the same forecast.
-- **There's only one copy on each side, and nobody arrives before or after those three weeks.** Where long stays compete for a full hotel, that can decide the rate, and can make it lower or higher. Take 10 rooms at $100, with no cleaning or meals, 10 wanted from Wednesday for 3 nights and 10 from Friday for 7. One room for Sunday is quoted $400: a Friday stay of $700 is lost, and a stay of $300 takes its place from last Wednesday, which is taken to be empty. With two or more copies on each side it would be $700. site/src/rules/quotes.tests shows this, and a week where the rate is $100 too high.
+- **The week runs from Sunday to Saturday, and the two weeks on each side are copies of it.** That's where guests who stay across either end get their rooms and rates. The nearby dates are that week's seven days. Moving the group to another week keeps the same forecast.
+- **Nobody arrives before or after those five weeks.** That leaves a stay that meets the group with all of its rivals, but not theirs in turn. So where long stays fill the hotel all week, the empty hotel beyond can still move the rate. Take 10 rooms at $100, with no cleaning or meals, 10 wanted from Sunday for 4 nights and 10 from Monday for 7. One room for Sunday is quoted $600, and would be $700 with a third copy on each side. site/src/rules/quotes.tests shows this.
 - **Where plans earn the same,** the one that disturbs the fewest stays is shown.
 - **Only the group's meals are counted.** Other guests bring in their room rate.
 - **The rate is rounded up to a cent,** and is never below zero. Amounts are in dollars, up to 50,000. A stay is 1 to 7 nights, and a count of rooms is at most 9,999.
 
 ## The rules that it keeps
 
-They're all about the three weeks above. They're claimed of the functions that the page itself calls, such as `Market.answer`, `dates` and `most_rooms`, and of the types that those return.
+They're all about the five weeks above. They're claimed of the functions that the page itself calls, such as `Market.answer`, `dates` and `most_rooms`, and of the types that those return.
 
 | Rule | How it's known |
 |-|-|
 | Occupied rooms never exceed capacity on any night, with the group or without it. | Checked on every call, by a check that's proved. It's proved that the group and every stay lie within the nights that it looks at. |
 | No other choice of guests would earn more, without the group or beside it. So a group isn't charged for a loss that could be avoided, and displacement is never negative. | Checked on every call, by a check that's proved. |
+| A stay that meets the group is planned beside everyone who wants any of its nights. | Proved. |
 | A displaced stay is lost whole and counted exactly once, with all its nights. | Proved, and so are the counts of room nights lost in all and on either side. |
 | A group that fits entirely into rooms that would have been empty displaces nobody, and is charged no displacement. Any other group displaces somebody. | Proved. |
 | At the quoted rate or above, the hotel is no worse off. Below it, it would be worse off whichever guests it took. | Proved, and so is the amount by which an offer leaves it better or worse off, with the meals' profit rounded down to a cent. |
@@ -52,7 +53,7 @@ They're all about the three weeks above. They're claimed of the functions that t
 These are only tested:
 
 - That the search always passes its check, and that it disturbs the fewest stays. On small hotels, the search and the whole answer are compared with trying every choice of guests.
-- That the calendar is three weeks with the entered one in the middle, and which dates its nights have.
+- That the calendar is five weeks with the entered one in the middle, and which dates its nights have.
 - How the sum's lines divide the displaced profit, the numbers of stays that are lost and gained, and which of two equally near dates is suggested.
 - That the page passes the rules what was entered and shows what they return, including which counteroffers it shows, and whether one says "Accept" or "Quote".
 - All that the page draws, its fields, saving and Undo. Page tests read its figures and ribbons back, and compare them with answers that were worked out by hand.

@@ -96,16 +96,16 @@ test "the charts show each night's guests, without the group and with it" {
 test "ribbons are drawn on the right nights, and at the right height" {
   tab = open_tab("/")
 
-  // Tuesday and Wednesday span 900 to 1100, and the group has rooms 90 to 120 on both.
-  expect tab.attribute(css("#with svg"), "viewBox") == "700 -120 700 120"
+  // Tuesday and Wednesday span 1600 to 1800, and the group has rooms 90 to 120 on both.
+  expect tab.attribute(css("#with svg"), "viewBox") == "1400 -120 700 120"
   expect tab.attribute(css("#with .group"), "d")
-    == "M913 -90 H987 C1000 -90 1000 -90 1013 -90 H1087 V-120 H1013 C1000 -120 1000 -120 987 -120 H913 Z"
+    == "M1613 -90 H1687 C1700 -90 1700 -90 1713 -90 H1787 V-120 H1713 C1700 -120 1700 -120 1687 -120 H1613 Z"
 
   // The five lost stays from Monday to Wednesday lie on the 104, 90 and 90 rooms that are kept.
   expect tab.attribute(css(`[data-tip="Displaced: 5 rooms for 3 nights, Mon–Wed"]`), "d")
-    == "M813 -104 H887 C900 -104 900 -90 913 -90 H987 C1000 -90 1000 -90 1013 -90 H1087 V-95 H1013 C1000 -95 1000 -95 987 -95 H913 C900 -95 900 -109 887 -109 H813 Z"
+    == "M1513 -104 H1587 C1600 -104 1600 -90 1613 -90 H1687 C1700 -90 1700 -90 1713 -90 H1787 V-95 H1713 C1700 -95 1700 -95 1687 -95 H1613 C1600 -95 1600 -109 1587 -109 H1513 Z"
 
-  thursday = css(`#with .emptied[x="1113"]`)
+  thursday = css(`#with .emptied[x="1813"]`)
   expect (tab.attribute(thursday, "y"), tab.attribute(thursday, "height")) == ("-83", "7")
 }
 

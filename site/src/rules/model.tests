@@ -5,13 +5,13 @@ import ./fixtures
 import ./quotes { Group, Market, Percent }
 import ./week { Cleaning, Money, Price, Week, Weekday }
 
-// Last week's Sunday is night 0.
+// The Sunday of two weeks ago is night 0.
 data Guests { nights: List<Int>, wanted: Int, profit: Int, had: Int = 0 }
 
-// Everyone who wants to arrive last week, this week or next.
+// Everyone who wants to arrive this week, or in the two weeks on either side, in order of arrival.
 fn guests_of(hotel: Week) -> List<Guests> {
   var all = List<Guests>()
-  for arrival in 0..21 {
+  for arrival in 0..35 {
     for extra, wanted in hotel.days[arrival % 7].arrivals {
       if wanted == 0 { continue }
       nights = List.filled_by(extra + 1, i => arrival + i)
@@ -25,26 +25,39 @@ fn guests_of(hotel: Week) -> List<Guests> {
 
 // The most profit, and of the choices that earn it, the fewest changes from the rooms that the
 // guests `had`. The changes are negative, so that higher is better.
-fn best_choice(guests: [Guests], take free: List<Int>) -> (Int, Int) {
+fn best_choice(guests: [Guests], free: List<Int>) -> (Int, Int) {
+  var known = Known()
+  best_from(guests, free, edit known)
+}
+
+// The best choices so far, by how many guests are left and the free rooms from their first night
+// on.
+type Known = Map<(Int, List<Int>), (Int, Int)>
+
+fn best_from(guests: [Guests], take free: List<Int>, edit known: Known) -> (Int, Int) {
   first = guests.first() else return (0, 0)
+  position: (Int, List<Int>) = (guests.size, copy free[first.nights[0]..])
+  if known.get(position) is some(found) { return found }
+
   var best = (-1, 0)
   for count in 0..=first.wanted {
-    (profit, changes) = best_choice(guests[1..], free)
+    (profit, changes) = best_from(guests[1..], free, edit known)
     best = max(best, (profit + count * first.profit, changes - (count - first.had).abs()))
     if first.nights.any(night => free[night] == 0) { break }
     for night in first.nights { free[night] -= 1 }
   }
 
+  known[position] = best
   best
 }
 
 fn capacity(hotel: Week) -> List<Int> {
-  List.filled_by(28, night => Int(hotel.days[night % 7].rooms))
+  List.filled_by(42, night => Int(hotel.days[night % 7].rooms))
 }
 
 fn capacity_beside(hotel: Week, group: Group) -> List<Int> {
   var free = capacity(hotel)
-  for i in 0..group.nights { free[7 + group.arrival + i] -= group.rooms }
+  for i in 0..group.nights { free[14 + group.arrival + i] -= group.rooms }
   free
 }
 

@@ -6,11 +6,11 @@ import ./week { Weekday }
 test "a lost stay is drawn over all of its nights, and leaves those on either side empty" {
   displaced = Market(week_with([(monday, 3, 9)])).quote(group_of(tuesday, 1, 4)).displaced
   (before, after) = (without_group(displaced), with_group(displaced))
-  stayers = Ribbon { role: :kept, arrival: 8, nights: 3, rooms: 6, bases: [0, 0, 0] }
+  stayers = Ribbon { role: :kept, arrival: 15, nights: 3, rooms: 6, bases: [0, 0, 0] }
 
   expect before.ribbons == [stayers, Ribbon { ..stayers, role: :lost, rooms: 3, bases: [6, 6, 6] }]
   expect after.ribbons
-    == [stayers, Ribbon { role: :group, arrival: 9, nights: 1, rooms: 4, bases: [6] }]
+    == [stayers, Ribbon { role: :group, arrival: 16, nights: 1, rooms: 4, bases: [6] }]
   expect before.columns.map(it => it.occupied) == [0, 9, 9, 9, 0, 0, 0]
   expect after.columns.map(it => it.occupied) == [0, 6, 10, 6, 0, 0, 0]
   expect after.columns.map(it => it.emptied) == [0, 3, 0, 3, 0, 0, 0]

@@ -1,4 +1,5 @@
 import ./bookings { Stay }
+import ./examples { Example }
 import ./fixtures {
   empty_week, friday, group_of, monday, saturday, sunday, tuesday, wednesday, week_with,
 }
@@ -46,8 +47,8 @@ fn flat_week(demand: [(Int, Int, Int)]) -> Week {
   hotel
 }
 
-// What one room for one night would displace, if the week had this many copies on each side.
-fn cost_with_copies(hotel: Week, weekday: Int, copies: Int) -> Cents {
+// What the group would displace, if the week had this many copies on each side.
+fn cost_with_copies(hotel: Week, group: Group, copies: Int) -> Cents {
   weeks = 2 * copies + 1
   first_week = hotel.stays().filter(it => it.arrival < 7)
   var stays = List<Stay>()
@@ -58,7 +59,12 @@ fn cost_with_copies(hotel: Week, weekday: Int, copies: Int) -> Cents {
   }
 
   rooms = List.filled_by(7 * weeks + 6, night => hotel.days[night % 7].rooms)
-  block = Block { arrival: Night(7 * copies + weekday), nights: 1, rooms: 1 }
+  block = Block {
+    arrival: Night(7 * copies + group.arrival),
+    nights: group.nights,
+    rooms: group.rooms,
+  }
+
   Outlook(stays, rooms).displace(block).cost
 }
 
@@ -77,4 +83,29 @@ test "a night that's empty week after week costs a group nothing" {
 
   // Tuesday's guests are best, and leave on Monday morning.
   expect Market(hotel).quote(group_of(monday, 1, 1)).lowest_rate == 0
+}
+
+test "more copies of the week wouldn't change the examples' rates, even with twice the demand" {
+  var hotel = Week {
+    days: each(Example.all).days(),
+    cleaning: Cleaning { nightly: 22, checkout: 14 },
+  }
+
+  times = each(1, 2)
+  for edit day in hotel.days {
+    for edit wanted in day.arrivals { wanted *= times }
+  }
+
+  group = group_of(each(0..7), 2, 30)
+  expect Market(hotel).quote(group).displaced.cost == cost_with_copies(hotel, group, 5)
+}
+
+// README.md gives this limit, and this example of it.
+test "where long stays fill the hotel, the empty hotel beyond the copies can still move a rate" {
+  (hotel, group) = (flat_week([(sunday, 4, 10), (monday, 7, 10)]), group_of(sunday, 1, 1))
+
+  // In both earlier weeks, Monday's stay of 700 gives way to Sunday's of 400. That takes a room on
+  // the calendar's first Sunday, which is only free because nobody came before.
+  expect Market(hotel).quote(group).lowest_rate == 600_00
+  expect [2, 3, 4].map(copies => cost_with_copies(hotel, group, copies)) == [600_00, 700_00, 700_00]
 }

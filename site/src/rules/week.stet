@@ -1,8 +1,9 @@
 // The week that a revenue manager enters, and the calendar that's made from it.
 //
 // Guests who came last Saturday are still here on Monday, and those who come this Saturday stay
-// into next week. So the calendar has the same week three times, and the middle one is "the" week.
-// Nobody arrives outside those three, which can decide a rate. README.md has an example.
+// into next week. Each of them competes for rooms with guests who come up to a week further off. So
+// the calendar has the same week five times, and the middle one is "the" week. Nobody arrives
+// outside those five, which can still move a rate. README.md has an example.
 import ./bookings { Cents, Night, Nights, Rooms, Stay, max_nights }
 
 pub type Money = Decimal(2)
@@ -11,10 +12,12 @@ pub type Price = Money where 0 <= it <= 50_000, "Enter an amount from 0 to 50,00
 // Sunday is 0.
 pub type Weekday = Int where 0 <= it <= 6
 
-// The calendar's night for the middle week's Sunday.
-pub const first_night = 7
+const copies_each_side = 2
 
-const arrival_days = 21
+// The calendar's night for the middle week's Sunday.
+pub const first_night = 7 * copies_each_side
+
+const arrival_days = 7 * (2 * copies_each_side + 1)
 
 // The last guests to arrive need nights for the whole of their stay.
 pub const calendar_nights = arrival_days + max_nights - 1

@@ -4,7 +4,7 @@ import ./optimum { everyone }
 
 test "a stay pays each night's own rate, even past the week's end" {
   stays = week_with([(saturday, 3, 4)]).stays().filter(it => it.wanted > 0)
-  expect stays.map(it => Int(it.arrival)) == [6, 13, 20]
+  expect stays.map(it => Int(it.arrival)) == [6, 13, 20, 27, 34]
   expect stays[1] == Stay { arrival: 13, nights: 3, wanted: 4, revenue: 340_00, cleaning: 35_00 }
 }
 

@@ -139,7 +139,7 @@ pub view Forecast(sunday: Sunday, edit week: Week) {
       }
     </grid.Grid>
     <small class="muted">
-      "Demand is everyone who wants that night, whenever they arrive, and is red if they won't all fit. The weeks before and after are taken to be like this one, so last Saturday's guests may still be here on Monday."
+      "Demand is everyone who wants that night, whenever they arrive, and is red if they won't all fit. The two weeks before and the two after are taken to be like this one, so last Saturday's guests may still be here on Monday. Nobody is counted beyond those, which can move the rate if long stays fill the hotel all week."
     </small>
   </section>
 }

@@ -153,7 +153,7 @@ test "a night with fewer rooms is drawn shorter, and exactly full isn't too full
   tab = open_tab("/")
   enter(tab, 0, 1, "100")
   enter(tab, 2, 1, "117")
-  expect tab.attribute(css(`#without .capacity[x="713"]`), "height") == "100"
+  expect tab.attribute(css(`#without .capacity[x="1413"]`), "height") == "100"
   expect tab.texts(css("#without .full b")) == ["117"]
   expect tab.count(css("#forecast .over")) == 0
 }
@@ -182,7 +182,7 @@ test "one small night refuses the group, and is named, and the deals that are of
 
   // 114 want that night, but the chart has just those who fit, at the scale of the largest night.
   expect tab.texts(css("#without .counts b"))[3] == "20"
-  expect tab.attribute(css("#without svg"), "viewBox") == "700 -120 700 120"
+  expect tab.attribute(css("#without svg"), "viewBox") == "1400 -120 700 120"
 }
 
 test "the same stay is listed for each week in which it's lost" {
