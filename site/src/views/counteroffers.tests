@@ -56,3 +56,9 @@ test "a group that's too large is offered the whole hotel, and no other date" {
   tab.click("Accept $1,000 for up to 120 rooms")
   expect tab.has_text(css("#offer.good"), "Worth it at $1,000.")
 }
+
+// The tests' clock starts on Monday, March 1.
+test "a group that's coming today isn't asked to come yesterday" {
+  tab = offering("100", arriving: "2027-03-01")
+  expect buttons(tab)[0] == "Accept $100 if they arrive Thu, Mar 4"
+}
