@@ -2,7 +2,7 @@
 //
 // In the first example, the seven dates' rates are 84.17, 192.65, 211.07, 149.50, 8, 41.37 and
 // 41.37.
-import test_tabs { BrowserTab, css, open_tab }
+import test_tabs { BrowserTab, css, open_tab, wait }
 
 with test_tabs
 
@@ -61,4 +61,23 @@ test "a group that's too large is offered the whole hotel, and no other date" {
 test "a group that's coming today isn't asked to come yesterday" {
   tab = offering("100", arriving: "2027-03-01")
   expect buttons(tab)[0] == "Accept $100 if they arrive Thu, Mar 4"
+}
+
+test "the dates on offer are just those that are still to come, as each day of the week goes by" {
+  set_time_limit(120s)
+  week: List<Text> = ["Feb 28", "Mar 1", "Mar 2", "Mar 3", "Mar 4", "Mar 5", "Mar 6"]
+  tab = offering("", arriving: "2027-03-06")
+  for today in 1..7 {
+    for arrival in today..7 {
+      tab.type("Arriving", "2027-03-0{arrival}")
+      tab.press("enter")
+      expect tab.texts(css("#dates .when small")) == week[today..]
+      expect buttons(tab).all(text => week[today..].any(date => text.ends_with(date)))
+    }
+
+    wait(24h)
+  }
+
+  // Once the group's own date has gone, the page is a look back, and has the whole week again.
+  expect tab.texts(css("#dates .when small")) == week
 }
