@@ -24,7 +24,7 @@ The page finds the most profitable guests to take, first without the group and t
 The brief left these choices open:
 
 - **The hotel chooses its guests well,** and the forecast is taken as certain. So the cheapest stays go first, a stay that would lose money is never taken, and a freed night is resold if someone was being turned away. A hotel that takes bookings as they come would get a different figure.
-- **The week runs from Sunday to Saturday, and the two weeks on each side are copies of it.** That's where guests who stay across either end get their rooms and rates. The nearby dates are that week's seven days. Moving the group to another week keeps the same forecast.
+- **The week runs from Sunday to Saturday, and the two weeks on each side are copies of it.** That's where guests who stay across either end get their rooms and rates. The nearby dates are that week's seven days, less any that have gone while the group is still to come. Moving the group to another week keeps the same forecast.
 - **Nobody arrives before or after those five weeks.** That leaves a stay that meets the group with all of its rivals, but not theirs in turn. So where long stays fill the hotel all week, the empty hotel beyond can still move the rate. Take 10 rooms at $100, with no cleaning or meals, 10 wanted from Sunday for 4 nights and 10 from Monday for 7. One room for Sunday is quoted $600, and would be $700 with a third copy on each side. site/src/rules/quotes.tests shows this.
 - **Where plans earn the same,** the one that disturbs the fewest stays is shown.
 - **Only the group's meals are counted.** Other guests bring in their room rate.
@@ -43,7 +43,7 @@ They're all about the five weeks above. They're claimed of the functions that th
 | A group that fits entirely into rooms that would have been empty displaces nobody, and is charged no displacement. Any other group displaces somebody. | Proved. |
 | At the quoted rate or above, the hotel is no worse off. Below it, it would be worse off whichever guests it took. | Proved, and so is the amount by which an offer leaves it better or worse off, with the meals' profit rounded down to a cent. |
 | A group is refused just when it's larger than the hotel on one of its nights. The refusal names such a night, and its capacity. | Proved. |
-| Each of the seven dates has its own lowest rate, or "No room", by the same rules. | Proved. |
+| Each of the nearby dates has its own lowest rate, or "No room", by the same rules. | Proved. |
 | The date that's suggested is the nearest on which the offer leaves the hotel no worse off, or if there's none, the cheapest. | Proved. |
 | With "Accept $149 for up to 15 rooms", the hotel is no worse off at 15, no smaller group is quoted more than $149, and every size between 15 and the one that was asked for is too large or would lose. | Proved. |
 | The lines of the sum add up to the displaced profit, and the group's cleaning and meals are what its figures come to. | Proved. |
@@ -53,7 +53,7 @@ They're all about the five weeks above. They're claimed of the functions that th
 These are only tested:
 
 - That the search always passes its check, and that it disturbs the fewest stays. On small hotels, the search and the whole answer are compared with trying every choice of guests.
-- That the calendar is five weeks with the entered one in the middle, and which dates its nights have.
+- That the calendar is five weeks with the entered one in the middle, which dates its nights have, and which of them have gone.
 - How the sum's lines divide the displaced profit, the numbers of stays that are lost and gained, and which of two equally near dates is suggested.
 - That the page passes the rules what was entered and shows what they return, including which counteroffers it shows, and whether one says "Accept" or "Quote".
 - All that the page draws, its fields, saving and Undo. Page tests read its figures and ribbons back, and compare them with answers that were worked out by hand.

@@ -1,7 +1,7 @@
 import icons { Icon }
 import locale
 import storage
-import time
+import time { Date }
 import widgets/tooltips
 import ./rules/alternatives
 import ./rules/enquiries { Enquiry }
@@ -18,9 +18,21 @@ import ./views/verdict { Verdict }
 import ./views/words { exact_money }
 import ./views/workings { Workings }
 
+fn local_today() -> Date { locale.local_date(Clock.now()) else time.date(Clock.now()) }
+
+var today = local_today()
+
+// The page may be left open overnight.
+task follow_the_date {
+  loop {
+    await sleep(5m)
+    @today = local_today()
+  }
+}
+
 // Keeps the enquiry in the browser, and the same in every tab.
 view Page() {
-  var example = examples.first_enquiry(locale.local_date(Clock.now()) else time.date(Clock.now()))
+  var example = examples.first_enquiry(@today)
   var outside_changes = 0
   live saved = storage.slot("enquiry", @example, on.outside_change: @outside_changes += 1)
 
@@ -48,7 +60,8 @@ view Calculator(first: Enquiry, on.change: Enquiry) {
   live group = @enquiry.group
   live market = Market(@week)
   live answer = @market.answer(@group)
-  live dates = alternatives.dates(@market, @group)
+  live earliest = @enquiry.earliest_day(@today)
+  live dates = alternatives.dates(@market, @group, @earliest)
 
   task report_changes {
     restart on @enquiry

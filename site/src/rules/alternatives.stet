@@ -16,31 +16,39 @@ spec fn DateOption.is_right(self, market: Market, group: Group) -> Bool {
   market.is_lowest_rate(moved, rate)
 }
 
-// The same group, arriving on each day of the week.
-pub fn dates(market: Market, group: Group) -> List<DateOption> {
-  claim result.size == 7
-    and every day, option in result { option.arrival == day and option.is_right(market, group) }
+// The same group, arriving on each day of the week from the earliest on.
+pub fn dates(market: Market, group: Group, earliest: Weekday) -> List<DateOption> {
+  claim result.size == 7 - earliest and every i, option in result {
+    option.arrival == earliest + i and option.is_right(market, group)
+  }
 
-  List.filled_by(7, arrival => match market.answer(Group { ..group, arrival }) {
+  List.filled_by(7 - earliest, i => option_on(earliest + i, market, group))
+}
+
+fn option_on(arrival: Weekday, market: Market, group: Group) -> DateOption {
+  match market.answer(Group { ..group, arrival }) {
     :quoted(quote) => DateOption {
       arrival,
       rate: quote.lowest_rate,
       lost_stays: quote.displaced.lost_stays(),
     }
     :refused(_) => DateOption { arrival, rate: none }
-  })
+  }
 }
 
 // A date is marked as meeting the offer just when the hotel would be no worse off by accepting it.
 pub proof fn offer_is_met_when_worth_taking(
   market: Market,
   group: Group,
-  day: Weekday,
+  earliest: Weekday,
   offer: Cents,
 ) {
   require offer >= 0
-  claim if dates(market, group) returns options {
-    options[day].is_met_by(offer) == market.is_worth_taking(Group { ..group, arrival: day }, offer)
+  claim if dates(market, group, earliest) returns options {
+    every option in options {
+      option.is_met_by(offer)
+        == market.is_worth_taking(Group { ..group, arrival: option.arrival }, offer)
+    }
   }
 }
 
@@ -94,10 +102,11 @@ pub fn better_date(options: [DateOption], asked: Weekday, offer: Cents?) -> Date
 pub proof fn suggested_date_is_worth_taking(
   market: Market,
   group: Group,
+  earliest: Weekday,
   offer: Cents?,
   rate: Cents,
 ) {
-  claim if dates(market, group) returns options {
+  claim if dates(market, group, earliest) returns options {
     if better_date(options, group.arrival, offer) returns some(option) and option.is_met_by(rate) {
       market.is_worth_taking(Group { ..group, arrival: option.arrival }, rate)
     }

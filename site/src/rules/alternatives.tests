@@ -1,12 +1,12 @@
 import ./bookings { Nights }
-import ./fixtures { friday, group_of, monday, tuesday, wednesday, week_with }
+import ./fixtures { friday, group_of, monday, sunday, tuesday, wednesday, week_with }
 import ./quotes { Percent }
 import ./week { Money, Price }
 
 test "each date has its own rate, or none if the group doesn't fit" {
   var hotel = week_with([(monday, 2, 10)])
   hotel.days[friday].rooms = 1
-  options = dates(Market(hotel), group_of(tuesday, 1, 2))
+  options = dates(Market(hotel), group_of(tuesday, 1, 2), sunday)
   expect options.map(it => it.rate else -1) == [15_00, 300_00, 300_00, 15_00, 15_00, -1, 15_00]
   expect options.map(it => it.lost_stays) == [0, 2, 2, 0, 0, 0, 0]
 }

@@ -20,6 +20,12 @@ pub fn date_of(sunday: Sunday, night: Int) -> Date {
 
 pub fn Enquiry.arrival(self) -> Date { date_of(@sunday, first_night + @group.arrival) }
 
+// The first day of its week that the group could be moved to. If its own date has gone, the page is
+// only a look back, and has the whole week.
+pub fn Enquiry.earliest_day(self, today: Date) -> Weekday {
+  if @sunday <= today and today <= @arrival() { Weekday(today.weekday() % 7) } else { 0 }
+}
+
 pub fn Enquiry.offer_in_cents(self) -> Cents? { @offer.map(it => it.units) }
 
 // Moves the group, and the week with it. A date at the very ends of the calendar changes nothing.

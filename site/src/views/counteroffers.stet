@@ -10,7 +10,8 @@ pub view Counteroffers(edit enquiry: Enquiry, market: Market, options: [DateOpti
   live group = @enquiry.group
   live offer = @enquiry.offer_in_cents()
   live date = better_date(options, @group.arrival, @offer)
-  live fewer = if @offer is some(rate) and not options[@group.arrival].is_met_by(rate) {
+  live asked = options.first_where(it => it.arrival == @group.arrival)
+  live fewer = if @offer is some(rate) and @asked is some(option) and not option.is_met_by(rate) {
     most_rooms(market, @group, rate)
   } else {
     none
