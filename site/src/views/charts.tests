@@ -1,4 +1,4 @@
-import test_tabs { BrowserTab, css, open_tab }
+import test_tabs { BrowserTab, css, open_tab, role, wait }
 import ./cells { paste }
 
 with test_tabs
@@ -51,4 +51,16 @@ test "no labels overlap, and the page isn't widened, whatever the chart's length
 test "a hotel that's equally full every night is drawn so, on each night of the stays that it loses" {
   tab = week_long_stays(120, 17, 7)
   expect tab.texts(css("#without .counts b")) == List.filled(19, "119")
+}
+
+fn tip_after(tab: BrowserTab, key: Str) -> Text {
+  tab.press(key)
+  wait(200ms)
+  tab.texts(role(:tooltip)).join("")
+}
+
+test "the keyboard can find out how many of a stay's guests are taken" {
+  tab = open_tab("/")
+  tab.focus("Accept $149 for up to 15 rooms")
+  expect tip_after(tab, "tab") == "Either way: 2 rooms for 7 nights, Sun–Sat"
 }
