@@ -64,3 +64,33 @@ test "the keyboard can find out how many of a stay's guests are taken" {
   tab.focus("Accept $149 for up to 15 rooms")
   expect tip_after(tab, "tab") == "Either way: 2 rooms for 7 nights, Sun–Sat"
 }
+
+// Tips can't be read as a list, so this takes each in turn.
+fn tips_on_ribbons(tab: BrowserTab, chart: Str) -> List<Text> {
+  List.filled_by(tab.count(css("{chart} .ribbon")), i => {
+    tab.attribute(css("{chart} .ribbon:nth-of-type({i + 1})"), "data-tip") else panic("no tip")
+  })
+}
+
+test "Tab stops once at each chart, and the arrows show each tip that the pointer could" {
+  set_time_limit(120s)
+  tab = open_tab("/")
+  tab.click(each("City hotel", "Conference"))
+  tab.focus(css("#counteroffers button:last-child"))
+
+  for chart in ["#without", "#with"] {
+    tips = tips_on_ribbons(tab, chart)
+    var seen: List<Text> = [tip_after(tab, "tab")]
+    while seen.size < tips.size { seen.push(tip_after(tab, "right")) }
+    expect seen == tips
+    expect tip_after(tab, "left") == tips[tips.size - 2]
+  }
+
+  tab.press("tab")
+  expect tab.is_focused(css("#dates button:first-child"))
+
+  // With fewer ribbons than the one that was reached, the charts can still be reached.
+  tab.click("Clear demand")
+  tab.focus(css("#dates button:first-child"))
+  expect tip_after(tab, "shift+tab") == "The group: 30 rooms for 2 nights, Tue–Wed"
+}
