@@ -1,3 +1,14 @@
+#reading { color: var(--muted-foreground); font-size: 0.85rem; white-space: nowrap }
+
+#reading.active {
+  position: sticky;
+  top: 0;
+  z-index: 1;
+  background: var(--card);
+  color: var(--foreground);
+  font-weight: 600;
+}
+
 .pair {
   display: grid;
   grid-template-columns: repeat(auto-fit, minmax(min(100%, 22rem), 1fr));
@@ -69,6 +80,9 @@ svg * { vector-effect: non-scaling-stroke }
 .capacity { --color: var(--secondary); fill: var(--color) }
 .ribbon { fill: var(--color); stroke: var(--card); stroke-width: 0.75; transition: opacity 0.15s }
 svg:has(.ribbon:hover) .ribbon:not(:hover) { opacity: 0.4 }
+.ribbon:focus { outline: none }
+.ribbon:focus-visible { stroke: var(--foreground); stroke-width: 2 }
+svg:has(.ribbon:focus-visible) .ribbon:not(:focus-visible) { opacity: 0.4 }
 
 .emptied {
   fill: color-mix(in oklab, var(--lost) 16%, var(--card));

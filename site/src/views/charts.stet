@@ -1,4 +1,5 @@
 // The week, drawn without the group and with it.
+import widgets/list_keys
 import ../rules/displacement { Outlook }
 import ../rules/enquiries { Sunday }
 import ../rules/pictures { Column, Picture, Ribbon }
@@ -11,6 +12,9 @@ const night_width = 100
 const margin = 13
 
 pub view Charts(sunday: Sunday, outlook: Outlook, answer: Answer) {
+  // A tooltip won't do for the keyboard, since it hides when a ribbon is scrolled into view.
+  var reading: Text? = none
+
   <section class="panel" aria-labelledby="charts-title">
     <header>
       <h2 id="charts-title">"The week, night by night"</h2>
@@ -18,7 +22,10 @@ pub view Charts(sunday: Sunday, outlook: Outlook, answer: Answer) {
         "Each ribbon follows a stay through its nights, and is as thick as it has rooms. Lose one night of it, and you lose them all."
       </p>
     </header>
-    <div class="pair">
+    <p id="reading" class.active={@reading is not none}>
+      {@reading else "Point at a ribbon, or use Tab, ← and →."}
+    </p>
+    <div class="pair" on.focusout={@reading = none}>
       match answer {
         :quoted(quote) => {
           <Chart
@@ -26,12 +33,14 @@ pub view Charts(sunday: Sunday, outlook: Outlook, answer: Answer) {
             title="Without the group"
             sunday={sunday}
             picture={pictures.without_group(quote.displaced)}
+            on.reach={@reading = value}
           />
           <Chart
             id="with"
             title="With the group"
             sunday={sunday}
             picture={pictures.with_group(quote.displaced)}
+            on.reach={@reading = value}
           />
         }
         :refused(_) => {
@@ -40,6 +49,7 @@ pub view Charts(sunday: Sunday, outlook: Outlook, answer: Answer) {
             title="Without the group"
             sunday={sunday}
             picture={pictures.plain(outlook)}
+            on.reach={@reading = value}
           />
           <p class="empty">"The group doesn't fit. Try fewer rooms, or other dates."</p>
         }
@@ -56,7 +66,19 @@ pub view Charts(sunday: Sunday, outlook: Outlook, answer: Answer) {
   </section>
 }
 
-view Chart(id: HtmlName, title: Str, sunday: Sunday, picture: Picture) {
+view Chart(id: HtmlName, title: Str, sunday: Sunday, picture: Picture, on.reach: Text) {
+  // Tab stops at just one ribbon, and the arrows go on from there.
+  var reached: Size = 0
+  live current: Size = if @reached < picture.ribbons.size { @reached } else { 0 }
+
+  fn move_among_ribbons(event: KeyEvent) {
+    move = list_keys.move_for(event.key, :row) else return
+    @reached =
+      list_keys.item_after(move, @current, picture.ribbons.size, :stop, _ => true) else return
+    Window.focus_match("#{id} .ribbon", @reached)
+    event.prevent_default()
+  }
+
   height = max(1, picture.columns.map(it => Int(it.capacity)).max() else 0)
   width = picture.columns.size * night_width
 
@@ -78,7 +100,7 @@ view Chart(id: HtmlName, title: Str, sunday: Sunday, picture: Picture) {
     <svg
       viewBox="{picture.from * night_width} {-height} {width} {height}"
       preserveAspectRatio="none"
-      role="img"
+      role="group"
       aria-label={picture.columns.map(it => describe_night(sunday, it)).join(". ")}
     >
       for column in picture.columns key column.night {
@@ -93,11 +115,19 @@ view Chart(id: HtmlName, title: Str, sunday: Sunday, picture: Picture) {
           />
         }
       }
-      for ribbon in picture.ribbons key (ribbon.role, ribbon.arrival, ribbon.nights) {
+      for i, ribbon in picture.ribbons key (ribbon.role, ribbon.arrival, ribbon.nights) {
         <path
           class="ribbon {ribbon.role.name} nights-{ribbon.nights}"
           d={outline(ribbon, picture)}
+          role="img"
+          aria-label={describe(ribbon)}
           data-tip={describe(ribbon)}
+          tabindex={if i == @current { 0 } else { -1 }}
+          on.focus={
+            @reached = i
+            on.reach(describe(ribbon))
+          }
+          on.keydown={move_among_ribbons(event)}
         />
       }
     </svg>

@@ -1,4 +1,4 @@
-import test_tabs { BrowserTab, css, open_tab, role, wait }
+import test_tabs { BrowserTab, css, open_tab }
 import ./cells { paste }
 
 with test_tabs
@@ -55,8 +55,7 @@ test "a hotel that's equally full every night is drawn so, on each night of the 
 
 fn tip_after(tab: BrowserTab, key: Str) -> Text {
   tab.press(key)
-  wait(200ms)
-  tab.texts(role(:tooltip)).join("")
+  tab.texts(css("#reading.active")).join("")
 }
 
 test "the keyboard can find out how many of a stay's guests are taken" {
@@ -75,6 +74,9 @@ fn tips_on_ribbons(tab: BrowserTab, chart: Str) -> List<Text> {
 test "Tab stops once at each chart, and the arrows show each tip that the pointer could" {
   set_time_limit(120s)
   tab = open_tab("/")
+
+  // In so low a window, the keys scroll the page.
+  tab.resize(700, 400)
   tab.click(each("City hotel", "Conference"))
   tab.focus(css("#counteroffers button:last-child"))
 
@@ -83,6 +85,7 @@ test "Tab stops once at each chart, and the arrows show each tip that the pointe
     var seen: List<Text> = [tip_after(tab, "tab")]
     while seen.size < tips.size { seen.push(tip_after(tab, "right")) }
     expect seen == tips
+    expect 0 <= tab.bounding_box(css("#reading")).y < 300
     expect tip_after(tab, "left") == tips[tips.size - 2]
   }
 
