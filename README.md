@@ -43,8 +43,8 @@ They're all about the five weeks above. They're claimed of the functions that th
 | A group that fits entirely into rooms that would have been empty displaces nobody, and is charged no displacement. Any other group displaces somebody. | Proved. |
 | At the quoted rate or above, the hotel is no worse off. Below it, it would be worse off whichever guests it took. | Proved, and so is the amount by which an offer leaves it better or worse off, with the meals' profit rounded down to a cent. |
 | A group is refused just when it's larger than the hotel on one of its nights. The refusal names such a night, and its capacity. | Proved. |
-| Each of the nearby dates has its own lowest rate, or "No room", by the same rules. | Proved. |
-| The date that's suggested is the nearest on which the offer leaves the hotel no worse off, or if there's none, the cheapest. | Proved. |
+| Each of the nearby dates has its own lowest rate, or "No room", by the same rules. It says "nobody lost" just when the group fits into empty rooms. | Proved. |
+| The date that's suggested is the nearest on which the offer leaves the hotel no worse off, or if there's none, the cheapest. Its rate is always lower than on the date that was asked for. | Proved. |
 | With "Accept $149 for up to 15 rooms", the hotel is no worse off at 15, no smaller group is quoted more than $149, and every size between 15 and the one that was asked for is too large or would lose. | Proved. |
 | The lines of the sum add up to the displaced profit, and the group's cleaning and meals are what its figures come to. | Proved. |
 

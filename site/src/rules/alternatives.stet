@@ -1,6 +1,6 @@
 // Better deals to offer: the same group on another date, or a smaller one on the same date.
 import ./bookings { Cents }
-import ./displacement { GroupRooms }
+import ./displacement { GroupRooms, fits_beside }
 import ./quotes { Group, Market }
 import ./week { Weekday }
 
@@ -10,10 +10,12 @@ pub data DateOption { arrival: Weekday, rate: Cents?, lost_stays: Int = 0 }
 pub fn DateOption.is_met_by(self, offer: Cents) -> Bool { @rate is some(rate) and rate <= offer }
 
 // The option has the lowest rate for the group on its own date, or none if it's too large then.
+// It says that nobody is lost just when the group fits into empty rooms.
 spec fn DateOption.is_right(self, market: Market, group: Group) -> Bool {
   moved = Group { ..group, arrival: @arrival }
   rate = @rate else return market.is_too_large(moved)
   market.is_lowest_rate(moved, rate)
+    and (@lost_stays == 0) == fits_beside(market.outlook.plan, moved.block(), market.outlook.rooms)
 }
 
 // The same group, arriving on each day of the week from the earliest on.
@@ -75,6 +77,11 @@ pub fn better_date(options: [DateOption], asked: Weekday, offer: Cents?) -> Date
   // A date on which the offer isn't enough is suggested only if no date is cheaper.
   claim if result is some(option) and option.rate is some(rate) and rate > (offer else 0) {
     every other in options { not other.is_met_by(rate - 1) }
+  }
+
+  // A group is never asked to move for a rate that's no lower than on its own date.
+  claim if result is some(option) and option.rate is some(rate) {
+    every own in options { own.arrival != asked or not own.is_met_by(rate) }
   }
 
   // There's no suggestion only if the date that was asked for meets the offer, or is the cheapest.
