@@ -97,3 +97,13 @@ test "Tab stops once at each chart, and the arrows show each tip that the pointe
   tab.focus(css("#dates button:first-child"))
   expect tip_after(tab, "shift+tab") == "The group: 30 rooms for 2 nights, Tue–Wed"
 }
+
+test "a ribbon that runs on past the week is drawn just up to the chart's edge" {
+  tab = open_tab("/")
+  tab.click("Clear demand")
+  paste(tab, 6, 4, "10")
+
+  // The week spans 1400 to 2100, and each Saturday's guests stay for Sunday too.
+  expect [1, 2].map(i => tab.attribute(css("#without .ribbon:nth-of-type({i})"), "d") else "")
+    == ["M1413 0 H1487 V-10 H1413 Z", "M2013 0 H2087 V-10 H2013 Z"]
+}
