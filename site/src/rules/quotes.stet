@@ -246,7 +246,6 @@ proof fn calendar_is_long_enough(market: Market, group: Group) {
     }
   } by {
     at = arrival * max_nights + nights - 1
-    prove 0 <= at < stays.size
     prove stays[at].arrival == arrival and stays[at].nights == nights
   }
 }
