@@ -24,6 +24,8 @@ The brief doesn't settle these. "How it decides" says what the page does meanwhi
 2. **Enter your week** in the grid at the bottom: each night's capacity and rate, and the rooms wanted by arrival day and length of stay. You can paste from a spreadsheet, with dollar signs and commas between the thousands. In the grid, the decimal mark is always a point. The page opens on an example.
 3. **Read the answer.** The charts draw each stay as a ribbon, without the group and with it. Point at a ribbon to read it, or use Tab and the left and right arrows. Below them are the rate for each other arrival day, the stays that are lost, and the sum behind the rate. If the offer is too low, buttons suggest a date or a size at which it would do.
 
+Outside the grid, an amount may begin with a dollar sign, and the margin may end with a percent sign. The decimal mark is a point, or a comma if the browser's language has one, and otherwise commas may part the thousands. A figure that's refused leaves the one from before that typing, which ends at Enter or when the field is left. A sentence then says what the field takes, until it's next typed in or the page is reloaded. An empty offer means that there's none. Any other empty field is refused, except "Capacity every night" while the nights differ. The arrival date is the browser's own date field, which takes each part of a date as it's typed, and has no such sentence.
+
 Everything is saved in the browser, and Undo is beside the rate that stays in sight. Each change is one step, and so is a burst of typing in one field. The steps are forgotten at a reload, or when another tab makes a change.
 
 ## How it decides
@@ -65,7 +67,7 @@ These are only tested:
 - That the calendar is five weeks with the entered one in the middle, which dates its nights have, and which of them have gone.
 - How the sum's lines divide the displaced profit, the numbers of stays that are lost and gained, and which of two equally near dates is suggested.
 - That the page passes the rules what was entered and shows what they return, including which counteroffers it shows, and whether one says "Accept" or "Quote".
-- All that the page draws, its fields, how the grid reads a figure, saving and Undo. Page tests read its figures and ribbons back, and compare them with answers that were worked out by hand.
+- All that the page draws, how its fields and its grid read a figure, that a refused figure changes nothing, saving and Undo. Page tests read its figures and ribbons back, and compare them with answers that were worked out by hand.
 
 ## The code
 

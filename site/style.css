@@ -83,7 +83,11 @@ main { display: grid; grid-template-columns: minmax(0, 1fr); gap: 1.25rem }
 
 /* The rate and Undo stay in sight: under the fields if there's room, and otherwise in a bar. */
 @media (width > 60rem) and (height > 44rem) {
-  aside { position: sticky; top: 1rem }
+  aside { position: sticky; top: 1rem; grid-template-rows: minmax(0, 1fr); max-height: calc(100dvh - 2rem) }
+
+  /* The fields grow with their sentences, and then scroll. The padding is for a focus ring. */
+  aside > :first-child { overflow-y: auto; margin: -4px; padding: 4px }
+  .dock { position: sticky; bottom: 0.5rem }
 }
 
 @media (width <= 60rem), (height <= 44rem) {

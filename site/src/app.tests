@@ -274,3 +274,17 @@ test "the rate and Undo are in sight at each end of the page, in a window of any
     }
   }
 }
+
+test "the rate and Undo stay in sight when every field has a sentence under it" {
+  set_time_limit(120s)
+  tab = open_tab("/")
+  tab.resize(961, 705)
+  for field in ["Rooms", "Their offer", "Meal spend", "Cleaning each night"] {
+    tab.type(field, "x")
+  }
+
+  for place in [css("h1"), css("#dates h2"), css("main > footer")] {
+    tab.hover(place)
+    expect is_in_window(tab, css(".dock strong"), 961, 705) and is_in_window(tab, "Undo", 961, 705)
+  }
+}

@@ -1,5 +1,8 @@
-// Figures as the grid and spreadsheets write them, such as "1,200" and "$189.50".
+// Figures as people and spreadsheets write them, such as "1,200" and "$189.50".
+import unicode
 import ./bookings { Rooms }
+import ./displacement { GroupRooms }
+import ./quotes { Percent }
 import ./week { Money, Price }
 
 pub data Count { rooms: Rooms }
@@ -31,6 +34,63 @@ pub Amount is FromText {
     digits = try without_commas(number.trim())
     Amount { price: try Price.of(try Money.read(digits)) }
   }
+}
+
+// What was typed in a field outside the grid. Those also take the decimal mark of the browser's
+// language, and the digits of any script. Each way of reading it gives none if it's refused.
+pub data Entry { text: Text, has_decimal_comma: Bool }
+
+pub fn Entry.amount(self) -> Price? {
+  text = respelled(@text)
+  Price.of(try Money.read(try @plain(text.strip_prefix("$") else text)))
+}
+
+// Only an empty field means that there's no offer.
+pub fn Entry.offer(self) -> (Price?)? {
+  if @is_empty() { some(none) } else { some(some(try @amount())) }
+}
+
+pub fn Entry.margin(self) -> Percent? {
+  text = respelled(@text)
+  Percent.of(try @whole(text.strip_suffix("%") else text))
+}
+
+pub fn Entry.capacity(self) -> Rooms? { Rooms.of(try @whole(respelled(@text))) }
+
+pub fn Entry.group_rooms(self) -> GroupRooms? { GroupRooms.of(try @capacity()) }
+
+pub fn Entry.is_empty(self) -> Bool { respelled(@text).is_empty() }
+
+fn Entry.whole(self, number: Str) -> Int? { (try @plain(number)).to_int() }
+
+// The number with a point for its decimal mark, and nothing between its thousands.
+fn Entry.plain(self, number: Str) -> Text? {
+  text = unicode.trim(number).lower_ascii()
+  (digits, _) = text.cut('e')
+  plain = if @has_decimal_comma {
+    digits.replace(",", ".")
+  } else {
+    without_commas(digits) else try without_commas(try digits.strip_prefix("+"))
+  }
+
+  // "1.200" may mean 1,200, so it's never taken for 1.20.
+  if plain.cut('.').1 is some(decimals) and decimals.size > 2 { return none }
+  "{plain}{text[digits.size..]}"
+}
+
+// The same in ASCII's digits and marks, without the spaces and unseen marks that a paste can bring.
+fn respelled(typed: Str) -> Text {
+  var text = ""
+  for char in typed.chars {
+    match char {
+      '٫' | '．' => text.push('.')
+      '−' | '－' => text.push('-')
+      _ if unicode.digit_value(char) is some(digit) => text.add("{digit}")
+      else => if not unicode.is_default_ignorable(char) { text.push_char(char) }
+    }
+  }
+
+  copy unicode.trim(text)
 }
 
 // A comma may only part the thousands, so that "189,50" is never taken for 18,950.

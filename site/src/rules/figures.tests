@@ -20,3 +20,48 @@ test "a figure that's out of range or could be misread is refused" {
 
 expect ["2.5", "$5", "10,000"].all(text => Count.read(text) is none)
 expect ["$", "$$5", "€5", "-$5"].all(text => Amount.read(text) is none)
+
+fn typed(text: Str, has_decimal_comma: Bool = false) -> Entry { Entry { text, has_decimal_comma } }
+
+test "a field reads any amount, with its sign or without, in either kind of language" (
+  price: Price,
+) {
+  sign = each("", "$", " $\u{a0}")
+  (dollars, cents) = (price.units / 100, (price.units % 100).zero_pad(2))
+  expect typed("{sign}{dollars}.{cents}", has_decimal_comma: each(false, true)).amount() == price
+  expect typed("{sign}{dollars.with_commas()}.{cents}").amount() == price
+  expect typed("{sign}{dollars},{cents}", has_decimal_comma: true).amount() == price
+  expect typed("{sign}{dollars},{cents}").offer() is none
+}
+
+test "a field reads any margin, with its sign or without" (margin: Percent) {
+  expect typed("{margin}{each("", "%", "\u{202f}% ")}").margin() == margin
+}
+
+test "a field takes the other ways of writing a number that a browser's own field does" {
+  text = each(
+    "+1,200",
+    "1200.",
+    "01200",
+    "1.2E3",
+    "1,200e0",
+    "\u{200e}1200\u{a0}",
+    "１２００．０",
+    "١٢٠٠٫٠",
+  )
+  expect typed(text).amount() == 1200
+}
+
+test "a field refuses a figure that could be misread, in either kind of language" {
+  entry = typed(
+    each("1.200", "1.200,50", "1 200", "12²", "$", "$$5", "5$", "-$5", "%5", "5%%"),
+    has_decimal_comma: each(false, true),
+  )
+  expect entry.offer() is none and entry.margin() is none and entry.capacity() is none
+}
+
+expect typed("1,200", has_decimal_comma: true).amount() is none
+expect typed("1,200").group_rooms() == 1200
+expect typed("0").group_rooms() is none and typed("0").capacity() == 0
+expect typed("5%").amount() is none and typed("$5").margin() is none
+expect typed(" ").offer() is some(none) and typed(" ").amount() is none

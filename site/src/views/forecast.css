@@ -22,7 +22,7 @@ section :global(td:not(:first-child)) { position: relative; border-inline-start:
    rows would slide under the pointer and be selected, and typing would change the wrong day. */
 section :global([role="grid"]) { scroll-margin-block: -20rem }
 
-.every-night { display: flex; gap: 0.6rem; align-items: center }
+.every-night :global(label) { display: flex; flex-wrap: wrap; gap: 0.6rem; align-items: center }
 .row { align-items: center }
 .row > * { align-self: center; margin-block: 0 }
-.every-night input { width: 5rem }
+.every-night :global(.input) { width: 5rem }

@@ -8,6 +8,7 @@ import ../rules/examples { Example }
 import ../rules/figures { Amount, Count }
 import ../rules/optimum { everyone }
 import ../rules/week { Day, Week, Weekday, first_night }
+import ./field { Field }
 import ./words { day_and_date, money }
 
 // The grid edits fields by name, so each length of stay has its own. They're optional so that a
@@ -147,15 +148,16 @@ pub view Forecast(sunday: Sunday, edit week: Week) {
 // Controls that change the whole week at once.
 view Shortcuts(edit week: Week) {
   <div class="row">
-    <label class="every-night">
-      "Capacity every night"
-      <input
-        inputmode="numeric"
+    <div class="every-night">
+      <Field
+        label="Capacity every night"
         placeholder="Varies"
-        value={@week.usual_rooms()}
-        on.change={if value is some(rooms) { @week.set_rooms(rooms) }}
+        kind={field.capacity}
+        figure={@week.usual_rooms()}
+        waits={true}
+        on.enter={if value is some(rooms) { @week.set_rooms(rooms) }}
       />
-    </label>
+    </div>
     <button class="small" on.click={@week.clear_demand()}>"Clear demand"</button>
     <div class="row end" role="group" aria-label="Example weeks">
       <small class="muted">"Examples"</small>

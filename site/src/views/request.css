@@ -23,6 +23,5 @@ legend {
 }
 
 .whole-row { grid-column: 1 / -1 }
-.input { white-space: nowrap }
 input { min-width: 0; width: 100% }
-input:invalid, .input:has(:invalid) { border-color: var(--destructive); color: var(--destructive) }
+input:invalid { border-color: var(--destructive); color: var(--destructive) }

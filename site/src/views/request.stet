@@ -1,11 +1,17 @@
 // The fields for what the group wants, and for what a room costs to clean.
 import ../rules/enquiries { Enquiry }
+import ./field { Field }
 
 pub view Request(edit enquiry: Enquiry) {
   <div class="request">
     <fieldset>
       <legend>"The group"</legend>
-      <label>"Rooms" <input inputmode="numeric" value={edit @enquiry.group.rooms}/></label>
+      <Field
+        label="Rooms"
+        kind={field.group_rooms}
+        figure={@enquiry.group.rooms}
+        on.enter={@enquiry.group.rooms = value}
+      />
       <label>
         "Nights"
         <select value={edit @enquiry.group.nights}>
@@ -24,70 +30,51 @@ pub view Request(edit enquiry: Enquiry) {
         "Arriving"
         <input type="date" value={@enquiry.arrival()} on.change={@enquiry.arrive_on(value)}/>
       </label>
-      <label class="whole-row">
-        "Their offer"
-        <span class="input">
-          <span>"$"</span>
-          <input
-            aria-label="Their offer"
-            inputmode="decimal"
-            placeholder="None yet"
-            value={edit @enquiry.offer}
-          />
-          <span>"a night"</span>
-        </span>
-      </label>
+      <div class="whole-row">
+        <Field
+          label="Their offer"
+          placeholder="None yet"
+          kind={field.offer}
+          figure={@enquiry.offer}
+          on.enter={@enquiry.offer = value}
+        />
+      </div>
     </fieldset>
     <fieldset>
       <legend>"Their meals"</legend>
-      <label>
-        "Spend"
-        <span class="input">
-          <span>"$"</span> <input
-            aria-label="Meal spend"
-            inputmode="decimal"
-            value={edit @enquiry.group.meals}
-          />
-        </span>
-        <small>"Per room, per night"</small>
-      </label>
-      <label>
-        "Margin"
-        <span class="input">
-          <input
-            aria-label="Meal margin"
-            inputmode="numeric"
-            value={edit @enquiry.group.meal_margin}
-          />
-          <span>"%"</span>
-        </span>
-        <small>"What you keep"</small>
-      </label>
+      <Field
+        label="Meal spend"
+        caption="Spend"
+        hint="Per room, per night"
+        kind={field.amount}
+        figure={@enquiry.group.meals}
+        on.enter={@enquiry.group.meals = value}
+      />
+      <Field
+        label="Meal margin"
+        caption="Margin"
+        hint="What you keep"
+        kind={field.margin}
+        figure={@enquiry.group.meal_margin}
+        on.enter={@enquiry.group.meal_margin = value}
+      />
     </fieldset>
     <fieldset>
       <legend>"Cleaning any room"</legend>
-      <label>
-        "Each night"
-        <span class="input">
-          <span>"$"</span>
-          <input
-            aria-label="Cleaning each night"
-            inputmode="decimal"
-            value={edit @enquiry.week.cleaning.nightly}
-          />
-        </span>
-      </label>
-      <label>
-        "Checkout extra"
-        <span class="input">
-          <span>"$"</span>
-          <input
-            aria-label="Cleaning checkout extra"
-            inputmode="decimal"
-            value={edit @enquiry.week.cleaning.checkout}
-          />
-        </span>
-      </label>
+      <Field
+        label="Cleaning each night"
+        caption="Each night"
+        kind={field.amount}
+        figure={@enquiry.week.cleaning.nightly}
+        on.enter={@enquiry.week.cleaning.nightly = value}
+      />
+      <Field
+        label="Cleaning checkout extra"
+        caption="Checkout extra"
+        kind={field.amount}
+        figure={@enquiry.week.cleaning.checkout}
+        on.enter={@enquiry.week.cleaning.checkout = value}
+      />
     </fieldset>
   </div>
 }

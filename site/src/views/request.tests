@@ -1,4 +1,5 @@
 import test_tabs { BrowserTab, css, open_blank_tab, open_tab, wait }
+import ./cells
 
 with test_tabs
 
@@ -167,4 +168,14 @@ test "an amount is read by the browser's language, with a dollar sign or without
     tab.reload()
     expect tab.value("Their offer") == offer
   }
+}
+
+test "while the nights differ, the capacity may be left empty" {
+  tab = open_tab("/")
+  cells.enter(tab, 2, 1, "100")
+  before = saved(tab)
+  tab.type("Capacity every night", "9x")
+  expect sentences(tab) == [takes_capacity]
+  enter(tab, :capacity, "")
+  expect saved(tab) == before and sentences(tab) == []
 }

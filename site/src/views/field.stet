@@ -1,0 +1,143 @@
+// A field for a figure outside the grid. A figure that it refuses never replaces the one it had.
+import browser
+import ../rules/bookings { Rooms }
+import ../rules/displacement { GroupRooms }
+import ../rules/figures { Entry }
+import ../rules/quotes { Percent }
+import ../rules/week { Price }
+
+// How a kind of figure is read and written, and the units that stand on each side of it.
+pub data Kind<T> {
+  read: fn(Entry) -> T?,
+  write: fn(T) -> Text,
+  takes: Str,
+  has_cents: Bool = false,
+  prefix: Str = "",
+  suffix: Str = "",
+}
+
+const takes_amount = "Enter an amount from 0 to 50,000."
+
+pub const amount = Kind<Price> {
+  read: Entry.amount,
+  write: written<Price>,
+  takes: takes_amount,
+  has_cents: true,
+  prefix: "$",
+}
+
+pub const offer = Kind<Price?> {
+  read: Entry.offer,
+  write: written_if_any<Price>,
+  takes: takes_amount,
+  has_cents: true,
+  prefix: "$",
+  suffix: "a night",
+}
+
+pub const margin = Kind<Percent> {
+  read: Entry.margin,
+  write: written<Percent>,
+  takes: "Enter a whole number from 0 to 100.",
+  suffix: "%",
+}
+
+pub const group_rooms = Kind<GroupRooms> {
+  read: Entry.group_rooms,
+  write: written<GroupRooms>,
+  takes: "Enter a whole number from 1 to 9,999.",
+}
+
+// It's none while the nights differ.
+pub const capacity = Kind<Rooms?> {
+  read: read_capacity,
+  write: written_if_any<Rooms>,
+  takes: "Enter a whole number from 0 to 9,999.",
+}
+
+fn read_capacity(entry: Entry) -> (Rooms?)? { some(some(try entry.capacity())) }
+
+fn written<T: Shown>(figure: T) -> Text { "{figure}" }
+
+fn written_if_any<T: Shown>(figure: T?) -> Text { "{figure else return ""}" }
+
+// `locale.decimal_mark` goes by the page's language, and people type in their browser's.
+fn has_decimal_comma() -> Bool {
+  (NumberFormat(navigator.language) catch _ { return false }).format(1.5).has(',')
+}
+
+// The labels of the fields whose last entry was refused. It isn't a var of the view, since another
+// tab's change starts the views over.
+var refused = Set<Text>()
+
+// The field shows `text` for as long as the page has `figure`. `before` is the figure from before
+// this typing, and `meant` is none if the text is refused.
+data Typing<T> { text: Text, meant: T?, figure: T, before: T }
+
+// Sends its figure at each key, or if it `waits`, at Enter or when it's left.
+pub view Field<T: Equal + Copy + Owned>(
+  label: Str,
+  kind: Kind<T>,
+  figure: T,
+  on.enter: T,
+  caption: Str? = none,
+  hint: Str? = none,
+  waits: Bool = false,
+  ...input,
+) {
+  var last: Typing<T>? = none
+  live typing = if @last is some(it) and it.figure == figure { @last } else { none }
+  live is_mistyped = @typing is some(it) and it.meant is none
+
+  fn take_text(text: Str) {
+    before = if @typing is some(it) { it.before } else { figure }
+    entry = Entry { text, has_decimal_comma: has_decimal_comma() }
+    is_still_empty = entry.is_empty() and kind.write(before).is_empty()
+    meant = if is_still_empty { some(before) } else { kind.read(entry) }
+    _ = if meant is none { @refused.add(label) } else { @refused.swap_remove(label) }
+
+    standing = if waits { before } else { meant else before }
+    @last = Typing { text, meant, figure: standing, before }
+    if not waits { on.enter(standing) }
+  }
+
+  fn finish() {
+    done = @typing else return
+    meant = done.meant else return
+    @last = Typing { ..done, figure: meant, before: meant }
+    if waits { on.enter(meant) }
+  }
+
+  // A sign goes too, since the field has its own.
+  fn leave() {
+    text = @typing?.text else ""
+    if @is_mistyped or text.has('$') or text.has('%') { @last = none }
+  }
+
+  sentence_id: HtmlName = "takes-{label.replace(" ", "-")}"
+
+  <label>
+    {caption else label}
+    <span class="input">
+      if kind.prefix != "" { <span>{kind.prefix}</span> }
+      <input
+        ...
+        aria-label={label}
+        aria-describedby={sentence_id}
+        inputmode={if kind.has_cents { "decimal" } else { "numeric" }}
+        // Nothing matches this pattern, so the browser holds the field invalid.
+        pattern={if @is_mistyped { "(?!)" } else { none }}
+        required={@is_mistyped}
+        value={@typing?.text else kind.write(figure)}
+        on.input={take_text(value)}
+        on.change={finish()}
+        on.blur={leave()}
+      />
+      if kind.suffix != "" { <span>{kind.suffix}</span> }
+    </span>
+    if hint is some(text) { <small>{text}</small> }
+    if @refused.has(label) {
+      <small id={sentence_id} class="field-error" role="alert">{kind.takes}</small>
+    }
+  </label>
+}
