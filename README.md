@@ -9,20 +9,11 @@ It's written in Stet, whose pages are experimental. It has only been tried in Ch
     stet prove          # proves the claims
     stet release        # writes the site to site/dist
 
-## Questions for the owner
-
-The brief doesn't settle these. "How it decides" says what the page does meanwhile.
-
-1. **What lies beyond the week?** The page assumes two copies of it on each side, and then an empty hotel. If long stays fill the hotel all week, that can make the rate too low or too high, and more copies only lessen it. The alternative is to enter the neighboring weeks, and to hold their bookings fixed.
-2. **Should the nearby dates cross into another week?** They're the entered week's. So in the resort, a Saturday group that offers $100 is pointed to Wednesday, though the next day would do if next week is the same. The alternative is three days on each side, some of them priced from a forecast that wasn't entered.
-3. **Can the hotel choose its guests?** The page assumes that it can, and that the forecast is certain. The alternative is to take bookings as they come, which needs to know their order.
-4. **Should a replaced week outlast a reload?** An example or "Clear demand" replaces the saved week at once, and only Undo brings it back. The alternative is to ask first, or to keep the manager's own week beside the examples.
-
 ## Using it
 
 1. **Enter the group:** its rooms, its dates, its meals and any rate that it has offered.
 2. **Enter your week** in the grid at the bottom: each night's capacity and rate, and the rooms wanted by arrival day and length of stay. You can paste from a spreadsheet, with dollar signs and commas between the thousands. In the grid, the decimal mark is always a point. The page opens on an example.
-3. **Read the answer.** The charts draw each stay as a ribbon, without the group and with it. Point at a ribbon to read it, or use Tab and the left and right arrows. Below them are the rate for each other arrival day, the stays that are lost, and the sum behind the rate. If the offer is too low, buttons suggest a date or a size at which it would do.
+3. **Read the answer.** The charts draw each stay as a ribbon, without the group and with it. Point at a ribbon to read it, or use Tab and the left and right arrows. Below them are the rate for each nearby date, the stays that are lost, and the sum behind the rate. If the offer is too low, buttons suggest a date or a size at which it would do.
 
 Outside the grid, an amount may begin with a dollar sign, and the margin may end with a percent sign. The decimal mark is a point, or a comma if the browser's language has one, and otherwise commas may part the thousands. A figure that's refused leaves the one from before that typing, which ends at Enter or when the field is left. A sentence then says what the field takes, until it's next typed in or the page is reloaded. An empty offer means that there's none. Any other empty field is refused, except "Capacity every night" while the nights differ. The arrival date is the browser's own date field, which takes each part of a date as it's typed, and has no such sentence.
 
@@ -35,7 +26,8 @@ The page finds the most profitable guests to take, first without the group and t
 The brief left these choices open:
 
 - **The hotel chooses its guests well,** and the forecast is taken as certain. So the cheapest stays go first, a stay that would lose money is never taken, and a freed night is resold if someone was being turned away. A hotel that takes bookings as they come would get a different figure.
-- **The week runs from Sunday to Saturday, and the two weeks on each side are copies of it.** That's where guests who stay across either end get their rooms and rates. The nearby dates are that week's seven days, less any that have gone while the group is still to come. Moving the group to another week keeps the same forecast.
+- **The week runs from Sunday to Saturday, and the two weeks on each side are copies of it.** That's where guests who stay across either end get their rooms and rates. Moving the group to another week keeps the same forecast.
+- **The nearby dates are seven in a row,** from three days before the group's arrival, or from today if that day has gone and the group's own date hasn't. One that's outside the entered week is marked, and has the rate that the group would get once it was moved there. Choosing a date moves the group and the week together. At the very ends of the calendar, a date that the group can't be moved to is left out.
 - **Nobody arrives before or after those five weeks.** That leaves a stay that meets the group with all of its rivals, but not theirs in turn. So where long stays fill the hotel all week, the empty hotel beyond can still move the rate. Take 10 rooms at $100, with no cleaning or meals, 10 wanted from Sunday for 4 nights and 10 from Monday for 7. One room for Sunday is quoted $600, and would be $700 with a third copy on each side. site/src/rules/quotes.tests shows this.
 - **Where plans beside the group earn the same,** the one that disturbs the fewest stays is shown. The plan without the group is chosen first, so a tie can show one stay swapped for another at no cost.
 - **Only the group's meals are counted.** Other guests bring in their room rate.

@@ -60,8 +60,8 @@ view Calculator(first: Enquiry, on.change: Enquiry) {
   live group = @enquiry.group
   live market = Market(@week)
   live answer = @market.answer(@group)
-  live earliest = @enquiry.earliest_day(@today)
-  live dates = alternatives.dates(@market, @group, @earliest)
+  live nearby = @enquiry.nearby_dates(@today)
+  live dates = alternatives.dates(@market, @group, @nearby)
 
   task report_changes {
     restart on @enquiry
@@ -82,7 +82,7 @@ view Calculator(first: Enquiry, on.change: Enquiry) {
         <Counteroffers enquiry={edit @enquiry} market={@market} options={@dates}/>
       </Verdict>
       <Charts sunday={@enquiry.sunday} outlook={@market.outlook} answer={@answer}/>
-      <Dates enquiry={@enquiry} options={@dates} on.choose={@enquiry.group.arrival = value}/>
+      <Dates enquiry={@enquiry} options={@dates} on.choose={@enquiry.arrive_on(value)}/>
       if @answer is :quoted(quote) {
         <div class="two-panels">
           <Changes sunday={@enquiry.sunday} displaced={quote.displaced}/>

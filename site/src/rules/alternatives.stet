@@ -1,40 +1,41 @@
 // Better deals to offer: the same group on another date, or a smaller one on the same date.
+import time { Date, days_between }
 import ./bookings { Cents }
 import ./displacement { GroupRooms, fits_beside }
+import ./enquiries { weekday_of }
 import ./quotes { Group, Market }
-import ./week { Weekday }
 
 // `rate` is none if the group doesn't fit.
-pub data DateOption { arrival: Weekday, rate: Cents?, lost_stays: Int = 0 }
+pub data DateOption { date: Date, rate: Cents?, lost_stays: Int = 0 }
 
 pub fn DateOption.is_met_by(self, offer: Cents) -> Bool { @rate is some(rate) and rate <= offer }
 
 // The option has the lowest rate for the group on its own date, or none if it's too large then.
 // It says that nobody is lost just when the group fits into empty rooms.
 spec fn DateOption.is_right(self, market: Market, group: Group) -> Bool {
-  moved = Group { ..group, arrival: @arrival }
+  moved = Group { ..group, arrival: weekday_of(@date) }
   rate = @rate else return market.is_too_large(moved)
   market.is_lowest_rate(moved, rate)
     and (@lost_stays == 0) == fits_beside(market.outlook.plan, moved.block(), market.outlook.rooms)
 }
 
-// The same group, arriving on each day of the week from the earliest on.
-pub fn dates(market: Market, group: Group, earliest: Weekday) -> List<DateOption> {
-  claim result.size == 7 - earliest and every i, option in result {
-    option.arrival == earliest + i and option.is_right(market, group)
-  }
+// The same group, arriving on each of these dates. Its week moves with it, so only the day of the
+// week matters.
+pub fn dates(market: Market, group: Group, nearby: [Date]) -> List<DateOption> {
+  claim result.size == nearby.size
+    and every i, option in result { option.date == nearby[i] and option.is_right(market, group) }
 
-  List.filled_by(7 - earliest, i => option_on(earliest + i, market, group))
+  nearby.map(date => option_on(date, market, group))
 }
 
-fn option_on(arrival: Weekday, market: Market, group: Group) -> DateOption {
-  match market.answer(Group { ..group, arrival }) {
+fn option_on(date: Date, market: Market, group: Group) -> DateOption {
+  match market.answer(Group { ..group, arrival: weekday_of(date) }) {
     :quoted(quote) => DateOption {
-      arrival,
+      date,
       rate: quote.lowest_rate,
       lost_stays: quote.displaced.lost_stays(),
     }
-    :refused(_) => DateOption { arrival, rate: none }
+    :refused(_) => DateOption { date, rate: none }
   }
 }
 
@@ -42,23 +43,24 @@ fn option_on(arrival: Weekday, market: Market, group: Group) -> DateOption {
 pub proof fn offer_is_met_when_worth_taking(
   market: Market,
   group: Group,
-  earliest: Weekday,
+  nearby: [Date],
   offer: Cents,
 ) {
   require offer >= 0
-  claim if dates(market, group, earliest) returns options {
+  claim if dates(market, group, nearby) returns options {
     every option in options {
       option.is_met_by(offer)
-        == market.is_worth_taking(Group { ..group, arrival: option.arrival }, offer)
+        == market.is_worth_taking(Group { ..group, arrival: weekday_of(option.date) }, offer)
     }
   }
 }
 
-// The nearest date on which the offer is enough, or failing that, the cheapest. It's none if that's
-// the date that was asked for.
-pub fn better_date(options: [DateOption], asked: Weekday, offer: Cents?) -> DateOption? {
+// The nearest date on which the offer is enough, or failing that, the cheapest. Of two that are
+// equally near it's the cheaper, and then the earlier. It's none if that's the date that was asked
+// for.
+pub fn better_date(options: [DateOption], asked: Date, offer: Cents?) -> DateOption? {
   claim if result is some(option) {
-    options.has(option) and option.rate is not none and option.arrival != asked
+    options.has(option) and option.rate is not none and option.date != asked
   }
 
   // If the offer is enough on any date, then it is on the one that's chosen, and on none nearer.
@@ -67,8 +69,8 @@ pub fn better_date(options: [DateOption], asked: Weekday, offer: Cents?) -> Date
       if other.is_met_by(offered) {
         match result {
           some(option) => option.is_met_by(offered)
-            and (option.arrival - asked).abs() <= (other.arrival - asked).abs()
-          none => any it in options { it.arrival == asked and it.is_met_by(offered) }
+            and days_between(asked, option.date).abs() <= days_between(asked, other.date).abs()
+          none => any it in options { it.date == asked and it.is_met_by(offered) }
         }
       }
     }
@@ -81,16 +83,14 @@ pub fn better_date(options: [DateOption], asked: Weekday, offer: Cents?) -> Date
 
   // A group is never asked to move for a rate that's no lower than on its own date.
   claim if result is some(option) and option.rate is some(rate) {
-    every own in options { own.arrival != asked or not own.is_met_by(rate) }
+    every own in options { own.date != asked or not own.is_met_by(rate) }
   }
 
   // There's no suggestion only if the date that was asked for meets the offer, or is the cheapest.
   claim if result is none {
     every other in options {
       if other.rate is some(rate) {
-        any it in options {
-          it.arrival == asked and it.is_met_by(max(rate, offer else 0))
-        }
+        any it in options { it.date == asked and it.is_met_by(max(rate, offer else 0)) }
       }
     }
   }
@@ -98,10 +98,10 @@ pub fn better_date(options: [DateOption], asked: Weekday, offer: Cents?) -> Date
   best = try options.filter(it => it.rate is not none).min_by(option => {
     rate = option.rate else 0
     shortfall = max(0, rate - (offer else 0))
-    (shortfall, (option.arrival - asked).abs(), rate)
+    (shortfall, days_between(asked, option.date).abs(), rate, option.date.day_number())
   })
 
-  if best.arrival == asked { none } else { best }
+  if best.date == asked { none } else { best }
 }
 
 // The hotel is no worse off by "Accept $149 if they arrive Thu", or by "Quote $8 or more if" they
@@ -109,13 +109,14 @@ pub fn better_date(options: [DateOption], asked: Weekday, offer: Cents?) -> Date
 pub proof fn suggested_date_is_worth_taking(
   market: Market,
   group: Group,
-  earliest: Weekday,
+  nearby: [Date],
+  asked: Date,
   offer: Cents?,
   rate: Cents,
 ) {
-  claim if dates(market, group, earliest) returns options {
-    if better_date(options, group.arrival, offer) returns some(option) and option.is_met_by(rate) {
-      market.is_worth_taking(Group { ..group, arrival: option.arrival }, rate)
+  claim if dates(market, group, nearby) returns options {
+    if better_date(options, asked, offer) returns some(option) and option.is_met_by(rate) {
+      market.is_worth_taking(Group { ..group, arrival: weekday_of(option.date) }, rate)
     }
   }
 }

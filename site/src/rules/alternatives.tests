@@ -1,23 +1,29 @@
 import ./bookings { Nights }
-import ./fixtures { friday, group_of, monday, sunday, tuesday, wednesday, week_with }
+import ./fixtures { friday, group_of, monday, tuesday, wednesday, week_with }
 import ./quotes { Percent }
-import ./week { Money, Price }
+import ./week { Money, Price, Weekday }
+
+// So many days after a Sunday.
+fn day(days: Int) -> Date { Date { year: 2027, month: 2, day: 7 + days } }
 
 test "each date has its own rate, or none if the group doesn't fit" {
   var hotel = week_with([(monday, 2, 10)])
   hotel.days[friday].rooms = 1
-  options = dates(Market(hotel), group_of(tuesday, 1, 2), sunday)
+  options = dates(Market(hotel), group_of(tuesday, 1, 2), List.filled_by(7, day))
   expect options.map(it => it.rate else -1) == [15_00, 300_00, 300_00, 15_00, 15_00, -1, 15_00]
   expect options.map(it => it.lost_stays) == [0, 2, 2, 0, 0, 0, 0]
+
+  other_weeks = dates(Market(hotel), group_of(tuesday, 1, 2), [day(-2), day(-1), day(8)])
+  expect other_weeks.map(it => it.rate else -1) == [-1, 15_00, 300_00]
 }
 
 // A rate of -1 stands for a date on which the group doesn't fit.
 fn suggested(rates: [Int], asked: Weekday, offer: Cents?) -> Int? {
   options = List.filled_by(7, arrival => {
-    DateOption { arrival, rate: if rates[arrival] < 0 { none } else { rates[arrival] } }
+    DateOption { date: day(arrival), rate: if rates[arrival] < 0 { none } else { rates[arrival] } }
   })
 
-  better_date(options, asked, offer).map(it => Int(it.arrival))
+  better_date(options, day(asked), offer).map(it => days_between(day(0), it.date))
 }
 
 test "the nearest date that meets the offer is suggested, or else the cheapest" {
@@ -30,6 +36,13 @@ test "the nearest date that meets the offer is suggested, or else the cheapest" 
   expect suggested(rates, asked: 5, offer: 100) == 6
   expect suggested([9; 7], asked: 2, offer: none) is none
   expect suggested([-1; 7], asked: 2, offer: 100) is none
+}
+
+test "of two dates that are equally near, the cheaper is suggested, and then the earlier" {
+  expect suggested([1, 1, 90, 200, 80, 1, 1], asked: 3, offer: 100) == 4
+  expect suggested([1, 1, 80, 200, 90, 1, 1], asked: 3, offer: 100) == 2
+  expect suggested([1, 1, 90, 200, 90, 1, 1], asked: 3, offer: 100) == 2
+  expect suggested([5, 5, 90, 200, 90, 5, 5], asked: 3, offer: none) == 1
 }
 
 type Few = Int where 1 <= it <= 12

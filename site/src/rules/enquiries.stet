@@ -1,6 +1,6 @@
 // Everything that a revenue manager enters, and the dates that it's about.
 import json { Json }
-import time { Date }
+import time { Date, days_between }
 import ./bookings { Cents }
 import ./quotes { Group }
 import ./week { Price, Week, Weekday, first_night }
@@ -14,16 +14,26 @@ pub Enquiry is Json
 
 pub fn sunday_of(date: Date) -> Sunday? { Sunday.of(try date.plus_days(-(date.weekday() % 7))) }
 
+pub fn weekday_of(date: Date) -> Weekday { date.weekday() % 7 }
+
 pub fn date_of(sunday: Sunday, night: Int) -> Date {
   sunday.plus_days(night - first_night) else panic("the night is far outside the calendar")
 }
 
 pub fn Enquiry.arrival(self) -> Date { date_of(@sunday, first_night + @group.arrival) }
 
-// The first day of its week that the group could be moved to. If its own date has gone, the page is
-// only a look back, and has the whole week.
-pub fn Enquiry.earliest_day(self, today: Date) -> Weekday {
-  if @sunday <= today and today <= @arrival() { Weekday(today.weekday() % 7) } else { 0 }
+// The calendar's night for a date, which may be in another week.
+pub fn Enquiry.night_of(self, date: Date) -> Int { first_night + days_between(@sunday, date) }
+
+// Seven dates in a row from three days before the group's, less any that it can't be moved to. They
+// begin no earlier than today, unless its own date has gone and the page is only a look back.
+pub fn Enquiry.nearby_dates(self, today: Date) -> List<Date> {
+  arrival = @arrival()
+  days_left = days_between(today, arrival)
+  days_before = if 0 <= days_left < 3 { days_left } else { 3 }
+  List
+    .filled_by(7, i => date_of(@sunday, first_night + @group.arrival - days_before + i))
+    .filter(date => sunday_of(date) is not none)
 }
 
 pub fn Enquiry.offer_in_cents(self) -> Cents? { @offer.map(it => it.units) }
@@ -31,5 +41,5 @@ pub fn Enquiry.offer_in_cents(self) -> Cents? { @offer.map(it => it.units) }
 // Moves the group, and the week with it. A date at the very ends of the calendar changes nothing.
 pub fn Enquiry.arrive_on(edit self, date: Date) {
   @sunday = sunday_of(date) else return
-  @group.arrival = Weekday(date.weekday() % 7)
+  @group.arrival = weekday_of(date)
 }

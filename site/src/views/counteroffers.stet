@@ -3,14 +3,13 @@ import icons { Icon }
 import ../rules/alternatives { DateOption, better_date, most_rooms }
 import ../rules/enquiries { Enquiry }
 import ../rules/quotes { Market }
-import ../rules/week { first_night }
 import ./words { day_and_date, money }
 
 pub view Counteroffers(edit enquiry: Enquiry, market: Market, options: [DateOption]) {
   live group = @enquiry.group
   live offer = @enquiry.offer_in_cents()
-  live date = better_date(options, @group.arrival, @offer)
-  live asked = options.first_where(it => it.arrival == @group.arrival)
+  live date = better_date(options, @enquiry.arrival(), @offer)
+  live asked = options.first_where(it => it.date == @enquiry.arrival())
   live fewer = if @offer is some(rate) and @asked is some(option) and not option.is_met_by(rate) {
     most_rooms(market, @group, rate)
   } else {
@@ -20,9 +19,9 @@ pub view Counteroffers(edit enquiry: Enquiry, market: Market, options: [DateOpti
   if @date is not none or @fewer is not none {
     <div id="counteroffers" class="row">
       if @date is some(option) and option.rate is some(rate) {
-        <button class="small" on.click={@enquiry.group.arrival = option.arrival}>
+        <button class="small" on.click={@enquiry.arrive_on(option.date)}>
           <Icon name={icons.calendar_days}/>
-          day = day_and_date(@enquiry.sunday, first_night + option.arrival)
+          day = day_and_date(@enquiry.sunday, @enquiry.night_of(option.date))
           if @offer is some(offered) and option.is_met_by(offered) {
             "Accept {money(offered)} if they arrive {day}"
           } else {

@@ -1,7 +1,7 @@
 // The rules prove which deals are worth taking. These tests check that the buttons say just those.
 //
-// In the first example, the seven dates' rates are 84.17, 192.65, 211.07, 149.50, 8, 41.37 and
-// 41.37.
+// In the first example, the rates from Sunday to Saturday are 84.17, 192.65, 211.07, 149.50, 8,
+// 41.37 and 41.37.
 import test_tabs { BrowserTab, css, open_tab, wait }
 
 with test_tabs
@@ -46,7 +46,7 @@ test "the buttons go by the date that was asked for" {
   // With 29 rooms, one stay of 370 is kept, and the rate is 80.42.
   tab.type("Their offer", "84.16")
   expect buttons(tab)
-    == ["Accept $84.16 if they arrive Thu, Feb 11", "Accept $84.16 for up to 29 rooms"]
+    == ["Accept $84.16 if they arrive Sat, Feb 6", "Accept $84.16 for up to 29 rooms"]
 }
 
 test "a group that's too large is offered the whole hotel, and no other date" {
@@ -65,19 +65,20 @@ test "a group that's coming today isn't asked to come yesterday" {
 
 test "the dates on offer are just those that are still to come, as each day of the week goes by" {
   set_time_limit(120s)
-  week: List<Text> = ["Feb 28", "Mar 1", "Mar 2", "Mar 3", "Mar 4", "Mar 5", "Mar 6"]
+  days = List.filled_by(12, i => "Mar {i + 1}")
   tab = offering("", arriving: "2027-03-06")
   for today in 1..7 {
     for arrival in today..7 {
       tab.type("Arriving", "2027-03-0{arrival}")
       tab.press("enter")
-      expect tab.texts(css("#dates .when small")) == week[today..]
-      expect buttons(tab).all(text => week[today..].any(date => text.ends_with(date)))
+      nearby = days[max(today, arrival - 3) - 1..][..7]
+      expect tab.texts(css("#dates .when small")) == nearby
+      expect buttons(tab).all(text => nearby.any(date => text.ends_with(date)))
     }
 
     wait(24h)
   }
 
-  // Once the group's own date has gone, the page is a look back, and has the whole week again.
-  expect tab.texts(css("#dates .when small")) == week
+  // Once the group's own date has gone, the page is a look back, and has the days before it again.
+  expect tab.texts(css("#dates .when small")) == days[2..9]
 }

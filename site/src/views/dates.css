@@ -21,6 +21,11 @@ button[aria-pressed="true"] {
 }
 
 .when, .price { display: grid; line-height: 1.3 }
+
+/* Each date has a line for its week's mark, so that the bars stay level. */
+.when { grid-template-rows: auto auto 1rem }
+.week { color: var(--primary); font-size: 0.75rem; font-weight: 600; white-space: nowrap }
+
 b { font-weight: 600 }
 strong { font-size: 1.1rem; font-variant-numeric: tabular-nums; overflow-wrap: anywhere }
 .meets-offer strong { color: var(--success) }
@@ -46,9 +51,10 @@ small { color: var(--muted-foreground) }
 @media (max-width: 42rem) {
   .options { grid-template-columns: minmax(0, 1fr) }
   button { grid-template-columns: 4.5rem minmax(0, 1fr) 5.5rem; padding: 0 0.5rem; text-align: start }
+  .when { grid-template-rows: none }
   .price { text-align: end }
-  .gauge { height: 3rem }
-  .bar { inset: 30% calc(100% - var(--share) * 1%) 30% 0; border-radius: 0 4px 4px 0 }
+  .gauge { height: 3.75rem }
+  .bar { inset: 34% calc(100% - var(--share) * 1%) 34% 0; border-radius: 0 4px 4px 0 }
 
   .offer {
     inset: 0 auto 0 calc(var(--share) * 1%);

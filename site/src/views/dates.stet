@@ -1,11 +1,12 @@
 // The lowest rate for each day that the group could arrive.
+import time { Date }
 import ../rules/alternatives { DateOption }
 import ../rules/bookings { Cents }
 import ../rules/enquiries { Enquiry }
-import ../rules/week { Weekday, first_night }
+import ../rules/week { first_night }
 import ./words { day_and_date, exact_money, money, short_date, span }
 
-pub view Dates(enquiry: Enquiry, options: [DateOption], on.choose: Weekday) {
+pub view Dates(enquiry: Enquiry, options: [DateOption], on.choose: Date) {
   offer = enquiry.offer_in_cents()
   highest = max(options.filter_map(it => it.rate).max() else 0, max(offer else 0, 1))
 
@@ -15,22 +16,24 @@ pub view Dates(enquiry: Enquiry, options: [DateOption], on.choose: Weekday) {
       <p>
         "The lowest rate for the same group on each date. "
         if offer is some(rate) { "The dashed line is their {money(rate)} offer. " }
-        "Choose one to move them."
+        "Choose one to move them. The week before and the week after are taken to be like this one."
       </p>
     </header>
     <div class="options">
-      for option in options key option.arrival {
-        night = first_night + option.arrival
+      for option in options key option.date.day_number() {
+        night = enquiry.night_of(option.date)
         <button
           class="plain"
           class.meets-offer={offer is some(rate) and option.is_met_by(rate)}
-          aria-pressed={option.arrival == enquiry.group.arrival}
+          aria-pressed={option.date == enquiry.arrival()}
           aria-label="{day_and_date(enquiry.sunday, night)}: {price(option)}"
-          on.click={on.choose(option.arrival)}
+          aria-description={other_week(night)}
+          on.click={on.choose(option.date)}
         >
           <span class="when">
             <b>{span(night, enquiry.group.nights)}</b>
             <small>{short_date(enquiry.sunday, night)}</small>
+            if other_week(night) is some(mark) { <span class="week">{mark}</span> }
           </span>
           <span class="gauge">
             <span class="bar" style.--share={share(option.rate else 0, highest)}></span>
@@ -46,6 +49,11 @@ pub view Dates(enquiry: Enquiry, options: [DateOption], on.choose: Weekday) {
       }
     </div>
   </section>
+}
+
+fn other_week(night: Int) -> Str? {
+  if night < first_night { return "Week before" }
+  if night >= first_night + 7 { "Week after" } else { none }
 }
 
 fn share(rate: Cents, highest: Cents) -> Int { rate * 100 / highest }

@@ -175,7 +175,7 @@ test "one small night refuses the group, and is named, and the deals that are of
   enter(tab, 3, 1, "20")
   expect tab.texts(css("#summary"))
     == ["The group wants 30 rooms, but the hotel has 20 to sell on Wed, Feb 10."]
-  expect tab.texts(css("#dates .price > *"))[4..8]
+  expect tab.texts(css("#dates .price > *"))[6..10]
     == ["No room", "at any price", "No room", "at any price"]
   expect tab.texts(css("#counteroffers button"))
     == ["Accept $1,000 if they arrive Mon, Feb 8", "Accept $1,000 for up to 20 rooms"]
