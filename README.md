@@ -35,7 +35,7 @@ The brief left these choices open:
 
 ## The rules that it keeps
 
-They're all about the five weeks above. They're claimed of the functions that the page itself calls, such as `Market.answer`, `dates` and `most_rooms`, and of the types that those return.
+They're all about the five weeks above. They're claimed of the functions that the page itself calls, such as `Market.answer`, `nearby_dates`, `dates` and `most_rooms`, and of the types that those return.
 
 | Rule | How it's known |
 |-|-|
@@ -47,7 +47,9 @@ They're all about the five weeks above. They're claimed of the functions that th
 | At the quoted rate or above, the hotel is no worse off. Below it, it would be worse off whichever guests it took. | Proved, and so is the amount by which an offer leaves it better or worse off, with the meals' profit rounded down to a cent. |
 | A group is refused just when it's larger than the hotel on one of its nights. The refusal names such a night, and its capacity. | Proved. |
 | Each of the nearby dates has its own lowest rate, or "No room", by the same rules. It says "nobody lost" just when the group fits into empty rooms. | Proved. |
-| The date that's suggested is the nearest on which the offer leaves the hotel no worse off, or if there's none, the cheapest. Its rate is always lower than on the date that was asked for. | Proved. |
+| The nearby dates are just the seven that are described above, in order, less any that the group can't be moved to. Its own date is one of them, and a group that's still to come is never offered a day that has gone. | Proved. |
+| Choosing a nearby date moves the group to that very date, with the same forecast, and its rate there is the one that the date showed. | Proved. |
+| The date that's suggested is the nearest of those on which the offer leaves the hotel no worse off, or if there's none, the cheapest. Of two that are equally near, it's the cheaper, and then the earlier. Its rate is always lower than on the date that was asked for. | Proved. |
 | With "Accept $149 for up to 15 rooms", the hotel is no worse off at 15, no smaller group is quoted more than $149, and every size between 15 and the one that was asked for is too large or would lose. | Proved. |
 | The lines of the sum add up to the displaced profit, and the group's cleaning and meals are what its figures come to. | Proved. |
 
@@ -56,8 +58,8 @@ They're all about the five weeks above. They're claimed of the functions that th
 These are only tested:
 
 - That the search always passes its check, and that it disturbs the fewest stays. On small hotels, the search and the whole answer are compared with trying every choice of guests.
-- That the calendar is five weeks with the entered one in the middle, which dates its nights have, and which of them have gone.
-- How the sum's lines divide the displaced profit, the numbers of stays that are lost and gained, and which of two equally near dates is suggested.
+- That the calendar is five weeks with the entered one in the middle, which dates its nights have, and which nearby dates are marked as in another week.
+- How the sum's lines divide the displaced profit, and the numbers of stays that are lost and gained.
 - That the page passes the rules what was entered and shows what they return, including which counteroffers it shows, and whether one says "Accept" or "Quote".
 - All that the page draws, how its fields and its grid read a figure, that a refused figure changes nothing, saving and Undo. Page tests read its figures and ribbons back, and compare them with answers that were worked out by hand.
 

@@ -2,7 +2,7 @@
 import time { Date, days_between }
 import ./bookings { Cents }
 import ./displacement { GroupRooms, fits_beside }
-import ./enquiries { weekday_of }
+import ./enquiries { Enquiry, weekday_of }
 import ./quotes { Group, Market }
 
 // `rate` is none if the group doesn't fit.
@@ -36,6 +36,36 @@ fn option_on(date: Date, market: Market, group: Group) -> DateOption {
       lost_stays: quote.displaced.lost_stays(),
     }
     :refused(_) => DateOption { date, rate: none }
+  }
+}
+
+spec fn after_choosing(enquiry: Enquiry, date: Date) -> Enquiry {
+  var moved = enquiry
+  moved.arrive_on(date)
+  moved
+}
+
+// Choosing a nearby date moves the group to that very date, where the page's answer is the rate
+// that the date showed.
+pub proof fn chosen_date_keeps_its_rate(
+  enquiry: Enquiry,
+  today: Date,
+  market: Market,
+  chosen: Size,
+) {
+  require market.week == enquiry.week
+  claim if dates(market, enquiry.group, enquiry.nearby_dates(today)) returns options
+      and chosen < options.size {
+    option = options[chosen]
+    moved = after_choosing(enquiry, option.date)
+    moved.arrival() == option.date
+      and moved.week == market.week
+      and if market.answer(moved.group) returns answer {
+        match answer {
+          :quoted(quote) => option.rate == quote.lowest_rate
+          :refused(_) => option.rate is none
+        }
+      }
   }
 }
 
@@ -79,6 +109,17 @@ pub fn better_date(options: [DateOption], asked: Date, offer: Cents?) -> DateOpt
   // A date on which the offer isn't enough is suggested only if no date is cheaper.
   claim if result is some(option) and option.rate is some(rate) and rate > (offer else 0) {
     every other in options { not other.is_met_by(rate - 1) }
+  }
+
+  // Of the dates that would do as well, none is nearer. One that's as near costs more, or else is
+  // later.
+  claim if result is some(option) and option.rate is some(rate) {
+    every other in options {
+      if other.rate is some(other_rate) and other_rate <= max(rate, offer else 0) {
+        (days, other_days) = (days_between(asked, option.date), days_between(asked, other.date))
+        (days.abs(), rate, days) <= (other_days.abs(), other_rate, other_days)
+      }
+    }
   }
 
   // A group is never asked to move for a rate that's no lower than on its own date.

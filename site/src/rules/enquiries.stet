@@ -28,18 +28,38 @@ pub fn Enquiry.night_of(self, date: Date) -> Int { first_night + days_between(@s
 // Seven dates in a row from three days before the group's, less any that it can't be moved to. They
 // begin no earlier than today, unless its own date has gone and the page is only a look back.
 pub fn Enquiry.nearby_dates(self, today: Date) -> List<Date> {
-  arrival = @arrival()
-  days_left = days_between(today, arrival)
+  spec own = @sunday.day_number() + @group.arrival
+  spec first = if own - 3 < today.day_number() <= own { today.day_number() } else { own - 3 }
+  claim every date: Date {
+    result.has(date) == (first <= date.day_number() < first + 7 and sunday_of(date) is not none)
+  }
+
+  claim every later in 0..result.size {
+    every earlier in 0..later { result[earlier].day_number() < result[later].day_number() }
+  }
+
+  claim result.has(@arrival())
+
+  // A group that's still to come is never offered a day that has gone.
+  claim if today.day_number() <= own {
+    every date in result { days_between(today, date) >= 0 }
+  }
+
+  days_left = days_between(today, @arrival())
   days_before = if 0 <= days_left < 3 { days_left } else { 3 }
-  List
-    .filled_by(7, i => date_of(@sunday, first_night + @group.arrival - days_before + i))
-    .filter(date => sunday_of(date) is not none)
+  seven = List.filled_by(7, i => date_of(@sunday, first_night + @group.arrival - days_before + i))
+  prove every i, date in seven { date.day_number() == first + i }
+  seven.filter(date => sunday_of(date) is not none)
 }
 
 pub fn Enquiry.offer_in_cents(self) -> Cents? { @offer.map(it => it.units) }
 
 // Moves the group, and the week with it. A date at the very ends of the calendar changes nothing.
 pub fn Enquiry.arrive_on(edit self, date: Date) {
+  claim if sunday_of(date) is none { identical(self, old self) } else { @arrival() == date }
+  claim @week == old @week and @offer == old @offer
+  claim @group == Group { ..old @group, arrival: @group.arrival }
+
   @sunday = sunday_of(date) else return
   @group.arrival = weekday_of(date)
 }
