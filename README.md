@@ -17,6 +17,8 @@ It's written in Stet, whose pages are experimental. It has only been tried in Ch
 
 Outside the grid, an amount may begin with a dollar sign, and the margin may end with a percent sign. The decimal mark is a point, or a comma if the browser's language has one, and otherwise commas may part the thousands. A figure that's refused leaves the one from before that typing, which ends at Enter or when the field is left. A sentence then says what the field takes, until it's next typed in or the page is reloaded. An empty offer means that there's none. Any other empty field is refused, except "Capacity every night" while the nights differ. The arrival date is the browser's own date field, which takes each part of a date as it's typed, and has no such sentence.
 
+An example or "Clear demand" asks first if it would change your own figures. They're your own unless the grid holds one of the three examples, as it comes or with its demand cleared. Nothing changes until you answer, and the question goes if another tab makes a change.
+
 Everything is saved in the browser, and Undo is beside the rate that stays in sight. Each change is one step, and so is a burst of typing in one field. The steps are forgotten at a reload, or when another tab makes a change.
 
 ## How it decides
@@ -35,7 +37,7 @@ The brief left these choices open:
 
 ## The rules that it keeps
 
-They're all about the five weeks above. They're claimed of the functions that the page itself calls, such as `Market.answer`, `nearby_dates`, `dates` and `most_rooms`, and of the types that those return.
+Those about rooms and rates are about the five weeks above. They're claimed of the functions that the page itself calls, such as `Market.answer`, `nearby_dates`, `dates` and `most_rooms`, and of the types that those return.
 
 | Rule | How it's known |
 |-|-|
@@ -52,8 +54,9 @@ They're all about the five weeks above. They're claimed of the functions that th
 | The date that's suggested is the nearest of those on which the offer leaves the hotel no worse off, or if there's none, the cheapest. Of two that are equally near, it's the cheaper, and then the earlier. Its rate is always lower than on the date that was asked for. | Proved. |
 | With "Accept $149 for up to 15 rooms", the hotel is no worse off at 15, no smaller group is quoted more than $149, and every size between 15 and the one that was asked for is too large or would lose. | Proved. |
 | The lines of the sum add up to the displaced profit, and the group's cleaning and meals are what its figures come to. | Proved. |
+| The week is replaced only after a yes, unless it's an example's or nothing would change. | Proved of every call to `Week.replace_days`, by Stet's experimental model of a page. That the examples and "Clear demand" go through it, and what the question says, are only tested. |
 
-**Where the proofs stop.** The search for the best guests isn't proved. It has to back each plan with a price for every night, and it's proved that a plan which passes that check fits and can't be beaten. The other proofs build on that check, so they cover every answer that's given, and don't show that there always is one. A plan that failed would give an error, and not a wrong rate. In the same way, "up to 15 rooms" covers each smaller group for which the search passes its check, which `stet prove` lists under Assumed. No proof covers the views.
+**Where the proofs stop.** The search for the best guests isn't proved. It has to back each plan with a price for every night, and it's proved that a plan which passes that check fits and can't be beaten. The other proofs build on that check, so they cover every answer that's given, and don't show that there always is one. A plan that failed would give an error, and not a wrong rate. In the same way, "up to 15 rooms" covers each smaller group for which the search passes its check, which `stet prove` lists under Assumed. No proof covers what the views draw.
 
 These are only tested:
 
@@ -68,4 +71,4 @@ These are only tested:
 - site/src/rules/ has no vars or views. Read bookings, week, optimum, displacement, quotes and alternatives, in that order. model.tests is a slow, plain version of the answer.
 - site/src/views/ has a file for each part of the page, and site/src/app.stet puts them together.
 
-The page uses Stet's look, icons, tooltips, list_keys, extra/undo, and extra/data_table with its grid. Stet has no part for charts, so those are drawn here. It leaves out widgets/tabs, so that the forecast and the answer stay on one page, and widgets/dialog and widgets/toasts, since Undo covers every change until a reload.
+The page uses Stet's look, icons, tooltips, dialog, list_keys, extra/undo, and extra/data_table with its grid. Stet has no part for charts, so those are drawn here. It leaves out widgets/tabs, so that the forecast and the answer stay on one page, and widgets/toasts, since Undo is always in sight and a refusal has to stay by its field.

@@ -2,11 +2,13 @@ import icons { Icon }
 import locale
 import storage
 import time { Date }
+import widgets/dialog
 import widgets/tooltips
 import ./rules/alternatives
 import ./rules/enquiries { Enquiry }
 import ./rules/examples
 import ./rules/quotes { Answer, Market }
+import ./rules/week { Week }
 import ./views/changes { Changes }
 import ./views/charts { Charts }
 import ./views/counteroffers { Counteroffers }
@@ -17,6 +19,11 @@ import ./views/undo_buttons { UndoButtons }
 import ./views/verdict { Verdict }
 import ./views/words { exact_money }
 import ./views/workings { Workings }
+
+// The manager's own figures are never replaced unless they've said so.
+claim before Week.replace_days(week, days) {
+  not examples.would_lose_own_figures(week.days, days) or dialog.confirm returned true
+}
 
 fn local_today() -> Date { locale.local_date(Clock.now()) else time.date(Clock.now()) }
 
@@ -48,6 +55,7 @@ view Page() {
     first={@saved.value}
     on.change={if value != @saved.value { @saved.set(value) }}
   />
+  <dialog.ConfirmDialog/>
   <tooltips.Tooltips delay={100ms}/>
 }
 

@@ -2,7 +2,7 @@
 import time { Date }
 import ./enquiries { Enquiry, sunday_of }
 import ./quotes { Group }
-import ./week { Cleaning, Day, Week }
+import ./week { Cleaning, Day, Week, without_demand }
 
 pub table Example | label: Str {
   city            | "City hotel"
@@ -16,6 +16,26 @@ pub fn Example.days(self) -> [Day; 7] {
     :resort => resort_days
     :conference => conference_days
   }
+}
+
+// The figures are the manager's own unless they're an example, as it comes or with no demand.
+pub fn would_lose_own_figures(days: [Day; 7], replacement: [Day; 7]) -> Bool {
+  claim result
+    == (replacement != days and every example: Example { not example.accounts_for(days) })
+
+  replacement != days
+    and not Example.all.any(it => days == it.days() or days == without_demand(it.days()))
+}
+
+spec fn Example.accounts_for(self, days: [Day; 7]) -> Bool {
+  given = @days()
+  (every i in 0..7 {
+    days[i].rooms == given[i].rooms and days[i].rate == given[i].rate
+  })
+    and ((every i in 0..7 { days[i].arrivals == given[i].arrivals })
+      or (every day in days {
+        every wanted in day.arrivals { wanted == 0 }
+      }))
 }
 
 // A tour operator wants thirty rooms for a Tuesday and a Wednesday, about a month from today.

@@ -51,8 +51,13 @@ pub fn Week.set_rooms(edit self, rooms: Rooms) {
   for edit day in @days { day.rooms = rooms }
 }
 
-pub fn Week.clear_demand(edit self) {
-  for edit day in @days { day.arrivals = [0; 7] }
+// An example or "Clear demand" goes through this, so that the page can claim when it's called.
+pub fn Week.replace_days(edit self, days: [Day; 7]) { @days = days }
+
+pub fn without_demand(days: [Day; 7]) -> [Day; 7] {
+  var cleared = days
+  for edit day in cleared { day.arrivals = [0; 7] }
+  cleared
 }
 
 // What one room brings in over the nights `from..to`.

@@ -307,6 +307,7 @@ test "the grid takes back any figures that it shows or copies" {
 
   for (column, text) in [(1, as_spreadsheet(shown)), (0, copied)] {
     tab.click("Resort")
+    tab.click("Replace it")
     paste(tab, 0, column, text)
     expect figures(tab) == shown
   }

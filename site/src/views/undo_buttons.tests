@@ -38,6 +38,7 @@ test "Undo brings back a figure that was typed just before its week was replaced
   tab = open_tab("/")
   type_in(tab, 2, 3, "55")
   tab.click("Resort")
+  tab.click("Replace it")
   tab.click("Undo")
   expect figures(tab)[2][..3] == ["120", "$239", "55"]
 }
@@ -56,6 +57,8 @@ fn take_step(tab: BrowserTab, step: Step) {
     :clearing => tab.click("Clear demand")
     :date => tab.click(css("#dates button:first-child"))
   }
+
+  if tab.is_visible("Replace it") { tab.click("Replace it") }
 }
 
 fn saved(tab: BrowserTab) -> Text {
@@ -89,6 +92,7 @@ test "on a phone, the tap that leaves a cell and presses a button is two steps" 
   tab.tap(cell(2, 3))
   tab.type(css("#forecast td input"), "55")
   tab.tap("Clear demand")
+  tab.tap("Replace it")
   tab.tap("Undo")
   expect figures(tab)[2][2] == "55"
 }

@@ -1,0 +1,97 @@
+// An example or "Clear demand" asks before it replaces the manager's own figures.
+import test_tabs { BrowserTab, css, open_tab, wait }
+import ./cells { column_texts, enter, figures, type_in }
+
+with test_tabs
+
+fn is_asking(tab: BrowserTab) -> Bool { tab.count(css("dialog[open]")) == 1 }
+
+fn set_capacity(tab: BrowserTab) {
+  tab.type("Capacity every night", "130")
+  tab.press("enter")
+}
+
+fn capacity_and_rate(tab: BrowserTab) -> (Text, Text) {
+  (tab.value("Capacity every night"), tab.texts(css("#lowest-rate"))[0])
+}
+
+fn saved(tab: BrowserTab) -> Text? { tab.stored(:local, "enquiry") }
+
+type Refusal = keep | escape | enter | reload
+
+test "the week is kept unless the answer is to replace it, and keeping adds no step" {
+  set_time_limit(120s)
+  tab = open_tab("/")
+  set_capacity(tab)
+  before = saved(tab)
+  tab.click("Resort")
+  expect tab.has_text(css("dialog"), "Replace your week with the Resort example?")
+  expect tab.is_focused("Keep my week")
+  wait(1m)
+  expect is_asking(tab) and saved(tab) == before
+
+  refusal = each(Refusal.all)
+  match refusal {
+    :keep => tab.click("Keep my week")
+    :escape => tab.press("escape")
+    :enter => tab.press("enter")
+    :reload => tab.reload()
+  }
+
+  expect not is_asking(tab) and saved(tab) == before
+  expect capacity_and_rate(tab) == ("130", "$118.14")
+  if refusal != :reload { tab.click("Undo") }
+  expect tab.is_disabled("Undo")
+}
+
+test "replacing the week is one step" {
+  tab = open_tab("/")
+  set_capacity(tab)
+  tab.click("Resort")
+  tab.click("Keep my week")
+  tab.click("Resort")
+  tab.click("Replace it")
+  expect capacity_and_rate(tab) == ("80", "$8.00")
+  tab.click("Undo")
+  expect capacity_and_rate(tab) == ("130", "$118.14")
+}
+
+test "nothing is asked about an example's figures, or if nothing would change" {
+  tab = open_tab("/")
+  for button in ["Resort", "Clear demand", "Conference"] {
+    tab.click(button)
+    expect not is_asking(tab)
+  }
+
+  expect tab.texts(css("#lowest-rate")) == ["$312.50"]
+
+  set_capacity(tab)
+  tab.click("Clear demand")
+  expect tab.has_text(css("dialog"), "Clear your week's demand?")
+  tab.click("Replace it")
+  expect column_texts(tab, 10).all(it => it == "0") and tab.value("Capacity every night") == "130"
+  tab.click("Clear demand")
+  expect not is_asking(tab)
+  tab.click("City hotel")
+  expect is_asking(tab)
+}
+
+test "a figure in a cell that's still open is asked about too" {
+  tab = open_tab("/")
+  type_in(tab, 2, 3, "55")
+  tab.click(each("City hotel", "Clear demand"))
+  tab.click("Keep my week")
+  expect figures(tab)[2][2] == "55"
+}
+
+test "a question goes if another tab changes the week, so that a yes can't erase that" {
+  (first, second) = (open_tab("/"), open_tab("/"))
+  set_capacity(first)
+  wait(1s)
+  first.click("Clear demand")
+  expect is_asking(first)
+  enter(second, 2, 2, "300")
+  wait(1s)
+  expect not is_asking(first)
+  expect figures(first)[2][..3] == ["130", "$300", "6"]
+}
