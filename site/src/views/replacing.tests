@@ -95,3 +95,11 @@ test "a question goes if another tab changes the week, so that a yes can't erase
   expect not is_asking(first)
   expect figures(first)[2][..3] == ["130", "$300", "6"]
 }
+
+test "a click on an example straight after typing a capacity asks about that capacity" {
+  tab = open_tab("/")
+  tab.type("Capacity every night", "130")
+  tab.click("Resort")
+  tab.click("Keep my week")
+  expect capacity_and_rate(tab) == ("130", "$118.14")
+}
