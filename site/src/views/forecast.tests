@@ -314,3 +314,22 @@ test "the grid takes back any figures that it shows or copies" {
 
   expect clipboard_text.read(copied).map(row => row[0]) == column_texts(tab, 0)
 }
+
+// These figures make the panels above the forecast shorter, longer, or take two of them away.
+test "the forecast stays still under the pointer when a press enters a figure" {
+  set_time_limit(120s)
+  (width, height) = each((1280, 800), (800, 1000))
+  is_in_cell = each(false, true)
+  tab = open_tab("/")
+  tab.resize(width, height)
+  for figure in ["130", "55", "10", "120"] {
+    if is_in_cell { type_in(tab, 2, 1, figure) } else { tab.type("Capacity every night", figure) }
+    tab.hover(css("#forecast-title"))
+    top = tab.bounding_box(css("#forecast-title")).y
+    tab.pointer_down()
+    wait(100ms)
+    expect (tab.bounding_box(css("#forecast-title")).y - top).abs() < 1.0
+    tab.pointer_up()
+    expect column_texts(tab, 1)[2] == figure
+  }
+}
