@@ -56,6 +56,10 @@ main > footer { max-width: 46rem; color: var(--muted-foreground); font-size: 0.8
 
 main { display: grid; grid-template-columns: minmax(0, 1fr); gap: 1.25rem }
 
+/* A press in the forecast can enter a figure, which changes the height of what's above it. The
+   browser then has to hold the forecast still, or the click would miss. */
+.page:has(#forecast:hover, #forecast:focus-within) :is(aside, main > :not(#forecast)) { overflow-anchor: none }
+
 .panel {
   display: grid;
   grid-template-columns: minmax(0, 1fr);
