@@ -29,15 +29,15 @@ The brief left these choices open:
 
 - **The hotel chooses its guests well,** and the forecast is taken as certain. So the cheapest stays go first, a stay that would lose money is never taken, and a freed night is resold if someone was being turned away. A hotel that takes bookings as they come would get a different figure.
 - **The week runs from Sunday to Saturday, and the two weeks on each side are copies of it.** That's where guests who stay across either end get their rooms and rates. Moving the group to another week keeps the same forecast.
-- **The nearby dates are seven in a row,** from three days before the group's arrival, or from today if that day has gone and the group's own date hasn't. One that's outside the entered week is marked, and has the rate that the group would get once it was moved there. Choosing a date moves the group and the week together. At the very ends of the calendar, a date that the group can't be moved to is left out.
 - **Nobody arrives before or after those five weeks.** That leaves a stay that meets the group with all of its rivals, but not theirs in turn. So where long stays fill the hotel all week, the empty hotel beyond can still move the rate. Take 10 rooms at $100, with no cleaning or meals, 10 wanted from Sunday for 4 nights and 10 from Monday for 7. One room for Sunday is quoted $600, and would be $700 with a third copy on each side. site/src/rules/quotes.tests shows this.
+- **The nearby dates are seven in a row,** from three days before the group's arrival, or from today if that day has gone and the group's own date hasn't. One that's outside the entered week is marked, and has the rate that the group would get once it was moved there. Choosing a date moves the group and the week together. At the very ends of the calendar, a date that the group can't be moved to is left out.
 - **Where plans beside the group earn the same,** the one that disturbs the fewest stays is shown. The plan without the group is chosen first, so a tie can show one stay swapped for another at no cost.
 - **Only the group's meals are counted.** Other guests bring in their room rate.
 - **The rate is rounded up to a cent,** and is never below zero. Amounts are in dollars, up to 50,000. A stay is 1 to 7 nights, and a count of rooms is at most 9,999.
 
 ## The rules that it keeps
 
-Those about rooms and rates are about the five weeks above. They're claimed of the functions that the page itself calls, such as `Market.answer`, `nearby_dates`, `dates` and `most_rooms`, and of the types that those return.
+The rules for rooms and rates cover the five weeks above. They're claimed of the functions that the page itself calls, such as `Market.answer`, `nearby_dates`, `dates` and `most_rooms`, and of the types that those return.
 
 | Rule | How it's known |
 |-|-|
@@ -54,7 +54,7 @@ Those about rooms and rates are about the five weeks above. They're claimed of t
 | The date that's suggested is the nearest of those on which the offer leaves the hotel no worse off, or if there's none, the cheapest. Of two that are equally near, it's the cheaper, and then the earlier. Its rate is always lower than on the date that was asked for. | Proved. |
 | With "Accept $149 for up to 15 rooms", the hotel is no worse off at 15, no smaller group is quoted more than $149, and every size between 15 and the one that was asked for is too large or would lose. | Proved. |
 | The lines of the sum add up to the displaced profit, and the group's cleaning and meals are what its figures come to. | Proved. |
-| The week is replaced only after a yes, unless it's an example's or nothing would change. | Proved of every call to `Week.replace_days`, by Stet's experimental model of a page. That the examples and "Clear demand" go through it, and what the question says, are only tested. |
+| An example or "Clear demand" changes your own figures only after a yes. | It's proved which figures are your own, and that every call to `Week.replace_days` keeps this rule, by Stet's experimental model of a page. That those buttons go through it, and what the question says, are only tested. |
 
 **Where the proofs stop.** The search for the best guests isn't proved. It has to back each plan with a price for every night, and it's proved that a plan which passes that check fits and can't be beaten. The other proofs build on that check, so they cover every answer that's given, and don't show that there always is one. A plan that failed would give an error, and not a wrong rate. In the same way, "up to 15 rooms" covers each smaller group for which the search passes its check, which `stet prove` lists under Assumed. No proof covers what the views draw.
 
