@@ -12,9 +12,16 @@ pub type Nights = Int where 1 <= it <= max_nights, "Enter from 1 to 7 nights."
 pub type Night = u8
 pub type Cents = Int
 
-// All the guests who want the same nights. `revenue` and `cleaning` are for one room, over all of
-// those nights.
-pub data Stay { arrival: Night, nights: Nights, wanted: Rooms, revenue: u32, cleaning: u32 }
+// All the guests who want the same nights, of whom some are already `booked` and can't be turned
+// away. `revenue` and `cleaning` are for one room, over all of those nights.
+pub data Stay {
+  arrival: Night,
+  nights: Nights,
+  wanted: Rooms,
+  booked: Rooms = 0,
+  revenue: u32,
+  cleaning: u32,
+} where booked <= wanted
 
 // The first night that the guests don't stay for.
 pub fn Stay.departure(self) -> Int { Int(@arrival) + @nights }
@@ -32,10 +39,14 @@ pub fn Booking.rooms_on(self, night: Int) -> Int {
 
 pub fn Booking.profit(self) -> Cents { @count * @stay.profit() }
 
-// Claims use these two sums, which can't overflow, and code uses the two below. They're written
+// Claims use these three sums, which can't overflow, and code uses the three below. They're written
 // without the methods above, so that a slip in one of those can't change the claims too.
 pub spec fn rooms_taken(plan: [Booking], night: Int) -> Int {
   plan.sum(it => if 0 <= night - it.stay.arrival < it.stay.nights { it.count } else { 0 })
+}
+
+pub spec fn rooms_booked(stays: [Stay], night: Int) -> Int {
+  stays.sum(it => if 0 <= night - it.arrival < it.nights { it.booked } else { 0 })
 }
 
 pub spec fn earnings(plan: [Booking]) -> Cents {
@@ -48,22 +59,34 @@ pub fn occupied(plan: [Booking], night: Int) -> Int {
   plan.sum(booking => booking.rooms_on(night))
 }
 
+pub fn already_booked(stays: [Stay], night: Int) -> Int {
+  claim result == rooms_booked(stays, night)
+
+  stays.sum(stay => if stay.covers(night) { stay.booked } else { 0 })
+}
+
 pub fn profit(plan: [Booking]) -> Cents {
   claim result == earnings(plan)
 
   plan.sum(booking => booking.profit())
 }
 
-// The plan has a booking for each stay in turn, with no more guests than want to come.
+// The plan has a booking for each stay in turn, with all of the guests who are already booked, and
+// no more than want to come.
 pub spec fn is_plan_for(plan: [Booking], stays: [Stay]) -> Bool {
   plan.size == stays.size and every i in 0..plan.size {
-    plan[i].stay == stays[i] and plan[i].count <= stays[i].wanted
+    plan[i].stay == stays[i] and stays[i].booked <= plan[i].count <= stays[i].wanted
   }
 }
 
 // Every night has rooms for the plan's guests.
 pub spec fn fits(plan: [Booking], rooms: [Rooms]) -> Bool {
   every night in 0..rooms.size { rooms_taken(plan, night) <= rooms[night] }
+}
+
+// Every night has rooms for the guests who are already booked, so there's some plan that fits.
+pub spec fn can_keep_booked(stays: [Stay], rooms: [Rooms]) -> Bool {
+  every night in 0..rooms.size { rooms_booked(stays, night) <= rooms[night] }
 }
 
 // `fits` looks only at the calendar's nights, so it says enough only if no stay goes beyond them.

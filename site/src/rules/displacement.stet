@@ -1,7 +1,7 @@
 // Who has to make way for a group.
 import ./bookings {
-  Booking, Cents, Night, Nights, Rooms, Stay, earnings, fits, is_plan_for, lie_within, occupied,
-  profit, rooms_taken,
+  Booking, Cents, Night, Nights, Rooms, Stay, already_booked, can_keep_booked, earnings, fits,
+  is_plan_for, lie_within, occupied, profit, rooms_booked, rooms_taken,
 }
 import ./optimum { Mix, beats_every_mix, best_plan, everyone, is_best }
 
@@ -20,8 +20,9 @@ fn Block.nights_shared_with(self, stay: Stay) -> Int {
   max(0, min(@departure(), stay.departure()) - max(@arrival, stay.arrival))
 }
 
-// The group is larger than the hotel on this night.
-pub data NoRoom { night: Int, rooms: Rooms }
+// The group is larger than what's left on this night, when `booked` of the hotel's `rooms` are
+// sold.
+pub data NoRoom { night: Int, rooms: Rooms, booked: Int = 0 }
 
 // The calendar as it would be with no group.
 pub type Outlook {
@@ -33,7 +34,7 @@ pub type Outlook {
   claim lie_within(@stays, @rooms)
 
 pub fn Outlook.new(stays: [Stay], rooms: [Rooms]) -> Outlook {
-  proved require lie_within(stays, rooms)
+  proved require lie_within(stays, rooms) and can_keep_booked(stays, rooms)
   claim result.stays == stays and result.rooms == rooms
 
   Outlook { stays, rooms, plan: best_plan(stays, rooms, like: everyone(stays)) }
@@ -55,6 +56,9 @@ pub type Displacement {
   // The group and every stay lie within the calendar, so that's all the nights there are.
   claim @block.departure() <= @rooms.size
     and every it in @before { it.stay.departure() <= @rooms.size }
+  // Nobody who is already booked is turned away, without the group or with it.
+  claim (every it in @before { it.count >= it.stay.booked })
+    and every it in @after { it.count >= it.stay.booked }
   // A stay is lost just as many times as the hotel has fewer of it.
   claim is_excess(@lost, @before, @after) and is_excess(@gained, @after, @before)
   // It leaves every one of its nights, and its whole profit is charged once.
@@ -113,8 +117,17 @@ pub spec fn fits_beside(plan: [Booking], block: Block, rooms: [Rooms]) -> Bool {
   }
 }
 
-pub spec fn is_shortage(no_room: NoRoom, block: Block, rooms: [Rooms]) -> Bool {
-  rooms.get(no_room.night) == no_room.rooms and block.rooms_on(no_room.night) > no_room.rooms
+// The block and the guests who are already booked need more rooms than this night has.
+spec fn Outlook.is_short(self, block: Block, night: Int) -> Bool {
+  block.rooms_on(night) + rooms_booked(@stays, night) > @rooms[night]
+}
+
+// It's the first night that's short, with that night's own figures.
+spec fn Outlook.is_shortage(self, no_room: NoRoom, block: Block) -> Bool {
+  @rooms.get(no_room.night) == no_room.rooms
+    and no_room.booked == rooms_booked(@stays, no_room.night)
+    and @is_short(block, no_room.night)
+    and every earlier in 0..no_room.night { not @is_short(block, earlier) }
 }
 
 // With more rooms on the same nights, a block displaces at least as much for each of its rooms.
@@ -132,8 +145,8 @@ pub spec fn Outlook.costs_more_when_larger(self, block: Block, cost: Cents) -> B
 
 pub fn Outlook.displace(self, block: Block) -> Displacement fails NoRoom {
   proved require block.departure() <= @rooms.size
-  claim fails == any night in 0..@rooms.size { block.rooms_on(night) > @rooms[night] }
-  claim if fails NoRoom(no_room) { is_shortage(no_room, block, @rooms) }
+  claim fails == any night in 0..@rooms.size { @is_short(block, night) }
+  claim if fails NoRoom(no_room) { @is_shortage(no_room, block) }
   claim if succeeds {
     result.before == @plan and result.block == block and result.rooms == @rooms
   }
@@ -149,7 +162,7 @@ pub fn Outlook.displace(self, block: Block) -> Displacement fails NoRoom {
 
   claim if succeeds { @costs_more_when_larger(block, result.cost) }
 
-  left = rooms_left(@rooms, block)
+  left = @rooms_beside(block)
   after = if has_room(@plan, left) { @plan } else { best_plan(@stays, left, like: @plan) }
   (lost, gained) = (excess(@plan, after), excess(after, @plan))
   proof profits_balance(@plan, after, lost, gained)
@@ -165,17 +178,20 @@ pub fn Outlook.displace(self, block: Block) -> Displacement fails NoRoom {
   Displacement { rooms: @rooms, block, before: @plan, after, lost, gained, cost }
 }
 
-fn rooms_left(rooms: [Rooms], block: Block) -> List<Rooms> fails NoRoom {
-  claim fails == any night in 0..rooms.size { block.rooms_on(night) > rooms[night] }
-  claim if fails NoRoom(no_room) { is_shortage(no_room, block, rooms) }
+// The rooms that the block leaves for the other guests, booked or not.
+fn Outlook.rooms_beside(self, block: Block) -> List<Rooms> fails NoRoom {
+  claim fails == any night in 0..@rooms.size { @is_short(block, night) }
+  claim if fails NoRoom(no_room) { @is_shortage(no_room, block) }
   claim if succeeds {
-    result.size == rooms.size
-      and every night in 0..rooms.size { result[night] == rooms[night] - block.rooms_on(night) }
+    result.size == @rooms.size
+      and every night in 0..@rooms.size { result[night] == @rooms[night] - block.rooms_on(night) }
   }
 
   var left = List<Rooms>()
-  for night, limit in rooms {
-    left.push(Rooms.of(limit - block.rooms_on(night)) else fail NoRoom { night, rooms: limit })
+  for night, rooms in @rooms {
+    booked = already_booked(@stays, night)
+    if block.rooms_on(night) > rooms - booked { fail NoRoom { night, rooms, booked } }
+    left.push(rooms - block.rooms_on(night))
   }
 
   left

@@ -53,7 +53,11 @@ test "a group can have the whole hotel, but no more" {
   var hotel = week_with([])
   hotel.days[wednesday].rooms = 7
   expect displace(hotel, tuesday, 2, 7).cost == 0
-  expect displace(hotel, tuesday, 2, 8) fails NoRoom { night: first_night + wednesday, rooms: 7 }
+  expect displace(hotel, tuesday, 2, 8) fails NoRoom {
+    night: first_night + wednesday,
+    rooms: 7,
+    booked: 0,
+  }
 }
 
 test "the search copes with any week" (
@@ -92,4 +96,25 @@ test "a stay that never meets the group can make way for a better use of a freed
   expect (found.lost_stays(), found.gained_stays()) == (2, 1)
   expect found.has_knock_on()
   expect not displace(week_with([(monday, 2, 10)]), tuesday, 1, 1).has_knock_on()
+}
+
+test "a block gets only the rooms that aren't booked, and displaces only those still to come" {
+  cheap = Stay { arrival: 1, nights: 2, wanted: 7, booked: 6, revenue: 50, cleaning: 0 }
+  dear = Stay { arrival: 1, nights: 1, wanted: 3, revenue: 90, cleaning: 0 }
+  outlook = Outlook([cheap, dear], [10, 10, 9])
+
+  found = outlook.displace(Block { arrival: 0, nights: 3, rooms: 3 })
+  expect (found.after.map(it => Int(it.count)), found.cost) == ([6, 1], 50 + 2 * 90)
+  expect outlook.displace(Block { arrival: 0, nights: 3, rooms: 4 }) fails NoRoom {
+    night: 2,
+    rooms: 9,
+    booked: 6,
+  }
+
+  // Of two nights that are short, the first is named, though the second is shorter.
+  expect outlook.displace(Block { arrival: 0, nights: 3, rooms: 5 }) fails NoRoom {
+    night: 1,
+    rooms: 10,
+    booked: 6,
+  }
 }

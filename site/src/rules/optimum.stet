@@ -1,10 +1,11 @@
 // The most profitable guests to take.
 //
 // The search is clever and unproved, so it has to back each plan with a price for every night. The
-// plan must take all the guests who'd pay more than their nights' prices and none who'd pay less,
-// and a night that isn't full must be free. The lemmas below show that such a plan can't be beaten.
+// plan must take all the guests who'd pay more than their nights' prices, and of those who'd pay
+// less, just the ones who are already booked. A night that isn't full must be free. The lemmas
+// below show that such a plan can't be beaten.
 import ./bookings {
-  Booking, Cents, Rooms, Stay, earnings, fits, is_plan_for, occupied, rooms_taken,
+  Booking, Cents, Rooms, Stay, can_keep_booked, earnings, fits, is_plan_for, occupied, rooms_taken,
 }
 import ./search
 
@@ -46,6 +47,7 @@ pub spec fn beats_every_mix(plan: [Booking], stays: [Stay], rooms: [Rooms]) -> B
 
 // Of the plans that earn the most, this returns one that's closest to `like`.
 pub fn best_plan(stays: [Stay], rooms: [Rooms], like: [Booking]) -> List<Booking> {
+  proved require can_keep_booked(stays, rooms)
   claim is_best(result, stays, rooms)
   claim beats_every_mix(result, stays, rooms)
 
@@ -105,9 +107,9 @@ spec fn payments(plan: [Booking], nights: [PricedNight]) -> Cents {
 }
 
 spec fn is_sensible(booking: Booking, price: Cents) -> Bool {
-  booking.count <= booking.stay.wanted
+  booking.stay.booked <= booking.count <= booking.stay.wanted
     and (booking.stay.profit() <= price or booking.count == booking.stay.wanted)
-    and (booking.stay.profit() >= price or booking.count == 0)
+    and (booking.stay.profit() >= price or booking.count == booking.stay.booked)
 }
 
 fn follows_prices(booking: Booking, nights: [PricedNight]) -> Bool {
@@ -116,8 +118,8 @@ fn follows_prices(booking: Booking, nights: [PricedNight]) -> Bool {
   Booking { stay, count } = booking
   price = nights.sum(it => if stay.covers(it.night) { it.price } else { 0 })
   if stay.profit() > price { return count == stay.wanted }
-  if stay.profit() < price { return count == 0 }
-  count <= stay.wanted
+  if stay.profit() < price { return count == stay.booked }
+  stay.booked <= count <= stay.wanted
 }
 
 // No rival earns more over and above its payments.

@@ -1,4 +1,4 @@
-import ./bookings { Nights }
+import ./bookings { Nights, already_booked }
 
 fn stay_of(arrival: u8, nights: Nights, wanted: Rooms, pays: u32) -> Stay {
   Stay { arrival, nights, wanted, revenue: pays, cleaning: 0 }
@@ -31,16 +31,30 @@ test "the check refuses a plan that's overfull, invents guests or could earn mor
   expect not is_shown_best([Booking { stay: stays[0], count: 1 }], stays, [2], [100])
 }
 
+test "a booked stay is kept, though it loses money or keeps a better guest out" {
+  at_a_loss = Stay { ..stay_of(0, 1, 3, 40), booked: 2, cleaning: 41 }
+  expect counts([at_a_loss], [9]) == [2]
+  expect counts([at_a_loss, stay_of(0, 2, 9, 500)], [5, 9]) == [2, 3]
+}
+
+test "the check refuses a plan that turns a booked guest away, whatever the night's price" {
+  stays = [Stay { ..stay_of(0, 1, 1, 100), booked: 1 }, stay_of(0, 1, 1, 200)]
+  kept = [Booking { stay: stays[0], count: 1 }, Booking { stay: stays[1], count: 0 }]
+  swapped = [Booking { stay: stays[0], count: 0 }, Booking { stay: stays[1], count: 1 }]
+  expect is_shown_best(kept, stays, [1], [200])
+  expect not is_shown_best(swapped, stays, [1], [each(0, 100, 150, 200)])
+}
+
 // With so few values, stays often compete for a room and plans often tie.
 type Few = Int where 0 <= it <= 2
 data Wish { arrival: Few, extra_nights: Few, wanted: Few, liked: Few, pays: Few, cleaning: Few }
 
-// Every plan that sells no more of each stay than is wanted.
+// Every plan that keeps what's booked of each stay, and sells no more than is wanted.
 fn all_plans(stays: [Stay]) -> List<List<Booking>> {
   stay = stays.last() else return [[]]
   var plans = List<List<Booking>>()
   for plan in all_plans(stays[..stays.size - 1]) {
-    for count in 0..=stay.wanted { plans.push(plan + [Booking { stay, count }]) }
+    for count in stay.booked..=stay.wanted { plans.push(plan + [Booking { stay, count }]) }
   }
 
   plans
@@ -61,6 +75,7 @@ fn score(plan: [Booking], like: [Booking], rooms: [Rooms]) -> (Int, Int)? {
 test "it earns as much, and changes as little, as trying every plan" (
   wishes: [Wish; 5],
   few: [Few; 5],
+  sold: [Few; 5],
 ) {
   rooms = few.map(it => Rooms(it + 1))
   like = wishes.map(it => {
@@ -68,8 +83,20 @@ test "it earns as much, and changes as little, as trying every plan" (
     Booking { stay: Stay { ..stay, cleaning: u32(it.cleaning) }, count: min(it.liked, it.wanted) }
   })
 
-  stays = like.map(it => it.stay)
+  expect_best(like, rooms)
 
+  // Then some of those guests book, and a night gets more rooms if they need them.
+  with_booked = List.filled_by(5, i => {
+    Booking { ..like[i], stay: Stay { ..like[i].stay, booked: min(sold[i], like[i].count) } }
+  })
+
+  stays = with_booked.map(it => it.stay)
+  enough = List.filled_by(5, night => Rooms(max(rooms[night], already_booked(stays, night))))
+  expect_best(with_booked, enough)
+}
+
+fn expect_best(like: [Booking], rooms: [Rooms]) {
+  stays = like.map(it => it.stay)
   best = all_plans(stays).filter_map(plan => score(plan, like, rooms)).max()
   expect score(best_plan(stays, rooms, like), like, rooms) == best
 }

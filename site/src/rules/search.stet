@@ -3,9 +3,10 @@
 //
 // Think of each room as traveling through the calendar, from one noon to the next. It crosses a
 // night either empty or as part of a stay, which carries it over all of that stay's nights at once.
-// The best plan is then the cheapest flow through that network.
+// The best plan is then the cheapest flow through that network. Rooms that are already booked have
+// no choice to make, so they're left out of it.
 import graph
-import ./bookings { Booking, Cents, Rooms, occupied }
+import ./bookings { Booking, Cents, Rooms, already_booked, occupied }
 
 // A way from one noon to another. Noon n is the one before night n.
 data Arc { from: Int, to: Int, capacity: Int = 0, cost: Int = 0 }
@@ -19,14 +20,16 @@ fn network_of(arcs: [Arc], node_count: Size) -> graph.Network {
 // picks one that differs from `like` by the fewest rooms.
 pub fn propose(like: [Booking], rooms: [Rooms]) -> List<Booking> {
   (source, sink) = (rooms.size + 1, rooms.size + 2)
-  arcs = travel_arcs(like, rooms.size) + supply_arcs(rooms, source, sink)
+  stays = like.map(it => it.stay)
+  unsold = List.filled_by(rooms.size, night => Rooms(rooms[night] - already_booked(stays, night)))
+  arcs = travel_arcs(like, rooms.size) + supply_arcs(unsold, source, sink)
   capacities = arcs.map(arc => u32(arc.capacity))
   costs = arcs.map(arc => u32(arc.cost))
   flow = network_of(arcs, sink + 1).min_cost_flow(source, sink, capacities, costs, Int.max_value())
 
   List.filled_by(like.size, i => Booking {
-    stay: like[i].stay,
-    count: Rooms(flow.edge_flows[2 * i] + flow.edge_flows[2 * i + 1]),
+    stay: stays[i],
+    count: Rooms(stays[i].booked + flow.edge_flows[2 * i] + flow.edge_flows[2 * i + 1]),
   })
 }
 
@@ -44,7 +47,7 @@ fn travel_arcs(like: [Booking], night_count: Size) -> List<Arc> {
   for Booking { stay, count } in like {
     (from, to) = (Int(stay.arrival), stay.departure())
     cost = fare * stay.nights - cent * max(stay.profit(), -1)
-    arcs.push(Arc { from, to, capacity: count, cost: cost - 1 })
+    arcs.push(Arc { from, to, capacity: count - stay.booked, cost: cost - 1 })
     arcs.push(Arc { from, to, capacity: stay.wanted - count, cost: cost + 1 })
   }
 
@@ -90,7 +93,7 @@ fn swap_arcs(plan: [Booking], rooms: [Rooms]) -> List<Arc> {
       arcs.push(Arc { from: arrival, to: departure, cost: -stay.profit() })
     }
 
-    if count > 0 {
+    if count > stay.booked {
       arcs.push(Arc { from: departure, to: arrival, cost: stay.profit() })
     }
   }
