@@ -1,5 +1,5 @@
 import ./bookings { Nights }
-import ./fixtures { friday, group_of, monday, tuesday, wednesday, week_with }
+import ./fixtures { Crowd, Handful, friday, group_of, monday, tuesday, wednesday, week_with }
 import ./quotes { Percent }
 import ./week { Money, Price, Weekday }
 
@@ -116,4 +116,25 @@ test "the size that's offered counts the meals, and stops at the smallest night"
   expect most_rooms(market, fasting, 40_00) == 2
   expect most_rooms(market, dining, 40_00) == 4
   expect most_rooms(market, dining, 1000_00) == 6
+}
+
+test "with bookings, a group is worth taking at just the sizes up to the answer, and keeps them" (
+  crowd: Crowd,
+  bookings: [(Weekday, Nights, Handful); 4],
+  arrival: Weekday,
+  nights: Nights,
+  dollars: u8,
+) {
+  hotel = crowd.week_booking(bookings, spare: 2)
+  (market, offer) = (Market(hotel), Int(dollars) * 100)
+  most = most_rooms(market, group_of(arrival, nights, 12), offer) else 0
+  for rooms in 1..12 {
+    answer = market.answer(group_of(arrival, nights, rooms))
+    expect (answer is :quoted(it) and it.lowest_rate <= offer) == (rooms <= most)
+
+    :quoted(quote) = answer else continue
+    for it in quote.displaced.before + quote.displaced.after {
+      expect it.count >= hotel.days[it.stay.arrival % 7].booked[it.stay.nights - 1]
+    }
+  }
 }

@@ -1,7 +1,7 @@
 import ./bookings { Nights, occupied }
-import ./fixtures { Crowd, Handful, group_of, monday, tuesday, week_with }
+import ./fixtures { Crowd, Handful, group_of, monday, trimmed, tuesday, week_with }
 import ./quotes { Group, Market }
-import ./week { Weekday, first_night }
+import ./week { Weekday, first_night, without_bookings }
 
 test "a lost stay's revenue is split between the group's nights and the others" {
   hotel = week_with([(monday, 3, 10), (monday, 1, 2)])
@@ -17,11 +17,14 @@ test "the lines add up to the displacement's cost" (hotel: Week, group: Group) {
   var roomy = hotel
   for edit day in roomy.days { day.rooms = max(day.rooms, group.rooms) }
 
-  quote = Market(roomy).quote(group)
-  bill = bill_for(quote, roomy)
-  expect bill.on_group_nights + bill.on_either_side - bill.won_back - bill.cleaning_saved
-    == quote.displaced.cost
-  expect bill.on_either_side >= 0
+  unbooked = Week { ..roomy, days: without_bookings(roomy.days) }
+  for entered in [unbooked, trimmed(roomy, spare: group.rooms)] {
+    quote = Market(entered).quote(group)
+    bill = bill_for(quote, entered)
+    expect bill.on_group_nights + bill.on_either_side - bill.won_back - bill.cleaning_saved
+      == quote.displaced.cost
+    expect bill.on_either_side >= 0
+  }
 }
 
 test "each line of revenue is what comes of adding it up night by night" (

@@ -1,5 +1,5 @@
-import ./fixtures { friday, monday, saturday, sunday, tuesday, wednesday, week_with }
-import ./week { Week, Weekday, first_night }
+import ./fixtures { friday, monday, saturday, sunday, trimmed, tuesday, wednesday, week_with }
+import ./week { Week, Weekday, first_night, without_bookings }
 
 fn displace(hotel: Week, weekday: Weekday, nights: Nights, rooms: GroupRooms) -> Displacement {
   block = Block { arrival: Night(first_night + weekday), nights, rooms }
@@ -61,18 +61,21 @@ test "a group can have the whole hotel, but no more" {
 }
 
 test "the search copes with any week" (
-  hotel: Week,
+  given: Week,
   weekday: Weekday,
   nights: Nights,
   rooms: GroupRooms,
 ) {
-  smallest = hotel.days.map(it => it.rooms).min() else 0
-  found = displace(hotel, weekday, nights, max(1, min(rooms, smallest))) catch _ {
-    expect smallest == 0
-    return
-  }
+  smallest = given.days.map(it => it.rooms).min() else 0
+  size = max(1, min(rooms, smallest))
+  for hotel in [Week { ..given, days: without_bookings(given.days) }, trimmed(given, spare: size)] {
+    found = displace(hotel, weekday, nights, size) catch _ {
+      expect smallest == 0
+      continue
+    }
 
-  expect found.cost >= 0
+    expect found.cost >= 0
+  }
 }
 
 test "the search copes with the largest figures" {

@@ -28,6 +28,28 @@ pub fn week_with(demand: [(Int, Int, Int)]) -> Week {
   hotel
 }
 
+// The same week, with some (weekday, nights, rooms booked).
+pub fn booking(given: Week, bookings: [(Int, Int, Int)]) -> Week {
+  var hotel = given
+  for (weekday, nights, rooms) in bookings { hotel.days[weekday].booked[nights - 1] = rooms }
+  hotel
+}
+
+// The same week, with each booking cut down to what fits beside those before it and `spare` rooms.
+pub fn trimmed(given: Week, spare: Int = 0) -> Week {
+  var hotel = given
+  var free = given.days.map(day => max(0, day.rooms - spare))
+  for weekday in 0..7 {
+    for extra in 0..7 {
+      edit booked = hotel.days[weekday].booked[extra]
+      for night in weekday..=weekday + extra { booked = min(booked, free[night % 7]) }
+      for night in weekday..=weekday + extra { free[night % 7] -= booked }
+    }
+  }
+
+  hotel
+}
+
 // For generated tests: a small hotel whose capacity varies, with guests enough to compete for it.
 pub type Handful = Int where 1 <= it <= 6
 pub data Crowd { capacity: [Handful; 7], demand: [(Weekday, Nights, Handful); 8] }
@@ -37,6 +59,11 @@ pub fn Crowd.week(self) -> Week {
   var hotel = week_with(@demand.map(it => (Int(it.0), Int(it.1), Int(it.2))))
   for weekday, extra in @capacity { hotel.days[weekday].rooms = 5 + extra }
   hotel
+}
+
+// That week with some bookings, which still leave each night `spare` rooms.
+pub fn Crowd.week_booking(self, bookings: [(Weekday, Nights, Handful)], spare: Int) -> Week {
+  trimmed(booking(@week(), bookings.map(it => (Int(it.0), Int(it.1), Int(it.2)))), spare: spare)
 }
 
 // A group that spends nothing on meals.

@@ -2,18 +2,19 @@
 // calls none of the code that it's compared with, and has its own calendar.
 import ./bookings { Booking, Nights }
 import ./fixtures
-import ./quotes { Group, Market, Percent }
+import ./quotes { Group, Percent, market_for }
 import ./week { Cleaning, Money, Price, Week, Weekday }
 
 // The Sunday of two weeks ago is night 0.
 data Guests { nights: List<Int>, wanted: Int, profit: Int, had: Int = 0 }
 
-// Everyone who wants to arrive this week, or in the two weeks on either side, in order of arrival.
+// Everyone who has yet to book for this week, or the two weeks on either side, in order of arrival.
 fn guests_of(hotel: Week) -> List<Guests> {
   var all = List<Guests>()
   for arrival in 0..35 {
-    for extra, wanted in hotel.days[arrival % 7].arrivals {
-      if wanted == 0 { continue }
+    for extra, forecast in hotel.days[arrival % 7].arrivals {
+      wanted = forecast - hotel.days[arrival % 7].booked[extra]
+      if wanted <= 0 { continue }
       nights = List.filled_by(extra + 1, i => arrival + i)
       kept = nights.sum(night => hotel.days[night % 7].rate.units - hotel.cleaning.nightly.units)
       all.push(Guests { nights, wanted, profit: kept - hotel.cleaning.checkout.units })
@@ -51,8 +52,16 @@ fn best_from(guests: [Guests], take free: List<Int>, edit known: Known) -> (Int,
   best
 }
 
+// The rooms that are left once every booked stay has its own. Those earn the same either way.
 fn capacity(hotel: Week) -> List<Int> {
-  List.filled_by(42, night => Int(hotel.days[night % 7].rooms))
+  var free = List.filled_by(42, night => Int(hotel.days[night % 7].rooms))
+  for arrival in 0..35 {
+    for extra, booked in hotel.days[arrival % 7].booked {
+      for night in arrival..=arrival + extra { free[night] -= booked }
+    }
+  }
+
+  free
 }
 
 fn capacity_beside(hotel: Week, group: Group) -> List<Int> {
@@ -84,7 +93,7 @@ fn fewest_changes(hotel: Week, group: Group, plan: [Booking]) -> Int {
     nights = some_guests.nights
     some_guests.had = plan.sum(
       it => if it.stay.arrival == nights[0] and it.stay.nights == nights.size {
-        it.count
+        it.count - hotel.days[nights[0] % 7].booked[nights.size - 1]
       } else {
         0
       }
@@ -106,6 +115,8 @@ test "the answer is the same as from trying every choice of guests" (
   cleaning: (Few, Few),
   request: (Weekday, Nights, Few),
   meals: (Pennies, Percent),
+  sold: [Few; 3],
+  unforeseen: (Weekday, Nights, Few),
 ) {
   var hotel = fixtures.week_with(demand.map(it => (Int(it.0), Int(it.1), Int(min(it.2 + 1, 2)))))
   hotel.cleaning = Cleaning { nightly: price(cleaning.0), checkout: price(cleaning.1) }
@@ -122,13 +133,37 @@ test "the answer is the same as from trying every choice of guests" (
     meal_margin: meals.1,
   }
 
-  match Market(hotel).answer(group) {
+  expect_plain_answer(hotel, group)
+
+  // Some of the forecast stays are booked, and so are some that it may not have.
+  for i, (weekday, length, _) in demand { hotel.days[weekday].booked[length - 1] = sold[i] }
+  hotel.days[unforeseen.0].booked[unforeseen.1 - 1] = unforeseen.2
+  expect_plain_answer(hotel, group)
+
+  // That's often too many for so small a hotel, so it's tried with fewer, and with more rooms.
+  expect_plain_answer(fixtures.trimmed(hotel, spare: 1), group)
+  for night, free in capacity(hotel)[14..21] {
+    hotel.days[night].rooms += max(0, group.rooms - free)
+  }
+
+  expect_plain_answer(hotel, group)
+}
+
+fn expect_plain_answer(hotel: Week, group: Group) {
+  market = market_for(hotel)
+  expect (market is none) == capacity(hotel).any(it => it < 0)
+
+  match (market else return).answer(group) {
     :quoted(quote) => {
       displaced = quote.displaced
       expect plain_answer(hotel, group) == (displaced.cost, quote.lowest_rate)
       expect displaced.lost_stays() + displaced.gained_stays()
         == fewest_changes(hotel, group, displaced.before)
     }
-    :refused(_) => expect plain_answer(hotel, group) is none
+    :refused(no_room) => {
+      expect plain_answer(hotel, group) is none
+      expect capacity_beside(hotel, group).find_where(it => it < 0) == no_room.night
+      expect capacity(hotel)[no_room.night] == no_room.rooms - no_room.booked
+    }
   }
 }

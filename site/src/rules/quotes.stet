@@ -30,8 +30,18 @@ spec fn Group.rooms_on(self, night: Int) -> Int {
 // A week and its best plan, which are worked out once and used for many quotes.
 pub type Market { pub readonly week: Week, pub readonly outlook: Outlook }
   claim @week.has_rooms(@outlook.rooms) and @week.has_stays(@outlook.stays)
+  claim not @week.is_overbooked()
+
+// There's nothing to plan or quote for a week that's overbooked.
+pub fn market_for(hotel: Week) -> Market? {
+  claim (result is none) == hotel.is_overbooked()
+  claim if result is some(market) { market.week == hotel }
+
+  if hotel.overbooked_nights().is_empty() { Market(hotel) } else { none }
+}
 
 pub fn Market.new(hotel: Week) -> Market {
+  proved require not hotel.is_overbooked()
   claim result.week == hotel
 
   Market { week: hotel, outlook: Outlook(hotel.stays(), hotel.rooms()) }
@@ -109,9 +119,9 @@ pub spec fn Market.is_floor_for_larger(self, group: Group, lowest: Cents) -> Boo
   }
 }
 
-// The group is larger than the hotel on one of its nights.
+// The group is larger than the rooms that are left on one of its nights.
 pub spec fn Market.is_too_large(self, group: Group) -> Bool {
-  any night: Int { group.rooms_on(night) > @week.rooms_on(night) }
+  any night: Int { group.rooms_on(night) > @week.left_on(night) }
 }
 
 // The quote is for this group, and compares the week's best plan with one of the same guests.
@@ -130,6 +140,14 @@ spec fn Market.is_never_overbooked(self, quote: Quote) -> Bool {
       and rooms_taken(quote.displaced.after, night) + quote.group.rooms_on(night)
         <= @week.rooms_on(night)
   }
+}
+
+// Every booked stay is there without the group and with it, and is never listed as lost.
+spec fn Market.keeps_bookings(self, quote: Quote) -> Bool {
+  Displacement { before, after, lost, .. } = quote.displaced
+  @week.is_kept_by(before)
+    and @week.is_kept_by(after)
+    and every i, it in lost { it.count <= before[i].count - it.stay.booked }
 }
 
 // A stay that meets the group is weighed against everyone who wants any of its nights. So the
@@ -182,6 +200,7 @@ spec fn Market.has_group_lines(self, quote: Quote) -> Bool {
 pub spec fn Market.is_right_quote(self, group: Group, quote: Quote) -> Bool {
   @is_quote_for(group, quote)
     and @is_never_overbooked(quote)
+    and @keeps_bookings(quote)
     and @has_every_rival(group)
     and @has_best_guests(quote)
     and @has_group_lines(quote)
@@ -190,9 +209,12 @@ pub spec fn Market.is_right_quote(self, group: Group, quote: Quote) -> Bool {
     and @is_floor_for_larger(group, quote.lowest_rate)
 }
 
-// A refusal names a night on which the group doesn't fit, and that night's capacity.
+// A refusal names the first night on which the group doesn't fit, with its capacity and bookings.
 pub spec fn Market.is_right_refusal(self, group: Group, no_room: NoRoom) -> Bool {
-  no_room.rooms == @week.rooms_on(no_room.night) and group.rooms_on(no_room.night) > no_room.rooms
+  no_room.rooms == @week.rooms_on(no_room.night)
+    and no_room.booked == @week.booked_on(no_room.night)
+    and group.rooms_on(no_room.night) > @week.left_on(no_room.night)
+    and every earlier in 0..no_room.night { group.rooms_on(earlier) <= @week.left_on(earlier) }
 }
 
 pub fn Market.quote(self, group: Group) -> Quote fails NoRoom {

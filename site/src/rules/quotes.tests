@@ -1,7 +1,7 @@
 import ./bookings { Stay }
 import ./examples { Example }
 import ./fixtures {
-  empty_week, friday, group_of, monday, saturday, sunday, tuesday, wednesday, week_with,
+  booking, empty_week, friday, group_of, monday, saturday, sunday, tuesday, wednesday, week_with,
 }
 
 test "in empty rooms, a group only has to pay for its cleaning" {
@@ -37,6 +37,24 @@ test "a refusal names the night that's short, even if it's in the next week" {
   expect market.answer(group_of(saturday, 1, 4)) is :quoted(_)
   expect market.answer(group_of(saturday, 2, 4))
     == :refused(NoRoom { night: first_night + 7, rooms: 3 })
+}
+
+test "as the cheap stays are booked, a group displaces dearer ones, until there's no room" {
+  hotel = week_with([(monday, 4, 6), (tuesday, 1, 4)])
+  group = group_of(tuesday, 1, 2)
+
+  // Tuesday's own stays leave 185 each, and Monday's leave 585.
+  for (booked, cost) in [(2, 2 * 185_00), (3, 185_00 + 585_00), (4, 2 * 585_00)] {
+    expect Market(booking(hotel, [(tuesday, 1, booked)])).quote(group).displaced.cost == cost
+  }
+
+  expect Market(booking(hotel, [(tuesday, 1, 4), (monday, 4, 5)])).answer(group)
+    == :refused(NoRoom { night: first_night + tuesday, rooms: 10, booked: 9 })
+}
+
+test "there's no market for a week that's overbooked" {
+  expect market_for(booking(empty_week(), [(saturday, 7, 10)])) is not none
+  expect market_for(booking(empty_week(), [(saturday, 7, 10), (friday, 1, 1)])) is none
 }
 
 // Ten rooms at $100 a night, which cost nothing to clean.

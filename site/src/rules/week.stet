@@ -3,8 +3,9 @@
 // Guests who came last Saturday are still here on Monday, and those who come this Saturday stay
 // into next week. Each of them competes for rooms with guests who come up to a week further off. So
 // the calendar has the same week five times, and the middle one is "the" week. Nobody arrives
-// outside those five, which can still move a rate. README.md has an example.
-import ./bookings { Cents, Night, Nights, Rooms, Stay, max_nights }
+// outside those five, which can still move a rate. README.md has an example. What's already booked
+// is copied along with the rest.
+import ./bookings { Booking, Cents, Night, Nights, Rooms, Stay, already_booked, max_nights }
 
 pub type Money = Decimal(2)
 pub type Price = Money where 0 <= it <= 50_000, "Enter an amount from 0 to 50,000."
@@ -22,8 +23,10 @@ const arrival_days = 7 * (2 * copies_each_side + 1)
 // The last guests to arrive need nights for the whole of their stay.
 pub const calendar_nights = arrival_days + max_nights - 1
 
-// `arrivals` has the rooms wanted from this day for one night, then for two, and so on.
-pub data Day { rooms: Rooms, rate: Price, arrivals: [Rooms; 7] }
+// `arrivals` has the rooms wanted from this day for one night, then for two, and so on. `booked`
+// has those that are already sold, in the same order. They count among the `arrivals`, and may be
+// more than were forecast.
+pub data Day { rooms: Rooms, rate: Price, arrivals: [Rooms; 7], booked: [Rooms; 7] = [0; 7] }
 
 // A room is cleaned for each night, and once more thoroughly when its guests leave.
 pub data Cleaning { nightly: Price, checkout: Price }
@@ -42,6 +45,55 @@ spec fn Week.day_of(self, night: Int) -> Day { @days[(night - first_night).floor
 
 pub spec fn Week.rooms_on(self, night: Int) -> Int { @day_of(night).rooms }
 
+// The rooms that are booked for a night, by guests who arrive on it or on the six days before.
+pub spec fn Week.booked_on(self, night: Int) -> Int {
+  range_list(night - 6, night + 1).sum(arrival => @booked_from(arrival, night))
+}
+
+spec fn Week.booked_from(self, arrival: Int, night: Int) -> Int {
+  range_list(0, max_nights).sum(extra => {
+    if arrival <= night <= arrival + extra { @day_of(arrival).booked[extra] } else { 0 }
+  })
+}
+
+pub spec fn Week.left_on(self, night: Int) -> Int { @rooms_on(night) - @booked_on(night) }
+
+pub spec fn Week.is_overbooked(self) -> Bool {
+  any night: Int { @left_on(night) < 0 }
+}
+
+// A night's rooms that are already booked, and those that are `left`, which may be negative.
+pub data Tally { night: Int, booked: Int, left: Int }
+
+// One for each of the week's nights, from Sunday.
+pub fn Week.tallies(self) -> List<Tally> {
+  claim result.size == 7 and every i, it in result {
+    it.night == first_night + i
+      and it.booked == @booked_on(it.night)
+      and it.left == @left_on(it.night)
+  }
+
+  stays = @stays()
+  List.filled_by(7, weekday => {
+    night = first_night + weekday
+    booked = already_booked(stays, night)
+    Tally { night, booked, left: @days[weekday].rooms - booked }
+  })
+}
+
+// The week's nights on which the bookings alone exceed the capacity.
+pub fn Week.overbooked_nights(self) -> List<Tally> {
+  claim result.is_empty() == not @is_overbooked()
+  claim every night: Int {
+    (any it in result { it.night == night })
+      == (first_night <= night < first_night + 7 and @left_on(night) < 0)
+  }
+
+  claim every it in result { it.left == @left_on(it.night) }
+
+  @tallies().filter(it => it.left < 0)
+}
+
 // The number of rooms, if it's the same every night.
 pub fn Week.usual_rooms(self) -> Rooms? {
   if @days.all(day => day.rooms == @days[0].rooms) { @days[0].rooms } else { none }
@@ -57,6 +109,12 @@ pub fn Week.replace_days(edit self, days: [Day; 7]) { @days = days }
 pub fn without_demand(days: [Day; 7]) -> [Day; 7] {
   var cleared = days
   for edit day in cleared { day.arrivals = [0; 7] }
+  cleared
+}
+
+pub fn without_bookings(days: [Day; 7]) -> [Day; 7] {
+  var cleared = days
+  for edit day in cleared { day.booked = [0; 7] }
   cleared
 }
 
@@ -94,8 +152,19 @@ pub spec fn Week.has_stays(self, stays: [Stay]) -> Bool {
   }
 }
 
+// The plan has at least the rooms that were entered as booked, for each arrival on the calendar and
+// each length of stay.
+pub spec fn Week.is_kept_by(self, plan: [Booking]) -> Bool {
+  plan.size == arrival_days * max_nights and every i, it in plan {
+    it.stay.arrival == i / max_nights
+      and it.stay.nights == i % max_nights + 1
+      and it.count >= @day_of(it.stay.arrival).booked[it.stay.nights - 1]
+  }
+}
+
 spec fn Week.describes(self, stay: Stay) -> Bool {
-  stay.wanted == @day_of(stay.arrival).arrivals[stay.nights - 1]
+  stay.booked == @day_of(stay.arrival).booked[stay.nights - 1]
+    and stay.wanted == max(stay.booked, @day_of(stay.arrival).arrivals[stay.nights - 1])
     and stay.revenue == range_list(stay.arrival, stay.arrival + stay.nights)
       .sum(night => @day_of(night).rate.units)
     and stay.cleaning == @cleaning.nightly.units * stay.nights + @cleaning.checkout.units
@@ -104,10 +173,12 @@ spec fn Week.describes(self, stay: Stay) -> Bool {
 fn Week.stay(self, arrival: Night, nights: Nights) -> Stay {
   claim result.arrival == arrival and result.nights == nights and @describes(result)
 
+  day = @days[arrival % 7]
   Stay {
     arrival,
     nights,
-    wanted: @days[arrival % 7].arrivals[nights - 1],
+    wanted: max(day.arrivals[nights - 1], day.booked[nights - 1]),
+    booked: day.booked[nights - 1],
     revenue: u32(@revenue(arrival, Int(arrival) + nights)),
     cleaning: u32(@cleaning.for_stay(nights)),
   }
