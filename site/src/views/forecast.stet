@@ -9,76 +9,53 @@ import ../rules/examples { Example, would_lose_own_figures }
 import ../rules/figures { Amount, Count }
 import ../rules/optimum { everyone }
 import ../rules/week { Day, Week, Weekday, first_night, without_demand }
+import ./day_grid { DayGrid, LengthCell, Lengths, date_column, length_columns }
 import ./field { Field }
 import ./words { day_and_date, money }
 
-// The grid edits fields by name, so each length of stay has its own. They're optional so that a
-// cell can be cleared, or pasted from a blank one, which means no guests.
 data Row {
   weekday: Weekday,
   date: Text,
   capacity: Count,
   rate: Amount,
-  one: Count?,
-  two: Count?,
-  three: Count?,
-  four: Count?,
-  five: Count?,
-  six: Count?,
-  seven: Count?,
+  lengths: Lengths,
   wanted: Int,
 }
 
 pub Row is fields.Fields
 
-const length_fields = ["one", "two", "three", "four", "five", "six", "seven"]
-
 fn rows_of(sunday: Sunday, week: Week) -> List<Row> {
   demand = everyone(week.stays())
   List.filled_by(7, weekday => {
     day = week.days[weekday]
-    counts = day.arrivals.map(rooms => Count { rooms })
     Row {
       weekday,
       date: day_and_date(sunday, first_night + weekday),
       capacity: Count { rooms: day.rooms },
       rate: Amount { price: day.rate },
-      one: counts[0],
-      two: counts[1],
-      three: counts[2],
-      four: counts[3],
-      five: counts[4],
-      six: counts[5],
-      seven: counts[6],
+      lengths: Lengths(day.arrivals),
       wanted: occupied(demand, first_night + weekday),
     }
   })
 }
 
-fn Row.day(self) -> Day {
-  entered = [@one, @two, @three, @four, @five, @six, @seven]
-  var day = Day { rooms: @capacity.rooms, rate: @rate.price, arrivals: [0; 7] }
-  for i, count in entered { day.arrivals[i] = count?.rooms else 0 }
-  day
+// The row's figures, with the bookings that its day has in this week.
+fn Row.day_in(self, week: Week) -> Day {
+  Day {
+    ..week.days[@weekday],
+    rooms: @capacity.rooms,
+    rate: @rate.price,
+    arrivals: @lengths.rooms(),
+  }
 }
 
 fn columns() -> List<data_table.Column> {
-  lengths = List.filled_by(7, i => {
-    data_table.column(
-      length_fields[i],
-      (i + 1).with_noun("night", "nights"),
-      sortable: false,
-      width: 68,
-      numeric: true,
-    )
-  })
-
   [
-    data_table.column("date", "Day", sortable: false, width: 104),
+    date_column(),
     data_table.column("capacity", "Capacity", sortable: false, width: 76, numeric: true),
     data_table.column("rate", "Rate", sortable: false, width: 84, numeric: true),
   ]
-    + lengths
+    + length_columns()
     + [data_table.column("wanted", "Demand", sortable: false, width: 76)]
 }
 
@@ -88,24 +65,19 @@ pub view Forecast(sunday: Sunday, edit week: Week) {
   live cursor = grid.cursor(
     @table,
     can_edit: (_, field) => field is not "date" | "wanted",
-    on.edit: for change in value { @week.days[change.after.weekday] = change.after.day() },
+    on.edit: for change in value {
+      @week.days[change.after.weekday] = change.after.day_in(@week)
+    },
   )
 
-  live busiest = max(1, @week.days.map(day => day.arrivals.max() else 0).max() else 0)
+  live busiest = @week.days.map(day => day.arrivals.max() else 0).max() else 0
 
   // An open cell holds a copy of its whole day, so it has to close if that day changes under it.
   task close_stale_cell {
     restart on @week
 
     row = @cursor.editing?.record else return
-    if row.day() != @week.days[row.weekday] { @cursor.cancel() }
-  }
-
-  // A phone has no keys to start typing with, so there a tap is enough.
-  fn edit_on_touch() {
-    // The grid takes a tap for the start of a drag, and would drop the entry at the next touch.
-    @cursor.end_drag()
-    if Window.matches_media("(pointer: coarse)") and @cursor.editing is none { _ = @cursor.begin() }
+    if row.day_in(@week) != @week.days[row.weekday] { @cursor.cancel() }
   }
 
   <section id="forecast" class="panel" aria-labelledby="forecast-title">
@@ -116,13 +88,7 @@ pub view Forecast(sunday: Sunday, edit week: Week) {
       </p>
     </header>
     <Shortcuts week={edit @week}/>
-    <grid.Grid
-      table={@table}
-      cursor={@cursor}
-      label="The week's forecast"
-      class="pin-first"
-      on.mouseup={edit_on_touch()}
-    >
+    <DayGrid table={@table} cursor={@cursor} label="The week's forecast">
       view cell(row, field) {
         match field {
           "date" => <b>{row.date}</b>
@@ -131,15 +97,10 @@ pub view Forecast(sunday: Sunday, edit week: Week) {
           "wanted" => <span class="wanted" class.over={row.wanted > row.capacity.rooms}>
             {row.wanted.with_commas()}
           </span>
-          else => {
-            count = row.day().arrivals[length_fields.find(field) else panic("unknown column")]
-            <span class="arrivals" class.none={count == 0} style.--share={count * 100 / @busiest}>
-              {count.with_commas()}
-            </span>
-          }
+          else => <LengthCell lengths={row.lengths} field={field} busiest={@busiest}/>
         }
       }
-    </grid.Grid>
+    </DayGrid>
     <small class="muted">
       "Demand is everyone who wants that night, whenever they arrive, and is red if they won't all fit. The two weeks before and the two after are taken to be like this one, so last Saturday's guests may still be here on Monday. Nobody is counted beyond those, which can move the rate if long stays fill the hotel all week."
     </small>

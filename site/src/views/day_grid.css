@@ -1,0 +1,19 @@
+.day-grid :global(:is(th, td)) { padding-inline: 0.5rem }
+.day-grid :global(:is(th, td):first-child) { text-align: start }
+.day-grid :global(td:not(:first-child)) { position: relative; border-inline-start: 1px solid var(--border) }
+
+/* Busier cells are shaded more deeply. */
+.arrivals::before {
+  content: "";
+  position: absolute;
+  inset: 2px;
+  border-radius: 3px;
+  background: var(--kept);
+  opacity: calc(var(--share) * 0.004);
+}
+
+.arrivals.none { color: var(--muted-foreground) }
+
+/* A press on a cell gives the grid the focus. If the page then scrolled to show all of it, other
+   rows would slide under the pointer and be selected, and typing would change the wrong day. */
+.day-grid :global([role="grid"]) { scroll-margin-block: -20rem }
