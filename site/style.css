@@ -7,7 +7,8 @@
   --paper: light-dark(#f7f3ec, #110f0d);
   --ink: light-dark(#14323b, #1b3b45);
 
-  /* These four mean the same thing everywhere on the page. */
+  /* These five mean the same thing everywhere on the page. */
+  --booked: light-dark(#6b5a9e, #a494d8);
   --kept: light-dark(#4f7f8e, #6497a6);
   --lost: light-dark(#d1432d, #f0705a);
   --gained: light-dark(#2f9460, #52c088);
@@ -56,9 +57,11 @@ main > footer { max-width: 46rem; color: var(--muted-foreground); font-size: 0.8
 
 main { display: grid; grid-template-columns: minmax(0, 1fr); gap: 1.25rem }
 
-/* A press in the forecast can enter a figure, which changes the height of what's above it. The
-   browser then has to hold the forecast still, or the click would miss. */
-.page:has(#forecast:hover, #forecast:focus-within) :is(aside, main > :not(#forecast)) { overflow-anchor: none }
+/* A press in a grid's panel can enter a figure, which changes the height of what's above it. The
+   browser then has to hold the grids still, or the click would miss. */
+.page:has(:is(#forecast, #booked):is(:hover, :focus-within)) :is(aside, main > :not(#forecast, #booked)) {
+  overflow-anchor: none;
+}
 
 .panel {
   display: grid;

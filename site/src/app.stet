@@ -7,8 +7,9 @@ import widgets/tooltips
 import ./rules/alternatives
 import ./rules/enquiries { Enquiry }
 import ./rules/examples
-import ./rules/quotes { Answer, Market }
+import ./rules/quotes { Answer, market_for }
 import ./rules/week { Week }
+import ./views/booked { Booked }
 import ./views/changes { Changes }
 import ./views/charts { Charts }
 import ./views/counteroffers { Counteroffers }
@@ -16,7 +17,7 @@ import ./views/dates { Dates }
 import ./views/forecast { Forecast }
 import ./views/request { Request }
 import ./views/undo_buttons { UndoButtons }
-import ./views/verdict { Verdict }
+import ./views/verdict { Overbooked, Verdict }
 import ./views/words { exact_money }
 import ./views/workings { Workings }
 
@@ -66,10 +67,10 @@ view Calculator(first: Enquiry, on.change: Enquiry) {
   // The week and the group have live values of their own, so that nothing else plans them again.
   live week = @enquiry.week
   live group = @enquiry.group
-  live market = Market(@week)
-  live answer = @market.answer(@group)
+  live market = market_for(@week)
+  live answer = @market.map(it => it.answer(@group))
   live nearby = @enquiry.nearby_dates(@today)
-  live dates = alternatives.dates(@market, @group, @nearby)
+  live dates = @market.map(it => alternatives.dates(it, @group, @nearby))
 
   task report_changes {
     restart on @enquiry
@@ -86,20 +87,25 @@ view Calculator(first: Enquiry, on.change: Enquiry) {
       </Dock>
     </aside>
     <main>
-      <Verdict enquiry={@enquiry} answer={@answer}>
-        <Counteroffers enquiry={edit @enquiry} market={@market} options={@dates}/>
-      </Verdict>
-      <Charts sunday={@enquiry.sunday} outlook={@market.outlook} answer={@answer}/>
-      <Dates enquiry={@enquiry} options={@dates} on.choose={@enquiry.arrive_on(value)}/>
-      if @answer is :quoted(quote) {
-        <div class="two-panels">
-          <Changes sunday={@enquiry.sunday} displaced={quote.displaced}/>
-          <Workings quote={quote} week={@week}/>
-        </div>
+      if @market is some(market) and @answer is some(answer) and @dates is some(dates) {
+        <Verdict enquiry={@enquiry} answer={answer}>
+          <Counteroffers enquiry={edit @enquiry} market={market} options={dates}/>
+        </Verdict>
+        <Charts sunday={@enquiry.sunday} outlook={market.outlook} answer={answer}/>
+        <Dates enquiry={@enquiry} options={dates} on.choose={@enquiry.arrive_on(value)}/>
+        if answer is :quoted(quote) {
+          <div class="two-panels">
+            <Changes sunday={@enquiry.sunday} displaced={quote.displaced}/>
+            <Workings quote={quote} week={@week}/>
+          </div>
+        }
+      } else {
+        <Overbooked enquiry={@enquiry}/>
       }
       <Forecast sunday={@enquiry.sunday} week={edit @enquiry.week}/>
+      <Booked enquiry={edit @enquiry}/>
       <footer>
-        "The rate is where you break even, so quote above it. It takes your forecast as certain, and assumes that you can choose which stays to accept, as with minimum stays and closed arrivals. Your figures stay in this browser."
+        "The rate is where you break even, so quote above it. It takes your forecast as certain, and assumes that you can choose which of the stays that aren't yet booked to accept, as with minimum stays and closed arrivals. Your figures stay in this browser."
       </footer>
     </main>
   </div>
@@ -115,13 +121,18 @@ view Masthead() {
   </header>
 }
 
-// This stays in sight, so that the rate can be watched while the forecast is changed.
-view Dock(answer: Answer, children: view()) {
+// This stays in sight, so that the rate can be watched while the forecast is changed. There's no
+// answer while the week is overbooked.
+view Dock(answer: Answer?, children: view()) {
   <div class="dock">
     <p role="status">
       <small>"Lowest rate "</small>
       <strong>
-        if answer is :quoted(quote) { {exact_money(quote.lowest_rate)} } else { "No room" }
+        match answer {
+          some(:quoted(quote)) => "{exact_money(quote.lowest_rate)}"
+          some(:refused(_)) => "No room"
+          none => "Overbooked"
+        }
       </strong>
     </p>
     children()

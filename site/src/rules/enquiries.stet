@@ -1,7 +1,7 @@
 // Everything that a revenue manager enters, and the dates that it's about.
 import json { Json }
 import time { Date, days_between }
-import ./bookings { Cents }
+import ./bookings { Cents, Rooms }
 import ./quotes { Group }
 import ./week { Price, Week, Weekday, first_night }
 
@@ -53,6 +53,11 @@ pub fn Enquiry.nearby_dates(self, today: Date) -> List<Date> {
 }
 
 pub fn Enquiry.offer_in_cents(self) -> Cents? { @offer.map(it => it.units) }
+
+// Sets the rooms that are booked from this day, for each length of stay.
+pub fn Enquiry.book(edit self, weekday: Weekday, rooms: [Rooms; 7]) {
+  @week.days[weekday].booked = rooms
+}
 
 // Moves the group, and the week with it. A date at the very ends of the calendar changes nothing.
 pub fn Enquiry.arrive_on(edit self, date: Date) {

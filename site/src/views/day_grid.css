@@ -8,7 +8,7 @@
   position: absolute;
   inset: 2px;
   border-radius: 3px;
-  background: var(--kept);
+  background: var(--shade);
   opacity: calc(var(--share) * 0.004);
 }
 

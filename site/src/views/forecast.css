@@ -1,3 +1,4 @@
+section { --shade: var(--kept) }
 b { font-weight: 600 }
 .wanted { color: var(--muted-foreground) }
 .over { color: var(--destructive); font-weight: 600 }

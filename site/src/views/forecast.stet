@@ -84,7 +84,7 @@ pub view Forecast(sunday: Sunday, edit week: Week) {
     <header>
       <h2 id="forecast-title">"Your week, before the group"</h2>
       <p>
-        "Enter each night's capacity and rate, and the rooms that guests will want, by the day they arrive and how long they stay. Select a cell and type, double-click it, or paste from a spreadsheet."
+        "Enter each night's capacity and rate, and the rooms that guests will want, booked or not, by the day they arrive and how long they stay. Select a cell and type, double-click it, or paste from a spreadsheet."
       </p>
     </header>
     <Shortcuts week={edit @week}/>
@@ -102,7 +102,7 @@ pub view Forecast(sunday: Sunday, edit week: Week) {
       }
     </DayGrid>
     <small class="muted">
-      "Demand is everyone who wants that night, whenever they arrive, and is red if they won't all fit. The two weeks before and the two after are taken to be like this one, so last Saturday's guests may still be here on Monday. Nobody is counted beyond those, which can move the rate if long stays fill the hotel all week."
+      "Demand is everyone who wants that night, whenever they arrive, and is red if they won't all fit. Where more are booked than you forecast, it counts the booked figure. The two weeks before and the two after are taken to be like this one, so last Saturday's guests may still be here on Monday. Nobody is counted beyond those, which can move the rate if long stays fill the hotel all week."
     </small>
   </section>
 }

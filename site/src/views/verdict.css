@@ -24,6 +24,7 @@
 }
 
 .rate strong { font: 600 3.6rem / 1.15 var(--font-heading); font-variant-numeric: lining-nums }
+.rate .long { font-size: min(3.6rem, 12vw) }
 
 .reasons { display: grid; flex: 1 1 20rem; gap: 0.5rem; color: #dbe5e7 }
 
@@ -32,3 +33,6 @@
 .bad { color: #ffab9c }
 .good { color: #8fe0b0 }
 .reasons p { margin: 0 }
+
+#overbooked { margin: 0; padding: 0; list-style: none; font-weight: 600 }
+#overbooked li { margin: 0 }

@@ -36,6 +36,28 @@ pub view Verdict(enquiry: Enquiry, answer: Answer, children: view()) {
   </section>
 }
 
+// This stands in for the whole answer while the bookings alone don't fit.
+pub view Overbooked(enquiry: Enquiry) {
+  <section class="verdict" aria-label="The answer">
+    <div class="rate">
+      <h2>"Lowest rate worth quoting"</h2>
+      <strong id="lowest-rate" class="long">"Overbooked"</strong>
+      <span>"before the group"</span>
+    </div>
+    <div class="reasons">
+      <p id="summary">
+        "More rooms are booked than the hotel has. Raise the capacity or correct the bookings."
+      </p>
+      <ul id="overbooked" class="bad" aria-label="Overbooked nights">
+        for tally in enquiry.week.overbooked_nights() key tally.night {
+          excess = (-tally.left).with_noun("room", "rooms")
+          <li>"{day_and_date(enquiry.sunday, tally.night)}: by {excess}"</li>
+        }
+      </ul>
+    </div>
+  </section>
+}
+
 view Offer(quote: Quote, offer: Cents) {
   gain = quote.gain_at(offer)
 

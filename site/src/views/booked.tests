@@ -1,0 +1,189 @@
+// The figures here are the ticket's. Each test starts from the city hotel, on March 1, 2027.
+import test_tabs { BrowserTab, css, open_blank_tab, open_tab, wait }
+import ./cells {
+  book, book_tuesday_and_wednesday, booked_cell, booked_column, column_texts, enter, figures, paste,
+  paste_booked, rate, type_booked,
+}
+
+with test_tabs
+
+fn cells_of(tab: BrowserTab) -> List<Text> { tab.texts(css("#booked .arrivals")) }
+
+fn is_empty(tab: BrowserTab) -> Bool { cells_of(tab) == List.filled(49, "0") }
+
+test "booked guests stay, so the group displaces dearer ones, and a reload changes nothing" {
+  set_time_limit(120s)
+  tab = open_tab("/")
+  expect is_empty(tab)
+  for (weekday, nights, rooms) in [(2, 1, "6"), (2, 2, "8"), (2, 3, "7"), (3, 1, "4")] {
+    book(tab, weekday, nights, rooms)
+  }
+
+  for _ in 0..2 {
+    expect booked_column(tab, 8) == ["0", "0", "21", "19", "7", "0", "0"]
+    expect booked_column(tab, 9) == ["120", "120", "99", "101", "113", "120", "120"]
+    expect column_texts(tab, 10) == ["67", "110", "117", "114", "83", "88", "104"]
+    expect rate(tab) == "$253.30"
+    expect tab.texts(css("#offer")) == ["Not worth it at $149. You'd be $6,258 worse off."]
+    expect tab.texts(css("#changes tbody td")).chunks(4).map(it => it.join(" | ")) == [
+      "Mon, Apr 5 | Mon Tue | 3 lost | −$1,110.00",
+      "Mon, Apr 5 | Mon Tue Wed | 24 lost | −$13,608.00",
+    ]
+    expect tab.texts(css("#workings .total dd"))[0] == "$14,718.00"
+    expect tab.texts(css("#dates strong"))
+      == ["$41.37", "$84.17", "$233.24", "$253.30", "$197.70", "$8.00", "$41.37"]
+    expect tab.texts(css("#counteroffers button"))
+      == ["Accept $149 if they arrive Thu, Apr 8", "Accept $149 for up to 8 rooms"]
+    tab.reload()
+  }
+}
+
+test "where more are booked than forecast, they're the demand, and the forecast stays as typed" {
+  tab = open_tab("/")
+  tab.type("Arriving", "2027-04-08")
+  forecast = figures(tab)
+  book(tab, 4, 2, "40")
+  expect figures(tab) == forecast and forecast[4][3] == "6"
+  expect column_texts(tab, 10)[4..6] == ["117", "122"]
+  expect tab.texts(css("#forecast .over")) == ["122"]
+  expect rate(tab) == "$198.89"
+
+  book(tab, 4, 2, "")
+  expect column_texts(tab, 10)[4..6] == ["83", "88"]
+  expect rate(tab) == "$8.00"
+}
+
+test "a change to the forecast, the capacity or a rate leaves the bookings" {
+  tab = open_tab("/")
+  book_tuesday_and_wednesday(tab)
+  booked = cells_of(tab)
+  paste(tab, 2, 1, "125\t200\t\t\t\t\t\t\t\n")
+  expect figures(tab)[2] == ["125", "$200", "0", "0", "0", "0", "0", "0", "0"]
+  expect cells_of(tab) == booked and booked_column(tab, 9)[2] == "104"
+}
+
+// This is what the page saved before it had bookings.
+const saved_earlier = `{"sunday":"2027-04-04","week":{"days":[`
+  + `{"rooms":130,"rate":129.00,"arrivals":[12,6,9,12,8,0,2]},`
+  + `{"rooms":130,"rate":189.00,"arrivals":[10,5,33,20,3,0,0]},`
+  + `{"rooms":130,"rate":239.00,"arrivals":[6,8,7,4,0,0,0]},`
+  + `{"rooms":130,"rate":219.00,"arrivals":[4,8,3,2,0,0,0]},`
+  + `{"rooms":130,"rate":169.00,"arrivals":[8,6,10,2,0,0,0]},`
+  + `{"rooms":130,"rate":149.00,"arrivals":[12,38,6,0,0,0,0]},`
+  + `{"rooms":130,"rate":179.00,"arrivals":[34,8,2,0,0,0,0]}],`
+  + `"cleaning":{"nightly":22.00,"checkout":14.00}},`
+  + `"group":{"arrival":2,"nights":2,"rooms":30,"meals":60.00,"meal_margin":35},"offer":149.00}`
+
+test "a week that was saved before there were bookings opens with none" {
+  tab = open_tab("/")
+  tab.store(:local, "enquiry", saved_earlier)
+  tab.reload()
+  expect tab.count(css(".alert")) == 0
+  expect is_empty(tab) and rate(tab) == "$118.14"
+
+  paste_booked(tab, 2, 1, "6\t8\t7\n4\t\t\n")
+  expect cells_of(tab)[14..28].join(" ") == "6 8 7 0 0 0 0 4 0 0 0 0 0 0"
+  tab.click("Undo")
+  expect is_empty(tab) and rate(tab) == "$118.14" and tab.is_disabled("Undo")
+}
+
+test "a booked cell refuses what isn't a count of rooms, and keeps its figure" {
+  tab = open_tab("/")
+  book_tuesday_and_wednesday(tab)
+  book(tab, 2, 1, each("-1", "2.5", "10,000"))
+  expect tab.has_text(css("#booked"), "Enter a whole number from 0 to 9,999.")
+  tab.press("escape")
+  expect booked_column(tab, 1)[2] == "6" and rate(tab) == "$253.30"
+}
+
+test "correcting a booked cell doesn't bring back bookings that have since been undone" {
+  tab = open_tab("/")
+  book_tuesday_and_wednesday(tab)
+  type_booked(tab, 2, 1, "5o")
+  tab.click("Undo")
+  book(tab, 2, 1, "5")
+  expect cells_of(tab)[14..17] == ["5", "0", "0"]
+}
+
+test "two tabs keep each other's bookings and forecast" {
+  (first, second) = (open_tab("/"), open_tab("/"))
+  type_booked(first, 2, 1, "5o")
+  book(second, 2, 2, "8")
+  wait(1s)
+  enter(first, 2, 2, "300")
+  book(first, 2, 1, "5")
+  wait(1s)
+  expect cells_of(second)[14..16] == ["5", "8"] and figures(second)[2][1] == "$300"
+}
+
+fn overbooked(tab: BrowserTab) -> List<Text> { tab.texts(css("#overbooked li")) }
+
+const parts_of_an_answer = ["#offer", "#counteroffers", "figure", "#dates", "#changes", "#workings"]
+
+test "bookings beyond the capacity are kept, and each such night is named in place of an answer" {
+  set_time_limit(120s)
+  tab = open_tab("/")
+  expect parts_of_an_answer.all(part => tab.count(css(part)) > 0)
+  nights: List<Text> = ["Sun, Apr 4: by 1 room", "Mon, Apr 5: by 1 room", "Sat, Apr 10: by 1 room"]
+  book(tab, 6, 3, "121")
+  for _ in 0..2 {
+    expect tab.texts(css(".dock strong, #lowest-rate")) == ["Overbooked", "Overbooked"]
+    expect overbooked(tab) == nights
+    expect tab.has_text(css("#summary"), "Raise the capacity or correct the bookings.")
+    expect tab.texts(css("#booked .over")) == ["-1", "-1", "-1"]
+    expect booked_column(tab, 3)[6] == "121"
+    expect parts_of_an_answer.all(part => tab.count(css(part)) == 0)
+    tab.reload()
+  }
+
+  book(tab, 6, 3, "120")
+  expect rate(tab) == "$8.00" and tab.has_text(css("#summary"), "displaces nobody")
+  expect tab.count(css("#booked .over")) == 0
+  expect tab.texts(css("#dates strong")).map(it => it == "No room")
+    == [true, true, true, false, false, false, true]
+
+  tab.type("Capacity every night", "119")
+  tab.press("enter")
+  expect overbooked(tab) == nights
+  tab.click("Undo")
+  expect rate(tab) == "$8.00"
+}
+
+test "the largest bookings are counted exactly" {
+  tab = open_tab("/")
+  paste_booked(tab, 0, 1, "{"9999\t".repeat(6)}9999\n".repeat(7))
+
+  // Each night has guests from 7 + 6 + … + 1 cells.
+  expect booked_column(tab, 9) == List.filled(7, "-279,852")
+  expect overbooked(tab).size == 7 and overbooked(tab)[6] == "Sat, Apr 10: by 279,852 rooms"
+}
+
+test "on a phone, a tap edits a booked cell, and the page fits when it's overbooked" {
+  tab = open_blank_tab()
+  tab.add_touch_screen()
+  tab.resize(320, 800)
+  tab.visit("/")
+  tab.tap(booked_cell(2, 1))
+  tab.type(css("#booked td input"), "125")
+  tab.tap(booked_cell(1, 1))
+  expect overbooked(tab) == ["Tue, Apr 6: by 5 rooms"]
+  expect ["html", ".verdict", "#booked"].all(it => not tab.overflows_horizontally(css(it)))
+}
+
+// These figures change the height of the panels above, and the last takes most of them away.
+test "the bookings stay still under the pointer when a press enters a figure" {
+  set_time_limit(120s)
+  (width, height) = each((1280, 800), (800, 1000))
+  tab = open_tab("/")
+  tab.resize(width, height)
+  for figure in ["60", "100", "0", "121", "0"] {
+    type_booked(tab, 2, 1, figure)
+    tab.hover(css("#booked-title"))
+    top = tab.bounding_box(css("#booked-title")).y
+    tab.pointer_down()
+    wait(100ms)
+    expect (tab.bounding_box(css("#booked-title")).y - top).abs() < 1.0
+    tab.pointer_up()
+    expect booked_column(tab, 1)[2] == figure
+  }
+}
