@@ -38,6 +38,36 @@ test "booked guests stay, so the group displaces dearer ones, and a reload chang
   }
 }
 
+test "a group that's larger than the rooms left gets no rate, and is told how many there are" {
+  tab = open_tab("/")
+  paste_booked(tab, 0, 2, "\t9\t12\t8\n\t33\t20\t\n8\t7\t\t\n")
+  expect rate(tab) == "No room"
+  expect tab.texts(css("#summary")) == [
+    "The group wants 30 rooms, but the hotel has 23 left to sell on Tue, Apr 6. 97 of its 120 are booked.",
+  ]
+  expect tab.texts(css("#dates strong"))[2..5] == ["No room", "No room", "$194.50"]
+  expect tab.texts(css("#counteroffers button"))
+    == ["Accept $149 if they arrive Thu, Apr 8", "Accept $149 for up to 11 rooms"]
+
+  tab.type("Rooms", "24")
+  expect rate(tab) == "No room"
+  tab.type("Rooms", "23")
+  expect rate(tab) == "$280.81"
+}
+
+test "the refusal names the first night that's short, and its bookings only if it has any" {
+  tab = open_tab("/")
+  book(tab, 3, 1, "120")
+  enter(tab, 2, 1, "29")
+  expect tab.texts(css("#summary"))
+    == ["The group wants 30 rooms, but the hotel has 29 to sell on Tue, Apr 6."]
+
+  book(tab, 2, 1, "1")
+  expect tab.texts(css("#summary")) == [
+    "The group wants 30 rooms, but the hotel has 28 left to sell on Tue, Apr 6. 1 of its 29 is booked.",
+  ]
+}
+
 test "where more are booked than forecast, they're the demand, and the forecast stays as typed" {
   tab = open_tab("/")
   tab.type("Arriving", "2027-04-08")

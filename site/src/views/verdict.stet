@@ -105,5 +105,13 @@ fn consolation(displaced: Displacement) -> Text {
 fn refusal(enquiry: Enquiry, no_room: NoRoom) -> Text {
   wanted = enquiry.group.rooms.with_noun("room", "rooms")
   night = day_and_date(enquiry.sunday, no_room.night)
-  "The group wants {wanted}, but the hotel has {no_room.rooms.with_commas()} to sell on {night}."
+  rooms = no_room.rooms.with_commas()
+  if no_room.booked == 0 {
+    return "The group wants {wanted}, but the hotel has {rooms} to sell on {night}."
+  }
+
+  left = (no_room.rooms - no_room.booked).with_commas()
+  verb = if no_room.booked == 1 { "is" } else { "are" }
+  booked = "{no_room.booked.with_commas()} of its {rooms} {verb} booked."
+  "The group wants {wanted}, but the hotel has {left} left to sell on {night}. {booked}"
 }
