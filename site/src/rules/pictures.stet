@@ -5,7 +5,7 @@ import ./bookings { Booking, Rooms, occupied }
 import ./displacement { Displacement, Outlook }
 import ./week { calendar_nights, first_night }
 
-pub type Role = kept | lost | gained | group
+pub type Role = booked | kept | lost | gained | group
 
 // `bases` has the number of rooms below the ribbon, for each of its nights.
 pub data Ribbon { role: Role, arrival: Int, nights: Int, rooms: Int, bases: List<Int> = [] }
@@ -18,7 +18,7 @@ pub data Picture { from: Int, to: Int, columns: List<Column>, ribbons: List<Ribb
 
 // The week when there's no group to compare it with.
 pub fn plain(outlook: Outlook) -> Picture {
-  stack(ribbons(outlook.plan, :kept), outlook.rooms, first_night, first_night + 7)
+  stack(booked_and_kept(outlook.plan), outlook.rooms, first_night, first_night + 7)
 }
 
 pub fn without_group(displaced: Displacement) -> Picture {
@@ -66,7 +66,13 @@ fn kept(displaced: Displacement) -> List<Ribbon> {
     }
   })
 
-  ribbons(plan, :kept)
+  booked_and_kept(plan)
+}
+
+// The guests who are already booked, and above them the rest of the plan's.
+fn booked_and_kept(plan: [Booking]) -> List<Ribbon> {
+  ribbons(plan.map(it => Booking { ..it, count: it.stay.booked }), :booked)
+    + ribbons(plan.map(it => Booking { ..it, count: it.count - it.stay.booked }), :kept)
 }
 
 // Longer stays go lower, which keeps the ribbons fairly level.

@@ -94,3 +94,32 @@ test "each stay that's lost or gained is drawn once and whole, within each night
     expect column.emptied == max(0, before.columns[i].occupied - column.occupied)
   }
 }
+
+test "each booked stay is drawn whole in every picture, and is counted once" (
+  crowd: Crowd,
+  bookings: [(Weekday, Nights, Handful); 4],
+  arrival: Weekday,
+  nights: Nights,
+  rooms: Handful,
+) {
+  hotel = crowd.week_booking(bookings, spare: rooms)
+  market = Market(hotel)
+  displaced = market.quote(group_of(arrival, nights, rooms)).displaced
+  for picture in [without_group(displaced), with_group(displaced), plain(market.outlook)] {
+    // A picture can run on past the five weeks, where nobody arrives.
+    var entered = List<(Int, Int, Int)>()
+    for night in 0..min(picture.to, 35) {
+      for extra, count in hotel.days[night % 7].booked {
+        if count > 0 and night + extra >= picture.from { entered.push((night, extra + 1, count)) }
+      }
+    }
+
+    expect drawn(picture, :booked) == entered
+    expect picture.columns.all(it => it.occupied <= hotel.days[it.night % 7].rooms)
+  }
+
+  for column in with_group(displaced).columns {
+    expect column.occupied
+      == occupied(displaced.after, column.night) + displaced.block.rooms_on(column.night)
+  }
+}

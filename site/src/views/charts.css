@@ -63,6 +63,7 @@ ol b { font-weight: 500 }
   .long .days small { display: none }
 }
 
+.booked { --color: var(--booked) }
 .kept { --color: color-mix(in oklab, var(--kept) var(--depth, 55%), var(--card)) }
 .lost { --color: var(--lost) }
 .gained { --color: var(--gained) }

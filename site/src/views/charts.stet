@@ -56,6 +56,7 @@ pub view Charts(sunday: Sunday, outlook: Outlook, answer: Answer) {
       }
     </div>
     <ul class="key">
+      <li><i class="booked"></i>"Already booked"</li>
       <li><i class="kept"></i>"Guests either way"</li>
       <li><i class="lost"></i>"Displaced"</li>
       <li><i class="group"></i>"The group"</li>
@@ -185,6 +186,7 @@ fn bend(night: Int, from_y: Int, to_x: Int, to_y: Int) -> Text {
 
 fn describe(ribbon: Ribbon) -> Text {
   who = match ribbon.role {
+    :booked => "Already booked"
     :kept => "Either way"
     :lost => "Displaced"
     :gained => "Now fit"

@@ -1,5 +1,5 @@
 import test_tabs { BrowserTab, css, open_tab }
-import ./cells { paste }
+import ./cells { book, enter, paste, rate }
 
 with test_tabs
 
@@ -106,4 +106,39 @@ test "a ribbon that runs on past the week is drawn just up to the chart's edge" 
   // The week spans 1400 to 2100, and each Saturday's guests stay for Sunday too.
   expect [1, 2].map(i => tab.attribute(css("#without .ribbon:nth-of-type({i})"), "d") else "")
     == ["M1413 0 H1487 V-10 H1413 Z", "M2013 0 H2087 V-10 H2013 Z"]
+}
+
+fn booked_tips(tab: BrowserTab, chart: Str) -> List<Text> {
+  tips_on_ribbons(tab, chart).filter(tip => tip.starts_with("Already booked"))
+}
+
+test "booked stays are kept and drawn as booked, though they're cheaper or even lose money" {
+  set_time_limit(120s)
+  tab = open_tab("/")
+  tab.click("Clear demand")
+  tab.type("Capacity every night", "10")
+  tab.press("enter")
+  enter(tab, 1, 5, "10")
+  tab.type("Rooms", "2")
+  tab.type("Nights", "1")
+  expect rate(tab) == "$582.00" and tab.is_visible("Mon, Apr 5: $582.00")
+
+  book(tab, 2, 1, "8")
+  expect rate(tab) == "$582.00"
+  expect tab.texts(css("#changes tbody td"))
+    == ["Mon, Apr 5", "Mon Tue Wed", "2 lost", "−$1,134.00"]
+  expect tab.texts(css("#dates button:nth-child(3) .price > *")) == ["$15.00", "nobody lost"]
+
+  enter(tab, 2, 2, "20")
+  expect rate(tab) == "$363.00"
+  expect tab.texts(css(".key li:has(.booked)")) == ["Already booked"]
+  for chart in ["#without", "#with"] {
+    expect booked_tips(tab, chart) == ["Already booked: 8 rooms for 1 night, Tue"]
+    expect tab.attribute(css("{chart} .booked"), "d") == "M1613 0 H1687 V-8 H1613 Z"
+    expect tab.texts(css("{chart} .counts b"))[2] == "10"
+  }
+
+  tab.type("Rooms", "3")
+  expect rate(tab) == "No room"
+  expect booked_tips(tab, "#without") == ["Already booked: 8 rooms for 1 night, Tue"]
 }
