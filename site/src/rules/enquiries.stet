@@ -3,13 +3,14 @@ import json { Json }
 import time { Date, days_between }
 import ./bookings { Cents, Rooms }
 import ./quotes { Group }
-import ./week { Price, Week, Weekday, first_night }
+import ./week { Day, Price, Week, Weekday, first_night }
 
 // The years at either end are left out, so that the weeks on both sides always have dates.
 pub type Sunday = Date where it.weekday() == 7 and 1 <= it.year <= 9998
 
-// `offer` is the rate that the group has asked for, if it has named one.
-pub data Enquiry { sunday: Sunday, week: Week, group: Group, offer: Price? }
+// `offer` is the rate that the group has asked for, if it has named one. `booked_in` is the week in
+// which a booking was last entered or changed.
+pub data Enquiry { sunday: Sunday, week: Week, group: Group, offer: Price?, booked_in: Sunday? = none }
 pub Enquiry is Json
 
 pub fn sunday_of(date: Date) -> Sunday? { Sunday.of(try date.plus_days(-(date.weekday() % 7))) }
@@ -56,13 +57,30 @@ pub fn Enquiry.offer_in_cents(self) -> Cents? { @offer.map(it => it.units) }
 
 // Sets the rooms that are booked from this day, for each length of stay.
 pub fn Enquiry.book(edit self, weekday: Weekday, rooms: [Rooms; 7]) {
+  spec day = Day { ..old @week.days[weekday], booked: rooms }
+  claim every i in 0..7 { @week.days[i] == if i == weekday { day } else { old @week.days[i] } }
+  claim @booked_in == if @week == old @week { old @booked_in } else { some(@sunday) }
+  claim @week.cleaning == old @week.cleaning
+  claim self == Enquiry { ..old self, week: @week, booked_in: @booked_in }
+
+  if rooms == @week.days[weekday].booked { return }
   @week.days[weekday].booked = rooms
+  @booked_in = @sunday
+}
+
+// The week that the bookings were entered for, if there are any and it isn't this one.
+pub fn Enquiry.other_booked_week(self) -> Sunday? {
+  spec has_bookings = any day in @week.days { any rooms in day.booked { rooms > 0 } }
+  claim result == if has_bookings and @booked_in != @sunday { @booked_in } else { none }
+
+  if @booked_in == @sunday or @week.days.all(day => day.booked == [0; 7]) { return none }
+  @booked_in
 }
 
 // Moves the group, and the week with it. A date at the very ends of the calendar changes nothing.
 pub fn Enquiry.arrive_on(edit self, date: Date) {
   claim if sunday_of(date) is none { identical(self, old self) } else { @arrival() == date }
-  claim @week == old @week and @offer == old @offer
+  claim @week == old @week and @offer == old @offer and @booked_in == old @booked_in
   claim @group == Group { ..old @group, arrival: @group.arrival }
 
   @sunday = sunday_of(date) else return

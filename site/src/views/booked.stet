@@ -5,6 +5,7 @@ import extra/data_table/grid
 import ../rules/enquiries { Enquiry, Sunday }
 import ../rules/week { Week, Weekday }
 import ./day_grid { DayGrid, LengthCell, Lengths, date_column, length_columns }
+import ./other_week { OtherWeek }
 import ./words { day_and_date }
 
 data Row { weekday: Weekday, date: Text, lengths: Lengths, booked: Int, left: Int }
@@ -68,6 +69,7 @@ pub view Booked(edit enquiry: Enquiry) {
         }
       }
     </DayGrid>
+    <OtherWeek enquiry={@enquiry}/>
     <small class="muted">
       "Booked is every room that's sold for that night, whenever its guests arrive, and Left is the rest of its capacity. Like the forecast, the bookings are copied to the two weeks before and the two after, and move with the group to another week."
     </small>

@@ -4,6 +4,7 @@ import ../rules/bookings { Cents }
 import ../rules/displacement { Displacement, NoRoom }
 import ../rules/enquiries { Enquiry }
 import ../rules/quotes { Answer, Quote }
+import ./other_week { OtherWeek }
 import ./words { day_and_date, exact_money, money, span }
 
 pub view Verdict(enquiry: Enquiry, answer: Answer, children: view()) {
@@ -18,6 +19,7 @@ pub view Verdict(enquiry: Enquiry, answer: Answer, children: view()) {
         <div class="reasons">
           if enquiry.offer_in_cents() is some(offer) { <Offer quote={quote} offer={offer}/> }
           <p id="summary">{summary(quote.displaced)}</p>
+          <OtherWeek enquiry={enquiry}/>
           children()
         </div>
       }
@@ -29,6 +31,7 @@ pub view Verdict(enquiry: Enquiry, answer: Answer, children: view()) {
         </div>
         <div class="reasons">
           <p id="summary">{refusal(enquiry, no_room)}</p>
+          <OtherWeek enquiry={enquiry}/>
           children()
         </div>
       }
@@ -54,6 +57,7 @@ pub view Overbooked(enquiry: Enquiry) {
           <li>"{day_and_date(enquiry.sunday, tally.night)}: by {excess}"</li>
         }
       </ul>
+      <OtherWeek enquiry={enquiry}/>
     </div>
   </section>
 }
