@@ -19,6 +19,7 @@ pub fn Example.days(self) -> [Day; 7] {
 }
 
 // The figures are the manager's own unless they're an example, as it comes or with no demand.
+// An example has no bookings.
 pub fn would_lose_own_figures(days: [Day; 7], replacement: [Day; 7]) -> Bool {
   claim result
     == (replacement != days and every example: Example { not example.accounts_for(days) })
@@ -30,7 +31,7 @@ pub fn would_lose_own_figures(days: [Day; 7], replacement: [Day; 7]) -> Bool {
 spec fn Example.accounts_for(self, days: [Day; 7]) -> Bool {
   given = @days()
   (every i in 0..7 {
-    days[i].rooms == given[i].rooms and days[i].rate == given[i].rate
+    days[i].rooms == given[i].rooms and days[i].rate == given[i].rate and days[i].booked == [0; 7]
   })
     and ((every i in 0..7 { days[i].arrivals == given[i].arrivals })
       or (every day in days {

@@ -103,16 +103,20 @@ pub fn Week.set_rooms(edit self, rooms: Rooms) {
   for edit day in @days { day.rooms = rooms }
 }
 
-// An example or "Clear demand" goes through this, so that the page can claim when it's called.
+// The examples and the "Clear" buttons go through this, so that the page can claim when it's called.
 pub fn Week.replace_days(edit self, days: [Day; 7]) { @days = days }
 
 pub fn without_demand(days: [Day; 7]) -> [Day; 7] {
+  claim every i in 0..7 { result[i] == Day { ..days[i], arrivals: [0; 7] } }
+
   var cleared = days
   for edit day in cleared { day.arrivals = [0; 7] }
   cleared
 }
 
 pub fn without_bookings(days: [Day; 7]) -> [Day; 7] {
+  claim every i in 0..7 { result[i] == Day { ..days[i], booked: [0; 7] } }
+
   var cleared = days
   for edit day in cleared { day.booked = [0; 7] }
   cleared

@@ -6,6 +6,7 @@ import ../rules/enquiries { Enquiry, Sunday }
 import ../rules/week { Week, Weekday }
 import ./day_grid { DayGrid, LengthCell, Lengths, date_column, length_columns }
 import ./other_week { OtherWeek }
+import ./replacing { ReplaceButton }
 import ./words { day_and_date }
 
 data Row { weekday: Weekday, date: Text, lengths: Lengths, booked: Int, left: Int }
@@ -59,6 +60,9 @@ pub view Booked(edit enquiry: Enquiry) {
         "Enter the rooms that you've sold, by the day they arrive and how long they stay. These guests are never turned away. Leave them in your forecast too."
       </p>
     </header>
+    <div class="row">
+      <ReplaceButton week={edit @enquiry.week} replacement={:no_bookings}>"Clear bookings"</ReplaceButton>
+    </div>
     <DayGrid table={@table} cursor={@cursor} label="The week's bookings">
       view cell(row, field) {
         match field {

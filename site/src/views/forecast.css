@@ -5,5 +5,5 @@ b { font-weight: 600 }
 
 .every-night :global(label) { display: flex; flex-wrap: wrap; gap: 0.6rem; align-items: center }
 .row { align-items: center }
-.row > * { align-self: center; margin-block: 0 }
+.row > :global(*) { align-self: center; margin-block: 0 }
 .every-night :global(.input) { width: 5rem }

@@ -2,15 +2,15 @@
 import fields
 import extra/data_table
 import extra/data_table/grid
-import widgets/dialog
 import ../rules/bookings { occupied }
 import ../rules/enquiries { Sunday }
-import ../rules/examples { Example, would_lose_own_figures }
+import ../rules/examples { Example }
 import ../rules/figures { Amount, Count }
 import ../rules/optimum { everyone }
-import ../rules/week { Day, Week, Weekday, first_night, without_demand }
+import ../rules/week { Day, Week, Weekday, first_night }
 import ./day_grid { DayGrid, LengthCell, Lengths, date_column, length_columns }
 import ./field { Field }
+import ./replacing { ReplaceButton }
 import ./words { day_and_date, money }
 
 data Row {
@@ -107,47 +107,8 @@ pub view Forecast(sunday: Sunday, edit week: Week) {
   </section>
 }
 
-// Figures to put in the grid, and what to ask if that would lose the manager's own.
-data Replacement { days: [Day; 7], question: Text, detail: Text }
-
-fn clearing(week: Week) -> Replacement {
-  Replacement {
-    days: without_demand(week.days),
-    question: "Clear your week's demand?",
-    detail: "The rooms that guests want will be replaced with zeros, for every day and length of stay. Your capacity and rates stay.",
-  }
-}
-
-fn loading(example: Example) -> Replacement {
-  Replacement {
-    days: example.days(),
-    question: "Replace your week with the {example.label} example?",
-    detail: "Your capacity, rates and demand for all seven days will be replaced with the example's.",
-  }
-}
-
 // Controls that change the whole week at once.
 view Shortcuts(edit week: Week) {
-  var wanted: Replacement? = none
-
-  // A task stops with its view, so the question goes when another tab's change starts that over.
-  task replace_week {
-    restart on @wanted
-
-    Replacement { days, question, detail } = @wanted else return
-    is_allowed = not would_lose_own_figures(@week.days, days)
-      or await dialog.confirm(
-        question,
-        detail: detail,
-        accept: "Replace it",
-        decline: "Keep my week",
-        is_destructive: true,
-      )
-
-    if is_allowed { @week.replace_days(days) }
-    @wanted = none
-  }
-
   <div class="row">
     <div class="every-night">
       <Field
@@ -159,18 +120,18 @@ view Shortcuts(edit week: Week) {
         on.enter={if value is some(rooms) { @week.set_rooms(rooms) }}
       />
     </div>
-    <button class="small" on.click={@wanted = clearing(@week)}>"Clear demand"</button>
+    <ReplaceButton week={edit @week} replacement={:no_demand}>"Clear demand"</ReplaceButton>
     <div class="row end" role="group" aria-label="Example weeks">
       <small class="muted">"Examples"</small>
       <div class="segmented">
         for example in Example.all {
-          <button
-            class="small"
+          <ReplaceButton
+            week={edit @week}
+            replacement={:example(example)}
             aria-pressed={@week.days == example.days()}
-            on.click={@wanted = loading(example)}
           >
             {example.label}
-          </button>
+          </ReplaceButton>
         }
       </div>
     </div>

@@ -1,6 +1,9 @@
-// An example or "Clear demand" asks before it replaces the manager's own figures.
+// An example or a "Clear" button asks before it replaces the manager's own figures.
 import test_tabs { BrowserTab, css, open_tab, wait }
-import ./cells { column_texts, enter, figures, type_in }
+import ./cells {
+  book, book_tuesday_and_wednesday, booked_column, column_texts, enter, figures, rate, type_booked,
+  type_in,
+}
 
 with test_tabs
 
@@ -102,4 +105,66 @@ test "a click on an example straight after typing a capacity asks about that cap
   tab.click("Resort")
   tab.click("Keep my week")
   expect capacity_and_rate(tab) == ("130", "$118.14")
+}
+
+fn has_bookings(tab: BrowserTab) -> Bool { booked_column(tab, 8).any(it => it != "0") }
+
+test "any booking makes the week the manager's own, and each question says what becomes of it" {
+  set_time_limit(120s)
+  tab = open_tab("/")
+  city = figures(tab)
+  book_tuesday_and_wednesday(tab)
+  tab.click("Clear demand")
+  expect tab.has_text(css("dialog"), "bookings stay.")
+  tab.click("Replace it")
+  expect booked_column(tab, 8) == ["0", "0", "21", "19", "7", "0", "0"]
+  expect column_texts(tab, 10) == booked_column(tab, 8) and rate(tab) == "$8.00"
+  tab.click("Clear demand")
+  expect not is_asking(tab)
+
+  tab.click("Undo")
+  tab.click("City hotel")
+  expect tab.has_text(css("dialog"), "It has no bookings, so any of yours will go.")
+  tab.click("Keep my week")
+  expect rate(tab) == "$253.30"
+
+  tab.click("Clear bookings")
+  expect tab.has_text(css("dialog"), "All of your bookings will go")
+  tab.click("Replace it")
+  expect rate(tab) == "$211.07" and not has_bookings(tab) and figures(tab) == city
+  tab.click("Clear bookings")
+  expect not is_asking(tab)
+
+  tab.click("Undo")
+  expect has_bookings(tab)
+  tab.click("Resort")
+  tab.click("Replace it")
+  expect rate(tab) == "$8.00" and not has_bookings(tab)
+}
+
+test "clearing the bookings asks about one that's still being typed, and leaves the other figures" {
+  tab = open_tab("/")
+  set_capacity(tab)
+  tab.click("Clear bookings")
+  expect not is_asking(tab)
+
+  type_booked(tab, 2, 1, "131")
+  tab.click("Clear bookings")
+  tab.click("Keep my week")
+  expect rate(tab) == "Overbooked"
+  tab.click("Clear bookings")
+  tab.click("Replace it")
+  expect capacity_and_rate(tab) == ("130", "$118.14")
+}
+
+test "the question about bookings goes if another tab changes them" {
+  (first, second) = (open_tab("/"), open_tab("/"))
+  book(first, 2, 1, "6")
+  wait(1s)
+  first.click("Clear bookings")
+  expect is_asking(first)
+  book(second, 3, 1, "4")
+  wait(1s)
+  expect not is_asking(first)
+  expect booked_column(first, 1)[2..4] == ["6", "4"]
 }
