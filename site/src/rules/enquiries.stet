@@ -10,7 +10,14 @@ pub type Sunday = Date where it.weekday() == 7 and 1 <= it.year <= 9998
 
 // `offer` is the rate that the group has asked for, if it has named one. `booked_in` is the week in
 // which a booking was last entered or changed.
-pub data Enquiry { sunday: Sunday, week: Week, group: Group, offer: Price?, booked_in: Sunday? = none }
+pub data Enquiry {
+  sunday: Sunday,
+  week: Week,
+  group: Group,
+  offer: Price?,
+  booked_in: Sunday? = none,
+}
+
 pub Enquiry is Json
 
 pub fn sunday_of(date: Date) -> Sunday? { Sunday.of(try date.plus_days(-(date.weekday() % 7))) }
@@ -58,7 +65,10 @@ pub fn Enquiry.offer_in_cents(self) -> Cents? { @offer.map(it => it.units) }
 // Sets the rooms that are booked from this day, for each length of stay.
 pub fn Enquiry.book(edit self, weekday: Weekday, rooms: [Rooms; 7]) {
   spec day = Day { ..old @week.days[weekday], booked: rooms }
-  claim every i in 0..7 { @week.days[i] == if i == weekday { day } else { old @week.days[i] } }
+  claim every i in 0..7 {
+    @week.days[i] == if i == weekday { day } else { old @week.days[i] }
+  }
+
   claim @booked_in == if @week == old @week { old @booked_in } else { some(@sunday) }
   claim @week.cleaning == old @week.cleaning
   claim self == Enquiry { ..old self, week: @week, booked_in: @booked_in }
@@ -70,7 +80,10 @@ pub fn Enquiry.book(edit self, weekday: Weekday, rooms: [Rooms; 7]) {
 
 // The week that the bookings were entered for, if there are any and it isn't this one.
 pub fn Enquiry.other_booked_week(self) -> Sunday? {
-  spec has_bookings = any day in @week.days { any rooms in day.booked { rooms > 0 } }
+  spec has_bookings = any day in @week.days {
+    any rooms in day.booked { rooms > 0 }
+  }
+
   claim result == if has_bookings and @booked_in != @sunday { @booked_in } else { none }
 
   if @booked_in == @sunday or @week.days.all(day => day.booked == [0; 7]) { return none }

@@ -1,7 +1,9 @@
 // The lowest rate at which a group leaves the hotel no worse off.
-import ./bookings { Booking, Cents, Night, Nights, earnings, is_plan_for, max_nights, rooms_taken }
+import ./bookings {
+  Booking, Cents, Night, Nights, earnings, is_plan_for, max_nights, rooms_booked, rooms_taken,
+}
 import ./displacement { Block, Displacement, GroupRooms, NoRoom, Outlook, fits_beside }
-import ./week { Cleaning, Price, Week, Weekday, first_night }
+import ./week { Cleaning, Price, Week, Weekday, calendar_has_bookings, first_night }
 
 pub type Percent = Int where 0 <= it <= 100, "Enter from 0 to 100."
 
@@ -44,7 +46,12 @@ pub fn Market.new(hotel: Week) -> Market {
   proved require not hotel.is_overbooked()
   claim result.week == hotel
 
-  Market { week: hotel, outlook: Outlook(hotel.stays(), hotel.rooms()) }
+  (stays, rooms) = (hotel.stays(), hotel.rooms())
+  prove every night in 0..rooms.size { rooms_booked(stays, night) <= rooms[night] } by {
+    calendar_has_bookings(hotel, stays, night)
+  }
+
+  Market { week: hotel, outlook: Outlook(stays, rooms) }
 }
 
 pub type Quote {
@@ -222,6 +229,7 @@ pub fn Market.quote(self, group: Group) -> Quote fails NoRoom {
   claim if succeeds { @is_right_quote(group, result) }
   claim if fails NoRoom(no_room) { @is_right_refusal(group, no_room) }
 
+  proof has_room_as_entered(self, group)
   displaced = @outlook.displace(group.block())
   proof is_within_capacity(self, group, displaced)
   proof calendar_is_long_enough(self, group)
@@ -244,6 +252,27 @@ pub fn Market.answer(self, group: Group) -> Answer {
   }
 
   :quoted(@quote(group) catch no_room { return :refused(no_room) })
+}
+
+// On the group's nights, the calendar has just the bookings that were entered. Every other night
+// has room for its own.
+proof fn has_room_as_entered(market: Market, group: Group) {
+  claim every night: Int {
+    market.week.left_on(night) >= 0
+      and rooms_booked(market.outlook.stays, night) <= market.week.booked_on(night)
+      and if group.rooms_on(night) > 0 {
+        rooms_booked(market.outlook.stays, night) == market.week.booked_on(night)
+      }
+  }
+
+  prove every night: Int {
+    rooms_booked(market.outlook.stays, night) <= market.week.booked_on(night)
+      and if group.rooms_on(night) > 0 {
+        rooms_booked(market.outlook.stays, night) == market.week.booked_on(night)
+      }
+  } by {
+    calendar_has_bookings(market.week, market.outlook.stays, night)
+  }
 }
 
 // The calendar has the week's capacity on each of its nights, and nobody stays on any other night.

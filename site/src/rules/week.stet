@@ -5,7 +5,9 @@
 // the calendar has the same week five times, and the middle one is "the" week. Nobody arrives
 // outside those five, which can still move a rate. README.md has an example. What's already booked
 // is copied along with the rest.
-import ./bookings { Booking, Cents, Night, Nights, Rooms, Stay, already_booked, max_nights }
+import ./bookings {
+  Booking, Cents, Night, Nights, Rooms, Stay, already_booked, max_nights, rooms_booked,
+}
 
 pub type Money = Decimal(2)
 pub type Price = Money where 0 <= it <= 50_000, "Enter an amount from 0 to 50,000."
@@ -76,6 +78,7 @@ pub fn Week.tallies(self) -> List<Tally> {
   stays = @stays()
   List.filled_by(7, weekday => {
     night = first_night + weekday
+    proof calendar_has_bookings(self, stays, night)
     booked = already_booked(stays, night)
     Tally { night, booked, left: @days[weekday].rooms - booked }
   })
@@ -91,7 +94,12 @@ pub fn Week.overbooked_nights(self) -> List<Tally> {
 
   claim every it in result { it.left == @left_on(it.night) }
 
-  @tallies().filter(it => it.left < 0)
+  tallies = @tallies()
+  prove every night: Int { @left_on(night) == tallies[night.floor_mod(7)].left } by {
+    bookings_repeat(self, night)
+  }
+
+  tallies.filter(it => it.left < 0)
 }
 
 // The number of rooms, if it's the same every night.
@@ -103,7 +111,8 @@ pub fn Week.set_rooms(edit self, rooms: Rooms) {
   for edit day in @days { day.rooms = rooms }
 }
 
-// The examples and the "Clear" buttons go through this, so that the page can claim when it's called.
+// The examples and the "Clear" buttons go through this, so that the page can claim when it's
+// called.
 pub fn Week.replace_days(edit self, days: [Day; 7]) { @days = days }
 
 pub fn without_demand(days: [Day; 7]) -> [Day; 7] {
@@ -185,5 +194,36 @@ fn Week.stay(self, arrival: Night, nights: Nights) -> Stay {
     booked: day.booked[nights - 1],
     revenue: u32(@revenue(arrival, Int(arrival) + nights)),
     cleaning: u32(@cleaning.for_stay(nights)),
+  }
+}
+
+// Every night has the same bookings as that day of the middle week.
+proof fn bookings_repeat(week: Week, night: Int) {
+  claim week.booked_on(night) == week.booked_on(first_night + night.floor_mod(7))
+}
+
+// The calendar's stays have all of a night's bookings, except near its ends, where some of those
+// guests would arrive outside it.
+pub proof fn calendar_has_bookings(week: Week, stays: [Stay], night: Int) {
+  require week.has_stays(stays)
+  claim rooms_booked(stays, night) <= week.booked_on(night)
+  claim if 6 <= night < arrival_days { rooms_booked(stays, night) == week.booked_on(night) }
+
+  adds_up_by_day(week, stays, night, arrival_days)
+}
+
+// The first days' stays have the bookings of those who arrive on those days.
+proof fn adds_up_by_day(week: Week, stays: [Stay], night: Int, days: Int) {
+  require week.has_stays(stays) and 0 <= days <= arrival_days
+  decreases days
+  claim rooms_booked(stays[..days * max_nights], night)
+    == range_list(night - 6, night + 1).sum(arrival => {
+      if 0 <= arrival < days { week.booked_from(arrival, night) } else { 0 }
+    })
+
+  if days > 0 {
+    adds_up_by_day(week, stays, night, days - 1)
+    prove rooms_booked(stays[..days * max_nights], night)
+      == rooms_booked(stays[..(days - 1) * max_nights], night) + week.booked_from(days - 1, night)
   }
 }

@@ -61,7 +61,9 @@ pub view Booked(edit enquiry: Enquiry) {
       </p>
     </header>
     <div class="row">
-      <ReplaceButton week={edit @enquiry.week} replacement={:no_bookings}>"Clear bookings"</ReplaceButton>
+      <ReplaceButton week={edit @enquiry.week} replacement={:no_bookings}>
+        "Clear bookings"
+      </ReplaceButton>
     </div>
     <DayGrid table={@table} cursor={@cursor} label="The week's bookings">
       view cell(row, field) {

@@ -19,7 +19,8 @@ pub data Lengths {
 }
 
 // A row keeps them in a field called `lengths`.
-const length_fields = ["one", "two", "three", "four", "five", "six", "seven"].map(it => "lengths.{it}")
+const length_fields =
+  ["one", "two", "three", "four", "five", "six", "seven"].map(it => "lengths.{it}")
 
 pub fn Lengths.new(rooms: [Rooms; 7]) -> Lengths {
   counts = rooms.map(it => Count { rooms: it })
@@ -36,7 +37,10 @@ pub fn Lengths.new(rooms: [Rooms; 7]) -> Lengths {
 
 pub fn Lengths.rooms(self) -> [Rooms; 7] {
   var rooms: [Rooms; 7] = [0; 7]
-  for i, count in [@one, @two, @three, @four, @five, @six, @seven] { rooms[i] = count?.rooms else 0 }
+  for i, count in [@one, @two, @three, @four, @five, @six, @seven] {
+    rooms[i] = count?.rooms else 0
+  }
+
   rooms
 }
 
