@@ -229,7 +229,15 @@ pub fn Market.quote(self, group: Group) -> Quote fails NoRoom {
   claim if succeeds { @is_right_quote(group, result) }
   claim if fails NoRoom(no_room) { @is_right_refusal(group, no_room) }
 
-  proof has_room_as_entered(self, group)
+  // On the group's nights, the calendar has just the bookings that were entered.
+  prove every night: Int {
+    rooms_booked(@outlook.stays, night) <= @week.booked_on(night)
+      and (group.rooms_on(night) == 0
+        or rooms_booked(@outlook.stays, night) == @week.booked_on(night))
+  } by {
+    calendar_has_bookings(@week, @outlook.stays, night)
+  }
+
   displaced = @outlook.displace(group.block())
   proof is_within_capacity(self, group, displaced)
   proof calendar_is_long_enough(self, group)
@@ -252,27 +260,6 @@ pub fn Market.answer(self, group: Group) -> Answer {
   }
 
   :quoted(@quote(group) catch no_room { return :refused(no_room) })
-}
-
-// On the group's nights, the calendar has just the bookings that were entered. Every other night
-// has room for its own.
-proof fn has_room_as_entered(market: Market, group: Group) {
-  claim every night: Int {
-    market.week.left_on(night) >= 0
-      and rooms_booked(market.outlook.stays, night) <= market.week.booked_on(night)
-      and if group.rooms_on(night) > 0 {
-        rooms_booked(market.outlook.stays, night) == market.week.booked_on(night)
-      }
-  }
-
-  prove every night: Int {
-    rooms_booked(market.outlook.stays, night) <= market.week.booked_on(night)
-      and if group.rooms_on(night) > 0 {
-        rooms_booked(market.outlook.stays, night) == market.week.booked_on(night)
-      }
-  } by {
-    calendar_has_bookings(market.week, market.outlook.stays, night)
-  }
 }
 
 // The calendar has the week's capacity on each of its nights, and nobody stays on any other night.
