@@ -101,6 +101,13 @@ view Calculator(first: Enquiry, on.change: Enquiry) {
         }
       } else {
         <Overbooked enquiry={@enquiry}/>
+        <div class="empty no-answer">
+          <p>"The rest of the answer will be back once the bookings fit."</p>
+          <div class="row">
+            <a class="button" href="#forecast">"Raise the capacity"</a>
+            <a class="button" href="#booked">"Correct the bookings"</a>
+          </div>
+        </div>
       }
       <Forecast sunday={@enquiry.sunday} week={edit @enquiry.week}/>
       <Booked enquiry={edit @enquiry}/>

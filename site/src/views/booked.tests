@@ -217,3 +217,25 @@ test "the bookings stay still under the pointer when a press enters a figure" {
     expect booked_column(tab, 1)[2] == figure
   }
 }
+
+// Without the panels above it, the forecast would be too near the page's top to be held still.
+test "the forecast stays still when a press enters a capacity that overbooks it, or mends that" {
+  set_time_limit(120s)
+  (width, height) = each((1280, 800), (1920, 1200), (800, 1000))
+  tab = open_tab("/")
+  tab.resize(width, height)
+  book(tab, 2, 1, "100")
+  for (capacity, is_overbooked) in [("99", true), ("130", false)] {
+    // This leaves the forecast as low in the window as it can be used.
+    tab.hover(css("h1"))
+    tab.scroll_by(css("html"), 0, max(0.0, tab.bounding_box("Resort").y - F64(height - 100)))
+    tab.type("Capacity every night", capacity)
+    tab.hover(css("#forecast-title"))
+    top = tab.bounding_box(css("#forecast-title")).y
+    tab.pointer_down()
+    wait(100ms)
+    expect (tab.bounding_box(css("#forecast-title")).y - top).abs() < 1.0
+    tab.pointer_up()
+    expect (rate(tab) == "Overbooked") == is_overbooked
+  }
+}
