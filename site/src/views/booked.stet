@@ -64,6 +64,8 @@ pub view Booked(edit enquiry: Enquiry) {
       <ReplaceButton week={edit @enquiry.week} replacement={:no_bookings}>
         "Clear bookings"
       </ReplaceButton>
+      // Here it takes no height of its own, so the grid doesn't move when an entry ends it.
+      <OtherWeek enquiry={@enquiry}/>
     </div>
     <DayGrid table={@table} cursor={@cursor} label="The week's bookings">
       view cell(row, field) {
@@ -75,7 +77,6 @@ pub view Booked(edit enquiry: Enquiry) {
         }
       }
     </DayGrid>
-    <OtherWeek enquiry={@enquiry}/>
     <small class="muted">
       "Booked is every room that's sold for that night, whenever its guests arrive, and Left is the rest of its capacity. Like the forecast, the bookings are copied to the two weeks before and the two after, and move with the group to another week."
     </small>

@@ -1,5 +1,8 @@
-import test_tabs { BrowserTab, css, open_tab }
-import ./cells { book, book_tuesday_and_wednesday, booked_column, column_texts, enter, rate }
+import test_tabs { BrowserTab, css, open_tab, wait }
+import ./cells {
+  book, book_tuesday_and_wednesday, booked_cell, booked_column, column_texts, enter, rate,
+  type_booked,
+}
 
 with test_tabs
 
@@ -67,4 +70,20 @@ test "there's no sentence once nothing is booked" {
 
   tab.type("Arriving", "2027-04-13")
   expect says_nothing(tab)
+}
+
+test "at the page's end, the grid stays still when the press that enters a figure ends the sentence" {
+  set_time_limit(120s)
+  tab = open_tab("/")
+  tab.resize(1280, 800)
+  book(tab, 2, 1, "6")
+  tab.type("Arriving", "2027-04-13")
+  type_booked(tab, 2, 1, "5")
+  tab.scroll_by(css("#booked-title"), 0, 5000)
+  tab.hover(booked_cell(4, 1))
+  top = tab.bounding_box(booked_cell(4, 1)).y
+  tab.pointer_down()
+  wait(100ms)
+  expect says_nothing(tab)
+  expect (tab.bounding_box(booked_cell(4, 1)).y - top).abs() < 1.0
 }
