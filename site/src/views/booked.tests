@@ -188,6 +188,21 @@ test "the largest bookings are counted exactly" {
   expect overbooked(tab).size == 7 and overbooked(tab)[6] == "Sat, Apr 10: by 279,852 rooms"
 }
 
+test "the largest figures still give an exact answer, with nearly half of the hotel booked" {
+  set_time_limit(120s)
+  tab = open_tab("/")
+  paste(tab, 0, 1, "9999\t50000{"\t9999".repeat(7)}\n".repeat(7))
+  paste_booked(tab, 0, 1, "{"178\t".repeat(6)}178\n".repeat(7))
+  tab.type("Cleaning checkout extra", "0")
+  tab.type("Nights", "7")
+
+  // That's 28 × 178 booked. The group has to match the rate, less 21 from its meals.
+  tab.type("Rooms", "5015")
+  expect rate(tab) == "$49,979.00"
+  tab.type("Rooms", "5016")
+  expect tab.has_text(css("#summary"), "5,015 left to sell on Tue, Apr 6. 4,984 of its 9,999 are")
+}
+
 test "on a phone, a tap edits a booked cell, and the page fits when it's overbooked" {
   tab = open_blank_tab()
   tab.add_touch_screen()
