@@ -41,34 +41,38 @@ The brief left these choices open:
 
 ## The rules that it keeps
 
-The rules for rooms and rates cover the five weeks above. They're claimed of the functions that the page itself calls, such as `Market.answer`, `nearby_dates`, `dates` and `most_rooms`, and of the types that those return.
+The rules for rooms and rates cover the five weeks above. They're claimed of the functions that the page itself calls, such as `market_for`, `Market.answer`, `nearby_dates`, `dates` and `most_rooms`, and of the types that those return.
 
 | Rule | How it's known |
 |-|-|
-| Occupied rooms never exceed capacity on any night, with the group or without it. | Checked on every call, by a check that's proved. It's proved that the group and every stay lie within the nights that it looks at. |
-| No other choice of guests would earn more, without the group or beside it. So a group isn't charged for a loss that could be avoided, and displacement is never negative. | Checked on every call, by a check that's proved. |
+| Occupied rooms never exceed capacity on any night. The booked rooms and the other guests fit together, with the group or without it. | Checked on every call, by a check that's proved. It's proved that the group and every stay lie within the nights that it looks at. |
+| A booked stay is never displaced or shortened, with the group or without it. Each nearby date and each size that's suggested is priced in the same way. | Checked on every call, by a check that's proved. It's proved that the stays that it keeps are those that were entered, in all five weeks, and that each stay's demand is the larger of its forecast and its bookings. |
+| No other choice among the guests who are still to come would earn more, without the group or beside it. So a group isn't charged for a loss that could be avoided, and displacement is never negative. | Checked on every call, by a check that's proved. |
 | A stay that meets the group is planned beside everyone who wants any of its nights. | Proved. |
 | A displaced stay is lost whole and counted exactly once, with all its nights. | Proved, and so are the counts of room nights lost in all and on either side. |
 | A group that fits entirely into rooms that would have been empty displaces nobody, and is charged no displacement. Any other group displaces somebody. | Proved. |
 | At the quoted rate or above, the hotel is no worse off. Below it, it would be worse off whichever guests it took. | Proved, and so is the amount by which an offer leaves it better or worse off, with the meals' profit rounded down to a cent. |
-| A group is refused just when it's larger than the hotel on one of its nights. The refusal names such a night, and its capacity. | Proved. |
+| A group is refused just when it's larger than the rooms left on one of its nights. The refusal names the first such night, with its capacity and its bookings. | Proved. |
+| A week is overbooked, and gets no rate, just when its bookings alone exceed some night's capacity. Just those nights of the week are named, each with its excess. | Proved, and so are each night's rooms booked and rooms left. |
+| A change to the bookings leaves the forecast, and notes the week that it was made in. That week is named just while there are bookings and the group is in another. | Proved of `Enquiry.book` and `Enquiry.other_booked_week`. That the grid goes through them is only tested. |
 | Each of the nearby dates has its own lowest rate, or "No room", by the same rules. It says "nobody lost" just when the group fits into empty rooms. | Proved. |
 | The nearby dates are just the seven that are described above, in order, less any that the group can't be moved to. Its own date is one of them, and a group that's still to come is never offered a day that has gone. | Proved. |
-| Choosing a nearby date moves the group to that very date, with the same forecast, and its rate there is the one that the date showed. | Proved. |
+| Choosing a nearby date moves the group to that very date, with the same forecast and bookings, and its rate there is the one that the date showed. | Proved. |
 | The date that's suggested is the nearest of those on which the offer leaves the hotel no worse off, or if there's none, the cheapest. Of two that are equally near, it's the cheaper, and then the earlier. Its rate is always lower than on the date that was asked for. | Proved. |
 | With "Accept $149 for up to 15 rooms", the hotel is no worse off at 15, no smaller group is quoted more than $149, and every size between 15 and the one that was asked for is too large or would lose. | Proved. |
 | The lines of the sum add up to the displaced profit, and the group's cleaning and meals are what its figures come to. | Proved. |
-| An example or "Clear demand" changes your own figures only after a yes. | It's proved which figures are your own, and that every call to `Week.replace_days` keeps this rule, by Stet's experimental model of a page. That those buttons go through it, and what the question says, are only tested. |
+| An example, "Clear demand" or "Clear bookings" changes your own figures only after a yes. | It's proved which figures are your own, that each kind of clearing leaves the other figures, and that every call to `Week.replace_days` keeps this rule, by Stet's experimental model of a page. That those buttons go through it, and what the question says, are only tested. |
 
 **Where the proofs stop.** The search for the best guests isn't proved. It has to back each plan with a price for every night, and it's proved that a plan which passes that check fits and can't be beaten. The other proofs build on that check, so they cover every answer that's given, and don't show that there always is one. A plan that failed would give an error, and not a wrong rate. In the same way, "up to 15 rooms" covers each smaller group for which the search passes its check, which `stet prove` lists under Assumed. No proof covers what the views draw.
 
 These are only tested:
 
-- That the search always passes its check, and that it disturbs the fewest stays. On small hotels, the search and the whole answer are compared with trying every choice of guests.
+- That the search always passes its check, and that it disturbs the fewest stays. On small hotels, the search and the whole answer are compared with trying every choice of guests, with bookings and without.
+- That with nothing booked, every answer is as it was before there were bookings. The earlier tests still have their figures.
 - That the calendar is five weeks with the entered one in the middle, which dates its nights have, and which nearby dates are marked as in another week.
 - How the sum's lines divide the displaced profit, and the numbers of stays that are lost and gained.
 - That the page passes the rules what was entered and shows what they return, including which counteroffers it shows, and whether one says "Accept" or "Quote".
-- All that the page draws, how its fields and its grid read a figure, that a refused figure changes nothing, saving and Undo. Page tests read its figures and ribbons back, and compare them with answers that were worked out by hand.
+- All that the page draws, how its fields and its grids read a figure, that a refused figure changes nothing, saving and Undo. Page tests read its figures and ribbons back, and compare them with answers that were worked out by hand.
 
 ## The code
 
