@@ -11,14 +11,14 @@ It's written in Stet, whose pages are experimental. It has only been tried in Ch
 
 ## Using it
 
-1. **Enter the group:** its rooms, its dates, its meals and any rate that it has offered.
+1. **Enter the group:** its paying rooms, any free rooms, its dates, its meals and any rate that it has offered.
 2. **Enter your week** in the first grid: each night's capacity and rate, and the rooms wanted by arrival day and length of stay. You can paste from a spreadsheet, with dollar signs and commas between the thousands. In a grid, the decimal mark is always a point. The page opens on an example.
 3. **Enter what's already booked** in the second grid, in the same way. Each row shows the rooms booked that night, and the rooms left. The forecast still means everyone who'll want a stay, booked or not.
 4. **Read the answer.** The charts draw each stay as a ribbon, without the group and with it, and booked rooms have a color of their own. Point at a ribbon to read it, or use Tab and the left and right arrows. Below them are the rate for each nearby date, the stays that are lost, and the sum behind the rate. If the offer is too low, buttons suggest a date or a size at which it would do.
 
 Outside the grids, an amount may begin with a dollar sign, and the margin may end with a percent sign. The decimal mark is a point, or a comma if the browser's language has one, and otherwise commas may part the thousands. A figure that's refused leaves the one from before that typing, which ends at Enter or when the field is left. A sentence then says what the field takes, until it's next typed in or the page is reloaded. An empty offer means that there's none. Any other empty field is refused, except "Capacity every night" while the nights differ. The arrival date is the browser's own date field, which takes each part of a date as it's typed, and has no such sentence.
 
-An example clears your bookings, "Clear demand" leaves them, and "Clear bookings" clears only them. Each asks first if it would change your own figures, and says whether the bookings go or stay. The figures are your own unless nothing is booked and the forecast is one of the three examples, as it comes or with its demand cleared. Nothing changes until you answer, and the question goes if another tab makes a change.
+An example clears your bookings, "Clear demand" leaves them, and "Clear bookings" clears only them. None of them changes the group. Each asks first if it would change your own figures, and says whether the bookings go or stay. The figures are your own unless nothing is booked and the forecast is one of the three examples, as it comes or with its demand cleared. Nothing changes until you answer, and the question goes if another tab makes a change.
 
 Everything is saved in the browser, and Undo is beside the rate that stays in sight. Each change is one step, and so is a burst of typing in one field. The steps are forgotten at a reload, or when another tab makes a change.
 
@@ -26,7 +26,9 @@ Everything is saved in the browser, and Undo is beside the rate that stays in si
 
 The page finds the most profitable guests to take, first without the group and then in the rooms that the group leaves. The fall in their profit is the displacement. The lowest rate covers that and the group's cleaning, less the profit on its meals.
 
-Every booked stay is kept, even one that loses money or keeps a better guest out, so the hotel chooses only among the guests who are still to come. Where more are booked than forecast, the booked figure is the demand. A group gets "No room" if it's larger than the rooms left on one of its nights. If the bookings alone exceed a night's capacity, the page says "Overbooked", names each such night with its excess, and gives no other answer until that's mended.
+A group may have up to 99 free rooms, as for its driver and its guide. They come on top of "Rooms", are held for all of its nights and are cleaned like any other, but bring in no rate and no meal spend. The lowest rate and the offer are for each paying room, each night. A size that's suggested counts paying rooms, and the group keeps all of its free rooms at that size.
+
+Every booked stay is kept, even one that loses money or keeps a better guest out, so the hotel chooses only among the guests who are still to come. Where more are booked than forecast, the booked figure is the demand. A group gets "No room" if its paying and free rooms together are more than are left on one of its nights. If the bookings alone exceed a night's capacity, the page says "Overbooked", names each such night with its excess, and gives no other answer until that's mended.
 
 The brief left these choices open:
 
@@ -36,6 +38,7 @@ The brief left these choices open:
 - **Nobody arrives before or after those five weeks.** That leaves a stay that meets the group with all of its rivals, but not theirs in turn. So where long stays fill the hotel all week, the empty hotel beyond can still move the rate. Take 10 rooms at $100, with no cleaning or meals, 10 wanted from Sunday for 4 nights and 10 from Monday for 7. One room for Sunday is quoted $600, and would be $700 with a third copy on each side. site/src/rules/quotes.tests shows this.
 - **The nearby dates are seven in a row,** from three days before the group's arrival, or from today if that day has gone and the group's own date hasn't. One that's outside the entered week is marked, and has the rate that the group would get once it was moved there. Choosing a date moves the group and the week together. At the very ends of the calendar, a date that the group can't be moved to is left out.
 - **Where plans beside the group earn the same,** the one that disturbs the fewest stays is shown. The plan without the group is chosen first, so a tie can show one stay swapped for another at no cost.
+- **With free rooms, a group can be too small for its offer,** since too few paying rooms can't carry them. "Up to 7 rooms" is a promise about every smaller group, so where that would be false the button gives both ends, as in "Accept $149 for 2 to 5 rooms", or "for exactly 3 rooms". It sets "Rooms" to the larger. A size that's larger than the one asked for is never suggested, even if it would do.
 - **Only the group's meals are counted.** Other guests bring in their room rate.
 - **The rate is rounded up to a cent,** and is never below zero. Amounts are in dollars, up to 50,000. A stay is 1 to 7 nights, and a count of rooms is at most 9,999.
 
