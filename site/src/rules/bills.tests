@@ -13,12 +13,14 @@ test "a lost stay's revenue is split between the group's nights and the others" 
   }
 }
 
-test "the lines add up to the displacement's cost" (hotel: Week, group: Group) {
+test "the lines add up to the displacement's cost" (hotel: Week, given: Group) {
+  // No hotel has more than 9,999 rooms, and a group that doesn't fit has no bill.
+  group = Group { ..given, free_rooms: min(given.free_rooms, 9999 - given.rooms) }
   var roomy = hotel
-  for edit day in roomy.days { day.rooms = max(day.rooms, group.rooms) }
+  for edit day in roomy.days { day.rooms = max(day.rooms, group.held_rooms()) }
 
   unbooked = Week { ..roomy, days: without_bookings(roomy.days) }
-  for entered in [unbooked, trimmed(roomy, spare: group.rooms)] {
+  for entered in [unbooked, trimmed(roomy, spare: group.held_rooms())] {
     quote = Market(entered).quote(group)
     bill = bill_for(quote, entered)
     expect bill.on_group_nights + bill.on_either_side - bill.won_back - bill.cleaning_saved

@@ -6,9 +6,13 @@ import ./bookings {
 import ./optimum { Mix, beats_every_mix, best_plan, everyone, is_best }
 
 pub type GroupRooms = Int where 1 <= it <= 9999, "Enter from 1 to 9,999 rooms."
+pub type FreeRooms = Int where 0 <= it <= 99, "Enter a whole number from 0 to 99."
+
+// A group's paying rooms and its free ones together.
+pub type HeldRooms = Int where 1 <= it <= 9999 + 99
 
 // The rooms that a group would hold.
-pub data Block { arrival: Night, nights: Nights, rooms: GroupRooms }
+pub data Block { arrival: Night, nights: Nights, rooms: HeldRooms }
 
 pub fn Block.departure(self) -> Int { Int(@arrival) + @nights }
 
@@ -132,7 +136,7 @@ spec fn Outlook.is_shortage(self, no_room: NoRoom, block: Block) -> Bool {
 
 // With more rooms on the same nights, a block displaces at least as much for each of its rooms.
 pub spec fn Outlook.costs_more_when_larger(self, block: Block, cost: Cents) -> Bool {
-  every more: GroupRooms {
+  every more: HeldRooms {
     every rival: List<Booking> {
       if more >= block.rooms
           and is_plan_for(rival, @stays)
@@ -262,7 +266,7 @@ proof fn cost_grows_with_size(outlook: Outlook, block: Block, left: [Rooms], aft
   require after == outlook.plan or beats_every_mix(after, outlook.stays, left)
   claim outlook.costs_more_when_larger(block, earnings(outlook.plan) - earnings(after))
 
-  prove every more: GroupRooms {
+  prove every more: HeldRooms {
     every rival: List<Booking> {
       if more >= block.rooms
           and is_plan_for(rival, outlook.stays)

@@ -1,5 +1,5 @@
 import ./bookings { Nights }
-import ./displacement { GroupRooms }
+import ./displacement { FreeRooms, GroupRooms }
 import ./quotes { Group }
 import ./week { Cleaning, Day, Price, Week, Weekday }
 
@@ -67,6 +67,6 @@ pub fn Crowd.week_booking(self, bookings: [(Weekday, Nights, Handful)], spare: I
 }
 
 // A group that spends nothing on meals.
-pub fn group_of(arrival: Weekday, nights: Nights, rooms: GroupRooms) -> Group {
-  Group { arrival, nights, rooms, meals: 0, meal_margin: 0 }
+pub fn group_of(arrival: Weekday, nights: Nights, rooms: GroupRooms, free: FreeRooms = 0) -> Group {
+  Group { arrival, nights, rooms, meals: 0, meal_margin: 0, free_rooms: free }
 }

@@ -66,7 +66,10 @@ fn capacity(hotel: Week) -> List<Int> {
 
 fn capacity_beside(hotel: Week, group: Group) -> List<Int> {
   var free = capacity(hotel)
-  for i in 0..group.nights { free[14 + group.arrival + i] -= group.rooms }
+  for i in 0..group.nights {
+    free[14 + group.arrival + i] -= group.rooms + group.free_rooms
+  }
+
   free
 }
 
@@ -78,8 +81,8 @@ fn plain_answer(hotel: Week, group: Group) -> (Int, Int)? {
   guests = guests_of(hotel)
   displacement = best_choice(guests, capacity(hotel)).0 - best_choice(guests, free).0
   room_nights = group.rooms * group.nights
-  cleaning =
-    room_nights * hotel.cleaning.nightly.units + group.rooms * hotel.cleaning.checkout.units
+  cleaning = (group.rooms + group.free_rooms)
+    * (group.nights * hotel.cleaning.nightly.units + hotel.cleaning.checkout.units)
   meals = room_nights * group.meals.units * group.meal_margin
   var rate = 0
   while 100 * (rate * room_nights - cleaning - displacement) + meals < 0 { rate += 1 }
@@ -117,6 +120,7 @@ test "the answer is the same as from trying every choice of guests" (
   meals: (Pennies, Percent),
   sold: [Few; 3],
   unforeseen: (Weekday, Nights, Few),
+  gives_two: Bool,
 ) {
   var hotel = fixtures.week_with(demand.map(it => (Int(it.0), Int(it.1), Int(min(it.2 + 1, 2)))))
   hotel.cleaning = Cleaning { nightly: price(cleaning.0), checkout: price(cleaning.1) }
@@ -147,6 +151,10 @@ test "the answer is the same as from trying every choice of guests" (
   }
 
   expect_plain_answer(hotel, group)
+
+  // The group is given free rooms, which may not fit, so the smallest such group is tried too.
+  expect_plain_answer(hotel, Group { ..group, free_rooms: if gives_two { 2 } else { 1 } })
+  expect_plain_answer(hotel, Group { ..group, rooms: 1, free_rooms: 1 })
 }
 
 fn expect_plain_answer(hotel: Week, group: Group) {

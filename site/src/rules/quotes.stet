@@ -2,31 +2,37 @@
 import ./bookings {
   Booking, Cents, Night, Nights, earnings, is_plan_for, max_nights, rooms_booked, rooms_taken,
 }
-import ./displacement { Block, Displacement, GroupRooms, NoRoom, Outlook, fits_beside }
+import ./displacement {
+  Block, Displacement, FreeRooms, GroupRooms, HeldRooms, NoRoom, Outlook, fits_beside,
+}
 import ./week { Cleaning, Price, Week, Weekday, calendar_has_bookings, first_night }
 
 pub type Percent = Int where 0 <= it <= 100, "Enter from 0 to 100."
 
-// `meals` is what the group spends for each room and night, of which the hotel keeps `meal_margin`.
+// `rooms` are those that pay, and `free_rooms` come on top of them. `meals` is what the group
+// spends for each paying room and night, of which the hotel keeps `meal_margin`.
 pub data Group {
   arrival: Weekday,
   nights: Nights,
   rooms: GroupRooms,
   meals: Price,
   meal_margin: Percent,
+  free_rooms: FreeRooms = 0,
 }
 
-pub fn Group.room_nights(self) -> Int { @rooms * @nights }
+pub fn Group.paid_room_nights(self) -> Int { @rooms * @nights }
+
+pub fn Group.held_rooms(self) -> HeldRooms { @rooms + @free_rooms }
 
 pub fn Group.block(self) -> Block {
   claim every night: Int { result.rooms_on(night) == @rooms_on(night) }
 
-  Block { arrival: Night(first_night + @arrival), nights: @nights, rooms: @rooms }
+  Block { arrival: Night(first_night + @arrival), nights: @nights, rooms: @held_rooms() }
 }
 
 // The rooms that the group asked for on a night. It doesn't go by the block, so as to check that.
 spec fn Group.rooms_on(self, night: Int) -> Int {
-  if 0 <= night - first_night - @arrival < @nights { @rooms } else { 0 }
+  if 0 <= night - first_night - @arrival < @nights { @rooms + @free_rooms } else { 0 }
 }
 
 // A week and its best plan, which are worked out once and used for many quotes.
@@ -62,9 +68,9 @@ pub type Quote {
   pub readonly lowest_rate: Cents,
 }
   claim @lowest_rate
-    == max(0, @displaced.cost + @cleaning - @meal_profit).ceil_div(@group.room_nights())
+    == max(0, @displaced.cost + @cleaning - @meal_profit).ceil_div(@group.paid_room_nights())
 
-// What the group's rooms have to bring in. It's negative if its meals cover everything.
+// What the group's paying rooms have to bring in. It's negative if its meals cover everything.
 pub fn Quote.needed(self) -> Cents { @displaced.cost + @cleaning - @meal_profit }
 
 // How much better off the hotel is with the group at this rate.
@@ -77,7 +83,7 @@ pub fn Quote.gain_at(self, rate: Cents) -> Cents {
       - earnings(@displaced.before)
   claim if rate >= 0 { (result >= 0) == (rate >= @lowest_rate) }
 
-  rate * @group.room_nights() - @needed()
+  rate * @group.paid_room_nights() - @needed()
 }
 
 // The hotel's profit with the group and the guests `after` is at least what it would be with the
@@ -89,10 +95,16 @@ spec fn is_worthwhile(
   before: [Booking],
   after: [Booking],
 ) -> Bool {
-  100 * earnings(after) + group.rooms * room_profit(rate, group, cleaning) >= 100 * earnings(before)
+  100 * earnings(after) + group_profit(rate, group, cleaning) >= 100 * earnings(before)
 }
 
-// What each of the group's rooms leaves the hotel over its whole stay, in hundredths of a cent.
+// What the group leaves the hotel, in hundredths of a cent. A free room only has to be cleaned.
+spec fn group_profit(rate: Cents, group: Group, cleaning: Cleaning) -> Int {
+  group.rooms * room_profit(rate, group, cleaning)
+    - 100 * group.free_rooms * (group.nights * cleaning.nightly.units + cleaning.checkout.units)
+}
+
+// What each paying room leaves the hotel over its whole stay, in hundredths of a cent.
 spec fn room_profit(rate: Cents, group: Group, cleaning: Cleaning) -> Int {
   per_night = 100 * (rate - cleaning.nightly.units) + group.meals.units * group.meal_margin
   group.nights * per_night - 100 * cleaning.checkout.units
@@ -197,9 +209,10 @@ spec fn Market.breaks_even(self, quote: Quote) -> Bool {
 
 // The group's own two lines of the sum. Its meals' profit is rounded down to a cent.
 spec fn Market.has_group_lines(self, quote: Quote) -> Bool {
-  Group { rooms, nights, meals, meal_margin, .. } = quote.group
+  Group { rooms, free_rooms, nights, meals, meal_margin, .. } = quote.group
+  held = rooms + free_rooms
   quote.cleaning
-      == rooms * nights * @week.cleaning.nightly.units + rooms * @week.cleaning.checkout.units
+      == held * nights * @week.cleaning.nightly.units + held * @week.cleaning.checkout.units
     and 0 <= rooms * nights * meals.units * meal_margin - 100 * quote.meal_profit < 100
 }
 
@@ -213,7 +226,7 @@ pub spec fn Market.is_right_quote(self, group: Group, quote: Quote) -> Bool {
     and @has_group_lines(quote)
     and @breaks_even(quote)
     and @is_lowest_rate(group, quote.lowest_rate)
-    and @is_floor_for_larger(group, quote.lowest_rate)
+    and (group.free_rooms > 0 or @is_floor_for_larger(group, quote.lowest_rate))
 }
 
 // A refusal names the first night on which the group doesn't fit, with its capacity and bookings.
@@ -241,10 +254,13 @@ pub fn Market.quote(self, group: Group) -> Quote fails NoRoom {
   displaced = @outlook.displace(group.block())
   proof is_within_capacity(self, group, displaced)
   proof calendar_is_long_enough(self, group)
-  cleaning = group.rooms * @week.cleaning.for_stay(group.nights)
-  meal_profit = group.room_nights() * group.meals.units * group.meal_margin / 100
-  lowest_rate = max(0, displaced.cost + cleaning - meal_profit).ceil_div(group.room_nights())
-  proof rate_grows_with_size(self, group, displaced, lowest_rate)
+  cleaning = group.held_rooms() * @week.cleaning.for_stay(group.nights)
+  meal_profit = group.paid_room_nights() * group.meals.units * group.meal_margin / 100
+  lowest_rate = max(0, displaced.cost + cleaning - meal_profit).ceil_div(group.paid_room_nights())
+  prove group.free_rooms > 0 or @is_floor_for_larger(group, lowest_rate) by {
+    if group.free_rooms == 0 { rate_grows_with_size(self, group, displaced, lowest_rate) }
+  }
+
   Quote { group, displaced, cleaning, meal_profit, lowest_rate }
 }
 
@@ -288,14 +304,15 @@ proof fn calendar_is_long_enough(market: Market, group: Group) {
   }
 }
 
-// Each room brings in the same whatever the group's size, and displaces at least as much in a
-// larger.
+// With no free rooms, each room brings in the same whatever the group's size, and displaces at
+// least as much in a larger.
 proof fn rate_grows_with_size(
   market: Market,
   group: Group,
   displaced: Displacement,
   lowest: Cents,
 ) {
+  require group.free_rooms == 0
   require market.outlook.costs_more_when_larger(group.block(), displaced.cost)
   require lowest == 0
     or not is_worthwhile(lowest - 1, group, market.week.cleaning, displaced.before, displaced.after)

@@ -18,6 +18,25 @@ test "the rate covers the lost stays and the cleaning, less the profit on meals"
   expect (quote.gain_at(216_87), quote.gain_at(216_88)) == (-4, 4)
 }
 
+test "free rooms displace guests and are cleaned, but pay for nothing and eat nothing" {
+  group = Group { ..group_of(tuesday, 2, 3, free: 1), meals: 50, meal_margin: 30 }
+  quote = Market(week_with([(monday, 4, 9)])).quote(group)
+
+  // Three stays of 585 are lost. Cleaning is 4 × 25, and meals leave 6 × 15.
+  expect (quote.displaced.cost, quote.cleaning, quote.meal_profit) == (1755_00, 100_00, 90_00)
+  expect quote.lowest_rate == 294_17
+  expect (quote.gain_at(294_16), quote.gain_at(294_17)) == (-4, 2)
+}
+
+test "free rooms need room too, even beside the largest group in the largest hotel" {
+  var hotel = empty_week()
+  hotel.set_rooms(9999)
+  market = Market(hotel)
+  expect market.quote(group_of(tuesday, 1, 9900, free: 99)).lowest_rate == 15_15
+  expect market.answer(group_of(tuesday, 1, each(9901, 9999), free: 99))
+    == :refused(NoRoom { night: first_night + tuesday, rooms: 9999 })
+}
+
 test "a fraction of a cent is rounded in the hotel's favor" {
   group = Group { ..group_of(tuesday, 1, 1), meals: 0.01, meal_margin: 99 }
   expect Market(empty_week()).quote(group).lowest_rate == 15_00
