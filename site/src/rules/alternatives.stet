@@ -162,58 +162,103 @@ pub proof fn suggested_date_is_worth_taking(
   }
 }
 
-// The most rooms, short of the whole group, that are worth selling at the offer.
+// The paying rooms from `fewest` to `most`, each with all of the group's free rooms.
+pub data Sizes { fewest: GroupRooms, most: GroupRooms }
+
+// The sizes, short of the whole group, that are worth selling at the offer.
 //
-// The cheapest stays are displaced first, so the lowest rate never falls as a group grows
-// (`Market.is_floor_for_larger`). That's why the answer can be found by halving.
-pub fn most_rooms(market: Market, group: Group, offer: Cents) -> GroupRooms? {
-  claim if result is some(rooms) {
-    rooms < group.rooms and market.is_worth_taking(Group { ..group, rooms }, offer)
+// The cheapest stays are displaced first, so each paying room adds no more than the one before. The
+// hotel's gain can rise with the size and then fall, but never rises again. That's why the sizes
+// have no gaps, and can be found by halving.
+pub fn smaller_sizes(market: Market, group: Group, offer: Cents) -> Sizes? {
+  claim if result is some(sizes) {
+    sizes.fewest <= sizes.most < group.rooms
+      and market.is_worth_taking(Group { ..group, rooms: sizes.fewest }, offer)
+      and market.is_worth_taking(Group { ..group, rooms: sizes.most }, offer)
   }
 
-  // "Up to" is a promise about every smaller group too. The proof needs the search to pass its
-  // check for that group, as it has to before the page shows it a rate.
-  claim every rooms in 1..=(result else 0) {
-    smaller = Group { ..group, rooms }
-    if market.answer(smaller) returns answer {
-      answer is :quoted(quote) and quote.lowest_rate <= offer
+  // "Up to" and "2 to 5" are promises about every size in between too. The proof needs the search
+  // to pass its check for that group, as it has to before the page shows it a rate.
+  claim if result is some(sizes) {
+    every rooms in sizes.fewest..=sizes.most {
+      smaller = Group { ..group, rooms }
+      if market.answer(smaller) returns answer {
+        answer is :quoted(quote) and quote.lowest_rate <= offer
+      }
     }
   }
 
   // No size that's worth taking is held back.
+  claim every rooms in 1..group.rooms {
+    if offer >= 0 and market.is_worth_taking(Group { ..group, rooms }, offer) {
+      result is some(sizes) and sizes.fewest <= rooms <= sizes.most
+    }
+  }
+
+  claim if result is some(sizes) and group.free_rooms == 0 { sizes.fewest == 1 }
+
+  most = try most_rooms(market, group, offer)
+  if group.free_rooms == 0 { return Sizes { fewest: 1, most } }
+  Sizes { fewest: fewest_rooms(market, Group { ..group, rooms: most }, offer), most }
+}
+
+fn most_rooms(market: Market, group: Group, offer: Cents) -> GroupRooms? {
+  claim if result is some(rooms) {
+    rooms < group.rooms and market.is_worth_taking(Group { ..group, rooms }, offer)
+  }
+
   claim every rooms in (result else 0) + 1..group.rooms {
     offer < 0 or not market.is_worth_taking(Group { ..group, rooms }, offer)
   }
 
-  var enough = 0, too_many: Int = group.rooms
-  while too_many - enough > 1 {
-    invariant 0 <= enough < too_many <= group.rooms
+  var enough = 0, tried = 0, too_many: Int = group.rooms
+  while too_many - tried > 1 {
+    invariant 0 <= enough <= tried < too_many <= group.rooms
     invariant enough == 0
       or (offer >= 0 and market.is_worth_taking(Group { ..group, rooms: enough }, offer))
 
     // This is what lets each step leave half of the sizes untried.
-    invariant every more in too_many..group.rooms {
-      offer < 0 or not market.is_worth_taking(Group { ..group, rooms: more }, offer)
+    invariant every rooms in enough + 1..group.rooms {
+      tried < rooms < too_many
+        or offer < 0
+        or not market.is_worth_taking(Group { ..group, rooms }, offer)
     }
 
-    rooms = (enough + too_many) / 2
-    if is_worth(market, Group { ..group, rooms }, offer) {
-      enough = rooms
-    } else {
-      too_many = rooms
+    rooms = (tried + too_many) / 2
+    match judge_size(market, Group { ..group, rooms }, offer) {
+      :too_small => tried = rooms
+      :worth_taking => (enough, tried) = (rooms, rooms)
+      :too_large => too_many = rooms
     }
   }
 
   GroupRooms.of(enough)
 }
 
-fn is_worth(market: Market, group: Group, offer: Cents) -> Bool {
-  claim result == (offer >= 0 and market.is_worth_taking(group, offer))
-  claim if not result and offer >= 0 {
-    every more: GroupRooms {
-      more < group.rooms or not market.is_worth_taking(Group { ..group, rooms: more }, offer)
+// The fewest paying rooms that carry the free ones, in a group that's worth taking as it is.
+fn fewest_rooms(market: Market, group: Group, offer: Cents) -> GroupRooms {
+  var too_few = 0, enough: Int = group.rooms
+  while enough - too_few > 1 {
+    rooms = (too_few + enough) / 2
+    if market.answer(Group { ..group, rooms }) is :quoted(quote) and quote.lowest_rate <= offer {
+      enough = rooms
+    } else {
+      too_few = rooms
     }
   }
 
-  market.answer(group) is :quoted(quote) and quote.lowest_rate <= offer
+  enough
+}
+
+type Judgment = too_small | worth_taking | too_large
+
+// A group that would lose is too small if one more paying room would do better. That takes free
+// rooms, since without them the lowest rate never falls as a group grows.
+fn judge_size(market: Market, group: Group, offer: Cents) -> Judgment {
+  :quoted(quote) = market.answer(group) else return :too_large
+  if quote.lowest_rate <= offer { return :worth_taking }
+  if group.free_rooms == 0 { return :too_large }
+
+  :quoted(larger) = market.answer(Group { ..group, rooms: group.rooms + 1 }) else return :too_large
+  if larger.exact_gain_at(offer) > quote.exact_gain_at(offer) { :too_small } else { :too_large }
 }

@@ -1,7 +1,7 @@
 import ./bookings { Nights }
 import ./fixtures { Crowd, Handful, friday, group_of, monday, tuesday, wednesday, week_with }
 import ./quotes { Percent }
-import ./week { Money, Price, Weekday }
+import ./week { Cleaning, Money, Price, Weekday }
 
 // So many days after a Sunday.
 fn day(days: Int) -> Date { Date { year: 2027, month: 2, day: 7 + days } }
@@ -135,6 +135,63 @@ test "with bookings, a group is worth taking at just the sizes up to the answer,
     :quoted(quote) = answer else continue
     for it in quote.displaced.before + quote.displaced.after {
       expect it.count >= hotel.days[it.stay.arrival % 7].booked[it.stay.nights - 1]
+    }
+  }
+}
+
+test "a group can be too small to carry its free rooms, as well as too large" {
+  market = Market(week_with([(tuesday, 1, 4)]))
+  group = group_of(tuesday, 1, 12, free: 2)
+
+  // A room costs 15 to clean, and each paying room after the fourth displaces 185. So the rates
+  // from one room to five are 45, 30, 25, 22.50 and 58, and there's no room for nine.
+  expect smaller_sizes(market, group, 22_49) is none
+  expect smaller_sizes(market, group, 22_50) == Sizes { fewest: 4, most: 4 }
+  expect smaller_sizes(market, group, 44_99) == Sizes { fewest: 2, most: 4 }
+  expect smaller_sizes(market, group, 45_00) == Sizes { fewest: 1, most: 4 }
+  expect smaller_sizes(market, group, 1000_00) == Sizes { fewest: 1, most: 8 }
+  expect smaller_sizes(market, Group { ..group, rooms: 4 }, 22_50) is none
+  expect smaller_sizes(market, Group { ..group, free_rooms: 10 }, 1000_00) is none
+}
+
+test "a size is found even if each paying room adds only a hundredth of a cent" {
+  var hotel = week_with([])
+  hotel.set_rooms(9999)
+  hotel.cleaning = Cleaning { nightly: 0.01, checkout: 0 }
+  group = Group { ..group_of(tuesday, 1, 9999, free: 99), meals: 0.01, meal_margin: 1 }
+  expect smaller_sizes(Market(hotel), group, 1) == Sizes { fewest: 9900, most: 9900 }
+}
+
+test "with free rooms, a group is worth taking at just the sizes that are suggested" (
+  crowd: Crowd,
+  bookings: [(Weekday, Nights, Handful); 2],
+  request: (Weekday, Nights, Handful),
+  meals: (Dollars, Percent),
+  priced_size: Few,
+) {
+  var hotel = crowd.week_booking(bookings, spare: 2)
+  for edit day in hotel.days { day.rooms += 4 }
+
+  market = Market(hotel)
+  group = Group {
+    ..group_of(request.0, request.1, 13, free: request.2),
+    meals: Price(Money.units(meals.0 * 10 + 1)),
+    meal_margin: meals.1,
+  }
+
+  rates = List.filled_by(12, i => match market.answer(Group { ..group, rooms: i + 1 }) {
+    :quoted(quote) => some(quote.lowest_rate)
+    :refused(_) => none
+  })
+
+  // The cheapest size's rate leaves the fewest sizes to find.
+  for rate in [rates[priced_size - 1] else 1000_00, rates.filter_map(it => it).min() else 0] {
+    for offer in [rate, max(0, rate - 1)] {
+      found = smaller_sizes(market, group, offer)
+      for i, lowest in rates {
+        expect (lowest is some(it) and it <= offer)
+          == (found is some(sizes) and sizes.fewest <= i + 1 <= sizes.most)
+      }
     }
   }
 }

@@ -86,6 +86,13 @@ pub fn Quote.gain_at(self, rate: Cents) -> Cents {
   rate * @group.paid_room_nights() - @needed()
 }
 
+// The same in hundredths of a cent, so that rounding the meals can't hide which of two sizes is
+// better.
+pub fn Quote.exact_gain_at(self, rate: Cents) -> Int {
+  per_night = 100 * rate + @group.meals.units * @group.meal_margin
+  per_night * @group.paid_room_nights() - 100 * (@displaced.cost + @cleaning)
+}
+
 // The hotel's profit with the group and the guests `after` is at least what it would be with the
 // guests `before`. Both sides are in hundredths of a cent, so that nothing is rounded.
 spec fn is_worthwhile(
