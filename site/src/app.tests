@@ -279,7 +279,7 @@ test "the rate and Undo stay in sight when every field has a sentence under it" 
   set_time_limit(120s)
   tab = open_tab("/")
   tab.resize(961, 705)
-  for field in ["Rooms", "Their offer", "Meal spend", "Cleaning each night"] {
+  for field in ["Rooms", "Free rooms", "Their offer", "Meal spend", "Cleaning each night"] {
     tab.type(field, "x")
   }
 

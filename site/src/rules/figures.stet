@@ -1,7 +1,7 @@
 // Figures as people and spreadsheets write them, such as "1,200" and "$189.50".
 import unicode
 import ./bookings { Rooms }
-import ./displacement { GroupRooms }
+import ./displacement { FreeRooms, GroupRooms }
 import ./quotes { Percent }
 import ./week { Money, Price }
 
@@ -58,6 +58,8 @@ pub fn Entry.margin(self) -> Percent? {
 pub fn Entry.capacity(self) -> Rooms? { Rooms.of(try @whole(respelled(@text))) }
 
 pub fn Entry.group_rooms(self) -> GroupRooms? { GroupRooms.of(try @capacity()) }
+
+pub fn Entry.free_rooms(self) -> FreeRooms? { FreeRooms.of(try @capacity()) }
 
 pub fn Entry.is_empty(self) -> Bool { respelled(@text).is_empty() }
 

@@ -63,5 +63,6 @@ test "a field refuses a figure that could be misread, in either kind of language
 expect typed("1,200", has_decimal_comma: true).amount() is none
 expect typed("1,200").group_rooms() == 1200
 expect typed("0").group_rooms() is none and typed("0").capacity() == 0
+expect ["0", "99"].map(text => typed(text).free_rooms()) == [some(0), some(99)]
 expect typed("5%").amount() is none and typed("$5").margin() is none
 expect typed(" ").offer() is some(none) and typed(" ").amount() is none

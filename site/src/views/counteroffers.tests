@@ -57,6 +57,27 @@ test "a group that's too large is offered the whole hotel, and no other date" {
   expect tab.has_text(css("#offer.good"), "Worth it at $1,000.")
 }
 
+// Each room costs 58 to clean, and a paying one's meals leave 42. With 3 free rooms, the rates from
+// one paying room to five are 196.50, 153, 138.50, 154.13 and 163.50.
+test "a size is never offered as \"up to\" if a smaller group couldn't carry its free rooms" {
+  tab = offering("138.49")
+  tab.type("Free rooms", "3")
+  expect buttons(tab) == ["Accept $138.49 if they arrive Thu, Feb 11"]
+  for (offer, button) in [
+    ("149", "Accept $149 for exactly 3 rooms"),
+    ("155", "Accept $155 for 2 to 4 rooms"),
+  ] {
+    tab.type("Their offer", offer)
+    expect buttons(tab)[1..] == [button]
+  }
+
+  tab.click("Accept $155 for 2 to 4 rooms")
+  expect (tab.value("Rooms"), tab.value("Free rooms")) == ("4", "3")
+  expect tab.count(css("#offer.good")) == 1
+  tab.type("Rooms", "1")
+  expect tab.count(css("#offer.bad")) == 1
+}
+
 // The tests' clock starts on Monday, March 1.
 test "a group that's coming today isn't asked to come yesterday" {
   tab = offering("100", arriving: "2027-03-01")

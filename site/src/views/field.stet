@@ -1,7 +1,7 @@
 // A field for a figure outside the grid. A figure that it refuses never replaces the one it had.
 import browser
 import ../rules/bookings { Rooms }
-import ../rules/displacement { GroupRooms }
+import ../rules/displacement { FreeRooms, GroupRooms }
 import ../rules/figures { Entry }
 import ../rules/quotes { Percent }
 import ../rules/week { Price }
@@ -46,6 +46,12 @@ pub const group_rooms = Kind<GroupRooms> {
   read: Entry.group_rooms,
   write: written<GroupRooms>,
   takes: "Enter a whole number from 1 to 9,999.",
+}
+
+pub const free_rooms = Kind<FreeRooms> {
+  read: Entry.free_rooms,
+  write: written<FreeRooms>,
+  takes: "Enter a whole number from 0 to 99.",
 }
 
 // It's none while the nights differ.

@@ -23,5 +23,6 @@ legend {
 }
 
 .whole-row { grid-column: 1 / -1 }
+.stay { display: grid; grid-template-columns: minmax(0, 1fr) 4.5rem; gap: 0.75rem }
 input { min-width: 0; width: 100% }
 input:invalid { border-color: var(--destructive); color: var(--destructive) }

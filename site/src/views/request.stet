@@ -12,12 +12,12 @@ pub view Request(edit enquiry: Enquiry) {
         figure={@enquiry.group.rooms}
         on.enter={@enquiry.group.rooms = value}
       />
-      <label>
-        "Nights"
-        <select value={edit @enquiry.group.nights}>
-          for nights in 1..=7 { <option value={nights}>"{nights}"</option> }
-        </select>
-      </label>
+      <Field
+        label="Free rooms"
+        kind={field.free_rooms}
+        figure={@enquiry.group.free_rooms}
+        on.enter={@enquiry.group.free_rooms = value}
+      />
       <input
         class="whole-row"
         type="range"
@@ -26,10 +26,18 @@ pub view Request(edit enquiry: Enquiry) {
         max={max(1, @enquiry.week.days.map(day => day.rooms).max() else 0)}
         value={edit @enquiry.group.rooms}
       />
-      <label class="whole-row">
-        "Arriving"
-        <input type="date" value={@enquiry.arrival()} on.change={@enquiry.arrive_on(value)}/>
-      </label>
+      <div class="whole-row stay">
+        <label>
+          "Arriving"
+          <input type="date" value={@enquiry.arrival()} on.change={@enquiry.arrive_on(value)}/>
+        </label>
+        <label>
+          "Nights"
+          <select value={edit @enquiry.group.nights}>
+            for nights in 1..=7 { <option value={nights}>"{nights}"</option> }
+          </select>
+        </label>
+      </div>
       <div class="whole-row">
         <Field
           label="Their offer"

@@ -6,6 +6,7 @@ with test_tabs
 const takes_amount = "Enter an amount from 0 to 50,000."
 const takes_percent = "Enter a whole number from 0 to 100."
 const takes_rooms = "Enter a whole number from 1 to 9,999."
+const takes_free = "Enter a whole number from 0 to 99."
 const takes_capacity = "Enter a whole number from 0 to 9,999."
 
 fn leave(tab: BrowserTab) { tab.focus("Nights") }
@@ -55,6 +56,7 @@ test "a refused offer or margin leaves the old one, and a sentence that says wha
 // `signed` is 12, with any sign that the field takes.
 table Box  | label: Str                | signed: Str | too_much: Str | takes: Str {
   rooms    | "Rooms"                   | "12"        | "10000"       | takes_rooms
+  free     | "Free rooms"              | "12"        | "100"         | takes_free
   offer    | "Their offer"             | "$12"       | "50000.01"    | takes_amount
   spend    | "Meal spend"              | "$ 12.00"   | "$50,001"     | takes_amount
   margin   | "Meal margin"             | "12 %"      | "101%"        | takes_percent

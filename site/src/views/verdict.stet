@@ -3,7 +3,7 @@ import icons { Icon }
 import ../rules/bookings { Cents }
 import ../rules/displacement { Displacement, NoRoom }
 import ../rules/enquiries { Enquiry }
-import ../rules/quotes { Answer, Quote }
+import ../rules/quotes { Answer, Group, Quote }
 import ./other_week { OtherWeek }
 import ./words { day_and_date, exact_money, money, span }
 
@@ -14,11 +14,17 @@ pub view Verdict(enquiry: Enquiry, answer: Answer, children: view()) {
         <div class="rate">
           <h2>"Lowest rate worth quoting"</h2>
           <strong id="lowest-rate">{exact_money(quote.lowest_rate)}</strong>
-          <span>"per room, per night"</span>
+          <span>
+            if quote.group.free_rooms > 0 {
+              "per paying room, per night"
+            } else {
+              "per room, per night"
+            }
+          </span>
         </div>
         <div class="reasons">
           if enquiry.offer_in_cents() is some(offer) { <Offer quote={quote} offer={offer}/> }
-          <p id="summary">{summary(quote.displaced)}</p>
+          <p id="summary">{summary(quote.group, quote.displaced)}</p>
           <OtherWeek enquiry={enquiry}/>
           children()
         </div>
@@ -80,10 +86,16 @@ fn judgment(offer: Cents, gain: Cents) -> Text {
   "Worth it at {money(offer)}. You'd be {money(gain)} better off."
 }
 
-fn summary(displaced: Displacement) -> Text {
+// Such as "30 rooms", or "32 rooms, 2 of them free".
+fn rooms_held(group: Group) -> Text {
+  rooms = group.held_rooms().with_noun("room", "rooms")
+  if group.free_rooms == 0 { rooms } else { "{rooms}, {group.free_rooms} of them free" }
+}
+
+fn summary(group: Group, displaced: Displacement) -> Text {
   block = displaced.block
-  request =
-    "Holding {block.rooms.with_noun("room", "rooms")} for {span(block.arrival, block.nights)}"
+  comma = if group.free_rooms > 0 { "," } else { "" }
+  request = "Holding {rooms_held(group)}{comma} for {span(block.arrival, block.nights)}"
   if displaced.lost_stays() == 0 {
     return "{request} displaces nobody. The group fits into rooms that would have been empty."
   }
@@ -107,7 +119,7 @@ fn consolation(displaced: Displacement) -> Text {
 }
 
 fn refusal(enquiry: Enquiry, no_room: NoRoom) -> Text {
-  wanted = enquiry.group.rooms.with_noun("room", "rooms")
+  wanted = rooms_held(enquiry.group)
   night = day_and_date(enquiry.sunday, no_room.night)
   rooms = no_room.rooms.with_commas()
   if no_room.booked == 0 {

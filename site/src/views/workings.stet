@@ -7,7 +7,8 @@ import ./words { exact_money, signed_money }
 
 pub view Workings(quote: Quote, week: Week) {
   bill = bill_for(quote, week)
-  room_nights = quote.group.paid_room_nights().with_noun("room night", "room nights")
+  noun = if quote.group.free_rooms > 0 { "paid room night" } else { "room night" }
+  room_nights = quote.group.paid_room_nights().with_noun(noun, "{noun}s")
 
   <section id="workings" class="panel" aria-labelledby="workings-title">
     <header><h2 id="workings-title">"How the rate adds up"</h2></header>
