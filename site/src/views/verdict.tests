@@ -1,6 +1,6 @@
 // Free rooms, with the ticket's figures. Each test starts from the city hotel, on March 1, 2027.
 import test_tabs { BrowserTab, css, open_tab, wait }
-import ./cells { book, rate }
+import ./cells { book, paste, rate }
 
 with test_tabs
 
@@ -139,4 +139,24 @@ test "the free rooms outlast a refused figure, an example and each kind of clear
   tab.click("Clear bookings")
   tab.click("Replace it")
   expect tab.value("Free rooms") == "2" and rate(tab) == "$9.94"
+}
+
+test "the largest figures still give an exact answer, with the most free rooms" {
+  set_time_limit(120s)
+  tab = giving("99")
+  paste(tab, 0, 1, "9999\t50000{"\t9999".repeat(7)}\n".repeat(7))
+  tab.type("Cleaning checkout extra", "0")
+  tab.type("Nights", "7")
+
+  // Each paying room makes up for 1.01 rooms at 50,000, less 21 from its meals.
+  tab.type("Rooms", "9900")
+  expect rate(tab) == "$50,479.00"
+
+  // At the full rate, only their meals can pay for the free rooms.
+  tab.type("Rooms", "9999")
+  tab.type("Meal spend", "2000")
+  tab.type("Their offer", "50000")
+  expect text_of(tab, "#summary")
+    == "The group wants 10,098 rooms, 99 of them free, but the hotel has 9,999 to sell on Tue, Apr 6."
+  expect text_of(tab, "#counteroffers button") == "Accept $50,000 for 7,072 to 9,900 rooms"
 }
