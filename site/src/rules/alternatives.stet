@@ -3,7 +3,7 @@ import time { Date, days_between }
 import ./bookings { Cents }
 import ./displacement { GroupRooms, fits_beside }
 import ./enquiries { Enquiry, weekday_of }
-import ./quotes { Group, Market }
+import ./quotes { Group, Market, next_size_shows_the_way }
 
 // `rate` is none if the group doesn't fit.
 pub data DateOption { date: Date, rate: Cents?, lost_stays: Int = 0 }
@@ -173,7 +173,6 @@ pub data Sizes { fewest: GroupRooms, most: GroupRooms }
 pub fn smaller_sizes(market: Market, group: Group, offer: Cents) -> Sizes? {
   claim if result is some(sizes) {
     sizes.fewest <= sizes.most < group.rooms
-      and market.is_worth_taking(Group { ..group, rooms: sizes.fewest }, offer)
       and market.is_worth_taking(Group { ..group, rooms: sizes.most }, offer)
   }
 
@@ -204,7 +203,7 @@ pub fn smaller_sizes(market: Market, group: Group, offer: Cents) -> Sizes? {
 
 fn most_rooms(market: Market, group: Group, offer: Cents) -> GroupRooms? {
   claim if result is some(rooms) {
-    rooms < group.rooms and market.is_worth_taking(Group { ..group, rooms }, offer)
+    rooms < group.rooms and offer >= 0 and market.is_worth_taking(Group { ..group, rooms }, offer)
   }
 
   claim every rooms in (result else 0) + 1..group.rooms {
@@ -237,8 +236,18 @@ fn most_rooms(market: Market, group: Group, offer: Cents) -> GroupRooms? {
 
 // The fewest paying rooms that carry the free ones, in a group that's worth taking as it is.
 fn fewest_rooms(market: Market, group: Group, offer: Cents) -> GroupRooms {
+  proved require offer >= 0 and market.is_worth_taking(group, offer)
+  claim result <= group.rooms and market.is_worth_taking(Group { ..group, rooms: result }, offer)
+  claim every rooms in 1..result { not market.is_worth_taking(Group { ..group, rooms }, offer) }
+
   var too_few = 0, enough: Int = group.rooms
   while enough - too_few > 1 {
+    invariant 0 <= too_few < enough <= group.rooms
+    invariant market.is_worth_taking(Group { ..group, rooms: enough }, offer)
+    invariant every rooms in 1..=too_few {
+      not market.is_worth_taking(Group { ..group, rooms }, offer)
+    }
+
     rooms = (too_few + enough) / 2
     if market.answer(Group { ..group, rooms }) is :quoted(quote) and quote.lowest_rate <= offer {
       enough = rooms
@@ -255,10 +264,21 @@ type Judgment = too_small | worth_taking | too_large
 // A group that would lose is too small if one more paying room would do better. That takes free
 // rooms, since without them the lowest rate never falls as a group grows.
 fn judge_size(market: Market, group: Group, offer: Cents) -> Judgment {
+  proved require group.rooms < 9999
+  claim (result == :worth_taking) == (offer >= 0 and market.is_worth_taking(group, offer))
+  claim every rooms: GroupRooms {
+    if offer >= 0 and market.is_worth_taking(Group { ..group, rooms }, offer) {
+      (result != :too_small or rooms > group.rooms)
+        and (result != :too_large or rooms < group.rooms)
+    }
+  }
+
   :quoted(quote) = market.answer(group) else return :too_large
   if quote.lowest_rate <= offer { return :worth_taking }
   if group.free_rooms == 0 { return :too_large }
 
   :quoted(larger) = market.answer(Group { ..group, rooms: group.rooms + 1 }) else return :too_large
-  if larger.exact_gain_at(offer) > quote.exact_gain_at(offer) { :too_small } else { :too_large }
+  is_rising = larger.exact_gain_at(offer) > quote.exact_gain_at(offer)
+  proof next_size_shows_the_way(market, quote, larger, offer, is_rising)
+  if is_rising { :too_small } else { :too_large }
 }

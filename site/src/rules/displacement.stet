@@ -147,6 +147,30 @@ pub spec fn Outlook.costs_more_when_larger(self, block: Block, cost: Cents) -> B
   }
 }
 
+// Each further room displaces at least as much as the one before. So beside the block, the other
+// guests earn at least the weighted average of what they could beside a smaller one and a larger.
+pub spec fn Outlook.costs_ever_more(self, block: Block, cost: Cents) -> Bool {
+  every fewer: HeldRooms {
+    every more: HeldRooms {
+      every first: List<Booking> {
+        every second: List<Booking> {
+          if fewer <= block.rooms <= more
+              and @allows(first, Block { ..block, rooms: fewer })
+              and @allows(second, Block { ..block, rooms: more }) {
+            (more - block.rooms) * earnings(first) + (block.rooms - fewer) * earnings(second)
+              <= (more - fewer) * (earnings(@plan) - cost)
+          }
+        }
+      }
+    }
+  }
+}
+
+// The plan is a choice among the guests, and fits beside the block.
+pub spec fn Outlook.allows(self, plan: [Booking], block: Block) -> Bool {
+  is_plan_for(plan, @stays) and fits_beside(plan, block, @rooms)
+}
+
 pub fn Outlook.displace(self, block: Block) -> Displacement fails NoRoom {
   proved require block.departure() <= @rooms.size
   claim fails == any night in 0..@rooms.size { @is_short(block, night) }
@@ -165,6 +189,7 @@ pub fn Outlook.displace(self, block: Block) -> Displacement fails NoRoom {
   }
 
   claim if succeeds { @costs_more_when_larger(block, result.cost) }
+  claim if succeeds { @costs_ever_more(block, result.cost) }
 
   left = @rooms_beside(block)
   after = if has_room(@plan, left) { @plan } else { best_plan(@stays, left, like: @plan) }
@@ -179,6 +204,7 @@ pub fn Outlook.displace(self, block: Block) -> Displacement fails NoRoom {
 
   cost = profit(lost) - profit(gained)
   proof cost_grows_with_size(self, block, left, after)
+  proof cost_grows_ever_faster(self, block, left, after)
   Displacement { rooms: @rooms, block, before: @plan, after, lost, gained, cost }
 }
 
@@ -283,6 +309,32 @@ proof fn cost_grows_with_size(outlook: Outlook, block: Block, left: [Rooms], aft
       second_parts: block.rooms,
     }
 
+    prove mix.fits(outlook.stays, left)
+  }
+}
+
+// So does a mix of the plans for a smaller block and a larger one.
+proof fn cost_grows_ever_faster(outlook: Outlook, block: Block, left: [Rooms], after: [Booking]) {
+  require left.size == outlook.rooms.size
+    and every night in 0..left.size { left[night] == outlook.rooms[night] - block.rooms_on(night) }
+  require after == outlook.plan or beats_every_mix(after, outlook.stays, left)
+  claim outlook.costs_ever_more(block, earnings(outlook.plan) - earnings(after))
+
+  prove every fewer: HeldRooms {
+    every more: HeldRooms {
+      every first: List<Booking> {
+        every second: List<Booking> {
+          if fewer <= block.rooms <= more
+              and outlook.allows(first, Block { ..block, rooms: fewer })
+              and outlook.allows(second, Block { ..block, rooms: more }) {
+            (more - block.rooms) * earnings(first) + (block.rooms - fewer) * earnings(second)
+              <= (more - fewer) * earnings(after)
+          }
+        }
+      }
+    }
+  } by {
+    mix = Mix { first, first_parts: more - block.rooms, second, second_parts: block.rooms - fewer }
     prove mix.fits(outlook.stays, left)
   }
 }
