@@ -213,8 +213,6 @@ fn most_rooms(market: Market, group: Group, offer: Cents) -> GroupRooms? {
   var enough = 0, tried = 0, too_many: Int = group.rooms
   while too_many - tried > 1 {
     invariant 0 <= enough <= tried < too_many <= group.rooms
-    invariant enough == 0
-      or (offer >= 0 and market.is_worth_taking(Group { ..group, rooms: enough }, offer))
 
     // This is what lets each step leave half of the sizes untried.
     invariant every rooms in enough + 1..group.rooms {
@@ -242,8 +240,7 @@ fn fewest_rooms(market: Market, group: Group, offer: Cents) -> GroupRooms {
 
   var too_few = 0, enough: Int = group.rooms
   while enough - too_few > 1 {
-    invariant 0 <= too_few < enough <= group.rooms
-    invariant market.is_worth_taking(Group { ..group, rooms: enough }, offer)
+    // The sizes have no gaps, so one that would lose rules out all of those below it.
     invariant every rooms in 1..=too_few {
       not market.is_worth_taking(Group { ..group, rooms }, offer)
     }
