@@ -38,13 +38,13 @@ The brief left these choices open:
 - **Nobody arrives before or after those five weeks.** That leaves a stay that meets the group with all of its rivals, but not theirs in turn. So where long stays fill the hotel all week, the empty hotel beyond can still move the rate. Take 10 rooms at $100, with no cleaning or meals, 10 wanted from Sunday for 4 nights and 10 from Monday for 7. One room for Sunday is quoted $600, and would be $700 with a third copy on each side. site/src/rules/quotes.tests shows this.
 - **The nearby dates are seven in a row,** from three days before the group's arrival, or from today if that day has gone and the group's own date hasn't. One that's outside the entered week is marked, and has the rate that the group would get once it was moved there. Choosing a date moves the group and the week together. At the very ends of the calendar, a date that the group can't be moved to is left out.
 - **Where plans beside the group earn the same,** the one that disturbs the fewest stays is shown. The plan without the group is chosen first, so a tie can show one stay swapped for another at no cost.
-- **With free rooms, a group can be too small for its offer,** since too few paying rooms can't carry them. "Up to 7 rooms" is a promise about every smaller group, so where that would be false the button gives both ends, as in "Accept $149 for 2 to 5 rooms", or "for exactly 3 rooms". It sets "Rooms" to the larger. A size that's larger than the one asked for is never suggested, even if it would do.
+- **With free rooms, a group can be too small for its offer,** since too few paying rooms can't carry them. "Up to 7 rooms" is a promise about every smaller group, so where that would be false the button gives both ends, as in "Accept $149 for 2 to 5 rooms", or "for exactly 3 rooms" if they're the same. It sets "Rooms" to the larger. A size that's larger than the one asked for is never suggested, even if it would do.
 - **Only the group's meals are counted.** Other guests bring in their room rate.
 - **The rate is rounded up to a cent,** and is never below zero. Amounts are in dollars, up to 50,000. A stay is 1 to 7 nights, and a count of rooms is at most 9,999.
 
 ## The rules that it keeps
 
-The rules for rooms and rates cover the five weeks above. They're claimed of the functions that the page itself calls, such as `market_for`, `Market.answer`, `nearby_dates`, `dates` and `most_rooms`, and of the types that those return.
+The rules for rooms and rates cover the five weeks above. They're claimed of the functions that the page itself calls, such as `market_for`, `Market.answer`, `nearby_dates`, `dates` and `smaller_sizes`, and of the types that those return.
 
 | Rule | How it's known |
 |-|-|
@@ -53,25 +53,26 @@ The rules for rooms and rates cover the five weeks above. They're claimed of the
 | No other choice among the guests who are still to come would earn more, without the group or beside it. So a group isn't charged for a loss that could be avoided, and displacement is never negative. | Checked on every call, by a check that's proved. |
 | A stay that meets the group is planned beside everyone who wants any of its nights. | Proved. |
 | A displaced stay is lost whole and counted exactly once, with all its nights. | Proved, and so are the counts of room nights lost in all and on either side. |
-| A group that fits entirely into rooms that would have been empty displaces nobody, and is charged no displacement. Any other group displaces somebody. | Proved. |
-| At the quoted rate or above, the hotel is no worse off. Below it, it would be worse off whichever guests it took. | Proved, and so is the amount by which an offer leaves it better or worse off, with the meals' profit rounded down to a cent. |
-| A group is refused just when it's larger than the rooms left on one of its nights. The refusal names the first such night, with its capacity and its bookings. | Proved. |
+| A group that fits entirely into rooms that would have been empty, free rooms and all, displaces nobody, and is charged no displacement. Any other group displaces somebody. | Proved. |
+| With only the paying rooms charged, at the quoted rate or above, the hotel is no worse off. Below it, it would be worse off whichever guests it took. | Proved, and so is the amount by which an offer leaves it better or worse off, with the meals' profit rounded down to a cent. |
+| Free rooms are held and cleaned for all of the group's nights, and bring in no rate and no meal spend. Giving more of them never makes a deal worth taking that wasn't. | Proved. |
+| A group is refused just when its paying and free rooms together are more than are left on one of its nights. The refusal names the first such night, with its capacity and its bookings. | Proved. |
 | A week is overbooked, and gets no rate, just when its bookings alone exceed some night's capacity. Just those nights of the week are named, each with its excess. | Proved, and so are each night's rooms booked and rooms left. |
 | A change to the bookings leaves the forecast, and notes the week that it was made in. That week is named just while there are bookings and the group is in another. | Proved of `Enquiry.book` and `Enquiry.other_booked_week`. That the grid goes through them is only tested. |
 | Each of the nearby dates has its own lowest rate, or "No room", by the same rules. It says "nobody lost" just when the group fits into empty rooms. | Proved. |
 | The nearby dates are just the seven that are described above, in order, less any that the group can't be moved to. Its own date is one of them, and a group that's still to come is never offered a day that has gone. | Proved. |
 | Choosing a nearby date moves the group to that very date, with the same forecast and bookings, and its rate there is the one that the date showed. | Proved. |
 | The date that's suggested is the nearest of those on which the offer leaves the hotel no worse off, or if there's none, the cheapest. Of two that are equally near, it's the cheaper, and then the earlier. Its rate is always lower than on the date that was asked for. | Proved. |
-| With "Accept $149 for up to 15 rooms", the hotel is no worse off at 15, no smaller group is quoted more than $149, and every size between 15 and the one that was asked for is too large or would lose. | Proved. |
+| With "Accept $149 for up to 15 rooms", the hotel is no worse off at 15, no smaller group is quoted more than $149, and every size between 15 and the one that was asked for is too large or would lose. With "for 2 to 5 rooms" or "for exactly 3 rooms", the same holds of the sizes that it names, and every smaller one would lose. Each size keeps all of the free rooms, and with none, the sizes always begin at 1. | Proved of the sizes that are found. How the button words them is only tested. |
 | The lines of the sum add up to the displaced profit, and the group's cleaning and meals are what its figures come to. | Proved. |
 | An example, "Clear demand" or "Clear bookings" changes your own figures only after a yes. | It's proved which figures are your own, that each kind of clearing leaves the other figures, and that every call to `Week.replace_days` keeps this rule, by Stet's experimental model of a page. That those buttons go through it, and what the question says, are only tested. |
 
-**Where the proofs stop.** The search for the best guests isn't proved. It has to back each plan with a price for every night, and it's proved that a plan which passes that check fits and can't be beaten. The other proofs build on that check, so they cover every answer that's given, and don't show that there always is one. A plan that failed would give an error, and not a wrong rate. In the same way, "up to 15 rooms" covers each smaller group for which the search passes its check, which `stet prove` lists under Assumed. No proof covers what the views draw.
+**Where the proofs stop.** The search for the best guests isn't proved. It has to back each plan with a price for every night, and it's proved that a plan which passes that check fits and can't be beaten. The other proofs build on that check, so they cover every answer that's given, and don't show that there always is one. A plan that failed would give an error, and not a wrong rate. In the same way, "up to 15 rooms" and "2 to 5 rooms" cover each smaller group that they name for which the search passes its check, which `stet prove` lists under Assumed. No proof covers what the views draw.
 
 These are only tested:
 
-- That the search always passes its check, and that it disturbs the fewest stays. On small hotels, the search and the whole answer are compared with trying every choice of guests, with bookings and without.
-- That with nothing booked, every answer is as it was before there were bookings. The earlier tests still have their figures.
+- That the search always passes its check, and that it disturbs the fewest stays. On small hotels, the search and the whole answer are compared with trying every choice of guests, with bookings and free rooms, and without.
+- That with nothing booked, every answer is as it was before there were bookings, and with no free rooms, every answer and sentence is as it was before there were those. The earlier tests still have their figures.
 - That the calendar is five weeks with the entered one in the middle, which dates its nights have, and which nearby dates are marked as in another week.
 - How the sum's lines divide the displaced profit, and the numbers of stays that are lost and gained.
 - That the page passes the rules what was entered and shows what they return, including which counteroffers it shows, and whether one says "Accept" or "Quote".
