@@ -35,7 +35,7 @@ The brief left these choices open:
 - **The hotel chooses its guests well,** and the forecast is taken as certain. So the cheapest stays go first, a stay that would lose money is never taken unless it's booked, and a freed night is resold if someone was being turned away. A hotel that takes bookings as they come would get a different figure.
 - **The week runs from Sunday to Saturday, and the two weeks on each side are copies of it.** That's where guests who stay across either end get their rooms and rates. Moving the group to another week keeps the same forecast.
 - **The bookings are copied and moved in the same way, which is a limit,** since real ones belong to their dates. Last Saturday's booked guests are taken to be this Saturday's, and a date in another week is priced with this week's bookings. While there are any, and the week isn't the one in which you last changed them, a sentence by the answer and by their grid names that week, with its year if it's over half a year away. Entering the same figure again isn't a change.
-- **Nobody arrives before or after those five weeks.** That leaves a stay that meets the group with all of its rivals, but not theirs in turn. So where long stays fill the hotel all week, the empty hotel beyond can still move the rate. Take 10 rooms at $100, with no cleaning or meals, 10 wanted from Sunday for 4 nights and 10 from Monday for 7. One room for Sunday is quoted $600, and would be $700 with a third copy on each side. site/src/rules/quotes.tests shows this.
+- **Nobody arrives before or after those five weeks, so where long stays fill the hotel all week, the rate can be far too low.** The page can swap the guests that it loses for others who stay on into the empty hotel beyond. Take the opening example, with no demand but 25 rooms from each day for 7 nights. The group is quoted $8, though a hotel that stayed full would need at least $213. site/src/rules/quotes.tests has a milder case, which is quoted $600 and would be $700 with a third copy on each side.
 - **The nearby dates are seven in a row,** from three days before the group's arrival, or from today if that day has gone and the group's own date hasn't. One that's outside the entered week is marked, and has the rate that the group would get once it was moved there. Choosing a date moves the group and the week together. At the very ends of the calendar, a date that the group can't be moved to is left out.
 - **Where plans beside the group earn the same,** the one that disturbs the fewest stays is shown. The plan without the group is chosen first, so a tie can show one stay swapped for another at no cost.
 - **With free rooms, a group can be too small for its offer,** since too few paying rooms can't carry them. "Up to 7 rooms" is a promise about every smaller group, so where that would be false the button gives both ends, as in "Accept $149 for 2 to 5 rooms", or "for exactly 3 rooms" if they're the same. It sets "Rooms" to the larger. A size that's larger than the one asked for is never suggested, even if it would do.
@@ -44,39 +44,56 @@ The brief left these choices open:
 
 ## The rules that it keeps
 
-The rules for rooms and rates cover the five weeks above. They're claimed of the functions that the page itself calls, such as `market_for`, `Market.answer`, `nearby_dates`, `dates` and `smaller_sizes`, and of the types that those return.
+**These rules hold for the five weeks above, and not for a real hotel.** "No worse off" means that the forecast comes true, the hotel turns away just the guests that the page picks, and nobody arrives outside those weeks. Where long stays fill the hotel, a rate can keep every rule here and still lose money.
 
-| Rule | How it's known |
-|-|-|
-| Occupied rooms never exceed capacity on any night. The booked rooms and the other guests fit together, with the group or without it. | Checked on every call, by a check that's proved. It's proved that the group and every stay lie within the nights that it looks at. |
-| A booked stay is never displaced or shortened, with the group or without it. Each nearby date and each size that's suggested is priced in the same way. | Checked on every call, by a check that's proved. It's proved that the stays that it keeps are those that were entered, in all five weeks, and that each stay's demand is the larger of its forecast and its bookings. |
-| No other choice among the guests who are still to come would earn more, without the group or beside it. So a group isn't charged for a loss that could be avoided, and displacement is never negative. | Checked on every call, by a check that's proved. |
-| A stay that meets the group is planned beside everyone who wants any of its nights. | Proved. |
-| A displaced stay is lost whole and counted exactly once, with all its nights. | Proved, and so are the counts of room nights lost in all and on either side. |
-| A group that fits entirely into rooms that would have been empty, free rooms and all, displaces nobody, and is charged no displacement. Any other group displaces somebody. | Proved. |
-| With only the paying rooms charged, at the quoted rate or above, the hotel is no worse off. Below it, it would be worse off whichever guests it took. | Proved, and so is the amount by which an offer leaves it better or worse off, with the meals' profit rounded down to a cent. |
-| Free rooms are held and cleaned for all of the group's nights, and bring in no rate and no meal spend. Giving more of them never makes a deal worth taking that wasn't. | Proved. |
-| A group is refused just when its paying and free rooms together are more than are left on one of its nights. The refusal names the first such night, with its capacity and its bookings. | Proved. |
-| A week is overbooked, and gets no rate, just when its bookings alone exceed some night's capacity. Just those nights of the week are named, each with its excess. | Proved, and so are each night's rooms booked and rooms left. |
-| A change to the bookings leaves the forecast, and notes the week that it was made in. That week is named just while there are bookings and the group is in another. | Proved of `Enquiry.book` and `Enquiry.other_booked_week`. That the grid goes through them is only tested. |
-| Each of the nearby dates has its own lowest rate, or "No room", by the same rules. It says "nobody lost" just when the group fits into empty rooms. | Proved. |
-| The nearby dates are just the seven that are described above, in order, less any that the group can't be moved to. Its own date is one of them, and a group that's still to come is never offered a day that has gone. | Proved. |
-| Choosing a nearby date moves the group to that very date, with the same forecast and bookings, and its rate there is the one that the date showed. | Proved. |
-| The date that's suggested is the nearest of those on which the offer leaves the hotel no worse off, or if there's none, the cheapest. Of two that are equally near, it's the cheaper, and then the earlier. Its rate is always lower than on the date that was asked for. | Proved. |
-| With "Accept $149 for up to 15 rooms", the hotel is no worse off at 15, no smaller group is quoted more than $149, and every size between 15 and the one that was asked for is too large or would lose. With "for 2 to 5 rooms" or "for exactly 3 rooms", the same holds of the sizes that it names, and every smaller one would lose. Each size keeps all of the free rooms, and with none, the sizes always begin at 1. | Proved of the sizes that are found. How the button words them is only tested. |
-| The lines of the sum add up to the displaced profit, and the group's cleaning and meals are what its figures come to. | Proved. |
-| An example, "Clear demand" or "Clear bookings" changes your own figures only after a yes. | It's proved which figures are your own, that each kind of clearing leaves the other figures, and that every call to `Week.replace_days` keeps this rule, by Stet's experimental model of a page. That those buttons go through it, and what the question says, are only tested. |
+### Checked on every call
 
-**Where the proofs stop.** The search for the best guests isn't proved. It has to back each plan with a price for every night, and it's proved that a plan which passes that check fits and can't be beaten. The other proofs build on that check, so they cover every answer that's given, and don't show that there always is one. A plan that failed would give an error, and not a wrong rate. In the same way, "up to 15 rooms" and "2 to 5 rooms" cover each smaller group that they name for which the search passes its check, which `stet prove` lists under Assumed. No proof covers what the views draw.
+The search for the best guests isn't proved. Each plan that it finds is checked before it's used, and it's proved that a plan which passes keeps these rules, with the group or without it, on any date and at any size:
 
-These are only tested:
+- Occupied rooms never exceed capacity on any night.
+- A booked stay is never displaced or shortened.
+- No other choice among the guests who are still to come would earn more. So a group isn't charged for a loss that could be avoided, and displacement is never negative.
 
-- That the search always passes its check, and that it disturbs the fewest stays. On small hotels, the search and the whole answer are compared with trying every choice of guests, with bookings and free rooms, and without.
-- That with nothing booked, every answer is as it was before there were bookings, and with no free rooms, every answer and sentence is as it was before there were those. The earlier tests still have their figures.
-- That the calendar is five weeks with the entered one in the middle, which dates its nights have, and which nearby dates are marked as in another week.
+That the search always passes is only tested. If it ever failed, the page would say "Something went wrong", and **could go on showing the answer for your earlier figures.** The proofs below all take it that the search has passed. For the suggested sizes, `stet prove` lists that under Assumed.
+
+### Proved
+
+**The week**
+
+- The plans use the capacity, rates, cleaning costs and bookings that you entered. A stay's demand is the larger of its forecast and its bookings.
+- A week is overbooked, and gets no rate, just when its bookings alone exceed some night's capacity. Just those nights are named, each with its excess. Each night's rooms booked and rooms left are right.
+- Entering a booking leaves the forecast as it was. The week in which you last changed a booking is named just while there are bookings and the group is in another week.
+- An example, "Clear demand" or "Clear bookings" changes your own figures only after a yes, and each "Clear" leaves the other figures alone. The yes is proved by Stet's experimental model of a page.
+
+**The group and its rate**
+
+- A group gets "No room" just when its paying and free rooms together are more than are left on one of its nights. The first such night is named, with its capacity and its bookings.
+- A group that fits entirely into rooms that would have been empty, free rooms and all, displaces nobody and is charged no displacement. Any other group that gets a rate displaces somebody.
+- A stay that shares a night with the group is weighed against everyone who wants any of that stay's nights.
+- A displaced stay is lost whole and counted exactly once, with all its nights. The room nights lost, in all and on either side, are counted right.
+- Free rooms are held and cleaned for all of the group's nights, and bring in no rate and no meal spend. Giving more of them never turns a bad deal into a good one.
+- With only the paying rooms charged, the hotel is no worse off at the lowest rate or above. Below it, it's worse off whichever guests it takes.
+- The amount by which an offer leaves the hotel better or worse off is right, and so are the group's cleaning and its meals' profit, which is rounded down to a cent. The lines of the sum add up to the displaced profit.
+
+**Other dates and sizes**
+
+- The nearby dates are the seven described above, in order, less any that the group can't be moved to. Its own date is one of them, and a group that's still to come is never offered a day that has gone.
+- Each has its own lowest rate, or "No room", by the same rules. It says "nobody lost" just when the group fits into empty rooms.
+- Choosing one moves the group to that date, with the same forecast and bookings, at the rate that the date showed.
+- The suggested date is the nearest on which the offer leaves the hotel no worse off, or if there's none, the cheapest. Of two that are equally near, it's the cheaper, and then the earlier. Its rate is always lower than on the group's own date.
+- The suggested sizes, as in "up to 15 rooms" or "2 to 5 rooms", are just the smaller groups that are worth taking at the offer. Each keeps all of the free rooms, and with no free rooms, the sizes always begin at 1.
+
+### Only tested
+
+The proofs cover the calculations, and not the page around them. These are only tested:
+
+- That the fields, grids and buttons pass the calculations what you entered, along with today's date. That includes how a figure is read or refused, and that the examples and "Clear" buttons go through the step that asks first.
+- All that the page shows: the charts, the sentences, the question, which counteroffers appear and how they're worded. Page tests read these back, and compare them with answers that were worked out by hand.
+- Saving and Undo.
+- That of the plans which earn the same, the search picks one that disturbs the fewest stays. On small hotels, the whole answer is compared with trying every choice of guests, with bookings and free rooms, and without.
 - How the sum's lines divide the displaced profit, and the numbers of stays that are lost and gained.
-- That the page passes the rules what was entered and shows what they return, including which counteroffers it shows, and whether one says "Accept" or "Quote".
-- All that the page draws, how its fields and its grids read a figure, that a refused figure changes nothing, saving and Undo. Page tests read its figures and ribbons back, and compare them with answers that were worked out by hand.
+- That the calendar is five weeks with yours in the middle, which dates its nights have, and which nearby dates are marked as in another week.
+- That with nothing booked, every answer is as it was before there were bookings. The same goes for every answer and sentence with no free rooms.
 
 ## The code
 
