@@ -1,5 +1,6 @@
+import time { Date }
 import ./bookings { Stay }
-import ./examples { Example }
+import ./examples { Example, first_enquiry }
 import ./fixtures {
   booking, empty_week, friday, group_of, monday, saturday, sunday, tuesday, wednesday, week_with,
 }
@@ -135,6 +136,13 @@ test "more copies of the week wouldn't change the examples' rates, even with twi
 
   group = group_of(each(0..7), 2, 30)
   expect Market(hotel).quote(group).displaced.cost == cost_with_copies(hotel, group, 5)
+}
+
+test "more demand for week-long stays doesn't lower a sold-out hotel's rate" {
+  (wanted, rate) = each((17, 542_09), (18, 560_50), (20, 560_50), (25, 560_50))
+  var opening = first_enquiry(Date { year: 2027, month: 3, day: 1 })
+  for edit day in opening.week.days { day.arrivals = [0, 0, 0, 0, 0, 0, wanted] }
+  expect Market(opening.week).quote(opening.group).lowest_rate == rate
 }
 
 // README.md gives this limit, and this example of it.

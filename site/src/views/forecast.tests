@@ -138,6 +138,23 @@ test "a week that's sold out on every night keeps within its rooms" {
   expect tab.texts(css("#forecast .over")) == List.filled(7, "230")
 }
 
+test "a hotel that's sold out from Saturday to Saturday keeps its rate when more want Sunday" {
+  tab = open_tab("/")
+  tab.click("Clear demand")
+  enter(tab, 6, 9, "120")
+  expect tab.texts(css("#lowest-rate")) == ["$560.50"]
+
+  // Thirty stays of 1,273 go, less 168 for cleaning each.
+  enter(tab, 0, 9, "30")
+  expect tab.texts(css("#lowest-rate")) == ["$560.50"]
+  expect tab.texts(css("#dates strong")) == List.filled(7, "$560.50")
+  expect tab.texts(css("#offer")) == ["Not worth it at $149. You'd be $24,690 worse off."]
+  expect tab.texts(css("#summary")) == [
+    "Holding 30 rooms for Tue–Wed displaces 30 stays. That's 210 room nights lost, with 150 on either side of the group's dates.",
+  ]
+  expect tab.count(css("#counteroffers")) == 0
+}
+
 test "the largest figures still give an exact answer" {
   tab = open_tab("/")
   paste(tab, 0, 1, "9999\t50000{"\t9999".repeat(7)}\n".repeat(7))
