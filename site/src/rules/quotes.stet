@@ -183,6 +183,28 @@ spec fn Market.is_never_overbooked(self, quote: Quote) -> Bool {
   }
 }
 
+// On the first six nights of the five weeks, and on every night after them, the other guests take
+// no more rooms with the group than without it.
+spec fn Market.gains_nothing_at_ends(self, quote: Quote) -> Bool {
+  every night: Int {
+    6 <= night < 35
+      or rooms_taken(quote.displaced.after, night) <= rooms_taken(quote.displaced.before, night)
+  }
+}
+
+// If the hotel would be sold out, each room that the group holds is one that other guests give up,
+// and no other night makes up for it.
+spec fn Market.costs_rooms_when_sold_out(self, quote: Quote) -> Bool {
+  Displacement { before, after, .. } = quote.displaced
+  if (every night in 6..35 { rooms_taken(before, night) == @week.rooms_on(night) }) {
+    every night: Int {
+      rooms_taken(after, night) + quote.group.rooms_on(night) <= rooms_taken(before, night)
+    }
+  } else {
+    true
+  }
+}
+
 // Every booked stay is there without the group and with it, and is never listed as lost.
 spec fn Market.keeps_bookings(self, quote: Quote) -> Bool {
   Displacement { before, after, lost, .. } = quote.displaced
@@ -242,6 +264,8 @@ spec fn Market.has_group_lines(self, quote: Quote) -> Bool {
 pub spec fn Market.is_right_quote(self, group: Group, quote: Quote) -> Bool {
   @is_quote_for(group, quote)
     and @is_never_overbooked(quote)
+    and @gains_nothing_at_ends(quote)
+    and @costs_rooms_when_sold_out(quote)
     and @keeps_bookings(quote)
     and @has_every_rival(group)
     and @has_best_guests(quote)

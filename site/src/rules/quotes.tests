@@ -2,7 +2,8 @@ import time { Date }
 import ./bookings { Stay }
 import ./examples { Example, first_enquiry }
 import ./fixtures {
-  booking, empty_week, friday, group_of, monday, saturday, sunday, tuesday, wednesday, week_with,
+  Handful, booking, empty_week, friday, group_of, monday, saturday, sunday, tuesday, wednesday,
+  week_with,
 }
 
 test "in empty rooms, a group only has to pay for its cleaning" {
@@ -143,6 +144,15 @@ test "more demand for week-long stays doesn't lower a sold-out hotel's rate" {
   var opening = first_enquiry(Date { year: 2027, month: 3, day: 1 })
   for edit day in opening.week.days { day.arrivals = [0, 0, 0, 0, 0, 0, wanted] }
   expect Market(opening.week).quote(opening.group).lowest_rate == rate
+}
+
+test "where week-long stays sell the hotel out, a group pays at least the going rate" (
+  changeover: Weekday,
+  others: [(Weekday, Handful); 3],
+  request: (Weekday, Nights, Handful),
+) {
+  hotel = flat_week(others.map(it => (Int(it.0), 7, Int(it.1))) + [(Int(changeover), 7, 10)])
+  expect Market(hotel).quote(group_of(request.0, request.1, request.2)).lowest_rate >= 100_00
 }
 
 // README.md gives this limit, and this example of it.
