@@ -35,9 +35,10 @@ The brief left these choices open:
 - **The hotel chooses its guests well,** and the forecast is taken as certain. So the cheapest stays go first, a stay that would lose money is never taken unless it's booked, and a freed night is resold if someone was being turned away. A hotel that takes bookings as they come would get a different figure.
 - **The week runs from Sunday to Saturday, and the two weeks on each side are copies of it.** That's where guests who stay across either end get their rooms and rates. Moving the group to another week keeps the same forecast.
 - **The bookings are copied and moved in the same way, which is a limit,** since real ones belong to their dates. Last Saturday's booked guests are taken to be this Saturday's, and a date in another week is priced with this week's bookings. While there are any, and the week isn't the one in which you last changed them, a sentence by the answer and by their grid names that week, with its year if it's over half a year away. Entering the same figure again isn't a change.
-- **Nobody arrives before or after those five weeks, so where long stays fill the hotel all week, the rate can be far too low.** The page can swap the guests that it loses for others who stay on into the empty hotel beyond. Take the opening example, with no demand but 25 rooms from each day for 7 nights. The group is quoted $8, though a hotel that stayed full would need at least $213. site/src/rules/quotes.tests has a milder case, which is quoted $600 and would be $700 with a third copy on each side.
+- **Nobody arrives before or after those five weeks, so a room that's empty at either end may not really be free.** On their first six nights, and on every night after them, other guests may take no more rooms with the group than they took without it. The plan without the group has no such rule. Nearby dates and suggested sizes are priced in the same way.
+- **The five weeks are still a limit, where long stays from different days compete for the whole hotel.** The plan without the group is made as if the hotel were empty beyond them, and a swap of guests is followed no further than their ends. So the rate can be too low or too high. Take the opening example, with no demand but 120 rooms each from Monday for 5 nights, Tuesday for 7 and Saturday for 6. It's quoted $301.50, and would be $560.50 with a third copy on each side. With Wednesday for 6, Friday for 5 and Saturday for 6, it's quoted $497.00, and would be $161.50.
 - **The nearby dates are seven in a row,** from three days before the group's arrival, or from today if that day has gone and the group's own date hasn't. One that's outside the entered week is marked, and has the rate that the group would get once it was moved there. Choosing a date moves the group and the week together. At the very ends of the calendar, a date that the group can't be moved to is left out.
-- **Where plans beside the group earn the same,** the one that disturbs the fewest stays is shown. The plan without the group is chosen first, so a tie can show one stay swapped for another at no cost.
+- **Where plans beside the group earn the same,** the one that disturbs the fewest stays is shown. The plan without the group is chosen first, so a tie can show one stay swapped for another at no cost. A tie there can also decide how many rooms are taken at the ends, and so move the rate.
 - **With free rooms, a group can be too small for its offer,** since too few paying rooms can't carry them. "Up to 7 rooms" is a promise about every smaller group, so where that would be false the button gives both ends, as in "Accept $149 for 2 to 5 rooms", or "for exactly 3 rooms" if they're the same. It sets "Rooms" to the larger. A size that's larger than the one asked for is never suggested, even if it would do.
 - **Only the group's meals are counted.** Other guests bring in their room rate.
 - **The rate is rounded up to a cent,** and is never below zero. Amounts are in dollars, up to 50,000. A stay is 1 to 7 nights, and a count of rooms is at most 9,999.
@@ -52,7 +53,7 @@ The search for the best guests isn't proved. Each plan that it finds is checked 
 
 - Occupied rooms never exceed capacity on any night.
 - A booked stay is never displaced or shortened.
-- No other choice among the guests who are still to come would earn more. So a group isn't charged for a loss that could be avoided, and displacement is never negative.
+- No other choice among the guests who are still to come would earn more. Beside the group, that's among the choices that keep the rule for the ends of the five weeks. So a group isn't charged for a loss that could be avoided, and displacement is never negative.
 
 That the search always passes is only tested. If it ever failed, the page would say "Something went wrong", and **could go on showing the answer for your earlier figures.** The proofs below all take it that the search has passed. For the suggested sizes, `stet prove` lists that under Assumed.
 
@@ -69,10 +70,11 @@ That the search always passes is only tested. If it ever failed, the page would 
 
 - A group gets "No room" just when its paying and free rooms together are more than are left on one of its nights. The first such night is named, with its capacity and its bookings.
 - A group that fits entirely into rooms that would have been empty, free rooms and all, displaces nobody and is charged no displacement. Any other group that gets a rate displaces somebody.
+- On the first six nights of the five weeks, and on every night after them, other guests take no more rooms with the group than without it. So if the hotel would be full on all the nights between, each room that the group holds is one that other guests give up, and no other night makes up for it.
 - A stay that shares a night with the group is weighed against everyone who wants any of that stay's nights.
 - A displaced stay is lost whole and counted exactly once, with all its nights. The room nights lost, in all and on either side, are counted right.
 - Free rooms are held and cleaned for all of the group's nights, and bring in no rate and no meal spend. Giving more of them never turns a bad deal into a good one.
-- With only the paying rooms charged, the hotel is no worse off at the lowest rate or above. Below it, it's worse off whichever guests it takes.
+- With only the paying rooms charged, the hotel is no worse off at the lowest rate or above. Below it, it's worse off whichever guests it takes, within the rule for the ends.
 - The amount by which an offer leaves the hotel better or worse off is right, and so are the group's cleaning and its meals' profit, which is rounded down to a cent. The lines of the sum add up to the displaced profit.
 
 **Other dates and sizes**
@@ -91,6 +93,7 @@ The proofs cover the calculations, and not the page around them. These are only 
 - All that the page shows: the charts, the sentences, the question, which counteroffers appear and how they're worded. Page tests read these back, and compare them with answers that were worked out by hand.
 - Saving and Undo.
 - That of the plans which earn the same, the search picks one that disturbs the fewest stays. On small hotels, the whole answer is compared with trying every choice of guests, with bookings and free rooms, and without.
+- That where week-long stays sell the hotel out, at one rate every night, a group is quoted at least that rate.
 - How the sum's lines divide the displaced profit, and the numbers of stays that are lost and gained.
 - That the calendar is five weeks with yours in the middle, which dates its nights have, and which nearby dates are marked as in another week.
 - That with nothing booked, every answer is as it was before there were bookings. The same goes for every answer and sentence with no free rooms.

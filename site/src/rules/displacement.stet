@@ -1,7 +1,7 @@
 // Who has to make way for a group.
 import ./bookings {
   Booking, Cents, Night, Nights, Rooms, Stay, already_booked, can_keep_booked, earnings, fits,
-  is_plan_for, lie_within, occupied, profit, rooms_booked, rooms_taken,
+  is_plan_for, lie_within, max_nights, occupied, profit, rooms_booked, rooms_taken,
 }
 import ./optimum { Mix, beats_every_mix, best_plan, everyone, is_best }
 
@@ -42,6 +42,12 @@ pub fn Outlook.new(stays: [Stay], rooms: [Rooms]) -> Outlook {
   claim result.stays == stays and result.rooms == rooms
 
   Outlook { stays, rooms, plan: best_plan(stays, rooms, like: everyone(stays)) }
+}
+
+// Guests who arrive outside the calendar would want these nights too, so a room that's empty on one
+// may not really be free.
+fn Outlook.is_at_end(self, night: Int) -> Bool {
+  night < max_nights - 1 or night >= @rooms.size - (max_nights - 1)
 }
 
 // The other guests without the group and with it. Each plan has one booking for each of the stays.
@@ -138,9 +144,7 @@ spec fn Outlook.is_shortage(self, no_room: NoRoom, block: Block) -> Bool {
 pub spec fn Outlook.costs_more_when_larger(self, block: Block, cost: Cents) -> Bool {
   every more: HeldRooms {
     every rival: List<Booking> {
-      if more >= block.rooms
-          and is_plan_for(rival, @stays)
-          and fits_beside(rival, Block { ..block, rooms: more }, @rooms) {
+      if more >= block.rooms and @allows(rival, Block { ..block, rooms: more }) {
         cost * more <= (earnings(@plan) - earnings(rival)) * block.rooms
       }
     }
@@ -166,9 +170,20 @@ pub spec fn Outlook.costs_ever_more(self, block: Block, cost: Cents) -> Bool {
   }
 }
 
-// The plan is a choice among the guests, and fits beside the block.
+// The plan is a choice among the guests, and fits beside the block. At the calendar's ends, it
+// takes no more rooms than the plan with no group.
 pub spec fn Outlook.allows(self, plan: [Booking], block: Block) -> Bool {
-  is_plan_for(plan, @stays) and fits_beside(plan, block, @rooms)
+  is_plan_for(plan, @stays) and fits_beside(plan, block, @rooms) and every night in 0..@rooms.size {
+    if @is_at_end(night) { rooms_taken(plan, night) <= rooms_taken(@plan, night) }
+  }
+}
+
+// `left` has the most rooms that such a plan can take on each night.
+spec fn Outlook.leaves(self, left: [Rooms], block: Block) -> Bool {
+  left.size == @rooms.size and every night in 0..left.size {
+    beside = @rooms[night] - block.rooms_on(night)
+    left[night] == if @is_at_end(night) { min(beside, rooms_taken(@plan, night)) } else { beside }
+  }
 }
 
 pub fn Outlook.displace(self, block: Block) -> Displacement fails NoRoom {
@@ -181,10 +196,8 @@ pub fn Outlook.displace(self, block: Block) -> Displacement fails NoRoom {
 
   // The group is never charged for a loss that another choice of guests would avoid.
   claim if succeeds {
-    is_plan_for(result.after, @stays) and every rival: List<Booking> {
-      if is_plan_for(rival, @stays) and fits_beside(rival, block, @rooms) {
-        result.cost <= earnings(@plan) - earnings(rival)
-      }
+    @allows(result.after, block) and every rival: List<Booking> {
+      if @allows(rival, block) { result.cost <= earnings(@plan) - earnings(rival) }
     }
   }
 
@@ -212,16 +225,14 @@ pub fn Outlook.displace(self, block: Block) -> Displacement fails NoRoom {
 fn Outlook.rooms_beside(self, block: Block) -> List<Rooms> fails NoRoom {
   claim fails == any night in 0..@rooms.size { @is_short(block, night) }
   claim if fails NoRoom(no_room) { @is_shortage(no_room, block) }
-  claim if succeeds {
-    result.size == @rooms.size
-      and every night in 0..@rooms.size { result[night] == @rooms[night] - block.rooms_on(night) }
-  }
+  claim if succeeds { @leaves(result, block) }
 
   var left = List<Rooms>()
   for night, rooms in @rooms {
     booked = already_booked(@stays, night)
     if block.rooms_on(night) > rooms - booked { fail NoRoom { night, rooms, booked } }
-    left.push(rooms - block.rooms_on(night))
+    beside = rooms - block.rooms_on(night)
+    left.push(if @is_at_end(night) { min(beside, occupied(@plan, night)) } else { beside })
   }
 
   left
@@ -287,16 +298,13 @@ proof fn nights_balance(
 
 // A mix of the plan for no group and a plan for a larger one fits beside the block.
 proof fn cost_grows_with_size(outlook: Outlook, block: Block, left: [Rooms], after: [Booking]) {
-  require left.size == outlook.rooms.size
-    and every night in 0..left.size { left[night] == outlook.rooms[night] - block.rooms_on(night) }
+  require outlook.leaves(left, block)
   require after == outlook.plan or beats_every_mix(after, outlook.stays, left)
   claim outlook.costs_more_when_larger(block, earnings(outlook.plan) - earnings(after))
 
   prove every more: HeldRooms {
     every rival: List<Booking> {
-      if more >= block.rooms
-          and is_plan_for(rival, outlook.stays)
-          and fits_beside(rival, Block { ..block, rooms: more }, outlook.rooms) {
+      if more >= block.rooms and outlook.allows(rival, Block { ..block, rooms: more }) {
         (earnings(outlook.plan) - earnings(after)) * more
           <= (earnings(outlook.plan) - earnings(rival)) * block.rooms
       }
@@ -315,8 +323,7 @@ proof fn cost_grows_with_size(outlook: Outlook, block: Block, left: [Rooms], aft
 
 // So does a mix of the plans for a smaller block and a larger one.
 proof fn cost_grows_ever_faster(outlook: Outlook, block: Block, left: [Rooms], after: [Booking]) {
-  require left.size == outlook.rooms.size
-    and every night in 0..left.size { left[night] == outlook.rooms[night] - block.rooms_on(night) }
+  require outlook.leaves(left, block)
   require after == outlook.plan or beats_every_mix(after, outlook.stays, left)
   claim outlook.costs_ever_more(block, earnings(outlook.plan) - earnings(after))
 

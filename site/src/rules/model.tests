@@ -73,12 +73,26 @@ fn capacity_beside(hotel: Week, group: Group) -> List<Int> {
   free
 }
 
-// The displacement and the lowest rate, or none if the group doesn't fit.
-fn plain_answer(hotel: Week, group: Group) -> (Int, Int)? {
-  free = capacity_beside(hotel, group)
+// On the first six nights of the five weeks, and on every night after them, the guests who have yet
+// to book can have only the rooms that they `had` without the group.
+fn capacity_within_rule(hotel: Week, group: Group, guests: [Guests]) -> List<Int> {
+  var free = capacity_beside(hotel, group)
+  for night, edit rooms in free {
+    if night < 6 or night >= 35 {
+      rooms = min(rooms, guests.sum(it => if it.nights.has(night) { it.had } else { 0 }))
+    }
+  }
+
+  free
+}
+
+// The displacement and the lowest rate, or none if the group doesn't fit. Plans without the group
+// can tie, so this is told which of them the hotel has.
+fn plain_answer(hotel: Week, group: Group, plan: [Booking]) -> (Int, Int)? {
+  guests = guests_in(plan, hotel)
+  free = capacity_within_rule(hotel, group, guests)
   if free.any(it => it < 0) { return none }
 
-  guests = guests_of(hotel)
   displacement = best_choice(guests, capacity(hotel)).0 - best_choice(guests, free).0
   room_nights = group.rooms * group.nights
   cleaning = (group.rooms + group.free_rooms)
@@ -89,8 +103,8 @@ fn plain_answer(hotel: Week, group: Group) -> (Int, Int)? {
   (displacement, rate)
 }
 
-// The fewest stays that a best choice beside the group loses or gains, compared with this plan.
-fn fewest_changes(hotel: Week, group: Group, plan: [Booking]) -> Int {
+// Those who have yet to book, with the rooms that this plan gives them.
+fn guests_in(plan: [Booking], hotel: Week) -> List<Guests> {
   var guests = guests_of(hotel)
   for edit some_guests in guests {
     nights = some_guests.nights
@@ -103,7 +117,13 @@ fn fewest_changes(hotel: Week, group: Group, plan: [Booking]) -> Int {
     )
   }
 
-  -best_choice(guests, capacity_beside(hotel, group)).1
+  guests
+}
+
+// The fewest stays that a best choice beside the group loses or gains, compared with this plan.
+fn fewest_changes(hotel: Week, group: Group, plan: [Booking]) -> Int {
+  guests = guests_in(plan, hotel)
+  -best_choice(guests, capacity_within_rule(hotel, group, guests)).1
 }
 
 // With so few rooms and cents, guests often compete, tie or cost more than they pay.
@@ -161,15 +181,15 @@ fn expect_plain_answer(hotel: Week, group: Group) {
   market = market_for(hotel)
   expect (market is none) == capacity(hotel).any(it => it < 0)
 
+  plan = market?.outlook.plan else return
   match (market else return).answer(group) {
     :quoted(quote) => {
       displaced = quote.displaced
-      expect plain_answer(hotel, group) == (displaced.cost, quote.lowest_rate)
-      expect displaced.lost_stays() + displaced.gained_stays()
-        == fewest_changes(hotel, group, displaced.before)
+      expect plain_answer(hotel, group, plan) == (displaced.cost, quote.lowest_rate)
+      expect displaced.lost_stays() + displaced.gained_stays() == fewest_changes(hotel, group, plan)
     }
     :refused(no_room) => {
-      expect plain_answer(hotel, group) is none
+      expect plain_answer(hotel, group, plan) is none
       expect capacity_beside(hotel, group).find_where(it => it < 0) == no_room.night
       expect capacity(hotel)[no_room.night] == no_room.rooms - no_room.booked
     }

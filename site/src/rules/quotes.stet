@@ -1,10 +1,6 @@
 // The lowest rate at which a group leaves the hotel no worse off.
-import ./bookings {
-  Booking, Cents, Night, Nights, earnings, is_plan_for, max_nights, rooms_booked, rooms_taken,
-}
-import ./displacement {
-  Block, Displacement, FreeRooms, GroupRooms, HeldRooms, NoRoom, Outlook, fits_beside,
-}
+import ./bookings { Booking, Cents, Night, Nights, earnings, max_nights, rooms_booked, rooms_taken }
+import ./displacement { Block, Displacement, FreeRooms, GroupRooms, HeldRooms, NoRoom, Outlook }
 import ./week { Cleaning, Price, Week, Weekday, calendar_has_bookings, first_night }
 
 pub type Percent = Int where 0 <= it <= 100, "Enter from 0 to 100."
@@ -117,12 +113,11 @@ spec fn room_profit(rate: Cents, group: Group, cleaning: Cleaning) -> Int {
   group.nights * per_night - 100 * cleaning.checkout.units
 }
 
-// Some choice of other guests fits beside the group, and leaves the hotel no worse off at this
-// rate.
+// Some choice of other guests is allowed beside the group, and leaves the hotel no worse off at
+// this rate.
 pub spec fn Market.is_worth_taking(self, group: Group, rate: Cents) -> Bool {
   any plan: List<Booking> {
-    is_plan_for(plan, @outlook.stays)
-      and fits_beside(plan, group.block(), @outlook.rooms)
+    @outlook.allows(plan, group.block())
       and is_worthwhile(rate, group, @week.cleaning, @outlook.plan, plan)
   }
 }
@@ -171,7 +166,7 @@ pub spec fn Market.is_quote_for(self, group: Group, quote: Quote) -> Bool {
     and quote.displaced.block == group.block()
     and quote.displaced.before == @outlook.plan
     and quote.displaced.rooms == @outlook.rooms
-    and is_plan_for(quote.displaced.after, @outlook.stays)
+    and @outlook.allows(quote.displaced.after, group.block())
 }
 
 // No night has more guests than the week has rooms for, wherever the calendar begins and ends.
@@ -196,12 +191,9 @@ spec fn Market.gains_nothing_at_ends(self, quote: Quote) -> Bool {
 // and no other night makes up for it.
 spec fn Market.costs_rooms_when_sold_out(self, quote: Quote) -> Bool {
   Displacement { before, after, .. } = quote.displaced
-  if (every night in 6..35 { rooms_taken(before, night) == @week.rooms_on(night) }) {
-    every night: Int {
-      rooms_taken(after, night) + quote.group.rooms_on(night) <= rooms_taken(before, night)
-    }
-  } else {
-    true
+  is_sold_out = every night in 6..35 { rooms_taken(before, night) == @week.rooms_on(night) }
+  not is_sold_out or every night: Int {
+    rooms_taken(after, night) + quote.group.rooms_on(night) <= rooms_taken(before, night)
   }
 }
 
@@ -233,11 +225,10 @@ spec fn Group.is_within_reach(self, arrival: Int, nights: Int) -> Bool {
   arrival + nights - 1 > first - max_nights and arrival < last + max_nights
 }
 
-// No other choice of guests would earn more beside the group.
+// No other choice of guests that's allowed beside the group would earn more.
 spec fn Market.has_best_guests(self, quote: Quote) -> Bool {
   every rival: List<Booking> {
-    if is_plan_for(rival, @outlook.stays)
-        and fits_beside(rival, quote.group.block(), @outlook.rooms) {
+    if @outlook.allows(rival, quote.group.block()) {
       earnings(rival) <= earnings(quote.displaced.after)
     }
   }
@@ -396,8 +387,7 @@ proof fn rate_grows_with_size(
       every plan: List<Booking> {
         if more >= group.rooms
             and 0 <= rate < lowest
-            and is_plan_for(plan, outlook.stays)
-            and fits_beside(plan, Block { ..group.block(), rooms: more }, outlook.rooms) {
+            and outlook.allows(plan, Block { ..group.block(), rooms: more }) {
           not is_worthwhile(rate, Group { ..group, rooms: more }, cleaning, outlook.plan, plan)
         }
       }

@@ -155,12 +155,28 @@ test "where week-long stays sell the hotel out, a group pays at least the going 
   expect Market(hotel).quote(group_of(request.0, request.1, request.2)).lowest_rate >= 100_00
 }
 
-// README.md gives this limit, and this example of it.
-test "where long stays fill the hotel, the empty hotel beyond the copies can still move a rate" {
+test "a lost stay isn't made up for on the calendar's first nights" {
   (hotel, group) = (flat_week([(sunday, 4, 10), (monday, 7, 10)]), group_of(sunday, 1, 1))
 
-  // In both earlier weeks, Monday's stay of 700 gives way to Sunday's of 400. That takes a room on
-  // the calendar's first Sunday, which is only free because nobody came before.
-  expect Market(hotel).quote(group).lowest_rate == 600_00
-  expect [2, 3, 4].map(copies => cost_with_copies(hotel, group, copies)) == [600_00, 700_00, 700_00]
+  // It would be 600 if Monday's stay of 700 gave way to Sunday's of 400 in both earlier weeks. But
+  // that takes a room on the calendar's first Sunday, which is only free because nobody came
+  // before.
+  expect Market(hotel).quote(group).lowest_rate == 700_00
+  expect [2, 3, 4].all(copies => cost_with_copies(hotel, group, copies) == 700_00)
+}
+
+// README.md gives this limit, and these examples of it.
+test "where long stays compete for the whole hotel, more copies can still move a rate either way" {
+  (demand, rate, rate_with_more) = each(
+    ([(monday, 5), (tuesday, 7), (saturday, 6)], 301_50, 560_50),
+    ([(wednesday, 6), (friday, 5), (saturday, 6)], 497_00, 161_50),
+  )
+
+  var opening = first_enquiry(Date { year: 2027, month: 3, day: 1 })
+  for edit day in opening.week.days { day.arrivals = [0; 7] }
+  for (weekday, nights) in demand { opening.week.days[weekday].arrivals[nights - 1] = 120 }
+  expect Market(opening.week).quote(opening.group).lowest_rate == rate
+
+  // The group has 60 room nights, and its own costs come to 8 for each.
+  expect cost_with_copies(opening.week, opening.group, 3) == 60 * (rate_with_more - 8_00)
 }

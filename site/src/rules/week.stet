@@ -3,7 +3,7 @@
 // Guests who came last Saturday are still here on Monday, and those who come this Saturday stay
 // into next week. Each of them competes for rooms with guests who come up to a week further off. So
 // the calendar has the same week five times, and the middle one is "the" week. Nobody arrives
-// outside those five, which can still move a rate. README.md has an example. What's already booked
+// outside those five, which can still move a rate. README.md has examples. What's already booked
 // is copied along with the rest.
 import ./bookings {
   Booking, Cents, Night, Nights, Rooms, Stay, already_booked, max_nights, rooms_booked,

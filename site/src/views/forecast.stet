@@ -102,7 +102,7 @@ pub view Forecast(sunday: Sunday, edit week: Week) {
       }
     </DayGrid>
     <small class="muted">
-      "Demand is everyone who wants that night, whenever they arrive, and is red if they won't all fit. Where more are booked than you forecast, it counts the booked figure. The two weeks before and the two after are taken to be like this one, so last Saturday's guests may still be here on Monday. Nobody is counted beyond those, which can move the rate if long stays fill the hotel all week."
+      "Demand is everyone who wants that night, whenever they arrive, and is red if they won't all fit. Where more are booked than you forecast, it counts the booked figure. The two weeks before and the two after are taken to be like this one, so last Saturday's guests may still be here on Monday. Nobody is counted beyond those, so rooms that are empty at their very ends never make up for a lost stay. The rate can still be too low or too high if long stays compete for the whole hotel."
     </small>
   </section>
 }
