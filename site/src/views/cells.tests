@@ -1,5 +1,5 @@
 // How tests read and fill in the forecast's grid and the bookings'.
-import test_tabs { BrowserTab, css }
+import test_tabs { BrowserTab, css, open_blank_tab }
 
 // The grid gives each cell an id that ends in its row and its column.
 pub fn cell(row: Int, column: Int) -> Text { css(`#forecast td[id$="-` + "{row}-{column}" + `"]`) }
@@ -55,5 +55,18 @@ pub fn paste_booked(tab: BrowserTab, weekday: Int, nights: Int, text: Str) {
 
 // In the city hotel, these are the cheapest stays to give up, and raise the rate to $253.30.
 pub fn book_tuesday_and_wednesday(tab: BrowserTab) { paste_booked(tab, 2, 1, "6\t8\t7\n4\t\t\n") }
+
+pub fn open_phone() -> BrowserTab {
+  tab = open_blank_tab()
+  tab.add_touch_screen()
+  tab.resize(390, 800)
+  tab.visit("/")
+  tab
+}
+
+// Presses each key in turn, as in "6 right 8 enter". Unlike `type`, it doesn't clear a field first.
+pub fn press_keys(tab: BrowserTab, keys: Str) {
+  for key in keys.words() { tab.press(key) }
+}
 
 pub fn rate(tab: BrowserTab) -> Text { tab.texts(css("#lowest-rate")).join("") }
