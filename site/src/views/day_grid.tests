@@ -1,11 +1,29 @@
 // How both grids take what's typed. Each test starts from the city hotel, on March 1, 2027.
-import test_tabs { BrowserTab, css, open_tab }
+import test_tabs { BrowserTab, css, open_tab, wait }
 import ./cells {
-  booked_cell, booked_column, cell, column_texts, enter, open_phone, press_keys, rate, type_booked,
-  type_in,
+  booked_cell, booked_column, cell, column_texts, enter, open_phone, paste, press_keys, rate,
+  type_booked, type_in,
 }
 
 with test_tabs
+
+// `first` and `last` are the columns that can be edited.
+table Grid | panel: Str  | first: Int | last: Int {
+  forecast | "#forecast" | 1          | 9
+  booked   | "#booked"   | 1          | 7
+}
+
+fn Grid.cell(self, row: Int, column: Int) -> Text {
+  if self == :forecast { cell(row, column) } else { booked_cell(row, column) }
+}
+
+fn Grid.other(self) -> Grid {
+  if self == :forecast { :booked } else { :forecast }
+}
+
+fn Grid.text(self, tab: BrowserTab, row: Int, column: Int) -> Text {
+  tab.texts(@cell(row, column)).join("")
+}
 
 // A tap or a double click.
 fn open_cell(tab: BrowserTab, is_phone: Bool, target: Str) {
@@ -13,6 +31,8 @@ fn open_cell(tab: BrowserTab, is_phone: Bool, target: Str) {
 }
 
 fn sentences(tab: BrowserTab, panel: Str = "") -> List<Text> { tab.texts(css("{panel} .unkept")) }
+
+fn days_named(tab: BrowserTab) -> Text { sentences(tab).map(it => copy it.cut(',').0).join(" ") }
 
 test "after a tap or a double click, typing replaces the figure" {
   is_phone = each(true, false)
@@ -57,4 +77,110 @@ test "a refused entry that's left has a sentence, which stays while other cells 
   expect sentences(tab, "#booked")
     == ["Tuesday, 1 night: what you typed wasn't kept. Enter a whole number from 0 to 9,999."]
   expect sentences(tab, "#forecast").is_empty()
+}
+
+type Leaving = click | double_click | tap | day_cell | heading | other_grid | field | elsewhere
+
+fn leave(tab: BrowserTab, grid: Grid, leaving: Leaving) {
+  match leaving {
+    :click => tab.click(grid.cell(5, 5))
+    :double_click => tab.double_click(grid.cell(5, 5))
+    :tap => tab.tap(grid.cell(5, 5))
+    :day_cell => tab.click(grid.cell(2, 0))
+    :heading => tab.click(css("{grid.panel} th", text: "2 nights"))
+    :other_grid => tab.double_click(grid.other().cell(5, 5))
+    :field => tab.focus("Rooms")
+    :elsewhere => tab.click(css("{grid.panel} h2"))
+  }
+}
+
+test "however a cell is opened and left, what's typed is kept there, or a sentence says it wasn't" {
+  set_time_limit(120s)
+  grid = each(Grid.all)
+  is_typed_into = each(false, true)
+  tab = open_tab("/")
+  said = "Tuesday, 7 nights: what you typed wasn't kept. Enter a whole number from 0 to 9,999."
+  for i, leaving in Leaving.all {
+    // The first is the figure that's already there, so only typing can be what ends the sentence.
+    for (keys, figure, is_refused) in [
+      ("{i}", i, false),
+      ("{i + 1}", i + 1, false),
+      ("9 x", i + 1, true),
+    ] {
+      if is_typed_into {
+        tab.click(grid.cell(2, grid.last))
+      } else {
+        tab.double_click(grid.cell(2, grid.last))
+      }
+
+      press_keys(tab, keys)
+      leave(tab, grid, leaving)
+      expect grid.text(tab, 2, grid.last) == "{figure}"
+      expect sentences(tab, grid.panel).join("") == if is_refused { said } else { "" }
+      expect sentences(tab, grid.other().panel).is_empty()
+      expect tab.is_focused("Rooms") == (leaving == :field)
+    }
+  }
+}
+
+test "an entry that another tab's change closes has a sentence, unless it was escaped" {
+  set_time_limit(120s)
+  grid = each(Grid.all)
+  (tab, other) = (open_tab("/"), open_tab("/"))
+  for (weekday, keys) in [(1, "5"), (2, "x"), (3, "x escape"), (4, "5 escape")] {
+    tab.click(grid.cell(weekday, 3))
+    press_keys(tab, keys)
+    other.type("Rooms", "{weekday}")
+    wait(1s)
+  }
+
+  expect days_named(tab) == "Monday Tuesday"
+}
+
+test "each cell's sentence stays until that cell changes or is typed in, or the page is reloaded" {
+  set_time_limit(120s)
+  tab = open_tab("/")
+  for weekday in 0..6 { type_in(tab, weekday, 1, "") }
+  tab.type("Arriving", "2027-05-04")
+  expect days_named(tab) == "Sunday Monday Tuesday Wednesday Thursday Friday"
+
+  // Opening a cell isn't typing in it, and nor is a change to the rest of its day.
+  for keys in ["escape", "enter"] {
+    tab.double_click(cell(0, 1))
+    expect sentences(tab).size == 6
+    press_keys(tab, keys)
+  }
+
+  enter(tab, 0, 2, "130")
+  expect sentences(tab).size == 6
+
+  type_in(tab, 0, 1, "1")
+  expect days_named(tab) == "Monday Tuesday Wednesday Thursday Friday"
+  tab.press("escape")
+  enter(tab, 1, 1, "120")
+  paste(tab, 2, 1, "125")
+  tab.click("Undo")
+  expect days_named(tab) == "Wednesday Thursday Friday"
+
+  enter(open_tab("/"), 3, 1, "125")
+  wait(1s)
+  expect days_named(tab) == "Thursday Friday"
+  tab.reload()
+  expect sentences(tab).is_empty()
+}
+
+test "a sentence that comes doesn't move either grid from under the pointer" {
+  set_time_limit(120s)
+  (from, to) = (each(Grid.all), each(Grid.all))
+  tab = open_tab("/")
+  tab.resize(1280, 1000)
+  tab.hover(css("#booked small"))
+  tab.click(from.cell(6, 3))
+  tab.press("x")
+  tab.hover(to.cell(5, 4))
+  top = tab.bounding_box(to.cell(5, 4)).y
+  tab.pointer_down()
+  wait(100ms)
+  expect sentences(tab).size == 1
+  expect (tab.bounding_box(to.cell(5, 4)).y - top).abs() < 1.0
 }
