@@ -16,6 +16,11 @@ It's written in Stet, whose pages are experimental. It has only been tried in Ch
 3. **Enter what's already booked** in the second grid, in the same way. Each row shows the rooms booked that night, and the rooms left. The forecast still means everyone who'll want a stay, booked or not.
 4. **Read the answer.** The charts draw each stay as a ribbon, without the group and with it, and booked rooms have a color of their own. Point at a ribbon to read it, or use Tab and the left and right arrows. Below them are the rate for each nearby date, the stays that are lost, and the sum behind the rate. If the offer is too low, buttons suggest a date or a size at which it would do.
 
+In either grid, what you type is kept in that cell, or you're told that it wasn't:
+
+- **Typing replaces a cell's figure** if you've selected the cell, tapped it or double-clicked it. Enter and F2 open it at the end of its figure.
+- **A refused entry** stays open at Enter or Tab, and Escape drops it. If you leave it in any other way, the old figure stands, and a sentence under that grid names the day and the column, and says what the cell takes. Each such cell has its own, until it changes or is typed in, or the page is reloaded. An open entry that another tab's change closes gets one too.
+
 Outside the grids, an amount may begin with a dollar sign, and the margin may end with a percent sign. The decimal mark is a point, or a comma if the browser's language has one, and otherwise commas may part the thousands. A figure that's refused leaves the one from before that typing, which ends at Enter or when the field is left. A sentence then says what the field takes, until it's next typed in or the page is reloaded. An empty offer means that there's none. Any other empty field is refused, except "Capacity every night" while the nights differ. The arrival date is the browser's own date field, which takes each part of a date as it's typed, and has no such sentence.
 
 An example clears your bookings, "Clear demand" leaves them, and "Clear bookings" clears only them. None of them changes the group. Each asks first if it would change your own figures, and says whether the bookings go or stay. The figures are your own unless nothing is booked and the forecast is one of the three examples, as it comes or with its demand cleared. Nothing changes until you answer, and the question goes if another tab makes a change.

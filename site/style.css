@@ -57,9 +57,11 @@ main > footer { max-width: 46rem; color: var(--muted-foreground); font-size: 0.8
 
 main { display: grid; grid-template-columns: minmax(0, 1fr); gap: 1.25rem }
 
-/* A press in a grid's panel can enter a figure, which changes the height of what's above it. The
-   browser then has to hold the grids still, or the click would miss. */
-.page:has(:is(#forecast, #booked):is(:hover, :focus-within)) :is(aside, main > :not(#forecast, #booked)) {
+/* A press in a grid's panel can enter a figure, or add a sentence under the forecast, which changes
+   the height of what's above it. The browser then has to hold the grids still, or the click would
+   miss. */
+.page:has(:is(#forecast, #booked):is(:hover, :focus-within)) :is(aside, main > :not(#forecast, #booked)),
+.page:has(#booked:hover) #forecast {
   overflow-anchor: none;
 }
 

@@ -2,6 +2,9 @@
 .day-grid :global(:is(th, td):first-child) { text-align: start }
 .day-grid :global(td:not(:first-child)) { position: relative; border-inline-start: 1px solid var(--border) }
 
+/* Its cell has padding already, and with both, a phone would cut off the figure that's selected. */
+input { padding-inline: 0 }
+
 /* Busier cells are shaded more deeply. */
 .arrivals::before {
   content: "";

@@ -1,10 +1,13 @@
 // What the forecast's grid and the bookings' have in common: a row for each day, with a column for
 // each length of stay.
+import browser
 import fields
 import extra/data_table
+import extra/data_table/cells as grid_cells { Cell }
 import extra/data_table/grid
 import ../rules/bookings { Rooms }
 import ../rules/figures { Count }
+import ./unkept { Unkept }
 
 // The grid edits fields by name, so each length of stay has its own. They're optional so that a
 // cell can be cleared, or pasted from a blank one, which means no guests.
@@ -69,12 +72,39 @@ pub view LengthCell(lengths: Lengths, field: Str, busiest: Int) {
   </span>
 }
 
-pub view DayGrid<T: fields.Fields + Owned + Copy>(
+// What opened a cell. `key` is Enter or F2, and `pointer` is a tap or a double click.
+type Opener = typing | key | pointer
+
+pub view DayGrid<T: fields.Fields + Owned + Copy + Equal>(
   table: data_table.table<T>,
   cursor: grid.cursor<T>,
   label: Str,
   cell: view(T, Text),
 ) {
+  var opener = Opener.pointer
+  var is_inert = false
+
+  // The open cell, once it has been typed in.
+  var typed_in: Cell? = none
+
+  // The grid's own handlers run before any that it's given, so these listen on the way in.
+  fn listen(box: HTMLElement) {
+    box.on_keydown(event => hear_key(event.key), capture: true)
+    box.on_mousedown(event => hear_press(event.target), capture: true)
+  }
+
+  fn hear_key(key: Str) {
+    if cursor.editing is none {
+      @opener = if key is "Enter" | "F2" { :key } else { :typing }
+    }
+  }
+
+  fn hear_press(target: EventTarget?) {
+    if target?.as<HTMLInputElement>() is not none { return }
+    leave()
+    @opener = :pointer
+  }
+
   // A phone has no keys to start typing with, so there a tap is enough.
   fn edit_on_touch() {
     // The grid takes a tap for the start of a drag, and would drop the entry at the next touch.
@@ -82,7 +112,58 @@ pub view DayGrid<T: fields.Fields + Owned + Copy>(
     if Window.matches_media("(pointer: coarse)") and cursor.editing is none { _ = cursor.begin() }
   }
 
-  <div class="day-grid">
+  fn start_entry(input: HTMLInputElement) {
+    @typed_in = none
+    match @opener {
+      :typing => note_typing()
+      :pointer => {
+        await next_draw()
+        input.select()
+      }
+      :key => {}
+    }
+  }
+
+  fn note_typing() {
+    @typed_in = cursor.cell
+    if @typed_in is some(at) { unkept.add(table, label, at) }
+  }
+
+  // The entry was kept or escaped, so there's nothing to say about it.
+  fn end_entry() {
+    if @typed_in is some(at) { unkept.remove(label, at) }
+    @typed_in = none
+  }
+
+  // Returns false if the entry is refused, and then the cell stays open.
+  fn keep() -> Bool {
+    if cursor.editing is none { return true }
+    is_kept = cursor.keep()
+    if is_kept { end_entry() }
+    is_kept
+  }
+
+  fn leave() {
+    if not keep() { cursor.cancel() }
+  }
+
+  // Canceling gives the grid the focus, which it mustn't take back from another part of the page.
+  action leave_for_elsewhere() {
+    overlap if running
+
+    if keep() { return }
+    @is_inert = document.has_focus()
+    cursor.cancel()
+    await next_draw()
+    @is_inert = false
+  }
+
+  fn press_in_editor(event: KeyEvent) {
+    cursor.press_in_editor(event)
+    if cursor.editing is none { end_entry() }
+  }
+
+  <div class="day-grid" inert={@is_inert} on.mount={listen(element)}>
     <grid.Grid
       table={table}
       cursor={cursor}
@@ -90,6 +171,28 @@ pub view DayGrid<T: fields.Fields + Owned + Copy>(
       cell={cell}
       class="pin-first"
       on.mouseup={edit_on_touch()}
+    >
+      view editor(editing) {
+        <input
+          id={cursor.editor_id}
+          aria-label={editing.column.label}
+          aria-invalid={editing.problem is not none}
+          autocomplete="off"
+          value={editing.text}
+          on.mount={await start_entry(element)}
+          on.input={
+            cursor.set_text(value)
+            note_typing()
+          }
+          on.keydown={press_in_editor(event)}
+          on.blur={leave_for_elsewhere()}
+        />
+      }
+    </grid.Grid>
+    <Unkept
+      table={table}
+      grid={label}
+      typing_in={if cursor.editing is none { none } else { @typed_in }}
     />
   </div>
 }

@@ -21,6 +21,9 @@ pub fn money(amount: Cents) -> Text {
 // Such as "Tue".
 pub fn short_day(night: Int) -> Text { locale.weekday_name((night + 6) % 7 + 1, short: true) }
 
+// Such as "Tuesday".
+pub fn long_day(night: Int) -> Text { locale.weekday_name((night + 6) % 7 + 1) }
+
 // Such as "Feb 9".
 pub fn short_date(sunday: Sunday, night: Int) -> Text {
   locale.date(date_of(sunday, night), :month_and_day)
