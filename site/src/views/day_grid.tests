@@ -1,8 +1,8 @@
 // How both grids take what's typed. Each test starts from the city hotel, on March 1, 2027.
 import test_tabs { BrowserTab, css, open_tab, wait }
 import ./cells {
-  booked_cell, booked_column, cell, column_texts, enter, open_phone, paste, press_keys, rate,
-  type_booked, type_in,
+  booked_cell, booked_column, cell, column_texts, enter, figures, open_phone, paste, paste_booked,
+  press_keys, rate, type_booked, type_in,
 }
 
 with test_tabs
@@ -31,6 +31,9 @@ fn open_cell(tab: BrowserTab, is_phone: Bool, target: Str) {
 }
 
 fn sentences(tab: BrowserTab, panel: Str = "") -> List<Text> { tab.texts(css("{panel} .unkept")) }
+
+// What the grid says of the last thing that it was asked to do.
+fn news(tab: BrowserTab, panel: Str) -> Text { tab.texts(css("{panel} .grid-news")).join("") }
 
 fn days_named(tab: BrowserTab) -> Text { sentences(tab).map(it => copy it.cut(',').0).join(" ") }
 
@@ -183,4 +186,31 @@ test "a sentence that comes doesn't move either grid from under the pointer" {
   wait(100ms)
   expect sentences(tab).size == 1
   expect (tab.bounding_box(to.cell(5, 4)).y - top).abs() < 1.0
+}
+
+const short_days = ["Sun", "Mon", "Tue", "Wed", "Thu", "Fri", "Sat"]
+
+test "a week from Monday is refused at Sunday's Day cell, and lands in two pastes" {
+  tab = open_tab("/")
+  example = figures(tab)
+  rows = List.filled_by(7, weekday => "{short_days[weekday]}\t{example[weekday].join("\t")}\n")
+  paste(tab, 0, 0, rows[1..].join("") + rows[0])
+  expect figures(tab) == example and rate(tab) == "$211.07" and tab.is_disabled("Undo")
+  expect news(tab, "#forecast") == "Nothing was pasted, since Monday's row would land on Sunday."
+
+  tab.click("Clear demand")
+  paste(tab, 1, 0, rows[1..].join(""))
+  paste(tab, 0, 0, rows[0])
+  expect figures(tab) == example and rate(tab) == "$211.07"
+  expect news(tab, "#forecast") == "Changed 6 cells. 1 cell can't be edited."
+}
+
+test "a row of bookings lands only on the day that it names" {
+  tab = open_tab("/")
+  paste_booked(tab, 2, 0, "WEDNESDAY\t6\t8")
+  expect booked_column(tab, 8).all(it => it == "0")
+  expect news(tab, "#booked") == "Nothing was pasted, since Wednesday's row would land on Tuesday."
+
+  paste_booked(tab, 2, 0, "Tue, Apr 6\t6\t8")
+  expect tab.texts(css("#booked .arrivals"))[14..16] == ["6", "8"] and rate(tab) == "$250.50"
 }
