@@ -214,3 +214,57 @@ test "a row of bookings lands only on the day that it names" {
   paste_booked(tab, 2, 0, "Tue, Apr 6\t6\t8")
   expect tab.texts(css("#booked .arrivals"))[14..16] == ["6", "8"] and rate(tab) == "$250.50"
 }
+
+const long_days = ["Sunday", "Monday", "Tuesday", "Wednesday", "Thursday", "Friday", "Saturday"]
+
+fn paste_at(tab: BrowserTab, grid: Grid, weekday: Int, text: Str) {
+  if grid == :forecast { paste(tab, weekday, 0, text) } else { paste_booked(tab, weekday, 0, text) }
+}
+
+test "a row that names a day lands on that day or not at all, however the name is written" {
+  set_time_limit(120s)
+  grid = each(Grid.all)
+  tab = open_tab("/")
+  for weekday in 0..7 {
+    for named in 0..7 {
+      (short, long) = (short_days[named], long_days[named])
+      names: List<Text> = [
+        short,
+        long,
+        short.upper_ascii(),
+        long.lower_ascii(),
+        "{short}, Apr 6",
+        " {short}.",
+        "{long} 4/6",
+      ]
+      before = grid.text(tab, weekday, 1)
+      paste_at(tab, grid, weekday, "{names[(weekday + named) % 7]}\t{named + 1}")
+      if named == weekday {
+        expect grid.text(tab, weekday, 1) == "{named + 1}"
+        expect news(tab, grid.panel) == "Changed 1 cell. 1 cell can't be edited."
+      } else {
+        expect grid.text(tab, weekday, 1) == before
+        expect news(tab, grid.panel)
+          == "Nothing was pasted, since {long}'s row would land on {long_days[weekday]}."
+      }
+    }
+  }
+}
+
+test "one misplaced row stops a whole paste, and rows that name no day land where they're put" {
+  grid = each(Grid.all)
+  tab = open_tab("/")
+  paste_at(tab, grid, 1, "Mon\t1\n\nTotal\t2\nSat\t3\nSun\t4\n")
+  expect news(tab, grid.panel) == "Nothing was pasted, since Saturday's row would land on Thursday."
+  expect tab.is_disabled("Undo")
+
+  labels = ["Month", "Tues", "Lundi", "", "4/5 Mon", "Sunny", "Satō"]
+  paste_at(tab, grid, 0, List.filled_by(7, i => "{labels[i]}\t{i + 1}\n").join(""))
+  expect List.filled_by(7, weekday => grid.text(tab, weekday, 1)).join(" ") == "1 2 3 4 5 6 7"
+
+  // One value fills all that's selected.
+  tab.click(grid.cell(2, 0))
+  tab.press("shift+down")
+  tab.paste(css("{grid.panel} [role=grid]"), "Tue")
+  expect news(tab, grid.panel) == "Nothing was pasted, since Tuesday's row would land on Wednesday."
+}
