@@ -5,6 +5,10 @@
 /* Its cell has padding already, and with both, a phone would cut off the figure that's selected. */
 input { padding-inline: 0 }
 
+/* A refusal takes the place of the grid's own news. */
+.day-grid:has(.refusal) :global(.grid-news[role="status"]) { display: none }
+.refusal { color: var(--destructive) }
+
 /* Busier cells are shaded more deeply. */
 .arrivals::before {
   content: "";

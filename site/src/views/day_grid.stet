@@ -3,11 +3,14 @@
 import browser
 import fields
 import extra/data_table
-import extra/data_table/cells as grid_cells { Cell }
+import extra/data_table/cells as grid_cells { Block, Cell }
+import extra/data_table/clipboard_text
 import extra/data_table/grid
 import ../rules/bookings { Rooms }
+import ../rules/day_names { Misplaced, first_misplaced }
 import ../rules/figures { Count }
 import ./unkept { Unkept }
+import ./words { long_day }
 
 // The grid edits fields by name, so each length of stay has its own. They're optional so that a
 // cell can be cleared, or pasted from a blank one, which means no guests.
@@ -72,6 +75,20 @@ pub view LengthCell(lengths: Lengths, field: Str, busiest: Int) {
   </span>
 }
 
+// The first row that a paste at this block would put on another day than the one that it names.
+fn misplaced_row(pasted: Str, block: Block) -> Misplaced? {
+  if block.left > 0 { return none }
+
+  rows = clipboard_text.read(pasted)
+  labels = match rows {
+    // One value fills the block.
+    [[only]] => List.filled(block.bottom - block.top + 1, copy only)
+    else => rows.map(row => copy row[0])
+  }
+
+  first_misplaced(labels, block.top)
+}
+
 // What opened a cell. `key` is Enter or F2, and `pointer` is a tap or a double click.
 type Opener = typing | key | pointer
 
@@ -87,10 +104,20 @@ pub view DayGrid<T: fields.Fields + Owned + Copy + Equal>(
   // The open cell, once it has been typed in.
   var typed_in: Cell? = none
 
+  // This takes the place of the grid's own news, until something else happens.
+  var refusal: Text? = none
+
+  task end_refusal {
+    restart on cursor.news, cursor.editing is none, table.records
+
+    @refusal = none
+  }
+
   // The grid's own handlers run before any that it's given, so these listen on the way in.
   fn listen(box: HTMLElement) {
     box.on_keydown(event => hear_key(event.key), capture: true)
     box.on_mousedown(event => hear_press(event.target), capture: true)
+    box.on_paste(event => check_paste(event), capture: true)
   }
 
   fn hear_key(key: Str) {
@@ -103,6 +130,17 @@ pub view DayGrid<T: fields.Fields + Owned + Copy + Equal>(
     if target?.as<HTMLInputElement>() is not none { return }
     leave()
     @opener = :pointer
+  }
+
+  fn check_paste(event: ClipboardEvent) {
+    @refusal = none
+    if cursor.editing is not none { return }
+    pasted = event.clipboard_data?.get_data("text/plain") else return
+    Misplaced { named, lands_on } = misplaced_row(pasted, cursor.block else return) else return
+    event.stop_propagation()
+    event.prevent_default()
+    @refusal =
+      "Nothing was pasted, since {long_day(named)}'s row would land on {long_day(lands_on)}."
   }
 
   // A phone has no keys to start typing with, so there a tap is enough.
@@ -189,6 +227,7 @@ pub view DayGrid<T: fields.Fields + Owned + Copy + Equal>(
         />
       }
     </grid.Grid>
+    if @refusal is some(text) { <p class="grid-news refusal" role="alert">{text}</p> }
     <Unkept
       table={table}
       grid={label}

@@ -233,7 +233,7 @@ test "a row that names a day lands on that day or not at all, however the name i
         long,
         short.upper_ascii(),
         long.lower_ascii(),
-        "{short}, Apr 6",
+        "{short}, May 4",
         " {short}.",
         "{long} 4/6",
       ]
