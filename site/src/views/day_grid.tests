@@ -268,3 +268,19 @@ test "one misplaced row stops a whole paste, and rows that name no day land wher
   tab.paste(css("{grid.panel} [role=grid]"), "Tue")
   expect news(tab, grid.panel) == "Nothing was pasted, since Tuesday's row would land on Wednesday."
 }
+
+test "an arrow keeps an entry and moves on" {
+  tab = open_tab("/")
+  tab.click(booked_cell(2, 1))
+  press_keys(tab, "6 right 8 down 5 enter")
+  expect booked_column(tab, 1) == ["0", "0", "6", "0", "0", "0", "0"]
+  expect booked_column(tab, 2) == ["0", "0", "8", "5", "0", "0", "0"]
+  expect rate(tab) == "$250.50"
+}
+
+test "after a double click, the left arrow moves within the text" {
+  tab = open_tab("/")
+  tab.double_click(cell(2, 2))
+  press_keys(tab, "3 0 left 1 enter")
+  expect column_texts(tab, 2)[2] == "$310" and rate(tab) == "$243.02"
+}
