@@ -284,3 +284,60 @@ test "after a double click, the left arrow moves within the text" {
   press_keys(tab, "3 0 left 1 enter")
   expect column_texts(tab, 2)[2] == "$310" and rate(tab) == "$243.02"
 }
+
+type Opening = typing | double_click | enter | f2
+
+test "an arrow moves one cell, but left and right stay in the text of one that was opened" {
+  set_time_limit(120s)
+  (grid, opening) = (each(Grid.all), each(Opening.all))
+  tab = open_tab("/")
+  for (arrow, down, across) in [("up", -1, 0), ("down", 1, 0), ("left", 0, -1), ("right", 0, 1)] {
+    // The nine cells round Wednesday's fourth start empty.
+    tab.click(grid.cell(2, 3))
+    tab.paste(css("{grid.panel} [role=grid]"), "0\t0\t0\n".repeat(3))
+    match opening {
+      :typing => tab.click(grid.cell(3, 4))
+      :double_click => tab.double_click(grid.cell(3, 4))
+      :enter | :f2 => press_keys(tab, "down right {opening.name}")
+    }
+
+    press_keys(tab, "1 {arrow} 2 enter")
+    var expected = List.filled(9, 0)
+    if opening == :typing or across == 0 {
+      (expected[4], expected[4 + 3 * down + across]) = (1, 2)
+    } else {
+      expected[4] = if across < 0 { 21 } else { 12 }
+    }
+
+    expect List.filled_by(9, i => grid.text(tab, 2 + i / 3, 3 + i % 3))
+      == expected.map(it => "{it}")
+    expect sentences(tab).is_empty()
+  }
+}
+
+test "a refused entry stays open at an arrow, as it does at Enter or Tab" {
+  grid = each(Grid.all)
+  tab = open_tab("/")
+  tab.click(grid.cell(3, 4))
+  tab.press("x")
+  for key in ["up", "down", "left", "right", "enter", "tab", "shift+tab"] {
+    tab.press(key)
+    expect tab.count(css("{grid.panel} td input:focus")) == 1
+    expect news(tab, grid.panel).ends_with("Enter a whole number from 0 to 9,999.")
+  }
+
+  press_keys(tab, "backspace 9 right")
+  expect grid.text(tab, 3, 4) == "9" and sentences(tab).is_empty()
+}
+
+test "typing that an arrow has carried onto a cell that can't be edited is said not to be kept" {
+  (grid, total) = each((Grid.forecast, "Demand"), (Grid.booked, "Booked"))
+  tab = open_tab("/")
+  for (column, arrow, label) in [(grid.first, "left", "Day"), (grid.last, "right", total)] {
+    tab.click(grid.cell(3, column))
+    press_keys(tab, "5 {arrow}")
+    expect grid.text(tab, 3, column) == "5" and news(tab, grid.panel) == ""
+    tab.press("8")
+    expect news(tab, grid.panel) == "What you typed wasn't kept, since {label} can't be edited."
+  }
+}
