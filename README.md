@@ -19,7 +19,8 @@ It's written in Stet, whose pages are experimental. It has only been tried in Ch
 In either grid, what you type is kept in that cell, or you're told that it wasn't:
 
 - **Typing replaces a cell's figure** if you've selected the cell, tapped it or double-clicked it. Enter and F2 open it at the end of its figure.
-- **A refused entry** stays open at Enter or Tab, and Escape drops it. If you leave it in any other way, the old figure stands, and a sentence under that grid names the day and the column, and says what the cell takes. Each such cell has its own, until it changes or is typed in, or the page is reloaded. An open entry that another tab's change closes gets one too.
+- **An arrow keeps the entry and moves one cell.** In a cell that was opened by a tap, a double click, Enter or F2, left and right move within the text instead. If you type on Day or a total, the grid says that it can't be edited.
+- **A refused entry** stays open at Enter, Tab or an arrow, and Escape drops it. If you leave it in any other way, the old figure stands, and a sentence under that grid names the day and the column, and says what the cell takes. Each such cell has its own, until it changes or is typed in, or the page is reloaded. An open entry that another tab's change closes gets one too.
 - **A paste that would put a day's name in the Day column of another day changes nothing,** and the grid names the first such pair. A day's name is a first word in English, whole or its first three letters, in any capitals. Any other paste lands where it's put, and its rows aren't matched to days. So one with no names, or with "Tues" or "Lundi", has to be in the grid's order. Paste a week from Monday in two parts.
 
 Outside the grids, an amount may begin with a dollar sign, and the margin may end with a percent sign. The decimal mark is a point, or a comma if the browser's language has one, and otherwise commas may part the thousands. A figure that's refused leaves the one from before that typing, which ends at Enter or when the field is left. A sentence then says what the field takes, until it's next typed in or the page is reloaded. An empty offer means that there's none. Any other empty field is refused, except "Capacity every night" while the nights differ. The arrival date is the browser's own date field, which takes each part of a date as it's typed, and has no such sentence.

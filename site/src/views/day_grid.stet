@@ -115,15 +115,24 @@ pub view DayGrid<T: fields.Fields + Owned + Copy + Equal>(
 
   // The grid's own handlers run before any that it's given, so these listen on the way in.
   fn listen(box: HTMLElement) {
-    box.on_keydown(event => hear_key(event.key), capture: true)
+    box.on_keydown(event => hear_key(event), capture: true)
     box.on_mousedown(event => hear_press(event.target), capture: true)
     box.on_paste(event => check_paste(event), capture: true)
   }
 
-  fn hear_key(key: Str) {
-    if cursor.editing is none {
-      @opener = if key is "Enter" | "F2" { :key } else { :typing }
+  fn hear_key(event: KeyboardEvent) {
+    if cursor.editing is not none { return }
+    @opener = if event.key is "Enter" | "F2" { :key } else { :typing }
+
+    is_typing = event.key.char_count() == 1 and not event.ctrl_key and not event.meta_key
+    if is_typing and cursor.cell is some(at) and not can_edit(at) {
+      column = table.visible_columns[at.column]
+      @refusal = "What you typed wasn't kept, since {column.label} can't be edited."
     }
+  }
+
+  fn can_edit(at: Cell) -> Bool {
+    cursor.is_editable(table.records[at.line], table.visible_columns[at.column].field)
   }
 
   fn hear_press(target: EventTarget?) {
@@ -176,29 +185,38 @@ pub view DayGrid<T: fields.Fields + Owned + Copy + Equal>(
   // Returns false if the entry is refused, and then the cell stays open.
   fn keep() -> Bool {
     if cursor.editing is none { return true }
-    is_kept = cursor.keep()
-    if is_kept { end_entry() }
-    is_kept
+    if not cursor.keep() { return false }
+    end_entry()
+
+    // The cell would get the focus otherwise, and the grid doesn't hear keys there.
+    Window.focus(cursor.id)
+    true
   }
 
   fn leave() {
     if not keep() { cursor.cancel() }
   }
 
-  // Canceling gives the grid the focus, which it mustn't take back from another part of the page.
+  // Closing a cell gives the grid the focus, which it mustn't take back from elsewhere on the page.
   action leave_for_elsewhere() {
     overlap if running
 
-    if keep() { return }
     @is_inert = document.has_focus()
-    cursor.cancel()
+    leave()
     await next_draw()
     @is_inert = false
   }
 
   fn press_in_editor(event: KeyEvent) {
-    cursor.press_in_editor(event)
-    if cursor.editing is none { end_entry() }
+    is_move = event.key is "ArrowUp" | "ArrowDown"
+      or (event.key is "ArrowLeft" | "ArrowRight" and @opener == :typing)
+    if is_move {
+      event.prevent_default()
+      if keep() { _ = cursor.press(event) }
+    } else {
+      cursor.press_in_editor(event)
+      if cursor.editing is none { end_entry() }
+    }
   }
 
   <div class="day-grid" inert={@is_inert} on.mount={listen(element)}>
