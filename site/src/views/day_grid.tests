@@ -1,8 +1,8 @@
 // How both grids take what's typed. Each test starts from the city hotel, on March 1, 2027.
 import test_tabs { BrowserTab, css, open_tab, wait }
 import ./cells {
-  booked_cell, booked_column, cell, column_texts, enter, figures, open_phone, paste, paste_booked,
-  press_keys, rate, type_booked, type_in,
+  book, booked_cell, booked_column, cell, column_texts, enter, figures, open_phone, paste,
+  paste_booked, press_keys, rate, type_booked, type_in,
 }
 
 with test_tabs
@@ -340,4 +340,21 @@ test "typing that an arrow has carried onto a cell that can't be edited is said 
     tab.press("8")
     expect news(tab, grid.panel) == "What you typed wasn't kept, since {label} can't be edited."
   }
+}
+
+test "Tab stays in the forecast, and leaves the bookings alone" {
+  tab = open_tab("/")
+  book(tab, 2, 2, "20")
+  tab.click(cell(0, 3))
+  press_keys(tab, "1 5 tab tab tab 4 0 tab")
+  expect figures(tab)[0][2..] == ["15", "6", "9", "40", "8", "0", "2"]
+  expect booked_column(tab, 8) == ["0", "0", "20", "20", "0", "0", "0"]
+  expect rate(tab) == "$327.17"
+}
+
+test "Tab goes on from a day's last figure to the next day's first" {
+  tab = open_tab("/")
+  tab.click(cell(0, 9))
+  press_keys(tab, "3 tab 1 3 0 enter")
+  expect (figures(tab)[0][8], figures(tab)[1][0], rate(tab)) == ("3", "130", "$220.52")
 }
