@@ -358,3 +358,77 @@ test "Tab goes on from a day's last figure to the next day's first" {
   press_keys(tab, "3 tab 1 3 0 enter")
   expect (figures(tab)[0][8], figures(tab)[1][0], rate(tab)) == ("3", "130", "$220.52")
 }
+
+fn Grid.has_focus(self, tab: BrowserTab) -> Bool {
+  tab.count(css("{@panel} .day-grid:focus-within")) == 1
+}
+
+fn Grid.is_at(self, tab: BrowserTab, row: Int, column: Int) -> Bool {
+  current = tab.attribute(css("{@panel} [role=grid]"), "aria-activedescendant")
+  @has_focus(tab) and current == tab.attribute(@cell(row, column), "id")
+}
+
+test "Tab and Shift+Tab visit each cell that can be edited, and only then leave the grid" {
+  set_time_limit(120s)
+  (grid, key) = (each(Grid.all), each("tab", "shift+tab"))
+  width = grid.last - grid.first + 1
+  var cells = List.filled_by(7 * width, i => (i / width, grid.first + i % width))
+  if key == "shift+tab" { cells.reverse() }
+
+  tab = open_tab("/")
+  others = tab.texts(css("{grid.other().panel} .arrivals"))
+  tab.click(grid.cell(cells[0].0, cells[0].1))
+  for i, (row, column) in cells {
+    expect grid.is_at(tab, row, column)
+
+    // Some are typed in, among them the first and the last, and the rest are passed over.
+    is_typed = i % 4 == 0 or i == cells.size - 1
+    figure = if is_typed { "1" } else { grid.text(tab, row, column).replace("$", "") }
+    press_keys(tab, if is_typed { "1 {key}" } else { key })
+    expect grid.text(tab, row, column).replace("$", "") == figure
+  }
+
+  expect not grid.has_focus(tab)
+  expect tab.texts(css("{grid.other().panel} .arrivals")) == others and sentences(tab).is_empty()
+}
+
+test "Tab goes from Day or a total to the nearest cell that can be edited, or else leaves" {
+  grid = each(Grid.all)
+  tab = open_tab("/")
+  for (column, key, next) in [
+    (0, "tab", (3, grid.first)),
+    (0, "shift+tab", (2, grid.last)),
+    (grid.last + 1, "tab", (4, grid.first)),
+    (grid.last + 1, "shift+tab", (3, grid.last)),
+  ] {
+    tab.click(grid.cell(3, column))
+    tab.press(key)
+    expect grid.is_at(tab, next.0, next.1)
+  }
+
+  for (row, column, key) in [(0, 0, "shift+tab"), (6, grid.last + 1, "tab")] {
+    tab.click(grid.cell(row, column))
+    tab.press(key)
+    expect not grid.has_focus(tab)
+  }
+}
+
+test "Tab passes through a grid that's only been tabbed into, even if it was used before" {
+  (grid, before) = each((Grid.forecast, "Conference"), (Grid.booked, "Clear bookings"))
+  tab = open_tab("/")
+  for _ in 0..2 {
+    for key in ["tab", "shift+tab"] {
+      tab.press_in(before, "tab")
+      expect grid.has_focus(tab)
+      tab.press(key)
+      expect not grid.has_focus(tab)
+    }
+
+    tab.click(grid.cell(3, 3))
+  }
+
+  // Once it's typed in, it keeps the Tabs.
+  tab.press_in(before, "tab")
+  press_keys(tab, "5 tab tab")
+  expect grid.is_at(tab, 3, 5)
+}
