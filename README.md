@@ -20,6 +20,7 @@ In either grid, what you type is kept in that cell, or you're told that it wasn'
 
 - **Typing replaces a cell's figure** if you've selected the cell, tapped it or double-clicked it. Enter and F2 open it at the end of its figure.
 - **An arrow keeps the entry and moves one cell.** In a cell that was opened by a tap, a double click, Enter or F2, left and right move within the text instead. If you type on Day or a total, the grid says that it can't be edited.
+- **Tab goes to the next cell that can be edited,** then on to the next day, and leaves the grid only from the last. Shift+Tab goes back likewise. That's once you've clicked in the grid or pressed a key there, such as a digit or an arrow. If you've only tabbed into it, one more Tab leaves it.
 - **A refused entry** stays open at Enter, Tab or an arrow, and Escape drops it. If you leave it in any other way, the old figure stands, and a sentence under that grid names the day and the column, and says what the cell takes. Each such cell has its own, until it changes or is typed in, or the page is reloaded. An open entry that another tab's change closes gets one too.
 - **A paste that would put a day's name in the Day column of another day changes nothing,** and the grid names the first such pair. A day's name is a first word in English, whole or its first three letters, in any capitals. Any other paste lands where it's put, and its rows aren't matched to days. So one with no names, or with "Tues" or "Lundi", has to be in the grid's order. Paste a week from Monday in two parts.
 

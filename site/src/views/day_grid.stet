@@ -101,6 +101,9 @@ pub view DayGrid<T: fields.Fields + Owned + Copy + Equal>(
   var opener = Opener.pointer
   var is_inert = false
 
+  // Tab goes from cell to cell once the grid is clicked or typed in, and otherwise passes it by.
+  var is_in_use = false
+
   // The open cell, once it has been typed in.
   var typed_in: Cell? = none
 
@@ -118,9 +121,12 @@ pub view DayGrid<T: fields.Fields + Owned + Copy + Equal>(
     box.on_keydown(event => hear_key(event), capture: true)
     box.on_mousedown(event => hear_press(event.target), capture: true)
     box.on_paste(event => check_paste(event), capture: true)
+    document.on_keydown(_ => if not box.matches(":focus-within") { @is_in_use = false })
   }
 
   fn hear_key(event: KeyboardEvent) {
+    if event.key is "Tab" | "Shift" | "Control" | "Alt" | "Meta" { return }
+    @is_in_use = true
     if cursor.editing is not none { return }
     @opener = if event.key is "Enter" | "F2" { :key } else { :typing }
 
@@ -136,6 +142,7 @@ pub view DayGrid<T: fields.Fields + Owned + Copy + Equal>(
   }
 
   fn hear_press(target: EventTarget?) {
+    @is_in_use = true
     if target?.as<HTMLInputElement>() is not none { return }
     leave()
     @opener = :pointer
@@ -207,10 +214,41 @@ pub view DayGrid<T: fields.Fields + Owned + Copy + Equal>(
     @is_inert = false
   }
 
+  fn press_tab(event: KeyEvent) {
+    if not keep() {
+      event.prevent_default()
+    } else if @is_in_use and next_editable(is_back: event.shift) is some(next) {
+      event.prevent_default()
+      cursor.go_to(next)
+    } else {
+      @is_in_use = false
+    }
+  }
+
+  fn next_editable(is_back: Bool) -> Cell? {
+    at = try cursor.cell
+    width = table.visible_columns.size
+    all = List.filled_by(table.records.size * width, i => Cell {
+      line: i / width,
+      column: i % width,
+    })
+
+    place = at.line * width + at.column
+    if is_back {
+      all[..place].last_where(it => can_edit(it))
+    } else {
+      all[place + 1..].first_where(it => can_edit(it))
+    }
+  }
+
   fn press_in_editor(event: KeyEvent) {
     is_move = event.key is "ArrowUp" | "ArrowDown"
       or (event.key is "ArrowLeft" | "ArrowRight" and @opener == :typing)
-    if is_move {
+    if event.key == "Tab" {
+      // The grid would move the cursor too.
+      event.stop_propagation()
+      press_tab(event)
+    } else if is_move {
       event.prevent_default()
       if keep() { _ = cursor.press(event) }
     } else {
@@ -227,6 +265,7 @@ pub view DayGrid<T: fields.Fields + Owned + Copy + Equal>(
       cell={cell}
       class="pin-first"
       on.mouseup={edit_on_touch()}
+      on.keydown={if event.key == "Tab" { press_tab(event) }}
     >
       view editor(editing) {
         <input
