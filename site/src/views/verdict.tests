@@ -33,6 +33,14 @@ test "the paying rooms carry the free ones, and a reload changes nothing" {
   ]
 }
 
+test "the meal spend is said to be for paying rooms, while there are free ones" {
+  hint = `label:has([aria-label="Meal spend"]) small`
+  tab = giving("2")
+  expect text_of(tab, hint) == "Per paying room, per night"
+  tab.type("Free rooms", "0")
+  expect text_of(tab, hint) == "Per room, per night"
+}
+
 test "the nearby dates and the counteroffers keep the free rooms" {
   tab = giving("2")
   expect text_of(tab, "#dates .price strong")
