@@ -16,6 +16,12 @@ fn suggestion(tab: BrowserTab) -> Text { tab.texts(css("#counteroffers button"))
 
 fn week_from(month: Str, first: Int) -> List<Text> { List.filled_by(7, i => "{month} {first + i}") }
 
+test "the resort's nearby dates have their own rates" {
+  tab = open_tab("/")
+  tab.click("Resort")
+  expect rates(tab) == ["$257.75", "$8.00", "$8.00", "$8.00", "$50.67", "$241.02", "$276.64"]
+}
+
 test "the nearby dates begin three days before the group's, even in the week before" {
   tab = open_tab("/")
   expect dates(tab) == week_from("Apr", 3)
