@@ -1,5 +1,5 @@
 // What the forecast's grid and the bookings' have in common: a row for each day, with a column for
-// each length of stay.
+// each length of stay, and how they take keys, taps and pastes.
 import browser
 import fields
 import extra/data_table
@@ -9,6 +9,7 @@ import extra/data_table/grid
 import ../rules/bookings { Rooms }
 import ../rules/day_names { Misplaced, first_misplaced }
 import ../rules/figures { Count }
+import ./grid_entry
 import ./unkept { Unkept }
 import ./words { long_day }
 
@@ -89,23 +90,16 @@ fn misplaced_row(pasted: Str, block: Block) -> Misplaced? {
   first_misplaced(labels, block.top)
 }
 
-// What opened a cell. `key` is Enter or F2, and `pointer` is a tap or a double click.
-type Opener = typing | key | pointer
-
 pub view DayGrid<T: fields.Fields + Owned + Copy + Equal>(
   table: data_table.table<T>,
   cursor: grid.cursor<T>,
   label: Str,
   cell: view(T, Text),
 ) {
-  var opener = Opener.pointer
-  var is_inert = false
+  live entry = grid_entry.entry(table, cursor, label)
 
   // Tab goes from cell to cell once the grid is clicked or typed in, and otherwise passes it by.
   var is_in_use = false
-
-  // The open cell, once it has been typed in.
-  var typed_in: Cell? = none
 
   // This takes the place of the grid's own news, until something else happens.
   var refusal: Text? = none
@@ -121,6 +115,8 @@ pub view DayGrid<T: fields.Fields + Owned + Copy + Equal>(
     box.on_keydown(event => hear_key(event), capture: true)
     box.on_mousedown(event => hear_press(event.target), capture: true)
     box.on_paste(event => check_paste(event), capture: true)
+
+    // Whoever tabs in from elsewhere may only be passing through.
     document.on_keydown(_ => if not box.matches(":focus-within") { @is_in_use = false })
   }
 
@@ -128,7 +124,7 @@ pub view DayGrid<T: fields.Fields + Owned + Copy + Equal>(
     if event.key is "Tab" | "Shift" | "Control" | "Alt" | "Meta" { return }
     @is_in_use = true
     if cursor.editing is not none { return }
-    @opener = if event.key is "Enter" | "F2" { :key } else { :typing }
+    @entry.prepare_for(if event.key is "Enter" | "F2" { :key } else { :typing })
 
     is_typing = event.key.char_count() == 1 and not event.ctrl_key and not event.meta_key
     if is_typing and cursor.cell is some(at) and not can_edit(at) {
@@ -144,8 +140,8 @@ pub view DayGrid<T: fields.Fields + Owned + Copy + Equal>(
   fn hear_press(target: EventTarget?) {
     @is_in_use = true
     if target?.as<HTMLInputElement>() is not none { return }
-    leave()
-    @opener = :pointer
+    @entry.leave()
+    @entry.prepare_for(:pointer)
   }
 
   fn check_paste(event: ClipboardEvent) {
@@ -166,56 +162,10 @@ pub view DayGrid<T: fields.Fields + Owned + Copy + Equal>(
     if Window.matches_media("(pointer: coarse)") and cursor.editing is none { _ = cursor.begin() }
   }
 
-  fn start_entry(input: HTMLInputElement) {
-    @typed_in = none
-    match @opener {
-      :typing => note_typing()
-      :pointer => {
-        await next_draw()
-        input.select()
-      }
-      :key => {}
-    }
-  }
-
-  fn note_typing() {
-    @typed_in = cursor.cell
-    if @typed_in is some(at) { unkept.add(table, label, at) }
-  }
-
-  // The entry was kept or escaped, so there's nothing to say about it.
-  fn end_entry() {
-    if @typed_in is some(at) { unkept.remove(label, at) }
-    @typed_in = none
-  }
-
-  // Returns false if the entry is refused, and then the cell stays open.
-  fn keep() -> Bool {
-    if cursor.editing is none { return true }
-    if not cursor.keep() { return false }
-    end_entry()
-
-    // The cell would get the focus otherwise, and the grid doesn't hear keys there.
-    Window.focus(cursor.id)
-    true
-  }
-
-  fn leave() {
-    if not keep() { cursor.cancel() }
-  }
-
-  // Closing a cell gives the grid the focus, which it mustn't take back from elsewhere on the page.
-  action leave_for_elsewhere() {
-    overlap if running
-
-    @is_inert = document.has_focus()
-    leave()
-    await next_draw()
-    @is_inert = false
-  }
-
   fn press_tab(event: KeyEvent) {
-    if not keep() {
+    // From an open cell, the grid would hear it too, and move the cursor again.
+    event.stop_propagation()
+    if not @entry.keep() {
       event.prevent_default()
     } else if @is_in_use and next_editable(is_back: event.shift) is some(next) {
       event.prevent_default()
@@ -241,23 +191,7 @@ pub view DayGrid<T: fields.Fields + Owned + Copy + Equal>(
     }
   }
 
-  fn press_in_editor(event: KeyEvent) {
-    is_move = event.key is "ArrowUp" | "ArrowDown"
-      or (event.key is "ArrowLeft" | "ArrowRight" and @opener == :typing)
-    if event.key == "Tab" {
-      // The grid would move the cursor too.
-      event.stop_propagation()
-      press_tab(event)
-    } else if is_move {
-      event.prevent_default()
-      if keep() { _ = cursor.press(event) }
-    } else {
-      cursor.press_in_editor(event)
-      if cursor.editing is none { end_entry() }
-    }
-  }
-
-  <div class="day-grid" inert={@is_inert} on.mount={listen(element)}>
+  <div class="day-grid" inert={@entry.is_losing_focus} on.mount={listen(element)}>
     <grid.Grid
       table={table}
       cursor={cursor}
@@ -274,21 +208,14 @@ pub view DayGrid<T: fields.Fields + Owned + Copy + Equal>(
           aria-invalid={editing.problem is not none}
           autocomplete="off"
           value={editing.text}
-          on.mount={await start_entry(element)}
-          on.input={
-            cursor.set_text(value)
-            note_typing()
-          }
-          on.keydown={press_in_editor(event)}
-          on.blur={leave_for_elsewhere()}
+          on.mount={await @entry.start(element)}
+          on.input={@entry.take_text(value)}
+          on.keydown={if event.key == "Tab" { press_tab(event) } else { @entry.press(event) }}
+          on.blur={@entry.lose_focus()}
         />
       }
     </grid.Grid>
     if @refusal is some(text) { <p class="grid-news refusal" role="alert">{text}</p> }
-    <Unkept
-      table={table}
-      grid={label}
-      typing_in={if cursor.editing is none { none } else { @typed_in }}
-    />
+    <Unkept table={table} grid={label} typing_in={@entry.typing_in}/>
   </div>
 }
