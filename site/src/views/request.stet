@@ -53,7 +53,13 @@ pub view Request(edit enquiry: Enquiry) {
       <Field
         label="Meal spend"
         caption="Spend"
-        hint={if @enquiry.group.free_rooms > 0 { "Per paying room, per night" } else { "Per room, per night" }}
+        hint={
+          if @enquiry.group.free_rooms > 0 {
+            "Per paying room, per night"
+          } else {
+            "Per room, per night"
+          }
+        }
         kind={field.amount}
         figure={@enquiry.group.meals}
         on.enter={@enquiry.group.meals = value}
