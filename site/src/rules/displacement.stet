@@ -46,7 +46,7 @@ pub fn Outlook.new(stays: [Stay], rooms: [Rooms]) -> Outlook {
 
 // Guests who arrive outside the calendar would want these nights too, so a room that's empty on one
 // may not really be free.
-fn Outlook.is_at_end(self, night: Int) -> Bool {
+pub fn Outlook.is_at_end(self, night: Int) -> Bool {
   night < max_nights - 1 or night >= @rooms.size - (max_nights - 1)
 }
 

@@ -35,6 +35,8 @@ spec fn Group.rooms_on(self, night: Int) -> Int {
 pub type Market { pub readonly week: Week, pub readonly outlook: Outlook }
   claim @week.has_rooms(@outlook.rooms) and @week.has_stays(@outlook.stays)
   claim not @week.is_overbooked()
+  // The rule for the calendar's ends narrows the choice of guests on no other night.
+  claim every night: Int { @outlook.is_at_end(night) == (night < 6 or night >= 35) }
 
 // There's nothing to plan or quote for a week that's overbooked.
 pub fn market_for(hotel: Week) -> Market? {
