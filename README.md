@@ -98,17 +98,18 @@ That the search always passes is only tested. If it ever failed, the page would 
 The proofs cover the calculations, and not the page around them. These are only tested:
 
 - That the fields, grids and buttons pass the calculations what you entered, along with today's date. That includes how a figure is read or refused, and that the examples and "Clear" buttons go through the step that asks first.
+- That what's typed in a grid is kept in its cell or said not to be, where the arrows and Tab go, and that a pasted row isn't put on another day than it names. Page tests press the keys in both grids. Their phone is Chromium's emulation of one.
 - All that the page shows: the charts, the sentences, the question, which counteroffers appear and how they're worded. Page tests read these back, and compare them with answers that were worked out by hand.
 - Saving and Undo.
-- That of the plans which earn the same, the search picks one that disturbs the fewest stays. On small hotels, the whole answer is compared with trying every choice of guests, with bookings and free rooms, and without.
+- That of the plans which earn the same, the search picks one that disturbs the fewest stays. On small hotels, the whole answer is compared with trying every choice of guests, with bookings and free rooms, and without. That comparison takes the rooms at the ends from the page's own plan without the group.
 - That where week-long stays sell the hotel out, at one rate every night, a group is quoted at least that rate.
 - How the sum's lines divide the displaced profit, and the numbers of stays that are lost and gained.
 - That the calendar is five weeks with yours in the middle, which dates its nights have, and which nearby dates are marked as in another week.
-- That with nothing booked, every answer is as it was before there were bookings. The same goes for every answer and sentence with no free rooms.
+- That bookings and free rooms change no answer or sentence while there are none, and that the rule for the ends leaves the city's and the resort's rates as they were.
 
 ## The code
 
 - site/src/rules/ has no vars or views. Read bookings, week, optimum, displacement, quotes and alternatives, in that order. model.tests is a slow, plain version of the answer.
-- site/src/views/ has a file for each part of the page, and site/src/app.stet puts them together.
+- site/src/views/ has a file for each part of the page, and site/src/app.stet puts them together. Both grids are a day_grid, whose open cell is in grid_entry.
 
-The page uses Stet's look, icons, tooltips, dialog, list_keys, extra/undo, and extra/data_table with its grid. Stet has no part for charts, so those are drawn here. It leaves out widgets/tabs, so that the forecast and the answer stay on one page, and widgets/toasts, since Undo is always in sight and a refusal has to stay by its field.
+The page uses Stet's look, icons, tooltips, dialog, list_keys, extra/undo, and extra/data_table with its grid. The grid's open cell is the page's own field, in place of its `Editor`, so as to select the figure and to know whether an entry was kept. Stet has no part for charts, so those are drawn here. It leaves out widgets/tabs, so that the forecast and the answer stay on one page, and widgets/toasts, since Undo is always in sight and a refusal has to stay by its field.
