@@ -102,7 +102,7 @@ The proofs cover the calculations, and not the page around them. These are only 
 - All that the page shows: the charts, the sentences, the question, which counteroffers appear and how they're worded. Page tests read these back, and compare them with answers that were worked out by hand.
 - Saving and Undo.
 - That of the plans which earn the same, the search picks one that disturbs the fewest stays. On small hotels, the whole answer is compared with trying every choice of guests, with bookings and free rooms, and without. That comparison takes the rooms at the ends from the page's own plan without the group.
-- That where week-long stays sell the hotel out, at one rate every night, a group is quoted at least that rate.
+- That where week-long stays sell the hotel out, at one rate every night, a group with no meals is quoted at least that rate. The test has no cleaning costs.
 - How the sum's lines divide the displaced profit, and the numbers of stays that are lost and gained.
 - That the calendar is five weeks with yours in the middle, which dates its nights have, and which nearby dates are marked as in another week.
 - That bookings and free rooms change no answer or sentence while there are none, and that the rule for the ends leaves the city's and the resort's rates as they were.
