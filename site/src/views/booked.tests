@@ -1,28 +1,26 @@
 // The figures here are the ticket's. Each test starts from the city hotel, on March 1, 2027.
 import test_tabs { BrowserTab, css, open_blank_tab, open_tab, wait }
 import ./cells {
-  book, book_tuesday_and_wednesday, booked_cell, booked_column, column_texts, enter, figures, paste,
-  paste_booked, rate, type_booked,
+  arrivals, book_tuesday_and_wednesday, cell, column_texts, enter, figures, paste, type_in,
 }
+import ./helpers { rate }
 
 with test_tabs
 
-fn cells_of(tab: BrowserTab) -> List<Text> { tab.texts(css("#booked .arrivals")) }
-
-fn is_empty(tab: BrowserTab) -> Bool { cells_of(tab) == List.filled(49, "0") }
+fn is_empty(tab: BrowserTab) -> Bool { arrivals(tab, :booked) == List.filled(49, "0") }
 
 test "booked guests stay, so the group displaces dearer ones, and a reload changes nothing" {
   set_time_limit(120s)
   tab = open_tab("/")
   expect is_empty(tab)
   for (weekday, nights, rooms) in [(2, 1, "6"), (2, 2, "8"), (2, 3, "7"), (3, 1, "4")] {
-    book(tab, weekday, nights, rooms)
+    enter(tab, :booked, weekday, nights, rooms)
   }
 
   for _ in 0..2 {
-    expect booked_column(tab, 8) == ["0", "0", "21", "19", "7", "0", "0"]
-    expect booked_column(tab, 9) == ["120", "120", "99", "101", "113", "120", "120"]
-    expect column_texts(tab, 10) == ["67", "110", "117", "114", "83", "88", "104"]
+    expect column_texts(tab, :booked, 8) == ["0", "0", "21", "19", "7", "0", "0"]
+    expect column_texts(tab, :booked, 9) == ["120", "120", "99", "101", "113", "120", "120"]
+    expect column_texts(tab, :forecast, 10) == ["67", "110", "117", "114", "83", "88", "104"]
     expect rate(tab) == "$253.30"
     expect tab.texts(css("#offer")) == ["Not worth it at $149. You'd be $6,258 worse off."]
     expect tab.texts(css("#changes tbody td")).chunks(4).map(it => it.join(" | ")) == [
@@ -40,7 +38,7 @@ test "booked guests stay, so the group displaces dearer ones, and a reload chang
 
 test "a group that's larger than the rooms left gets no rate, and is told how many there are" {
   tab = open_tab("/")
-  paste_booked(tab, 0, 2, "\t9\t12\t8\n\t33\t20\t\n8\t7\t\t\n")
+  paste(tab, :booked, 0, 2, "\t9\t12\t8\n\t33\t20\t\n8\t7\t\t\n")
   expect rate(tab) == "No room"
   expect tab.texts(css("#summary")) == [
     "The group wants 30 rooms, but the hotel has 23 left to sell on Tue, Apr 6. 97 of its 120 are booked.",
@@ -57,12 +55,12 @@ test "a group that's larger than the rooms left gets no rate, and is told how ma
 
 test "the refusal names the first night that's short, and its bookings only if it has any" {
   tab = open_tab("/")
-  book(tab, 3, 1, "120")
-  enter(tab, 2, 1, "29")
+  enter(tab, :booked, 3, 1, "120")
+  enter(tab, :forecast, 2, 1, "29")
   expect tab.texts(css("#summary"))
     == ["The group wants 30 rooms, but the hotel has 29 to sell on Tue, Apr 6."]
 
-  book(tab, 2, 1, "1")
+  enter(tab, :booked, 2, 1, "1")
   expect tab.texts(css("#summary")) == [
     "The group wants 30 rooms, but the hotel has 28 left to sell on Tue, Apr 6. 1 of its 29 is booked.",
   ]
@@ -72,24 +70,24 @@ test "where more are booked than forecast, they're the demand, and the forecast 
   tab = open_tab("/")
   tab.type("Arriving", "2027-04-08")
   forecast = figures(tab)
-  book(tab, 4, 2, "40")
+  enter(tab, :booked, 4, 2, "40")
   expect figures(tab) == forecast and forecast[4][3] == "6"
-  expect column_texts(tab, 10)[4..6] == ["117", "122"]
+  expect column_texts(tab, :forecast, 10)[4..6] == ["117", "122"]
   expect tab.texts(css("#forecast .over")) == ["122"]
   expect rate(tab) == "$198.89"
 
-  book(tab, 4, 2, "")
-  expect column_texts(tab, 10)[4..6] == ["83", "88"]
+  enter(tab, :booked, 4, 2, "")
+  expect column_texts(tab, :forecast, 10)[4..6] == ["83", "88"]
   expect rate(tab) == "$8.00"
 }
 
 test "a change to the forecast, the capacity or a rate leaves the bookings" {
   tab = open_tab("/")
   book_tuesday_and_wednesday(tab)
-  booked = cells_of(tab)
-  paste(tab, 2, 1, "125\t200\t\t\t\t\t\t\t\n")
+  booked = arrivals(tab, :booked)
+  paste(tab, :forecast, 2, 1, "125\t200\t\t\t\t\t\t\t\n")
   expect figures(tab)[2] == ["125", "$200", "0", "0", "0", "0", "0", "0", "0"]
-  expect cells_of(tab) == booked and booked_column(tab, 9)[2] == "104"
+  expect arrivals(tab, :booked) == booked and column_texts(tab, :booked, 9)[2] == "104"
 }
 
 // This is what the page saved before it had bookings.
@@ -111,8 +109,8 @@ test "a week that was saved before there were bookings opens with none" {
   expect tab.count(css(".alert")) == 0
   expect is_empty(tab) and rate(tab) == "$118.14"
 
-  paste_booked(tab, 2, 1, "6\t8\t7\n4\t\t\n")
-  expect cells_of(tab)[14..28].join(" ") == "6 8 7 0 0 0 0 4 0 0 0 0 0 0"
+  paste(tab, :booked, 2, 1, "6\t8\t7\n4\t\t\n")
+  expect arrivals(tab, :booked)[14..28].join(" ") == "6 8 7 0 0 0 0 4 0 0 0 0 0 0"
   tab.click("Undo")
   expect is_empty(tab) and rate(tab) == "$118.14" and tab.is_disabled("Undo")
 }
@@ -120,30 +118,30 @@ test "a week that was saved before there were bookings opens with none" {
 test "a booked cell refuses what isn't a count of rooms, and keeps its figure" {
   tab = open_tab("/")
   book_tuesday_and_wednesday(tab)
-  book(tab, 2, 1, each("-1", "2.5", "10,000"))
+  enter(tab, :booked, 2, 1, each("-1", "2.5", "10,000"))
   expect tab.has_text(css("#booked"), "Enter a whole number from 0 to 9,999.")
   tab.press("escape")
-  expect booked_column(tab, 1)[2] == "6" and rate(tab) == "$253.30"
+  expect column_texts(tab, :booked, 1)[2] == "6" and rate(tab) == "$253.30"
 }
 
 test "correcting a booked cell doesn't bring back bookings that have since been undone" {
   tab = open_tab("/")
   book_tuesday_and_wednesday(tab)
-  type_booked(tab, 2, 1, "5o")
+  type_in(tab, :booked, 2, 1, "5o")
   tab.click("Undo")
-  book(tab, 2, 1, "5")
-  expect cells_of(tab)[14..17] == ["5", "0", "0"]
+  enter(tab, :booked, 2, 1, "5")
+  expect arrivals(tab, :booked)[14..17] == ["5", "0", "0"]
 }
 
 test "two tabs keep each other's bookings and forecast" {
   (first, second) = (open_tab("/"), open_tab("/"))
-  type_booked(first, 2, 1, "5o")
-  book(second, 2, 2, "8")
+  type_in(first, :booked, 2, 1, "5o")
+  enter(second, :booked, 2, 2, "8")
   wait(1s)
-  enter(first, 2, 2, "300")
-  book(first, 2, 1, "5")
+  enter(first, :forecast, 2, 2, "300")
+  enter(first, :booked, 2, 1, "5")
   wait(1s)
-  expect cells_of(second)[14..16] == ["5", "8"] and figures(second)[2][1] == "$300"
+  expect arrivals(second, :booked)[14..16] == ["5", "8"] and figures(second)[2][1] == "$300"
 }
 
 fn overbooked(tab: BrowserTab) -> List<Text> { tab.texts(css("#overbooked li")) }
@@ -155,18 +153,18 @@ test "bookings beyond the capacity are kept, and each such night is named in pla
   tab = open_tab("/")
   expect parts_of_an_answer.all(part => tab.count(css(part)) > 0)
   nights: List<Text> = ["Sun, Apr 4: by 1 room", "Mon, Apr 5: by 1 room", "Sat, Apr 10: by 1 room"]
-  book(tab, 6, 3, "121")
+  enter(tab, :booked, 6, 3, "121")
   for _ in 0..2 {
     expect tab.texts(css(".dock strong, #lowest-rate")) == ["Overbooked", "Overbooked"]
     expect overbooked(tab) == nights
     expect tab.has_text(css("#summary"), "Raise the capacity or correct the bookings.")
     expect tab.texts(css("#booked .over")) == ["-1", "-1", "-1"]
-    expect booked_column(tab, 3)[6] == "121"
+    expect column_texts(tab, :booked, 3)[6] == "121"
     expect parts_of_an_answer.all(part => tab.count(css(part)) == 0)
     tab.reload()
   }
 
-  book(tab, 6, 3, "120")
+  enter(tab, :booked, 6, 3, "120")
   expect rate(tab) == "$8.00" and tab.has_text(css("#summary"), "displaces nobody")
   expect tab.count(css("#booked .over")) == 0
   expect tab.texts(css("#dates strong")).map(it => it == "No room")
@@ -181,18 +179,18 @@ test "bookings beyond the capacity are kept, and each such night is named in pla
 
 test "the largest bookings are counted exactly" {
   tab = open_tab("/")
-  paste_booked(tab, 0, 1, "{"9999\t".repeat(6)}9999\n".repeat(7))
+  paste(tab, :booked, 0, 1, "{"9999\t".repeat(6)}9999\n".repeat(7))
 
   // Each night has guests from 7 + 6 + … + 1 cells.
-  expect booked_column(tab, 9) == List.filled(7, "-279,852")
+  expect column_texts(tab, :booked, 9) == List.filled(7, "-279,852")
   expect overbooked(tab).size == 7 and overbooked(tab)[6] == "Sat, Apr 10: by 279,852 rooms"
 }
 
 test "the largest figures still give an exact answer, with nearly half of the hotel booked" {
   set_time_limit(120s)
   tab = open_tab("/")
-  paste(tab, 0, 1, "9999\t50000{"\t9999".repeat(7)}\n".repeat(7))
-  paste_booked(tab, 0, 1, "{"178\t".repeat(6)}178\n".repeat(7))
+  paste(tab, :forecast, 0, 1, "9999\t50000{"\t9999".repeat(7)}\n".repeat(7))
+  paste(tab, :booked, 0, 1, "{"178\t".repeat(6)}178\n".repeat(7))
   tab.type("Cleaning checkout extra", "0")
   tab.type("Nights", "7")
 
@@ -208,9 +206,9 @@ test "on a phone, a tap edits a booked cell, and the page fits when it's overboo
   tab.add_touch_screen()
   tab.resize(320, 800)
   tab.visit("/")
-  tab.tap(booked_cell(2, 1))
+  tab.tap(cell(:booked, 2, 1))
   tab.type(css("#booked td input"), "125")
-  tab.tap(booked_cell(1, 1))
+  tab.tap(cell(:booked, 1, 1))
   expect overbooked(tab) == ["Tue, Apr 6: by 5 rooms"]
   expect ["html", ".verdict", "#booked"].all(it => not tab.overflows_horizontally(css(it)))
 }
@@ -222,14 +220,14 @@ test "the bookings stay still under the pointer when a press enters a figure" {
   tab = open_tab("/")
   tab.resize(width, height)
   for figure in ["60", "100", "0", "121", "0"] {
-    type_booked(tab, 2, 1, figure)
+    type_in(tab, :booked, 2, 1, figure)
     tab.hover(css("#booked-title"))
     top = tab.bounding_box(css("#booked-title")).y
     tab.pointer_down()
     wait(100ms)
     expect (tab.bounding_box(css("#booked-title")).y - top).abs() < 1.0
     tab.pointer_up()
-    expect booked_column(tab, 1)[2] == figure
+    expect column_texts(tab, :booked, 1)[2] == figure
   }
 }
 
@@ -239,7 +237,7 @@ test "the forecast stays still when a press enters a capacity that overbooks it,
   (width, height) = each((1280, 800), (1920, 1200), (800, 1000))
   tab = open_tab("/")
   tab.resize(width, height)
-  book(tab, 2, 1, "100")
+  enter(tab, :booked, 2, 1, "100")
   for (capacity, is_overbooked) in [("99", true), ("130", false)] {
     // This leaves the forecast as low in the window as it can be used.
     tab.hover(css("h1"))

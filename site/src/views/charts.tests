@@ -1,12 +1,13 @@
 import test_tabs { BrowserTab, css, open_tab }
-import ./cells { book, enter, paste, rate }
+import ./cells { enter, paste }
+import ./helpers { rate }
 
 with test_tabs
 
 // The group takes the whole of a hotel where this many guests come each day, to stay for a week.
 fn week_long_stays(rooms: Int, each_day: Int, group_nights: Int) -> BrowserTab {
   tab = open_tab("/")
-  paste(tab, 0, 1, "{rooms}\t100\t0\t0\t0\t0\t0\t0\t{each_day}\n".repeat(7))
+  paste(tab, :forecast, 0, 1, "{rooms}\t100\t0\t0\t0\t0\t0\t0\t{each_day}\n".repeat(7))
   tab.type("Nights", "{group_nights}")
   tab.type("Rooms", "{rooms}")
   tab
@@ -101,7 +102,7 @@ test "Tab stops once at each chart, and the arrows show each tip that the pointe
 test "a ribbon that runs on past the week is drawn just up to the chart's edge" {
   tab = open_tab("/")
   tab.click("Clear demand")
-  paste(tab, 6, 4, "10")
+  paste(tab, :forecast, 6, 4, "10")
 
   // The week spans 1400 to 2100, and each Saturday's guests stay for Sunday too.
   expect [1, 2].map(i => tab.attribute(css("#without .ribbon:nth-of-type({i})"), "d") else "")
@@ -118,18 +119,18 @@ test "booked stays are kept and drawn as booked, though they're cheaper or even 
   tab.click("Clear demand")
   tab.type("Capacity every night", "10")
   tab.press("enter")
-  enter(tab, 1, 5, "10")
+  enter(tab, :forecast, 1, 5, "10")
   tab.type("Rooms", "2")
   tab.type("Nights", "1")
   expect rate(tab) == "$582.00" and tab.is_visible("Mon, Apr 5: $582.00")
 
-  book(tab, 2, 1, "8")
+  enter(tab, :booked, 2, 1, "8")
   expect rate(tab) == "$582.00"
   expect tab.texts(css("#changes tbody td"))
     == ["Mon, Apr 5", "Mon Tue Wed", "2 lost", "−$1,134.00"]
   expect tab.texts(css("#dates button:nth-child(3) .price > *")) == ["$15.00", "nobody lost"]
 
-  enter(tab, 2, 2, "20")
+  enter(tab, :forecast, 2, 2, "20")
   expect rate(tab) == "$363.00"
   expect tab.texts(css(".key li:has(.booked)")) == ["Already booked"]
   for chart in ["#without", "#with"] {

@@ -46,7 +46,7 @@ test "a Saturday group hears about Sunday, and moves there with its week in one 
   tab.click("Accept $100 if they arrive Sun, Apr 11")
   expect tab.texts(css("#lowest-rate")) == ["$8.00"]
   expect figures(tab) == resort
-  expect column_texts(tab, 0).map(day => copy day[5..]) == week_from("Apr", 11)
+  expect column_texts(tab, :forecast, 0).map(day => copy day[5..]) == week_from("Apr", 11)
   expect dates(tab) == week_from("Apr", 8)
 
   tab.click("Undo")

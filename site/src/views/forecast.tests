@@ -1,15 +1,15 @@
 import random
 import test_tabs { BrowserTab, css, open_blank_tab, open_tab, wait }
 import extra/data_table/clipboard_text
-import ./cells { cell, column_texts, enter, figures, paste, type_in }
+import ./cells { arrivals, cell, column_texts, enter, figures, paste, type_in }
 
 with test_tabs
 
 test "the grid shows the week, and each night's demand" {
   tab = open_tab("/")
-  expect column_texts(tab, 2) == ["$129", "$189", "$239", "$219", "$169", "$149", "$179"]
-  expect column_texts(tab, 5) == ["9", "33", "7", "3", "10", "6", "2"]
-  expect column_texts(tab, 10) == ["67", "110", "117", "114", "83", "88", "104"]
+  expect column_texts(tab, :forecast, 2) == ["$129", "$189", "$239", "$219", "$169", "$149", "$179"]
+  expect column_texts(tab, :forecast, 5) == ["9", "33", "7", "3", "10", "6", "2"]
+  expect column_texts(tab, :forecast, 10) == ["67", "110", "117", "114", "83", "88", "104"]
 }
 
 test "a change to a night's capacity or rate changes the answer" {
@@ -19,56 +19,56 @@ test "a change to a night's capacity or rate changes the answer" {
 
   // Two one-night stays of 203 are lost, and each room costs 36 and brings in 21 from meals.
   expect tab.texts(css("#lowest-rate")) == ["$96.20"]
-  enter(tab, 2, 2, "249.50")
+  enter(tab, :forecast, 2, 2, "249.50")
   expect tab.texts(css("#lowest-rate")) == ["$100.40"]
-  enter(tab, 2, 1, "122")
+  enter(tab, :forecast, 2, 1, "122")
   expect tab.texts(css("#lowest-rate")) == ["$15.00"]
-  enter(tab, 2, 1, "116")
+  enter(tab, :forecast, 2, 1, "116")
   expect tab.texts(css("#forecast .over")) == ["117"]
 }
 
 test "a block from a spreadsheet is pasted in, and its blank cells mean no guests" {
   tab = open_tab("/")
-  paste(tab, 0, 3, "1\t2\t3\t4\t5\t6\t7\n\t\t\t\t\t\t20\n")
-  expect tab.texts(css("#forecast .arrivals"))[..14].join(" ") == "1 2 3 4 5 6 7 0 0 0 0 0 0 20"
+  paste(tab, :forecast, 0, 3, "1\t2\t3\t4\t5\t6\t7\n\t\t\t\t\t\t20\n")
+  expect arrivals(tab, :forecast)[..14].join(" ") == "1 2 3 4 5 6 7 0 0 0 0 0 0 20"
 
   // Sunday has its own 28, last Monday's 20, and 18 from Thursday, Friday and Saturday.
-  expect column_texts(tab, 10)[0] == "66"
+  expect column_texts(tab, :forecast, 10)[0] == "66"
 }
 
 test "Delete clears a cell's guests" {
   tab = open_tab("/")
-  tab.click(cell(2, 3))
+  tab.click(cell(:forecast, 2, 3))
   tab.press("delete")
-  expect column_texts(tab, 10)[2] == "111"
+  expect column_texts(tab, :forecast, 10)[2] == "111"
 }
 
 test "a figure that makes no sense is refused, with a reason" {
   tab = open_tab("/")
-  enter(tab, 2, 3, "-4")
+  enter(tab, :forecast, 2, 3, "-4")
   expect tab.has_text(css("#forecast"), "Enter a whole number from 0 to 9,999.")
   tab.press("escape")
-  expect column_texts(tab, 3)[2] == "6"
+  expect column_texts(tab, :forecast, 3)[2] == "6"
   expect tab.texts(css("#lowest-rate")) == ["$211.07"]
 }
 
 test "typing goes into the cell that was clicked, when the grid is half off the screen" {
   tab = open_tab("/")
   tab.resize(1360, 900)
-  tab.click(cell(2, 3))
+  tab.click(cell(:forecast, 2, 3))
   tab.press("5")
   tab.press("enter")
-  expect column_texts(tab, 3) == ["12", "10", "5", "4", "8", "12", "34"]
+  expect column_texts(tab, :forecast, 3) == ["12", "10", "5", "4", "8", "12", "34"]
 }
 
 test "one field sets every night's capacity" {
   tab = open_tab("/")
-  enter(tab, 2, 1, "100")
+  enter(tab, :forecast, 2, 1, "100")
   expect tab.value("Capacity every night") == ""
 
   tab.type("Capacity every night", "147")
   tab.press("enter")
-  expect column_texts(tab, 1).all(it => it == "147")
+  expect column_texts(tab, :forecast, 1).all(it => it == "147")
   expect tab.texts(css("#lowest-rate")) == ["$8.00"]
 
   tab.type("Capacity every night", "0")
@@ -81,15 +81,15 @@ test "clearing the demand leaves the rates, and an empty hotel" {
   tab.click("Clear demand")
   expect tab.texts(css("#without .counts b")) == ["0", "0", "0", "0", "0", "0", "0"]
   expect tab.texts(css("#with .counts b")) == ["0", "0", "30", "30", "0", "0", "0"]
-  expect column_texts(tab, 2)[0] == "$129"
+  expect column_texts(tab, :forecast, 2)[0] == "$129"
 }
 
 test "guests who were being turned away are shown taking a freed night" {
   tab = open_tab("/")
   tab.type("Arriving", "2027-02-09")
   tab.click("Clear demand")
-  enter(tab, 1, 3, "10")
-  enter(tab, 1, 5, "120")
+  enter(tab, :forecast, 1, 3, "10")
+  enter(tab, :forecast, 1, 5, "120")
 
   // Thirty stays of 567 go, and ten one-night stays of 153 take some of their Mondays.
   expect tab.texts(css("#changes tbody td")).chunks(4).map(it => it.join(" | ")) == [
@@ -108,7 +108,7 @@ test "an example replaces the week, and leaves the group as it was" {
   tab.type("Rooms", "12")
   tab.click("Resort")
   expect tab.texts(css("#forecast [aria-pressed=true]")) == ["Resort"]
-  expect column_texts(tab, 2)[6] == "$329"
+  expect column_texts(tab, :forecast, 2)[6] == "$329"
   expect tab.has_text(css("#summary"), "Holding 12 rooms for Tue–Wed displaces nobody.")
 }
 
@@ -120,16 +120,16 @@ test "on a phone, the page fits and a tap edits a cell" {
   expect not tab.overflows_horizontally(css("html"))
   expect not tab.overflows_horizontally(css("#forecast"))
 
-  tab.tap(cell(2, 1))
+  tab.tap(cell(:forecast, 2, 1))
   tab.type(css("#forecast td input"), "125")
-  tab.tap(cell(1, 1))
-  expect column_texts(tab, 1)[2] == "125"
+  tab.tap(cell(:forecast, 1, 1))
+  expect column_texts(tab, :forecast, 1)[2] == "125"
   expect tab.value(css("#forecast td input")) == "120"
 }
 
 test "a week that's sold out on every night keeps within its rooms" {
   tab = open_tab("/")
-  paste(tab, 0, 3, "9\t12\t17\t14\t9\t4\t3\n".repeat(7))
+  paste(tab, :forecast, 0, 3, "9\t12\t17\t14\t9\t4\t3\n".repeat(7))
   for rooms in ["45", "90", "120"] {
     tab.type("Rooms", rooms)
     expect tab.texts(css(".counts b")).all(it => (it.to_int() else 999) <= 120)
@@ -141,11 +141,11 @@ test "a week that's sold out on every night keeps within its rooms" {
 test "a hotel that's sold out from Saturday to Saturday keeps its rate when more want Sunday" {
   tab = open_tab("/")
   tab.click("Clear demand")
-  enter(tab, 6, 9, "120")
+  enter(tab, :forecast, 6, 9, "120")
   expect tab.texts(css("#lowest-rate")) == ["$560.50"]
 
   // Thirty stays of 1,273 go, less 168 for cleaning each.
-  enter(tab, 0, 9, "30")
+  enter(tab, :forecast, 0, 9, "30")
   expect tab.texts(css("#lowest-rate")) == ["$560.50"]
   expect tab.texts(css("#dates strong")) == List.filled(7, "$560.50")
   expect tab.texts(css("#offer")) == ["Not worth it at $149. You'd be $24,690 worse off."]
@@ -157,7 +157,7 @@ test "a hotel that's sold out from Saturday to Saturday keeps its rate when more
 
 test "the largest figures still give an exact answer" {
   tab = open_tab("/")
-  paste(tab, 0, 1, "9999\t50000{"\t9999".repeat(7)}\n".repeat(7))
+  paste(tab, :forecast, 0, 1, "9999\t50000{"\t9999".repeat(7)}\n".repeat(7))
   tab.type("Cleaning checkout extra", "0")
   tab.type("Nights", "7")
   tab.type("Rooms", "9999")
@@ -168,8 +168,8 @@ test "the largest figures still give an exact answer" {
 
 test "a night with fewer rooms is drawn shorter, and exactly full isn't too full" {
   tab = open_tab("/")
-  enter(tab, 0, 1, "100")
-  enter(tab, 2, 1, "117")
+  enter(tab, :forecast, 0, 1, "100")
+  enter(tab, :forecast, 2, 1, "117")
   expect tab.attribute(css(`#without .capacity[x="1413"]`), "height") == "100"
   expect tab.texts(css("#without .full b")) == ["117"]
   expect tab.count(css("#forecast .over")) == 0
@@ -180,7 +180,7 @@ test "a stay that's lost without meeting the group is explained" {
   expect not tab.has_text(css("#changes"), "never meet the group")
 
   tab.click("Clear demand")
-  paste(tab, 0, 3, "120\t120\n0\t120\n")
+  paste(tab, :forecast, 0, 3, "120\t120\n0\t120\n")
   expect tab.texts(css("#changes .nights")) == ["Sun", "Mon Tue", "Sun Mon"]
   expect tab.has_text(css("#changes"), "never meet the group")
 }
@@ -189,7 +189,7 @@ test "one small night refuses the group, and is named, and the deals that are of
   tab = open_tab("/")
   tab.type("Arriving", "2027-02-09")
   tab.type("Their offer", "1000")
-  enter(tab, 3, 1, "20")
+  enter(tab, :forecast, 3, 1, "20")
   expect tab.texts(css("#summary"))
     == ["The group wants 30 rooms, but the hotel has 20 to sell on Wed, Feb 10."]
   expect tab.texts(css("#dates .price > *"))[6..10]
@@ -207,7 +207,7 @@ test "the same stay is listed for each week in which it's lost" {
   tab.type("Arriving", "2027-02-07")
   tab.type("Nights", "7")
   tab.click("Clear demand")
-  enter(tab, 6, 4, "100")
+  enter(tab, :forecast, 6, 4, "100")
 
   // Each pays 179 + 129, less 58 for cleaning.
   expect tab.texts(css("#changes tbody td")).chunks(4).map(it => it.join(" | ")) == [
@@ -225,7 +225,7 @@ test "a long list of lost stays goes on to other pages, and has each of them onc
   tab.type("Arriving", "2027-02-07")
   tab.type("Nights", "7")
   tab.type("Rooms", "120")
-  paste(tab, 0, 3, "1\t1\t1\t1\t1\t1\t1\n".repeat(7))
+  paste(tab, :forecast, 0, 3, "1\t1\t1\t1\t1\t1\t1\n".repeat(7))
 
   // The group has the whole hotel, so this week's 49 stays go, and the 21 that run on from last
   // week.
@@ -244,9 +244,9 @@ test "a long list of lost stays goes on to other pages, and has each of them onc
 
 test "correcting a cell doesn't bring back a week that has since been replaced" {
   tab = open_tab("/")
-  type_in(tab, 2, 3, "5o")
+  type_in(tab, :forecast, 2, 3, "5o")
   tab.click("Resort")
-  enter(tab, 2, 3, "50")
+  enter(tab, :forecast, 2, 3, "50")
   expect figures(tab)[2] == ["80", "$149", "50", "3", "2", "0", "0", "0", "0"]
 }
 
@@ -276,27 +276,27 @@ test "an entry sets its own cell and no other, whatever happened while the cell 
   tab = open_tab("/")
   tab.click("Resort")
   wait(1s)
-  type_in(tab, 2, column, "oops")
+  type_in(tab, :forecast, 2, column, "oops")
   interrupt(tab, each(Interruption.all))
 
   var expected = figures(tab)
   expected[2][column - 1] = shown
-  enter(tab, 2, column, text)
+  enter(tab, :forecast, 2, column, text)
   expect figures(tab) == expected
 }
 
 test "rates are pasted as a spreadsheet shows them, with a dollar sign and commas" {
   tab = open_tab("/")
-  paste(tab, 0, 2, "$135.00\n$1,189.50\n")
-  expect column_texts(tab, 2)[..3] == ["$135", "$1,189.50", "$239"]
+  paste(tab, :forecast, 0, 2, "$135.00\n$1,189.50\n")
+  expect column_texts(tab, :forecast, 2)[..3] == ["$135", "$1,189.50", "$239"]
 }
 
 test "a paste that's refused names the day that's at fault, and changes nothing" {
   tab = open_tab("/")
   tab.type("Arriving", "2027-02-09")
-  paste(tab, 0, 2, "135\nclosed\n")
+  paste(tab, :forecast, 0, 2, "135\nclosed\n")
   expect tab.has_text(css("#forecast"), "Nothing was changed. In Mon, Feb 8, Rate:")
-  expect column_texts(tab, 2)[..2] == ["$129", "$189"]
+  expect column_texts(tab, :forecast, 2)[..2] == ["$129", "$189"]
 }
 
 fn as_spreadsheet(rows: [List<Text>]) -> Text { rows.map(row => row.join("\t") + "\n").join("") }
@@ -313,11 +313,11 @@ test "the grid takes back any figures that it shows or copies" {
   }
 
   tab = open_tab("/")
-  paste(tab, 0, 1, as_spreadsheet(days))
+  paste(tab, :forecast, 0, 1, as_spreadsheet(days))
   shown = figures(tab)
   expect shown.map(day => day[0].replace(",", "")) == days.map(day => day[0])
 
-  tab.click(cell(0, 0))
+  tab.click(cell(:forecast, 0, 0))
   tab.press("ctrl+shift+end")
   tab.press("ctrl+c")
   copied = tab.copied() else panic("nothing was copied")
@@ -325,11 +325,11 @@ test "the grid takes back any figures that it shows or copies" {
   for (column, text) in [(1, as_spreadsheet(shown)), (0, copied)] {
     tab.click("Resort")
     tab.click("Replace it")
-    paste(tab, 0, column, text)
+    paste(tab, :forecast, 0, column, text)
     expect figures(tab) == shown
   }
 
-  expect clipboard_text.read(copied).map(row => row[0]) == column_texts(tab, 0)
+  expect clipboard_text.read(copied).map(row => row[0]) == column_texts(tab, :forecast, 0)
 }
 
 // These figures make the panels above the forecast shorter, longer, or take two of them away.
@@ -340,13 +340,18 @@ test "the forecast stays still under the pointer when a press enters a figure" {
   tab = open_tab("/")
   tab.resize(width, height)
   for figure in ["130", "55", "10", "120"] {
-    if is_in_cell { type_in(tab, 2, 1, figure) } else { tab.type("Capacity every night", figure) }
+    if is_in_cell {
+      type_in(tab, :forecast, 2, 1, figure)
+    } else {
+      tab.type("Capacity every night", figure)
+    }
+
     tab.hover(css("#forecast-title"))
     top = tab.bounding_box(css("#forecast-title")).y
     tab.pointer_down()
     wait(100ms)
     expect (tab.bounding_box(css("#forecast-title")).y - top).abs() < 1.0
     tab.pointer_up()
-    expect column_texts(tab, 1)[2] == figure
+    expect column_texts(tab, :forecast, 1)[2] == figure
   }
 }

@@ -1,8 +1,6 @@
 import test_tabs { BrowserTab, css, open_tab, wait }
-import ./cells {
-  book, book_tuesday_and_wednesday, booked_cell, booked_column, column_texts, enter, rate,
-  type_booked,
-}
+import ./cells { book_tuesday_and_wednesday, cell, column_texts, enter, type_in }
+import ./helpers { rate }
 
 with test_tabs
 
@@ -23,8 +21,9 @@ test "bookings move with the group, and say which week they were last changed in
   tab.click("Sat, Apr 3: $41.37")
   for _ in 0..2 {
     expect rate(tab) == "$41.37" and says_week_of(tab, "Apr 4")
-    days = booked_column(tab, 0)
-    expect (days[0], days[6]) == ("Sun, Mar 28", "Sat, Apr 3") and column_texts(tab, 0) == days
+    days = column_texts(tab, :booked, 0)
+    expect (days[0], days[6]) == ("Sun, Mar 28", "Sat, Apr 3")
+      and column_texts(tab, :forecast, 0) == days
     tab.reload()
   }
 
@@ -32,7 +31,7 @@ test "bookings move with the group, and say which week they were last changed in
   expect says_nothing(tab)
   tab.type("Arriving", "2027-04-13")
   expect rate(tab) == "$253.30" and says_week_of(tab, "Apr 4")
-  book(tab, 4, 1, "1")
+  enter(tab, :booked, 4, 1, "1")
   expect says_nothing(tab)
   tab.click("Undo")
   expect rate(tab) == "$253.30" and says_week_of(tab, "Apr 4")
@@ -43,15 +42,15 @@ test "only a change to the bookings ends the sentence, with or without a rate" {
   tab = open_tab("/")
   book_tuesday_and_wednesday(tab)
   tab.type("Arriving", "2027-04-13")
-  book(tab, 2, 1, "06")
-  book(tab, 0, 1, "")
+  enter(tab, :booked, 2, 1, "06")
+  enter(tab, :booked, 0, 1, "")
   tab.click("Clear demand")
   tab.click("Replace it")
   expect says_week_of(tab, "Apr 4")
 
-  enter(tab, 2, 1, "21")
+  enter(tab, :forecast, 2, 1, "21")
   expect rate(tab) == "No room" and says_week_of(tab, "Apr 4")
-  enter(tab, 2, 1, "20")
+  enter(tab, :forecast, 2, 1, "20")
   expect rate(tab) == "Overbooked" and says_week_of(tab, "Apr 4")
 
   tab.type("Arriving", "2028-04-04")
@@ -60,9 +59,9 @@ test "only a change to the bookings ends the sentence, with or without a rate" {
 
 test "there's no sentence once nothing is booked" {
   tab = open_tab("/")
-  book(tab, 2, 1, "6")
+  enter(tab, :booked, 2, 1, "6")
   if each(true, false) {
-    book(tab, 2, 1, "0")
+    enter(tab, :booked, 2, 1, "0")
   } else {
     tab.click("City hotel")
     tab.click("Replace it")
@@ -76,14 +75,14 @@ test "at the page's end, the grid stays still when the press that enters a figur
   set_time_limit(120s)
   tab = open_tab("/")
   tab.resize(1280, 800)
-  book(tab, 2, 1, "6")
+  enter(tab, :booked, 2, 1, "6")
   tab.type("Arriving", "2027-04-13")
-  type_booked(tab, 2, 1, "5")
+  type_in(tab, :booked, 2, 1, "5")
   tab.scroll_by(css("#booked-title"), 0, 5000)
-  tab.hover(booked_cell(4, 1))
-  top = tab.bounding_box(booked_cell(4, 1)).y
+  tab.hover(cell(:booked, 4, 1))
+  top = tab.bounding_box(cell(:booked, 4, 1)).y
   tab.pointer_down()
   wait(100ms)
   expect says_nothing(tab)
-  expect (tab.bounding_box(booked_cell(4, 1)).y - top).abs() < 1.0
+  expect (tab.bounding_box(cell(:booked, 4, 1)).y - top).abs() < 1.0
 }

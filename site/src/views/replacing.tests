@@ -1,9 +1,7 @@
 // An example or a "Clear" button asks before it replaces the manager's own figures.
 import test_tabs { BrowserTab, css, open_tab, wait }
-import ./cells {
-  book, book_tuesday_and_wednesday, booked_column, column_texts, enter, figures, rate, type_booked,
-  type_in,
-}
+import ./cells { book_tuesday_and_wednesday, column_texts, enter, figures, type_in }
+import ./helpers { rate }
 
 with test_tabs
 
@@ -72,7 +70,8 @@ test "nothing is asked about an example's figures, or if nothing would change" {
   tab.click("Clear demand")
   expect tab.has_text(css("dialog"), "Clear your week's demand?")
   tab.click("Replace it")
-  expect column_texts(tab, 10).all(it => it == "0") and tab.value("Capacity every night") == "130"
+  expect column_texts(tab, :forecast, 10).all(it => it == "0")
+    and tab.value("Capacity every night") == "130"
   tab.click("Clear demand")
   expect not is_asking(tab)
   tab.click("City hotel")
@@ -81,7 +80,7 @@ test "nothing is asked about an example's figures, or if nothing would change" {
 
 test "a figure in a cell that's still open is asked about too" {
   tab = open_tab("/")
-  type_in(tab, 2, 3, "55")
+  type_in(tab, :forecast, 2, 3, "55")
   tab.click(each("City hotel", "Clear demand"))
   tab.click("Keep my week")
   expect figures(tab)[2][2] == "55"
@@ -93,7 +92,7 @@ test "a question goes if another tab changes the week, so that a yes can't erase
   wait(1s)
   first.click("Clear demand")
   expect is_asking(first)
-  enter(second, 2, 2, "300")
+  enter(second, :forecast, 2, 2, "300")
   wait(1s)
   expect not is_asking(first)
   expect figures(first)[2][..3] == ["130", "$300", "6"]
@@ -107,7 +106,7 @@ test "a click on an example straight after typing a capacity asks about that cap
   expect capacity_and_rate(tab) == ("130", "$118.14")
 }
 
-fn has_bookings(tab: BrowserTab) -> Bool { booked_column(tab, 8).any(it => it != "0") }
+fn has_bookings(tab: BrowserTab) -> Bool { column_texts(tab, :booked, 8).any(it => it != "0") }
 
 test "any booking makes the week the manager's own, and each question says what becomes of it" {
   set_time_limit(120s)
@@ -117,8 +116,8 @@ test "any booking makes the week the manager's own, and each question says what 
   tab.click("Clear demand")
   expect tab.has_text(css("dialog"), "bookings stay.")
   tab.click("Replace it")
-  expect booked_column(tab, 8) == ["0", "0", "21", "19", "7", "0", "0"]
-  expect column_texts(tab, 10) == booked_column(tab, 8) and rate(tab) == "$8.00"
+  expect column_texts(tab, :booked, 8) == ["0", "0", "21", "19", "7", "0", "0"]
+  expect column_texts(tab, :forecast, 10) == column_texts(tab, :booked, 8) and rate(tab) == "$8.00"
   tab.click("Clear demand")
   expect not is_asking(tab)
 
@@ -148,7 +147,7 @@ test "clearing the bookings asks about one that's still being typed, and leaves 
   tab.click("Clear bookings")
   expect not is_asking(tab)
 
-  type_booked(tab, 2, 1, "131")
+  type_in(tab, :booked, 2, 1, "131")
   tab.click("Clear bookings")
   tab.click("Keep my week")
   expect rate(tab) == "Overbooked"
@@ -159,12 +158,12 @@ test "clearing the bookings asks about one that's still being typed, and leaves 
 
 test "the question about bookings goes if another tab changes them" {
   (first, second) = (open_tab("/"), open_tab("/"))
-  book(first, 2, 1, "6")
+  enter(first, :booked, 2, 1, "6")
   wait(1s)
   first.click("Clear bookings")
   expect is_asking(first)
-  book(second, 3, 1, "4")
+  enter(second, :booked, 3, 1, "4")
   wait(1s)
   expect not is_asking(first)
-  expect booked_column(first, 1)[2..4] == ["6", "4"]
+  expect column_texts(first, :booked, 1)[2..4] == ["6", "4"]
 }

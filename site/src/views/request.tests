@@ -174,7 +174,7 @@ test "an amount is read by the browser's language, with a dollar sign or without
 
 test "while the nights differ, the capacity may be left empty" {
   tab = open_tab("/")
-  cells.enter(tab, 2, 1, "100")
+  cells.enter(tab, :forecast, 2, 1, "100")
   before = saved(tab)
   tab.type("Capacity every night", "9x")
   expect sentences(tab) == [takes_capacity]

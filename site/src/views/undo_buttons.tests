@@ -36,7 +36,7 @@ test "a burst of typing is one step, and a new change ends Redo" {
 
 test "Undo brings back a figure that was typed just before its week was replaced" {
   tab = open_tab("/")
-  type_in(tab, 2, 3, "55")
+  type_in(tab, :forecast, 2, 3, "55")
   tab.click("Resort")
   tab.click("Replace it")
   tab.click("Undo")
@@ -50,9 +50,9 @@ fn take_step(tab: BrowserTab, step: Step) {
   match step {
     :rooms => tab.type("Rooms", "45")
     :offer => tab.type("Their offer", "175")
-    :cell => type_in(tab, 2, 3, "55")
+    :cell => type_in(tab, :forecast, 2, 3, "55")
     :capacity => tab.type("Capacity every night", "90")
-    :paste => paste(tab, 2, 3, "1\t2")
+    :paste => paste(tab, :forecast, 2, 3, "1\t2")
     :example => tab.click("Resort")
     :clearing => tab.click("Clear demand")
     :date => tab.click(css("#dates button:first-child"))
@@ -89,7 +89,7 @@ test "on a phone, the tap that leaves a cell and presses a button is two steps" 
   tab = open_blank_tab()
   tab.add_touch_screen()
   tab.visit("/")
-  tab.tap(cell(2, 3))
+  tab.tap(cell(:forecast, 2, 3))
   tab.type(css("#forecast td input"), "55")
   tab.tap("Clear demand")
   tab.tap("Replace it")

@@ -1,6 +1,7 @@
 // Free rooms, with the ticket's figures. Each test starts from the city hotel, on March 1, 2027.
-import test_tabs { BrowserTab, css, open_tab, wait }
-import ./cells { book, paste, rate }
+import test_tabs { BrowserTab, css, open_tab }
+import ./cells { enter, paste }
+import ./helpers { rate }
 
 with test_tabs
 
@@ -88,7 +89,7 @@ test "there's no room if the free rooms don't fit beside the paying ones and the
   for (weekday, nights, rooms) in [
     (0, 3, "9"), (0, 4, "12"), (0, 5, "8"), (1, 3, "33"), (1, 4, "20"), (2, 2, "8"), (2, 3, "7"),
   ] {
-    book(tab, weekday, nights, rooms)
+    enter(tab, :booked, weekday, nights, rooms)
   }
 
   tab.type("Rooms", "22")
@@ -143,7 +144,7 @@ test "the free rooms outlast a refused figure, an example and each kind of clear
   expect tab.value("Free rooms") == "2" and rate(tab) == "$9.94"
 
   tab.click("Clear demand")
-  book(tab, 2, 1, "5")
+  enter(tab, :booked, 2, 1, "5")
   tab.click("Clear bookings")
   tab.click("Replace it")
   expect tab.value("Free rooms") == "2" and rate(tab) == "$9.94"
@@ -152,7 +153,7 @@ test "the free rooms outlast a refused figure, an example and each kind of clear
 test "the largest figures still give an exact answer, with the most free rooms" {
   set_time_limit(120s)
   tab = giving("99")
-  paste(tab, 0, 1, "9999\t50000{"\t9999".repeat(7)}\n".repeat(7))
+  paste(tab, :forecast, 0, 1, "9999\t50000{"\t9999".repeat(7)}\n".repeat(7))
   tab.type("Cleaning checkout extra", "0")
   tab.type("Nights", "7")
 
