@@ -6,6 +6,7 @@
 //     1 × Mon–Tue  370     6 × Tue      203     7 × Tue–Thu  547
 //     5 × Mon–Wed  567     8 × Tue–Wed  400     4 × Wed      183     In all, $12,184.
 import test_tabs { BrowserTab, css, open_tab, wait }
+import ./views/helpers { changed_stays, counteroffers, rate, saved, sum_lines }
 
 with test_tabs
 
@@ -13,7 +14,7 @@ test "the first screen answers the tour operator's request" {
   tab = open_tab("/")
 
   // That's 12,184 displaced and 1,740 of cleaning, less 1,260 from meals, over 60 room nights.
-  expect tab.texts(css("#lowest-rate")) == ["$211.07"]
+  expect rate(tab) == "$211.07"
   expect tab.texts(css("#offer")) == ["Not worth it at $149. You'd be $3,724 worse off."]
   expect tab.texts(css("#summary")) == [
     "Holding 30 rooms for Tue–Wed displaces 31 stays. That's 64 room nights lost, with 13 on either side of the group's dates.",
@@ -28,7 +29,7 @@ test "the lowest rate is worth taking, and a cent less isn't" {
   expect tab.texts(css("#offer")) == ["Not worth it at $211.06. You'd be $0.40 worse off."]
   tab.type("Their offer", "")
   expect tab.count(css("#offer")) == 0
-  expect tab.texts(css("#lowest-rate")) == ["$211.07"]
+  expect rate(tab) == "$211.07"
 }
 
 test "a group that fits into empty rooms pays only for its own costs" {
@@ -37,7 +38,7 @@ test "a group that fits into empty rooms pays only for its own costs" {
   tab.type("Their offer", "8")
 
   // Cleaning is 22 + 14 / 2 a night, and meals leave 21.
-  expect tab.texts(css("#lowest-rate")) == ["$8.00"]
+  expect rate(tab) == "$8.00"
   expect tab.texts(css("#offer")) == ["At $8, you'd just break even."]
   expect tab.has_text(css("#summary"), "displaces nobody")
 
@@ -50,23 +51,23 @@ test "a group that fits into empty rooms pays only for its own costs" {
 test "each meal and cleaning figure moves the rate" {
   tab = open_tab("/")
   tab.type("Meal spend", "100")
-  expect tab.texts(css("#lowest-rate")) == ["$197.07"]
+  expect rate(tab) == "$197.07"
   tab.type("Meal margin", "10")
-  expect tab.texts(css("#lowest-rate")) == ["$222.07"]
+  expect rate(tab) == "$222.07"
 
   tab.type("Rooms", "1")
   tab.type("Cleaning each night", "30")
   tab.type("Cleaning checkout extra", "9")
-  expect tab.texts(css("#lowest-rate")) == ["$24.50"]
+  expect rate(tab) == "$24.50"
   tab.type("Nights", "1")
-  expect tab.texts(css("#lowest-rate")) == ["$29.00"]
+  expect rate(tab) == "$29.00"
 }
 
 test "a group that's larger than the hotel gets no rate" {
   tab = open_tab("/")
   tab.type("Arriving", "2027-12-31")
   tab.type("Rooms", "121")
-  expect tab.texts(css("#lowest-rate")) == ["No room"]
+  expect rate(tab) == "No room"
   expect tab.texts(css("#summary"))
     == ["The group wants 121 rooms, but the hotel has 120 to sell on Fri, Dec 31."]
 }
@@ -78,7 +79,7 @@ test "a mistyped figure is marked, and then put back" {
     expect tab.count(css("input:invalid")) == 1
     tab.focus("Their offer")
     expect tab.value("Rooms") == "30"
-    expect tab.texts(css("#lowest-rate")) == ["$211.07"]
+    expect rate(tab) == "$211.07"
   }
 }
 
@@ -119,7 +120,7 @@ test "the week is still drawn when the group doesn't fit" {
 test "each displaced stay is listed once, with all of its nights" {
   tab = open_tab("/")
   tab.type("Arriving", "2027-02-09")
-  expect tab.texts(css("#changes tbody td")).chunks(4).map(it => it.join(" | ")) == [
+  expect changed_stays(tab) == [
     "Mon, Feb 8 | Mon Tue | 1 lost | −$370.00",
     "Mon, Feb 8 | Mon Tue Wed | 5 lost | −$2,835.00",
     "Tue, Feb 9 | Tue | 6 lost | −$1,218.00",
@@ -135,7 +136,7 @@ test "each displaced stay is listed once, with all of its nights" {
 
 test "the workings add up to the rate" {
   tab = open_tab("/")
-  expect tab.texts(css("#workings dt, #workings dd")).chunks(2).map(it => it.join(": ")) == [
+  expect sum_lines(tab) == [
     "Lost on the group's nights: $11,709.00",  // 27 × 239 + 24 × 219
     "Lost on either side: $2,317.00",          // 6 × 189 + 7 × 169
     "Cleaning saved: −$1,842.00",              // 64 × 22 + 31 × 14
@@ -172,7 +173,7 @@ test "each date has its own lowest rate, and choosing one moves the group" {
 
   tab.click("Sat, Feb 6: $41.37")
   expect tab.value("Arriving") == "2027-02-06"
-  expect tab.texts(css("#lowest-rate")) == ["$41.37"]
+  expect rate(tab) == "$41.37"
   expect tab.texts(css("#with .days .outside small")) == ["Feb 7"]
 }
 
@@ -180,11 +181,11 @@ test "each counteroffer does what it says" {
   tab = open_tab("/")
   tab.type("Arriving", "2027-02-09")
   tab.click("Accept $149 for up to 15 rooms")
-  expect tab.texts(css("#lowest-rate")) == ["$146.90"]
+  expect rate(tab) == "$146.90"
   expect tab.count(css("#counteroffers")) == 0
 
   tab.type("Rooms", "16")
-  expect tab.texts(css("#lowest-rate")) == ["$150.72"]
+  expect rate(tab) == "$150.72"
 
   tab.type("Rooms", "30")
   tab.click("Accept $149 if they arrive Thu, Feb 11")
@@ -195,7 +196,7 @@ test "with no offer, the cheapest date is suggested" {
   tab = open_tab("/")
   tab.type("Arriving", "2027-02-09")
   tab.type("Their offer", "")
-  expect tab.texts(css("#counteroffers button")) == ["Quote $8 or more if they arrive Thu, Feb 11"]
+  expect counteroffers(tab) == ["Quote $8 or more if they arrive Thu, Feb 11"]
 }
 
 test "what was entered is still there after a reload" {
@@ -203,12 +204,12 @@ test "what was entered is still there after a reload" {
   tab.type("Arriving", "2027-02-11")
   tab.type("Their offer", "")
   tab.click("Resort")
-  rate = tab.texts(css("#lowest-rate"))
+  before = rate(tab)
 
   tab.reload()
   expect (tab.value("Arriving"), tab.value("Their offer")) == ("2027-02-11", "")
   expect tab.texts(css("#forecast [aria-pressed=true]")) == ["Resort"]
-  expect tab.texts(css("#lowest-rate")) == rate
+  expect rate(tab) == before
 }
 
 test "two tabs keep each other's changes, and neither can undo the other's" {
@@ -218,18 +219,18 @@ test "two tabs keep each other's changes, and neither can undo the other's" {
   second.type("Meal spend", "100")
   wait(1s)
   expect (first.value("Rooms"), first.value("Meal spend")) == ("15", "100.00")
-  expect second.texts(css("#lowest-rate")) == ["$132.90"]
+  expect rate(second) == "$132.90"
   expect first.is_disabled("Undo")
 }
 
 test "a saved enquiry that breaks a rule is set aside, with a warning" {
   tab = open_tab("/")
   tab.type("Rooms", "15")
-  saved = tab.stored(:local, "enquiry") else panic("nothing was saved")
-  tab.store(:local, "enquiry", saved.replace(`"nights":2`, `"nights":99`))
+  enquiry = saved(tab) else panic("nothing was saved")
+  tab.store(:local, "enquiry", enquiry.replace(`"nights":2`, `"nights":99`))
   tab.reload()
   expect tab.has_text(css(".alert"), "couldn't be read")
-  expect tab.texts(css("#lowest-rate")) == ["$211.07"]
+  expect rate(tab) == "$211.07"
 }
 
 test "random use never breaks the page" {

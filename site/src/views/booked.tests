@@ -1,9 +1,11 @@
 // The figures here are the ticket's. Each test starts from the city hotel, on March 1, 2027.
-import test_tabs { BrowserTab, css, open_blank_tab, open_tab, wait }
+import test_tabs { BrowserTab, css, open_tab, wait }
 import ./cells {
   arrivals, book_tuesday_and_wednesday, cell, column_texts, enter, figures, paste, type_in,
 }
-import ./helpers { rate }
+import ./helpers {
+  changed_stays, counteroffers, nearby_rates, open_phone, rate, stays_still_when_pressed,
+}
 
 with test_tabs
 
@@ -23,14 +25,14 @@ test "booked guests stay, so the group displaces dearer ones, and a reload chang
     expect column_texts(tab, :forecast, 10) == ["67", "110", "117", "114", "83", "88", "104"]
     expect rate(tab) == "$253.30"
     expect tab.texts(css("#offer")) == ["Not worth it at $149. You'd be $6,258 worse off."]
-    expect tab.texts(css("#changes tbody td")).chunks(4).map(it => it.join(" | ")) == [
+    expect changed_stays(tab) == [
       "Mon, Apr 5 | Mon Tue | 3 lost | −$1,110.00",
       "Mon, Apr 5 | Mon Tue Wed | 24 lost | −$13,608.00",
     ]
     expect tab.texts(css("#workings .total dd"))[0] == "$14,718.00"
-    expect tab.texts(css("#dates strong"))
+    expect nearby_rates(tab)
       == ["$41.37", "$84.17", "$233.24", "$253.30", "$197.70", "$8.00", "$41.37"]
-    expect tab.texts(css("#counteroffers button"))
+    expect counteroffers(tab)
       == ["Accept $149 if they arrive Thu, Apr 8", "Accept $149 for up to 8 rooms"]
     tab.reload()
   }
@@ -43,8 +45,8 @@ test "a group that's larger than the rooms left gets no rate, and is told how ma
   expect tab.texts(css("#summary")) == [
     "The group wants 30 rooms, but the hotel has 23 left to sell on Tue, Apr 6. 97 of its 120 are booked.",
   ]
-  expect tab.texts(css("#dates strong"))[2..5] == ["No room", "No room", "$194.50"]
-  expect tab.texts(css("#counteroffers button"))
+  expect nearby_rates(tab)[2..5] == ["No room", "No room", "$194.50"]
+  expect counteroffers(tab)
     == ["Accept $149 if they arrive Thu, Apr 8", "Accept $149 for up to 11 rooms"]
 
   tab.type("Rooms", "24")
@@ -155,7 +157,7 @@ test "bookings beyond the capacity are kept, and each such night is named in pla
   nights: List<Text> = ["Sun, Apr 4: by 1 room", "Mon, Apr 5: by 1 room", "Sat, Apr 10: by 1 room"]
   enter(tab, :booked, 6, 3, "121")
   for _ in 0..2 {
-    expect tab.texts(css(".dock strong, #lowest-rate")) == ["Overbooked", "Overbooked"]
+    expect rate(tab) == "Overbooked" and tab.texts(css(".dock strong")) == ["Overbooked"]
     expect overbooked(tab) == nights
     expect tab.has_text(css("#summary"), "Raise the capacity or correct the bookings.")
     expect tab.texts(css("#booked .over")) == ["-1", "-1", "-1"]
@@ -167,7 +169,7 @@ test "bookings beyond the capacity are kept, and each such night is named in pla
   enter(tab, :booked, 6, 3, "120")
   expect rate(tab) == "$8.00" and tab.has_text(css("#summary"), "displaces nobody")
   expect tab.count(css("#booked .over")) == 0
-  expect tab.texts(css("#dates strong")).map(it => it == "No room")
+  expect nearby_rates(tab).map(it => it == "No room")
     == [true, true, true, false, false, false, true]
 
   tab.type("Capacity every night", "119")
@@ -202,10 +204,7 @@ test "the largest figures still give an exact answer, with nearly half of the ho
 }
 
 test "on a phone, a tap edits a booked cell, and the page fits when it's overbooked" {
-  tab = open_blank_tab()
-  tab.add_touch_screen()
-  tab.resize(320, 800)
-  tab.visit("/")
+  tab = open_phone(width: 320)
   tab.tap(cell(:booked, 2, 1))
   tab.type(css("#booked td input"), "125")
   tab.tap(cell(:booked, 1, 1))
@@ -221,11 +220,7 @@ test "the bookings stay still under the pointer when a press enters a figure" {
   tab.resize(width, height)
   for figure in ["60", "100", "0", "121", "0"] {
     type_in(tab, :booked, 2, 1, figure)
-    tab.hover(css("#booked-title"))
-    top = tab.bounding_box(css("#booked-title")).y
-    tab.pointer_down()
-    wait(100ms)
-    expect (tab.bounding_box(css("#booked-title")).y - top).abs() < 1.0
+    expect stays_still_when_pressed(tab, css("#booked-title"))
     tab.pointer_up()
     expect column_texts(tab, :booked, 1)[2] == figure
   }
@@ -243,11 +238,7 @@ test "the forecast stays still when a press enters a capacity that overbooks it,
     tab.hover(css("h1"))
     tab.scroll_by(css("html"), 0, max(0.0, tab.bounding_box("Resort").y - F64(height - 100)))
     tab.type("Capacity every night", capacity)
-    tab.hover(css("#forecast-title"))
-    top = tab.bounding_box(css("#forecast-title")).y
-    tab.pointer_down()
-    wait(100ms)
-    expect (tab.bounding_box(css("#forecast-title")).y - top).abs() < 1.0
+    expect stays_still_when_pressed(tab, css("#forecast-title"))
     tab.pointer_up()
     expect (rate(tab) == "Overbooked") == is_overbooked
   }

@@ -3,6 +3,7 @@
 // In the first example, the rates from Sunday to Saturday are 84.17, 192.65, 211.07, 149.50, 8,
 // 41.37 and 41.37.
 import test_tabs { BrowserTab, css, open_tab, wait }
+import ./helpers { counteroffers }
 
 with test_tabs
 
@@ -13,17 +14,15 @@ fn offering(offer: Str, arriving: Str = "2027-02-09") -> BrowserTab {
   tab
 }
 
-fn buttons(tab: BrowserTab) -> List<Text> { tab.texts(css("#counteroffers button")) }
-
 test "an offer that's too low on every date is never to be accepted" {
   tab = offering("8.24")
 
   // Even in empty rooms, a night costs 22 + 14.50 / 2 to clean, and meals leave only 21.
   tab.type("Cleaning checkout extra", "14.50")
-  expect buttons(tab) == ["Quote $8.25 or more if they arrive Thu, Feb 11"]
+  expect counteroffers(tab) == ["Quote $8.25 or more if they arrive Thu, Feb 11"]
   tab.click("Quote $8.25 or more if they arrive Thu, Feb 11")
   expect tab.texts(css("#offer.bad")) == ["Not worth it at $8.24. You'd be $0.60 worse off."]
-  expect buttons(tab) == []
+  expect counteroffers(tab) == []
 
   tab.type("Their offer", "8.25")
   expect tab.texts(css("#offer.good")) == ["At $8.25, you'd just break even."]
@@ -31,28 +30,28 @@ test "an offer that's too low on every date is never to be accepted" {
 
 test "a cent less on the offer is a room less on the button" {
   tab = offering("146.90")
-  expect buttons(tab)
+  expect counteroffers(tab)
     == ["Accept $146.90 if they arrive Thu, Feb 11", "Accept $146.90 for up to 15 rooms"]
   tab.type("Their offer", "146.89")
-  expect buttons(tab)
+  expect counteroffers(tab)
     == ["Accept $146.89 if they arrive Thu, Feb 11", "Accept $146.89 for up to 14 rooms"]
 }
 
 test "the buttons go by the date that was asked for" {
   tab = offering("84.17", arriving: "2027-02-07")
   expect tab.texts(css("#dates [aria-pressed=true] b")) == ["Sun–Mon"]
-  expect buttons(tab) == []
+  expect counteroffers(tab) == []
 
   // With 29 rooms, one stay of 370 is kept, and the rate is 80.42.
   tab.type("Their offer", "84.16")
-  expect buttons(tab)
+  expect counteroffers(tab)
     == ["Accept $84.16 if they arrive Sat, Feb 6", "Accept $84.16 for up to 29 rooms"]
 }
 
 test "a group that's too large is offered the whole hotel, and no other date" {
   tab = offering("1000")
   tab.type("Rooms", "121")
-  expect buttons(tab) == ["Accept $1,000 for up to 120 rooms"]
+  expect counteroffers(tab) == ["Accept $1,000 for up to 120 rooms"]
   tab.click("Accept $1,000 for up to 120 rooms")
   expect tab.has_text(css("#offer.good"), "Worth it at $1,000.")
 }
@@ -62,13 +61,13 @@ test "a group that's too large is offered the whole hotel, and no other date" {
 test "a size is never offered as \"up to\" if a smaller group couldn't carry its free rooms" {
   tab = offering("138.49")
   tab.type("Free rooms", "3")
-  expect buttons(tab) == ["Accept $138.49 if they arrive Thu, Feb 11"]
+  expect counteroffers(tab) == ["Accept $138.49 if they arrive Thu, Feb 11"]
   for (offer, button) in [
     ("149", "Accept $149 for exactly 3 rooms"),
     ("155", "Accept $155 for 2 to 4 rooms"),
   ] {
     tab.type("Their offer", offer)
-    expect buttons(tab)[1..] == [button]
+    expect counteroffers(tab)[1..] == [button]
   }
 
   tab.click("Accept $155 for 2 to 4 rooms")
@@ -81,7 +80,7 @@ test "a size is never offered as \"up to\" if a smaller group couldn't carry its
 // The tests' clock starts on Monday, March 1.
 test "a group that's coming today isn't asked to come yesterday" {
   tab = offering("100", arriving: "2027-03-01")
-  expect buttons(tab)[0] == "Accept $100 if they arrive Thu, Mar 4"
+  expect counteroffers(tab)[0] == "Accept $100 if they arrive Thu, Mar 4"
 }
 
 test "the dates on offer are just those that are still to come, as each day of the week goes by" {
@@ -94,7 +93,7 @@ test "the dates on offer are just those that are still to come, as each day of t
       tab.press("enter")
       nearby = days[max(today, arrival - 3) - 1..][..7]
       expect tab.texts(css("#dates .when small")) == nearby
-      expect buttons(tab).all(text => nearby.any(date => text.ends_with(date)))
+      expect counteroffers(tab).all(text => nearby.any(date => text.ends_with(date)))
     }
 
     wait(24h)

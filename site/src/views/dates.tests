@@ -1,31 +1,30 @@
-// The tests' clock starts on Monday, March 1, 2027.
 import test_tabs { BrowserTab, css, open_tab, wait }
 import ./cells { column_texts, figures }
+import ./helpers { counteroffers, nearby_rates, rate }
 
 with test_tabs
 
 fn dates(tab: BrowserTab) -> List<Text> { tab.texts(css("#dates .when small")) }
 
-fn rates(tab: BrowserTab) -> List<Text> { tab.texts(css("#dates strong")) }
-
 fn marked(tab: BrowserTab) -> List<Text> {
   tab.texts(css("#dates .when:has(.week) :is(small, .week)")).chunks(2).map(it => it.join(": "))
 }
 
-fn suggestion(tab: BrowserTab) -> Text { tab.texts(css("#counteroffers button"))[0] }
+fn suggestion(tab: BrowserTab) -> Text { counteroffers(tab)[0] }
 
 fn week_from(month: Str, first: Int) -> List<Text> { List.filled_by(7, i => "{month} {first + i}") }
 
 test "the resort's nearby dates have their own rates" {
   tab = open_tab("/")
   tab.click("Resort")
-  expect rates(tab) == ["$257.75", "$8.00", "$8.00", "$8.00", "$50.67", "$241.02", "$276.64"]
+  expect nearby_rates(tab) == ["$257.75", "$8.00", "$8.00", "$8.00", "$50.67", "$241.02", "$276.64"]
 }
 
 test "the nearby dates begin three days before the group's, even in the week before" {
   tab = open_tab("/")
   expect dates(tab) == week_from("Apr", 3)
-  expect rates(tab) == ["$41.37", "$84.17", "$192.65", "$211.07", "$149.50", "$8.00", "$41.37"]
+  expect nearby_rates(tab)
+    == ["$41.37", "$84.17", "$192.65", "$211.07", "$149.50", "$8.00", "$41.37"]
   expect marked(tab) == ["Apr 3: Week before"]
   expect tab.attribute("Sat, Apr 3: $41.37", "aria-description") == "Week before"
   expect tab.has_text(css("#dates"), "are taken to be like this one")
@@ -38,20 +37,20 @@ test "a Saturday group hears about Sunday, and moves there with its week in one 
   tab.type("Arriving", "2027-04-10")
   tab.type("Their offer", "100")
   resort = figures(tab)
-  expect tab.texts(css("#lowest-rate")) == ["$257.75"]
+  expect rate(tab) == "$257.75"
   expect dates(tab) == week_from("Apr", 7)
-  expect rates(tab) == ["$50.67", "$241.02", "$276.64", "$257.75", "$8.00", "$8.00", "$8.00"]
+  expect nearby_rates(tab) == ["$50.67", "$241.02", "$276.64", "$257.75", "$8.00", "$8.00", "$8.00"]
   expect marked(tab) == ["Apr 11: Week after", "Apr 12: Week after", "Apr 13: Week after"]
 
   tab.click("Accept $100 if they arrive Sun, Apr 11")
-  expect tab.texts(css("#lowest-rate")) == ["$8.00"]
+  expect rate(tab) == "$8.00"
   expect figures(tab) == resort
   expect column_texts(tab, :forecast, 0).map(day => copy day[5..]) == week_from("Apr", 11)
   expect dates(tab) == week_from("Apr", 8)
 
   tab.click("Undo")
   expect (tab.value("Arriving"), tab.value("Their offer")) == ("2027-04-10", "100")
-  expect tab.texts(css("#lowest-rate")) == ["$257.75"]
+  expect rate(tab) == "$257.75"
 }
 
 test "the dates and the suggestion follow today, until the group's own date has gone" {
@@ -59,7 +58,7 @@ test "the dates and the suggestion follow today, until the group's own date has 
   tab = open_tab("/")
   tab.click("Conference")
   tab.type("Arriving", "2027-03-07")
-  expect tab.texts(css("#lowest-rate")) == ["$255.12"]
+  expect rate(tab) == "$255.12"
 
   // These are March 1, 5, 7 and 8.
   for (days_on, first, suggested) in [
@@ -77,9 +76,9 @@ test "choosing any nearby date gives the rate that it showed, and keeps the focu
   tab.click("Conference")
   tab.type("Arriving", each("2027-12-25", "2028-01-02"))
   for i, date in dates(tab) {
-    rate = rates(tab)[i]
+    shown = nearby_rates(tab)[i]
     tab.press_in(css("#dates button:nth-child({i + 1})"), "enter")
-    expect tab.texts(css("#lowest-rate")) == [rate]
+    expect rate(tab) == shown
     expect tab.texts(css("#dates [aria-pressed=true]:focus .when small")) == [date]
     if i != 3 { tab.click("Undo") }
   }

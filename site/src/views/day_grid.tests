@@ -1,7 +1,7 @@
 // How both grids take what's typed. Each test starts from the city hotel, on March 1, 2027.
 import test_tabs { BrowserTab, css, open_tab, wait }
 import ./cells { Grid, arrivals, cell, cell_text, column_texts, enter, figures, paste, type_in }
-import ./helpers { open_phone, press_keys, rate }
+import ./helpers { open_phone, press_keys, rate, stays_still_when_pressed }
 
 with test_tabs
 
@@ -163,12 +163,8 @@ test "a sentence that comes doesn't move either grid from under the pointer" {
   tab.hover(css("#booked small"))
   tab.click(cell(from, 6, 3))
   tab.press("x")
-  tab.hover(cell(to, 5, 4))
-  top = tab.bounding_box(cell(to, 5, 4)).y
-  tab.pointer_down()
-  wait(100ms)
+  expect stays_still_when_pressed(tab, cell(to, 5, 4))
   expect sentences(tab).size == 1
-  expect (tab.bounding_box(cell(to, 5, 4)).y - top).abs() < 1.0
 }
 
 const short_days = ["Sun", "Mon", "Tue", "Wed", "Thu", "Fri", "Sat"]

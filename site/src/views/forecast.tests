@@ -1,7 +1,10 @@
 import random
-import test_tabs { BrowserTab, css, open_blank_tab, open_tab, wait }
+import test_tabs { BrowserTab, css, open_tab, wait }
 import extra/data_table/clipboard_text
 import ./cells { arrivals, cell, column_texts, enter, figures, paste, type_in }
+import ./helpers {
+  changed_stays, counteroffers, nearby_rates, open_phone, rate, stays_still_when_pressed,
+}
 
 with test_tabs
 
@@ -18,11 +21,11 @@ test "a change to a night's capacity or rate changes the answer" {
   tab.type("Rooms", "5")
 
   // Two one-night stays of 203 are lost, and each room costs 36 and brings in 21 from meals.
-  expect tab.texts(css("#lowest-rate")) == ["$96.20"]
+  expect rate(tab) == "$96.20"
   enter(tab, :forecast, 2, 2, "249.50")
-  expect tab.texts(css("#lowest-rate")) == ["$100.40"]
+  expect rate(tab) == "$100.40"
   enter(tab, :forecast, 2, 1, "122")
-  expect tab.texts(css("#lowest-rate")) == ["$15.00"]
+  expect rate(tab) == "$15.00"
   enter(tab, :forecast, 2, 1, "116")
   expect tab.texts(css("#forecast .over")) == ["117"]
 }
@@ -49,7 +52,7 @@ test "a figure that makes no sense is refused, with a reason" {
   expect tab.has_text(css("#forecast"), "Enter a whole number from 0 to 9,999.")
   tab.press("escape")
   expect column_texts(tab, :forecast, 3)[2] == "6"
-  expect tab.texts(css("#lowest-rate")) == ["$211.07"]
+  expect rate(tab) == "$211.07"
 }
 
 test "typing goes into the cell that was clicked, when the grid is half off the screen" {
@@ -69,11 +72,11 @@ test "one field sets every night's capacity" {
   tab.type("Capacity every night", "147")
   tab.press("enter")
   expect column_texts(tab, :forecast, 1).all(it => it == "147")
-  expect tab.texts(css("#lowest-rate")) == ["$8.00"]
+  expect rate(tab) == "$8.00"
 
   tab.type("Capacity every night", "0")
   tab.press("enter")
-  expect tab.texts(css("#dates strong")).all(it => it == "No room")
+  expect nearby_rates(tab).all(it => it == "No room")
 }
 
 test "clearing the demand leaves the rates, and an empty hotel" {
@@ -92,7 +95,7 @@ test "guests who were being turned away are shown taking a freed night" {
   enter(tab, :forecast, 1, 5, "120")
 
   // Thirty stays of 567 go, and ten one-night stays of 153 take some of their Mondays.
-  expect tab.texts(css("#changes tbody td")).chunks(4).map(it => it.join(" | ")) == [
+  expect changed_stays(tab) == [
     "Mon, Feb 8 | Mon Tue Wed | 30 lost | −$17,010.00",
     "Mon, Feb 8 | Mon | 10 gained | $1,530.00",
   ]
@@ -113,10 +116,7 @@ test "an example replaces the week, and leaves the group as it was" {
 }
 
 test "on a phone, the page fits and a tap edits a cell" {
-  tab = open_blank_tab()
-  tab.add_touch_screen()
-  tab.resize(390, 800)
-  tab.visit("/")
+  tab = open_phone()
   expect not tab.overflows_horizontally(css("html"))
   expect not tab.overflows_horizontally(css("#forecast"))
 
@@ -142,12 +142,12 @@ test "a hotel that's sold out from Saturday to Saturday keeps its rate when more
   tab = open_tab("/")
   tab.click("Clear demand")
   enter(tab, :forecast, 6, 9, "120")
-  expect tab.texts(css("#lowest-rate")) == ["$560.50"]
+  expect rate(tab) == "$560.50"
 
   // Thirty stays of 1,273 go, less 168 for cleaning each.
   enter(tab, :forecast, 0, 9, "30")
-  expect tab.texts(css("#lowest-rate")) == ["$560.50"]
-  expect tab.texts(css("#dates strong")) == List.filled(7, "$560.50")
+  expect rate(tab) == "$560.50"
+  expect nearby_rates(tab) == List.filled(7, "$560.50")
   expect tab.texts(css("#offer")) == ["Not worth it at $149. You'd be $24,690 worse off."]
   expect tab.texts(css("#summary")) == [
     "Holding 30 rooms for Tue–Wed displaces 30 stays. That's 210 room nights lost, with 150 on either side of the group's dates.",
@@ -163,7 +163,7 @@ test "the largest figures still give an exact answer" {
   tab.type("Rooms", "9999")
 
   // Every room night is displaced, so the group has to match the rate, less 21 from its meals.
-  expect tab.texts(css("#lowest-rate")) == ["$49,979.00"]
+  expect rate(tab) == "$49,979.00"
 }
 
 test "a night with fewer rooms is drawn shorter, and exactly full isn't too full" {
@@ -194,7 +194,7 @@ test "one small night refuses the group, and is named, and the deals that are of
     == ["The group wants 30 rooms, but the hotel has 20 to sell on Wed, Feb 10."]
   expect tab.texts(css("#dates .price > *"))[6..10]
     == ["No room", "at any price", "No room", "at any price"]
-  expect tab.texts(css("#counteroffers button"))
+  expect counteroffers(tab)
     == ["Accept $1,000 if they arrive Mon, Feb 8", "Accept $1,000 for up to 20 rooms"]
 
   // 114 want that night, but the chart has just those who fit, at the scale of the largest night.
@@ -210,7 +210,7 @@ test "the same stay is listed for each week in which it's lost" {
   enter(tab, :forecast, 6, 4, "100")
 
   // Each pays 179 + 129, less 58 for cleaning.
-  expect tab.texts(css("#changes tbody td")).chunks(4).map(it => it.join(" | ")) == [
+  expect changed_stays(tab) == [
     "Sat, Feb 6 | Sat Sun | 10 lost | −$2,500.00",
     "Sat, Feb 13 | Sat Sun | 10 lost | −$2,500.00",
   ]
@@ -346,11 +346,7 @@ test "the forecast stays still under the pointer when a press enters a figure" {
       tab.type("Capacity every night", figure)
     }
 
-    tab.hover(css("#forecast-title"))
-    top = tab.bounding_box(css("#forecast-title")).y
-    tab.pointer_down()
-    wait(100ms)
-    expect (tab.bounding_box(css("#forecast-title")).y - top).abs() < 1.0
+    expect stays_still_when_pressed(tab, css("#forecast-title"))
     tab.pointer_up()
     expect column_texts(tab, :forecast, 1)[2] == figure
   }

@@ -1,6 +1,6 @@
-import test_tabs { BrowserTab, css, open_tab, wait }
+import test_tabs { BrowserTab, css, open_tab }
 import ./cells { book_tuesday_and_wednesday, cell, column_texts, enter, type_in }
-import ./helpers { rate }
+import ./helpers { rate, stays_still_when_pressed }
 
 with test_tabs
 
@@ -79,10 +79,6 @@ test "at the page's end, the grid stays still when the press that enters a figur
   tab.type("Arriving", "2027-04-13")
   type_in(tab, :booked, 2, 1, "5")
   tab.scroll_by(css("#booked-title"), 0, 5000)
-  tab.hover(cell(:booked, 4, 1))
-  top = tab.bounding_box(cell(:booked, 4, 1)).y
-  tab.pointer_down()
-  wait(100ms)
+  expect stays_still_when_pressed(tab, cell(:booked, 4, 1))
   expect says_nothing(tab)
-  expect (tab.bounding_box(cell(:booked, 4, 1)).y - top).abs() < 1.0
 }

@@ -1,7 +1,7 @@
 // An example or a "Clear" button asks before it replaces the manager's own figures.
 import test_tabs { BrowserTab, css, open_tab, wait }
 import ./cells { book_tuesday_and_wednesday, column_texts, enter, figures, type_in }
-import ./helpers { rate }
+import ./helpers { rate, saved }
 
 with test_tabs
 
@@ -13,10 +13,8 @@ fn set_capacity(tab: BrowserTab) {
 }
 
 fn capacity_and_rate(tab: BrowserTab) -> (Text, Text) {
-  (tab.value("Capacity every night"), tab.texts(css("#lowest-rate"))[0])
+  (tab.value("Capacity every night"), rate(tab))
 }
-
-fn saved(tab: BrowserTab) -> Text? { tab.stored(:local, "enquiry") }
 
 type Refusal = keep | escape | enter | reload
 
@@ -64,7 +62,7 @@ test "nothing is asked about an example's figures, or if nothing would change" {
     expect not is_asking(tab)
   }
 
-  expect tab.texts(css("#lowest-rate")) == ["$312.50"]
+  expect rate(tab) == "$312.50"
 
   set_capacity(tab)
   tab.click("Clear demand")

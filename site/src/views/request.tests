@@ -1,5 +1,6 @@
 import test_tabs { BrowserTab, css, open_blank_tab, open_tab, wait }
 import ./cells
+import ./helpers { rate, saved }
 
 with test_tabs
 
@@ -24,10 +25,10 @@ test "an amount can have a dollar sign, typed or pasted, and the margin a percen
 
   expect tab.texts(css("#offer")) == ["Worth it at $219. You'd be $476 better off."]
   tab.type("Meal spend", "$80")
-  expect tab.texts(css("#lowest-rate")) == ["$204.07"]
+  expect rate(tab) == "$204.07"
   tab.type("Meal margin", "40%")
   leave(tab)
-  expect tab.texts(css("#lowest-rate")) == ["$200.07"]
+  expect rate(tab) == "$200.07"
   expect ["Their offer", "Meal spend", "Meal margin"].map(field => tab.value(field))
     == ["219.00", "80.00", "40"]
   expect sentences(tab) == []
@@ -44,7 +45,7 @@ test "a refused offer or margin leaves the old one, and a sentence that says wha
   tab.type("Meal margin", "32.5")
   leave(tab)
   expect tab.value("Meal margin") == "35"
-  expect tab.texts(css("#lowest-rate")) == ["$211.07"]
+  expect rate(tab) == "$211.07"
   expect sentences(tab) == [takes_amount, takes_percent]
 
   tab.type("Their offer", "")
@@ -69,8 +70,6 @@ fn enter(tab: BrowserTab, box: Box, text: Str) {
   tab.type(box.label, text)
   leave(tab)
 }
-
-fn saved(tab: BrowserTab) -> Text? { tab.stored(:local, "enquiry") }
 
 // The sentence that's in the field's own label.
 fn sentence_by(tab: BrowserTab, box: Box) -> List<Text> {

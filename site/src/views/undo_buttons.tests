@@ -1,5 +1,6 @@
-import test_tabs { BrowserTab, css, open_blank_tab, open_tab, wait }
+import test_tabs { BrowserTab, css, open_tab, wait }
 import ./cells { cell, figures, paste, type_in }
+import ./helpers { open_phone, saved }
 
 with test_tabs
 
@@ -61,17 +62,13 @@ fn take_step(tab: BrowserTab, step: Step) {
   if tab.is_visible("Replace it") { tab.click("Replace it") }
 }
 
-fn saved(tab: BrowserTab) -> Text {
-  tab.stored(:local, "enquiry") else panic("nothing was saved")
-}
-
 test "Undo takes back just the last thing that was done, however soon it followed another" {
   set_time_limit(120s)
   first = each(Step.all)
   tab = open_tab("/")
   take_step(tab, first)
   tab.focus("Nights")
-  after_first = saved(tab)
+  after_first = saved(tab) else panic("nothing was saved")
 
   for second in Step.all {
     if second == first { continue }
@@ -86,9 +83,7 @@ test "Undo takes back just the last thing that was done, however soon it followe
 }
 
 test "on a phone, the tap that leaves a cell and presses a button is two steps" {
-  tab = open_blank_tab()
-  tab.add_touch_screen()
-  tab.visit("/")
+  tab = open_phone(width: each(390, 1280))
   tab.tap(cell(:forecast, 2, 3))
   tab.type(css("#forecast td input"), "55")
   tab.tap("Clear demand")

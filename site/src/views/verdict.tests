@@ -1,7 +1,7 @@
 // Free rooms, with the ticket's figures. Each test starts from the city hotel, on March 1, 2027.
 import test_tabs { BrowserTab, css, open_tab }
 import ./cells { enter, paste }
-import ./helpers { rate }
+import ./helpers { rate, sum_lines }
 
 with test_tabs
 
@@ -13,10 +13,6 @@ fn giving(free_rooms: Str) -> BrowserTab {
 
 fn text_of(tab: BrowserTab, selector: Str) -> Text { tab.texts(css(selector)).join(" | ") }
 
-fn workings(tab: BrowserTab) -> List<Text> {
-  tab.texts(css("#workings dt, #workings dd")).chunks(2).map(it => it.join(": "))
-}
-
 test "the paying rooms carry the free ones, and a reload changes nothing" {
   tab = giving("2")
   if each(false, true) { tab.reload() }
@@ -25,7 +21,7 @@ test "the paying rooms carry the free ones, and a reload changes nothing" {
   expect text_of(tab, "#offer") == "Not worth it at $149. You'd be $4,974 worse off."
   expect text_of(tab, "#summary")
     == "Holding 32 rooms, 2 of them free, for Tue–Wed displaces 33 stays. That's 70 room nights lost, with 15 on either side of the group's dates."
-  expect workings(tab)[3..] == [
+  expect sum_lines(tab)[3..] == [
     "Displaced profit: $13,318.00",
     "Cleaning the group's rooms: $1,856.00",
     "Profit on their meals: −$1,260.00",
@@ -64,7 +60,7 @@ test "free rooms are drawn with the group, and one more of them can displace a s
 
   tab.type("Free rooms", "3")
   expect text_of(tab, "#changes tbody td") == "Fri, Apr 9 | Fri | 1 lost | −$113.00"
-  expect workings(tab).has("Displaced profit: $113.00") and rate(tab) == "$12.79"
+  expect sum_lines(tab).has("Displaced profit: $113.00") and rate(tab) == "$12.79"
 }
 
 test "one paying room can carry several free ones" {
@@ -80,7 +76,7 @@ test "one paying room can carry several free ones" {
   tab.type("Free rooms", "3")
   expect rate(tab) == "$95.00"
   tab.type("Nights", "1")
-  expect workings(tab).last() == "Spread over 1 paid room night: $123.00"  // 4 × 36 − 21
+  expect sum_lines(tab).last() == "Spread over 1 paid room night: $123.00"  // 4 × 36 − 21
 }
 
 test "there's no room if the free rooms don't fit beside the paying ones and the bookings" {
