@@ -1,4 +1,4 @@
-// The figures here are the ticket's. Each test starts from the city hotel, on March 1, 2027.
+// The bookings' grid, and what a booking does to the answer.
 import test_tabs { BrowserTab, css, open_tab, wait }
 import ./cells {
   arrivals, book_tuesday_and_wednesday, cell, column_texts, enter, figures, paste, type_in,

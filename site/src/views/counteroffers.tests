@@ -77,7 +77,6 @@ test "a size is never offered as \"up to\" if a smaller group couldn't carry its
   expect tab.count(css("#offer.bad")) == 1
 }
 
-// The tests' clock starts on Monday, March 1.
 test "a group that's coming today isn't asked to come yesterday" {
   tab = offering("100", arriving: "2027-03-01")
   expect counteroffers(tab)[0] == "Accept $100 if they arrive Thu, Mar 4"

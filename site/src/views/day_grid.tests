@@ -1,4 +1,4 @@
-// How both grids take what's typed. Each test starts from the city hotel, on March 1, 2027.
+// How both grids take what's typed.
 import test_tabs { BrowserTab, css, open_tab, wait }
 import ./cells { Grid, arrivals, cell, cell_text, column_texts, enter, figures, paste, type_in }
 import ./helpers { open_phone, press_keys, rate, stays_still_when_pressed }

@@ -1,4 +1,4 @@
-// Free rooms, with the ticket's figures. Each test starts from the city hotel, on March 1, 2027.
+// What a group's free rooms do to each part of the page.
 import test_tabs { BrowserTab, css, open_tab }
 import ./cells { enter, paste }
 import ./helpers { rate, sum_lines }
