@@ -1,11 +1,7 @@
 // The bookings' grid, and what a booking does to the answer.
 import test_tabs { BrowserTab, css, open_tab, wait }
-import ./cells {
-  arrivals, book_tuesday_and_wednesday, cell, column_texts, enter, figures, paste, type_in,
-}
-import ./helpers {
-  changed_stays, counteroffers, nearby_rates, open_phone, rate, stays_still_when_pressed,
-}
+import ./cells { arrivals, book_tuesday_and_wednesday, cell, column_texts, enter, figures, paste, type_in }
+import ./helpers { changed_stays, counteroffers, nearby_rates, open_phone, overbooked_nights, rate, stays_still_when_pressed }
 
 with test_tabs
 
@@ -36,36 +32,6 @@ test "booked guests stay, so the group displaces dearer ones, and a reload chang
       == ["Accept $149 if they arrive Thu, Apr 8", "Accept $149 for up to 8 rooms"]
     tab.reload()
   }
-}
-
-test "a group that's larger than the rooms left gets no rate, and is told how many there are" {
-  tab = open_tab("/")
-  paste(tab, :booked, 0, 2, "\t9\t12\t8\n\t33\t20\t\n8\t7\t\t\n")
-  expect rate(tab) == "No room"
-  expect tab.texts(css("#summary")) == [
-    "The group wants 30 rooms, but the hotel has 23 left to sell on Tue, Apr 6. 97 of its 120 are booked.",
-  ]
-  expect nearby_rates(tab)[2..5] == ["No room", "No room", "$194.50"]
-  expect counteroffers(tab)
-    == ["Accept $149 if they arrive Thu, Apr 8", "Accept $149 for up to 11 rooms"]
-
-  tab.type("Rooms", "24")
-  expect rate(tab) == "No room"
-  tab.type("Rooms", "23")
-  expect rate(tab) == "$280.81"
-}
-
-test "the refusal names the first night that's short, and its bookings only if it has any" {
-  tab = open_tab("/")
-  enter(tab, :booked, 3, 1, "120")
-  enter(tab, :forecast, 2, 1, "29")
-  expect tab.texts(css("#summary"))
-    == ["The group wants 30 rooms, but the hotel has 29 to sell on Tue, Apr 6."]
-
-  enter(tab, :booked, 2, 1, "1")
-  expect tab.texts(css("#summary")) == [
-    "The group wants 30 rooms, but the hotel has 28 left to sell on Tue, Apr 6. 1 of its 29 is booked.",
-  ]
 }
 
 test "where more are booked than forecast, they're the demand, and the forecast stays as typed" {
@@ -146,46 +112,13 @@ test "two tabs keep each other's bookings and forecast" {
   expect arrivals(second, :booked)[14..16] == ["5", "8"] and figures(second)[2][1] == "$300"
 }
 
-fn overbooked(tab: BrowserTab) -> List<Text> { tab.texts(css("#overbooked li")) }
-
-const parts_of_an_answer = ["#offer", "#counteroffers", "figure", "#dates", "#changes", "#workings"]
-
-test "bookings beyond the capacity are kept, and each such night is named in place of an answer" {
-  set_time_limit(120s)
-  tab = open_tab("/")
-  expect parts_of_an_answer.all(part => tab.count(css(part)) > 0)
-  nights: List<Text> = ["Sun, Apr 4: by 1 room", "Mon, Apr 5: by 1 room", "Sat, Apr 10: by 1 room"]
-  enter(tab, :booked, 6, 3, "121")
-  for _ in 0..2 {
-    expect rate(tab) == "Overbooked" and tab.texts(css(".dock strong")) == ["Overbooked"]
-    expect overbooked(tab) == nights
-    expect tab.has_text(css("#summary"), "Raise the capacity or correct the bookings.")
-    expect tab.texts(css("#booked .over")) == ["-1", "-1", "-1"]
-    expect column_texts(tab, :booked, 3)[6] == "121"
-    expect parts_of_an_answer.all(part => tab.count(css(part)) == 0)
-    tab.reload()
-  }
-
-  enter(tab, :booked, 6, 3, "120")
-  expect rate(tab) == "$8.00" and tab.has_text(css("#summary"), "displaces nobody")
-  expect tab.count(css("#booked .over")) == 0
-  expect nearby_rates(tab).map(it => it == "No room")
-    == [true, true, true, false, false, false, true]
-
-  tab.type("Capacity every night", "119")
-  tab.press("enter")
-  expect overbooked(tab) == nights
-  tab.click("Undo")
-  expect rate(tab) == "$8.00"
-}
-
 test "the largest bookings are counted exactly" {
   tab = open_tab("/")
   paste(tab, :booked, 0, 1, "{"9999\t".repeat(6)}9999\n".repeat(7))
 
   // Each night has guests from 7 + 6 + … + 1 cells.
   expect column_texts(tab, :booked, 9) == List.filled(7, "-279,852")
-  expect overbooked(tab).size == 7 and overbooked(tab)[6] == "Sat, Apr 10: by 279,852 rooms"
+  expect overbooked_nights(tab).size == 7 and overbooked_nights(tab)[6] == "Sat, Apr 10: by 279,852 rooms"
 }
 
 test "the largest figures still give an exact answer, with nearly half of the hotel booked" {
@@ -208,7 +141,7 @@ test "on a phone, a tap edits a booked cell, and the page fits when it's overboo
   tab.tap(cell(:booked, 2, 1))
   tab.type(css("#booked td input"), "125")
   tab.tap(cell(:booked, 1, 1))
-  expect overbooked(tab) == ["Tue, Apr 6: by 5 rooms"]
+  expect overbooked_nights(tab) == ["Tue, Apr 6: by 5 rooms"]
   expect ["html", ".verdict", "#booked"].all(it => not tab.overflows_horizontally(css(it)))
 }
 

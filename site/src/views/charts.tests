@@ -4,6 +4,60 @@ import ./helpers { rate }
 
 with test_tabs
 
+test "the charts show each night's guests, without the group and with it" {
+  tab = open_tab("/")
+  tab.type("Arriving", "2027-02-09")
+  expect tab.texts(css("#with .days b")) == ["Sun", "Mon", "Tue", "Wed", "Thu", "Fri", "Sat"]
+  expect tab.texts(css("#with .days li:first-child small")) == ["Feb 7"]
+  expect tab.texts(css("#without .counts b")) == ["67", "110", "117", "114", "83", "88", "104"]
+  expect tab.texts(css("#with .counts b")) == ["67", "104", "120", "120", "76", "88", "104"]
+  expect tab.texts(css("#with .full b")) == ["120", "120"]
+  expect (tab.count(css("#without .lost")), tab.count(css("#with .lost"))) == (6, 0)
+}
+
+test "ribbons are drawn on the right nights, and at the right height" {
+  tab = open_tab("/")
+
+  // Tuesday and Wednesday span 1600 to 1800, and the group has rooms 90 to 120 on both.
+  expect tab.attribute(css("#with svg"), "viewBox") == "1400 -120 700 120"
+  expect tab.attribute(css("#with .group"), "d")
+    == "M1613 -90 H1687 C1700 -90 1700 -90 1713 -90 H1787 V-120 H1713 C1700 -120 1700 -120 1687 -120 H1613 Z"
+
+  // The five lost stays from Monday to Wednesday lie on the 104, 90 and 90 rooms that are kept.
+  expect tab.attribute(css(`[data-tip="Displaced: 5 rooms for 3 nights, Mon–Wed"]`), "d")
+    == "M1513 -104 H1587 C1600 -104 1600 -90 1613 -90 H1687 C1700 -90 1700 -90 1713 -90 H1787 V-95 H1713 C1700 -95 1700 -95 1687 -95 H1613 C1600 -95 1600 -109 1587 -109 H1513 Z"
+
+  thursday = css(`#with .emptied[x="1813"]`)
+  expect (tab.attribute(thursday, "y"), tab.attribute(thursday, "height")) == ("-83", "7")
+}
+
+test "the week is still drawn when the group doesn't fit" {
+  tab = open_tab("/")
+  tab.type("Rooms", "500")
+  expect tab.texts(css("#without .counts b")) == ["67", "110", "117", "114", "83", "88", "104"]
+  expect tab.is_visible("The group doesn't fit. Try fewer rooms, or other dates.")
+}
+
+test "a week that's sold out on every night keeps within its rooms" {
+  tab = open_tab("/")
+  paste(tab, :forecast, 0, 3, "9\t12\t17\t14\t9\t4\t3\n".repeat(7))
+  for rooms in ["45", "90", "120"] {
+    tab.type("Rooms", rooms)
+    expect tab.texts(css(".counts b")).all(it => (it.to_int() else 999) <= 120)
+  }
+
+  expect tab.texts(css("#forecast .over")) == List.filled(7, "230")
+}
+
+test "a night with fewer rooms is drawn shorter, and exactly full isn't too full" {
+  tab = open_tab("/")
+  enter(tab, :forecast, 0, 1, "100")
+  enter(tab, :forecast, 2, 1, "117")
+  expect tab.attribute(css(`#without .capacity[x="1413"]`), "height") == "100"
+  expect tab.texts(css("#without .full b")) == ["117"]
+  expect tab.count(css("#forecast .over")) == 0
+}
+
 // The group takes the whole of a hotel where this many guests come each day, to stay for a week.
 fn week_long_stays(rooms: Int, each_day: Int, group_nights: Int) -> BrowserTab {
   tab = open_tab("/")

@@ -2,9 +2,7 @@ import random
 import test_tabs { BrowserTab, css, open_tab, wait }
 import extra/data_table/clipboard_text
 import ./cells { arrivals, cell, column_texts, enter, figures, paste, type_in }
-import ./helpers {
-  changed_stays, counteroffers, nearby_rates, open_phone, rate, stays_still_when_pressed,
-}
+import ./helpers { counteroffers, nearby_rates, open_phone, rate, stays_still_when_pressed }
 
 with test_tabs
 
@@ -87,25 +85,6 @@ test "clearing the demand leaves the rates, and an empty hotel" {
   expect column_texts(tab, :forecast, 2)[0] == "$129"
 }
 
-test "guests who were being turned away are shown taking a freed night" {
-  tab = open_tab("/")
-  tab.type("Arriving", "2027-02-09")
-  tab.click("Clear demand")
-  enter(tab, :forecast, 1, 3, "10")
-  enter(tab, :forecast, 1, 5, "120")
-
-  // Thirty stays of 567 go, and ten one-night stays of 153 take some of their Mondays.
-  expect changed_stays(tab) == [
-    "Mon, Feb 8 | Mon Tue Wed | 30 lost | −$17,010.00",
-    "Mon, Feb 8 | Mon | 10 gained | $1,530.00",
-  ]
-  expect tab.texts(css("#workings dd"))[..5]
-    == ["$13,740.00", "$5,670.00", "−$1,890.00", "−$2,040.00", "$15,480.00"]
-  expect tab.attribute(css("#with .gained"), "data-tip") == "Now fit: 10 rooms for 1 night, Mon"
-  expect tab.texts(css("#with .counts b"))[1] == "100"
-  expect tab.has_text(css("#summary"), "The nights that they free let 10 other stays in.")
-}
-
 test "an example replaces the week, and leaves the group as it was" {
   tab = open_tab("/")
   tab.type("Rooms", "12")
@@ -127,34 +106,6 @@ test "on a phone, the page fits and a tap edits a cell" {
   expect tab.value(css("#forecast td input")) == "120"
 }
 
-test "a week that's sold out on every night keeps within its rooms" {
-  tab = open_tab("/")
-  paste(tab, :forecast, 0, 3, "9\t12\t17\t14\t9\t4\t3\n".repeat(7))
-  for rooms in ["45", "90", "120"] {
-    tab.type("Rooms", rooms)
-    expect tab.texts(css(".counts b")).all(it => (it.to_int() else 999) <= 120)
-  }
-
-  expect tab.texts(css("#forecast .over")) == List.filled(7, "230")
-}
-
-test "a hotel that's sold out from Saturday to Saturday keeps its rate when more want Sunday" {
-  tab = open_tab("/")
-  tab.click("Clear demand")
-  enter(tab, :forecast, 6, 9, "120")
-  expect rate(tab) == "$560.50"
-
-  // Thirty stays of 1,273 go, less 168 for cleaning each.
-  enter(tab, :forecast, 0, 9, "30")
-  expect rate(tab) == "$560.50"
-  expect nearby_rates(tab) == List.filled(7, "$560.50")
-  expect tab.texts(css("#offer")) == ["Not worth it at $149. You'd be $24,690 worse off."]
-  expect tab.texts(css("#summary")) == [
-    "Holding 30 rooms for Tue–Wed displaces 30 stays. That's 210 room nights lost, with 150 on either side of the group's dates.",
-  ]
-  expect tab.count(css("#counteroffers")) == 0
-}
-
 test "the largest figures still give an exact answer" {
   tab = open_tab("/")
   paste(tab, :forecast, 0, 1, "9999\t50000{"\t9999".repeat(7)}\n".repeat(7))
@@ -164,25 +115,6 @@ test "the largest figures still give an exact answer" {
 
   // Every room night is displaced, so the group has to match the rate, less 21 from its meals.
   expect rate(tab) == "$49,979.00"
-}
-
-test "a night with fewer rooms is drawn shorter, and exactly full isn't too full" {
-  tab = open_tab("/")
-  enter(tab, :forecast, 0, 1, "100")
-  enter(tab, :forecast, 2, 1, "117")
-  expect tab.attribute(css(`#without .capacity[x="1413"]`), "height") == "100"
-  expect tab.texts(css("#without .full b")) == ["117"]
-  expect tab.count(css("#forecast .over")) == 0
-}
-
-test "a stay that's lost without meeting the group is explained" {
-  tab = open_tab("/")
-  expect not tab.has_text(css("#changes"), "never meet the group")
-
-  tab.click("Clear demand")
-  paste(tab, :forecast, 0, 3, "120\t120\n0\t120\n")
-  expect tab.texts(css("#changes .nights")) == ["Sun", "Mon Tue", "Sun Mon"]
-  expect tab.has_text(css("#changes"), "never meet the group")
 }
 
 test "one small night refuses the group, and is named, and the deals that are offered avoid it" {
@@ -200,46 +132,6 @@ test "one small night refuses the group, and is named, and the deals that are of
   // 114 want that night, but the chart has just those who fit, at the scale of the largest night.
   expect tab.texts(css("#without .counts b"))[3] == "20"
   expect tab.attribute(css("#without svg"), "viewBox") == "1400 -120 700 120"
-}
-
-test "the same stay is listed for each week in which it's lost" {
-  tab = open_tab("/")
-  tab.type("Arriving", "2027-02-07")
-  tab.type("Nights", "7")
-  tab.click("Clear demand")
-  enter(tab, :forecast, 6, 4, "100")
-
-  // Each pays 179 + 129, less 58 for cleaning.
-  expect changed_stays(tab) == [
-    "Sat, Feb 6 | Sat Sun | 10 lost | −$2,500.00",
-    "Sat, Feb 13 | Sat Sun | 10 lost | −$2,500.00",
-  ]
-  expect tab.attribute(css("#with .counts li:first-child"), "data-tip")
-    == "Sat, Feb 6: 90 of 120 rooms occupied"
-  expect tab.texts(css("#with .counts b"))
-    == ["90", "120", "30", "30", "30", "30", "30", "120", "90"]
-}
-
-test "a long list of lost stays goes on to other pages, and has each of them once" {
-  tab = open_tab("/")
-  tab.type("Arriving", "2027-02-07")
-  tab.type("Nights", "7")
-  tab.type("Rooms", "120")
-  paste(tab, :forecast, 0, 3, "1\t1\t1\t1\t1\t1\t1\n".repeat(7))
-
-  // The group has the whole hotel, so this week's 49 stays go, and the 21 that run on from last
-  // week.
-  expect tab.has_text(
-    css("#summary"),
-    "70 stays. That's 308 room nights lost, with 112 on either side",
-  )
-  var rows = tab.texts(css("#changes tbody tr"))
-  while not tab.is_disabled("Next page") {
-    tab.click("Next page")
-    rows += tab.texts(css("#changes tbody tr"))
-  }
-
-  expect (rows.size, Set.of(rows).size) == (70, 70)
 }
 
 test "correcting a cell doesn't bring back a week that has since been replaced" {

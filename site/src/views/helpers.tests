@@ -32,6 +32,8 @@ pub fn rate(tab: BrowserTab) -> Text {
   copy shown
 }
 
+pub fn overbooked_nights(tab: BrowserTab) -> List<Text> { tab.texts(css("#overbooked li")) }
+
 pub fn nearby_rates(tab: BrowserTab) -> List<Text> { tab.texts(css("#dates strong")) }
 
 pub fn counteroffers(tab: BrowserTab) -> List<Text> { tab.texts(css("#counteroffers button")) }
