@@ -1,78 +1,9 @@
-// The page as a whole: what it saves, the largest figures, and what stays in sight.
+// The page as a whole: what it saves, how it stands up to hard use, and what stays in sight.
 import test_tabs { BrowserTab, css, open_tab, wait }
-import ./views/helpers { counteroffers, rate, saved }
+import ./views/cells { arrivals, paste }
+import ./views/helpers { rate, saved }
 
 with test_tabs
-
-test "each meal and cleaning figure moves the rate" {
-  tab = open_tab("/")
-  tab.type("Meal spend", "100")
-  expect rate(tab) == "$197.07"
-  tab.type("Meal margin", "10")
-  expect rate(tab) == "$222.07"
-
-  tab.type("Rooms", "1")
-  tab.type("Cleaning each night", "30")
-  tab.type("Cleaning checkout extra", "9")
-  expect rate(tab) == "$24.50"
-  tab.type("Nights", "1")
-  expect rate(tab) == "$29.00"
-}
-
-test "a mistyped figure is marked, and then put back" {
-  tab = open_tab("/")
-  for typed in ["", "0", "-3", "2.5", "ten", "10000"] {
-    tab.type("Rooms", typed)
-    expect tab.count(css("input:invalid")) == 1
-    tab.focus("Their offer")
-    expect tab.value("Rooms") == "30"
-    expect rate(tab) == "$211.07"
-  }
-}
-
-test "each date has its own lowest rate, and choosing one moves the group" {
-  tab = open_tab("/")
-  tab.type("Arriving", "2027-02-09")
-  expect tab.texts(css("#dates .price > *")).chunks(2).map(it => it.join(", ")) == [
-    "$41.37, 14 stays lost",   // Last Saturday is like this one.
-    "$84.17, 20 stays lost",   // 10 × 153 + 6 × 260 + 4 × 370 is displaced.
-    "$192.65, 33 stays lost",  // 6 × 153 + 6 × 203 + 5 × 370 + 7 × 400 + 9 × 477
-    "$211.07, 31 stays lost",
-    "$149.50, 24 stays lost",  // 4 × 183 + 8 × 330 + 8 × 400 + 3 × 457 + 547
-    "$8.00, nobody lost",
-    "$41.37, 14 stays lost",  // 14 × 143, on Saturday
-  ]
-  expect tab.texts(css("#dates .meets-offer b")) == ["Sat–Sun", "Sun–Mon", "Thu–Fri", "Fri–Sat"]
-  expect tab.attribute(css("#dates button:nth-child(2) .bar"), "style") == "--share: 39;"
-  expect tab.attribute(css("#dates button:nth-child(2) .offer"), "style") == "--share: 70;"
-
-  tab.click("Sat, Feb 6: $41.37")
-  expect tab.value("Arriving") == "2027-02-06"
-  expect rate(tab) == "$41.37"
-  expect tab.texts(css("#with .days .outside small")) == ["Feb 7"]
-}
-
-test "each counteroffer does what it says" {
-  tab = open_tab("/")
-  tab.type("Arriving", "2027-02-09")
-  tab.click("Accept $149 for up to 15 rooms")
-  expect rate(tab) == "$146.90"
-  expect tab.count(css("#counteroffers")) == 0
-
-  tab.type("Rooms", "16")
-  expect rate(tab) == "$150.72"
-
-  tab.type("Rooms", "30")
-  tab.click("Accept $149 if they arrive Thu, Feb 11")
-  expect tab.texts(css("#offer")) == ["Worth it at $149. You'd be $8,460 better off."]
-}
-
-test "with no offer, the cheapest date is suggested" {
-  tab = open_tab("/")
-  tab.type("Arriving", "2027-02-09")
-  tab.type("Their offer", "")
-  expect counteroffers(tab) == ["Quote $8 or more if they arrive Thu, Feb 11"]
-}
 
 test "what was entered is still there after a reload" {
   tab = open_tab("/")
@@ -108,16 +39,75 @@ test "a saved enquiry that breaks a rule is set aside, with a warning" {
   expect rate(tab) == "$211.07"
 }
 
+// This is what the page saved before it had bookings.
+const saved_before_bookings = `{"sunday":"2027-04-04","week":{"days":[`
+  + `{"rooms":130,"rate":129.00,"arrivals":[12,6,9,12,8,0,2]},`
+  + `{"rooms":130,"rate":189.00,"arrivals":[10,5,33,20,3,0,0]},`
+  + `{"rooms":130,"rate":239.00,"arrivals":[6,8,7,4,0,0,0]},`
+  + `{"rooms":130,"rate":219.00,"arrivals":[4,8,3,2,0,0,0]},`
+  + `{"rooms":130,"rate":169.00,"arrivals":[8,6,10,2,0,0,0]},`
+  + `{"rooms":130,"rate":149.00,"arrivals":[12,38,6,0,0,0,0]},`
+  + `{"rooms":130,"rate":179.00,"arrivals":[34,8,2,0,0,0,0]}],`
+  + `"cleaning":{"nightly":22.00,"checkout":14.00}},`
+  + `"group":{"arrival":2,"nights":2,"rooms":30,"meals":60.00,"meal_margin":35},"offer":149.00}`
+
+test "a week that was saved before there were bookings opens with none" {
+  no_rooms = List<Text>.filled(49, "0")
+  tab = open_tab("/")
+  tab.store(:local, "enquiry", saved_before_bookings)
+  tab.reload()
+  expect tab.count(css(".alert")) == 0
+  expect arrivals(tab, :booked) == no_rooms and rate(tab) == "$118.14"
+
+  paste(tab, :booked, 2, 1, "6\t8\t7\n4\t\t\n")
+  expect arrivals(tab, :booked)[14..28].join(" ") == "6 8 7 0 0 0 0 4 0 0 0 0 0 0"
+  tab.click("Undo")
+  expect arrivals(tab, :booked) == no_rooms and rate(tab) == "$118.14" and tab.is_disabled("Undo")
+}
+
+// This is what the page saved before it had free rooms.
+const saved_before_free_rooms = `{"sunday":"2027-04-04","week":{"days":[`
+  + `{"rooms":130,"rate":129.00,"arrivals":[12,6,9,12,8,0,2],"booked":[0,0,0,0,0,0,0]},`
+  + `{"rooms":130,"rate":189.00,"arrivals":[10,5,33,20,3,0,0],"booked":[0,0,0,0,0,0,0]},`
+  + `{"rooms":130,"rate":239.00,"arrivals":[6,8,7,4,0,0,0],"booked":[0,0,0,0,0,0,0]},`
+  + `{"rooms":130,"rate":219.00,"arrivals":[4,8,3,2,0,0,0],"booked":[0,0,0,0,0,0,0]},`
+  + `{"rooms":130,"rate":169.00,"arrivals":[8,6,10,2,0,0,0],"booked":[0,0,0,0,0,0,0]},`
+  + `{"rooms":130,"rate":149.00,"arrivals":[12,38,6,0,0,0,0],"booked":[0,0,0,0,0,0,0]},`
+  + `{"rooms":130,"rate":179.00,"arrivals":[34,8,2,0,0,0,0],"booked":[0,0,0,0,0,0,0]}],`
+  + `"cleaning":{"nightly":22.00,"checkout":14.00}},`
+  + `"group":{"arrival":2,"nights":2,"rooms":30,"meals":60.00,"meal_margin":35},`
+  + `"offer":149.00,"booked_in":null}`
+
+test "a week that was saved before there were free rooms opens with none, and Undo goes back to it" {
+  tab = open_tab("/")
+  tab.store(:local, "enquiry", saved_before_free_rooms)
+  tab.reload()
+  expect tab.count(css(".alert")) == 0
+  expect tab.value("Free rooms") == "0" and rate(tab) == "$118.14"
+
+  tab.type("Free rooms", "2")
+  expect rate(tab) == "$138.30"
+  expect tab.texts(css("#offer")) == ["Worth it at $149. You'd be $642 better off."]
+
+  tab.click("Undo")
+  expect tab.value("Free rooms") == "0" and tab.is_disabled("Undo")
+  expect rate(tab) == "$118.14" and tab.texts(css(".rate span")) == ["per room, per night"]
+}
+
+test "the largest figures still give an exact answer" {
+  tab = open_tab("/")
+  paste(tab, :forecast, 0, 1, "9999\t50000{"\t9999".repeat(7)}\n".repeat(7))
+  tab.type("Cleaning checkout extra", "0")
+  tab.type("Nights", "7")
+  tab.type("Rooms", "9999")
+
+  // Every room night is displaced, so the group has to match the rate, less 21 from its meals.
+  expect rate(tab) == "$49,979.00"
+}
+
 test "random use never breaks the page" {
   set_time_limit(120s)
   open_tab("/").run_random_steps(60)
-}
-
-test "an offer of exactly a date's lowest rate is enough for that date" {
-  tab = open_tab("/")
-  tab.type("Arriving", "2027-02-09")
-  tab.type("Their offer", "149.50")
-  expect tab.is_visible("Accept $149.50 if they arrive Wed, Feb 10")
 }
 
 fn is_in_window(tab: BrowserTab, target: Str, width: Int, height: Int) -> Bool {

@@ -1,16 +1,19 @@
 // The bookings' grid, and what a booking does to the answer.
-import test_tabs { BrowserTab, css, open_tab, wait }
-import ./cells { arrivals, book_tuesday_and_wednesday, cell, column_texts, enter, figures, paste, type_in }
-import ./helpers { changed_stays, counteroffers, nearby_rates, open_phone, overbooked_nights, rate, stays_still_when_pressed }
+import test_tabs { css, open_tab, wait }
+import ./cells {
+  arrivals, book_tuesday_and_wednesday, cell, column_texts, enter, figures, paste, type_in,
+}
+import ./helpers {
+  changed_stays, counteroffers, nearby_rates, open_phone, overbooked_nights, rate,
+  stays_still_when_pressed,
+}
 
 with test_tabs
-
-fn is_empty(tab: BrowserTab) -> Bool { arrivals(tab, :booked) == List.filled(49, "0") }
 
 test "booked guests stay, so the group displaces dearer ones, and a reload changes nothing" {
   set_time_limit(120s)
   tab = open_tab("/")
-  expect is_empty(tab)
+  expect arrivals(tab, :booked) == List.filled(49, "0")
   for (weekday, nights, rooms) in [(2, 1, "6"), (2, 2, "8"), (2, 3, "7"), (3, 1, "4")] {
     enter(tab, :booked, weekday, nights, rooms)
   }
@@ -58,31 +61,6 @@ test "a change to the forecast, the capacity or a rate leaves the bookings" {
   expect arrivals(tab, :booked) == booked and column_texts(tab, :booked, 9)[2] == "104"
 }
 
-// This is what the page saved before it had bookings.
-const saved_earlier = `{"sunday":"2027-04-04","week":{"days":[`
-  + `{"rooms":130,"rate":129.00,"arrivals":[12,6,9,12,8,0,2]},`
-  + `{"rooms":130,"rate":189.00,"arrivals":[10,5,33,20,3,0,0]},`
-  + `{"rooms":130,"rate":239.00,"arrivals":[6,8,7,4,0,0,0]},`
-  + `{"rooms":130,"rate":219.00,"arrivals":[4,8,3,2,0,0,0]},`
-  + `{"rooms":130,"rate":169.00,"arrivals":[8,6,10,2,0,0,0]},`
-  + `{"rooms":130,"rate":149.00,"arrivals":[12,38,6,0,0,0,0]},`
-  + `{"rooms":130,"rate":179.00,"arrivals":[34,8,2,0,0,0,0]}],`
-  + `"cleaning":{"nightly":22.00,"checkout":14.00}},`
-  + `"group":{"arrival":2,"nights":2,"rooms":30,"meals":60.00,"meal_margin":35},"offer":149.00}`
-
-test "a week that was saved before there were bookings opens with none" {
-  tab = open_tab("/")
-  tab.store(:local, "enquiry", saved_earlier)
-  tab.reload()
-  expect tab.count(css(".alert")) == 0
-  expect is_empty(tab) and rate(tab) == "$118.14"
-
-  paste(tab, :booked, 2, 1, "6\t8\t7\n4\t\t\n")
-  expect arrivals(tab, :booked)[14..28].join(" ") == "6 8 7 0 0 0 0 4 0 0 0 0 0 0"
-  tab.click("Undo")
-  expect is_empty(tab) and rate(tab) == "$118.14" and tab.is_disabled("Undo")
-}
-
 test "a booked cell refuses what isn't a count of rooms, and keeps its figure" {
   tab = open_tab("/")
   book_tuesday_and_wednesday(tab)
@@ -118,7 +96,8 @@ test "the largest bookings are counted exactly" {
 
   // Each night has guests from 7 + 6 + … + 1 cells.
   expect column_texts(tab, :booked, 9) == List.filled(7, "-279,852")
-  expect overbooked_nights(tab).size == 7 and overbooked_nights(tab)[6] == "Sat, Apr 10: by 279,852 rooms"
+  expect overbooked_nights(tab).size == 7
+    and overbooked_nights(tab)[6] == "Sat, Apr 10: by 279,852 rooms"
 }
 
 test "the largest figures still give an exact answer, with nearly half of the hotel booked" {

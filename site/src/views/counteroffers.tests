@@ -3,7 +3,8 @@
 // In the first example, the rates from Sunday to Saturday are 84.17, 192.65, 211.07, 149.50, 8,
 // 41.37 and 41.37.
 import test_tabs { BrowserTab, css, open_tab, wait }
-import ./helpers { counteroffers }
+import ./cells { enter }
+import ./helpers { counteroffers, rate }
 
 with test_tabs
 
@@ -12,6 +13,35 @@ fn offering(offer: Str, arriving: Str = "2027-02-09") -> BrowserTab {
   tab.type("Arriving", arriving)
   tab.type("Their offer", offer)
   tab
+}
+
+test "each counteroffer does what it says" {
+  tab = open_tab("/")
+  tab.type("Arriving", "2027-02-09")
+  tab.click("Accept $149 for up to 15 rooms")
+  expect rate(tab) == "$146.90"
+  expect tab.count(css("#counteroffers")) == 0
+
+  tab.type("Rooms", "16")
+  expect rate(tab) == "$150.72"
+
+  tab.type("Rooms", "30")
+  tab.click("Accept $149 if they arrive Thu, Feb 11")
+  expect tab.texts(css("#offer")) == ["Worth it at $149. You'd be $8,460 better off."]
+}
+
+test "with no offer, the cheapest date is suggested" {
+  tab = open_tab("/")
+  tab.type("Arriving", "2027-02-09")
+  tab.type("Their offer", "")
+  expect counteroffers(tab) == ["Quote $8 or more if they arrive Thu, Feb 11"]
+}
+
+test "an offer of exactly a date's lowest rate is enough for that date" {
+  tab = open_tab("/")
+  tab.type("Arriving", "2027-02-09")
+  tab.type("Their offer", "149.50")
+  expect tab.is_visible("Accept $149.50 if they arrive Wed, Feb 10")
 }
 
 test "an offer that's too low on every date is never to be accepted" {
@@ -54,6 +84,23 @@ test "a group that's too large is offered the whole hotel, and no other date" {
   expect counteroffers(tab) == ["Accept $1,000 for up to 120 rooms"]
   tab.click("Accept $1,000 for up to 120 rooms")
   expect tab.has_text(css("#offer.good"), "Worth it at $1,000.")
+}
+
+test "one small night refuses the group, and is named, and the deals that are offered avoid it" {
+  tab = open_tab("/")
+  tab.type("Arriving", "2027-02-09")
+  tab.type("Their offer", "1000")
+  enter(tab, :forecast, 3, 1, "20")
+  expect tab.texts(css("#summary"))
+    == ["The group wants 30 rooms, but the hotel has 20 to sell on Wed, Feb 10."]
+  expect tab.texts(css("#dates .price > *"))[6..10]
+    == ["No room", "at any price", "No room", "at any price"]
+  expect counteroffers(tab)
+    == ["Accept $1,000 if they arrive Mon, Feb 8", "Accept $1,000 for up to 20 rooms"]
+
+  // 114 want that night, but the chart has just those who fit, at the scale of the largest night.
+  expect tab.texts(css("#without .counts b"))[3] == "20"
+  expect tab.attribute(css("#without svg"), "viewBox") == "1400 -120 700 120"
 }
 
 // Each room costs 58 to clean, and a paying one's meals leave 42. With 3 free rooms, the rates from

@@ -14,6 +14,28 @@ fn suggestion(tab: BrowserTab) -> Text { counteroffers(tab)[0] }
 
 fn week_from(month: Str, first: Int) -> List<Text> { List.filled_by(7, i => "{month} {first + i}") }
 
+test "each date has its own lowest rate, and choosing one moves the group" {
+  tab = open_tab("/")
+  tab.type("Arriving", "2027-02-09")
+  expect tab.texts(css("#dates .price > *")).chunks(2).map(it => it.join(", ")) == [
+    "$41.37, 14 stays lost",   // Last Saturday is like this one.
+    "$84.17, 20 stays lost",   // 10 × 153 + 6 × 260 + 4 × 370 is displaced.
+    "$192.65, 33 stays lost",  // 6 × 153 + 6 × 203 + 5 × 370 + 7 × 400 + 9 × 477
+    "$211.07, 31 stays lost",
+    "$149.50, 24 stays lost",  // 4 × 183 + 8 × 330 + 8 × 400 + 3 × 457 + 547
+    "$8.00, nobody lost",
+    "$41.37, 14 stays lost",  // 14 × 143, on Saturday
+  ]
+  expect tab.texts(css("#dates .meets-offer b")) == ["Sat–Sun", "Sun–Mon", "Thu–Fri", "Fri–Sat"]
+  expect tab.attribute(css("#dates button:nth-child(2) .bar"), "style") == "--share: 39;"
+  expect tab.attribute(css("#dates button:nth-child(2) .offer"), "style") == "--share: 70;"
+
+  tab.click("Sat, Feb 6: $41.37")
+  expect tab.value("Arriving") == "2027-02-06"
+  expect rate(tab) == "$41.37"
+  expect tab.texts(css("#with .days .outside small")) == ["Feb 7"]
+}
+
 test "the resort's nearby dates have their own rates" {
   tab = open_tab("/")
   tab.click("Resort")

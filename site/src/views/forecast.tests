@@ -1,8 +1,9 @@
+// The forecast's grid. What both grids have in common is in day_grid.tests.
 import random
 import test_tabs { BrowserTab, css, open_tab, wait }
 import extra/data_table/clipboard_text
 import ./cells { arrivals, cell, column_texts, enter, figures, paste, type_in }
-import ./helpers { counteroffers, nearby_rates, open_phone, rate, stays_still_when_pressed }
+import ./helpers { nearby_rates, open_phone, rate, stays_still_when_pressed }
 
 with test_tabs
 
@@ -77,23 +78,6 @@ test "one field sets every night's capacity" {
   expect nearby_rates(tab).all(it => it == "No room")
 }
 
-test "clearing the demand leaves the rates, and an empty hotel" {
-  tab = open_tab("/")
-  tab.click("Clear demand")
-  expect tab.texts(css("#without .counts b")) == ["0", "0", "0", "0", "0", "0", "0"]
-  expect tab.texts(css("#with .counts b")) == ["0", "0", "30", "30", "0", "0", "0"]
-  expect column_texts(tab, :forecast, 2)[0] == "$129"
-}
-
-test "an example replaces the week, and leaves the group as it was" {
-  tab = open_tab("/")
-  tab.type("Rooms", "12")
-  tab.click("Resort")
-  expect tab.texts(css("#forecast [aria-pressed=true]")) == ["Resort"]
-  expect column_texts(tab, :forecast, 2)[6] == "$329"
-  expect tab.has_text(css("#summary"), "Holding 12 rooms for Tue–Wed displaces nobody.")
-}
-
 test "on a phone, the page fits and a tap edits a cell" {
   tab = open_phone()
   expect not tab.overflows_horizontally(css("html"))
@@ -104,34 +88,6 @@ test "on a phone, the page fits and a tap edits a cell" {
   tab.tap(cell(:forecast, 1, 1))
   expect column_texts(tab, :forecast, 1)[2] == "125"
   expect tab.value(css("#forecast td input")) == "120"
-}
-
-test "the largest figures still give an exact answer" {
-  tab = open_tab("/")
-  paste(tab, :forecast, 0, 1, "9999\t50000{"\t9999".repeat(7)}\n".repeat(7))
-  tab.type("Cleaning checkout extra", "0")
-  tab.type("Nights", "7")
-  tab.type("Rooms", "9999")
-
-  // Every room night is displaced, so the group has to match the rate, less 21 from its meals.
-  expect rate(tab) == "$49,979.00"
-}
-
-test "one small night refuses the group, and is named, and the deals that are offered avoid it" {
-  tab = open_tab("/")
-  tab.type("Arriving", "2027-02-09")
-  tab.type("Their offer", "1000")
-  enter(tab, :forecast, 3, 1, "20")
-  expect tab.texts(css("#summary"))
-    == ["The group wants 30 rooms, but the hotel has 20 to sell on Wed, Feb 10."]
-  expect tab.texts(css("#dates .price > *"))[6..10]
-    == ["No room", "at any price", "No room", "at any price"]
-  expect counteroffers(tab)
-    == ["Accept $1,000 if they arrive Mon, Feb 8", "Accept $1,000 for up to 20 rooms"]
-
-  // 114 want that night, but the chart has just those who fit, at the scale of the largest night.
-  expect tab.texts(css("#without .counts b"))[3] == "20"
-  expect tab.attribute(css("#without svg"), "viewBox") == "1400 -120 700 120"
 }
 
 test "correcting a cell doesn't bring back a week that has since been replaced" {

@@ -30,14 +30,6 @@ test "the paying rooms carry the free ones, and a reload changes nothing" {
   ]
 }
 
-test "the meal spend is said to be for paying rooms, while there are free ones" {
-  hint = `label:has([aria-label="Meal spend"]) small`
-  tab = giving("2")
-  expect text_of(tab, hint) == "Per paying room, per night"
-  tab.type("Free rooms", "0")
-  expect text_of(tab, hint) == "Per room, per night"
-}
-
 test "the nearby dates and the counteroffers keep the free rooms" {
   tab = giving("2")
   expect text_of(tab, "#dates .price strong")
@@ -94,35 +86,6 @@ test "there's no room if the free rooms don't fit beside the paying ones and the
     == "The group wants 24 rooms, 2 of them free, but the hotel has 23 left to sell on Tue, Apr 6. 97 of its 120 are booked."
   tab.type("Rooms", "21")
   expect rate(tab) == "$309.55"
-}
-
-// This is what the page saved before it had free rooms.
-const saved_earlier = `{"sunday":"2027-04-04","week":{"days":[`
-  + `{"rooms":130,"rate":129.00,"arrivals":[12,6,9,12,8,0,2],"booked":[0,0,0,0,0,0,0]},`
-  + `{"rooms":130,"rate":189.00,"arrivals":[10,5,33,20,3,0,0],"booked":[0,0,0,0,0,0,0]},`
-  + `{"rooms":130,"rate":239.00,"arrivals":[6,8,7,4,0,0,0],"booked":[0,0,0,0,0,0,0]},`
-  + `{"rooms":130,"rate":219.00,"arrivals":[4,8,3,2,0,0,0],"booked":[0,0,0,0,0,0,0]},`
-  + `{"rooms":130,"rate":169.00,"arrivals":[8,6,10,2,0,0,0],"booked":[0,0,0,0,0,0,0]},`
-  + `{"rooms":130,"rate":149.00,"arrivals":[12,38,6,0,0,0,0],"booked":[0,0,0,0,0,0,0]},`
-  + `{"rooms":130,"rate":179.00,"arrivals":[34,8,2,0,0,0,0],"booked":[0,0,0,0,0,0,0]}],`
-  + `"cleaning":{"nightly":22.00,"checkout":14.00}},`
-  + `"group":{"arrival":2,"nights":2,"rooms":30,"meals":60.00,"meal_margin":35},`
-  + `"offer":149.00,"booked_in":null}`
-
-test "a week that was saved before there were free rooms opens with none, and Undo goes back to it" {
-  tab = open_tab("/")
-  tab.store(:local, "enquiry", saved_earlier)
-  tab.reload()
-  expect tab.count(css(".alert")) == 0
-  expect tab.value("Free rooms") == "0" and rate(tab) == "$118.14"
-
-  tab.type("Free rooms", "2")
-  expect rate(tab) == "$138.30"
-  expect text_of(tab, "#offer") == "Worth it at $149. You'd be $642 better off."
-
-  tab.click("Undo")
-  expect tab.value("Free rooms") == "0" and tab.is_disabled("Undo")
-  expect rate(tab) == "$118.14" and text_of(tab, ".rate span") == "per room, per night"
 }
 
 test "the free rooms outlast a refused figure, an example and each kind of clearing" {

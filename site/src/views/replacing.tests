@@ -16,6 +16,23 @@ fn capacity_and_rate(tab: BrowserTab) -> (Text, Text) {
   (tab.value("Capacity every night"), rate(tab))
 }
 
+test "an example replaces the week, and leaves the group as it was" {
+  tab = open_tab("/")
+  tab.type("Rooms", "12")
+  tab.click("Resort")
+  expect tab.texts(css("#forecast [aria-pressed=true]")) == ["Resort"]
+  expect column_texts(tab, :forecast, 2)[6] == "$329"
+  expect tab.has_text(css("#summary"), "Holding 12 rooms for Tue–Wed displaces nobody.")
+}
+
+test "clearing the demand leaves the rates, and an empty hotel" {
+  tab = open_tab("/")
+  tab.click("Clear demand")
+  expect tab.texts(css("#without .counts b")) == ["0", "0", "0", "0", "0", "0", "0"]
+  expect tab.texts(css("#with .counts b")) == ["0", "0", "30", "30", "0", "0", "0"]
+  expect column_texts(tab, :forecast, 2)[0] == "$129"
+}
+
 type Refusal = keep | escape | enter | reload
 
 test "the week is kept unless the answer is to replace it, and keeping adds no step" {

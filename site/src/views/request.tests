@@ -14,6 +14,41 @@ fn leave(tab: BrowserTab) { tab.focus("Nights") }
 
 fn sentences(tab: BrowserTab) -> List<Text> { tab.texts(css(".field-error")) }
 
+test "each meal and cleaning figure moves the rate" {
+  tab = open_tab("/")
+  tab.type("Meal spend", "100")
+  expect rate(tab) == "$197.07"
+  tab.type("Meal margin", "10")
+  expect rate(tab) == "$222.07"
+
+  tab.type("Rooms", "1")
+  tab.type("Cleaning each night", "30")
+  tab.type("Cleaning checkout extra", "9")
+  expect rate(tab) == "$24.50"
+  tab.type("Nights", "1")
+  expect rate(tab) == "$29.00"
+}
+
+test "a mistyped figure is marked, and then put back" {
+  tab = open_tab("/")
+  for typed in ["", "0", "-3", "2.5", "ten", "10000"] {
+    tab.type("Rooms", typed)
+    expect tab.count(css("input:invalid")) == 1
+    tab.focus("Their offer")
+    expect tab.value("Rooms") == "30"
+    expect rate(tab) == "$211.07"
+  }
+}
+
+test "the meal spend is said to be for paying rooms, while there are free ones" {
+  hint = `label:has([aria-label="Meal spend"]) small`
+  tab = open_tab("/")
+  tab.type("Free rooms", "2")
+  expect tab.texts(css(hint)) == ["Per paying room, per night"]
+  tab.type("Free rooms", "0")
+  expect tab.texts(css(hint)) == ["Per room, per night"]
+}
+
 test "an amount can have a dollar sign, typed or pasted, and the margin a percent sign" {
   tab = open_tab("/")
   if each(true, false) {
