@@ -37,6 +37,11 @@ pub fn figures(tab: BrowserTab) -> List<List<Text>> {
   tab.texts(css("#forecast td[id]")).chunks(11).map(row => copy row[1..10])
 }
 
+// What the grid says of the last thing that it was asked to do.
+pub fn news(tab: BrowserTab, grid: Grid) -> Text {
+  tab.texts(css("{grid.panel} .grid-news")).join("")
+}
+
 // This leaves the cell open, as it is just before Enter is pressed.
 pub fn type_in(tab: BrowserTab, grid: Grid, row: Int, column: Int, text: Str) {
   tab.double_click(cell(grid, row, column))

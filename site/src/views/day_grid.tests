@@ -1,6 +1,8 @@
 // How both grids take what's typed.
 import test_tabs { BrowserTab, css, open_tab, wait }
-import ./cells { Grid, arrivals, cell, cell_text, column_texts, enter, figures, paste, type_in }
+import ./cells {
+  Grid, arrivals, cell, cell_text, column_texts, enter, figures, news, paste, type_in,
+}
 import ./helpers { open_phone, press_keys, rate, stays_still_when_pressed }
 
 with test_tabs
@@ -14,9 +16,6 @@ fn open_cell(tab: BrowserTab, is_phone: Bool, target: Str) {
 fn sentences(tab: BrowserTab, grid: Grid? = none) -> List<Text> {
   tab.texts(css("{grid?.panel else ""} .unkept"))
 }
-
-// What the grid says of the last thing that it was asked to do.
-fn news(tab: BrowserTab, grid: Grid) -> Text { tab.texts(css("{grid.panel} .grid-news")).join("") }
 
 fn days_named(tab: BrowserTab) -> Text { sentences(tab).map(it => copy it.cut(',').0).join(" ") }
 
@@ -155,6 +154,35 @@ test "each cell's sentence stays until that cell changes or is typed in, or the 
   expect sentences(tab).is_empty()
 }
 
+test "a sentence outlasts an overbooking and its Undo, and goes when a field changes its cell" {
+  tab = open_tab("/")
+  said: List<Text> = [
+    "Sunday, Capacity: what you typed wasn't kept. Enter a whole number from 0 to 9,999.",
+  ]
+
+  tab.click(cell(:forecast, 0, 1))
+  press_keys(tab, "1 2 x")
+  tab.click(cell(:booked, 2, 1))
+  press_keys(tab, "1 2 1 enter")
+  expect rate(tab) == "Overbooked" and sentences(tab, :forecast) == said
+  tab.click("Undo")
+  expect rate(tab) == "$211.07" and sentences(tab, :forecast) == said
+
+  tab.type("Capacity every night", "130")
+  tab.press("enter")
+  expect rate(tab) == "$118.14" and sentences(tab).is_empty()
+}
+
+test "a block that's pasted into a cell that a tap has opened isn't kept, and a sentence says so" {
+  tab = open_phone()
+  tab.tap(cell(:booked, 2, 1))
+  tab.paste(css("#booked td input"), "6\t8")
+  tab.tap(cell(:booked, 3, 1))
+  expect column_texts(tab, :booked, 8).all(it => it == "0") and rate(tab) == "$211.07"
+  expect sentences(tab, :booked)
+    == ["Tuesday, 1 night: what you typed wasn't kept. Enter a whole number from 0 to 9,999."]
+}
+
 test "a sentence that comes doesn't move either grid from under the pointer" {
   set_time_limit(120s)
   (from, to) = (each(Grid.all), each(Grid.all))
@@ -244,6 +272,17 @@ test "one misplaced row stops a whole paste, and rows that name no day land wher
   expect news(tab, grid) == "Nothing was pasted, since Tuesday's row would land on Wednesday."
 }
 
+test "a rate can't be deleted, and rows can't be pasted past Saturday" {
+  tab = open_tab("/")
+  tab.click(cell(:forecast, 2, 2))
+  tab.press("delete")
+  expect news(tab, :forecast) == "Nothing was changed. In Tue, Apr 6, Rate: This can't be blank."
+
+  paste(tab, :booked, 5, 0, "Fri\t1\nSat\t2\nSun\t3\n")
+  expect news(tab, :booked) == "Nothing was pasted, since it doesn't fit here."
+  expect rate(tab) == "$211.07" and tab.is_disabled("Undo")
+}
+
 test "an arrow keeps an entry and moves on" {
   tab = open_tab("/")
   tab.click(cell(:booked, 2, 1))
@@ -251,6 +290,17 @@ test "an arrow keeps an entry and moves on" {
   expect column_texts(tab, :booked, 1) == ["0", "0", "6", "0", "0", "0", "0"]
   expect column_texts(tab, :booked, 2) == ["0", "0", "8", "5", "0", "0", "0"]
   expect rate(tab) == "$250.50"
+}
+
+test "with no row below, an arrow keeps an entry and stays, so the next is a step of its own" {
+  tab = open_tab("/")
+  tab.click(cell(:booked, 6, 7))
+  press_keys(tab, "2 down 3 enter")
+  expect cell_text(tab, :booked, 6, 7) == "3" and rate(tab) == "$239.42"
+  tab.click("Undo")
+  expect cell_text(tab, :booked, 6, 7) == "2"
+  tab.click("Undo")
+  expect rate(tab) == "$211.07" and tab.is_disabled("Undo")
 }
 
 test "after a double click, the left arrow moves within the text" {

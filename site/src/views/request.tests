@@ -206,6 +206,24 @@ test "an amount is read by the browser's language, with a dollar sign or without
   }
 }
 
+test "in German, a field takes a decimal comma, and a grid still takes a point" {
+  tab = open_blank_tab()
+  tab.set_language("de")
+  tab.visit("/")
+  enter(tab, :spend, "89,50")
+  expect rate(tab) == "$200.75"
+
+  cells.enter(tab, :forecast, 2, 2, "289,50")
+  expect cells.news(tab, :forecast) == "Rate: {takes_amount}"
+  tab.press("escape")
+  expect rate(tab) == "$200.75"
+
+  cells.enter(tab, :forecast, 2, 2, "1,189.50")
+  expect rate(tab) == "$628.47"
+  enter(tab, :offer, "1,189.50")
+  expect tab.value("Their offer") == "149.00" and sentences(tab) == [takes_amount]
+}
+
 test "while the nights differ, the capacity may be left empty" {
   tab = open_tab("/")
   cells.enter(tab, :forecast, 2, 1, "100")

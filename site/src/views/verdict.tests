@@ -1,15 +1,18 @@
 // The opening example's lost stays are worked out in changes.tests.
-import test_tabs { css, open_tab }
+import test_tabs { BrowserTab, css, open_tab }
 import ./cells { column_texts, enter, paste }
 import ./helpers { counteroffers, nearby_rates, overbooked_nights, rate }
 
 with test_tabs
 
+// The heading, the rate and the words under it.
+fn headline(tab: BrowserTab) -> List<Text> { tab.texts(css(".verdict .rate > *")) }
+
 test "the first screen answers the tour operator's request" {
   tab = open_tab("/")
 
   // That's 12,184 displaced and 1,740 of cleaning, less 1,260 from meals, over 60 room nights.
-  expect rate(tab) == "$211.07"
+  expect headline(tab) == ["Lowest rate worth quoting", "$211.07", "per room, per night"]
   expect tab.texts(css("#offer")) == ["Not worth it at $149. You'd be $3,724 worse off."]
   expect tab.texts(css("#summary")) == [
     "Holding 30 rooms for Tue–Wed displaces 31 stays. That's 64 room nights lost, with 13 on either side of the group's dates.",
@@ -97,6 +100,44 @@ test "the refusal names the first night that's short, and its bookings only if i
   expect tab.texts(css("#summary")) == [
     "The group wants 30 rooms, but the hotel has 28 left to sell on Tue, Apr 6. 1 of its 29 is booked.",
   ]
+}
+
+test "a group with no room is told why, and is offered the sizes that fit and pay" {
+  set_time_limit(120s)
+  tab = open_tab("/")
+  tab.click("Clear demand")
+  enter(tab, :forecast, 6, 9, "120")
+  enter(tab, :forecast, 0, 9, "30")
+  enter(tab, :booked, 6, 7, "90")
+  tab.type("Free rooms", "2")
+  tab.type("Their offer", "620")
+  expect headline(tab) == ["Lowest rate worth quoting", "No room", "at any price"]
+  expect tab.texts(css(".reasons > *")) == [
+    "The group wants 32 rooms, 2 of them free, but the hotel has 30 left to sell on Tue, Apr 6. 90 of its 120 are booked.",
+    "Accept $620 for 20 to 28 rooms",
+  ]
+
+  tab.click("Accept $620 for 20 to 28 rooms")
+  expect tab.value("Rooms") == "28" and rate(tab) == "$602.04"
+  expect tab.texts(css("#offer")) == ["Worth it at $620. You'd be $1,006 better off."]
+  expect tab.is_visible("Sat, Apr 3: $1,194.00")
+  expect nearby_rates(tab)[1..] == List.filled(6, "$602.04")
+}
+
+test "an overbooked week says so, and has links to the two ways of mending it" {
+  tab = open_tab("/")
+  enter(tab, :booked, 2, 1, "121")
+  expect headline(tab) == ["Lowest rate worth quoting", "Overbooked", "before the group"]
+  expect overbooked_nights(tab) == ["Tue, Apr 6: by 1 room"]
+  expect tab.texts(css(".verdict + .no-answer p"))
+    == ["The rest of the answer will be back once the bookings fit."]
+
+  for (link, title) in [
+    ("Raise the capacity", "Your week, before the group"),
+    ("Correct the bookings", "Already booked"),
+  ] {
+    expect tab.texts(css("{tab.attribute(link, "href") else panic("no link")} h2")) == [title]
+  }
 }
 
 const parts_of_an_answer = ["#offer", "#counteroffers", "figure", "#dates", "#changes", "#workings"]

@@ -1,6 +1,6 @@
 // The opening example's lost stays are worked out in changes.tests.
 import test_tabs { css, open_tab }
-import ./helpers { sum_lines }
+import ./helpers { rate, sum_lines }
 
 with test_tabs
 
@@ -23,4 +23,17 @@ test "the workings add up to the rate" {
   tab.type("Rooms", "30")
   tab.type("Meal spend", "1000")
   expect tab.texts(css("#workings .answer *")) == ["Their meals cover it all", "$0.00"]
+}
+
+test "what's won back from guests who now fit comes off the displaced profit" {
+  tab = open_tab("/")
+  tab.click("Conference")
+  expect sum_lines(tab)[..5] == [
+    "Lost on the group's nights: $17,640.00",
+    "Lost on either side: $7,890.00",
+    "Won back from guests who now fit: −$5,580.00",
+    "Cleaning saved: −$1,680.00",
+    "Displaced profit: $18,270.00",
+  ]
+  expect rate(tab) == "$312.50"
 }
