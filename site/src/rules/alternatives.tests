@@ -1,6 +1,6 @@
 import ./bookings { Nights }
 import ./fixtures { Crowd, Handful, friday, group_of, monday, tuesday, wednesday, week_with }
-import ./quotes { Percent }
+import ./quotes { Percent, Quote }
 import ./week { Cleaning, Money, Price, Weekday }
 
 // So many days after a Sunday.
@@ -45,66 +45,6 @@ test "of two dates that are equally near, the cheaper is suggested, and then the
   expect suggested([5, 5, 90, 200, 90, 5, 5], asked: 3, offer: none) == 1
 }
 
-type Few = Int where 1 <= it <= 12
-
-test "halving finds the same size as trying every one" (
-  demand: List<(Weekday, Nights, Few)>,
-  arrival: Weekday,
-  nights: Nights,
-  rooms: Few,
-  dollars: u8,
-) {
-  market = Market(week_with(demand.map(it => (Int(it.0), Int(it.1), Int(it.2)))))
-  offer = Int(dollars) * 100
-  var most: GroupRooms? = none
-  for fewer in 1..rooms {
-    quote = market.quote(group_of(arrival, nights, fewer)) catch _ { break }
-    if quote.gain_at(offer) >= 0 { most = fewer }
-  }
-
-  expect most_rooms(market, group_of(arrival, nights, rooms), offer) == most
-}
-
-// Most generated figures would be far apart, so these types keep them close enough to compete.
-type Dollars = Int where 0 <= it <= 150
-
-test "with meals and uneven capacity, a group is worth taking at just the sizes up to the answer" (
-  demand: [(Weekday, Nights, Few); 6],
-  capacity: [Few; 7],
-  arrival: Weekday,
-  nights: Nights,
-  meals: Dollars,
-  meal_margin: Percent,
-  priced_size: Few,
-) {
-  var hotel = week_with(demand.map(it => (Int(it.0), Int(it.1), Int(it.2))))
-  for day, rooms in capacity { hotel.days[day].rooms = rooms + 2 }
-
-  // The odd cent makes the meals' profit a fraction, which is rounded differently at each size.
-  market = Market(hotel)
-  group = Group {
-    arrival,
-    nights,
-    rooms: 15,
-    meals: Price(Money.units(meals * 100 + 1)),
-    meal_margin,
-  }
-
-  rates = List.filled_by(14, i => match market.answer(Group { ..group, rooms: i + 1 }) {
-    :quoted(quote) => some(quote.lowest_rate)
-    :refused(_) => none
-  })
-
-  // An offer of one size's own rate, or a cent less, is where a slip would show.
-  rate = rates[priced_size] else 1000_00
-  for offer in [rate, max(0, rate - 1)] {
-    most = most_rooms(market, group, offer) else 0
-    for i, lowest in rates {
-      expect (lowest is some(it) and it <= offer) == (i + 1 <= most)
-    }
-  }
-}
-
 test "the size that's offered counts the meals, and stops at the smallest night" {
   var hotel = week_with([(tuesday, 1, 8)])
   hotel.days[wednesday].rooms = 6
@@ -116,27 +56,6 @@ test "the size that's offered counts the meals, and stops at the smallest night"
   expect most_rooms(market, fasting, 40_00) == 2
   expect most_rooms(market, dining, 40_00) == 4
   expect most_rooms(market, dining, 1000_00) == 6
-}
-
-test "with bookings, a group is worth taking at just the sizes up to the answer, and keeps them" (
-  crowd: Crowd,
-  bookings: [(Weekday, Nights, Handful); 4],
-  arrival: Weekday,
-  nights: Nights,
-  dollars: u8,
-) {
-  hotel = crowd.week_booking(bookings, spare: 2)
-  (market, offer) = (Market(hotel), Int(dollars) * 100)
-  most = most_rooms(market, group_of(arrival, nights, 12), offer) else 0
-  for rooms in 1..12 {
-    answer = market.answer(group_of(arrival, nights, rooms))
-    expect (answer is :quoted(it) and it.lowest_rate <= offer) == (rooms <= most)
-
-    :quoted(quote) = answer else continue
-    for it in quote.displaced.before + quote.displaced.after {
-      expect it.count >= hotel.days[it.stay.arrival % 7].booked[it.stay.nights - 1]
-    }
-  }
 }
 
 test "a group can be too small to carry its free rooms, as well as too large" {
@@ -162,7 +81,97 @@ test "a size is found even if each paying room adds only a hundredth of a cent" 
   expect smaller_sizes(Market(hotel), group, 1) == Sizes { fewest: 9900, most: 9900 }
 }
 
-test "with free rooms, a group is worth taking at just the sizes that are suggested" (
+// Most generated figures would be far apart, so these types keep them close enough to compete.
+type Few = Int where 1 <= it <= 12
+type Dollars = Int where 0 <= it <= 150
+
+// The quote for each smaller group that fits, from the smallest up.
+fn smaller_quotes(market: Market, group: Group) -> List<Quote> {
+  var quotes = List<Quote>()
+  for rooms in 1..group.rooms {
+    if market.answer(Group { ..group, rooms }) is :quoted(quote) { quotes.push(quote) }
+  }
+
+  quotes
+}
+
+// At each offer, halving finds just the sizes that trying every one does.
+fn expect_right_sizes(market: Market, group: Group, offers: [Cents]) {
+  quotes = smaller_quotes(market, group)
+  for offer in offers {
+    expect quotes.all(it => (it.lowest_rate <= offer) == (it.gain_at(offer) >= 0))
+
+    var found = List<Int>()
+    if smaller_sizes(market, group, offer) is some(sizes) {
+      expect sizes.fewest <= sizes.most and (sizes.fewest == 1 or group.free_rooms > 0)
+      for rooms in sizes.fewest..=sizes.most { found.push(rooms) }
+    }
+
+    expect found == quotes.filter(it => it.lowest_rate <= offer).map(it => Int(it.group.rooms))
+  }
+}
+
+// An offer of one size's own rate, or a cent less, is where a slip would show.
+fn offers_around(market: Market, group: Group, rooms: GroupRooms) -> List<Cents> {
+  :quoted(quote) = market.answer(Group { ..group, rooms }) else return [1000_00, 999_99]
+  [quote.lowest_rate, max(0, quote.lowest_rate - 1)]
+}
+
+test "halving finds the same sizes as trying every one" (
+  demand: List<(Weekday, Nights, Few)>,
+  arrival: Weekday,
+  nights: Nights,
+  rooms: Few,
+  dollars: u8,
+) {
+  market = Market(week_with(demand.map(it => (Int(it.0), Int(it.1), Int(it.2)))))
+  expect_right_sizes(market, group_of(arrival, nights, rooms), [Int(dollars) * 100])
+}
+
+test "the sizes are right with meals and uneven capacity" (
+  demand: [(Weekday, Nights, Few); 6],
+  capacity: [Few; 7],
+  arrival: Weekday,
+  nights: Nights,
+  meals: Dollars,
+  meal_margin: Percent,
+  priced_size: Few,
+) {
+  var hotel = week_with(demand.map(it => (Int(it.0), Int(it.1), Int(it.2))))
+  for day, rooms in capacity { hotel.days[day].rooms = rooms + 2 }
+
+  // The odd cent makes the meals' profit a fraction, which is rounded differently at each size.
+  market = Market(hotel)
+  group = Group {
+    arrival,
+    nights,
+    rooms: 15,
+    meals: Price(Money.units(meals * 100 + 1)),
+    meal_margin,
+  }
+
+  expect_right_sizes(market, group, offers_around(market, group, priced_size + 1))
+}
+
+test "the sizes are right with bookings, and each of them keeps those" (
+  crowd: Crowd,
+  bookings: [(Weekday, Nights, Handful); 4],
+  arrival: Weekday,
+  nights: Nights,
+  dollars: u8,
+) {
+  hotel = crowd.week_booking(bookings, spare: 2)
+  (market, group) = (Market(hotel), group_of(arrival, nights, 12))
+  expect_right_sizes(market, group, [Int(dollars) * 100])
+
+  for quote in smaller_quotes(market, group) {
+    for it in quote.displaced.before + quote.displaced.after {
+      expect it.count >= hotel.days[it.stay.arrival % 7].booked[it.stay.nights - 1]
+    }
+  }
+}
+
+test "the sizes are right with free rooms" (
   crowd: Crowd,
   bookings: [(Weekday, Nights, Handful); 2],
   request: (Weekday, Nights, Handful),
@@ -179,19 +188,8 @@ test "with free rooms, a group is worth taking at just the sizes that are sugges
     meal_margin: meals.1,
   }
 
-  rates = List.filled_by(12, i => match market.answer(Group { ..group, rooms: i + 1 }) {
-    :quoted(quote) => some(quote.lowest_rate)
-    :refused(_) => none
-  })
-
   // The cheapest size's rate leaves the fewest sizes to find.
-  for rate in [rates[priced_size - 1] else 1000_00, rates.filter_map(it => it).min() else 0] {
-    for offer in [rate, max(0, rate - 1)] {
-      found = smaller_sizes(market, group, offer)
-      for i, lowest in rates {
-        expect (lowest is some(it) and it <= offer)
-          == (found is some(sizes) and sizes.fewest <= i + 1 <= sizes.most)
-      }
-    }
-  }
+  lowest = smaller_quotes(market, group).map(it => it.lowest_rate).min() else 0
+  offers = offers_around(market, group, priced_size) + [lowest, max(0, lowest - 1)]
+  expect_right_sizes(market, group, offers)
 }
