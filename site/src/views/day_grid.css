@@ -9,7 +9,11 @@ input { padding-inline: 0 }
 .day-grid:has(.refusal) :global(.grid-news[role="status"]) { display: none }
 .refusal { color: var(--destructive) }
 
-/* Busier cells are shaded more deeply. */
+b { font-weight: 600 }
+.total { color: var(--muted-foreground) }
+.over { color: var(--destructive); font-weight: 600 }
+
+/* Busier cells are shaded more deeply, in the --shade that the grid's panel sets. */
 .arrivals::before {
   content: "";
   position: absolute;

@@ -1,80 +1,16 @@
-// What the forecast's grid and the bookings' have in common: a row for each day, with a column for
-// each length of stay, and how they take keys, taps and pastes.
+// The grid that the forecast and the bookings are both entered in. It has a row for each day, and a
+// column for each length of stay.
 import browser
 import fields
 import extra/data_table
 import extra/data_table/cells as grid_cells { Block, Cell }
 import extra/data_table/clipboard_text
 import extra/data_table/grid
-import ../rules/bookings { Rooms }
 import ../rules/day_names { Misplaced, first_misplaced }
-import ../rules/figures { Count }
+import ./grid_columns { Column, Row, length_fields }
 import ./grid_entry
 import ./unkept { Unkept }
 import ./words { long_day }
-
-// The grid edits fields by name, so each length of stay has its own. They're optional so that a
-// cell can be cleared, or pasted from a blank one, which means no guests.
-pub data Lengths {
-  one: Count?,
-  two: Count?,
-  three: Count?,
-  four: Count?,
-  five: Count?,
-  six: Count?,
-  seven: Count?,
-}
-
-// A row keeps them in a field called `lengths`.
-const length_fields =
-  ["one", "two", "three", "four", "five", "six", "seven"].map(it => "lengths.{it}")
-
-pub fn Lengths.new(rooms: [Rooms; 7]) -> Lengths {
-  counts = rooms.map(it => Count { rooms: it })
-  Lengths {
-    one: counts[0],
-    two: counts[1],
-    three: counts[2],
-    four: counts[3],
-    five: counts[4],
-    six: counts[5],
-    seven: counts[6],
-  }
-}
-
-pub fn Lengths.rooms(self) -> [Rooms; 7] {
-  var rooms: [Rooms; 7] = [0; 7]
-  for i, count in [@one, @two, @three, @four, @five, @six, @seven] {
-    rooms[i] = count?.rooms else 0
-  }
-
-  rooms
-}
-
-pub fn date_column() -> data_table.Column {
-  data_table.column("date", "Day", sortable: false, width: 104)
-}
-
-pub fn length_columns() -> List<data_table.Column> {
-  List.filled_by(7, i => {
-    data_table.column(
-      length_fields[i],
-      (i + 1).with_noun("night", "nights"),
-      sortable: false,
-      width: 68,
-      numeric: true,
-    )
-  })
-}
-
-// `busiest` is the largest figure in the grid.
-pub view LengthCell(lengths: Lengths, field: Str, busiest: Int) {
-  count = lengths.rooms()[length_fields.find(field) else panic("unknown column")]
-
-  <span class="arrivals" class.none={count == 0} style.--share={count * 100 / max(1, busiest)}>
-    {count.with_commas()}
-  </span>
-}
 
 // The first row that a paste at this block would put on another day than the one that it names.
 fn misplaced_row(pasted: Str, block: Block) -> Misplaced? {
@@ -90,13 +26,42 @@ fn misplaced_row(pasted: Str, block: Block) -> Misplaced? {
   first_misplaced(labels, block.top)
 }
 
+// `own_cell` draws the grid's own columns, and `on.edit` is given each row that's been changed.
 pub view DayGrid<T: fields.Fields + Owned + Copy + Equal>(
-  table: data_table.table<T>,
-  cursor: grid.cursor<T>,
   label: Str,
-  cell: view(T, Text),
+  rows: List<Row<T>>,
+  columns: [Column],
+  own_cell: view(T, Text),
+  on.edit: Row<T>,
 ) {
-  live entry = grid_entry.entry(table, cursor, label)
+  live table = data_table.table(
+    rows,
+    row => "{row.weekday}",
+    columns.map(it => it.for_table()),
+    is_paged: false,
+  )
+  live cursor = grid.cursor(
+    @table,
+    can_edit: (_, field) => columns.any(it => it.field == field and it.is_editable()),
+    on.edit: for change in value { on.edit(change.after) },
+  )
+
+  live busiest = rows.map(row => row.lengths.rooms().max() else 0).max() else 0
+
+  // An open cell holds a copy of its whole day, so it has to close if that day changes under it.
+  task close_stale_cell {
+    restart on rows
+
+    opened = @cursor.editing?.record else return
+    is_stale = columns.any(it => {
+      it.is_editable()
+        and @table.cell_text(opened, it.field) != @table.cell_text(rows[opened.weekday], it.field)
+    })
+
+    if is_stale { @cursor.cancel() }
+  }
+
+  live entry = grid_entry.entry(@table, @cursor, label)
 
   // Tab goes from cell to cell once the grid is clicked or typed in, and otherwise passes it by.
   var is_in_use = false
@@ -105,7 +70,7 @@ pub view DayGrid<T: fields.Fields + Owned + Copy + Equal>(
   var refusal: Text? = none
 
   task end_refusal {
-    restart on cursor.news, cursor.editing is none, table.records
+    restart on @cursor.news, @cursor.editing is none, @table.records
 
     @refusal = none
   }
@@ -123,19 +88,17 @@ pub view DayGrid<T: fields.Fields + Owned + Copy + Equal>(
   fn hear_key(event: KeyboardEvent) {
     if event.key is "Tab" | "Shift" | "Control" | "Alt" | "Meta" { return }
     @is_in_use = true
-    if cursor.editing is not none { return }
+    if @cursor.editing is not none { return }
     @entry.prepare_for(if event.key is "Enter" | "F2" { :key } else { :typing })
 
     is_typing = event.key.char_count() == 1 and not event.ctrl_key and not event.meta_key
-    if is_typing and cursor.cell is some(at) and not can_edit(at) {
-      column = table.visible_columns[at.column]
+    if is_typing and @cursor.cell is some(at) and not can_edit(at) {
+      column = columns[at.column]
       @refusal = "What you typed wasn't kept, since {column.label} can't be edited."
     }
   }
 
-  fn can_edit(at: Cell) -> Bool {
-    cursor.is_editable(table.records[at.line], table.visible_columns[at.column].field)
-  }
+  fn can_edit(at: Cell) -> Bool { columns[at.column].is_editable() }
 
   fn hear_press(target: EventTarget?) {
     @is_in_use = true
@@ -146,9 +109,9 @@ pub view DayGrid<T: fields.Fields + Owned + Copy + Equal>(
 
   fn check_paste(event: ClipboardEvent) {
     @refusal = none
-    if cursor.editing is not none { return }
+    if @cursor.editing is not none { return }
     pasted = event.clipboard_data?.get_data("text/plain") else return
-    Misplaced { named, lands_on } = misplaced_row(pasted, cursor.block else return) else return
+    Misplaced { named, lands_on } = misplaced_row(pasted, @cursor.block else return) else return
     event.stop_propagation()
     event.prevent_default()
     @refusal =
@@ -158,8 +121,8 @@ pub view DayGrid<T: fields.Fields + Owned + Copy + Equal>(
   // A phone has no keys to start typing with, so there a tap is enough.
   fn edit_on_touch() {
     // The grid takes a tap for the start of a drag, and would drop the entry at the next touch.
-    cursor.end_drag()
-    if Window.matches_media("(pointer: coarse)") and cursor.editing is none { _ = cursor.begin() }
+    @cursor.end_drag()
+    if Window.matches_media("(pointer: coarse)") and @cursor.editing is none { _ = @cursor.begin() }
   }
 
   fn press_tab(event: KeyEvent) {
@@ -169,19 +132,16 @@ pub view DayGrid<T: fields.Fields + Owned + Copy + Equal>(
       event.prevent_default()
     } else if @is_in_use and next_editable(is_back: event.shift) is some(next) {
       event.prevent_default()
-      cursor.go_to(next)
+      @cursor.go_to(next)
     } else {
       @is_in_use = false
     }
   }
 
   fn next_editable(is_back: Bool) -> Cell? {
-    at = try cursor.cell
-    width = table.visible_columns.size
-    all = List.filled_by(table.records.size * width, i => Cell {
-      line: i / width,
-      column: i % width,
-    })
+    at = try @cursor.cell
+    width = columns.size
+    all = List.filled_by(rows.size * width, i => Cell { line: i / width, column: i % width })
 
     place = at.line * width + at.column
     if is_back {
@@ -193,17 +153,25 @@ pub view DayGrid<T: fields.Fields + Owned + Copy + Equal>(
 
   <div class="day-grid" inert={@entry.is_losing_focus} on.mount={listen(element)}>
     <grid.Grid
-      table={table}
-      cursor={cursor}
+      table={@table}
+      cursor={@cursor}
       label={label}
-      cell={cell}
       class="pin-first"
       on.mouseup={edit_on_touch()}
       on.keydown={if event.key == "Tab" { press_tab(event) }}
     >
+      view cell(row, field) {
+        if field == "date" {
+          <b>{row.date}</b>
+        } else if length_fields.find(field) is some(length) {
+          <Arrivals rooms={row.lengths.rooms()[length]} busiest={@busiest}/>
+        } else {
+          own_cell(row.own, field)
+        }
+      }
       view editor(editing) {
         <input
-          id={cursor.editor_id}
+          id={@cursor.editor_id}
           aria-label={editing.column.label}
           aria-invalid={editing.problem is not none}
           autocomplete="off"
@@ -216,6 +184,18 @@ pub view DayGrid<T: fields.Fields + Owned + Copy + Equal>(
       }
     </grid.Grid>
     if @refusal is some(text) { <p class="grid-news refusal" role="alert">{text}</p> }
-    <Unkept table={table} grid={label} typing_in={@entry.typing_in}/>
+    <Unkept table={@table} columns={columns} grid={label} typing_in={@entry.typing_in}/>
   </div>
+}
+
+// `busiest` is the largest such figure in the grid.
+view Arrivals(rooms: Int, busiest: Int) {
+  <span class="arrivals" class.none={rooms == 0} style.--share={rooms * 100 / max(1, busiest)}>
+    {rooms.with_commas()}
+  </span>
+}
+
+// A figure that's worked out from the others, and is marked if the hotel hasn't the rooms for it.
+pub view Total(rooms: Int, is_over: Bool = false) {
+  <span class="total" class.over={is_over}>{rooms.with_commas()}</span>
 }

@@ -1,7 +1,4 @@
 section { --shade: var(--kept) }
-b { font-weight: 600 }
-.wanted { color: var(--muted-foreground) }
-.over { color: var(--destructive); font-weight: 600 }
 
 .every-night :global(label) { display: flex; flex-wrap: wrap; gap: 0.6rem; align-items: center }
 .row { align-items: center }

@@ -1,83 +1,51 @@
 // The week's rooms, rates and demand, in a grid that works like a spreadsheet.
 import fields
-import extra/data_table
-import extra/data_table/grid
 import ../rules/bookings { occupied }
 import ../rules/enquiries { Sunday }
 import ../rules/examples { Example }
 import ../rules/figures { Amount, Count }
 import ../rules/optimum { everyone }
-import ../rules/week { Day, Week, Weekday, first_night }
-import ./day_grid { DayGrid, LengthCell, Lengths, date_column, length_columns }
+import ../rules/week { Day, Week, first_night }
+import ./day_grid { DayGrid, Total }
 import ./field { Field }
+import ./grid_columns { Column, Row, date_column, day_row, length_columns }
 import ./replacing { ReplaceButton }
-import ./words { day_and_date, money }
+import ./words { money }
 
-data Row {
-  weekday: Weekday,
-  date: Text,
-  capacity: Count,
-  rate: Amount,
-  lengths: Lengths,
-  wanted: Int,
-}
+// What the forecast has for a day, besides its arrivals.
+data NightFigures { capacity: Count, rate: Amount, demand: Int }
+pub NightFigures is fields.Fields
 
-pub Row is fields.Fields
+const columns = [
+  date_column,
+  Column { field: "own.capacity", label: "Capacity", takes: Count.misfit },
+  Column { field: "own.rate", label: "Rate", width: 84, takes: Amount.misfit },
+]
+  + length_columns
+  + [Column { field: "own.demand", label: "Demand" }]
 
-fn rows_of(sunday: Sunday, week: Week) -> List<Row> {
-  demand = everyone(week.stays())
+fn rows_of(sunday: Sunday, week: Week) -> List<Row<NightFigures>> {
+  wanted = everyone(week.stays())
   List.filled_by(7, weekday => {
     day = week.days[weekday]
-    Row {
-      weekday,
-      date: day_and_date(sunday, first_night + weekday),
+    day_row(sunday, weekday, day.arrivals, NightFigures {
       capacity: Count { rooms: day.rooms },
       rate: Amount { price: day.rate },
-      lengths: Lengths(day.arrivals),
-      wanted: occupied(demand, first_night + weekday),
-    }
+      demand: occupied(wanted, first_night + weekday),
+    })
   })
 }
 
-// The row's figures, with the bookings that its day has in this week.
-fn Row.day_in(self, week: Week) -> Day {
-  Day {
-    ..week.days[@weekday],
-    rooms: @capacity.rooms,
-    rate: @rate.price,
-    arrivals: @lengths.rooms(),
-  }
-}
-
-fn columns() -> List<data_table.Column> {
-  [
-    date_column(),
-    data_table.column("capacity", "Capacity", sortable: false, width: 76, numeric: true),
-    data_table.column("rate", "Rate", sortable: false, width: 84, numeric: true),
-  ]
-    + length_columns()
-    + [data_table.column("wanted", "Demand", sortable: false, width: 76)]
-}
-
 pub view Forecast(sunday: Sunday, edit week: Week) {
-  live table =
-    data_table.table(rows_of(sunday, @week), row => "{row.weekday}", columns(), is_paged: false)
-  live cursor = grid.cursor(
-    @table,
-    can_edit: (_, field) => field is not "date" | "wanted",
-    on.edit: for change in value {
-      @week.days[change.after.weekday] = change.after.day_in(@week)
-    },
-  )
+  live rows = rows_of(sunday, @week)
 
-  live busiest = @week.days.map(day => day.arrivals.max() else 0).max() else 0
-
-  // An open cell holds a copy of its whole day, so it has to close if that day changes under it.
-  task close_stale_cell {
-    restart on @week
-
-    row = @cursor.editing?.record else return
-    if row.day_in(@week) != @week.days[row.weekday] { @cursor.cancel() }
+  fn set_day(row: Row<NightFigures>) {
+    @week.days[row.weekday] = Day {
+      ..@week.days[row.weekday],
+      rooms: row.own.capacity.rooms,
+      rate: row.own.rate.price,
+      arrivals: row.lengths.rooms(),
+    }
   }
 
   <section id="forecast" class="panel" aria-labelledby="forecast-title">
@@ -88,16 +56,12 @@ pub view Forecast(sunday: Sunday, edit week: Week) {
       </p>
     </header>
     <Shortcuts week={edit @week}/>
-    <DayGrid table={@table} cursor={@cursor} label="The week's forecast">
-      view cell(row, field) {
-        match field {
-          "date" => <b>{row.date}</b>
-          "capacity" => "{row.capacity.rooms.with_commas()}"
-          "rate" => "{money(row.rate.price.units)}"
-          "wanted" => <span class="wanted" class.over={row.wanted > row.capacity.rooms}>
-            {row.wanted.with_commas()}
-          </span>
-          else => <LengthCell lengths={row.lengths} field={field} busiest={@busiest}/>
+    <DayGrid label="The week's forecast" rows={@rows} columns={columns} on.edit={set_day(value)}>
+      view own_cell(night, name) {
+        match name {
+          "own.capacity" => "{night.capacity.rooms.with_commas()}"
+          "own.rate" => "{money(night.rate.price.units)}"
+          else => <Total rooms={night.demand} is_over={night.demand > night.capacity.rooms}/>
         }
       }
     </DayGrid>

@@ -5,7 +5,7 @@
 import fields
 import extra/data_table
 import extra/data_table/cells { Cell }
-import ../rules/figures { Amount, Count }
+import ./grid_columns { Column }
 import ./words { long_day }
 
 // `grid` is the grid's label, and `figure` is what the cell had when it was typed in.
@@ -28,6 +28,7 @@ fn figure_in<T: fields.Fields + Owned + Copy>(table: data_table.table<T>, cell: 
 // The cell that's still being typed in has no sentence yet.
 pub view Unkept<T: fields.Fields + Owned + Copy + Equal>(
   table: data_table.table<T>,
+  columns: [Column],
   grid: Str,
   typing_in: Cell?,
 ) {
@@ -39,8 +40,8 @@ pub view Unkept<T: fields.Fields + Owned + Copy + Equal>(
 
   for Entry { cell, .. } in @entries.filter(it => it.grid == grid and it.cell != typing_in)
       key (cell.line, cell.column) {
-    column = table.visible_columns[cell.column]
-    takes = if column.field == "rate" { Amount.misfit } else { Count.misfit }
+    column = columns[cell.column]
+    takes = column.takes else panic("the cell can't be edited")
     <p class="unkept" role="alert">
       "{long_day(cell.line)}, {column.label}: what you typed wasn't kept. {takes}"
     </p>
