@@ -2,9 +2,6 @@
 .day-grid :global(:is(th, td):first-child) { text-align: start }
 .day-grid :global(td:not(:first-child)) { position: relative; border-inline-start: 1px solid var(--border) }
 
-/* Its cell has padding already, and with both, a phone would cut off the figure that's selected. */
-input { padding-inline: 0 }
-
 /* A refusal takes the place of the grid's own news. */
 .day-grid:has(.refusal) :global(.grid-news[role="status"]) { display: none }
 .refusal { color: var(--destructive) }

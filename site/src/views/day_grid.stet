@@ -5,10 +5,9 @@ import fields
 import extra/data_table
 import extra/data_table/grid
 import ./grid_columns { Column, Row, length_fields }
-import ./grid_entry
+import ./grid_entry { EntryField, LostEntries }
 import ./grid_refusals
 import ./grid_tabbing
-import ./unkept { Unkept }
 
 // `own_cell` draws the grid's own columns, and `on.edit` is given each row that's been changed.
 pub view DayGrid<T: fields.Fields + Owned + Copy + Equal>(
@@ -30,24 +29,10 @@ pub view DayGrid<T: fields.Fields + Owned + Copy + Equal>(
     on.edit: for change in value { on.edit(change.after) },
   )
 
-  live busiest = rows.map(row => row.lengths.rooms().max() else 0).max() else 0
-
-  // An open cell holds a copy of its whole day, so it has to close if that day changes under it.
-  task close_stale_cell {
-    restart on rows
-
-    opened = @cursor.editing?.record else return
-    is_stale = columns.any(it => {
-      it.is_editable()
-        and @table.cell_text(opened, it.field) != @table.cell_text(rows[opened.weekday], it.field)
-    })
-
-    if is_stale { @cursor.cancel() }
-  }
-
-  live entry = grid_entry.entry(@table, @cursor, label)
+  live entry = grid_entry.entry(@table, @cursor, columns, label)
   live tabbing = grid_tabbing.tabbing(@cursor, columns)
   live refusals = grid_refusals.refusals(@table, @cursor, columns)
+  live busiest = rows.map(row => row.lengths.rooms().max() else 0).max() else 0
 
   // The grid's own handlers run before any that it's given, so these listen on the way in.
   fn listen(box: HTMLElement) {
@@ -67,10 +52,7 @@ pub view DayGrid<T: fields.Fields + Owned + Copy + Equal>(
       }
       else => {
         @tabbing.note_use()
-        if @cursor.editing is none {
-          @entry.prepare_for(if event.key is "Enter" | "F2" { :key } else { :typing })
-        }
-
+        @entry.hear_key(event)
         @refusals.check_key(event)
       }
     }
@@ -78,16 +60,7 @@ pub view DayGrid<T: fields.Fields + Owned + Copy + Equal>(
 
   fn hear_press(target: EventTarget?) {
     @tabbing.note_use()
-    if target?.as<HTMLInputElement>() is not none { return }
-    @entry.leave()
-    @entry.prepare_for(:pointer)
-  }
-
-  // A phone has no keys to start typing with, so there a tap is enough.
-  fn edit_on_touch() {
-    // The grid takes a tap for the start of a drag, and would drop the entry at the next touch.
-    @cursor.end_drag()
-    if Window.matches_media("(pointer: coarse)") and @cursor.editing is none { _ = @cursor.begin() }
+    @entry.hear_press(target)
   }
 
   <div class="day-grid" inert={@entry.is_losing_focus} on.mount={listen(element)}>
@@ -96,7 +69,7 @@ pub view DayGrid<T: fields.Fields + Owned + Copy + Equal>(
       cursor={@cursor}
       label={label}
       class="pin-first"
-      on.mouseup={edit_on_touch()}
+      on.mouseup={@entry.open_on_touch()}
     >
       view cell(row, field) {
         if field == "date" {
@@ -108,21 +81,11 @@ pub view DayGrid<T: fields.Fields + Owned + Copy + Equal>(
         }
       }
       view editor(editing) {
-        <input
-          id={@cursor.editor_id}
-          aria-label={editing.column.label}
-          aria-invalid={editing.problem is not none}
-          autocomplete="off"
-          value={editing.text}
-          on.mount={await @entry.start(element)}
-          on.input={@entry.take_text(value)}
-          on.keydown={@entry.press(event)}
-          on.blur={@entry.lose_focus()}
-        />
+        <EntryField id={@cursor.editor_id} entry={@entry} editing={editing}/>
       }
     </grid.Grid>
     if @refusals.sentence is some(text) { <p class="grid-news refusal" role="alert">{text}</p> }
-    <Unkept table={@table} columns={columns} grid={label} typing_in={@entry.typing_in}/>
+    <LostEntries cells={@entry.lost} columns={columns}/>
   </div>
 }
 
