@@ -1,9 +1,11 @@
 // Better deals to offer: the same group on another date, or a smaller one on the same date.
 import time { Date, days_between }
-import ./bookings { Cents }
-import ./displacement { GroupRooms, fits_beside }
+import ./bookings { Booking, Cents, Rooms, earnings, max_rooms }
+import ./displacement { Block, GroupRooms, NoRoom, fits_beside }
 import ./enquiries { Enquiry, weekday_of }
-import ./quotes { Group, Market, next_size_shows_the_way }
+import ./quotes { Group, Market, Quote, room_profit }
+
+part size_proofs
 
 // `rate` is none if the group doesn't fit.
 pub data DateOption { date: Date, rate: Cents?, lost_stays: Int = 0 }
@@ -169,7 +171,7 @@ pub data Sizes { fewest: GroupRooms, most: GroupRooms }
 //
 // The cheapest stays are displaced first, so each paying room adds no more than the one before. The
 // hotel's gain can rise with the size and then fall, but never rises again. That's why the sizes
-// have no gaps, and can be found by halving.
+// have no gaps, and can be found by halving. size_proofs.stet has the proof.
 pub fn smaller_sizes(market: Market, group: Group, offer: Cents) -> Sizes? {
   claim if result is some(sizes) {
     sizes.fewest <= sizes.most < group.rooms
@@ -196,6 +198,7 @@ pub fn smaller_sizes(market: Market, group: Group, offer: Cents) -> Sizes? {
 
   claim if result is some(sizes) and group.free_rooms == 0 { sizes.fewest == 1 }
 
+  proof answers_tell_of_other_sizes(market)
   most = try most_rooms(market, group, offer)
   if group.free_rooms == 0 { return Sizes { fewest: 1, most } }
   Sizes { fewest: fewest_rooms(market, Group { ..group, rooms: most }, offer), most }
@@ -238,6 +241,7 @@ fn fewest_rooms(market: Market, group: Group, offer: Cents) -> GroupRooms {
   claim result <= group.rooms and market.is_worth_taking(Group { ..group, rooms: result }, offer)
   claim every rooms in 1..result { not market.is_worth_taking(Group { ..group, rooms }, offer) }
 
+  proof answers_tell_of_other_sizes(market)
   var too_few = 0, enough: Int = group.rooms
   while enough - too_few > 1 {
     // The sizes have no gaps, so one that would lose rules out all of those below it.
@@ -270,6 +274,7 @@ fn judge_size(market: Market, group: Group, offer: Cents) -> Judgment {
     }
   }
 
+  proof answers_tell_of_other_sizes(market)
   :quoted(quote) = market.answer(group) else return :too_large
   if quote.lowest_rate <= offer { return :worth_taking }
   if group.free_rooms == 0 { return :too_large }

@@ -1,6 +1,6 @@
 import ./bookings { Nights }
 import ./fixtures { Crowd, Handful, friday, group_of, monday, tuesday, wednesday, week_with }
-import ./quotes { Percent, Quote }
+import ./quotes { Percent }
 import ./week { Cleaning, Money, Price, Weekday }
 
 // So many days after a Sunday.

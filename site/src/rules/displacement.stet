@@ -8,8 +8,8 @@ import ./optimum { Mix, beats_every_mix, best_plan, everyone, is_best }
 pub type GroupRooms = Int where 1 <= it <= 9999, "Enter from 1 to 9,999 rooms."
 pub type FreeRooms = Int where 0 <= it <= 99, "Enter a whole number from 0 to 99."
 
-// A group's paying rooms and its free ones together.
-pub type HeldRooms = Int where 1 <= it <= 9999 + 99
+// A group's paying rooms and its free ones together. It's 0 where a proof compares with no group.
+pub type HeldRooms = Int where 0 <= it <= 9999 + 99
 
 // The rooms that a group would hold.
 pub data Block { arrival: Night, nights: Nights, rooms: HeldRooms }
@@ -140,19 +140,9 @@ spec fn Outlook.is_shortage(self, no_room: NoRoom, block: Block) -> Bool {
     and every earlier in 0..no_room.night { not @is_short(block, earlier) }
 }
 
-// With more rooms on the same nights, a block displaces at least as much for each of its rooms.
-pub spec fn Outlook.costs_more_when_larger(self, block: Block, cost: Cents) -> Bool {
-  every more: HeldRooms {
-    every rival: List<Booking> {
-      if more >= block.rooms and @allows(rival, Block { ..block, rooms: more }) {
-        cost * more <= (earnings(@plan) - earnings(rival)) * block.rooms
-      }
-    }
-  }
-}
-
 // Each further room displaces at least as much as the one before. So beside the block, the other
 // guests earn at least the weighted average of what they could beside a smaller one and a larger.
+// The smaller may have no rooms at all. size_proofs.stet goes on from here.
 pub spec fn Outlook.costs_ever_more(self, block: Block, cost: Cents) -> Bool {
   every fewer: HeldRooms {
     every more: HeldRooms {
@@ -201,7 +191,6 @@ pub fn Outlook.displace(self, block: Block) -> Displacement fails NoRoom {
     }
   }
 
-  claim if succeeds { @costs_more_when_larger(block, result.cost) }
   claim if succeeds { @costs_ever_more(block, result.cost) }
 
   left = @rooms_beside(block)
@@ -216,7 +205,6 @@ pub fn Outlook.displace(self, block: Block) -> Displacement fails NoRoom {
   }
 
   cost = profit(lost) - profit(gained)
-  proof cost_grows_with_size(self, block, left, after)
   proof cost_grows_ever_faster(self, block, left, after)
   Displacement { rooms: @rooms, block, before: @plan, after, lost, gained, cost }
 }
@@ -296,32 +284,7 @@ proof fn nights_balance(
   }
 }
 
-// A mix of the plan for no group and a plan for a larger one fits beside the block.
-proof fn cost_grows_with_size(outlook: Outlook, block: Block, left: [Rooms], after: [Booking]) {
-  require outlook.leaves(left, block)
-  require after == outlook.plan or beats_every_mix(after, outlook.stays, left)
-  claim outlook.costs_more_when_larger(block, earnings(outlook.plan) - earnings(after))
-
-  prove every more: HeldRooms {
-    every rival: List<Booking> {
-      if more >= block.rooms and outlook.allows(rival, Block { ..block, rooms: more }) {
-        (earnings(outlook.plan) - earnings(after)) * more
-          <= (earnings(outlook.plan) - earnings(rival)) * block.rooms
-      }
-    }
-  } by {
-    mix = Mix {
-      first: outlook.plan,
-      first_parts: more - block.rooms,
-      second: rival,
-      second_parts: block.rooms,
-    }
-
-    prove mix.fits(outlook.stays, left)
-  }
-}
-
-// So does a mix of the plans for a smaller block and a larger one.
+// A mix of the plans for a smaller block and a larger one fits beside the block.
 proof fn cost_grows_ever_faster(outlook: Outlook, block: Block, left: [Rooms], after: [Booking]) {
   require outlook.leaves(left, block)
   require after == outlook.plan or beats_every_mix(after, outlook.stays, left)

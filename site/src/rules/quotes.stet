@@ -110,7 +110,7 @@ spec fn group_profit(rate: Cents, group: Group, cleaning: Cleaning) -> Int {
 }
 
 // What each paying room leaves the hotel over its whole stay, in hundredths of a cent.
-spec fn room_profit(rate: Cents, group: Group, cleaning: Cleaning) -> Int {
+pub spec fn room_profit(rate: Cents, group: Group, cleaning: Cleaning) -> Int {
   per_night = 100 * (rate - cleaning.nightly.units) + group.meals.units * group.meal_margin
   group.nights * per_night - 100 * cleaning.checkout.units
 }
@@ -128,32 +128,6 @@ pub spec fn Market.is_worth_taking(self, group: Group, rate: Cents) -> Bool {
 pub spec fn Market.is_lowest_rate(self, group: Group, lowest: Cents) -> Bool {
   lowest >= 0 and every rate: Cents {
     if rate >= 0 { @is_worth_taking(group, rate) == (rate >= lowest) }
-  }
-}
-
-// No larger group, with the same nights and meals, is worth taking for less.
-pub spec fn Market.is_floor_for_larger(self, group: Group, lowest: Cents) -> Bool {
-  every more: GroupRooms {
-    every rate: Cents {
-      if more >= group.rooms and 0 <= rate < lowest {
-        not @is_worth_taking(Group { ..group, rooms: more }, rate)
-      }
-    }
-  }
-}
-
-// A rate that's enough for a smaller group and for a larger, with the same free rooms, is enough
-// for this one.
-spec fn Market.leaves_no_gap(self, group: Group, lowest: Cents) -> Bool {
-  every fewer: GroupRooms {
-    every more: GroupRooms {
-      every rate: Cents {
-        if fewer < group.rooms < more and 0 <= rate < lowest {
-          not @is_worth_taking(Group { ..group, rooms: fewer }, rate)
-            or not @is_worth_taking(Group { ..group, rooms: more }, rate)
-        }
-      }
-    }
   }
 }
 
@@ -265,27 +239,17 @@ pub spec fn Market.is_right_quote(self, group: Group, quote: Quote) -> Bool {
     and @has_group_lines(quote)
     and @breaks_even(quote)
     and @is_lowest_rate(group, quote.lowest_rate)
-    and (group.free_rooms > 0 or @is_floor_for_larger(group, quote.lowest_rate))
-    and @leaves_no_gap(group, quote.lowest_rate)
     and @outlook.costs_ever_more(group.block(), quote.displaced.cost)
 }
 
 // A refusal names the first night on which the group doesn't fit, with its capacity and bookings.
+// No choice of other guests would make room for it.
 pub spec fn Market.is_right_refusal(self, group: Group, no_room: NoRoom) -> Bool {
   no_room.rooms == @week.rooms_on(no_room.night)
     and no_room.booked == @week.booked_on(no_room.night)
     and group.rooms_on(no_room.night) > @week.left_on(no_room.night)
     and every earlier in 0..no_room.night { group.rooms_on(earlier) <= @week.left_on(earlier) }
-    and @rules_out_larger(group)
-}
-
-// No rate makes this group worth taking, or a larger one with the same free rooms.
-spec fn Market.rules_out_larger(self, group: Group) -> Bool {
-  every more: GroupRooms {
-    every rate: Cents {
-      more < group.rooms or not @is_worth_taking(Group { ..group, rooms: more }, rate)
-    }
-  }
+    and every plan: List<Booking> { not @outlook.allows(plan, group.block()) }
 }
 
 pub fn Market.quote(self, group: Group) -> Quote fails NoRoom {
@@ -308,11 +272,6 @@ pub fn Market.quote(self, group: Group) -> Quote fails NoRoom {
   cleaning = group.held_rooms() * @week.cleaning.for_stay(group.nights)
   meal_profit = group.paid_room_nights() * group.meals.units * group.meal_margin / 100
   lowest_rate = max(0, displaced.cost + cleaning - meal_profit).ceil_div(group.paid_room_nights())
-  prove group.free_rooms > 0 or @is_floor_for_larger(group, lowest_rate) by {
-    if group.free_rooms == 0 { rate_grows_with_size(self, group, displaced, lowest_rate) }
-  }
-
-  proof sizes_have_no_gap(self, group, displaced, lowest_rate)
   Quote { group, displaced, cleaning, meal_profit, lowest_rate }
 }
 
@@ -366,153 +325,5 @@ proof fn calendar_is_long_enough(market: Market, group: Group) {
   } by {
     at = arrival * max_nights + nights - 1
     prove stays[at].arrival == arrival and stays[at].nights == nights
-  }
-}
-
-// With no free rooms, each room brings in the same whatever the group's size, and displaces at
-// least as much in a larger.
-proof fn rate_grows_with_size(
-  market: Market,
-  group: Group,
-  displaced: Displacement,
-  lowest: Cents,
-) {
-  require group.free_rooms == 0
-  require market.outlook.costs_more_when_larger(group.block(), displaced.cost)
-  require lowest == 0
-    or not is_worthwhile(lowest - 1, group, market.week.cleaning, displaced.before, displaced.after)
-  claim market.is_floor_for_larger(group, lowest)
-
-  (outlook, cleaning) = (market.outlook, market.week.cleaning)
-  prove every more: GroupRooms {
-    every rate: Cents {
-      every plan: List<Booking> {
-        if more >= group.rooms
-            and 0 <= rate < lowest
-            and outlook.allows(plan, Block { ..group.block(), rooms: more }) {
-          not is_worthwhile(rate, Group { ..group, rooms: more }, cleaning, outlook.plan, plan)
-        }
-      }
-    }
-  } by {
-    prove room_profit(rate, group, cleaning) <= room_profit(lowest - 1, group, cleaning)
-    loss = earnings(outlook.plan) - earnings(plan)
-    falls_short(
-      room_profit(rate, group, cleaning),
-      group.rooms,
-      100 * displaced.cost,
-      more,
-      100 * loss,
-    )
-  }
-}
-
-// If a room doesn't pay its share of one cost, it doesn't pay a share that's at least as large.
-proof fn falls_short(per_room: Int, rooms: Int, cost: Int, more: Int, larger_cost: Int) {
-  require 0 < rooms <= more and rooms * per_room < cost and cost * more <= larger_cost * rooms
-  claim more * per_room < larger_cost
-}
-
-// What the hotel gains by the group at this rate, with these other guests, in hundredths of a cent.
-spec fn Market.gain_with(self, group: Group, rate: Cents, plan: [Booking]) -> Int {
-  100 * (earnings(plan) - earnings(@outlook.plan)) + group_profit(rate, group, @week.cleaning)
-}
-
-// The gain from a group is never in a dip between those from a smaller one and a larger.
-proof fn gain_never_dips(
-  market: Market,
-  group: Group,
-  after: [Booking],
-  rate: Cents,
-  fewer: GroupRooms,
-  first: [Booking],
-  more: GroupRooms,
-  second: [Booking],
-) {
-  require market.outlook.costs_ever_more(
-    group.block(),
-    earnings(market.outlook.plan) - earnings(after),
-  )
-  require fewer < group.rooms < more
-  require market.outlook.allows(first, Group { ..group, rooms: fewer }.block())
-  require market.outlook.allows(second, Group { ..group, rooms: more }.block())
-
-  spec own = market.gain_with(group, rate, after)
-  spec smaller = market.gain_with(Group { ..group, rooms: fewer }, rate, first)
-  spec larger = market.gain_with(Group { ..group, rooms: more }, rate, second)
-  claim max(smaller, larger) <= own or min(smaller, larger) < own
-
-  prove (more - group.rooms) * earnings(first) + (group.rooms - fewer) * earnings(second)
-    <= (more - fewer) * earnings(after)
-  prove (more - group.rooms) * smaller + (group.rooms - fewer) * larger <= (more - fewer) * own
-}
-
-proof fn sizes_have_no_gap(market: Market, group: Group, displaced: Displacement, lowest: Cents) {
-  require displaced.before == market.outlook.plan
-  require market.outlook.costs_ever_more(group.block(), displaced.cost)
-  require lowest == 0
-    or not is_worthwhile(lowest - 1, group, market.week.cleaning, displaced.before, displaced.after)
-  claim market.leaves_no_gap(group, lowest)
-
-  prove every fewer: GroupRooms {
-    every more: GroupRooms {
-      every rate: Cents {
-        every first: List<Booking> {
-          every second: List<Booking> {
-            (smaller, larger) = (Group { ..group, rooms: fewer }, Group { ..group, rooms: more })
-            if fewer < group.rooms < more
-                and 0 <= rate < lowest
-                and market.outlook.allows(first, smaller.block())
-                and market.outlook.allows(second, larger.block()) {
-              market.gain_with(smaller, rate, first) < 0
-                or market.gain_with(larger, rate, second) < 0
-            }
-          }
-        }
-      }
-    }
-  } by {
-    gain_never_dips(market, group, displaced.after, rate, fewer, first, more, second)
-  }
-}
-
-// If a group would lose and one more paying room does better, every smaller group would lose too.
-// If it does no better, every larger group would.
-pub proof fn next_size_shows_the_way(
-  market: Market,
-  quote: Quote,
-  next: Quote,
-  rate: Cents,
-  is_rising: Bool,
-) {
-  require market.is_right_quote(quote.group, quote) and market.is_right_quote(next.group, next)
-  require next.group == Group { ..quote.group, rooms: next.group.rooms }
-  require next.group.rooms == quote.group.rooms + 1 and rate < quote.lowest_rate
-
-  require is_rising == (next.exact_gain_at(rate) > quote.exact_gain_at(rate))
-  claim every rooms: GroupRooms {
-    if rate >= 0 and (rooms <= quote.group.rooms) == is_rising {
-      not market.is_worth_taking(Group { ..quote.group, rooms }, rate)
-    }
-  }
-
-  (own, larger) = (quote.displaced.after, next.displaced.after)
-  prove quote.exact_gain_at(rate) == market.gain_with(quote.group, rate, own)
-  prove next.exact_gain_at(rate) == market.gain_with(next.group, rate, larger)
-  prove every rooms: GroupRooms {
-    every plan: List<Booking> {
-      other = Group { ..quote.group, rooms }
-      if rate >= 0
-          and (rooms <= quote.group.rooms) == is_rising
-          and market.outlook.allows(plan, other.block()) {
-        market.gain_with(other, rate, plan) < 0
-      }
-    }
-  } by {
-    if rooms < quote.group.rooms {
-      gain_never_dips(market, quote.group, own, rate, rooms, plan, next.group.rooms, larger)
-    } else if rooms > next.group.rooms {
-      gain_never_dips(market, next.group, larger, rate, quote.group.rooms, own, rooms, plan)
-    }
   }
 }

@@ -150,7 +150,9 @@ pub helper entry<T: fields.Fields + Owned + Copy + Equal>(
     @unkept_cells.push(UnkeptCell { grid: label, cell, figure: figure_in(cell) })
   }
 
-  fn unlist(cell: Cell?) { @unkept_cells.retain(it => it.grid != label or it.cell != cell) }
+  fn unlist(cell: Cell?) {
+    @unkept_cells.retain(it => it.grid != label or it.cell != cell)
+  }
 
   task unlist_changed_cells {
     restart on table.records
