@@ -44,8 +44,8 @@ pub fn Outlook.new(stays: [Stay], rooms: [Rooms]) -> Outlook {
   Outlook { stays, rooms, plan: best_plan(stays, rooms, like: everyone(stays)) }
 }
 
-// Guests who arrive outside the calendar would want these nights too, so a room that's empty on one
-// may not really be free.
+// Guests who arrive outside the calendar would want these nights too, since a longest stay reaches
+// that far. So a room that's empty on one may not really be unsold.
 pub fn Outlook.is_at_end(self, night: Int) -> Bool {
   night < max_nights - 1 or night >= @rooms.size - (max_nights - 1)
 }
@@ -209,7 +209,8 @@ pub fn Outlook.displace(self, block: Block) -> Displacement fails NoRoom {
   Displacement { rooms: @rooms, block, before: @plan, after, lost, gained, cost }
 }
 
-// The rooms that the block leaves for the other guests, booked or not.
+// The most rooms that the other guests, booked or not, may take on each night. That's what the
+// block leaves, but at the calendar's ends it's also no more than they took with no group.
 fn Outlook.rooms_beside(self, block: Block) -> List<Rooms> fails NoRoom {
   claim fails == any night in 0..@rooms.size { @is_short(block, night) }
   claim if fails NoRoom(no_room) { @is_shortage(no_room, block) }

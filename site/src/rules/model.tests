@@ -74,7 +74,8 @@ fn capacity_beside(hotel: Week, group: Group) -> List<Int> {
 }
 
 // On the first six nights of the five weeks, and on every night after them, the guests who have yet
-// to book can have only the rooms that they `had` without the group.
+// to book can have only the rooms that they `had` without the group. The figures are written out,
+// like the rest of this calendar, so that they don't follow a slip in the code's constants.
 fn capacity_within_rule(hotel: Week, group: Group, guests: [Guests]) -> List<Int> {
   var free = capacity_beside(hotel, group)
   for night, edit rooms in free {
