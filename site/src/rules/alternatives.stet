@@ -1,6 +1,6 @@
 // Better deals to offer: the same group on another date, or a smaller one on the same date.
 import time { Date, days_between }
-import ./bookings { Booking, Cents, Rooms, earnings, max_rooms }
+import ./plans { PlanLine, Cents, Rooms, earnings, max_rooms }
 import ./displacement { Block, GroupRooms, NoRoom, fits_beside }
 import ./enquiries { Enquiry, weekday_of }
 import ./quotes { Group, Market, Quote, room_profit }

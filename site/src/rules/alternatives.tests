@@ -1,4 +1,4 @@
-import ./bookings { Nights }
+import ./plans { Nights }
 import ./fixtures { Crowd, Handful, friday, group_of, monday, tuesday, wednesday, week_with }
 import ./quotes { Percent }
 import ./week { Cleaning, Money, Price, Weekday }
@@ -60,7 +60,7 @@ test "the size that's offered counts the meals, and stops at the smallest night"
 
 test "a group can be too small to carry its free rooms, as well as too large" {
   market = Market(week_with([(tuesday, 1, 4)]))
-  group = group_of(tuesday, 1, 12, free: 2)
+  group = group_of(tuesday, 1, 12, free_rooms: 2)
 
   // A room costs 15 to clean, and each paying room after the fourth displaces 185. So the rates
   // from one room to five are 45, 30, 25, 22.50 and 58, and there's no room for nine.
@@ -77,7 +77,7 @@ test "a size is found even if each paying room adds only a hundredth of a cent" 
   var hotel = week_with([])
   hotel.set_rooms(9999)
   hotel.cleaning = Cleaning { nightly: 0.01, checkout: 0 }
-  group = Group { ..group_of(tuesday, 1, 9999, free: 99), meals: 0.01, meal_margin: 1 }
+  group = Group { ..group_of(tuesday, 1, 9999, free_rooms: 99), meals: 0.01, meal_margin: 1 }
   expect smaller_sizes(Market(hotel), group, 1) == Sizes { fewest: 9900, most: 9900 }
 }
 
@@ -183,7 +183,7 @@ test "the sizes are right with free rooms" (
 
   market = Market(hotel)
   group = Group {
-    ..group_of(request.0, request.1, 13, free: request.2),
+    ..group_of(request.0, request.1, 13, free_rooms: request.2),
     meals: Price(Money.units(meals.0 * 10 + 1)),
     meal_margin: meals.1,
   }

@@ -1,5 +1,5 @@
 // The sum behind a quote, line by line.
-import ./bookings { Booking, Cents, Stay }
+import ./plans { PlanLine, Cents, Stay }
 import ./displacement { Block }
 import ./quotes { Quote }
 import ./week { Week }
@@ -32,6 +32,6 @@ fn revenue_during(block: Block, stay: Stay, hotel: Week) -> Cents {
   hotel.revenue(max(block.arrival, stay.arrival), min(block.departure(), stay.departure()))
 }
 
-fn revenue(plan: [Booking]) -> Cents { plan.sum(it => it.count * Int(it.stay.revenue)) }
+fn revenue(plan: [PlanLine]) -> Cents { plan.sum(it => it.count * Int(it.stay.revenue)) }
 
-fn cleaning(plan: [Booking]) -> Cents { plan.sum(it => it.count * Int(it.stay.cleaning)) }
+fn cleaning(plan: [PlanLine]) -> Cents { plan.sum(it => it.count * Int(it.stay.cleaning)) }

@@ -1,4 +1,4 @@
-import ./bookings { Nights, occupied }
+import ./plans { Nights, occupied }
 import ./fixtures { Crowd, Handful, group_of, monday, trimmed, tuesday, week_with }
 import ./quotes { Group, Market }
 import ./week { Weekday, first_night, without_bookings }

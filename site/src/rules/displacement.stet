@@ -1,6 +1,6 @@
 // Who has to make way for a group.
-import ./bookings {
-  Booking, Cents, Night, Nights, Rooms, Stay, already_booked, can_keep_booked, earnings, fits,
+import ./plans {
+  PlanLine, Cents, Night, Nights, Rooms, Stay, already_booked, can_keep_booked, earnings, fits,
   is_plan_for, lie_within, max_nights, occupied, profit, rooms_booked, rooms_taken,
 }
 import ./optimum { Mix, beats_every_mix, best_plan, everyone, is_best }
@@ -32,7 +32,7 @@ pub data NoRoom { night: Int, rooms: Rooms, booked: Int = 0 }
 pub type Outlook {
   pub readonly stays: List<Stay>,
   pub readonly rooms: List<Rooms>,
-  pub readonly plan: List<Booking>,
+  pub readonly plan: List<PlanLine>,
 }
   claim is_best(@plan, @stays, @rooms)
   claim lie_within(@stays, @rooms)
@@ -50,15 +50,15 @@ pub fn Outlook.is_at_end(self, night: Int) -> Bool {
   night < max_nights - 1 or night >= @rooms.size - (max_nights - 1)
 }
 
-// The other guests without the group and with it. Each plan has one booking for each of the stays.
+// The other guests without the group and with it. Each plan has one line for each of the stays.
 // `gained` has guests who were being turned away, and now fit in nights that the `lost` have freed.
 pub type Displacement {
   pub readonly rooms: List<Rooms>,
   pub readonly block: Block,
-  pub readonly before: List<Booking>,
-  pub readonly after: List<Booking>,
-  pub readonly lost: List<Booking>,
-  pub readonly gained: List<Booking>,
+  pub readonly before: List<PlanLine>,
+  pub readonly after: List<PlanLine>,
+  pub readonly lost: List<PlanLine>,
+  pub readonly gained: List<PlanLine>,
   pub readonly cost: Cents,
 }
   // Occupied rooms never exceed capacity on any night, without the group or with it.
@@ -117,11 +117,11 @@ pub fn Displacement.has_knock_on(self) -> Bool {
 }
 
 // The rooms that a plan takes on the nights `from..to`, counted night by night.
-spec fn room_nights(plan: [Booking], from: Int, to: Int) -> Int {
+spec fn room_nights(plan: [PlanLine], from: Int, to: Int) -> Int {
   range_list(from, to).sum(night => rooms_taken(plan, night))
 }
 
-pub spec fn fits_beside(plan: [Booking], block: Block, rooms: [Rooms]) -> Bool {
+pub spec fn fits_beside(plan: [PlanLine], block: Block, rooms: [Rooms]) -> Bool {
   every night in 0..rooms.size {
     rooms_taken(plan, night) + block.rooms_on(night) <= rooms[night]
   }
@@ -146,8 +146,8 @@ spec fn Outlook.is_shortage(self, no_room: NoRoom, block: Block) -> Bool {
 pub spec fn Outlook.costs_ever_more(self, block: Block, cost: Cents) -> Bool {
   every fewer: HeldRooms {
     every more: HeldRooms {
-      every first: List<Booking> {
-        every second: List<Booking> {
+      every first: List<PlanLine> {
+        every second: List<PlanLine> {
           if fewer <= block.rooms <= more
               and @allows(first, Block { ..block, rooms: fewer })
               and @allows(second, Block { ..block, rooms: more }) {
@@ -162,7 +162,7 @@ pub spec fn Outlook.costs_ever_more(self, block: Block, cost: Cents) -> Bool {
 
 // The plan is a choice among the guests, and fits beside the block. At the calendar's ends, it
 // takes no more rooms than the plan with no group.
-pub spec fn Outlook.allows(self, plan: [Booking], block: Block) -> Bool {
+pub spec fn Outlook.allows(self, plan: [PlanLine], block: Block) -> Bool {
   is_plan_for(plan, @stays) and fits_beside(plan, block, @rooms) and every night in 0..@rooms.size {
     if @is_at_end(night) { rooms_taken(plan, night) <= rooms_taken(@plan, night) }
   }
@@ -186,7 +186,7 @@ pub fn Outlook.displace(self, block: Block) -> Displacement fails NoRoom {
 
   // The group is never charged for a loss that another choice of guests would avoid.
   claim if succeeds {
-    @allows(result.after, block) and every rival: List<Booking> {
+    @allows(result.after, block) and every rival: List<PlanLine> {
       if @allows(rival, block) { result.cost <= earnings(@plan) - earnings(rival) }
     }
   }
@@ -227,7 +227,7 @@ fn Outlook.rooms_beside(self, block: Block) -> List<Rooms> fails NoRoom {
   left
 }
 
-fn has_room(plan: [Booking], rooms: [Rooms]) -> Bool {
+fn has_room(plan: [PlanLine], rooms: [Rooms]) -> Bool {
   claim result == fits(plan, rooms)
 
   for night, limit in rooms {
@@ -237,8 +237,8 @@ fn has_room(plan: [Booking], rooms: [Rooms]) -> Bool {
   true
 }
 
-// `extra` has the bookings that are in `plan` and not in `other`.
-pub spec fn is_excess(extra: [Booking], plan: [Booking], other: [Booking]) -> Bool {
+// `extra` has the stays that are in `plan` and not in `other`.
+pub spec fn is_excess(extra: [PlanLine], plan: [PlanLine], other: [PlanLine]) -> Bool {
   extra.size == plan.size and other.size == plan.size and every i in 0..plan.size {
     extra[i].stay == plan[i].stay
       and other[i].stay == plan[i].stay
@@ -246,17 +246,22 @@ pub spec fn is_excess(extra: [Booking], plan: [Booking], other: [Booking]) -> Bo
   }
 }
 
-fn excess(plan: [Booking], other: [Booking]) -> List<Booking> {
+fn excess(plan: [PlanLine], other: [PlanLine]) -> List<PlanLine> {
   proved require other.size == plan.size
     and every i in 0..plan.size { other[i].stay == plan[i].stay }
   claim is_excess(result, plan, other)
 
   List.filled_by(plan.size, i => {
-    Booking { stay: plan[i].stay, count: max(0, plan[i].count - other[i].count) }
+    PlanLine { stay: plan[i].stay, count: max(0, plan[i].count - other[i].count) }
   })
 }
 
-proof fn profits_balance(before: [Booking], after: [Booking], lost: [Booking], gained: [Booking]) {
+proof fn profits_balance(
+  before: [PlanLine],
+  after: [PlanLine],
+  lost: [PlanLine],
+  gained: [PlanLine],
+) {
   require is_excess(lost, before, after) and is_excess(gained, after, before)
   claim earnings(after) == earnings(before) - earnings(lost) + earnings(gained)
 
@@ -269,10 +274,10 @@ proof fn profits_balance(before: [Booking], after: [Booking], lost: [Booking], g
 }
 
 proof fn nights_balance(
-  before: [Booking],
-  after: [Booking],
-  lost: [Booking],
-  gained: [Booking],
+  before: [PlanLine],
+  after: [PlanLine],
+  lost: [PlanLine],
+  gained: [PlanLine],
   night: Int,
 ) {
   require is_excess(lost, before, after) and is_excess(gained, after, before)
@@ -286,15 +291,15 @@ proof fn nights_balance(
 }
 
 // A mix of the plans for a smaller block and a larger one fits beside the block.
-proof fn cost_grows_ever_faster(outlook: Outlook, block: Block, left: [Rooms], after: [Booking]) {
+proof fn cost_grows_ever_faster(outlook: Outlook, block: Block, left: [Rooms], after: [PlanLine]) {
   require outlook.leaves(left, block)
   require after == outlook.plan or beats_every_mix(after, outlook.stays, left)
   claim outlook.costs_ever_more(block, earnings(outlook.plan) - earnings(after))
 
   prove every fewer: HeldRooms {
     every more: HeldRooms {
-      every first: List<Booking> {
-        every second: List<Booking> {
+      every first: List<PlanLine> {
+        every second: List<PlanLine> {
           if fewer <= block.rooms <= more
               and outlook.allows(first, Block { ..block, rooms: fewer })
               and outlook.allows(second, Block { ..block, rooms: more }) {
@@ -314,8 +319,8 @@ spec fn nights_among(stay: Stay, from: Int, to: Int) -> Int {
   max(0, min(to, stay.arrival + stay.nights) - max(from, stay.arrival))
 }
 
-// Room nights come to the same, whether they're counted by the night or by the booking.
-proof fn counts_each_night(plan: [Booking], from: Int, to: Int) {
+// Room nights come to the same, whether they're counted by the night or by the line.
+proof fn counts_each_night(plan: [PlanLine], from: Int, to: Int) {
   decreases max(0, to - from)
   claim room_nights(plan, from, to) == plan.sum(it => it.count * nights_among(it.stay, from, to))
 
@@ -323,7 +328,7 @@ proof fn counts_each_night(plan: [Booking], from: Int, to: Int) {
 }
 
 // A stay's nights that aren't the block's come either before it or after it.
-proof fn splits_around_block(plan: [Booking], block: Block, end: Int) {
+proof fn splits_around_block(plan: [PlanLine], block: Block, end: Int) {
   require every it in plan { it.stay.departure() <= end }
   claim plan.sum(it => it.count * (it.stay.nights - block.nights_shared_with(it.stay)))
     == plan.sum(it => it.count * nights_among(it.stay, 0, block.arrival))

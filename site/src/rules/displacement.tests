@@ -7,7 +7,7 @@ fn displace(hotel: Week, weekday: Weekday, nights: Nights, rooms: GroupRooms) ->
 }
 
 // Each (weekday, nights, rooms) in a plan. Last week's days are negative.
-fn listed(plan: [Booking]) -> List<(Int, Int, Int)> {
+fn listed(plan: [PlanLine]) -> List<(Int, Int, Int)> {
   plan
     .filter(it => it.count > 0)
     .map(it => (Int(it.stay.arrival) - first_night, Int(it.stay.nights), Int(it.count)))

@@ -1,7 +1,7 @@
 // Everything that a revenue manager enters, and the dates that it's about.
 import json { Json }
 import time { Date, days_between }
-import ./bookings { Cents, Rooms }
+import ./plans { Cents, Rooms }
 import ./quotes { Group }
 import ./week { Day, Price, Week, Weekday, first_night }
 

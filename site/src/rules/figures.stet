@@ -1,6 +1,6 @@
 // Figures as people and spreadsheets write them, such as "1,200" and "$189.50".
 import unicode
-import ./bookings { Rooms }
+import ./plans { Rooms }
 import ./displacement { FreeRooms, GroupRooms }
 import ./quotes { Percent }
 import ./week { Money, Price }

@@ -1,4 +1,4 @@
-import ./bookings { Nights }
+import ./plans { Nights }
 import ./displacement { FreeRooms, GroupRooms }
 import ./quotes { Group }
 import ./week { Cleaning, Day, Price, Week, Weekday }
@@ -38,12 +38,12 @@ pub fn booking(given: Week, bookings: [(Int, Int, Int)]) -> Week {
 // The same week, with each booking cut down to what fits beside those before it and `spare` rooms.
 pub fn trimmed(given: Week, spare: Int = 0) -> Week {
   var hotel = given
-  var free = given.days.map(day => max(0, day.rooms - spare))
+  var unsold = given.days.map(day => max(0, day.rooms - spare))
   for weekday in 0..7 {
     for extra in 0..7 {
       edit booked = hotel.days[weekday].booked[extra]
-      for night in weekday..=weekday + extra { booked = min(booked, free[night % 7]) }
-      for night in weekday..=weekday + extra { free[night % 7] -= booked }
+      for night in weekday..=weekday + extra { booked = min(booked, unsold[night % 7]) }
+      for night in weekday..=weekday + extra { unsold[night % 7] -= booked }
     }
   }
 
@@ -67,6 +67,11 @@ pub fn Crowd.week_booking(self, bookings: [(Weekday, Nights, Handful)], spare: I
 }
 
 // A group that spends nothing on meals.
-pub fn group_of(arrival: Weekday, nights: Nights, rooms: GroupRooms, free: FreeRooms = 0) -> Group {
-  Group { arrival, nights, rooms, meals: 0, meal_margin: 0, free_rooms: free }
+pub fn group_of(
+  arrival: Weekday,
+  nights: Nights,
+  rooms: GroupRooms,
+  free_rooms: FreeRooms = 0,
+) -> Group {
+  Group { arrival, nights, rooms, meals: 0, meal_margin: 0, free_rooms }
 }

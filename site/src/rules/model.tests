@@ -1,6 +1,6 @@
 // A slow, plain version of README.md's "How it decides", which tries every choice of guests. It
 // calls none of the code that it's compared with, and has its own calendar.
-import ./bookings { Booking, Nights }
+import ./plans { PlanLine, Nights }
 import ./fixtures
 import ./quotes { Group, Percent, market_for }
 import ./week { Cleaning, Money, Price, Week, Weekday }
@@ -26,26 +26,26 @@ fn guests_of(hotel: Week) -> List<Guests> {
 
 // The most profit, and of the choices that earn it, the fewest changes from the rooms that the
 // guests `had`. The changes are negative, so that higher is better.
-fn best_choice(guests: [Guests], free: List<Int>) -> (Int, Int) {
+fn best_choice(guests: [Guests], unsold: List<Int>) -> (Int, Int) {
   var known = Known()
-  best_from(guests, free, edit known)
+  best_from(guests, unsold, edit known)
 }
 
-// The best choices so far, by how many guests are left and the free rooms from their first night
+// The best choices so far, by how many guests are left and the unsold rooms from their first night
 // on.
 type Known = Map<(Int, List<Int>), (Int, Int)>
 
-fn best_from(guests: [Guests], take free: List<Int>, edit known: Known) -> (Int, Int) {
+fn best_from(guests: [Guests], take unsold: List<Int>, edit known: Known) -> (Int, Int) {
   first = guests.first() else return (0, 0)
-  position: (Int, List<Int>) = (guests.size, copy free[first.nights[0]..])
+  position: (Int, List<Int>) = (guests.size, copy unsold[first.nights[0]..])
   if known.get(position) is some(found) { return found }
 
   var best = (-1, 0)
   for count in 0..=first.wanted {
-    (profit, changes) = best_from(guests[1..], free, edit known)
+    (profit, changes) = best_from(guests[1..], unsold, edit known)
     best = max(best, (profit + count * first.profit, changes - (count - first.had).abs()))
-    if first.nights.any(night => free[night] == 0) { break }
-    for night in first.nights { free[night] -= 1 }
+    if first.nights.any(night => unsold[night] == 0) { break }
+    for night in first.nights { unsold[night] -= 1 }
   }
 
   known[position] = best
@@ -54,47 +54,47 @@ fn best_from(guests: [Guests], take free: List<Int>, edit known: Known) -> (Int,
 
 // The rooms that are left once every booked stay has its own. Those earn the same either way.
 fn capacity(hotel: Week) -> List<Int> {
-  var free = List.filled_by(42, night => Int(hotel.days[night % 7].rooms))
+  var unsold = List.filled_by(42, night => Int(hotel.days[night % 7].rooms))
   for arrival in 0..35 {
     for extra, booked in hotel.days[arrival % 7].booked {
-      for night in arrival..=arrival + extra { free[night] -= booked }
+      for night in arrival..=arrival + extra { unsold[night] -= booked }
     }
   }
 
-  free
+  unsold
 }
 
 fn capacity_beside(hotel: Week, group: Group) -> List<Int> {
-  var free = capacity(hotel)
+  var unsold = capacity(hotel)
   for i in 0..group.nights {
-    free[14 + group.arrival + i] -= group.rooms + group.free_rooms
+    unsold[14 + group.arrival + i] -= group.rooms + group.free_rooms
   }
 
-  free
+  unsold
 }
 
 // On the first six nights of the five weeks, and on every night after them, the guests who have yet
 // to book can have only the rooms that they `had` without the group. The figures are written out,
 // like the rest of this calendar, so that they don't follow a slip in the code's constants.
 fn capacity_within_rule(hotel: Week, group: Group, guests: [Guests]) -> List<Int> {
-  var free = capacity_beside(hotel, group)
-  for night, edit rooms in free {
+  var unsold = capacity_beside(hotel, group)
+  for night, edit rooms in unsold {
     if night < 6 or night >= 35 {
       rooms = min(rooms, guests.sum(it => if it.nights.has(night) { it.had } else { 0 }))
     }
   }
 
-  free
+  unsold
 }
 
 // The displacement and the lowest rate, or none if the group doesn't fit. Plans without the group
 // can tie, so this is told which of them the hotel has.
-fn plain_answer(hotel: Week, group: Group, plan: [Booking]) -> (Int, Int)? {
+fn plain_answer(hotel: Week, group: Group, plan: [PlanLine]) -> (Int, Int)? {
   guests = guests_in(plan, hotel)
-  free = capacity_within_rule(hotel, group, guests)
-  if free.any(it => it < 0) { return none }
+  unsold = capacity_within_rule(hotel, group, guests)
+  if unsold.any(it => it < 0) { return none }
 
-  displacement = best_choice(guests, capacity(hotel)).0 - best_choice(guests, free).0
+  displacement = best_choice(guests, capacity(hotel)).0 - best_choice(guests, unsold).0
   room_nights = group.rooms * group.nights
   cleaning = (group.rooms + group.free_rooms)
     * (group.nights * hotel.cleaning.nightly.units + hotel.cleaning.checkout.units)
@@ -105,7 +105,7 @@ fn plain_answer(hotel: Week, group: Group, plan: [Booking]) -> (Int, Int)? {
 }
 
 // Those who have yet to book, with the rooms that this plan gives them.
-fn guests_in(plan: [Booking], hotel: Week) -> List<Guests> {
+fn guests_in(plan: [PlanLine], hotel: Week) -> List<Guests> {
   var guests = guests_of(hotel)
   for edit some_guests in guests {
     nights = some_guests.nights
@@ -122,7 +122,7 @@ fn guests_in(plan: [Booking], hotel: Week) -> List<Guests> {
 }
 
 // The fewest stays that a best choice beside the group loses or gains, compared with this plan.
-fn fewest_changes(hotel: Week, group: Group, plan: [Booking]) -> Int {
+fn fewest_changes(hotel: Week, group: Group, plan: [PlanLine]) -> Int {
   guests = guests_in(plan, hotel)
   -best_choice(guests, capacity_within_rule(hotel, group, guests)).1
 }
@@ -167,8 +167,8 @@ test "the answer is the same as from trying every choice of guests" (
 
   // That's often too many for so small a hotel, so it's tried with fewer, and with more rooms.
   expect_plain_answer(fixtures.trimmed(hotel, spare: 1), group)
-  for night, free in capacity(hotel)[14..21] {
-    hotel.days[night].rooms += max(0, group.rooms - free)
+  for night, unsold in capacity(hotel)[14..21] {
+    hotel.days[night].rooms += max(0, group.rooms - unsold)
   }
 
   expect_plain_answer(hotel, group)

@@ -2,22 +2,27 @@
 //
 // The search is clever and unproved, so it has to back each plan with a price for every night. The
 // plan must take all the guests who'd pay more than their nights' prices, and of those who'd pay
-// less, just the ones who are already booked. A night that isn't full must be free. The lemmas
-// below show that such a plan can't be beaten.
-import ./bookings {
-  Booking, Cents, Rooms, Stay, can_keep_booked, earnings, fits, is_plan_for, occupied, rooms_taken,
+// less, just the ones who are already booked. A night that isn't full must be priced at 0. The
+// lemmas below show that such a plan can't be beaten.
+import ./plans {
+  PlanLine, Cents, Rooms, Stay, can_keep_booked, earnings, fits, is_plan_for, occupied, rooms_taken,
 }
 import ./search
 
 // The plan fits, and no other choice among these guests that fits would earn more.
-pub spec fn is_best(plan: [Booking], stays: [Stay], rooms: [Rooms]) -> Bool {
-  is_plan_for(plan, stays) and fits(plan, rooms) and every rival: List<Booking> {
+pub spec fn is_best(plan: [PlanLine], stays: [Stay], rooms: [Rooms]) -> Bool {
+  is_plan_for(plan, stays) and fits(plan, rooms) and every rival: List<PlanLine> {
     if is_plan_for(rival, stays) and fits(rival, rooms) { earnings(rival) <= earnings(plan) }
   }
 }
 
 // A weighted average of two plans, which may sell fractions of a room. Only proofs use it.
-pub data Mix { first: List<Booking>, first_parts: Size, second: List<Booking>, second_parts: Size }
+pub data Mix {
+  first: List<PlanLine>,
+  first_parts: Size,
+  second: List<PlanLine>,
+  second_parts: Size,
+}
 
 pub spec fn Mix.parts(self) -> Int { @first_parts + @second_parts }
 
@@ -37,7 +42,7 @@ pub spec fn Mix.fits(self, stays: [Stay], rooms: [Rooms]) -> Bool {
 }
 
 // Not even fractions of rooms would earn more. That's how groups of different sizes are compared.
-pub spec fn beats_every_mix(plan: [Booking], stays: [Stay], rooms: [Rooms]) -> Bool {
+pub spec fn beats_every_mix(plan: [PlanLine], stays: [Stay], rooms: [Rooms]) -> Bool {
   every mix: Mix {
     if mix.fits(stays, rooms) {
       mix.weigh(earnings(mix.first), earnings(mix.second)) <= mix.parts() * earnings(plan)
@@ -46,7 +51,7 @@ pub spec fn beats_every_mix(plan: [Booking], stays: [Stay], rooms: [Rooms]) -> B
 }
 
 // Of the plans that earn the most, this returns one that's closest to `like`.
-pub fn best_plan(stays: [Stay], rooms: [Rooms], like: [Booking]) -> List<Booking> {
+pub fn best_plan(stays: [Stay], rooms: [Rooms], like: [PlanLine]) -> List<PlanLine> {
   proved require can_keep_booked(stays, rooms)
   claim is_best(result, stays, rooms)
   claim beats_every_mix(result, stays, rooms)
@@ -58,13 +63,13 @@ pub fn best_plan(stays: [Stay], rooms: [Rooms], like: [Booking]) -> List<Booking
 }
 
 // The plan in which nobody is turned away, which needn't fit.
-pub fn everyone(stays: [Stay]) -> List<Booking> {
-  stays.map(stay => Booking { stay, count: stay.wanted })
+pub fn everyone(stays: [Stay]) -> List<PlanLine> {
+  stays.map(stay => PlanLine { stay, count: stay.wanted })
 }
 
 data PricedNight { night: Int, price: Cents }
 
-fn is_shown_best(plan: [Booking], stays: [Stay], rooms: [Rooms], prices: [Cents]) -> Bool {
+fn is_shown_best(plan: [PlanLine], stays: [Stay], rooms: [Rooms], prices: [Cents]) -> Bool {
   claim if result { is_best(plan, stays, rooms) }
   claim if result { beats_every_mix(plan, stays, rooms) }
 
@@ -75,11 +80,11 @@ fn is_shown_best(plan: [Booking], stays: [Stay], rooms: [Rooms], prices: [Cents]
     if empty < 0 or prices[night] < 0 or (empty > 0 and prices[night] > 0) { return false }
   }
 
-  for i, booking in plan {
-    if booking.stay != stays[i] or not follows_prices(booking, nights) { return false }
+  for i, line in plan {
+    if line.stay != stays[i] or not follows_prices(line, nights) { return false }
   }
 
-  prove every rival: List<Booking> {
+  prove every rival: List<PlanLine> {
     if is_plan_for(rival, stays) and fits(rival, rooms) { earnings(rival) <= earnings(plan) }
   } by {
     keeps_most_surplus(plan, rival, stays, nights)
@@ -102,20 +107,20 @@ spec fn price_of(stay: Stay, nights: [PricedNight]) -> Cents {
 }
 
 // What a plan's guests would pay at these prices.
-spec fn payments(plan: [Booking], nights: [PricedNight]) -> Cents {
+spec fn payments(plan: [PlanLine], nights: [PricedNight]) -> Cents {
   plan.sum(it => it.count * price_of(it.stay, nights))
 }
 
-spec fn is_sensible(booking: Booking, price: Cents) -> Bool {
-  booking.stay.booked <= booking.count <= booking.stay.wanted
-    and (booking.stay.profit() <= price or booking.count == booking.stay.wanted)
-    and (booking.stay.profit() >= price or booking.count == booking.stay.booked)
+spec fn is_sensible(line: PlanLine, price: Cents) -> Bool {
+  line.stay.booked <= line.count <= line.stay.wanted
+    and (line.stay.profit() <= price or line.count == line.stay.wanted)
+    and (line.stay.profit() >= price or line.count == line.stay.booked)
 }
 
-fn follows_prices(booking: Booking, nights: [PricedNight]) -> Bool {
-  claim result == is_sensible(booking, price_of(booking.stay, nights))
+fn follows_prices(line: PlanLine, nights: [PricedNight]) -> Bool {
+  claim result == is_sensible(line, price_of(line.stay, nights))
 
-  Booking { stay, count } = booking
+  PlanLine { stay, count } = line
   price = nights.sum(it => if stay.covers(it.night) { it.price } else { 0 })
   if stay.profit() > price { return count == stay.wanted }
   if stay.profit() < price { return count == stay.booked }
@@ -124,8 +129,8 @@ fn follows_prices(booking: Booking, nights: [PricedNight]) -> Bool {
 
 // No rival earns more over and above its payments.
 proof fn keeps_most_surplus(
-  plan: [Booking],
-  rival: [Booking],
+  plan: [PlanLine],
+  rival: [PlanLine],
   stays: [Stay],
   nights: [PricedNight],
 ) {
@@ -143,7 +148,7 @@ proof fn keeps_most_surplus(
 }
 
 // No rival pays more, if it has no more guests on any night that has a price.
-proof fn pays_most(plan: [Booking], rival: [Booking], nights: [PricedNight]) {
+proof fn pays_most(plan: [PlanLine], rival: [PlanLine], nights: [PricedNight]) {
   require every it in nights {
     it.price == 0 or (it.price > 0 and rooms_taken(rival, it.night) <= rooms_taken(plan, it.night))
   }
@@ -156,7 +161,7 @@ proof fn pays_most(plan: [Booking], rival: [Booking], nights: [PricedNight]) {
 }
 
 // The same two steps show that a mix earns no more.
-proof fn beats_mix(plan: [Booking], mix: Mix, stays: [Stay], nights: [PricedNight]) {
+proof fn beats_mix(plan: [PlanLine], mix: Mix, stays: [Stay], nights: [PricedNight]) {
   require is_plan_for(plan, stays)
     and is_plan_for(mix.first, stays)
     and is_plan_for(mix.second, stays)
@@ -173,16 +178,16 @@ proof fn beats_mix(plan: [Booking], mix: Mix, stays: [Stay], nights: [PricedNigh
 }
 
 // If the night has a price, the plan has at least as many guests on it as the mix.
-spec fn is_as_full(plan: [Booking], mix: Mix, it: PricedNight) -> Bool {
+spec fn is_as_full(plan: [PlanLine], mix: Mix, it: PricedNight) -> Bool {
   it.price == 0
     or (it.price > 0 and mix.rooms_taken(it.night) <= mix.parts() * rooms_taken(plan, it.night))
 }
 
-spec fn payments_by_night(plan: [Booking], nights: [PricedNight]) -> Cents {
+spec fn payments_by_night(plan: [PlanLine], nights: [PricedNight]) -> Cents {
   nights.sum(it => it.price * rooms_taken(plan, it.night))
 }
 
-proof fn pays_more_than_mix(plan: [Booking], mix: Mix, nights: [PricedNight]) {
+proof fn pays_more_than_mix(plan: [PlanLine], mix: Mix, nights: [PricedNight]) {
   require every it in nights { is_as_full(plan, mix, it) }
   claim mix.weigh(payments_by_night(mix.first, nights), payments_by_night(mix.second, nights))
     <= mix.parts() * payments_by_night(plan, nights)
@@ -194,26 +199,25 @@ proof fn pays_more_than_mix(plan: [Booking], mix: Mix, nights: [PricedNight]) {
   }
 }
 
-// The payments come to the same, whether they're added up by the booking or by the night.
-proof fn adds_up_by_night(plan: [Booking], nights: [PricedNight]) {
+// The payments come to the same, whether they're added up by the line or by the night.
+proof fn adds_up_by_night(plan: [PlanLine], nights: [PricedNight]) {
   claim payments(plan, nights) == nights.sum(it => it.price * rooms_taken(plan, it.night))
 
-  prove every booking in plan {
-    booking.count * price_of(booking.stay, nights)
-      == nights.sum(it => it.price * booking.rooms_on(it.night))
+  prove every line in plan {
+    line.count * price_of(line.stay, nights) == nights.sum(it => it.price * line.rooms_on(it.night))
   } by {
     sum_scaled(
       nights,
-      booking.count,
-      it => if booking.stay.covers(it.night) { it.price } else { 0 },
-      it => it.price * booking.rooms_on(it.night),
+      line.count,
+      it => if line.stay.covers(it.night) { it.price } else { 0 },
+      it => it.price * line.rooms_on(it.night),
     )
   }
 
   sum_by_rows_or_columns(
     plan,
     nights,
-    (booking, priced) => priced.price * booking.rooms_on(priced.night),
+    (line, priced) => priced.price * line.rooms_on(priced.night),
     it => it.count * price_of(it.stay, nights),
     it => it.price * rooms_taken(plan, it.night),
   )

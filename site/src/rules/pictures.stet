@@ -1,7 +1,7 @@
 // Lays out the week without the group and with it, in nights across and rooms up.
 //
 // Each stay is a ribbon that runs through all of its nights, and is as thick as it has rooms.
-import ./bookings { Booking, Rooms, occupied }
+import ./plans { PlanLine, Rooms, occupied }
 import ./displacement { Displacement, Outlook }
 import ./week { calendar_nights, first_night }
 
@@ -48,10 +48,10 @@ pub fn with_group(displaced: Displacement) -> Picture {
 // The week, widened until it has every night of the group and of each stay that's lost or gained.
 fn nights_in_view(displaced: Displacement) -> (Int, Int) {
   var from = first_night, to = max(first_night + 7, displaced.block.departure())
-  for booking in displaced.lost + displaced.gained {
-    if booking.count == 0 { continue }
-    from = min(from, booking.stay.arrival)
-    to = max(to, booking.stay.departure())
+  for line in displaced.lost + displaced.gained {
+    if line.count == 0 { continue }
+    from = min(from, line.stay.arrival)
+    to = max(to, line.stay.departure())
   }
 
   (from, to)
@@ -60,7 +60,7 @@ fn nights_in_view(displaced: Displacement) -> (Int, Int) {
 // The guests who come either way. They're at the bottom of both pictures, so they look the same.
 fn kept(displaced: Displacement) -> List<Ribbon> {
   plan = List.filled_by(displaced.before.size, i => {
-    Booking {
+    PlanLine {
       ..displaced.before[i],
       count: min(displaced.before[i].count, displaced.after[i].count),
     }
@@ -70,13 +70,13 @@ fn kept(displaced: Displacement) -> List<Ribbon> {
 }
 
 // The guests who are already booked, and above them the rest of the plan's.
-fn booked_and_kept(plan: [Booking]) -> List<Ribbon> {
-  ribbons(plan.map(it => Booking { ..it, count: it.stay.booked }), :booked)
-    + ribbons(plan.map(it => Booking { ..it, count: it.count - it.stay.booked }), :kept)
+fn booked_and_kept(plan: [PlanLine]) -> List<Ribbon> {
+  ribbons(plan.map(it => PlanLine { ..it, count: it.stay.booked }), :booked)
+    + ribbons(plan.map(it => PlanLine { ..it, count: it.count - it.stay.booked }), :kept)
 }
 
 // Longer stays go lower, which keeps the ribbons fairly level.
-fn ribbons(plan: [Booking], role: Role) -> List<Ribbon> {
+fn ribbons(plan: [PlanLine], role: Role) -> List<Ribbon> {
   plan
     .filter(it => it.count > 0)
     .map(it => Ribbon { role, arrival: it.stay.arrival, nights: it.stay.nights, rooms: it.count })

@@ -1,4 +1,4 @@
-import ./bookings { Nights }
+import ./plans { Nights }
 import ./fixtures { Crowd, Handful, friday, group_of, monday, sunday, tuesday, week_with }
 import ./quotes { Market }
 import ./week { Weekday }
@@ -49,7 +49,7 @@ test "ribbons fill each night's occupied rooms, with no gap or overlap" (
   }
 }
 
-// The (arrival, nights, rooms) of each ribbon in a role, and then of each booking in a plan.
+// The (arrival, nights, rooms) of each ribbon in a role, and then of each line of a plan.
 fn drawn(picture: Picture, role: Role) -> List<(Int, Int, Int)> {
   picture.ribbons
     .filter(it => it.role == role)
@@ -57,7 +57,7 @@ fn drawn(picture: Picture, role: Role) -> List<(Int, Int, Int)> {
     .sorted()
 }
 
-fn booked(plan: [Booking]) -> List<(Int, Int, Int)> {
+fn listed(plan: [PlanLine]) -> List<(Int, Int, Int)> {
   plan
     .filter(it => it.count > 0)
     .map(it => (Int(it.stay.arrival), Int(it.stay.nights), Int(it.count)))
@@ -73,8 +73,8 @@ test "each stay that's lost or gained is drawn once and whole, within each night
   market = Market(hotel)
   displaced = market.quote(group_of(arrival, nights, rooms)).displaced
   (before, after) = (without_group(displaced), with_group(displaced))
-  expect (drawn(before, :lost), drawn(after, :lost)) == (booked(displaced.lost), [])
-  expect (drawn(before, :gained), drawn(after, :gained)) == ([], booked(displaced.gained))
+  expect (drawn(before, :lost), drawn(after, :lost)) == (listed(displaced.lost), [])
+  expect (drawn(before, :gained), drawn(after, :gained)) == ([], listed(displaced.gained))
   expect drawn(after, :group) == [(first_night + arrival, Int(nights), Int(rooms))]
 
   for picture in [before, after, plain(market.outlook)] {

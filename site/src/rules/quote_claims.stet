@@ -5,7 +5,7 @@ part of quotes
 // All that's promised of a quote, beyond the claims on its type.
 pub spec fn Market.is_right_quote(self, group: Group, quote: Quote) -> Bool {
   @is_quote_for(group, quote)
-    and @is_never_overbooked(quote)
+    and @never_exceeds_capacity(quote)
     and @gains_nothing_at_ends(quote)
     and @costs_rooms_when_sold_out(quote)
     and @keeps_bookings(quote)
@@ -24,7 +24,7 @@ pub spec fn Market.is_right_refusal(self, group: Group, no_room: NoRoom) -> Bool
     and no_room.booked == @week.booked_on(no_room.night)
     and group.rooms_on(no_room.night) > @week.left_on(no_room.night)
     and every earlier in 0..no_room.night { group.rooms_on(earlier) <= @week.left_on(earlier) }
-    and every plan: List<Booking> { not @outlook.allows(plan, group.block()) }
+    and every plan: List<PlanLine> { not @outlook.allows(plan, group.block()) }
 }
 
 // The group is larger than the rooms that are left on one of its nights.
@@ -47,7 +47,7 @@ pub spec fn Market.is_quote_for(self, group: Group, quote: Quote) -> Bool {
 }
 
 // No night has more guests than the week has rooms for, wherever the calendar begins and ends.
-spec fn Market.is_never_overbooked(self, quote: Quote) -> Bool {
+spec fn Market.never_exceeds_capacity(self, quote: Quote) -> Bool {
   every night: Int {
     rooms_taken(quote.displaced.before, night) <= @week.rooms_on(night)
       and rooms_taken(quote.displaced.after, night) + quote.group.rooms_on(night)
@@ -112,7 +112,7 @@ spec fn Group.is_within_reach(self, arrival: Int, nights: Int) -> Bool {
 
 // No other choice of guests that's allowed beside the group would earn more.
 spec fn Market.has_best_guests(self, quote: Quote) -> Bool {
-  every rival: List<Booking> {
+  every rival: List<PlanLine> {
     if @outlook.allows(rival, quote.group.block()) {
       earnings(rival) <= earnings(quote.displaced.after)
     }
@@ -146,7 +146,7 @@ pub spec fn Market.is_lowest_rate(self, group: Group, lowest: Cents) -> Bool {
 // Some choice of other guests is allowed beside the group, and leaves the hotel no worse off at
 // this rate.
 pub spec fn Market.is_worth_taking(self, group: Group, rate: Cents) -> Bool {
-  any plan: List<Booking> {
+  any plan: List<PlanLine> {
     @outlook.allows(plan, group.block())
       and is_worthwhile(rate, group, @week.cleaning, @outlook.plan, plan)
   }
@@ -158,8 +158,8 @@ spec fn is_worthwhile(
   rate: Cents,
   group: Group,
   cleaning: Cleaning,
-  before: [Booking],
-  after: [Booking],
+  before: [PlanLine],
+  after: [PlanLine],
 ) -> Bool {
   100 * earnings(after) + group_profit(rate, group, cleaning) >= 100 * earnings(before)
 }

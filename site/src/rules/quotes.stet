@@ -1,5 +1,5 @@
 // The lowest rate at which a group leaves the hotel no worse off.
-import ./bookings { Booking, Cents, Night, Nights, earnings, max_nights, rooms_booked, rooms_taken }
+import ./plans { PlanLine, Cents, Night, Nights, earnings, max_nights, rooms_booked, rooms_taken }
 import ./displacement { Block, Displacement, FreeRooms, GroupRooms, HeldRooms, NoRoom, Outlook }
 import ./week { Cleaning, Price, Week, Weekday, calendar_has_bookings, first_night }
 

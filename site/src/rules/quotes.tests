@@ -1,5 +1,5 @@
 import time { Date }
-import ./bookings { Stay }
+import ./plans { Stay }
 import ./examples { Example, first_enquiry }
 import ./fixtures {
   Handful, booking, empty_week, friday, group_of, monday, saturday, sunday, tuesday, wednesday,
@@ -21,7 +21,7 @@ test "the rate covers the lost stays and the cleaning, less the profit on meals"
 }
 
 test "free rooms displace guests and are cleaned, but pay for nothing and eat nothing" {
-  group = Group { ..group_of(tuesday, 2, 3, free: 1), meals: 50, meal_margin: 30 }
+  group = Group { ..group_of(tuesday, 2, 3, free_rooms: 1), meals: 50, meal_margin: 30 }
   quote = Market(week_with([(monday, 4, 9)])).quote(group)
 
   // Three stays of 585 are lost. Cleaning is 4 × 25, and meals leave 6 × 15.
@@ -34,8 +34,8 @@ test "free rooms need room too, even beside the largest group in the largest hot
   var hotel = empty_week()
   hotel.set_rooms(9999)
   market = Market(hotel)
-  expect market.quote(group_of(tuesday, 1, 9900, free: 99)).lowest_rate == 15_15
-  expect market.answer(group_of(tuesday, 1, each(9901, 9999), free: 99))
+  expect market.quote(group_of(tuesday, 1, 9900, free_rooms: 99)).lowest_rate == 15_15
+  expect market.answer(group_of(tuesday, 1, each(9901, 9999), free_rooms: 99))
     == :refused(NoRoom { night: first_night + tuesday, rooms: 9999 })
 }
 
@@ -159,7 +159,7 @@ test "a lost stay isn't made up for on the calendar's first nights" {
   (hotel, group) = (flat_week([(sunday, 4, 10), (monday, 7, 10)]), group_of(sunday, 1, 1))
 
   // It would be 600 if Monday's stay of 700 gave way to Sunday's of 400 in both earlier weeks. But
-  // that takes a room on the calendar's first Sunday, which is only free because nobody came
+  // that takes a room on the calendar's first Sunday, which is only unsold because nobody came
   // before.
   expect Market(hotel).quote(group).lowest_rate == 700_00
   expect [2, 3, 4].all(copies => cost_with_copies(hotel, group, copies) == 700_00)

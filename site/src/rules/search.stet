@@ -6,7 +6,7 @@
 // The best plan is then the cheapest flow through that network. Rooms that are already booked have
 // no choice to make, so they're left out of it.
 import graph
-import ./bookings { Booking, Cents, Rooms, already_booked, occupied }
+import ./plans { PlanLine, Cents, Rooms, already_booked, occupied }
 
 // A way from one noon to another. Noon n is the one before night n.
 data Arc { from: Int, to: Int, capacity: Int = 0, cost: Int = 0 }
@@ -18,7 +18,7 @@ fn network_of(arcs: [Arc], node_count: Size) -> graph.Network {
 
 // Returns a most profitable plan for the same stays as `like`. Many plans earn just the same, so it
 // picks one that differs from `like` by the fewest rooms.
-pub fn propose(like: [Booking], rooms: [Rooms]) -> List<Booking> {
+pub fn propose(like: [PlanLine], rooms: [Rooms]) -> List<PlanLine> {
   (source, sink) = (rooms.size + 1, rooms.size + 2)
   stays = like.map(it => it.stay)
   unsold = List.filled_by(rooms.size, night => Rooms(rooms[night] - already_booked(stays, night)))
@@ -27,7 +27,7 @@ pub fn propose(like: [Booking], rooms: [Rooms]) -> List<Booking> {
   costs = arcs.map(arc => u32(arc.cost))
   flow = network_of(arcs, sink + 1).min_cost_flow(source, sink, capacities, costs, Int.max_value())
 
-  List.filled_by(like.size, i => Booking {
+  List.filled_by(like.size, i => PlanLine {
     stay: stays[i],
     count: Rooms(stays[i].booked + flow.edge_flows[2 * i] + flow.edge_flows[2 * i + 1]),
   })
@@ -35,7 +35,7 @@ pub fn propose(like: [Booking], rooms: [Rooms]) -> List<Booking> {
 
 // Two arcs for each stay, and then one for each empty night. A stay's first arc is for the rooms
 // that `like` has, and is a little cheaper than the second.
-fn travel_arcs(like: [Booking], night_count: Size) -> List<Arc> {
+fn travel_arcs(like: [PlanLine], night_count: Size) -> List<Arc> {
   // A swap of guests visits each noon at most once, so its little preferences add up to under a
   // cent.
   cent = night_count + 2
@@ -44,7 +44,7 @@ fn travel_arcs(like: [Booking], night_count: Size) -> List<Arc> {
   fare = cent * max(0, like.map(it => it.stay.profit().ceil_div(it.stay.nights)).max() else 0) + 1
 
   var arcs = List<Arc>()
-  for Booking { stay, count } in like {
+  for PlanLine { stay, count } in like {
     (from, to) = (Int(stay.arrival), stay.departure())
     cost = fare * stay.nights - cent * max(stay.profit(), -1)
     arcs.push(Arc { from, to, capacity: count - stay.booked, cost: cost - 1 })
@@ -72,7 +72,7 @@ fn supply_arcs(rooms: [Rooms], source: Int, sink: Int) -> List<Arc> {
 
 // Prices each night so that the plan takes the stays that can pay for their nights, and no others.
 // There are such prices only if no swap of guests would earn more, and otherwise this returns none.
-pub fn night_prices(plan: [Booking], rooms: [Rooms]) -> List<Cents>? {
+pub fn night_prices(plan: [PlanLine], rooms: [Rooms]) -> List<Cents>? {
   arcs = swap_arcs(plan, rooms)
   costs = arcs.map(arc => i32(arc.cost))
 
@@ -85,9 +85,9 @@ pub fn night_prices(plan: [Booking], rooms: [Rooms]) -> List<Cents>? {
 }
 
 // Each single change that could be made to the plan, and what it would cost.
-fn swap_arcs(plan: [Booking], rooms: [Rooms]) -> List<Arc> {
+fn swap_arcs(plan: [PlanLine], rooms: [Rooms]) -> List<Arc> {
   var arcs = List<Arc>()
-  for Booking { stay, count } in plan {
+  for PlanLine { stay, count } in plan {
     (arrival, departure) = (Int(stay.arrival), stay.departure())
     if count < stay.wanted {
       arcs.push(Arc { from: arrival, to: departure, cost: -stay.profit() })

@@ -6,12 +6,12 @@
 part of alternatives
 
 // The plan is allowed beside the group, if that has this many paying rooms in place of its own.
-spec fn allows_at(market: Market, group: Group, rooms: Rooms, plan: [Booking]) -> Bool {
+spec fn allows_at(market: Market, group: Group, rooms: Rooms, plan: [PlanLine]) -> Bool {
   market.outlook.allows(plan, Block { ..group.block(), rooms: rooms + group.free_rooms })
 }
 
 // What the hotel then gains by the group at this rate, in hundredths of a cent.
-spec fn gain_at(market: Market, group: Group, rate: Cents, rooms: Rooms, plan: [Booking]) -> Int {
+spec fn gain_at(market: Market, group: Group, rate: Cents, rooms: Rooms, plan: [PlanLine]) -> Int {
   cleaning = market.week.cleaning
   100 * (earnings(plan) - earnings(market.outlook.plan))
     + rooms * room_profit(rate, group, cleaning)
@@ -20,7 +20,7 @@ spec fn gain_at(market: Market, group: Group, rate: Cents, rooms: Rooms, plan: [
 
 // It's `is_worth_taking`, for a size that may be 0.
 spec fn would_do(market: Market, group: Group, rate: Cents, rooms: Rooms) -> Bool {
-  any plan: List<Booking> {
+  any plan: List<PlanLine> {
     allows_at(market, group, rooms, plan) and gain_at(market, group, rate, rooms, plan) >= 0
   }
 }
@@ -29,12 +29,12 @@ spec fn would_do(market: Market, group: Group, rate: Cents, rooms: Rooms) -> Boo
 proof fn gain_never_dips(
   market: Market,
   group: Group,
-  after: [Booking],
+  after: [PlanLine],
   rate: Cents,
   fewer: Rooms,
-  first: [Booking],
+  first: [PlanLine],
   more: Rooms,
-  second: [Booking],
+  second: [PlanLine],
 ) {
   spec cost = earnings(market.outlook.plan) - earnings(after)
 
@@ -109,8 +109,8 @@ proof fn quote_leaves_no_gap(market: Market, quote: Quote) {
   prove every fewer: Rooms {
     every more: Rooms {
       every rate: Cents {
-        every first: List<Booking> {
-          every second: List<Booking> {
+        every first: List<PlanLine> {
+          every second: List<PlanLine> {
             if fewer < group.rooms < more
                 and 0 <= rate < quote.lowest_rate
                 and allows_at(market, group, fewer, first)
@@ -175,7 +175,7 @@ proof fn next_size_shows_the_way(
   prove quote.exact_gain_at(rate) == gain_at(market, group, rate, group.rooms, own)
   prove next.exact_gain_at(rate) == gain_at(market, group, rate, next.group.rooms, larger)
   prove every rooms: GroupRooms {
-    every plan: List<Booking> {
+    every plan: List<PlanLine> {
       if rate >= 0
           and (rooms <= group.rooms) == is_rising
           and allows_at(market, group, rooms, plan) {

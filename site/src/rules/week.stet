@@ -5,8 +5,8 @@
 // the calendar has the same week five times, and the middle one is "the" week. Nobody arrives
 // outside those five, which can still move a rate. README.md has examples. What's already booked
 // is copied along with the rest.
-import ./bookings {
-  Booking, Cents, Night, Nights, Rooms, Stay, already_booked, max_nights, rooms_booked,
+import ./plans {
+  PlanLine, Cents, Night, Nights, Rooms, Stay, already_booked, max_nights, rooms_booked,
 }
 
 pub type Money = Decimal(2)
@@ -167,7 +167,7 @@ pub spec fn Week.has_stays(self, stays: [Stay]) -> Bool {
 
 // The plan has at least the rooms that were entered as booked, for each arrival on the calendar and
 // each length of stay.
-pub spec fn Week.is_kept_by(self, plan: [Booking]) -> Bool {
+pub spec fn Week.is_kept_by(self, plan: [PlanLine]) -> Bool {
   plan.size == arrival_days * max_nights and every i, it in plan {
     it.stay.arrival == i / max_nights
       and it.stay.nights == i % max_nights + 1

@@ -1,4 +1,4 @@
-import ./bookings { occupied }
+import ./plans { occupied }
 import ./fixtures { booking, monday, saturday, week_with }
 import ./optimum { everyone }
 

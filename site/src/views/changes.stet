@@ -1,7 +1,7 @@
 // A list of the stays that the group displaces, and of any that take their place.
 import fields
 import extra/data_table
-import ../rules/bookings { Booking, Cents }
+import ../rules/plans { PlanLine, Cents }
 import ../rules/displacement { Block, Displacement }
 import ../rules/enquiries { Sunday }
 import ./words { day_and_date, signed_money, short_day }
@@ -10,7 +10,7 @@ import ./words { day_and_date, signed_money, short_day }
 data Change { arrival: Int, nights: Int, rooms: Int, profit: Cents, is_lost: Bool }
 pub Change is fields.Fields
 
-fn changes(plan: [Booking], is_lost: Bool) -> List<Change> {
+fn changes(plan: [PlanLine], is_lost: Bool) -> List<Change> {
   plan.filter(it => it.count > 0).map(it => Change {
     arrival: it.stay.arrival,
     nights: it.stay.nights,

@@ -1,6 +1,6 @@
 // A field for a figure outside the grid. A figure that it refuses never replaces the one it had.
 import browser
-import ../rules/bookings { Rooms }
+import ../rules/plans { Rooms }
 import ../rules/displacement { FreeRooms, GroupRooms }
 import ../rules/figures { Entry }
 import ../rules/quotes { Percent }

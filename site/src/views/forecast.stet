@@ -1,6 +1,6 @@
 // The week's rooms, rates and demand, in a grid that works like a spreadsheet.
 import fields
-import ../rules/bookings { occupied }
+import ../rules/plans { occupied }
 import ../rules/enquiries { Sunday }
 import ../rules/examples { Example }
 import ../rules/figures { Amount, Count }

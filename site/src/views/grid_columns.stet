@@ -2,7 +2,7 @@
 // and some columns of its own.
 import fields
 import extra/data_table
-import ../rules/bookings { Rooms }
+import ../rules/plans { Rooms }
 import ../rules/enquiries { Sunday }
 import ../rules/figures { Count }
 import ../rules/week { Weekday, first_night }

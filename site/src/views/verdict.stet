@@ -1,6 +1,6 @@
 // The answer in a few words: the lowest rate, and what that means for the group's offer.
 import icons { Icon }
-import ../rules/bookings { Cents }
+import ../rules/plans { Cents }
 import ../rules/displacement { Displacement, NoRoom }
 import ../rules/enquiries { Enquiry }
 import ../rules/quotes { Answer, Group, Quote }

@@ -1,6 +1,6 @@
 // How sums of money and nights are written.
 import locale
-import ../rules/bookings { Cents }
+import ../rules/plans { Cents }
 import ../rules/enquiries { Sunday, date_of }
 import ../rules/week { Money }
 

@@ -1,6 +1,6 @@
 // How the lowest rate adds up.
 import ../rules/bills { bill_for }
-import ../rules/bookings { Cents }
+import ../rules/plans { Cents }
 import ../rules/quotes { Quote }
 import ../rules/week { Week }
 import ./words { exact_money, signed_money }

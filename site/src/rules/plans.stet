@@ -30,18 +30,19 @@ pub fn Stay.covers(self, night: Int) -> Bool { @arrival <= night < @departure() 
 
 pub fn Stay.profit(self) -> Cents { Int(@revenue) - Int(@cleaning) }
 
-// Some number of rooms, each for the whole of a stay.
-pub data Booking { stay: Stay, count: Rooms }
+// The rooms that a plan gives to a stay, each for the whole of it. They include its bookings, which
+// are the rooms that are already sold.
+pub data PlanLine { stay: Stay, count: Rooms }
 
-pub fn Booking.rooms_on(self, night: Int) -> Int {
+pub fn PlanLine.rooms_on(self, night: Int) -> Int {
   if @stay.covers(night) { @count } else { 0 }
 }
 
-pub fn Booking.profit(self) -> Cents { @count * @stay.profit() }
+pub fn PlanLine.profit(self) -> Cents { @count * @stay.profit() }
 
 // Claims use these three sums, which can't overflow, and code uses the three below. They're written
 // without the methods above, so that a slip in one of those can't change the claims too.
-pub spec fn rooms_taken(plan: [Booking], night: Int) -> Int {
+pub spec fn rooms_taken(plan: [PlanLine], night: Int) -> Int {
   plan.sum(it => if 0 <= night - it.stay.arrival < it.stay.nights { it.count } else { 0 })
 }
 
@@ -49,14 +50,14 @@ pub spec fn rooms_booked(stays: [Stay], night: Int) -> Int {
   stays.sum(it => if 0 <= night - it.arrival < it.nights { it.booked } else { 0 })
 }
 
-pub spec fn earnings(plan: [Booking]) -> Cents {
+pub spec fn earnings(plan: [PlanLine]) -> Cents {
   plan.sum(it => it.count * (it.stay.revenue - it.stay.cleaning))
 }
 
-pub fn occupied(plan: [Booking], night: Int) -> Int {
+pub fn occupied(plan: [PlanLine], night: Int) -> Int {
   claim result == rooms_taken(plan, night)
 
-  plan.sum(booking => booking.rooms_on(night))
+  plan.sum(line => line.rooms_on(night))
 }
 
 pub fn already_booked(stays: [Stay], night: Int) -> Int {
@@ -65,22 +66,22 @@ pub fn already_booked(stays: [Stay], night: Int) -> Int {
   stays.sum(stay => if stay.covers(night) { stay.booked } else { 0 })
 }
 
-pub fn profit(plan: [Booking]) -> Cents {
+pub fn profit(plan: [PlanLine]) -> Cents {
   claim result == earnings(plan)
 
-  plan.sum(booking => booking.profit())
+  plan.sum(line => line.profit())
 }
 
-// The plan has a booking for each stay in turn, with all of the guests who are already booked, and
+// The plan has a line for each stay in turn, with all of the guests who are already booked, and
 // no more than want to come.
-pub spec fn is_plan_for(plan: [Booking], stays: [Stay]) -> Bool {
+pub spec fn is_plan_for(plan: [PlanLine], stays: [Stay]) -> Bool {
   plan.size == stays.size and every i in 0..plan.size {
     plan[i].stay == stays[i] and stays[i].booked <= plan[i].count <= stays[i].wanted
   }
 }
 
 // Every night has rooms for the plan's guests.
-pub spec fn fits(plan: [Booking], rooms: [Rooms]) -> Bool {
+pub spec fn fits(plan: [PlanLine], rooms: [Rooms]) -> Bool {
   every night in 0..rooms.size { rooms_taken(plan, night) <= rooms[night] }
 }
 
