@@ -1,8 +1,9 @@
 // Better deals to offer: the same group on another date, or a smaller one on the same date.
 import time { Date, days_between }
-import ./plans { PlanLine, Cents, Rooms, earnings, max_rooms }
-import ./displacement { Block, GroupRooms, NoRoom, fits_beside }
+import ./displacement { Block, NoRoom, fits_beside }
 import ./enquiries { Enquiry, weekday_of }
+import ./limits { GroupRooms, Rooms, max_rooms }
+import ./plans { Cents, PlanLine, earnings }
 import ./quotes { Group, Market, Quote, room_profit }
 
 part size_proofs
@@ -265,7 +266,7 @@ type Judgment = too_small | worth_taking | too_large
 // A group that would lose is too small if one more paying room would do better. That takes free
 // rooms, since without them the lowest rate never falls as a group grows.
 fn judge_size(market: Market, group: Group, offer: Cents) -> Judgment {
-  proved require group.rooms < 9999
+  proved require group.rooms < max_rooms
   claim (result == :worth_taking) == (offer >= 0 and market.is_worth_taking(group, offer))
   claim every rooms: GroupRooms {
     if offer >= 0 and market.is_worth_taking(Group { ..group, rooms }, offer) {

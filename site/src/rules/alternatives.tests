@@ -1,7 +1,6 @@
-import ./plans { Nights }
 import ./fixtures { Crowd, Handful, friday, group_of, monday, tuesday, wednesday, week_with }
-import ./quotes { Percent }
-import ./week { Cleaning, Money, Price, Weekday }
+import ./limits { Money, Nights, Percent, Price }
+import ./week { Cleaning, Weekday }
 
 // So many days after a Sunday.
 fn day(days: Int) -> Date { Date { year: 2027, month: 2, day: 7 + days } }

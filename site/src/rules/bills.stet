@@ -1,6 +1,6 @@
 // The sum behind a quote, line by line.
-import ./plans { PlanLine, Cents, Stay }
 import ./displacement { Block }
+import ./plans { Cents, PlanLine, Stay }
 import ./quotes { Quote }
 import ./week { Week }
 

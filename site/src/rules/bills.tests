@@ -1,5 +1,6 @@
-import ./plans { Nights, occupied }
 import ./fixtures { Crowd, Handful, group_of, monday, trimmed, tuesday, week_with }
+import ./limits { Nights }
+import ./plans { occupied }
 import ./quotes { Group, Market }
 import ./week { Weekday, first_night, without_bookings }
 

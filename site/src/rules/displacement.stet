@@ -1,15 +1,13 @@
 // Who has to make way for a group.
-import ./plans {
-  PlanLine, Cents, Night, Nights, Rooms, Stay, already_booked, can_keep_booked, earnings, fits,
-  is_plan_for, lie_within, max_nights, occupied, profit, rooms_booked, rooms_taken,
-}
+import ./limits { Nights, Rooms, max_free_rooms, max_nights, max_rooms }
 import ./optimum { Mix, beats_every_mix, best_plan, everyone, is_best }
-
-pub type GroupRooms = Int where 1 <= it <= 9999, "Enter from 1 to 9,999 rooms."
-pub type FreeRooms = Int where 0 <= it <= 99, "Enter a whole number from 0 to 99."
+import ./plans {
+  Cents, Night, PlanLine, Stay, already_booked, can_keep_booked, earnings, fits, is_plan_for,
+  lie_within, occupied, profit, rooms_booked, rooms_taken,
+}
 
 // A group's paying rooms and its free ones together. It's 0 where a proof compares with no group.
-pub type HeldRooms = Int where 0 <= it <= 9999 + 99
+pub type HeldRooms = Int where 0 <= it <= max_rooms + max_free_rooms
 
 // The rooms that a group would hold.
 pub data Block { arrival: Night, nights: Nights, rooms: HeldRooms }

@@ -1,4 +1,5 @@
 import ./fixtures { friday, monday, saturday, sunday, trimmed, tuesday, wednesday, week_with }
+import ./limits { GroupRooms }
 import ./week { Week, Weekday, first_night, without_bookings }
 
 fn displace(hotel: Week, weekday: Weekday, nights: Nights, rooms: GroupRooms) -> Displacement {

@@ -1,9 +1,10 @@
 // Everything that a revenue manager enters, and the dates that it's about.
 import json { Json }
 import time { Date, days_between }
-import ./plans { Cents, Rooms }
+import ./limits { Price, Rooms }
+import ./plans { Cents }
 import ./quotes { Group }
-import ./week { Day, Price, Week, Weekday, first_night }
+import ./week { Day, Week, Weekday, first_night }
 
 // The years at either end are left out, so that the weeks on both sides always have dates.
 pub type Sunday = Date where it.weekday() == 7 and 1 <= it.year <= 9998

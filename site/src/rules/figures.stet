@@ -1,9 +1,6 @@
 // Figures as people and spreadsheets write them, such as "1,200" and "$189.50".
 import unicode
-import ./plans { Rooms }
-import ./displacement { FreeRooms, GroupRooms }
-import ./quotes { Percent }
-import ./week { Money, Price }
+import ./limits { FreeRooms, GroupRooms, Money, Percent, Price, Rooms }
 
 pub data Count { rooms: Rooms }
 
@@ -12,7 +9,7 @@ pub Count is Shown {
 }
 
 pub Count is FromText {
-  misfit = "Enter a whole number from 0 to 9,999."
+  misfit = limits.takes_rooms
 
   fn read(text: Str) -> Count? {
     digits = try without_commas(text.trim())
@@ -27,7 +24,7 @@ pub Amount is Shown {
 }
 
 pub Amount is FromText {
-  misfit = "Enter an amount from 0 to 50,000."
+  misfit = limits.takes_price
 
   fn read(text: Str) -> Amount? {
     number = text.trim().strip_prefix("$") else text

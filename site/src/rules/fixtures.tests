@@ -1,7 +1,6 @@
-import ./plans { Nights }
-import ./displacement { FreeRooms, GroupRooms }
+import ./limits { FreeRooms, GroupRooms, Nights, Price }
 import ./quotes { Group }
-import ./week { Cleaning, Day, Price, Week, Weekday }
+import ./week { Cleaning, Day, Week, Weekday }
 
 pub const sunday = 0
 pub const monday = 1

@@ -1,9 +1,10 @@
 // A slow, plain version of README.md's "How it decides", which tries every choice of guests. It
 // calls none of the code that it's compared with, and has its own calendar.
-import ./plans { PlanLine, Nights }
 import ./fixtures
-import ./quotes { Group, Percent, market_for }
-import ./week { Cleaning, Money, Price, Week, Weekday }
+import ./limits { Money, Nights, Percent, Price }
+import ./plans { PlanLine }
+import ./quotes { Group, market_for }
+import ./week { Cleaning, Week, Weekday }
 
 // The Sunday of two weeks ago is night 0.
 data Guests { nights: List<Int>, wanted: Int, profit: Int, had: Int = 0 }

@@ -4,8 +4,9 @@
 // plan must take all the guests who'd pay more than their nights' prices, and of those who'd pay
 // less, just the ones who are already booked. A night that isn't full must be priced at 0. The
 // lemmas below show that such a plan can't be beaten.
+import ./limits { Rooms }
 import ./plans {
-  PlanLine, Cents, Rooms, Stay, can_keep_booked, earnings, fits, is_plan_for, occupied, rooms_taken,
+  Cents, PlanLine, Stay, can_keep_booked, earnings, fits, is_plan_for, occupied, rooms_taken,
 }
 import ./search
 

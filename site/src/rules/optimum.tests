@@ -1,4 +1,5 @@
-import ./plans { Nights, already_booked }
+import ./limits { Nights }
+import ./plans { already_booked }
 
 fn stay_of(arrival: u8, nights: Nights, wanted: Rooms, pays: u32) -> Stay {
   Stay { arrival, nights, wanted, revenue: pays, cleaning: 0 }

@@ -1,8 +1,9 @@
 // Lays out the week without the group and with it, in nights across and rooms up.
 //
 // Each stay is a ribbon that runs through all of its nights, and is as thick as it has rooms.
-import ./plans { PlanLine, Rooms, occupied }
 import ./displacement { Displacement, Outlook }
+import ./limits { Rooms }
+import ./plans { PlanLine, occupied }
 import ./week { calendar_nights, first_night }
 
 pub type Role = booked | kept | lost | gained | group

@@ -1,5 +1,5 @@
-import ./plans { Nights }
 import ./fixtures { Crowd, Handful, friday, group_of, monday, sunday, tuesday, week_with }
+import ./limits { Nights }
 import ./quotes { Market }
 import ./week { Weekday }
 

@@ -1,12 +1,7 @@
 // Stays, and what a plan of them adds up to.
 //
 // A plan counts whole stays. It has no way to hold some of a stay's nights without the others.
-
-pub const max_rooms = 9999
-pub const max_nights = 7
-
-pub type Rooms = Int where 0 <= it <= max_rooms, "Enter a whole number from 0 to 9,999."
-pub type Nights = Int where 1 <= it <= max_nights, "Enter from 1 to 7 nights."
+import ./limits { Nights, Rooms }
 
 // A night's place on the calendar, counting from 0.
 pub type Night = u8

@@ -1,11 +1,10 @@
 // The lowest rate at which a group leaves the hotel no worse off.
-import ./plans { PlanLine, Cents, Night, Nights, earnings, max_nights, rooms_booked, rooms_taken }
-import ./displacement { Block, Displacement, FreeRooms, GroupRooms, HeldRooms, NoRoom, Outlook }
-import ./week { Cleaning, Price, Week, Weekday, calendar_has_bookings, first_night }
+import ./displacement { Block, Displacement, HeldRooms, NoRoom, Outlook }
+import ./limits { FreeRooms, GroupRooms, Nights, Percent, Price, max_nights }
+import ./plans { Cents, Night, PlanLine, earnings, rooms_booked, rooms_taken }
+import ./week { Cleaning, Week, Weekday, calendar_has_bookings, first_night }
 
 part quote_claims
-
-pub type Percent = Int where 0 <= it <= 100, "Enter from 0 to 100."
 
 // `rooms` are those that pay, and `free_rooms` come on top of them. `meals` is what the group
 // spends for each paying room and night, of which the hotel keeps `meal_margin`.

@@ -1,10 +1,10 @@
 import time { Date }
-import ./plans { Stay }
 import ./examples { Example, first_enquiry }
 import ./fixtures {
   Handful, booking, empty_week, friday, group_of, monday, saturday, sunday, tuesday, wednesday,
   week_with,
 }
+import ./plans { Stay }
 
 test "in empty rooms, a group only has to pay for its cleaning" {
   expect Market(empty_week()).quote(group_of(tuesday, 2, 10)).lowest_rate == 12_50

@@ -6,7 +6,8 @@
 // The best plan is then the cheapest flow through that network. Rooms that are already booked have
 // no choice to make, so they're left out of it.
 import graph
-import ./plans { PlanLine, Cents, Rooms, already_booked, occupied }
+import ./limits { Rooms }
+import ./plans { Cents, PlanLine, already_booked, occupied }
 
 // A way from one noon to another. Noon n is the one before night n.
 data Arc { from: Int, to: Int, capacity: Int = 0, cost: Int = 0 }

@@ -5,12 +5,8 @@
 // the calendar has the same week five times, and the middle one is "the" week. Nobody arrives
 // outside those five, which can still move a rate. README.md has examples. What's already booked
 // is copied along with the rest.
-import ./plans {
-  PlanLine, Cents, Night, Nights, Rooms, Stay, already_booked, max_nights, rooms_booked,
-}
-
-pub type Money = Decimal(2)
-pub type Price = Money where 0 <= it <= 50_000, "Enter an amount from 0 to 50,000."
+import ./limits { Nights, Price, Rooms, max_nights }
+import ./plans { Cents, Night, PlanLine, Stay, already_booked, rooms_booked }
 
 // Sunday is 0.
 pub type Weekday = Int where 0 <= it <= 6

@@ -1,6 +1,6 @@
-import ./plans { occupied }
 import ./fixtures { booking, monday, saturday, week_with }
 import ./optimum { everyone }
+import ./plans { occupied }
 
 test "a stay pays each night's own rate, even past the week's end" {
   stays = week_with([(saturday, 3, 4)]).stays().filter(it => it.wanted > 0)

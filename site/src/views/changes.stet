@@ -1,9 +1,9 @@
 // A list of the stays that the group displaces, and of any that take their place.
 import fields
 import extra/data_table
-import ../rules/plans { PlanLine, Cents }
 import ../rules/displacement { Block, Displacement }
 import ../rules/enquiries { Sunday }
+import ../rules/plans { Cents, PlanLine }
 import ./words { day_and_date, signed_money, short_day }
 
 // `profit` is what the change does to the hotel's profit, so it's negative for a lost stay.

@@ -1,8 +1,8 @@
 // The lowest rate for each day that the group could arrive.
 import time { Date }
 import ../rules/alternatives { DateOption }
-import ../rules/plans { Cents }
 import ../rules/enquiries { Enquiry }
+import ../rules/plans { Cents }
 import ../rules/week { first_night }
 import ./words { day_and_date, exact_money, money, short_date, span }
 

@@ -1,10 +1,7 @@
 // A field for a figure outside the grid. A figure that it refuses never replaces the one it had.
 import browser
-import ../rules/plans { Rooms }
-import ../rules/displacement { FreeRooms, GroupRooms }
 import ../rules/figures { Entry }
-import ../rules/quotes { Percent }
-import ../rules/week { Price }
+import ../rules/limits { FreeRooms, GroupRooms, Percent, Price, Rooms }
 
 // How a kind of figure is read and written, and the units that stand on each side of it.
 pub data Kind<T> {
@@ -16,12 +13,10 @@ pub data Kind<T> {
   suffix: Str = "",
 }
 
-const takes_amount = "Enter an amount from 0 to 50,000."
-
 pub const amount = Kind<Price> {
   read: Entry.amount,
   write: written<Price>,
-  takes: takes_amount,
+  takes: limits.takes_price,
   has_cents: true,
   prefix: "$",
 }
@@ -29,7 +24,7 @@ pub const amount = Kind<Price> {
 pub const offer = Kind<Price?> {
   read: Entry.offer,
   write: written_if_any<Price>,
-  takes: takes_amount,
+  takes: limits.takes_price,
   has_cents: true,
   prefix: "$",
   suffix: "a night",
@@ -38,27 +33,27 @@ pub const offer = Kind<Price?> {
 pub const margin = Kind<Percent> {
   read: Entry.margin,
   write: written<Percent>,
-  takes: "Enter a whole number from 0 to 100.",
+  takes: limits.takes_percent,
   suffix: "%",
 }
 
 pub const group_rooms = Kind<GroupRooms> {
   read: Entry.group_rooms,
   write: written<GroupRooms>,
-  takes: "Enter a whole number from 1 to 9,999.",
+  takes: limits.takes_group_rooms,
 }
 
 pub const free_rooms = Kind<FreeRooms> {
   read: Entry.free_rooms,
   write: written<FreeRooms>,
-  takes: "Enter a whole number from 0 to 99.",
+  takes: limits.takes_free_rooms,
 }
 
 // It's none while the nights differ.
 pub const capacity = Kind<Rooms?> {
   read: read_capacity,
   write: written_if_any<Rooms>,
-  takes: "Enter a whole number from 0 to 9,999.",
+  takes: limits.takes_rooms,
 }
 
 fn read_capacity(entry: Entry) -> (Rooms?)? { some(some(try entry.capacity())) }

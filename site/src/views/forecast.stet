@@ -1,10 +1,10 @@
 // The week's rooms, rates and demand, in a grid that works like a spreadsheet.
 import fields
-import ../rules/plans { occupied }
 import ../rules/enquiries { Sunday }
 import ../rules/examples { Example }
 import ../rules/figures { Amount, Count }
 import ../rules/optimum { everyone }
+import ../rules/plans { occupied }
 import ../rules/week { Day, Week, first_night }
 import ./day_grid { DayGrid, Total }
 import ./field { Field }

@@ -2,9 +2,9 @@
 // and some columns of its own.
 import fields
 import extra/data_table
-import ../rules/plans { Rooms }
 import ../rules/enquiries { Sunday }
 import ../rules/figures { Count }
+import ../rules/limits { Rooms }
 import ../rules/week { Weekday, first_night }
 import ./words { day_and_date }
 

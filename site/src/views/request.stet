@@ -1,5 +1,6 @@
 // The fields for what the group wants, and for what a room costs to clean.
 import ../rules/enquiries { Enquiry }
+import ../rules/limits { max_nights }
 import ./field { Field }
 
 pub view Request(edit enquiry: Enquiry) {
@@ -34,7 +35,7 @@ pub view Request(edit enquiry: Enquiry) {
         <label>
           "Nights"
           <select value={edit @enquiry.group.nights}>
-            for nights in 1..=7 { <option value={nights}>"{nights}"</option> }
+            for nights in 1..=max_nights { <option value={nights}>"{nights}"</option> }
           </select>
         </label>
       </div>

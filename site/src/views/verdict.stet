@@ -1,8 +1,8 @@
 // The answer in a few words: the lowest rate, and what that means for the group's offer.
 import icons { Icon }
-import ../rules/plans { Cents }
 import ../rules/displacement { Displacement, NoRoom }
 import ../rules/enquiries { Enquiry }
+import ../rules/plans { Cents }
 import ../rules/quotes { Answer, Group, Quote }
 import ./other_week { OtherWeek }
 import ./words { day_and_date, exact_money, money, span }

@@ -1,8 +1,8 @@
 // How sums of money and nights are written.
 import locale
-import ../rules/plans { Cents }
 import ../rules/enquiries { Sunday, date_of }
-import ../rules/week { Money }
+import ../rules/limits { Money }
+import ../rules/plans { Cents }
 
 // Such as "$1,250.00".
 pub fn exact_money(amount: Cents) -> Text { locale.money_minor(amount, "USD") }
