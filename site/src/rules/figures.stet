@@ -1,7 +1,14 @@
 // Figures as people and spreadsheets write them, such as "1,200" and "$189.50".
+//
+// A grid and a field read them differently. A grid has to take back what it shows and copies, which
+// has a decimal point and commas between the thousands in any browser. It also reads a cell through
+// FromText, which is given only the text. So Count and Amount go by that one format. A field's text
+// is typed in the user's own language, so FieldText also takes a decimal comma and other scripts'
+// digits, and refuses "1.200" as unclear.
 import unicode
 import ./limits { FreeRooms, GroupRooms, Money, Percent, Price, Rooms }
 
+// A grid's cell that holds rooms.
 pub data Count { rooms: Rooms }
 
 pub Count is Shown {
@@ -17,6 +24,7 @@ pub Count is FromText {
   }
 }
 
+// A grid's cell that holds money.
 pub data Amount { price: Price }
 
 pub Amount is Shown {
@@ -33,37 +41,38 @@ pub Amount is FromText {
   }
 }
 
-// What was typed in a field outside the grid. Those also take the decimal mark of the browser's
-// language, and the digits of any script. Each way of reading it gives none if it's refused.
-pub data Entry { text: Text, has_decimal_comma: Bool }
+// What was typed in a field outside the grids. Each way of reading it gives none if it's refused.
+pub data FieldText { text: Text, has_decimal_comma: Bool }
 
-pub fn Entry.amount(self) -> Price? {
+pub fn FieldText.amount(self) -> Price? {
   text = respelled(@text)
   Price.of(try Money.read(try @plain(text.strip_prefix("$") else text)))
 }
 
 // Only an empty field means that there's no offer.
-pub fn Entry.offer(self) -> (Price?)? {
+pub fn FieldText.offer(self) -> (Price?)? {
   if @is_empty() { some(none) } else { some(some(try @amount())) }
 }
 
-pub fn Entry.margin(self) -> Percent? {
+pub fn FieldText.margin(self) -> Percent? {
   text = respelled(@text)
   Percent.of(try @whole(text.strip_suffix("%") else text))
 }
 
-pub fn Entry.capacity(self) -> Rooms? { Rooms.of(try @whole(respelled(@text))) }
+pub fn FieldText.rooms(self) -> Rooms? { Rooms.of(try @count()) }
 
-pub fn Entry.group_rooms(self) -> GroupRooms? { GroupRooms.of(try @capacity()) }
+pub fn FieldText.group_rooms(self) -> GroupRooms? { GroupRooms.of(try @count()) }
 
-pub fn Entry.free_rooms(self) -> FreeRooms? { FreeRooms.of(try @capacity()) }
+pub fn FieldText.free_rooms(self) -> FreeRooms? { FreeRooms.of(try @count()) }
 
-pub fn Entry.is_empty(self) -> Bool { respelled(@text).is_empty() }
+pub fn FieldText.is_empty(self) -> Bool { respelled(@text).is_empty() }
 
-fn Entry.whole(self, number: Str) -> Int? { (try @plain(number)).to_int() }
+fn FieldText.count(self) -> Int? { @whole(respelled(@text)) }
+
+fn FieldText.whole(self, number: Str) -> Int? { (try @plain(number)).to_int() }
 
 // The number with a point for its decimal mark, and nothing between its thousands.
-fn Entry.plain(self, number: Str) -> Text? {
+fn FieldText.plain(self, number: Str) -> Text? {
   text = unicode.trim(number).lower_ascii()
   (digits, _) = text.cut('e')
   plain = if @has_decimal_comma {

@@ -21,7 +21,9 @@ test "a figure that's out of range or could be misread is refused" {
 expect ["2.5", "$5", "10,000"].all(text => Count.read(text) is none)
 expect ["$", "$$5", "€5", "-$5"].all(text => Amount.read(text) is none)
 
-fn typed(text: Str, has_decimal_comma: Bool = false) -> Entry { Entry { text, has_decimal_comma } }
+fn typed(text: Str, has_decimal_comma: Bool = false) -> FieldText {
+  FieldText { text, has_decimal_comma }
+}
 
 test "a field reads any amount, with its sign or without, in either kind of language" (
   price: Price,
@@ -53,16 +55,16 @@ test "a field takes the other ways of writing a number that a browser's own fiel
 }
 
 test "a field refuses a figure that could be misread, in either kind of language" {
-  entry = typed(
+  field = typed(
     each("1.200", "1.200,50", "1 200", "12²", "$", "$$5", "5$", "-$5", "%5", "5%%"),
     has_decimal_comma: each(false, true),
   )
-  expect entry.offer() is none and entry.margin() is none and entry.capacity() is none
+  expect field.offer() is none and field.margin() is none and field.rooms() is none
 }
 
 expect typed("1,200", has_decimal_comma: true).amount() is none
 expect typed("1,200").group_rooms() == 1200
-expect typed("0").group_rooms() is none and typed("0").capacity() == 0
+expect typed("0").group_rooms() is none and typed("0").rooms() == 0
 expect ["0", "99"].map(text => typed(text).free_rooms()) == [some(0), some(99)]
 expect typed("5%").amount() is none and typed("$5").margin() is none
 expect typed(" ").offer() is some(none) and typed(" ").amount() is none

@@ -1,11 +1,11 @@
 // A field for a figure outside the grid. A figure that it refuses never replaces the one it had.
 import browser
-import ../rules/figures { Entry }
+import ../rules/figures { FieldText }
 import ../rules/limits { FreeRooms, GroupRooms, Percent, Price, Rooms }
 
 // How a kind of figure is read and written, and the units that stand on each side of it.
 pub data Kind<T> {
-  read: fn(Entry) -> T?,
+  read: fn(FieldText) -> T?,
   write: fn(T) -> Text,
   takes: Str,
   has_cents: Bool = false,
@@ -14,7 +14,7 @@ pub data Kind<T> {
 }
 
 pub const amount = Kind<Price> {
-  read: Entry.amount,
+  read: FieldText.amount,
   write: written<Price>,
   takes: limits.takes_price,
   has_cents: true,
@@ -22,7 +22,7 @@ pub const amount = Kind<Price> {
 }
 
 pub const offer = Kind<Price?> {
-  read: Entry.offer,
+  read: FieldText.offer,
   write: written_if_any<Price>,
   takes: limits.takes_price,
   has_cents: true,
@@ -31,20 +31,20 @@ pub const offer = Kind<Price?> {
 }
 
 pub const margin = Kind<Percent> {
-  read: Entry.margin,
+  read: FieldText.margin,
   write: written<Percent>,
   takes: limits.takes_percent,
   suffix: "%",
 }
 
 pub const group_rooms = Kind<GroupRooms> {
-  read: Entry.group_rooms,
+  read: FieldText.group_rooms,
   write: written<GroupRooms>,
   takes: limits.takes_group_rooms,
 }
 
 pub const free_rooms = Kind<FreeRooms> {
-  read: Entry.free_rooms,
+  read: FieldText.free_rooms,
   write: written<FreeRooms>,
   takes: limits.takes_free_rooms,
 }
@@ -56,7 +56,7 @@ pub const capacity = Kind<Rooms?> {
   takes: limits.takes_rooms,
 }
 
-fn read_capacity(entry: Entry) -> (Rooms?)? { some(some(try entry.capacity())) }
+fn read_capacity(typed: FieldText) -> (Rooms?)? { some(some(try typed.rooms())) }
 
 fn written<T: Shown>(figure: T) -> Text { "{figure}" }
 
@@ -67,7 +67,7 @@ fn has_decimal_comma() -> Bool {
   (NumberFormat(navigator.language) catch _ { return false }).format(1.5).has(',')
 }
 
-// The labels of the fields whose last entry was refused. It isn't a var of the view, since another
+// The labels of the fields whose last figure was refused. It isn't a var of the view, since another
 // tab's change starts the views over.
 var refused = Set<Text>()
 
@@ -92,9 +92,9 @@ pub view Field<T: Equal + Copy + Owned>(
 
   fn take_text(text: Str) {
     before = if @typing is some(it) { it.before } else { figure }
-    entry = Entry { text, has_decimal_comma: has_decimal_comma() }
-    is_still_empty = entry.is_empty() and kind.write(before).is_empty()
-    meant = if is_still_empty { some(before) } else { kind.read(entry) }
+    typed = FieldText { text, has_decimal_comma: has_decimal_comma() }
+    is_still_empty = typed.is_empty() and kind.write(before).is_empty()
+    meant = if is_still_empty { some(before) } else { kind.read(typed) }
     _ = if meant is none { @refused.add(label) } else { @refused.swap_remove(label) }
 
     standing = if waits { before } else { meant else before }
