@@ -65,22 +65,6 @@ main { display: grid; grid-template-columns: minmax(0, 1fr); gap: 1.25rem }
   overflow-anchor: none;
 }
 
-/* It can only do that by scrolling, and doesn't try at the page's very top. So while there's no
-   answer, this keeps the grids a window's height down. On a phone they already are. */
-.no-answer {
-  display: grid;
-  gap: 0.75rem;
-  place-content: center;
-  border: 1px dashed var(--input);
-  border-radius: 14px;
-}
-
-.no-answer .row { justify-content: center }
-
-@media screen and (width > 42rem) {
-  .no-answer { min-height: calc(100dvh - 20rem) }
-}
-
 .panel {
   display: grid;
   grid-template-columns: minmax(0, 1fr);

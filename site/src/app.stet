@@ -17,8 +17,7 @@ import ./views/dates { Dates }
 import ./views/forecast { Forecast }
 import ./views/request { Request }
 import ./views/undo_buttons { UndoButtons }
-import ./views/verdict { Overbooked, Verdict }
-import ./views/words { exact_money }
+import ./views/verdict { Overbooked, Verdict, headline }
 import ./views/workings { Workings }
 
 // The manager's own figures are never replaced unless they've said so.
@@ -88,7 +87,7 @@ view Calculator(first: Enquiry, on.change: Enquiry) {
     </aside>
     <main>
       if @market is some(market) and @answer is some(answer) and @dates is some(dates) {
-        <Verdict enquiry={@enquiry} answer={answer}>
+        <Verdict enquiry={@enquiry} answer={@answer}>
           <Counteroffers enquiry={edit @enquiry} market={market} options={dates}/>
         </Verdict>
         <Charts sunday={@enquiry.sunday} outlook={market.outlook} answer={answer}/>
@@ -101,13 +100,6 @@ view Calculator(first: Enquiry, on.change: Enquiry) {
         }
       } else {
         <Overbooked enquiry={@enquiry}/>
-        <div class="empty no-answer">
-          <p>"The rest of the answer will be back once the bookings fit."</p>
-          <div class="row">
-            <a class="button" href="#forecast">"Raise the capacity"</a>
-            <a class="button" href="#booked">"Correct the bookings"</a>
-          </div>
-        </div>
       }
       <Forecast sunday={@enquiry.sunday} week={edit @enquiry.week}/>
       <Booked enquiry={edit @enquiry}/>
@@ -134,13 +126,7 @@ view Dock(answer: Answer?, children: view()) {
   <div class="dock">
     <p role="status">
       <small>"Lowest rate "</small>
-      <strong>
-        match answer {
-          some(:quoted(quote)) => "{exact_money(quote.lowest_rate)}"
-          some(:refused(_)) => "No room"
-          none => "Overbooked"
-        }
-      </strong>
+      <strong>{headline(answer)}</strong>
     </p>
     children()
   </div>

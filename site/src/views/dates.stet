@@ -27,13 +27,13 @@ pub view Dates(enquiry: Enquiry, options: [DateOption], on.choose: Date) {
           class.meets-offer={offer is some(rate) and option.is_met_by(rate)}
           aria-pressed={option.date == enquiry.arrival()}
           aria-label="{day_and_date(enquiry.sunday, night)}: {price(option)}"
-          aria-description={other_week(night)}
+          aria-description={week_mark(night)}
           on.click={on.choose(option.date)}
         >
           <span class="when">
             <b>{span(night, enquiry.group.nights)}</b>
             <small>{short_date(enquiry.sunday, night)}</small>
-            if other_week(night) is some(mark) { <span class="week">{mark}</span> }
+            if week_mark(night) is some(mark) { <span class="week">{mark}</span> }
           </span>
           <span class="gauge">
             <span class="bar" style.--share={share(option.rate else 0, highest)}></span>
@@ -51,7 +51,8 @@ pub view Dates(enquiry: Enquiry, options: [DateOption], on.choose: Date) {
   </section>
 }
 
-fn other_week(night: Int) -> Str? {
+// The mark on a date that's outside the week which was entered.
+fn week_mark(night: Int) -> Str? {
   if night < first_night { return "Week before" }
   if night >= first_night + 7 { "Week after" } else { none }
 }

@@ -36,3 +36,20 @@
 
 #overbooked { margin: 0; padding: 0; list-style: none; font-weight: 600 }
 #overbooked li { margin: 0 }
+
+/* The browser holds the grids still by scrolling (see style.css), but doesn't try at the page's very
+   top. So while there's no answer, this keeps them a window's height down. On a phone they already
+   are. */
+.no-answer {
+  display: grid;
+  gap: 0.75rem;
+  place-content: center;
+  border: 1px dashed var(--input);
+  border-radius: 14px;
+}
+
+.no-answer .row { justify-content: center }
+
+@media screen and (width > 42rem) {
+  .no-answer { min-height: calc(100dvh - 20rem) }
+}

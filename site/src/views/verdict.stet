@@ -7,65 +7,69 @@ import ../rules/quotes { Answer, Group, Quote }
 import ./other_week { OtherWeek }
 import ./words { day_and_date, exact_money, money, span }
 
-pub view Verdict(enquiry: Enquiry, answer: Answer, children: view()) {
+// There's no answer while the week is overbooked.
+pub view Verdict(enquiry: Enquiry, answer: Answer?, children: view()) {
   <section class="verdict" aria-label="The answer">
-    match answer {
-      :quoted(quote) => {
-        <div class="rate">
-          <h2>"Lowest rate worth quoting"</h2>
-          <strong id="lowest-rate">{exact_money(quote.lowest_rate)}</strong>
-          <span>
-            if quote.group.free_rooms > 0 {
-              "per paying room, per night"
-            } else {
-              "per room, per night"
-            }
-          </span>
-        </div>
-        <div class="reasons">
+    <div class="rate">
+      <h2>"Lowest rate worth quoting"</h2>
+      <strong id="lowest-rate" class.long={answer is none}>{headline(answer)}</strong>
+      <span>{caption(answer)}</span>
+    </div>
+    <div class="reasons">
+      match answer {
+        some(:quoted(quote)) => {
           if enquiry.offer_in_cents() is some(offer) { <Offer quote={quote} offer={offer}/> }
           <p id="summary">{summary(quote.group, quote.displaced)}</p>
-          <OtherWeek enquiry={enquiry}/>
-          children()
-        </div>
+        }
+        some(:refused(no_room)) => <p id="summary">{refusal(enquiry, no_room)}</p>
+        none => <OverbookedNights enquiry={enquiry}/>
       }
-      :refused(no_room) => {
-        <div class="rate">
-          <h2>"Lowest rate worth quoting"</h2>
-          <strong id="lowest-rate">"No room"</strong>
-          <span>"at any price"</span>
-        </div>
-        <div class="reasons">
-          <p id="summary">{refusal(enquiry, no_room)}</p>
-          <OtherWeek enquiry={enquiry}/>
-          children()
-        </div>
-      }
-    }
+      <OtherWeek enquiry={enquiry}/>
+      children()
+    </div>
   </section>
+}
+
+// The lowest rate, or the words that stand in its place.
+pub fn headline(answer: Answer?) -> Text {
+  match answer {
+    some(:quoted(quote)) => exact_money(quote.lowest_rate)
+    some(:refused(_)) => "No room"
+    none => "Overbooked"
+  }
+}
+
+fn caption(answer: Answer?) -> Text {
+  match answer {
+    some(:quoted(quote)) if quote.group.free_rooms > 0 => "per paying room, per night"
+    some(:quoted(_)) => "per room, per night"
+    some(:refused(_)) => "at any price"
+    none => "before the group"
+  }
 }
 
 // This stands in for the whole answer while the bookings alone don't fit.
 pub view Overbooked(enquiry: Enquiry) {
-  <section class="verdict" aria-label="The answer">
-    <div class="rate">
-      <h2>"Lowest rate worth quoting"</h2>
-      <strong id="lowest-rate" class="long">"Overbooked"</strong>
-      <span>"before the group"</span>
+  <Verdict enquiry={enquiry} answer={none}/>
+  <div class="empty no-answer">
+    <p>"The rest of the answer will be back once the bookings fit."</p>
+    <div class="row">
+      <a class="button" href="#forecast">"Raise the capacity"</a>
+      <a class="button" href="#booked">"Correct the bookings"</a>
     </div>
-    <div class="reasons">
-      <p id="summary">
-        "More rooms are booked than the hotel has. Raise the capacity or correct the bookings."
-      </p>
-      <ul id="overbooked" class="bad" aria-label="Overbooked nights">
-        for tally in enquiry.week.overbooked_nights() key tally.night {
-          excess = (-tally.left).with_noun("room", "rooms")
-          <li>"{day_and_date(enquiry.sunday, tally.night)}: by {excess}"</li>
-        }
-      </ul>
-      <OtherWeek enquiry={enquiry}/>
-    </div>
-  </section>
+  </div>
+}
+
+view OverbookedNights(enquiry: Enquiry) {
+  <p id="summary">
+    "More rooms are booked than the hotel has. Raise the capacity or correct the bookings."
+  </p>
+  <ul id="overbooked" class="bad" aria-label="Overbooked nights">
+    for tally in enquiry.week.overbooked_nights() key tally.night {
+      excess = (-tally.left).with_noun("room", "rooms")
+      <li>"{day_and_date(enquiry.sunday, tally.night)}: by {excess}"</li>
+    }
+  </ul>
 }
 
 view Offer(quote: Quote, offer: Cents) {

@@ -6,13 +6,13 @@ import ./helpers { counteroffers, nearby_rates, overbooked_nights, rate }
 with test_tabs
 
 // The heading, the rate and the words under it.
-fn headline(tab: BrowserTab) -> List<Text> { tab.texts(css(".verdict .rate > *")) }
+fn rate_lines(tab: BrowserTab) -> List<Text> { tab.texts(css(".verdict .rate > *")) }
 
 test "the first screen answers the tour operator's request" {
   tab = open_tab("/")
 
   // That's 12,184 displaced and 1,740 of cleaning, less 1,260 from meals, over 60 room nights.
-  expect headline(tab) == ["Lowest rate worth quoting", "$211.07", "per room, per night"]
+  expect rate_lines(tab) == ["Lowest rate worth quoting", "$211.07", "per room, per night"]
   expect tab.texts(css("#offer")) == ["Not worth it at $149. You'd be $3,724 worse off."]
   expect tab.texts(css("#summary")) == [
     "Holding 30 rooms for Tue–Wed displaces 31 stays. That's 64 room nights lost, with 13 on either side of the group's dates.",
@@ -111,7 +111,7 @@ test "a group with no room is told why, and is offered the sizes that fit and pa
   enter(tab, :booked, 6, 7, "90")
   tab.type("Free rooms", "2")
   tab.type("Their offer", "620")
-  expect headline(tab) == ["Lowest rate worth quoting", "No room", "at any price"]
+  expect rate_lines(tab) == ["Lowest rate worth quoting", "No room", "at any price"]
   expect tab.texts(css(".reasons > *")) == [
     "The group wants 32 rooms, 2 of them free, but the hotel has 30 left to sell on Tue, Apr 6. 90 of its 120 are booked.",
     "Accept $620 for 20 to 28 rooms",
@@ -127,7 +127,7 @@ test "a group with no room is told why, and is offered the sizes that fit and pa
 test "an overbooked week says so, and has links to the two ways of mending it" {
   tab = open_tab("/")
   enter(tab, :booked, 2, 1, "121")
-  expect headline(tab) == ["Lowest rate worth quoting", "Overbooked", "before the group"]
+  expect rate_lines(tab) == ["Lowest rate worth quoting", "Overbooked", "before the group"]
   expect overbooked_nights(tab) == ["Tue, Apr 6: by 1 room"]
   expect tab.texts(css(".verdict + .no-answer p"))
     == ["The rest of the answer will be back once the bookings fit."]
