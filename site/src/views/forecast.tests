@@ -2,7 +2,7 @@
 import random
 import test_tabs { BrowserTab, css, open_tab, wait }
 import extra/data_table/clipboard_text
-import ./cells { arrivals, cell, column_texts, enter, figures, paste, type_in }
+import ./cells { arrivals, cell, column_texts, enter, figures, news, paste, type_in }
 import ./helpers { nearby_rates, open_phone, rate, stays_still_when_pressed }
 
 with test_tabs
@@ -145,6 +145,16 @@ test "a paste that's refused names the day that's at fault, and changes nothing"
   paste(tab, :forecast, 0, 2, "135\nclosed\n")
   expect tab.has_text(css("#forecast"), "Nothing was changed. In Mon, Feb 8, Rate:")
   expect column_texts(tab, :forecast, 2)[..2] == ["$129", "$189"]
+}
+
+test "of several figures that are refused in one pasted row, the first is named" {
+  tab = open_tab("/")
+  for (row, label) in [
+    ("x\tx\tx\tx", "Capacity"), ("1\tx\tx\tx", "Rate"), ("1\t1\tx\tx", "1 night"),
+  ] {
+    paste(tab, :forecast, 1, 1, row)
+    expect news(tab, :forecast).starts_with("Nothing was changed. In Mon, Apr 5, {label}:")
+  }
 }
 
 fn as_spreadsheet(rows: [List<Text>]) -> Text { rows.map(row => row.join("\t") + "\n").join("") }

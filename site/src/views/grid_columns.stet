@@ -8,12 +8,13 @@ import ../rules/limits { Rooms }
 import ../rules/week { Weekday, first_night }
 import ./words { day_and_date }
 
-// `own` has the fields for the grid's own columns, whose names are such as "own.rate".
-pub data Row<T> { weekday: Weekday, date: Text, lengths: Lengths, own: T }
+// `own` has the fields for the grid's own columns, whose names are such as "own.rate". A refused
+// paste names the first field here that's at fault, so they're in the forecast's order.
+pub data Row<T> { weekday: Weekday, date: Text, own: T, lengths: Lengths }
 pub Row<T: fields.Fields> is fields.Fields
 
 pub fn day_row<T>(sunday: Sunday, weekday: Weekday, rooms: [Rooms; 7], take own: T) -> Row<T> {
-  Row { weekday, date: day_and_date(sunday, first_night + weekday), lengths: Lengths(rooms), own }
+  Row { weekday, date: day_and_date(sunday, first_night + weekday), own, lengths: Lengths(rooms) }
 }
 
 // The grid edits fields by name, so each length of stay has its own. They're optional so that a
