@@ -1,2 +1,1 @@
 section { --shade: var(--booked) }
-.row { align-items: center }
