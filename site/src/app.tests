@@ -1,9 +1,34 @@
-// The page as a whole: what it saves, how it stands up to hard use, and what stays in sight.
+// The page as a whole: README.md's example, what's saved, hard use, and what stays in sight.
 import test_tabs { BrowserTab, css, open_tab, wait }
-import ./views/cells { arrivals, paste }
-import ./views/helpers { rate, saved }
+import ./views/cells { arrivals, cell, paste }
+import ./views/helpers { counteroffers, press_keys, rate, saved, sum_lines }
 
 with test_tabs
+
+// These are each day of a week, and days whose example falls at a year's end and on a leap day.
+test "README.md's example runs as shown, whatever the date" {
+  wait(24h * each(0, 1, 2, 3, 4, 5, 6, 268, 330))
+  tab = open_tab("/")
+  tab.click("Clear demand")
+  tab.click(cell(:forecast, 1, 5))
+  press_keys(tab, "1 1 0 enter")
+  expect rate(tab) == "$197.00"
+  expect tab.texts(css("#offer")) == ["Not worth it at $149. You'd be $2,880 worse off."]
+  expect tab.has_text(css("#summary"), "displaces 20 stays")
+  expect sum_lines(tab)[3..] == [
+    "Displaced profit: $11,340.00",
+    "Cleaning the group's rooms: $1,740.00",
+    "Profit on their meals: −$1,260.00",
+    "Their rooms must bring in: $11,820.00",
+    "Spread over 60 room nights: $197.00",
+  ]
+
+  [date, size] = counteroffers(tab) else panic("there should be two buttons")
+  expect date.starts_with("Accept $149 if they arrive Thu")
+  expect size == "Accept $149 for up to 19 rooms"
+  tab.click(date)
+  expect rate(tab) == "$8.00" and tab.has_text(css("#summary"), "displaces nobody")
+}
 
 test "what was entered is still there after a reload" {
   tab = open_tab("/")

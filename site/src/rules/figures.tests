@@ -12,6 +12,9 @@ test "an amount is read back, plain or as money" (price: Price) {
 // A spreadsheet's accounting format has spaces around the sign.
 expect Amount.read(" $ 1,189.50 ") == Amount { price: 1189.50 }
 
+// README.md gives this limit.
+expect Amount.read("1.200") == Amount { price: 1.20 }
+
 test "a figure that's out of range or could be misread is refused" {
   text =
     each("189,50", "1,2", "0,125", "12,00,0", ",100", "1.200,50", "1.5,0", "1.005", "-4", "50,001")

@@ -61,6 +61,14 @@ test "a change to the forecast, the capacity or a rate leaves the bookings" {
   expect arrivals(tab, :booked) == booked and column_texts(tab, :booked, 9)[2] == "104"
 }
 
+// README.md gives this limit.
+test "copied bookings can leave no room on a date that they aren't for" {
+  tab = open_tab("/")
+  enter(tab, :booked, 6, 3, "100")
+  tab.type("Arriving", "2027-04-05")
+  expect rate(tab) == "No room"
+}
+
 test "a booked cell refuses what isn't a count of rooms, and keeps its figure" {
   tab = open_tab("/")
   book_tuesday_and_wednesday(tab)
