@@ -11,7 +11,13 @@ spec fn allows_at(market: Market, group: Group, rooms: Rooms, plan: [PlanLine]) 
 }
 
 // What the hotel then gains by the group at this rate, in hundredths of a cent.
-spec fn gain_at(market: Market, group: Group, rate: Cents, rooms: Rooms, plan: [PlanLine]) -> Int {
+spec fn gain_with(
+  market: Market,
+  group: Group,
+  rate: Cents,
+  rooms: Rooms,
+  plan: [PlanLine],
+) -> Int {
   cleaning = market.week.cleaning
   100 * (earnings(plan) - earnings(market.outlook.plan))
     + rooms * room_profit(rate, group, cleaning)
@@ -21,7 +27,7 @@ spec fn gain_at(market: Market, group: Group, rate: Cents, rooms: Rooms, plan: [
 // It's `is_worth_taking`, for a size that may be 0.
 spec fn would_do(market: Market, group: Group, rate: Cents, rooms: Rooms) -> Bool {
   any plan: List<PlanLine> {
-    allows_at(market, group, rooms, plan) and gain_at(market, group, rate, rooms, plan) >= 0
+    allows_at(market, group, rooms, plan) and gain_with(market, group, rate, rooms, plan) >= 0
   }
 }
 
@@ -41,9 +47,9 @@ proof fn gain_never_dips(
   require market.outlook.costs_ever_more(group.block(), cost) and fewer < group.rooms < more
   require allows_at(market, group, fewer, first) and allows_at(market, group, more, second)
 
-  spec own = gain_at(market, group, rate, group.rooms, after)
-  spec smaller = gain_at(market, group, rate, fewer, first)
-  spec larger = gain_at(market, group, rate, more, second)
+  spec own = gain_with(market, group, rate, group.rooms, after)
+  spec smaller = gain_with(market, group, rate, fewer, first)
+  spec larger = gain_with(market, group, rate, more, second)
   claim max(smaller, larger) <= own or min(smaller, larger) < own
 
   (least, held, most) = (fewer + group.free_rooms, group.block().rooms, more + group.free_rooms)
@@ -106,6 +112,7 @@ proof fn quote_leaves_no_gap(market: Market, quote: Quote) {
 
   claim leaves_no_gap(market, quote)
 
+  // The group itself loses at such a rate, so it would be in a dip if both of the others gained.
   prove every fewer: Rooms {
     every more: Rooms {
       every rate: Cents {
@@ -115,8 +122,8 @@ proof fn quote_leaves_no_gap(market: Market, quote: Quote) {
                 and 0 <= rate < quote.lowest_rate
                 and allows_at(market, group, fewer, first)
                 and allows_at(market, group, more, second) {
-              gain_at(market, group, rate, fewer, first) < 0
-                or gain_at(market, group, rate, more, second) < 0
+              gain_with(market, group, rate, fewer, first) < 0
+                or gain_with(market, group, rate, more, second) < 0
             }
           }
         }
@@ -126,6 +133,7 @@ proof fn quote_leaves_no_gap(market: Market, quote: Quote) {
     gain_never_dips(market, group, quote.displaced.after, rate, fewer, first, more, second)
   }
 
+  // The next two steps say the same of sizes, in place of plans.
   prove every rooms: GroupRooms {
     every rate: Cents {
       market.is_worth_taking(Group { ..group, rooms }, rate) == would_do(market, group, rate, rooms)
@@ -150,7 +158,7 @@ proof fn quote_leaves_no_gap(market: Market, quote: Quote) {
 
 // If a group would lose and one more paying room does better, every smaller group would lose too.
 // If it does no better, every larger group would.
-proof fn next_size_shows_the_way(
+pub proof fn next_size_shows_the_way(
   market: Market,
   quote: Quote,
   next: Quote,
@@ -172,14 +180,14 @@ proof fn next_size_shows_the_way(
   }
 
   (own, larger) = (quote.displaced.after, next.displaced.after)
-  prove quote.exact_gain_at(rate) == gain_at(market, group, rate, group.rooms, own)
-  prove next.exact_gain_at(rate) == gain_at(market, group, rate, next.group.rooms, larger)
+  prove quote.exact_gain_at(rate) == gain_with(market, group, rate, group.rooms, own)
+  prove next.exact_gain_at(rate) == gain_with(market, group, rate, next.group.rooms, larger)
   prove every rooms: GroupRooms {
     every plan: List<PlanLine> {
       if rate >= 0
           and (rooms <= group.rooms) == is_rising
           and allows_at(market, group, rooms, plan) {
-        gain_at(market, group, rate, rooms, plan) < 0
+        gain_with(market, group, rate, rooms, plan) < 0
       }
     }
   } by {
